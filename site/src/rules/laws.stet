@@ -1,0 +1,46 @@
+// What must be true of any change to a tree. Each law compares a joint as it was with the same
+// joint now, and goes on to all the joints that it still carries.
+import ./joint { Joint, Outlet }
+
+// Hardened wood stays hard and keeps its heading. Since it only stands on other hardened wood, that
+// fixes its place on the wall.
+pub spec fn wood_stays_put(was: Joint, now: Joint) -> Bool {
+  now.wood.id == was.wood.id
+    and (not was.wood.is_hard or (now.wood.is_hard and now.wood.heading == was.wood.heading))
+    and (if was.ahead is :joint(a) and now.ahead is :joint(b) {
+      wood_stays_put(a, b)
+    } else {
+      true
+    })
+    and (if was.side is :joint(a) and now.side is :joint(b) { wood_stays_put(a, b) } else { true })
+}
+
+// A sleeping bud stays asleep unless the signal that reaches it is below its threshold.
+pub spec fn buds_wake_by_signal(was: Joint, now: Joint) -> Bool {
+  (was.side is not :closed or now.side is :closed or now.signal < now.wood.threshold)
+    and (if was.ahead is :joint(a) and now.ahead is :joint(b) {
+      buds_wake_by_signal(a, b)
+    } else {
+      true
+    })
+    and (if was.side is :joint(a) and now.side is :joint(b) {
+      buds_wake_by_signal(a, b)
+    } else {
+      true
+    })
+}
+
+pub spec fn has_a_tip(joint: Joint) -> Bool {
+  joint.ahead is :tip(_)
+    or joint.side is :tip(_)
+    or (joint.ahead is :joint(next) and has_a_tip(next))
+    or (joint.side is :joint(first) and has_a_tip(first))
+}
+
+// However it's cut, a tree always has somewhere left to grow from.
+pub proof fn never_dies(joint: Joint) {
+  claim has_a_tip(joint)
+
+  if joint.ahead is :joint(next) { never_dies(next) }
+  if joint.side is :joint(first) { never_dies(first) }
+}
