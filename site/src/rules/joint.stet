@@ -1,8 +1,12 @@
 // The tree's wood, as joints that hold the joints above them, and the signal that runs down it.
 // Nothing stores a place. Each joint starts where its parent ends, so wood can't part or stretch.
-import ./geometry { Heading }
+import shading { Vec2 }
+import ./geometry { Heading, stride }
+import ./growth { joint_cost }
 import ./laws
-import ./wood { Id, Wood }
+import ./sap { Ration }
+import ./wire { Wire }
+import ./wood { Id, Season, Wood }
 
 // What leaves the far end of a joint. Straight ahead, `closed` is a cut end. To the side it's a
 // sleeping bud, and `tip` is a bud that has woken. A tip holds the sap for its next joint.
@@ -18,9 +22,15 @@ pub type Joint {
   claim @signal == @ahead.sends(tip_signal(@wood.heading))
   // No bud sleeps through a signal that's below its threshold.
   claim @side is not :closed or @signal >= @wood.threshold
+  // Hardened wood only stands on hardened wood.
+  claim @wood.is_hard or not (@ahead.is_hard() or @side.is_hard())
+
+fn Outlet.is_hard(self) -> Bool { self is :joint(joint) and joint.wood.is_hard }
 
 // Every joint is made here, so this is the only place where a bud wakes.
 pub fn Joint.new(wood: Wood, take ahead: Outlet, take side: Outlet) -> Joint {
+  proved require wood.is_hard or not (ahead.is_hard() or side.is_hard())
+
   signal = ahead.sends(tip_signal(wood.heading))
   wakes = side is :closed and signal < wood.threshold
   Joint { wood, ahead, side: if wakes { :tip(0) } else { side }, signal }
@@ -29,6 +39,7 @@ pub fn Joint.new(wood: Wood, take ahead: Outlet, take side: Outlet) -> Joint {
 // ## The signal
 
 const woken_bud_signal = 150
+const spur_signal = 40
 
 // An upright tip has the loudest voice.
 pub fn tip_signal(heading: Heading) -> Int { 850 - geometry.lean(heading) * 3 }
@@ -42,13 +53,18 @@ fn Outlet.sends(self, if_tip: Int) -> Int {
 }
 
 // Signals add up where they meet, and lose a twentieth along each joint.
-pub fn Joint.passes_down(self) -> Int { (@signal + @side.sends(woken_bud_signal)) * 19 / 20 }
+// A spur has a small tip of its own, so a branch that's fruiting keeps itself quiet.
+pub fn Joint.passes_down(self) -> Int {
+  from_spur = if @wood.spur is :bare { 0 } else { spur_signal }
+  (@signal + @side.sends(woken_bud_signal) + from_spur) * 19 / 20
+}
 
 // ## Cutting
 
 // What's left once the joint `id` is cut off at its base, with all that it carries.
 pub fn Joint.without(self, id: Id) -> Joint {
   claim laws.wood_stays_put(self, result) and laws.buds_wake_by_signal(self, result)
+  claim result.wood.is_hard == @wood.is_hard
 
   wood = if @side is :joint(first) and first.wood.id == id { @wood.scarred() } else { @wood }
   Joint(wood, @ahead.without(id), @side.without(id))
@@ -60,4 +76,118 @@ fn Outlet.without(self, id: Id) -> Outlet {
     :joint(joint) => :joint(joint.without(id))
     else => self
   }
+}
+
+// ## Tying
+
+// Where a joint starts, and how it's attached there.
+pub data Footing { base: Vec2, parent: Heading, is_fork: Bool }
+
+// Ties the joint `id` to `wire`, with all that lies straight ahead of it. `is_held` says that the
+// joint behind this one was among those. Soft shoots that were tied before are steered again, since
+// what they stand on may have moved.
+pub fn Joint.tied(self, id: Id, wire: Wire, footing: Footing, is_held: Bool) -> Joint {
+  claim laws.wood_stays_put(self, result) and laws.buds_wake_by_signal(self, result)
+  claim result.wood.is_hard == @wood.is_hard
+
+  is_chosen = not @wood.is_hard and (is_held or @wood.id == id)
+  tie = if is_chosen { some(wire) } else { @wood.tie }
+  wood = if tie is some(guide) {
+    @wood.tied(guide, guide.steer(footing.base, footing.parent, footing.is_fork))
+  } else {
+    @wood
+  }
+
+  next = Footing { base: footing.base + stride(wood.heading), parent: wood.heading, is_fork: false }
+  fork = Footing { ..next, is_fork: true }
+  Joint(wood, @ahead.tied(id, wire, next, is_chosen), @side.tied(id, wire, fork, false))
+}
+
+fn Outlet.tied(self, id: Id, wire: Wire, footing: Footing, is_held: Bool) -> Outlet {
+  if self is :joint(joint) { :joint(joint.tied(id, wire, footing, is_held)) } else { self }
+}
+
+// ## Growing
+
+// The sap that this joint and all it carries would like in a week. `base` is where it starts.
+pub fn Joint.thirst(self, base: Vec2) -> Size {
+  end = base + stride(@wood.heading)
+  @ahead.thirst(end, growth.tip_thirst(@wood, end))
+    + @side.thirst(end, growth.woken_bud_thirst)
+    + growth.fruit_thirst(@wood)
+}
+
+fn Outlet.thirst(self, base: Vec2, if_tip: Size) -> Size {
+  match self {
+    :closed => 0
+    :tip(_) => if_tip
+    :joint(joint) => joint.thirst(base)
+  }
+}
+
+// The joint after a week of drinking from `ration`. New joints are numbered from `next_id`.
+pub fn Joint.fed(self, base: Vec2, edit ration: Ration, edit next_id: Id) -> Joint {
+  claim laws.wood_stays_put(self, result) and laws.buds_wake_by_signal(self, result)
+  claim result.wood.is_hard == @wood.is_hard and ration.size == old ration.size
+  claim laws.sap_in_shoots(result) - laws.sap_in_shoots(self) == ration.shoots - old ration.shoots
+  claim laws.sap_in_fruit(result) - laws.sap_in_fruit(self) == ration.fruit - old ration.fruit
+
+  end = base + stride(@wood.heading)
+  ahead: Outlet = match @ahead {
+    :closed => :closed
+    :joint(joint) => :joint(joint.fed(end, edit ration, edit next_id))
+    :tip(sap) => {
+      drunk = ration.pour(:shoot, growth.tip_thirst(@wood, end))
+      extend(sap + drunk, growth.wood_ahead(@wood, end, next_id), edit next_id)
+    }
+  }
+
+  side: Outlet = match @side {
+    :closed => :closed
+    :joint(joint) => :joint(joint.fed(end, edit ration, edit next_id))
+    :tip(sap) => {
+      drunk = ration.pour(:shoot, growth.woken_bud_thirst)
+      extend(sap + drunk, growth.wood_aside(@wood, next_id, @ahead is :closed), edit next_id)
+    }
+  }
+
+  Joint(@wood.with_pear_fed(ration.pour(:fruit, growth.fruit_thirst(@wood))), ahead, side)
+}
+
+// A tip that holds enough sap spends it on `wood`, and moves on to the end of that.
+fn extend(sap: Size, wood: Wood, edit next_id: Id) -> Outlet {
+  if sap < joint_cost { return :tip(sap) }
+  next_id += 1
+  :joint(Joint(wood, :tip(sap - joint_cost), :closed))
+}
+
+// ## The seasons
+
+pub fn Joint.after(self, season: Season) -> Joint {
+  claim laws.wood_stays_put(self, result) and laws.buds_wake_by_signal(self, result)
+  claim result.wood.is_hard == (@wood.is_hard or season is :autumn)
+  claim laws.sap_in_shoots(result) == laws.sap_in_shoots(self)
+  claim season is :harvest or laws.sap_in_fruit(result) == laws.sap_in_fruit(self)
+
+  Joint(@wood.after(season), @ahead.after(season), @side.after(season))
+}
+
+fn Outlet.after(self, season: Season) -> Outlet {
+  if self is :joint(joint) { :joint(joint.after(season)) } else { self }
+}
+
+// ## Counting
+
+pub fn Joint.count(self) -> Size {
+  1
+    + (if @ahead is :joint(next) { next.count() } else { 0 })
+    + (if @side is :joint(first) { first.count() } else { 0 })
+}
+
+// The sap in each pear that this joint carries.
+pub fn Joint.pears(self) -> List<Size> {
+  var pears = if @ahead is :joint(next) { next.pears() } else { List<Size>() }
+  if @side is :joint(first) { pears.append(first.pears()) }
+  if @wood.spur is :pear(sap) { pears.push(sap) }
+  pears
 }

@@ -1,5 +1,6 @@
 // What must be true of any change to a tree. Each law compares a joint as it was with the same
 // joint now, and goes on to all the joints that it still carries.
+import ./growth
 import ./joint { Joint, Outlet }
 
 // Hardened wood stays hard and keeps its heading. Since it only stands on other hardened wood, that
@@ -28,6 +29,25 @@ pub spec fn buds_wake_by_signal(was: Joint, now: Joint) -> Bool {
     } else {
       true
     })
+}
+
+// The sap that it took to build these joints, and what their tips hold toward the next ones.
+pub spec fn sap_in_shoots(joint: Joint) -> Int {
+  growth.joint_cost + sap_beyond(joint.ahead) + sap_beyond(joint.side)
+}
+
+spec fn sap_beyond(outlet: Outlet) -> Int {
+  match outlet {
+    :closed => 0
+    :tip(sap) => sap
+    :joint(joint) => sap_in_shoots(joint)
+  }
+}
+
+pub spec fn sap_in_fruit(joint: Joint) -> Int {
+  (if joint.wood.spur is :pear(sap) { sap } else { 0 })
+    + (if joint.ahead is :joint(next) { sap_in_fruit(next) } else { 0 })
+    + (if joint.side is :joint(first) { sap_in_fruit(first) } else { 0 })
 }
 
 pub spec fn has_a_tip(joint: Joint) -> Bool {

@@ -1,7 +1,10 @@
 // A pear tree. Other modules can only change one through these methods.
-import ./joint { Joint, Outlet }
+import shading { Vec2 }
+import ./joint { Footing, Joint, Outlet }
 import ./laws
-import ./wood { Id, Wood }
+import ./sap { Ration }
+import ./wire { Wire }
+import ./wood { Id, Season, Wood }
 
 const maiden_joints = 11
 
@@ -20,7 +23,30 @@ pub fn Tree.new(first_id: Id) -> Tree {
   Tree { trunk: Joint(maiden_wood(first_id), above, :closed), next_id: first_id + maiden_joints }
 }
 
-fn maiden_wood(id: Id) -> Wood { Wood { ..Wood(id, 0), is_hard: true } }
+fn maiden_wood(id: Id) -> Wood { Wood(id, 0).after(:autumn) }
+
+// All that a gardener can do to a tree.
+pub type Move = cut(Id) | tie(Id, Wire)
+
+pub fn Tree.make(edit self, move: Move) {
+  match move {
+    :cut(id) => @cut(id)
+    :tie(id, wire) => @tie(id, wire)
+  }
+}
 
 // Cuts off a joint and all that it carries. The one that stands in the ground can't be cut.
-pub fn Tree.cut(edit self, id: Id) { @trunk = @trunk.without(id) }
+fn Tree.cut(edit self, id: Id) { @trunk = @trunk.without(id) }
+
+// Bends a soft joint and those straight ahead of it onto a wire. It does nothing to a hard one.
+fn Tree.tie(edit self, id: Id, wire: Wire) {
+  @trunk = @trunk.tied(id, wire, Footing { base: Vec2.zero(), parent: 0, is_fork: false }, false)
+}
+
+pub fn Tree.thirst(self) -> Size { @trunk.thirst(Vec2.zero()) }
+
+pub fn Tree.drink(edit self, edit ration: Ration) {
+  @trunk = @trunk.fed(Vec2.zero(), edit ration, edit @next_id)
+}
+
+pub fn Tree.pass(edit self, season: Season) { @trunk = @trunk.after(season) }

@@ -1,13 +1,28 @@
 // One short length of wood, with a bud at its far end. joint.stet puts these together.
 import shading { random }
 import ./geometry { Heading }
+import ./wire { Wire }
 
 pub type Id = Int
 
 // It's never zero, so a bud that hears nothing at all always wakes.
 pub type Threshold = Int where it > 0
 
-pub data Wood { id: Id, heading: Heading, threshold: Threshold, is_hard: Bool = false }
+// A spur is a stubby shoot that flowers each spring. A pear holds the sap that it has drunk.
+pub type Spur = bare | flower | pear(Size)
+
+pub const fruiting_lean = 40
+
+pub type Wood {
+  pub readonly id: Id,
+  pub readonly heading: Heading,
+  pub readonly threshold: Threshold,
+  pub readonly is_hard: Bool = false,
+  pub readonly spur: Spur = :bare,
+  pub readonly tie: Wire? = none,
+}
+  // Only hardened wood that leans well over ever bears fruit.
+  claim @spur is :bare or (@is_hard and @heading.abs() >= fruiting_lean)
 
 // A number below `limit` that looks random, but is always the same for the same wood and occasion.
 pub fn luck(id: Id, occasion: Int, limit: Int) -> Int {
@@ -22,7 +37,46 @@ pub fn Wood.new(id: Id, heading: Heading) -> Wood {
 // The bud that's left where a side shoot was cut off is the soundest sleeper of all.
 pub fn Wood.scarred(self) -> Wood { Wood { ..self, threshold: 20 } }
 
+// Hardened wood is left as it is.
+pub fn Wood.tied(self, wire: Wire, heading: Heading) -> Wood {
+  if @is_hard { self } else { Wood { ..self, heading, tie: wire } }
+}
+
+pub fn Wood.with_pear_fed(self, drops: Size) -> Wood {
+  if @spur is :pear(sap) { Wood { ..self, spur: :pear(sap + drops) } } else { self }
+}
+
 // Buds face left (-1) and right (1) by turns, more or less.
 pub fn Wood.bud_side(self) -> Int {
   if @id.floor_mod(2) == 0 { -1 } else { 1 }
+}
+
+// ## The seasons
+
+// The moments of the year at which wood changes. Those that hold a number hold the year.
+pub type Season = spring(Int) | fruit_set(Int) | harvest | autumn
+
+pub fn Wood.after(self, season: Season) -> Wood {
+  match season {
+    :spring(year) => Wood { ..self, threshold: @old_threshold(year) }
+    :fruit_set(year) if @spur is :flower and luck(@id, 2 *% year +% 11, 10) < 8 => Wood {
+      ..self,
+      spur: :pear(0),
+    }
+    :harvest if @spur is :pear(_) => Wood { ..self, spur: :flower }
+    :autumn if not @is_hard => Wood { ..self, is_hard: true, spur: @first_spur() }
+    else => self
+  }
+}
+
+// Most old buds sleep more deeply than young ones, but each year a few are restless.
+fn Wood.old_threshold(self, year: Int) -> Threshold {
+  roll = luck(@id, 2 *% year +% 10, 1000)
+  if roll < 90 { 340 + roll * 3 } else { 150 + roll % 60 }
+}
+
+// The nearer to level that wood is when it hardens, the likelier it is to make a spur.
+fn Wood.first_spur(self) -> Spur {
+  lean = geometry.lean(@heading)
+  if lean >= fruiting_lean and luck(@id, 3, 100) < 14 + lean / 3 { :flower } else { :bare }
 }

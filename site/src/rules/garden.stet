@@ -1,0 +1,72 @@
+// A tree, the date, and the year's sap. This is what moves on from week to week.
+import ./calendar { Date }
+import ./laws
+import ./sap { Ledger }
+import ./tree { Move, Tree }
+
+pub data Crop { pears: Int = 0, grams: Int = 0 }
+
+pub type Garden {
+  pub readonly tree: Tree,
+  pub readonly sap: Ledger,
+  pub readonly date: Date = Date {},
+  pub readonly last_crop: Crop = Crop {},
+  pub readonly pears_picked: Int = 0,
+}
+  // By the end of the summer, all the year's sap has been given out.
+  claim @date.week < calendar.sap_ends or @sap.rising == 0
+
+pub fn Garden.new(seed: u16) -> Garden {
+  tree = Tree(Int(seed) * 10_000)
+  Garden { sap: Ledger(years_sap(tree, 0)), tree }
+}
+
+// The roots give a fixed amount, and each joint's leaves add to it until they shade one another.
+// A thicket costs more to keep than it gives, so a neglected tree comes to a halt until it's
+// pruned. Half the reserve is burned to get through the winter.
+fn years_sap(tree: Tree, reserve: Size) -> Size {
+  joints = tree.trunk.count()
+  income = 3600 + 36 * min(joints, 320)
+  upkeep = 24 * max(joints - 450, 0)
+  max(income - upkeep, 0) + reserve / 2
+}
+
+pub fn Garden.make(edit self, move: Move) { @tree.make(move) }
+
+pub fn Garden.pass_week(edit self) {
+  // What the ledger gives to shoots and fruit is exactly what the tree gains.
+  claim if old @date.is_growing() {
+    @sap.total == old @sap.total
+      and laws.sap_in_shoots(@tree.trunk) - laws.sap_in_shoots(old @tree.trunk)
+        == @sap.shoots - old @sap.shoots
+      and laws.sap_in_fruit(@tree.trunk) - laws.sap_in_fruit(old @tree.trunk)
+        == @sap.fruit - old @sap.fruit
+  }
+
+  if @date.is_growing() {
+    var ration = @sap.ration(calendar.sap_ends - @date.week, @tree.thirst())
+    @tree.drink(edit ration)
+    @sap.enter(ration)
+  }
+
+  @date = @date.next()
+  match @date.week {
+    0 => {
+      @sap = Ledger(years_sap(@tree, @sap.reserve))
+      @tree.pass(:spring(@date.year))
+    }
+    calendar.fruit_sets => @tree.pass(:fruit_set(@date.year))
+    calendar.harvest => {
+      @last_crop = crop_of(@tree.trunk.pears())
+      @pears_picked += @last_crop.pears
+      @tree.pass(:harvest)
+    }
+    calendar.wood_hardens => @tree.pass(:autumn)
+    else => {}
+  }
+}
+
+// A pear that had all the sap it wanted weighs a little over 200 grams.
+fn crop_of(pears: [Size]) -> Crop {
+  Crop { pears: pears.size, grams: pears.sum(sap => sap * 3 / 2) }
+}

@@ -1,0 +1,58 @@
+// How thirsty a tip is, and which way it grows.
+import shading { Vec2 }
+import ./geometry { Heading, heading_of, lean }
+import ./wood { Id, Wood, luck }
+
+// These are all in drops of sap. A thirst is for one week.
+pub const joint_cost = 100
+pub const woken_bud_thirst = 60
+const pear_thirst = 8
+
+// Upright shoots race away, at more than twice the pace of level ones.
+pub fn vigor(heading: Heading) -> Size { 72 - lean(heading) * 42 / 90 }
+
+pub proof fn leaning_slows_a_shoot(upright: Heading, leaning: Heading) {
+  claim if upright.abs() <= leaning.abs() { vigor(upright) >= vigor(leaning) > 0 }
+  claim vigor(0) > 2 * vigor(90)
+}
+
+// A tip stops at the end of its wire, or once it has left the shelter of the wall. It still sends
+// its signal.
+pub fn is_resting(wood: Wood, end: Vec2) -> Bool {
+  if wood.tie is some(wire) and wire.is_finished_at(end) { return true }
+  end.x.abs() > 2.5 or end.y > 2.75 or end.y < 0.04
+}
+
+pub fn tip_thirst(wood: Wood, end: Vec2) -> Size {
+  if is_resting(wood, end) { 0 } else { vigor(wood.heading) }
+}
+
+pub fn fruit_thirst(wood: Wood) -> Size {
+  if wood.spur is :pear(_) { pear_thirst } else { 0 }
+}
+
+// A shoot wanders a little, and curls up toward the light.
+pub fn heading_ahead(wood: Wood) -> Heading {
+  heading_of(wood.heading * 82 / 100 + luck(wood.id, 1, 11) - 5)
+}
+
+// A bud on a leaning branch breaks upward, and one at a cut end takes over as the leader.
+pub fn heading_aside(wood: Wood, is_at_cut: Bool) -> Heading {
+  side = if wood.heading > 40 { -1 } else if wood.heading < -40 { 1 } else { wood.bud_side() }
+  spread = if is_at_cut { 14 } else { 50 + luck(wood.id, 2, 20) }
+  heading_of(wood.heading + side * spread)
+}
+
+// A tie guides a shoot for the rest of that summer. The next year's growth is free again.
+pub fn wood_ahead(parent: Wood, end: Vec2, id: Id) -> Wood {
+  free = Wood(id, heading_ahead(parent))
+  if parent.tie is some(wire) and not parent.is_hard {
+    return free.tied(wire, wire.steer(end, parent.heading, false))
+  }
+
+  free
+}
+
+pub fn wood_aside(parent: Wood, id: Id, is_at_cut: Bool) -> Wood {
+  Wood(id, heading_aside(parent, is_at_cut))
+}

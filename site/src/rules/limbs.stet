@@ -1,0 +1,84 @@
+// A tree laid out on the wall as a flat list, which is easier to search and to draw.
+import shading { Vec2 }
+import ./geometry { stride }
+import ./joint { Joint, Outlet }
+import ./wood { Id, Wood }
+
+// An outlet, without the joints that it carries.
+pub type Opening = closed | tip(Size) | joint
+
+// `parent` and `shoot` are positions in the list. A shoot is a run of joints that follow straight
+// on from one another, and are all soft or all hard. `shoot` is the first joint of this one's run.
+// `load` counts this joint and all that it carries, and those are the next ones in the list.
+pub data Limb {
+  wood: Wood,
+  parent: Int?,
+  is_fork: Bool,
+  shoot: Int,
+  load: Int = 1,
+  from: Vec2,
+  to: Vec2,
+  signal: Int,
+  passes_down: Int,
+  ahead: Opening,
+  side: Opening,
+}
+
+pub fn lay_out(trunk: Joint) -> List<Limb> {
+  var limbs = List<Limb>()
+  add(edit limbs, trunk, none, false)
+  limbs
+}
+
+fn add(edit limbs: List<Limb>, joint: Joint, parent: Int?, is_fork: Bool) {
+  place = limbs.size
+  var from = Vec2.zero(), shoot = place
+  if parent is some(below) {
+    from = limbs[below].to
+    if not is_fork and limbs[below].wood.is_hard == joint.wood.is_hard {
+      shoot = limbs[below].shoot
+    }
+  }
+
+  limbs.push(Limb {
+    wood: joint.wood,
+    parent,
+    is_fork,
+    shoot,
+    from,
+    to: from + stride(joint.wood.heading),
+    signal: joint.signal,
+    passes_down: joint.passes_down(),
+    ahead: opening(joint.ahead),
+    side: opening(joint.side),
+  })
+
+  // The joint straight ahead comes next, so that a shoot's joints are together in the list.
+  if joint.ahead is :joint(next) { add(edit limbs, next, place, false) }
+  if joint.side is :joint(first) { add(edit limbs, first, place, true) }
+  limbs[place].load = limbs.size - place
+}
+
+fn opening(outlet: Outlet) -> Opening {
+  match outlet {
+    :closed => :closed
+    :tip(sap) => :tip(sap)
+    :joint(_) => :joint
+  }
+}
+
+pub fn find(limbs: [Limb], id: Id) -> Int? { limbs.find_where(limb => limb.wood.id == id) }
+
+// The joints of the shoot that the joint at `place` belongs to.
+pub fn shoot_of(limbs: [Limb], place: Int) -> [Limb] {
+  first = limbs[place].shoot
+  var end = place + 1
+  while end < limbs.size and limbs[end].shoot == first { end += 1 }
+  limbs[first..end]
+}
+
+pub fn Limb.distance(self, at: Vec2) -> F32 {
+  span = @to - @from
+  along = ((at - @from).dot(span) / span.length_squared()).clamp(0, 1)
+  (at - @from.mix(@to, along)).length()
+}

@@ -1,0 +1,71 @@
+import ./calendar
+import ./garden { Garden, run_weeks }
+import ./limbs { Limb, lay_out }
+
+const level_wire = Wire { id: 1, from: vec2(0, 0.4), to: vec2(2, 0.4) }
+const upright_wire = Wire { id: 0, from: vec2(0, 0), to: vec2(0, 2.4) }
+
+// A maiden that was cut back in March, and has three new shoots by the end of April. The first
+// joint of the middle one is returned too.
+fn headed_back() -> (Garden, Int) {
+  var garden = Garden(0)
+  garden.make(:cut(6))
+  run_weeks(edit garden, 8)
+  middle = lay_out(garden.tree.trunk).first_where(limb => limb.parent == 4 and limb.is_fork)
+  (garden, (middle else panic("the bud didn't grow")).wood.id)
+}
+
+fn tied_to(garden: Garden, wire: Wire) -> List<Limb> {
+  lay_out(garden.tree.trunk).filter(limb => limb.wood.tie?.id == wire.id)
+}
+
+test "a tied shoot follows its wire all summer, and curls away from it the next" {
+  var (garden, shoot) = headed_back()
+  garden.make(:tie(shoot, level_wire))
+  run_weeks(edit garden, 40)
+  arm = tied_to(garden, level_wire)
+  expect arm.size == 7 and arm.all(limb => level_wire.distance(limb.to) < 0.02)
+
+  run_weeks(edit garden, 26)
+  expect tied_to(garden, level_wire).size == 7
+  laid = lay_out(garden.tree.trunk)
+  last = limbs.find(laid, arm[6].wood.id) else panic("the arm is gone")
+  expect limbs.shoot_of(laid, last + 1).any(limb => limb.to.y > 0.8)
+}
+
+test "a level shoot sets fruit, while an upright one grows twice as far and sets none" {
+  (start, shoot) = headed_back()
+  var level = copy start, upright = copy start
+  level.make(:tie(shoot, level_wire))
+  upright.make(:tie(shoot, upright_wire))
+  when_tied = tied_to(level, level_wire).size
+  run_weeks(edit level, calendar.weeks_per_year + 4)
+  run_weeks(edit upright, calendar.weeks_per_year + 4)
+  expect tied_to(level, level_wire).count(limb => limb.wood.spur is :pear(_)) >= 2
+  expect tied_to(upright, upright_wire).all(limb => limb.wood.spur is :bare)
+
+  expect tied_to(upright, upright_wire).size - when_tied
+    >= 2 * (tied_to(level, level_wire).size - when_tied)
+}
+
+test "a shoot can be tied until November, and not after" {
+  var (garden, shoot) = headed_back()
+  run_weeks(edit garden, calendar.wood_hardens - 9)
+  var in_october = copy garden
+  in_october.make(:tie(shoot, level_wire))
+  expect not tied_to(in_october, level_wire).is_empty()
+
+  garden.pass_week()
+  before = garden
+  garden.make(:tie(shoot, level_wire))
+  expect garden == before
+}
+
+test "a tip rests at the end of its wire" {
+  short = Wire { ..level_wire, to: vec2(0.5, 0.4) }
+  var (garden, shoot) = headed_back()
+  garden.make(:tie(shoot, short))
+  run_weeks(edit garden, 2 * calendar.weeks_per_year)
+  end = tied_to(garden, short).last() else panic("nothing is tied")
+  expect end.ahead is :tip(_) and 0.42 < end.to.x <= 0.5
+}
