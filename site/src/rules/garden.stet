@@ -1,6 +1,7 @@
 // A tree, the date, and the year's sap. This is what moves on from week to week.
 import ./calendar { Date }
 import ./laws
+import ./preview
 import ./sap { Ledger }
 import ./tree { Move, Tree }
 
@@ -31,7 +32,12 @@ fn years_sap(tree: Tree, reserve: Size) -> Size {
   max(income - upkeep, 0) + reserve / 2
 }
 
-pub fn Garden.make(edit self, move: Move) { @tree.make(move) }
+pub fn Garden.make(edit self, move: Move) {
+  // A move does just what its preview showed, and nothing else.
+  claim identical(self, Garden { ..old self, tree: preview.of(old @tree, move).tree })
+
+  @tree.make(move)
+}
 
 pub fn Garden.pass_week(edit self) {
   // What the ledger gives to shoots and fruit is exactly what the tree gains.

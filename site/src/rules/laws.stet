@@ -16,19 +16,36 @@ pub spec fn wood_stays_put(was: Joint, now: Joint) -> Bool {
     and (if was.side is :joint(a) and now.side is :joint(b) { wood_stays_put(a, b) } else { true })
 }
 
-// A sleeping bud stays asleep unless the signal that reaches it is below its threshold.
+// A bud that was asleep, or that's new, is only awake if the signal that reaches it is below its
+// threshold. The same goes for the bud that's left when a side shoot is cut off.
 pub spec fn buds_wake_by_signal(was: Joint, now: Joint) -> Bool {
-  (was.side is not :closed or now.side is :closed or now.signal < now.wood.threshold)
-    and (if was.ahead is :joint(a) and now.ahead is :joint(b) {
-      buds_wake_by_signal(a, b)
-    } else {
-      true
-    })
-    and (if was.side is :joint(a) and now.side is :joint(b) {
-      buds_wake_by_signal(a, b)
-    } else {
-      true
-    })
+  (not had_sleeping_bud(was, now) or sleeps_if_held(now))
+    and buds_beyond_wake_by_signal(was.ahead, now.ahead)
+    and buds_beyond_wake_by_signal(was.side, now.side)
+}
+
+spec fn buds_beyond_wake_by_signal(was: Outlet, now: Outlet) -> Bool {
+  match (was, now) {
+    (:joint(a), :joint(b)) => buds_wake_by_signal(a, b)
+    (_, :joint(new)) =>
+      sleeps_if_held(new) and new.ahead is not :joint(_) and new.side is not :joint(_)
+    else => true
+  }
+}
+
+spec fn had_sleeping_bud(was: Joint, now: Joint) -> Bool {
+  was.side is :closed or (was.side is :joint(_) and now.side is not :joint(_))
+}
+
+spec fn sleeps_if_held(joint: Joint) -> Bool {
+  joint.side is :closed or joint.signal < joint.wood.threshold
+}
+
+// Whether the joint `id` had a sleeping bud, which now hears less than its threshold.
+pub spec fn is_roused(was: Joint, now: Joint, id: Int) -> Bool {
+  (now.wood.id == id and had_sleeping_bud(was, now) and now.signal < now.wood.threshold)
+    or (was.ahead is :joint(a) and now.ahead is :joint(b) and is_roused(a, b, id))
+    or (was.side is :joint(a) and now.side is :joint(b) and is_roused(a, b, id))
 }
 
 // The sap that it took to build these joints, and what their tips hold toward the next ones.

@@ -1,0 +1,34 @@
+// What a move would do. It's found by making the move on a copy of the tree, so it can't disagree
+// with the real thing.
+import ./joint { Joint }
+import ./laws
+import ./tree { Move, Tree }
+import ./wood { Id }
+
+// `woken` has the joints whose buds would wake.
+pub data Preview { tree: Tree, woken: List<Id> }
+
+pub fn of(tree: Tree, move: Move) -> Preview {
+  claim every id: Id {
+    result.woken.has(id) == laws.is_roused(tree.trunk, result.tree.trunk, id)
+  }
+
+  var after = copy tree
+  after.make(move)
+  Preview { woken: woken_between(tree.trunk, after.trunk), tree: after }
+}
+
+fn woken_between(was: Joint, now: Joint) -> List<Id> {
+  proved require laws.buds_wake_by_signal(was, now)
+  claim every id: Id { result.has(id) == laws.is_roused(was, now, id) }
+
+  var woken = List<Id>()
+  if was.ahead is :joint(a) and now.ahead is :joint(b) { woken.append(woken_between(a, b)) }
+  match (was.side, now.side) {
+    (:joint(a), :joint(b)) => woken.append(woken_between(a, b))
+    (:closed, :tip(_) | :joint(_)) | (:joint(_), :tip(_)) => woken.push(now.wood.id)
+    else => {}
+  }
+
+  woken
+}
