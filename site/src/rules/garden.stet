@@ -1,13 +1,17 @@
-// A tree, the date, and the year's sap. This is what moves on from week to week.
+// A tree on its wires, the date, and the year's sap. This is what moves on from week to week.
 import ./calendar { Date }
 import ./laws
+import ./pattern { Pattern }
 import ./preview
 import ./sap { Ledger }
 import ./tree { Move, Tree }
+import ./wire { Wire }
 
 pub data Crop { pears: Int = 0, grams: Int = 0 }
 
 pub type Garden {
+  pub readonly pattern: Pattern,
+  pub readonly wires: List<Wire>,
   pub readonly tree: Tree,
   pub readonly sap: Ledger,
   pub readonly date: Date = Date {},
@@ -17,9 +21,10 @@ pub type Garden {
   // By the end of the summer, all the year's sap has been given out.
   claim @date.week < calendar.sap_ends or @sap.rising == 0
 
-pub fn Garden.new(seed: u16) -> Garden {
-  tree = Tree(Int(seed) * 10_000)
-  Garden { sap: Ledger(years_sap(tree, 0)), tree }
+pub fn Garden.new(pattern: Pattern, seed: u16) -> Garden {
+  wires = pattern.wires()
+  tree = Tree(Int(seed) * 10_000, stake: wires[0])
+  Garden { pattern, wires, sap: Ledger(years_sap(tree, 0)), tree }
 }
 
 // The roots give a fixed amount, and each joint's leaves add to it until they shade one another.

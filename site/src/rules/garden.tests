@@ -9,7 +9,7 @@ pub fn run_weeks(edit garden: Garden, weeks: Int) {
 }
 
 test "a maiden that's left alone races upward in its first summer, and banks what it can't use" {
-  var garden = Garden(0)
+  var garden = Garden(:ladder, 0)
   expect garden.sap.total == 3600 + 36 * 11
   run_weeks(edit garden, calendar.sap_ends)
   sap = garden.sap
@@ -23,7 +23,7 @@ test "a maiden that's left alone races upward in its first summer, and banks wha
 }
 
 test "nothing grows between September and March" {
-  var garden = Garden(0)
+  var garden = Garden(:ladder, 0)
   run_weeks(edit garden, calendar.sap_ends)
   in_september = garden.tree.trunk.count()
   run_weeks(edit garden, calendar.weeks_per_year - calendar.sap_ends + calendar.sap_starts)
@@ -31,7 +31,7 @@ test "nothing grows between September and March" {
 }
 
 test "half the reserve is carried into the next year" {
-  var garden = Garden(0)
+  var garden = Garden(:ladder, 0)
   run_weeks(edit garden, calendar.weeks_per_year - 1)
   (reserve, joints) = (garden.sap.reserve, garden.tree.trunk.count())
   garden.pass_week()
@@ -40,7 +40,7 @@ test "half the reserve is carried into the next year" {
 }
 
 test "a tree that's never pruned stays a size that can be drawn" {
-  var garden = Garden(each(0, 1, 2))
+  var garden = Garden(:ladder, each(0, 1, 2))
   run_weeks(edit garden, 40 * calendar.weeks_per_year)
   expect 100 < garden.tree.trunk.count() < 1500
 }

@@ -1,7 +1,8 @@
 // A tree laid out on the wall as a flat list, which is easier to search and to draw.
 import shading { Vec2 }
-import ./geometry { stride }
+import ./geometry { joint_length, stride }
 import ./joint { Joint, Outlet }
+import ./wire { Wire }
 import ./wood { Id, Wood }
 
 // An outlet, without the joints that it carries.
@@ -76,6 +77,16 @@ pub fn shoot_of(limbs: [Limb], place: Int) -> [Limb] {
   while end < limbs.size and limbs[end].shoot == first { end += 1 }
   limbs[first..end]
 }
+
+// Only a soft shoot can be tied, and a longer one can stretch to a farther wire.
+pub fn can_reach(shoot: [Limb], wire: Wire) -> Bool {
+  first = shoot.first() else return false
+  not first.wood.is_hard and wire.distance(first.from) < 0.2 + F32(shoot.size) * joint_length * 0.6
+}
+
+pub fn Limb.is_tied_to(self, wire: Wire) -> Bool { @wood.tie?.id == wire.id }
+
+pub fn Limb.middle(self) -> Vec2 { @from.mix(@to, 0.5) }
 
 pub fn Limb.distance(self, at: Vec2) -> F32 {
   span = @to - @from

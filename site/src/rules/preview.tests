@@ -10,7 +10,7 @@ test "a preview of a cut lists the buds that would wake, from the top down" {
 }
 
 test "tying a leader level weakens its signal, and the preview shows the bud that wakes" {
-  var garden = Garden(0)
+  var garden = Garden(:ladder, 0)
   run_weeks(edit garden, 8)
   preview = of(garden.tree, :tie(11, Wire { id: 0, from: vec2(0, 0.9), to: vec2(2, 0.9) }))
   expect preview.woken.size == 1
@@ -19,7 +19,7 @@ test "tying a leader level weakens its signal, and the preview shows the bud tha
 }
 
 test "cutting off the only shoot at a cut end wakes the bud at its scar" {
-  var garden = Garden(0)
+  var garden = Garden(:ladder, 0)
   garden.make(:cut(1))
   run_weeks(edit garden, 8)
   expect of(garden.tree, :cut(11)).woken == [0]

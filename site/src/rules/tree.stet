@@ -14,16 +14,22 @@ pub type Tree { pub readonly trunk: Joint, next_id: Id }
 
 // A maiden, as it comes from the nursery: one straight stem, a year old. Its joints are numbered up
 // from `first_id`, and since a joint's luck goes by its number, that makes each tree different.
-pub fn Tree.new(first_id: Id) -> Tree {
+pub fn Tree.new(first_id: Id, stake: Wire? = none) -> Tree {
   var above: Outlet = :tip(0)
   for k in reverse 1..maiden_joints {
-    above = :joint(Joint(maiden_wood(first_id + k), above, :closed))
+    above = :joint(Joint(maiden_wood(first_id + k, stake), above, :closed))
   }
 
-  Tree { trunk: Joint(maiden_wood(first_id), above, :closed), next_id: first_id + maiden_joints }
+  Tree {
+    trunk: Joint(maiden_wood(first_id, stake), above, :closed),
+    next_id: first_id + maiden_joints,
+  }
 }
 
-fn maiden_wood(id: Id) -> Wood { Wood(id, 0).after(:autumn) }
+fn maiden_wood(id: Id, stake: Wire?) -> Wood {
+  soft = if stake is some(wire) { Wood(id, 0).tied(wire, 0) } else { Wood(id, 0) }
+  soft.after(:autumn)
+}
 
 // All that a gardener can do to a tree.
 pub type Move = cut(Id) | tie(Id, Wire)

@@ -3,12 +3,12 @@ import ./garden { Garden, run_weeks }
 import ./limbs { Limb, lay_out }
 
 const level_wire = Wire { id: 1, from: vec2(0, 0.4), to: vec2(2, 0.4) }
-const upright_wire = Wire { id: 0, from: vec2(0, 0), to: vec2(0, 2.4) }
+const upright_wire = Wire { id: 2, from: vec2(0, 0), to: vec2(0, 2.4) }
 
 // A maiden that was cut back in March, and has three new shoots by the end of April. The first
 // joint of the middle one is returned too.
 fn headed_back() -> (Garden, Int) {
-  var garden = Garden(0)
+  var garden = Garden(:ladder, 0)
   garden.make(:cut(6))
   run_weeks(edit garden, 8)
   middle = lay_out(garden.tree.trunk).first_where(limb => limb.parent == 4 and limb.is_fork)
@@ -16,7 +16,7 @@ fn headed_back() -> (Garden, Int) {
 }
 
 fn tied_to(garden: Garden, wire: Wire) -> List<Limb> {
-  lay_out(garden.tree.trunk).filter(limb => limb.wood.tie?.id == wire.id)
+  lay_out(garden.tree.trunk).filter(limb => limb.is_tied_to(wire))
 }
 
 test "a tied shoot follows its wire all summer, and curls away from it the next" {

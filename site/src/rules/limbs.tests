@@ -1,0 +1,88 @@
+// These play at random, and check the rules by the places on the wall, which no claim mentions.
+import shading { vec2 }
+import ./garden { Garden }
+import ./gardener
+import ./pattern { Pattern }
+import ./preview
+import ./tree { Move }
+
+type Step = cut(u8) | tie(u8, u8) | wait(u8) | tend(u8)
+
+// A step's numbers choose a joint and a wire, from however many there are.
+fn move_of(step: Step, garden: Garden) -> Move? {
+  limbs = lay_out(garden.tree.trunk)
+  match step {
+    :cut(k) => :cut(limbs[limbs.size - 1 - k % limbs.size].wood.id)
+    :tie(k, w) =>
+      :tie(limbs[limbs[k % limbs.size].shoot].wood.id, garden.wires[w % garden.wires.size])
+    else => none
+  }
+}
+
+fn take_step(edit garden: Garden, step: Step) {
+  if move_of(step, garden) is some(move) { garden.make(move) }
+  if step is :tend(weeks) { gardener.tend(edit garden, weeks % 16) }
+  if step is :wait(weeks) {
+    for _ in 0..weeks % 16 { garden.pass_week() }
+  }
+}
+
+fn young_garden(pattern: Pattern, seed: u16) -> Garden {
+  var garden = Garden(pattern, seed)
+  gardener.tend(edit garden, 60)
+  garden
+}
+
+test "hardened wood is always where it hardened" (pattern: Pattern, seed: u16, steps: List<Step>) {
+  var garden = young_garden(pattern, seed), hardened = Map<Id, (Vec2, Vec2)>()
+  for step in steps {
+    take_step(edit garden, step)
+    limbs = lay_out(garden.tree.trunk)
+    expect Set.of(limbs.map(limb => limb.wood.id)).size == limbs.size
+    for limb in limbs.filter(limb => limb.wood.is_hard) {
+      expect hardened.get_or_insert(limb.wood.id, (limb.from, limb.to)) == (limb.from, limb.to)
+    }
+  }
+}
+
+test "a cut takes the joint and what it carries, and nothing else" (pattern: Pattern, k: u8) {
+  var garden = young_garden(pattern, 0)
+  limbs = lay_out(garden.tree.trunk)
+  place = 1 + k % (limbs.size - 1)
+  garden.make(:cut(limbs[place].wood.id))
+  kept = limbs[..place] + limbs[place + limbs[place].load..]
+  expect lay_out(garden.tree.trunk).map(limb => limb.wood.id) == kept.map(limb => limb.wood.id)
+}
+
+test "the buds that wake are those in the preview" (
+  pattern: Pattern,
+  seed: u16,
+  steps: List<Step>,
+) {
+  var garden = young_garden(pattern, seed)
+  for step in steps {
+    move = move_of(step, garden) else {
+      take_step(edit garden, step)
+      continue
+    }
+
+    (were_awake, shown) = (awake_buds(garden), preview.of(garden.tree, move).woken)
+    garden.make(move)
+    expect awake_buds(garden).filter(id => not were_awake.has(id)).sorted() == shown.sorted()
+  }
+}
+
+fn awake_buds(garden: Garden) -> List<Id> {
+  lay_out(garden.tree.trunk).filter(limb => limb.side is :tip(_)).map(limb => limb.wood.id)
+}
+
+test "a soft shoot reaches farther as it grows, and a hard one reaches nothing" {
+  var garden = Garden(:ladder, 0)
+  wire = Wire { id: 9, from: vec2(0.5, 0.88), to: vec2(2, 0.88) }
+  for _ in 0..8 { garden.pass_week() }
+  expect not can_reach(shoot_of(lay_out(garden.tree.trunk), 11), wire)
+
+  for _ in 0..8 { garden.pass_week() }
+  expect can_reach(shoot_of(lay_out(garden.tree.trunk), 11), wire)
+  expect not can_reach(shoot_of(lay_out(garden.tree.trunk), 10), garden.wires[0])
+}
