@@ -3,8 +3,10 @@ import browser
 import gpu
 import graphics
 import shading { vec2 }
+import ./play
 import ./scene/day { Day }
 import ./scene/framing { Framing }
+import ./scene/pose
 import ./scene/scene
 
 var screen: HTMLCanvasElement? = none
@@ -23,15 +25,24 @@ task find_gpu {
   }
 }
 
-task play {
+task animate {
   run while @has_gpu == true and @screen is some(canvas)
 
+  var last_frame = await Window.next_frame()
+  var twigs = pose.settled(play.limbs, Day { week: play.week(), seconds: 0, pixel: 0 })
   loop {
-    seconds = F32(await Window.next_frame() / 1000.0)
+    now = await Window.next_frame()
+
+    // A hidden tab gets no frames, so the gap is limited.
+    seconds = F32(min(now - last_frame, 250.0) / 1000.0)
+    last_frame = now
+    elapsed = pose.Elapsed { seconds, weeks: play.pass_time(seconds) }
+
     graphics.resize_to_display(canvas)
     framing = Framing { window: vec2(F32(canvas.width), F32(canvas.height)) }
-    day = Day { week: shading.modulo(seconds + 14, 48), seconds, pixel: framing.scale() }
-    scene.draw(canvas, framing.camera(), day)
+    day = Day { week: play.week(), seconds: F32(now / 1000.0), pixel: framing.scale() }
+    twigs = pose.follow(twigs, play.limbs, day, elapsed)
+    scene.draw(canvas, framing.camera(), day, play.garden.wires, twigs)
   }
 }
 

@@ -36,11 +36,17 @@ pub fn heading_ahead(wood: Wood) -> Heading {
   heading_of(wood.heading * 82 / 100 + luck(wood.id, 1, 11) - 5)
 }
 
-// A bud on a leaning branch breaks upward, and one at a cut end takes over as the leader.
+// Buds face left (-1) or right (1) by turns, except that on a leaning branch they face up.
+pub fn bud_side(wood: Wood) -> Int {
+  if wood.heading > 40 { return -1 }
+  if wood.heading < -40 { return 1 }
+  if wood.id.floor_mod(2) == 0 { -1 } else { 1 }
+}
+
+// A side shoot breaks at a wide angle, unless it's at a cut end and takes over as the leader.
 pub fn heading_aside(wood: Wood, is_at_cut: Bool) -> Heading {
-  side = if wood.heading > 40 { -1 } else if wood.heading < -40 { 1 } else { wood.bud_side() }
   spread = if is_at_cut { 14 } else { 50 + luck(wood.id, 2, 20) }
-  heading_of(wood.heading + side * spread)
+  heading_of(wood.heading + bud_side(wood) * spread)
 }
 
 // A tie guides a shoot for the rest of that summer. The next year's growth is free again.

@@ -46,11 +46,6 @@ pub fn Wood.with_pear_fed(self, drops: Size) -> Wood {
   if @spur is :pear(sap) { Wood { ..self, spur: :pear(sap + drops) } } else { self }
 }
 
-// Buds face left (-1) and right (1) by turns, more or less.
-pub fn Wood.bud_side(self) -> Int {
-  if @id.floor_mod(2) == 0 { -1 } else { 1 }
-}
-
 // ## The seasons
 
 // The moments of the year at which wood changes. Those that hold a number hold the year.
