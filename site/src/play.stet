@@ -11,10 +11,10 @@ var week_part: F32 = 0
 
 pub live limbs = lay_out(@garden.tree.trunk)
 
-// The first thing that a visitor sees is a fan that has had five years of care.
+// The first thing that a visitor sees is a ladder in blossom, after six years of care.
 fn showpiece() -> Garden {
-  var shown = Garden(:fan, 4)
-  gardener.tend(edit shown, 5 * weeks_per_year + 5)
+  var shown = Garden(:ladder, 4)
+  gardener.tend(edit shown, 6 * weeks_per_year + 5)
   shown
 }
 

@@ -80,8 +80,10 @@ fn Survey.is_spare(self, place: Int) -> Bool {
 
 fn Survey.tie(self, place: Int, wire: Wire, reason: Reason) -> Job? {
   shoot = shoot_of(@limbs, place)
-  if shoot.size < @shortest or not can_reach(shoot, wire) { return none }
-  Job { move: :tie(shoot[0].wood.id, wire), reason, at: shoot[shoot.size - 1].middle() }
+  last = shoot[shoot.size - 1]
+  can_wait = shoot.size < @shortest and last.ahead is :tip(_)
+  if can_wait or not can_reach(shoot, wire) { return none }
+  Job { move: :tie(shoot[0].wood.id, wire), reason, at: last.middle() }
 }
 
 // Cuts a little above the start of a wire, where the preview shows that enough buds will wake. Old
@@ -103,13 +105,17 @@ fn Survey.wake_buds(self, wire: Wire) -> Job? {
 
   below = try @limbs[level].parent
   is_still_coming = top < level + 4 and not growth.is_resting(@limbs[top].wood, @limbs[top].to)
-  if is_still_coming or below == 0 or not @is_expendable(below, level) { return none }
+  if is_still_coming or not @is_expendable(below, level) { return none }
   @cut(below, :renew)
 }
 
-// Whether a joint can go without costing the pattern any branch but the one at `level`.
+// Whether a joint can go without costing the pattern any branch but the one at `level`, and with a
+// bud left at the cut to carry that one on.
 fn Survey.is_expendable(self, place: Int, level: Int) -> Bool {
-  @carried(place).all(limb => limb.wood.tie is none or limb.wood.tie == @limbs[level].wood.tie)
+  stub = @limbs[place].parent else return false
+  (@limbs[place].is_fork or @limbs[stub].side is not :joint)
+    and @carried(place)
+      .all(limb => limb.wood.tie is none or limb.wood.tie == @limbs[level].wood.tie)
 }
 
 // How many buds a cut would wake near a place, besides the top one, which carries on the branch.

@@ -38,3 +38,11 @@ test "a tree that has run wild for years can be brought back" {
   tend(edit garden, 12 * weeks_per_year)
   expect filled(garden) == 100
 }
+
+// These once stalled, when a shoot that had been cut short was never tied, and was lost as a stray.
+test "a shoot that's cut before it's tied still carries on its branch" {
+  (pattern, seed) = each((Pattern.ladder, 17), (Pattern.fan, 5), (Pattern.lattice, 1))
+  var garden = Garden(pattern, u16(seed))
+  tend(edit garden, years_to_fill(pattern) * weeks_per_year)
+  expect filled(garden) == 100
+}

@@ -1,6 +1,7 @@
 // How thirsty a tip is, and which way it grows.
 import shading { Vec2 }
 import ./geometry { Heading, heading_of, lean }
+import ./wire { Wire }
 import ./wood { Id, Wood, luck }
 
 // These are all in drops of sap. A thirst is for one week.
@@ -52,11 +53,13 @@ pub fn heading_aside(wood: Wood, is_at_cut: Bool) -> Heading {
 // A tie guides a shoot for the rest of that summer. The next year's growth is free again.
 pub fn wood_ahead(parent: Wood, end: Vec2, id: Id) -> Wood {
   free = Wood(id, heading_ahead(parent))
-  if parent.tie is some(wire) and not parent.is_hard {
-    return free.tied(wire, wire.steer(end, parent.heading, false))
-  }
+  wire = parent.tie else return free
+  if parent.is_hard { free } else { tied(free, wire, wire.steer(end, parent.heading, false)) }
+}
 
-  free
+// Even tied wood is never quite straight.
+pub fn tied(wood: Wood, wire: Wire, heading: Heading) -> Wood {
+  wood.tied(wire, heading_of(heading + luck(wood.id, 4, 11) - 5))
 }
 
 pub fn wood_aside(parent: Wood, id: Id, is_at_cut: Bool) -> Wood {

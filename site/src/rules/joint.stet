@@ -93,7 +93,7 @@ pub fn Joint.tied(self, id: Id, wire: Wire, footing: Footing, is_held: Bool) -> 
   is_chosen = not @wood.is_hard and (is_held or @wood.id == id)
   tie = if is_chosen { some(wire) } else { @wood.tie }
   wood = if tie is some(guide) {
-    @wood.tied(guide, guide.steer(footing.base, footing.parent, footing.is_fork))
+    growth.tied(@wood, guide, guide.steer(footing.base, footing.parent, footing.is_fork))
   } else {
     @wood
   }

@@ -24,7 +24,8 @@ test "a tied shoot follows its wire all summer, and curls away from it the next"
   garden.make(:tie(shoot, level_wire))
   run_weeks(edit garden, 40)
   arm = tied_to(garden, level_wire)
-  expect arm.size == 7 and arm.all(limb => level_wire.distance(limb.to) < 0.02)
+  expect arm.size == 7 and arm[1..].all(limb => level_wire.distance(limb.to) < 0.02)
+  expect level_wire.distance(arm[0].to) < 0.03  // This one is still sweeping onto the wire.
 
   run_weeks(edit garden, 26)
   expect tied_to(garden, level_wire).size == 7

@@ -20,7 +20,7 @@ pub data Look {
 }
 
 // `height` is how many joints lie between this one and the ground.
-pub data Twig { limb: Limb, look: Look, from: Vec2, to: Vec2, height: Int }
+pub data Twig { limb: Limb, look: Look, from: Vec2, to: Vec2, base_radius: F32, height: Int }
 
 // How much time a frame has taken, by the clock and by the calendar.
 pub data Elapsed { seconds: F32, weeks: F32 }
@@ -81,17 +81,20 @@ fn place(limbs: [Limb], day: Day, look_of: fn(Limb) -> Look) -> List<Twig> {
   var twigs = List<Twig>()
   for k, limb in limbs {
     look = look_of(limb)
-    (from, height) = if limb.parent is some(below) {
-      (twigs[below].to, twigs[below].height + 1)
-    } else {
-      (Vec2.zero(), 0)
+
+    // A joint tapers from its parent's thickness, and the trunk flares at the ground.
+    var from = Vec2.zero(), base_radius = look.radius * 1.3, height = 0
+    if limb.parent is some(below) {
+      from = twigs[below].to
+      base_radius = min(base_radius, twigs[below].look.radius)
+      height = twigs[below].height + 1
     }
 
     // Only soft wood that isn't tied can sway, and it does so most toward its tip.
     is_loose = not limb.wood.is_hard and limb.wood.tie is none
     sway = if is_loose { day.breeze(from) * min(F32(k - limb.shoot), 8) * 0.45 } else { 0 }
     to = from + direction(look.angle + sway) * joint_length * look.grown
-    twigs.push(Twig { limb, look, from, to, height })
+    twigs.push(Twig { limb, look, from, to, base_radius, height })
   }
 
   twigs

@@ -1,50 +1,19 @@
 // Draws the garden, from the back to the front.
 import browser
-import gpu
-import graphics { Frame, RenderPass, Texture }
+import graphics { Frame, Texture }
 import shading { Camera2d, Vec2, black, direction, transparent }
 import ../rules/wire { Wire }
 import ./backdrop
+import ./cast { Cast }
 import ./day { Day }
+import ./pears
 import ./pose { Twig }
-import ./stems { Stem }
-
-// The things that stand in front of the wall, sorted by the shader that draws them.
-data Cast { wires: List<Stem> = [], stems: List<Stem> = [] }
-
-fn Cast.add_twigs(edit self, twigs: [Twig], opacity: F32) {
-  // The thickest wood goes on last, and covers the joins.
-  for twig in reverse twigs {
-    stems.add_wood(edit @stems, twig, base_radius(twigs, twig), opacity)
-  }
-
-  for twig in twigs { stems.add_details(edit @stems, twig, opacity) }
-}
-
-// A joint tapers from its parent's thickness, and the trunk flares at the ground.
-fn base_radius(twigs: [Twig], twig: Twig) -> F32 {
-  below = twig.limb.parent else return twig.look.radius * 1.35
-  min(twigs[below].look.radius, twig.look.radius * 1.3)
-}
-
-fn Cast.draw(self, edit pass: RenderPass, day: Day) {
-  draw_stems(edit pass, @wires, day)
-  draw_stems(edit pass, @stems, day)
-}
-
-fn draw_stems(edit pass: RenderPass, list: [Stem], day: Day) {
-  pass.draw_quads(
-    gpu.Buffer.of(list),
-    :alpha,
-    stem => stem.quad(day),
-    (pixel, stem) => stem.color_at(pixel, day),
-  )
-}
 
 pub fn draw(canvas: HTMLCanvasElement, camera: Camera2d, day: Day, wires: [Wire], twigs: [Twig]) {
   var cast = Cast {}
-  for wire in wires { stems.add_wire(edit cast.wires, wire) }
-  cast.add_twigs(twigs, 1)
+  cast.add_wires(wires)
+  cast.add_twigs(twigs, day, 1)
+  pears.add_basket(edit cast.props, day)
 
   var frame = Frame.new(canvas)
   layer = frame.render_to_texture(frame.width, frame.height, transparent, (edit pass) => {

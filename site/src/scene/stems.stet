@@ -31,12 +31,11 @@ pub fn add_wire(edit stems: List<Stem>, wire: Wire) {
   }
 }
 
-// `base_radius` is the thickness of the wood where it leaves its parent.
-pub fn add_wood(edit stems: List<Stem>, twig: Twig, base_radius: F32, opacity: F32) {
+pub fn add_wood(edit stems: List<Stem>, twig: Twig, opacity: F32) {
   look = twig.look
   roughness = smoothstep(0.012, 0.03, look.radius)
   color = soft_green.mix(young_bark.mix(old_bark, roughness), look.hardness)
-  radii = vec2(base_radius, look.radius)
+  radii = vec2(twig.base_radius, look.radius)
   stems.push(Stem { from: twig.from, to: twig.to, radii, color, roughness, opacity })
 }
 
