@@ -3,11 +3,11 @@ import browser
 import gpu
 import graphics
 import shading { vec2 }
+import ./hand
 import ./play
-import ./scene/day { Day }
-import ./scene/framing { Framing }
-import ./scene/pose
+import ./scene/pose { Elapsed }
 import ./scene/scene
+import ./scene/stage { Stage }
 
 var screen: HTMLCanvasElement? = none
 var has_gpu: Bool? = none
@@ -29,26 +29,46 @@ task animate {
   run while @has_gpu == true and @screen is some(canvas)
 
   var last_frame = await Window.next_frame()
-  var twigs = pose.settled(play.limbs, Day { week: play.week(), seconds: 0, pixel: 0 })
+  var stage = Stage(play.limbs, play.week())
   loop {
     now = await Window.next_frame()
 
     // A hidden tab gets no frames, so the gap is limited.
     seconds = F32(min(now - last_frame, 250.0) / 1000.0)
     last_frame = now
-    elapsed = pose.Elapsed { seconds, weeks: play.pass_time(seconds) }
+    advance(edit stage, canvas, seconds)
+    scene.draw(canvas, hand.framing.camera(), stage, play.garden, hand.aim)
+  }
+}
 
-    graphics.resize_to_display(canvas)
-    framing = Framing { window: vec2(F32(canvas.width), F32(canvas.height)) }
-    day = Day { week: play.week(), seconds: F32(now / 1000.0), pixel: framing.scale() }
-    twigs = pose.follow(twigs, play.limbs, day, elapsed)
-    scene.draw(canvas, framing.camera(), day, play.garden.wires, twigs)
+fn advance(edit stage: Stage, canvas: HTMLCanvasElement, seconds: F32) {
+  graphics.resize_to_display(canvas)
+  hand.resize(vec2(F32(canvas.client_width), F32(canvas.client_height)))
+  pixel = hand.framing.camera().size.x / F32(max(canvas.width, 1))
+  weeks = play.pass_time(seconds * hand.pace())
+  stage.pass_time(play.week(), seconds, pixel, if hand.aim is none { 0 } else { 0.8 })
+
+  // A shoot that's being dragged bends with the hand, before anything has been tied.
+  if hand.aim is some(aim) and aim.intent is not :cut {
+    stage.follow(aim.after, Elapsed { seconds, weeks })
+  } else {
+    stage.follow(play.limbs, Elapsed { seconds, weeks })
   }
 }
 
 view Page() {
   <main>
-    <canvas role="img" aria-label="A garden wall" on.mount={@screen = element}></canvas>
+    <canvas
+      role="img"
+      aria-label="A pear tree on a garden wall. Click its wood to cut it, or drag a green shoot onto a wire."
+      class.aiming={hand.aim is not none}
+      on.mount={@screen = element}
+      on.pointerdown={hand.press(event)}
+      on.pointermove={hand.move(event)}
+      on.pointerup={hand.lift(event)}
+      on.pointerleave={hand.leave()}
+      on.pointercancel={hand.let_go()}
+    ></canvas>
     if @has_gpu == false { <p>"This page needs WebGPU."</p> }
   </main>
 }

@@ -3,6 +3,7 @@ import ./rules/calendar { weeks_per_year }
 import ./rules/garden { Garden }
 import ./rules/gardener
 import ./rules/limbs { lay_out }
+import ./rules/tree { Move }
 
 pub var garden = showpiece()
 
@@ -17,6 +18,8 @@ fn showpiece() -> Garden {
   gardener.tend(edit shown, 6 * weeks_per_year + 5)
   shown
 }
+
+pub fn make(move: Move) { @garden.make(move) }
 
 pub fn week() -> F32 { F32(@garden.date.week) + @week_part }
 

@@ -1,19 +1,35 @@
 // Draws the garden, from the back to the front.
 import browser
+import gpu
 import graphics { Frame, Texture }
 import shading { Camera2d, Vec2, black, direction, transparent }
-import ../rules/wire { Wire }
+import ../aim { Aim }
+import ../rules/garden { Garden }
 import ./backdrop
 import ./cast { Cast }
 import ./day { Day }
+import ./marks { Mark }
 import ./pears
-import ./pose { Twig }
+import ./stage { Stage }
 
-pub fn draw(canvas: HTMLCanvasElement, camera: Camera2d, day: Day, wires: [Wire], twigs: [Twig]) {
-  var cast = Cast {}
-  cast.add_wires(wires)
-  cast.add_twigs(twigs, day, 1)
+// `aim` is the move that's being thought about, if there is one.
+pub fn draw(canvas: HTMLCanvasElement, camera: Camera2d, stage: Stage, garden: Garden, aim: Aim?) {
+  day = stage.day
+  var cast = Cast {}, lights = List<Mark>()
+  cast.add_wires(garden.wires)
+  stage.add_to(edit cast, edit lights)
   pears.add_basket(edit cast.props, day)
+  if aim is some(planned) {
+    marks.add_signal(edit lights, stage.twigs, planned.after, min(day.dusk * 1.6, 1))
+    marks.add_aim(edit lights, stage.twigs, planned, day)
+  } else {
+    marks.add_signal(
+      edit lights,
+      stage.twigs,
+      stage.twigs.map(twig => twig.limb),
+      min(day.dusk * 1.6, 1),
+    )
+  }
 
   var frame = Frame.new(canvas)
   layer = frame.render_to_texture(frame.width, frame.height, transparent, (edit pass) => {
@@ -28,8 +44,15 @@ pub fn draw(canvas: HTMLCanvasElement, camera: Camera2d, day: Day, wires: [Wire]
       shadow = pixel.sample(shadows, pixel.uv).a
       behind = day.dimmed(backdrop.color_at(day, pixel.position_2d(), shadow))
       front = pixel.sample(layer, pixel.uv)
-      behind * (1 - front.a) + front.rgb()
+      behind * (1 - front.a) + front.rgb() * (1 - day.dusk * 0.35)
     })
+
+    pass.draw_quads(
+      gpu.Buffer.of(lights),
+      :alpha,
+      mark => mark.quad(day),
+      (pixel, mark) => mark.color_at(pixel, day),
+    )
   })
 }
 

@@ -1,0 +1,62 @@
+// What the gardener's hand is about to do, and what would come of it.
+import shading { Vec2 }
+import ./rules/garden { Garden }
+import ./rules/limbs { Limb, can_reach, lay_out, shoot_of }
+import ./rules/preview
+import ./rules/tree { Move }
+import ./rules/wire { Wire }
+import ./rules/wood { Id }
+
+// `pull` is a soft shoot that's being bent, but isn't over any wire that it can reach. `strain` is
+// a pull on hardened wood.
+pub type Intent = cut | tie(Wire) | pull | strain
+
+// `place` is where the joint in hand is among the tree's limbs. `after` has the limbs as they would
+// be, and `woken` has the joints whose buds would wake.
+pub data Aim {
+  intent: Intent,
+  place: Int,
+  move: Move?,
+  after: List<Limb>,
+  woken: List<Id> = [],
+  reachable: List<Wire> = [],
+}
+
+// The joint nearest to a place, if any is within `reach`. The one in the ground can't be taken.
+pub fn joint_at(limbs: [Limb], at: Vec2, reach: F32) -> Id? {
+  nearest = try limbs[1..].min_by(limb => limb.distance(at))
+  if nearest.distance(at) < reach { nearest.wood.id } else { none }
+}
+
+pub fn of_move(garden: Garden, limbs: [Limb], move: Move) -> Aim? {
+  (id, intent) = match move {
+    :cut(id) => (id, Intent.cut)
+    :tie(id, wire) => (id, Intent.tie(wire))
+  }
+
+  place = try limbs.find_where(limb => limb.wood.id == id)
+  outcome = preview.of(garden.tree, move)
+  Aim { intent, place, move, after: lay_out(outcome.tree.trunk), woken: outcome.woken }
+}
+
+// A shoot snaps to a wire that's this near to the hand.
+const snap: F32 = 0.16
+
+// The aim of a hand that has taken hold of the joint `id`, and has moved to `at`.
+pub fn of_drag(garden: Garden, limbs: [Limb], id: Id, at: Vec2) -> Aim? {
+  place = try limbs.find_where(limb => limb.wood.id == id)
+  if limbs[place].wood.is_hard {
+    return Aim { intent: :strain, place, move: none, after: limbs }
+  }
+
+  shoot = shoot_of(limbs, place)
+  reachable = garden.wires.filter(wire => can_reach(shoot, wire))
+  if reachable.min_by(wire => wire.distance(at)) is some(wire) and wire.distance(at) < snap {
+    return Aim { ..try of_move(garden, limbs, :tie(shoot[0].wood.id, wire)), reachable }
+  }
+
+  // It's bent as if along a wire to the hand, but there's no move to make, so it will spring back.
+  to_hand = Wire { id: -1, from: shoot[0].from, to: at }
+  bent = try of_move(garden, limbs, :tie(shoot[0].wood.id, to_hand))
+  Aim { ..bent, intent: :pull, move: none, reachable }
+}

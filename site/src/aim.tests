@@ -1,0 +1,39 @@
+import shading { vec2 }
+import ./rules/garden { run_weeks }
+
+// A maiden in May, whose soft leader runs from 0.88 m to about 1.35 m.
+fn garden_in_may() -> Garden {
+  var garden = Garden(:ladder, 0)
+  run_weeks(edit garden, 11)
+  garden
+}
+
+fn drag(id: Id, x: F32, y: F32) -> Aim {
+  garden = garden_in_may()
+  of_drag(garden, lay_out(garden.tree.trunk), id, vec2(x, y)) else panic("there's no such joint")
+}
+
+test "the nearest joint is picked, but not from afar, and never the one in the ground" {
+  limbs = lay_out(Garden(:ladder, 0).tree.trunk)
+  expect joint_at(limbs, vec2(0.04, 0.69), 0.06) == 8
+  expect joint_at(limbs, vec2(0.07, 0.69), 0.06) is none
+  expect joint_at(limbs, vec2(0, 0.04), 0.06) == 1
+}
+
+test "dragging any joint of a soft shoot onto a wire ties the whole shoot to it" {
+  wires = garden_in_may().wires
+  expect drag(14, 0.6, 1.1).move == some(:tie(11, wires[3]))
+  expect drag(12, -0.6, 1.0).move == some(:tie(11, wires[4]))
+}
+
+test "a shoot follows the hand between wires, or to one that's out of reach, but isn't tied" {
+  aim = drag(14, 0.8, each(0.8, 2.0))
+  expect aim.intent is :pull and aim.move is none
+  expect aim.after[16].to.x > 0.2
+}
+
+test "hardened wood doesn't follow the hand at all" {
+  aim = drag(8, 0.6, 0.56)
+  expect aim.intent is :strain and aim.move is none
+  expect aim.after == lay_out(garden_in_may().tree.trunk)
+}

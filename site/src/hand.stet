@@ -1,0 +1,86 @@
+// The pointer. Resting on wood previews a cut, a click makes it, and a drag bends a shoot.
+import shading { Vec2, vec2 }
+import ./aim as aiming { Aim }
+import ./play
+import ./rules/wood { Id }
+import ./scene/framing { Framing }
+
+// A press on a joint. It becomes a drag once it has moved away from the pixel where it began.
+data Grip { id: Id, start: Vec2, is_drag: Bool = false }
+
+// These are in the page's pixels.
+const slack: F32 = 7
+const mouse_reach: F32 = 16
+const finger_reach: F32 = 26
+
+pub var framing = Framing {}
+var pointer: Vec2? = none
+var reach = mouse_reach
+var grip: Grip? = none
+
+// A finger can't hover, so its first tap only previews a cut. This is the joint that it chose.
+var tapped: Id? = none
+
+live hovered = joint_under(@pointer)
+live dragged_to = if @grip?.is_drag == true { @pointer } else { none }
+live chosen = @grip?.id else @tapped else @hovered
+
+pub live aim = current_aim()
+pub live is_touching = @tapped is not none
+
+fn joint_under(pixel: Vec2?) -> Id? {
+  aiming.joint_at(play.limbs, @framing.place_under(try pixel), @reach * @framing.scale())
+}
+
+fn current_aim() -> Aim? {
+  id = try @chosen
+  if @dragged_to is some(pixel) {
+    return aiming.of_drag(play.garden, play.limbs, id, @framing.place_under(pixel))
+  }
+
+  aiming.of_move(play.garden, play.limbs, :cut(id))
+}
+
+// Time stops while wood is held, and crawls while it's being looked at.
+pub fn pace() -> F32 {
+  if @aim is none { 1 } else if @grip is not none or @is_touching { 0 } else { 0.2 }
+}
+
+pub fn resize(window: Vec2) {
+  if window != @framing.window { @framing.window = window }
+}
+
+fn pixel_of(event: PointerEvent) -> Vec2 { vec2(F32(event.x), F32(event.y)) }
+
+pub fn press(event: PointerEvent) {
+  if event.button != 0 { return }
+  @reach = if event.touch { finger_reach } else { mouse_reach }
+  @pointer = pixel_of(event)
+  @grip = @hovered.map(id => Grip { id, start: pixel_of(event) })
+}
+
+pub fn move(event: PointerEvent) {
+  @pointer = pixel_of(event)
+  if @grip is some(held) and (pixel_of(event) - held.start).length() > slack {
+    @grip = Grip { ..held, is_drag: true }
+  }
+}
+
+pub fn lift(event: PointerEvent) {
+  (held, planned, previewed) = (@grip, @aim?.move, @tapped)
+  let_go()
+  if held is none { return }
+  if event.touch and planned is some(:cut(id)) and previewed != id {
+    @tapped = id
+  } else if planned is some(move) {
+    play.make(move)
+  }
+}
+
+// The pointer is forgotten until it next moves, so that the result of a cut isn't hidden by the
+// preview of another.
+pub fn let_go() { (@pointer, @grip, @tapped) = (none, none, none) }
+
+pub fn leave() {
+  if @grip is none { @pointer = none }
+}
