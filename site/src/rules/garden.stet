@@ -32,8 +32,8 @@ pub fn Garden.new(pattern: Pattern, seed: u16) -> Garden {
 // pruned. Half the reserve is burned to get through the winter.
 fn years_sap(tree: Tree, reserve: Size) -> Size {
   joints = tree.trunk.count()
-  income = 3600 + 36 * min(joints, 320)
-  upkeep = 24 * max(joints - 450, 0)
+  income = 3600 + 48 * min(joints, 320)
+  upkeep = 30 * max(joints - 450, 0)
   max(income - upkeep, 0) + reserve / 2
 }
 
@@ -79,5 +79,5 @@ pub fn Garden.pass_week(edit self) {
 
 // A pear that had all the sap it wanted weighs a little over 200 grams.
 fn crop_of(pears: [Size]) -> Crop {
-  Crop { pears: pears.size, grams: pears.sum(sap => sap * 3 / 2) }
+  Crop { pears: pears.size, grams: pears.sum(sap => sap * 5 / 2) }
 }

@@ -10,11 +10,11 @@ pub fn run_weeks(edit garden: Garden, weeks: Int) {
 
 test "a maiden that's left alone races upward in its first summer, and banks what it can't use" {
   var garden = Garden(:ladder, 0)
-  expect garden.sap.total == 3600 + 36 * 11
+  expect garden.sap.total == 3600 + 48 * 11
   run_weeks(edit garden, calendar.sap_ends)
   sap = garden.sap
-  expect sap.rising == 0 and sap.fruit == 0 and sap.shoots + sap.reserve == 3996
-  expect sap.reserve > 3996 / 10
+  expect sap.rising == 0 and sap.fruit == 0 and sap.shoots + sap.reserve == 4128
+  expect sap.reserve > 4128 / 10
 
   // The leader gets so far ahead that the lowest buds stop hearing it. They take a share of its
   // sap, so it makes 15 joints of the 17 that it could.
@@ -36,7 +36,7 @@ test "half the reserve is carried into the next year" {
   (reserve, joints) = (garden.sap.reserve, garden.tree.trunk.count())
   garden.pass_week()
   expect garden.date == Date { year: 2 }
-  expect garden.sap == Ledger(3600 + 36 * joints + reserve / 2)
+  expect garden.sap == Ledger(3600 + 48 * joints + reserve / 2)
 }
 
 test "a tree that's never pruned stays a size that can be drawn" {

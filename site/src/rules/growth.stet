@@ -7,7 +7,7 @@ import ./wood { Id, Wood, luck }
 // These are all in drops of sap. A thirst is for one week.
 pub const joint_cost = 100
 pub const woken_bud_thirst = 60
-const pear_thirst = 8
+const pear_thirst = 5
 
 // Upright shoots race away, at more than twice the pace of level ones.
 pub fn vigor(heading: Heading) -> Size { 72 - lean(heading) * 42 / 90 }

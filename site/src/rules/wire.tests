@@ -24,29 +24,29 @@ test "a tied shoot follows its wire all summer, and curls away from it the next"
   garden.make(:tie(shoot, level_wire))
   run_weeks(edit garden, 40)
   arm = tied_to(garden, level_wire)
-  expect arm.size == 7 and arm[1..].all(limb => level_wire.distance(limb.to) < 0.02)
+  expect arm.size == 8 and arm[1..].all(limb => level_wire.distance(limb.to) < 0.02)
   expect level_wire.distance(arm[0].to) < 0.03  // This one is still sweeping onto the wire.
 
   run_weeks(edit garden, 26)
-  expect tied_to(garden, level_wire).size == 7
+  expect tied_to(garden, level_wire).size == 8
   laid = lay_out(garden.tree.trunk)
-  last = limbs.find(laid, arm[6].wood.id) else panic("the arm is gone")
+  last = limbs.find(laid, arm[7].wood.id) else panic("the arm is gone")
   expect limbs.shoot_of(laid, last + 1).any(limb => limb.to.y > 0.8)
 }
 
+// Both are on one tree, so that they share its sap, and only their headings differ.
 test "a level shoot sets fruit, while an upright one grows twice as far and sets none" {
-  (start, shoot) = headed_back()
-  var level = copy start, upright = copy start
-  level.make(:tie(shoot, level_wire))
-  upright.make(:tie(shoot, upright_wire))
-  when_tied = tied_to(level, level_wire).size
-  run_weeks(edit level, calendar.weeks_per_year + 4)
-  run_weeks(edit upright, calendar.weeks_per_year + 4)
-  expect tied_to(level, level_wire).count(limb => limb.wood.spur is :pear(_)) >= 2
-  expect tied_to(upright, upright_wire).all(limb => limb.wood.spur is :bare)
+  var (garden, shoot) = headed_back()
+  leader = lay_out(garden.tree.trunk).first_where(limb => limb.parent == 5) else panic("no leader")
+  garden.make(:tie(shoot, level_wire))
+  garden.make(:tie(leader.wood.id, upright_wire))
+  (level_was, upright_was) = (tied_to(garden, level_wire).size, tied_to(garden, upright_wire).size)
 
-  expect tied_to(upright, upright_wire).size - when_tied
-    >= 2 * (tied_to(level, level_wire).size - when_tied)
+  run_weeks(edit garden, calendar.weeks_per_year + 4)
+  (level, upright) = (tied_to(garden, level_wire), tied_to(garden, upright_wire))
+  expect level.count(limb => limb.wood.spur is :pear(_)) >= 2
+  expect upright.all(limb => limb.wood.spur is :bare)
+  expect upright.size - upright_was >= 2 * (level.size - level_was)
 }
 
 test "a shoot can be tied until November, and not after" {

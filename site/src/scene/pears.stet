@@ -22,7 +22,7 @@ pub fn add_pear(edit pears: List<Pear>, twig: Twig, day: Day, opacity: F32) {
   luck = random(twig.id() *% 40 +% 7)
   hanging = Pear {
     stalk: stems.spur_end(twig) + vec2((luck - 0.5) * 0.02, -0.02),
-    size: 0.03 + 0.0125 * sqrt(twig.look.pear),
+    size: 0.025 + 0.0145 * sqrt(twig.look.pear),
     swing: (luck - 0.5) * 0.35 + day.breeze(twig.to) * 0.06,
     ripeness: smoothstep(15 + luck * 3, 25 + luck * 3, day.week),
     opacity: opacity * saturate(twig.look.pear / 4),
