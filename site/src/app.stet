@@ -3,11 +3,14 @@ import browser
 import gpu
 import graphics
 import shading { vec2 }
+import widgets/tooltips { Tooltips }
 import ./hand
+import ./panels { Almanac, SapLedger }
 import ./play
 import ./scene/pose { Elapsed }
 import ./scene/scene
 import ./scene/stage { Stage }
+import ./toolbar { Toolbar }
 
 var screen: HTMLCanvasElement? = none
 var has_gpu: Bool? = none
@@ -30,8 +33,10 @@ task animate {
 
   var last_frame = await Window.next_frame()
   var stage = Stage(play.limbs, play.week())
+  var swaps_seen = play.swaps
   loop {
     now = await Window.next_frame()
+    if replace(edit swaps_seen, play.swaps) != play.swaps { stage.swap(play.limbs, play.week()) }
 
     // A hidden tab gets no frames, so the gap is limited.
     seconds = F32(min(now - last_frame, 250.0) / 1000.0)
@@ -46,7 +51,8 @@ fn advance(edit stage: Stage, canvas: HTMLCanvasElement, seconds: F32) {
   hand.resize(vec2(F32(canvas.client_width), F32(canvas.client_height)))
   pixel = hand.framing.camera().size.x / F32(max(canvas.width, 1))
   weeks = play.pass_time(seconds * hand.pace())
-  stage.pass_time(play.week(), seconds, pixel, if hand.aim is none { 0 } else { 0.8 })
+  dusk: F32 = if play.shows_signal { 1 } else if hand.aim is not none { 0.7 } else { 0 }
+  stage.pass_time(play.week(), seconds, pixel, dusk)
 
   // A shoot that's being dragged bends with the hand, before anything has been tied.
   if hand.aim is some(aim) and aim.intent is not :cut {
@@ -57,7 +63,7 @@ fn advance(edit stage: Stage, canvas: HTMLCanvasElement, seconds: F32) {
 }
 
 view Page() {
-  <main>
+  <main class="light">
     <canvas
       role="img"
       aria-label="A pear tree on a garden wall. Click its wood to cut it, or drag a green shoot onto a wire."
@@ -69,6 +75,12 @@ view Page() {
       on.pointerleave={hand.leave()}
       on.pointercancel={hand.let_go()}
     ></canvas>
-    if @has_gpu == false { <p>"This page needs WebGPU."</p> }
+    <Almanac/>
+    <SapLedger/>
+    <div class="bench"><Toolbar/></div>
+    if @has_gpu == false {
+      <p class="panel no-gpu">"This garden needs a browser with WebGPU."</p>
+    }
+    <Tooltips/>
   </main>
 }

@@ -1,16 +1,34 @@
-// The state of play: the garden, and the clock that moves it on.
+// The state of play: the garden, the clock that moves it on, and the way back.
+import extra/undo { History }
 import ./rules/calendar { weeks_per_year }
 import ./rules/garden { Garden }
 import ./rules/gardener
 import ./rules/limbs { lay_out }
+import ./rules/pattern { Pattern, percent_filled }
 import ./rules/tree { Move }
 
+// `waiting` is a pause that ends by itself at the next move.
+pub table Pace | rate: F32 {
+  waiting      | 0.0
+  paused       | 0.0
+  steady       | 1.0
+  fast         | 3.0
+}
+
 pub var garden = showpiece()
+pub var pace = Pace.steady
+pub var shows_signal = false
+
+// This goes up whenever the garden is swapped for another, and doesn't grow into it.
+pub var swaps = 0
 
 // How much of this week has gone by, from 0 to 1.
 var week_part: F32 = 0
+var history = History<Garden>.new(max_steps: 50)
 
 pub live limbs = lay_out(@garden.tree.trunk)
+pub live filled = percent_filled(@garden.wires, @limbs)
+pub live can_undo = @history.can_undo()
 
 // The first thing that a visitor sees is a ladder in blossom, after six years of care.
 fn showpiece() -> Garden {
@@ -19,13 +37,42 @@ fn showpiece() -> Garden {
   shown
 }
 
-pub fn make(move: Move) { @garden.make(move) }
+pub fn plant(pattern: Pattern) {
+  @history.record(@garden)
+  @garden = Garden(pattern, u16(Random.below(10_000)))
+  start_over()
+}
+
+pub fn make(move: Move) {
+  @history.record(@garden)
+  @garden.make(move)
+  if @pace is :waiting { @pace = :steady }
+}
+
+// Turns the calendar back to just before the last move, so that it can be thought about again.
+pub fn undo() {
+  if @history.undo(edit @garden) { start_over() }
+}
+
+fn start_over() {
+  @swaps += 1
+  @week_part = 0
+  @pace = :waiting
+}
+
+pub fn set_pace(chosen: Pace) { @pace = chosen }
+
+pub fn toggle_pause() {
+  @pace = if @pace.rate == 0 { :steady } else { :paused }
+}
+
+pub fn toggle_signal() { @shows_signal = not @shows_signal }
 
 pub fn week() -> F32 { F32(@garden.date.week) + @week_part }
 
 // Little happens in midwinter, so it's hurried through.
 fn weeks_per_second() -> F32 {
-  if @garden.date.week >= 38 { 1.7 } else { 0.85 }
+  @pace.rate * (if @garden.date.week >= 38 { 1.7 } else { 0.85 })
 }
 
 // Moves the calendar on, and returns how many weeks went by.

@@ -24,6 +24,12 @@ pub fn Stage.new(limbs: [Limb], week: F32) -> Stage {
   Stage { twigs: pose.settled(limbs, day), day }
 }
 
+// Shows a different tree at once, without the old one falling or the new one growing.
+pub fn Stage.swap(edit self, limbs: [Limb], week: F32) {
+  day = Day { ..@day, week }
+  self = Stage { twigs: pose.settled(limbs, day), day }
+}
+
 pub fn Stage.pass_time(edit self, week: F32, seconds: F32, pixel: F32, dusk: F32) {
   @day = Day {
     week,

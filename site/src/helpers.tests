@@ -1,0 +1,52 @@
+// Steps for the page's tests. The GPU here is drawn in software, so it's only on for a look.
+import test_tabs { BrowserTab, TestColor, css, open_blank_tab, wait }
+import shading { Vec2, vec2 }
+
+// In a window of 960 by 600, the garden is 3.7 m high, and the middle is 1.2 m above the ground.
+const pixels_per_meter = 600.0 / 3.7
+
+pub fn pixel_of(at: Vec2) -> (F64, F64) {
+  (480.0 + F64(at.x) * pixels_per_meter, 300.0 - (F64(at.y) - 1.2) * pixels_per_meter)
+}
+
+pub fn open_garden() -> BrowserTab {
+  tab = open_blank_tab()
+  tab.add_gpu()
+  tab.resize(960, 600)
+  tab.set_frame_rate(5)
+  tab.visit("/")
+  tab.set_gpu_drawing(false)
+  tab
+}
+
+// Draws two frames, and leaves the second on the canvas.
+pub fn look(tab: BrowserTab) {
+  tab.set_gpu_drawing(true)
+  wait(400ms)
+}
+
+pub fn look_away(tab: BrowserTab) { tab.set_gpu_drawing(false) }
+
+pub fn point(tab: BrowserTab, at: Vec2) {
+  (x, y) = pixel_of(at)
+  tab.point_at(css("canvas"), x, y)
+}
+
+pub fn click_at(tab: BrowserTab, at: Vec2) {
+  point(tab, at)
+  tab.pointer_down()
+  tab.pointer_up()
+}
+
+pub fn color(tab: BrowserTab, at: Vec2) -> TestColor {
+  (x, y) = pixel_of(at)
+  tab.color_at(css("canvas"), x, y)
+}
+
+pub fn text(tab: BrowserTab, selector: Str) -> Text { tab.texts(css(selector)).join(" | ") }
+
+pub fn is_brick(c: TestColor) -> Bool { c.r > 130 and c.r > c.g > c.b > 60 }
+
+pub fn is_bark(c: TestColor) -> Bool { c.r < 125 and c.r > c.g >= c.b and c.g < 85 }
+
+pub fn is_green(c: TestColor) -> Bool { c.g > c.r + 15 and c.g > c.b + 30 }

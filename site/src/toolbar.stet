@@ -1,0 +1,63 @@
+// The buttons along the bottom of the window.
+import icons { Drawing, Icon }
+import ./play { Pace }
+import ./rules/pattern { Pattern }
+
+pub view Toolbar() {
+  <div class="toolbar">
+    <div class="panel tools" role="group" aria-label="Plant a new tree">
+      <span class="wide-only">"Plant a"</span>
+      for pattern in Pattern.all {
+        <button class="ghost" data-tip={pattern.about} on.click={play.plant(pattern)}>
+          <Sketch pattern={pattern}/>
+          {pattern.title}
+        </button>
+      }
+    </div>
+    <div class="panel tools" role="group" aria-label="Time">
+      <PaceButton pace={:paused} label="Pause" icon={icons.pause}/>
+      <PaceButton pace={:steady} label="Play" icon={icons.play}/>
+      <PaceButton pace={:fast} label="Hurry" icon={icons.fast_forward}/>
+      <button
+        class="ghost icon"
+        aria-label="Undo"
+        data-tip="Go back to before your last move"
+        disabled={not play.can_undo}
+        on.click={play.undo()}
+      >
+        <Icon name={icons.undo_2}/>
+      </button>
+    </div>
+    <div class="panel tools">
+      <button
+        class="ghost"
+        aria-pressed={play.shows_signal}
+        data-tip="See what keeps the buds asleep"
+        on.click={play.toggle_signal()}
+      >
+        <Icon name={icons.sparkles}/>
+        "Signal"
+      </button>
+    </div>
+  </div>
+}
+
+view PaceButton(pace: Pace, label: Str, icon: Drawing) {
+  <button
+    class="ghost icon"
+    aria-label={label}
+    data-tip={label}
+    aria-pressed={play.pace.rate == pace.rate}
+    on.click={play.set_pace(pace)}
+  >
+    <Icon name={icon}/>
+  </button>
+}
+
+view Sketch(pattern: Pattern) {
+  <svg class="sketch" viewBox="-2.3 -2.4 4.6 2.5" aria-hidden="true">
+    for wire in pattern.wires() key wire.id {
+      <line x1={F64(wire.from.x)} y1={-F64(wire.from.y)} x2={F64(wire.to.x)} y2={-F64(wire.to.y)}/>
+    }
+  </svg>
+}
