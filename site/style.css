@@ -66,6 +66,9 @@ canvas.aiming { cursor: pointer; }
 :is(.shares, .sap dl) > :nth-child(4) { --share: #ddd2ba; }
 
 .bench { position: fixed; inset: auto 8px 10px; display: grid; gap: 7px; justify-items: center; pointer-events: none; }
+.hint { box-sizing: border-box; width: min(100%, 726px); padding: 5px 16px 6px; text-align: center; }
+.hint .headline { font: 600 16px/1.3 var(--font-heading); }
+.hint .detail { color: var(--faint-ink); }
 .toolbar { display: flex; flex-wrap: wrap; justify-content: center; gap: 6px; }
 .tools { display: flex; align-items: center; gap: 2px; padding: 3px; pointer-events: auto; }
 .tools > span { padding: 0 4px 0 10px; color: var(--faint-ink); }

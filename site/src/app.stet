@@ -4,7 +4,9 @@ import gpu
 import graphics
 import shading { vec2 }
 import widgets/tooltips { Tooltips }
+import ./aim as aiming
 import ./hand
+import ./hint { Hint }
 import ./panels { Almanac, SapLedger }
 import ./play
 import ./scene/pose { Elapsed }
@@ -14,6 +16,15 @@ import ./toolbar { Toolbar }
 
 var screen: HTMLCanvasElement? = none
 var has_gpu: Bool? = none
+
+// The visitor's own aim comes first, and otherwise the head gardener's is shown.
+live aim = if hand.aim is none and play.is_tended and play.job is some(job) {
+  aiming.of_move(play.garden, play.limbs, job.move)
+} else {
+  hand.aim
+}
+
+live advice = if @aim is none { play.job } else { none }
 
 // A browser may take its GPU away, as after a long sleep, and then have none for a while.
 task find_gpu {
@@ -42,7 +53,7 @@ task animate {
     seconds = F32(min(now - last_frame, 250.0) / 1000.0)
     last_frame = now
     advance(edit stage, canvas, seconds)
-    scene.draw(canvas, hand.framing.camera(), stage, play.garden, hand.aim)
+    scene.draw(canvas, hand.framing.camera(), stage, play.garden.wires, @aim, @advice)
   }
 }
 
@@ -55,11 +66,13 @@ fn advance(edit stage: Stage, canvas: HTMLCanvasElement, seconds: F32) {
   stage.pass_time(play.week(), seconds, pixel, dusk)
 
   // A shoot that's being dragged bends with the hand, before anything has been tied.
-  if hand.aim is some(aim) and aim.intent is not :cut {
-    stage.follow(aim.after, Elapsed { seconds, weeks })
+  if hand.aim is some(held) and held.intent is not :cut {
+    stage.follow(held.after, Elapsed { seconds, weeks })
   } else {
     stage.follow(play.limbs, Elapsed { seconds, weeks })
   }
+
+  stage.hold_secateurs(@aim, seconds)
 }
 
 view Page() {
@@ -77,7 +90,7 @@ view Page() {
     ></canvas>
     <Almanac/>
     <SapLedger/>
-    <div class="bench"><Toolbar/></div>
+    <div class="bench"><Hint/><Toolbar/></div>
     if @has_gpu == false {
       <p class="panel no-gpu">"This garden needs a browser with WebGPU."</p>
     }

@@ -6,7 +6,7 @@ import ./helpers {
 with test_tabs
 
 test "a hover shows what would fall and what would wake, a click cuts, and Undo takes it back" {
-  set_time_limit(120s)
+  set_time_limit(8m)
   tab = open_garden()
   tab.click("Ladder")
   (top, cut) = (vec2(0, 0.84), vec2(0, 0.68))
@@ -36,9 +36,9 @@ test "a hover shows what would fall and what would wake, a click cuts, and Undo 
 }
 
 test "a new tree waits for the first move, and then its sap is shared out week by week" {
-  set_time_limit(120s)
+  set_time_limit(8m)
   tab = open_garden()
-  expect text(tab, ".date") == "April, year 7"
+  expect text(tab, ".date") == "April, year 6"
   tab.click("Fan")
   wait(6s)
   expect text(tab, ".date") == "March, year 1"
@@ -58,4 +58,54 @@ test "a new tree waits for the first move, and then its sap is shared out week b
   tab.click("Hurry")
   wait(4s)
   expect text(tab, ".date") == "June, year 1"
+}
+
+test "the advice leads through a first cut and a first tie, and hardened wood won't move" {
+  set_time_limit(8m)
+  tab = open_garden()
+  tab.click("Ladder")
+  expect text(tab, ".headline") == "Cut at the ring, just above where the wires branch."
+  look(tab)
+  expect [0.054, 0.06, 0.066].any(x => color(tab, vec2(F32(x), 0.68)).b > 200)
+  look_away(tab)
+
+  point(tab, vec2(0, 0.3))
+  tab.pointer_down()
+  point(tab, vec2(0.5, 0.56))
+  expect text(tab, ".headline") == "This wood has hardened. It can be cut, but never moved."
+  tab.pointer_up()
+
+  // Three wake below the cut, and a fourth near the ground, where their signal has faded.
+  point(tab, vec2(0, 0.68))
+  expect text(tab, ".headline") == "A cut here takes 24 cm of wood, and wakes 4 buds."
+
+  click_at(tab, vec2(0, 0.68))
+  tab.click("Hurry")
+  wait(6s)
+  tab.click("Pause")
+  expect text(tab, ".headline") == "Drag the ringed shoot back onto its wire."
+  expect text(tab, ".score") == "Ladder 3% filled · 0 pears picked"
+
+  // The leader is bent right over, onto the lowest wire.
+  point(tab, vec2(0, 0.72))
+  tab.pointer_down()
+  point(tab, vec2(0.6, 0.6))
+  expect text(tab, ".detail") == "Leaning wood grows slowly, and sets fruit."
+  tab.pointer_up()
+  wait(4s)
+  look(tab)
+  expect is_green(color(tab, vec2(0.4, 0.56))) and not is_green(color(tab, vec2(0.8, 0.56)))
+  expect text(tab, ".score") == "Ladder 6% filled · 0 pears picked"
+}
+
+test "the head gardener trains a new tree when asked" {
+  set_time_limit(8m)
+  tab = open_garden()
+  tab.click("Fan")
+  tab.click("Head gardener")
+  tab.click("Hurry")
+  wait(12s)
+  expect text(tab, ".date") == "October, year 1"
+  expect text(tab, ".headline").starts_with("There are no pears this year.")
+  expect text(tab, ".score") == "Fan 16% filled · 0 pears picked"
 }

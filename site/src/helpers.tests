@@ -1,6 +1,6 @@
 // Steps for the page's tests. The GPU here is drawn in software, so it's only on for a look.
-import test_tabs { BrowserTab, TestColor, css, open_blank_tab, wait }
 import shading { Vec2, vec2 }
+import test_tabs { BrowserTab, TestColor, css, open_blank_tab, wait }
 
 // In a window of 960 by 600, the garden is 3.7 m high, and the middle is 1.2 m above the ground.
 const pixels_per_meter = 600.0 / 3.7

@@ -19,6 +19,13 @@ pub var garden = showpiece()
 pub var pace = Pace.steady
 pub var shows_signal = false
 
+// Whether the head gardener does the jobs, or only points them out.
+pub var is_tended = true
+
+// How many weeks the head gardener has spent looking at the next job.
+var pondered: F32 = 0
+const weeks_per_job: F32 = 0.6
+
 // This goes up whenever the garden is swapped for another, and doesn't grow into it.
 pub var swaps = 0
 
@@ -28,12 +35,13 @@ var history = History<Garden>.new(max_steps: 50)
 
 pub live limbs = lay_out(@garden.tree.trunk)
 pub live filled = percent_filled(@garden.wires, @limbs)
+pub live job = gardener.next_job(@garden)
 pub live can_undo = @history.can_undo()
 
-// The first thing that a visitor sees is a ladder in blossom, after six years of care.
+// The first thing that a visitor sees is a ladder in blossom, after five years of care.
 fn showpiece() -> Garden {
   var shown = Garden(:ladder, 4)
-  gardener.tend(edit shown, 6 * weeks_per_year + 5)
+  gardener.tend(edit shown, 5 * weeks_per_year + 5)
   shown
 }
 
@@ -58,6 +66,7 @@ fn start_over() {
   @swaps += 1
   @week_part = 0
   @pace = :waiting
+  @is_tended = false
 }
 
 pub fn set_pace(chosen: Pace) { @pace = chosen }
@@ -67,6 +76,11 @@ pub fn toggle_pause() {
 }
 
 pub fn toggle_signal() { @shows_signal = not @shows_signal }
+
+pub fn toggle_gardener() {
+  @is_tended = not @is_tended
+  if @is_tended and @pace is :waiting { @pace = :steady }
+}
 
 pub fn week() -> F32 { F32(@garden.date.week) + @week_part }
 
@@ -78,6 +92,7 @@ fn weeks_per_second() -> F32 {
 // Moves the calendar on, and returns how many weeks went by.
 pub fn pass_time(seconds: F32) -> F32 {
   weeks = seconds * weeks_per_second()
+  if @is_tended { tend(weeks) }
   @week_part += weeks
   while @week_part >= 1 {
     @week_part -= 1
@@ -85,4 +100,14 @@ pub fn pass_time(seconds: F32) -> F32 {
   }
 
   weeks
+}
+
+// The head gardener's moves aren't recorded, since Undo is for the visitor's own.
+fn tend(weeks: F32) {
+  next = @job else return
+  @pondered += weeks
+  if @pondered >= weeks_per_job {
+    @pondered = 0
+    @garden.make(next.move)
+  }
 }

@@ -38,6 +38,15 @@ pub view Toolbar() {
         <Icon name={icons.sparkles}/>
         "Signal"
       </button>
+      <button
+        class="ghost"
+        aria-pressed={play.is_tended}
+        data-tip="Have the cutting and tying done for you"
+        on.click={play.toggle_gardener()}
+      >
+        <Icon name={icons.scissors}/>
+        "Head gardener"
+      </button>
     </div>
   </div>
 }

@@ -80,10 +80,9 @@ fn Survey.is_spare(self, place: Int) -> Bool {
 
 fn Survey.tie(self, place: Int, wire: Wire, reason: Reason) -> Job? {
   shoot = shoot_of(@limbs, place)
-  last = shoot[shoot.size - 1]
-  can_wait = shoot.size < @shortest and last.ahead is :tip(_)
+  can_wait = shoot.size < @shortest and shoot[shoot.size - 1].ahead is :tip(_)
   if can_wait or not can_reach(shoot, wire) { return none }
-  Job { move: :tie(shoot[0].wood.id, wire), reason, at: last.middle() }
+  Job { move: :tie(shoot[0].wood.id, wire), reason, at: shoot[shoot.size / 2].middle() }
 }
 
 // Cuts a little above the start of a wire, where the preview shows that enough buds will wake. Old

@@ -35,7 +35,6 @@ pub fn spot(shape: Shape, at: Vec2, radius: F32, color: Rgb, opacity: F32) -> Ma
 
 // Shows the signal as it would be in `limbs`, on those of the twigs that are still there.
 pub fn add_signal(edit marks: List<Mark>, twigs: [Twig], limbs: [Limb], opacity: F32) {
-  if opacity < 0.01 { return }
   places = Map.of(twigs, twig => (twig.id(), twig))
   for limb in limbs {
     twig = places.get(limb.wood.id) else continue
@@ -97,7 +96,7 @@ pub fn add_aim(edit marks: List<Mark>, twigs: [Twig], aim: Aim, day: Day) {
   }
 }
 
-fn lit_wire(wire: Wire, color: Rgb, opacity: F32) -> Mark {
+pub fn lit_wire(wire: Wire, color: Rgb, opacity: F32) -> Mark {
   Mark { shape: :glow, from: wire.from, to: wire.to, radius: 0.004, color, opacity }
 }
 

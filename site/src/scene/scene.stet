@@ -4,33 +4,43 @@ import gpu
 import graphics { Frame, Texture }
 import shading { Camera2d, Vec2, black, direction, transparent }
 import ../aim { Aim }
-import ../rules/garden { Garden }
+import ../rules/gardener { Job }
+import ../rules/wire { Wire }
 import ./backdrop
 import ./cast { Cast }
 import ./day { Day }
 import ./marks { Mark }
 import ./pears
 import ./stage { Stage }
+import ./tools
 
-// `aim` is the move that's being thought about, if there is one.
-pub fn draw(canvas: HTMLCanvasElement, camera: Camera2d, stage: Stage, garden: Garden, aim: Aim?) {
+// `aim` is the move that's being thought about, and `advice` is a job to point out.
+pub fn draw(
+  canvas: HTMLCanvasElement,
+  camera: Camera2d,
+  stage: Stage,
+  wires: [Wire],
+  aim: Aim?,
+  advice: Job?,
+) {
   day = stage.day
   var cast = Cast {}, lights = List<Mark>()
-  cast.add_wires(garden.wires)
-  stage.add_to(edit cast, edit lights)
+  cast.add_wires(wires)
   pears.add_basket(edit cast.props, day)
-  if aim is some(planned) {
-    marks.add_signal(edit lights, stage.twigs, planned.after, min(day.dusk * 1.6, 1))
-    marks.add_aim(edit lights, stage.twigs, planned, day)
-  } else {
-    marks.add_signal(
-      edit lights,
-      stage.twigs,
-      stage.twigs.map(twig => twig.limb),
-      min(day.dusk * 1.6, 1),
-    )
+  stage.add_to(edit cast, edit lights)
+
+  // The signal is shown as it would be after the move.
+  if day.dusk > 0.01 {
+    limbs = aim?.after else stage.twigs.map(twig => twig.limb)
+    marks.add_signal(edit lights, stage.twigs, limbs, min(day.dusk * 1.6, 1))
   }
 
+  if aim is some(planned) { marks.add_aim(edit lights, stage.twigs, planned, day) }
+  if advice is some(job) { tools.add_advice(edit lights, job, day) }
+  paint(canvas, camera, day, cast, lights)
+}
+
+fn paint(canvas: HTMLCanvasElement, camera: Camera2d, day: Day, cast: Cast, lights: [Mark]) {
   var frame = Frame.new(canvas)
   layer = frame.render_to_texture(frame.width, frame.height, transparent, (edit pass) => {
     pass.camera = camera

@@ -1,10 +1,12 @@
 // All that the picture remembers from one frame to the next.
 import shading { Vec2, mix, saturate, smoothstep, vec2 }
+import ../aim { Aim }
 import ../rules/limbs { Limb }
 import ./cast { Cast }
 import ./day { Day }
 import ./marks { Mark }
 import ./pose { Elapsed, Twig }
+import ./tools { Secateurs }
 
 // Wood that has been cut off, and a bud that has woken, and how long ago.
 data Pruning { twigs: List<Twig>, seconds: F32 = 0 }
@@ -17,6 +19,7 @@ pub type Stage {
   pub readonly day: Day,
   prunings: List<Pruning> = [],
   wakings: List<Waking> = [],
+  secateurs: Secateurs = Secateurs { at: Vec2.zero() },
 }
 
 pub fn Stage.new(limbs: [Limb], week: F32) -> Stage {
@@ -58,12 +61,23 @@ pub fn Stage.follow(edit self, limbs: [Limb], elapsed: Elapsed) {
   @twigs = pose.follow(@twigs, limbs, @day, elapsed)
 }
 
+pub fn Stage.hold_secateurs(edit self, aim: Aim?, seconds: F32) {
+  var goal: Secateurs? = none
+  if aim is some(planned) and planned.intent is :cut {
+    twig = @twigs[planned.place]
+    goal = tools.across(twig.from.mix(twig.to, 0.4), twig.look.angle)
+  }
+
+  @secateurs.follow(goal, seconds)
+}
+
 pub fn Stage.add_to(self, edit cast: Cast, edit lights: List<Mark>) {
   cast.add_twigs(@twigs, @day, 1)
   for pruning in @prunings {
     cast.add_twigs(pruning.fallen(), @day, smoothstep(pruning_seconds, 1.3, pruning.seconds))
   }
 
+  @secateurs.add_to(edit cast.props)
   for waking in @wakings { lights.push(marks.ripple(waking.at, waking.seconds)) }
 }
 

@@ -1,0 +1,36 @@
+// The line above the toolbar, which says whatever is most useful now.
+import ./hand
+import ./play
+import ./words { Note }
+
+live note = current_note()
+
+fn current_note() -> Note {
+  if hand.aim is some(aim) {
+    about = words.about_aim(aim, play.limbs)
+    return if hand.is_touching { Note { ..about, detail: "Tap it again to cut." } } else { about }
+  }
+
+  if play.is_tended {
+    return Note {
+      headline: words.about_season(play.garden),
+      detail: "The head gardener is at work. Point at a branch to see what a cut would wake, or plant your own tree.",
+    }
+  }
+
+  if play.job is some(job) {
+    return Note { headline: words.advice(job.reason), detail: words.why(job.reason) }
+  }
+
+  Note {
+    headline: words.about_season(play.garden),
+    detail: "Click wood to cut it, or drag a green shoot onto a wire.",
+  }
+}
+
+pub view Hint() {
+  <div class="panel hint">
+    <p class="headline">{@note.headline}</p>
+    <p class="detail">{@note.detail}</p>
+  </div>
+}

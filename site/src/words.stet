@@ -1,0 +1,93 @@
+// What the page says about the move in hand, the next job and the time of year.
+import ./aim { Aim }
+import ./rules/calendar
+import ./rules/garden { Garden }
+import ./rules/gardener { Reason }
+import ./rules/geometry { joint_length }
+import ./rules/limbs { Limb }
+import ./rules/wire { Wire }
+
+// A sentence, and another that explains it.
+pub data Note { headline: Text, detail: Text }
+
+pub fn about_aim(aim: Aim, limbs: [Limb]) -> Note {
+  match aim.intent {
+    :cut => about_cut(aim, limbs)
+    :tie(wire) => Note { headline: about_tie(aim), detail: about_slope(wire) }
+    :pull if aim.reachable.is_empty() => Note {
+      headline: "This shoot can’t reach any wire yet.",
+      detail: "Let it grow longer, or cut it off.",
+    }
+    :pull => Note {
+      headline: "Bring it to one of the lit wires.",
+      detail: "If you let go here, it will spring back.",
+    }
+    :strain => Note {
+      headline: "This wood has hardened. It can be cut, but never moved.",
+      detail: "Only this year’s green shoots bend, and they harden in November.",
+    }
+  }
+}
+
+fn about_cut(aim: Aim, limbs: [Limb]) -> Note {
+  limb = limbs[aim.place]
+  centimeters = (F32(limb.load) * joint_length * 100).round().to_int_clamped()
+  pears = limbs[aim.place..aim.place + limb.load].count(part => part.wood.spur is :pear(_))
+  loss = "{centimeters} cm of wood"
+    + (if pears > 0 { " and {pears.with_noun("pear", "pears")}" } else { "" })
+  buds = if aim.woken.is_empty() { "no buds" } else { aim.woken.size.with_noun("bud", "buds") }
+
+  // What comes before the cut keeps its place in the list.
+  below = aim.after[limb.parent else 0]
+  detail = if not limb.wood.is_hard and limb.wood.tie is none {
+    "It’s still soft, so you could drag it onto a wire instead."
+  } else if below.side is :joint {
+    "The shoot beside the cut would carry on."
+  } else {
+    "The bud below would hear a signal of {below.signal}, and wakes under {below.wood.threshold}."
+  }
+
+  Note { headline: "A cut here takes {loss}, and wakes {buds}.", detail }
+}
+
+fn about_tie(aim: Aim) -> Text {
+  if aim.woken.is_empty() { return "Let go to tie it here." }
+  "Let go to tie it here. Its signal will weaken, and {aim.woken.size.with_noun("bud", "buds")} will wake."
+}
+
+fn about_slope(wire: Wire) -> Text {
+  // This is a little under the sine of the least lean at which wood fruits.
+  if wire.direction().x.abs() > 0.6 { return "Leaning wood grows slowly, and sets fruit." }
+  "Upright wood races away, and sets no fruit."
+}
+
+pub table advice(reason: Reason) -> Str {
+  :wake_buds    => "Cut at the ring, just above where the wires branch."
+  :renew        => "Cut back at the ring, to grow young wood."
+  :start_wire   => "Drag the ringed shoot onto the bare wire beside it."
+  :extend_wire  => "Drag the ringed shoot back onto its wire."
+  :remove_stray => "Cut out the ringed shoot."
+}
+
+pub table why(reason: Reason) -> Str {
+  :wake_buds    => "With the tip gone, its signal stops, and the nearest buds wake."
+  :renew        => "The old buds here sleep too deeply for a cut to wake enough of them."
+  :start_wire   => "A tie holds for the summer. Once the wood hardens in November, it’s set for good."
+  :extend_wire  => "Each year’s new growth curls up toward the light until it’s tied in."
+  :remove_stray => "No wire needs it, and it drinks sap that could swell the pears."
+}
+
+pub fn about_season(garden: Garden) -> Text {
+  crop = garden.last_crop
+  match garden.date.week {
+    0..calendar.sap_starts => "The buds are swelling, and the sap is about to rise."
+    calendar.sap_starts..calendar.sap_ends =>
+      "The sap is rising, and every tip and pear takes its share."
+    calendar.sap_ends..calendar.harvest =>
+      "Growth has stopped. Soft shoots can be tied until November."
+    calendar.harvest..38 if crop.pears > 0 => "The harvest is {crop.pears.with_noun("pear", "pears")}, weighing {(F64(crop.grams) / 1000.0).to_fixed(1)} kg."
+    calendar.harvest..38 =>
+      "There are no pears this year. They only come on hardened wood that leans."
+    else => "The tree is resting. Buds that are woken now will grow in spring."
+  }
+}

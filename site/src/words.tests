@@ -1,0 +1,31 @@
+import ./aim as aiming
+import ./rules/gardener
+import ./rules/limbs { lay_out }
+
+test "a cut is described by what falls, what wakes and why" {
+  garden = Garden(:ladder, 0)
+  limbs = lay_out(garden.tree.trunk)
+  note = about_aim(aiming.of_move(garden, limbs, :cut(8)) else panic("no aim"), limbs)
+  expect note.headline == "A cut here takes 24 cm of wood, and wakes 3 buds."
+  expect note.detail
+    == "The bud below would hear a signal of 0, and wakes under {limbs[7].wood.threshold}."
+}
+
+test "a cut at the foot of a fruiting tree counts every pear" {
+  var garden = Garden(:ladder, 0)
+  gardener.tend(edit garden, 3 * 48 + 20)
+  limbs = lay_out(garden.tree.trunk)
+  pears = garden.tree.trunk.pears().size
+  note = about_aim(aiming.of_move(garden, limbs, :cut(1)) else panic("no aim"), limbs)
+  expect pears > 1
+  expect note.headline
+    == "A cut here takes {(limbs.size - 1) * 8} cm of wood and {pears} pears, and wakes 1 bud."
+}
+
+test "a wire's slope says whether it will fruit" {
+  wires = Garden(:fan, 0).wires
+  expect about_slope(wires[1]).starts_with("Leaning")
+    and about_slope(wires[4]).starts_with("Leaning")
+  expect about_slope(wires[0]).starts_with("Upright")
+    and about_slope(wires[9]).starts_with("Upright")
+}
