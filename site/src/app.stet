@@ -86,7 +86,8 @@ view Page() {
       on.pointermove={hand.move(event)}
       on.pointerup={hand.lift(event)}
       on.pointerleave={hand.leave()}
-      on.pointercancel={hand.let_go()}
+      on.pointercancel={hand.cancel(event)}
+      on.wheel.prevent={hand.wheel(event)}
     ></canvas>
     <Almanac/>
     <SapLedger/>

@@ -1,6 +1,6 @@
 import test_tabs { becomes_true, css, wait }
 import ./helpers {
-  click_at, color, is_bark, is_brick, is_green, look, look_away, open_garden, point, text,
+  click_at, color, is_bark, is_brick, is_green, look, look_away, open_garden, point, tap_at, text,
 }
 
 with test_tabs
@@ -108,4 +108,33 @@ test "the head gardener trains a new tree when asked" {
   expect text(tab, ".date") == "October, year 1"
   expect text(tab, ".headline").starts_with("There are no pears this year.")
   expect text(tab, ".score") == "Fan 16% filled · 0 pears picked"
+}
+
+test "a finger's first tap previews a cut, and its second makes it" {
+  set_time_limit(8m)
+  tab = open_garden(by_touch: true)
+  tab.click("Ladder")
+  tap_at(tab, vec2(0, 0.68))
+  expect text(tab, ".detail") == "Tap it again to cut."
+  expect text(tab, ".score") == "Ladder 5% filled · 0 pears picked"
+
+  tap_at(tab, vec2(0.02, 0.62))
+  expect text(tab, ".score") == "Ladder 3% filled · 0 pears picked"
+}
+
+test "a pinch that starts on the tree zooms in, and cuts nothing" {
+  set_time_limit(8m)
+  tab = open_garden(by_touch: true)
+  tab.click("Ladder")
+  wait(200ms)
+  tab.finger_down(css("canvas"), 480.0, 420.0)
+  tab.finger_down(css("canvas"), 580.0, 420.0, finger: 2)
+  tab.finger_move(css("canvas"), 680.0, 420.0, finger: 2)
+  tab.finger_up(finger: 2)
+  tab.finger_up()
+  expect text(tab, ".score") == "Ladder 5% filled · 0 pears picked"
+
+  // At twice the size, the maiden's top joint is where there was bare wire.
+  tap_at(tab, vec2(0, 1.22))
+  expect text(tab, ".headline").starts_with("A cut here takes 8 cm of wood")
 }

@@ -1,4 +1,6 @@
 // The pointer. Resting on wood previews a cut, a click makes it, and a drag bends a shoot.
+// A drag on the bare wall, a pinch or the wheel moves the view.
+import extra/gestures
 import shading { Vec2, vec2 }
 import ./aim as aiming { Aim }
 import ./play
@@ -12,9 +14,11 @@ data Grip { id: Id, start: Vec2, is_drag: Bool = false }
 const slack: F32 = 7
 const mouse_reach: F32 = 16
 const finger_reach: F32 = 26
+const second_tap_reach: F32 = 10
 
 pub var framing = Framing {}
 var pointer: Vec2? = none
+var fingers = gestures.Pointers.new()
 var reach = mouse_reach
 var grip: Grip? = none
 
@@ -52,21 +56,45 @@ pub fn resize(window: Vec2) {
 
 fn pixel_of(event: PointerEvent) -> Vec2 { vec2(F32(event.x), F32(event.y)) }
 
+// A second finger lets go of the wood, and begins a pinch.
 pub fn press(event: PointerEvent) {
   if event.button != 0 { return }
+  @fingers.press(event)
+  if @fingers.count() > 1 { return let_go() }
   @reach = if event.touch { finger_reach } else { mouse_reach }
   @pointer = pixel_of(event)
-  @grip = @hovered.map(id => Grip { id, start: pixel_of(event) })
+  @grip = (tapped_again() else @hovered).map(id => Grip { id, start: pixel_of(event) })
+}
+
+// A finger is wider than a joint, so a second tap only has to land near the one that's previewed.
+fn tapped_again() -> Id? {
+  id = try @tapped
+  limb = try play.limbs.first_where(limb => limb.wood.id == id)
+  if limb.distance(@framing.place_under(try @pointer)) < second_tap_reach * @framing.scale() { id } else { none }
 }
 
 pub fn move(event: PointerEvent) {
-  @pointer = pixel_of(event)
-  if @grip is some(held) and (pixel_of(event) - held.start).length() > slack {
-    @grip = Grip { ..held, is_drag: true }
+  motion = @fingers.move(event)
+  if @grip is some(held) {
+    @pointer = pixel_of(event)
+    if (pixel_of(event) - held.start).length() > slack { @grip = Grip { ..held, is_drag: true } }
+  } else if motion is some(panning) {
+    pan(panning)
+  } else if @fingers.count() == 0 {
+    @pointer = pixel_of(event)
   }
 }
 
+pub fn wheel(event: PointerEvent) { pan(gestures.wheel(event, always_zooms: true)) }
+
+fn pan(motion: gestures.Motion) {
+  to = vec2(F32(motion.x), F32(motion.y))
+  @framing.follow(to - vec2(F32(motion.dx), F32(motion.dy)), to, F32(motion.scale))
+  @pointer = none
+}
+
 pub fn lift(event: PointerEvent) {
+  @fingers.lift(event)
   (held, planned, previewed) = (@grip, @aim?.move, @tapped)
   let_go()
   if held is none { return }
@@ -75,6 +103,11 @@ pub fn lift(event: PointerEvent) {
   } else if planned is some(move) {
     play.make(move)
   }
+}
+
+pub fn cancel(event: PointerEvent) {
+  @fingers.cancel(event)
+  let_go()
 }
 
 // The pointer is forgotten until it next moves, so that the result of a cut isn't hidden by the

@@ -9,8 +9,9 @@ pub fn pixel_of(at: Vec2) -> (F64, F64) {
   (480.0 + F64(at.x) * pixels_per_meter, 300.0 - (F64(at.y) - 1.2) * pixels_per_meter)
 }
 
-pub fn open_garden() -> BrowserTab {
+pub fn open_garden(by_touch: Bool = false) -> BrowserTab {
   tab = open_blank_tab()
+  if by_touch { tab.add_touch_screen() }
   tab.add_gpu()
   tab.resize(960, 600)
   tab.set_frame_rate(5)
@@ -36,6 +37,12 @@ pub fn click_at(tab: BrowserTab, at: Vec2) {
   point(tab, at)
   tab.pointer_down()
   tab.pointer_up()
+}
+
+pub fn tap_at(tab: BrowserTab, at: Vec2) {
+  (x, y) = pixel_of(at)
+  tab.finger_down(css("canvas"), x, y)
+  tab.finger_up()
 }
 
 pub fn color(tab: BrowserTab, at: Vec2) -> TestColor {
