@@ -1,4 +1,9 @@
-import test_tabs { becomes_true, css, wait }
+import shading { Vec2 }
+import test_tabs { TestColor, becomes_true, css, wait }
+import ./play
+import ./rules/garden { Crop }
+import ./rules/gardener
+import ./rules/limbs { lay_out }
 import ./helpers {
   click_at, color, is_bark, is_brick, is_green, look, look_away, open_garden, point, tap_at, text,
 }
@@ -137,4 +142,108 @@ test "a pinch that starts on the tree zooms in, and cuts nothing" {
   // At twice the size, the maiden's top joint is where there was bare wire.
   tap_at(tab, vec2(0, 1.22))
   expect text(tab, ".headline").starts_with("A cut here takes 8 cm of wood")
+}
+
+fn is_white(c: TestColor) -> Bool { min(c.r, min(c.g, c.b)) > 195 }
+
+fn is_gold(c: TestColor) -> Bool { c.r > 190 and c.g > 130 and c.b < c.r - 120 }
+
+// The ends of the joints that have spurs on the lowest tier of the first tree, and of those that
+// have none and no neighbor with one.
+fn spurs_and_gaps() -> (List<Vec2>, List<Vec2>) {
+  tier = lay_out(play.showpiece().tree.trunk).filter(limb => {
+    limb.wood.is_hard and (limb.to.y - 0.56).abs() < 0.03 and limb.to.x.abs() > 0.3
+  })
+
+  spurs = tier.filter(limb => limb.wood.spur is not :bare).map(limb => limb.to)
+  (spurs, tier.map(limb => limb.to).filter(at => spurs.all(spur => (spur - at).length() > 0.12)))
+}
+
+test "the first screen has sky, wall, wire, lawn and a tree with blossom on its spurs" {
+  set_time_limit(8m)
+  tab = open_garden()
+  tab.click("Pause")
+  look(tab)
+  sky = color(tab, vec2(-0.9, 3.0))
+  expect sky.b > 200 and sky.b > sky.r
+  expect is_brick(color(tab, vec2(2.6, 1.8))) and is_green(color(tab, vec2(-2.7, -0.45)))
+  expect is_bark(color(tab, vec2(0, 0.12))) and is_bark(color(tab, vec2(0, 0.8)))
+
+  // The top tier hasn't reached the end of its wire.
+  wire = [-0.006, 0.0, 0.006].map(rise => color(tab, vec2(1.85, F32(2.0 + rise))).r)
+  expect (wire.min() else 255) < 140
+
+  // The trunk's shadow falls to its right.
+  expect color(tab, vec2(0.075, 0.36)).r < color(tab, vec2(-0.075, 0.36)).r - 20
+
+  (spurs, gaps) = spurs_and_gaps()
+  above = vec2(0.016, 0.06)
+  expect spurs.count(at => is_white(color(tab, at + above))) > spurs.size / 2
+  expect gaps.size > 0 and gaps.all(at => not is_white(color(tab, at + above)))
+}
+
+test "leaves and pears follow the blossom, the pears go into the basket, and then it snows" {
+  set_time_limit(8m)
+  tab = open_garden()
+  (spurs, gaps) = spurs_and_gaps()
+  (below, basket) = (vec2(-0.005, -0.07), vec2(2.1, 0))
+  tab.click("Hurry")
+  wait(8400ms)
+  tab.click("Pause")
+  look(tab)
+  expect text(tab, ".date") == "September, year 6"
+  expect spurs.count(at => is_gold(color(tab, at + below))) > spurs.size / 2
+  expect gaps.all(at => not is_gold(color(tab, at + below))) and not is_gold(color(tab, basket))
+  expect spurs.count(at => is_green(color(tab, at + vec2(0.03, 0.06)))) > spurs.size / 2
+  look_away(tab)
+
+  tab.click("Hurry")
+  wait(2600ms)
+  tab.click("Pause")
+  look(tab)
+
+  // The page gets the same crop as the rules do by themselves.
+  var model = play.showpiece()
+  gardener.tend(edit model, 24)
+  expect model.last_crop == Crop { pears: 78, grams: 15_618 }
+  expect text(tab, ".headline") == "The harvest is 78 pears, weighing 15.6 kg."
+  expect text(tab, ".score") == "Ladder 100% filled · 201 pears picked"
+  expect is_gold(color(tab, basket))
+  look_away(tab)
+
+  tab.click("Hurry")
+  wait(3s)
+  tab.click("Pause")
+  look(tab)
+  expect text(tab, ".date") == "January, year 6"
+  expect is_white(color(tab, vec2(-2.7, -0.45)))
+  expect spurs.all(at => not is_green(color(tab, at + vec2(0.03, 0.06))))
+}
+
+test "the signal is drawn from the tip down, and is gone from a stem that has lost its tip" {
+  set_time_limit(8m)
+  tab = open_garden()
+  tab.click("Ladder")
+  tab.click("Signal")
+  wait(1s)
+  look(tab)
+  stem = List.filled_by(16, k => vec2(0, 0.5 + F32(k) * 0.01))
+  expect is_gold(color(tab, vec2(0, 0.88))) and stem.any(at => is_gold(color(tab, at)))
+  expect [-0.026, 0.026].any(x => color(tab, vec2(F32(x), 0.4)).b > 170)  // A sleeping bud.
+  look_away(tab)
+
+  point(tab, vec2(0, 0.44))
+  look(tab)
+  expect not is_gold(color(tab, vec2(0, 0.88))) and not stem.any(at => is_gold(color(tab, at)))
+}
+
+test "the garden outlasts the loss of the GPU" {
+  set_time_limit(8m)
+  tab = open_garden()
+  tab.click("Ladder")
+  tab.lose_gpu(missing_for: 3s)
+  expect becomes_true(3s, () => tab.is_visible("This garden needs a browser with WebGPU."))
+  wait(5s)
+  look(tab)
+  expect is_bark(color(tab, vec2(0, 0.84))) and text(tab, ".date") == "March, year 1"
 }

@@ -1,7 +1,7 @@
 // The pointer. Resting on wood previews a cut, a click makes it, and a drag bends a shoot.
 // A drag on the bare wall, a pinch or the wheel moves the view.
-import extra/gestures
 import shading { Vec2, vec2 }
+import extra/gestures
 import ./aim as aiming { Aim }
 import ./play
 import ./rules/wood { Id }
@@ -70,7 +70,11 @@ pub fn press(event: PointerEvent) {
 fn tapped_again() -> Id? {
   id = try @tapped
   limb = try play.limbs.first_where(limb => limb.wood.id == id)
-  if limb.distance(@framing.place_under(try @pointer)) < second_tap_reach * @framing.scale() { id } else { none }
+  if limb.distance(@framing.place_under(try @pointer)) < second_tap_reach * @framing.scale() {
+    id
+  } else {
+    none
+  }
 }
 
 pub fn move(event: PointerEvent) {

@@ -22,10 +22,6 @@ pub var shows_signal = false
 // Whether the head gardener does the jobs, or only points them out.
 pub var is_tended = true
 
-// How many weeks the head gardener has spent looking at the next job.
-var pondered: F32 = 0
-const weeks_per_job: F32 = 0.6
-
 // This goes up whenever the garden is swapped for another, and doesn't grow into it.
 pub var swaps = 0
 
@@ -39,7 +35,7 @@ pub live job = gardener.next_job(@garden)
 pub live can_undo = @history.can_undo()
 
 // The first thing that a visitor sees is a ladder in blossom, after five years of care.
-fn showpiece() -> Garden {
+pub fn showpiece() -> Garden {
   var shown = Garden(:ladder, 4)
   gardener.tend(edit shown, 5 * weeks_per_year + 5)
   shown
@@ -89,25 +85,25 @@ fn weeks_per_second() -> F32 {
   @pace.rate * (if @garden.date.week >= 38 { 1.7 } else { 0.85 })
 }
 
-// Moves the calendar on, and returns how many weeks went by.
+// Moves the calendar on, and returns how many weeks went by. The head gardener does a job in the
+// middle of each week and another at its end, however the frames fall.
 pub fn pass_time(seconds: F32) -> F32 {
   weeks = seconds * weeks_per_second()
-  if @is_tended { tend(weeks) }
-  @week_part += weeks
-  while @week_part >= 1 {
-    @week_part -= 1
-    @garden.pass_week()
+  var left = weeks
+  loop {
+    next_stop: F32 = if @week_part < 0.5 { 0.5 } else { 1 }
+    if @week_part + left < next_stop { break }
+    left -= next_stop - @week_part
+    @week_part = next_stop
+
+    // These moves aren't recorded, since Undo is for the visitor's own.
+    if @is_tended and @job is some(next) { @garden.make(next.move) }
+    if next_stop == 1 {
+      @garden.pass_week()
+      @week_part = 0
+    }
   }
 
+  @week_part += left
   weeks
-}
-
-// The head gardener's moves aren't recorded, since Undo is for the visitor's own.
-fn tend(weeks: F32) {
-  next = @job else return
-  @pondered += weeks
-  if @pondered >= weeks_per_job {
-    @pondered = 0
-    @garden.make(next.move)
-  }
 }

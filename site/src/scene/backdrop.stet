@@ -1,5 +1,7 @@
 // All that's behind the tree: the sky, the wall and the ground.
-import shading { Rgb, Vec2, floor, fract, noise, random, rgb, smoothstep, srgb, vec2, white }
+import shading {
+  Rgb, Vec2, floor, fract, noise, random, rgb, saturate, smoothstep, srgb, vec2, white,
+}
 import ./day { Day, mottle }
 
 const wall_height: F32 = 2.4
@@ -51,14 +53,20 @@ fn treetops(day: Day, at: Vec2, behind: Rgb, air: Rgb, haze: F32) -> Rgb {
     green = srgb(0x44703a).mix(srgb(0x71903c), random(tree +% 9))
     leaves = green.mix(turning, day.during(25, 39, 5)).mix(srgb(0x7a6f7c), day.winter())
     sunny = smoothstep(0.1, 1.2, outward.dot(vec2(-0.55, 0.6)) + foliage - 0.35)
-    bareness = day.winter() * smoothstep(0.2, 0.7, noise(at * vec2(70, 30)) + edge)
+    bareness = day.winter() * (1 - bare_twigs(outward) * smoothstep(0.1, -0.5, edge))
     color = color.mix(
       day.lit(leaves, sunny).mix(air, haze),
-      smoothstep(0.02, -0.02, edge) * (1 - bareness),
+      smoothstep(0.02, -0.02, edge) * saturate(1 - bareness),
     )
   }
 
   color
+}
+
+// How much of the sky a leafless crown hides. Its twigs spread from low on its trunk.
+fn bare_twigs(outward: Vec2) -> F32 {
+  angle = outward.x.atan2(outward.y + 0.3) + noise(outward * 6) * 0.12
+  0.45 + smoothstep(0.5, 0.8, noise(vec2(angle * 42, outward.length() * 3)))
 }
 
 fn coping(day: Day, at: Vec2, sun: F32) -> Rgb {
@@ -66,7 +74,7 @@ fn coping(day: Day, at: Vec2, sun: F32) -> Rgb {
   stone = srgb(0xc9c0ac) * (0.7 + mottle(at * 16) * 0.45) * (1 - seam * 0.5)
   mossy = stone.mix(srgb(0x7f8a45), smoothstep(0.55, 0.75, mottle(at * vec2(4, 12))) * 0.7)
   snowline = coping_top + 0.01 - day.snow() * (0.02 + noise(vec2(at.x * 9, 5)) * 0.04)
-  color = mossy.mix(rgb(1, 1, 1.05), day.coverage(snowline - at.y))
+  color = mossy.mix(rgb(1.15, 1.08, 0.98), day.coverage(snowline - at.y))
   day.lit(color, sun * (0.45 + 0.6 * smoothstep(wall_height, coping_top, at.y)))
 }
 
@@ -109,6 +117,6 @@ fn ground(day: Day, at: Vec2) -> Rgb {
   bare = soil.mix(green * (0.4 + blades * 0.75), day.coverage(at.y - verge))
 
   drifts = mottle(at * vec2(3, 12))
-  snow = rgb(0.78, 0.84, 0.98).mix(rgb(1, 1, 1.02), drifts)
+  snow = rgb(0.74, 0.76, 0.8).mix(rgb(1.22, 1.12, 0.98), drifts)
   day.lit(bare.mix(snow, smoothstep(0, 0.15, day.snow() * 1.15 - drifts * 0.8 - clods * 0.2)), 0.8)
 }

@@ -25,12 +25,11 @@ pub fn add_blossom(
     opens = 2 + random(seed) * 2
     drops = 8 + random(seed +% 1) * 2
     open = smoothstep(opens, opens + 1.5, day.week)
-    spread = direction(F32(k) * 1.257 + random(twig.id()) * 6)
-      * (0.012 + open * (0.018 + random(seed +% 2) * 0.028))
-    at = stems.spur_end(twig)
-      + twig.outward() * 0.012
-      + spread
-      + vec2(day.breeze(twig.to) * 0.003, 0)
+    outward = direction(F32(k) * 1.57 + random(twig.id()) * 6)
+
+    // The last flower sits in the middle of the others.
+    spread = if k == flowers_per_spur - 1 { 0.006 } else { 0.012 + open * (0.024 + random(seed +% 2) * 0.03) }
+    at = stems.spur_end(twig) + outward * spread + vec2(day.breeze(twig.to) * 0.003, 0.01)
     radius =
       (0.011 * smoothstep(0, 2, day.week) + 0.021 * open) * smoothstep(drops + 0.6, drops, day.week)
     if radius > 0 {
@@ -48,7 +47,7 @@ pub fn add_blossom(
     if day.week > drops {
       petal = Leaf {
         base: at,
-        span: spread.normalize_or_zero() * 0.028,
+        span: outward * 0.028,
         width: 0.8,
         color: petal_white,
         veins: 0,

@@ -12,7 +12,7 @@ import ./stems { Stem }
 // 0 to 1.
 pub data Pear { stalk: Vec2, size: F32, swing: F32, ripeness: F32, opacity: F32 }
 
-const basket_middle = vec2(2.05, -0.14)
+const basket_middle = vec2(2.1, -0.1)
 
 // The basket is brought out for the harvest, and taken in before the snow.
 fn basket_opacity(day: Day) -> F32 { day.during(26.5, 39.5, 1) }

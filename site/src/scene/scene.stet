@@ -7,12 +7,14 @@ import ../aim { Aim }
 import ../rules/gardener { Job }
 import ../rules/wire { Wire }
 import ./backdrop
+import ./border
 import ./cast { Cast }
 import ./day { Day }
 import ./marks { Mark }
 import ./pears
 import ./stage { Stage }
 import ./tools
+import ./visitors
 
 // `aim` is the move that's being thought about, and `advice` is a job to point out.
 pub fn draw(
@@ -26,8 +28,11 @@ pub fn draw(
   day = stage.day
   var cast = Cast {}, lights = List<Mark>()
   cast.add_wires(wires)
+  border.add_to(edit cast, day, camera)
   pears.add_basket(edit cast.props, day)
   stage.add_to(edit cast, edit lights)
+  visitors.add_to(edit cast, day)
+  visitors.add_snow(edit lights, day, camera)
 
   // The signal is shown as it would be after the move.
   if day.dusk > 0.01 {

@@ -1,11 +1,12 @@
 // Everything that's drawn as a round rod: wood, buds, twine and wire.
 import graphics { Fragment }
-import shading { Quad, Rgb, Rgba, Vec2, mix, noise, saturate, smoothstep, sqrt, srgb, vec2 }
+import shading { Quad, Rgb, Rgba, Vec2, mix, noise, saturate, smoothstep, sqrt, srgb, vec2, white }
 import ../rules/wire { Wire }
 import ./day { Day }
 import ./pose { Twig }
 
-// `roughness` runs from 0 for a smooth skin to 1 for furrowed bark.
+// `roughness` runs from 0 for a smooth skin to 1 for furrowed bark. A rooted stem goes into the
+// soil.
 pub data Stem {
   from: Vec2,
   to: Vec2,
@@ -13,6 +14,7 @@ pub data Stem {
   color: Rgb,
   roughness: F32 = 0,
   opacity: F32 = 1,
+  is_rooted: Bool = false,
 }
 
 const soft_green = srgb(0x93b83e)
@@ -36,7 +38,15 @@ pub fn add_wood(edit stems: List<Stem>, twig: Twig, opacity: F32) {
   roughness = smoothstep(0.012, 0.03, look.radius)
   color = soft_green.mix(young_bark.mix(old_bark, roughness), look.hardness)
   radii = vec2(twig.base_radius, look.radius)
-  stems.push(Stem { from: twig.from, to: twig.to, radii, color, roughness, opacity })
+  stems.push(Stem {
+    from: twig.from,
+    to: twig.to,
+    radii,
+    color,
+    roughness,
+    opacity,
+    is_rooted: twig.height == 0,
+  })
 }
 
 // The small things on a joint, which go over all the wood.
@@ -126,6 +136,7 @@ pub fn Stem.color_at(self, pixel: Fragment, day: Day) -> Rgba {
 
   edge = (at - @from.mix(@to, along)).length()
     - radius * (1 + (noise(at * 35) - 0.5) * @roughness * 0.16)
-  day.lit(color.mix(srgb(0xffffff), snow), saturate(facing) * 1.5)
-    .with_alpha(day.coverage(edge) * @opacity)
+  buried = if @is_rooted { day.snow() * 0.03 - 0.03 + at.x * at.x * 3 - at.y } else { edge }
+  day.lit(color.mix(white, snow), saturate(facing) * 1.5)
+    .with_alpha(day.coverage(max(edge, buried)) * @opacity)
 }
