@@ -66,7 +66,7 @@ canvas.aiming { cursor: pointer; }
 :is(.shares, .sap dl) > :nth-child(4) { --share: #ddd2ba; }
 
 .bench { position: fixed; inset: auto 8px 10px; display: grid; gap: 7px; justify-items: center; pointer-events: none; }
-.hint { box-sizing: border-box; width: min(100%, 726px); padding: 5px 16px 6px; text-align: center; }
+.hint { box-sizing: border-box; width: min(100%, 760px); padding: 5px 16px 6px; text-align: center; }
 .hint .headline { font: 600 16px/1.3 var(--font-heading); }
 .hint .detail { color: var(--faint-ink); }
 .toolbar { display: flex; flex-wrap: wrap; justify-content: center; gap: 6px; }
@@ -76,10 +76,26 @@ canvas.aiming { cursor: pointer; }
 .tools button[aria-pressed="true"] { color: white; background: #4d7330; }
 .sketch { width: 36px; height: 20px; stroke: #4d7330; stroke-width: 0.15; stroke-linecap: round; }
 
+.help { width: min(36rem, 100% - 2rem); color: var(--ink); background: var(--paper); }
+.help p { color: inherit; }
+.toasts { --toasts-inset: 7.5rem 12px auto auto; }
+
 .no-gpu { position: fixed; inset: 40% 20% auto; padding: 24px; font-size: 16px; text-align: center; }
 
 @media (max-width: 640px) {
   .almanac, .sap { left: 8px; right: 8px; width: auto; }
   .almanac { top: 8px; }
   .sap { top: 112px; }
+}
+
+/* A phone on its side has no room for the smaller print. */
+@media (max-height: 520px) {
+  .almanac h1, .year, .sap h2, .hint .detail { display: none; }
+  .almanac, .sap { top: 4px; padding: 3px 10px; }
+  .almanac .date { font-size: 15px; }
+  .shares { height: 6px; margin: 3px 0; }
+  .bench { bottom: 3px; gap: 3px; }
+  .hint { width: auto; padding: 1px 12px; }
+  .hint .headline { font-size: 13px; }
+  .tools { padding: 0; }
 }

@@ -3,8 +3,10 @@ import browser
 import gpu
 import graphics
 import shading { vec2 }
+import widgets/toasts { ToastList }
 import widgets/tooltips { Tooltips }
 import ./aim as aiming
+import ./commands { Help }
 import ./hand
 import ./hint { Hint }
 import ./panels { Almanac, SapLedger }
@@ -39,6 +41,16 @@ task find_gpu {
   }
 }
 
+task congratulate {
+  run while play.filled == 100 and not play.is_showpiece
+
+  toasts.show(
+    "Every wire is filled, in year {play.garden.date.year}.",
+    kind: :success,
+    duration: 10s,
+  )
+}
+
 task animate {
   run while @has_gpu == true and @screen is some(canvas)
 
@@ -61,7 +73,7 @@ fn advance(edit stage: Stage, canvas: HTMLCanvasElement, seconds: F32) {
   graphics.resize_to_display(canvas)
   hand.resize(vec2(F32(canvas.client_width), F32(canvas.client_height)))
   pixel = hand.framing.camera().size.x / F32(max(canvas.width, 1))
-  weeks = play.pass_time(seconds * hand.pace())
+  weeks = if commands.shows_help { 0 } else { play.pass_time(seconds * hand.pace()) }
   dusk: F32 = if play.shows_signal { 1 } else if hand.aim is not none { 0.7 } else { 0 }
   stage.pass_time(play.week(), seconds, pixel, dusk)
 
@@ -76,7 +88,7 @@ fn advance(edit stage: Stage, canvas: HTMLCanvasElement, seconds: F32) {
 }
 
 view Page() {
-  <main class="light">
+  <main class="light" on.keydown={commands.press(event)}>
     <canvas
       role="img"
       aria-label="A pear tree on a garden wall. Click its wood to cut it, or drag a green shoot onto a wire."
@@ -95,6 +107,8 @@ view Page() {
     if @has_gpu == false {
       <p class="panel no-gpu">"This garden needs a browser with WebGPU."</p>
     }
+    <Help/>
     <Tooltips/>
+    <ToastList/>
   </main>
 }

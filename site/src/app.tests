@@ -247,3 +247,36 @@ test "the garden outlasts the loss of the GPU" {
   look(tab)
   expect is_bark(color(tab, vec2(0, 0.84))) and text(tab, ".date") == "March, year 1"
 }
+
+test "the keys alone can train a tree, and time stands still behind the help" {
+  set_time_limit(8m)
+  tab = open_garden()
+  expect text(tab, ".headline")
+    == "Train a pear tree flat against the wall, with only cuts and ties."
+  tab.click("Ladder")
+  tab.press("j")
+  expect text(tab, ".score") == "Ladder 3% filled · 0 pears picked"
+
+  tab.press("?")
+  wait(6s)
+  expect tab.is_visible("How to train a pear tree") and text(tab, ".date") == "March, year 1"
+  tab.click("Back to the garden")
+  wait(6s)
+  expect text(tab, ".date") == "April, year 1"
+
+  tab.press("ctrl+z")
+  expect text(tab, ".score") == "Ladder 5% filled · 0 pears picked"
+  tab.press("ctrl+z")
+  expect text(tab, ".date") == "April, year 6"
+}
+
+test "the panels fit a phone, and leave the tree clear" {
+  set_time_limit(8m)
+  tab = open_garden()
+  tab.resize(390, 800)
+  wait(200ms)
+  for panel in tab.bounding_boxes(css(".panel")) {
+    expect panel.x >= 0 and panel.x + panel.width <= 390
+    expect panel.y + panel.height < 290 or panel.y > 520
+  }
+}

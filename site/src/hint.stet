@@ -3,6 +3,8 @@ import ./hand
 import ./play
 import ./words { Note }
 
+const greeting = "Train a pear tree flat against the wall, with only cuts and ties."
+
 live note = current_note()
 
 fn current_note() -> Note {
@@ -12,8 +14,9 @@ fn current_note() -> Note {
   }
 
   if play.is_tended {
+    is_greeting = play.is_showpiece and play.garden.date.is_growing()
     return Note {
-      headline: words.about_season(play.garden),
+      headline: if is_greeting { greeting } else { words.about_season(play.garden) },
       detail: "The head gardener is at work. Point at a branch to see what a cut would wake, or plant your own tree.",
     }
   }
@@ -24,7 +27,7 @@ fn current_note() -> Note {
 
   Note {
     headline: words.about_season(play.garden),
-    detail: "Click wood to cut it, or drag a green shoot onto a wire.",
+    detail: if play.pace.rate == 0 { "Time is stopped until you press Play." } else { "Click wood to cut it, or drag a green shoot onto a wire." },
   }
 }
 

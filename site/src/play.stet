@@ -32,6 +32,7 @@ var history = History<Garden>.new(max_steps: 50)
 pub live limbs = lay_out(@garden.tree.trunk)
 pub live filled = percent_filled(@garden.wires, @limbs)
 pub live job = gardener.next_job(@garden)
+pub live is_showpiece = @swaps == 0
 pub live can_undo = @history.can_undo()
 
 // The first thing that a visitor sees is a ladder in blossom, after five years of care.

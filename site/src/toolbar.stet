@@ -1,5 +1,6 @@
 // The buttons along the bottom of the window.
 import icons { Drawing, Icon }
+import ./commands
 import ./play { Pace }
 import ./rules/pattern { Pattern }
 
@@ -46,6 +47,9 @@ pub view Toolbar() {
       >
         <Icon name={icons.scissors}/>
         "Head gardener"
+      </button>
+      <button class="ghost icon" aria-label="Help" data-tip="How it works" on.click={commands.open_help()}>
+        <Icon name={icons.circle_question_mark}/>
       </button>
     </div>
   </div>

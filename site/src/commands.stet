@@ -1,0 +1,63 @@
+// The keyboard's shortcuts, and the dialog that lists them and explains the game.
+import widgets/dialog { Dialog }
+import widgets/shortcuts { Command, Listener }
+import ./hand
+import ./play
+
+type Order = pause | hurry | do_job | undo | signal | gardener | let_go | help
+
+pub var shows_help = false
+var listener = Listener()
+
+live commands: List<Command<Order>> = [
+  Command { id: :pause, label: "Pause or play", keys: "p" },
+  Command { id: :hurry, label: "Hurry", keys: "h" },
+  Command { id: :do_job, label: "Do the job that’s ringed", keys: "j" },
+  Command { id: :undo, label: "Go back to before your last move", keys: "mod+z" },
+  Command { id: :signal, label: "Show or hide the signal", keys: "s" },
+  Command { id: :gardener, label: "Call or dismiss the head gardener", keys: "g" },
+  Command { id: :let_go, label: "Let go of a shoot", keys: "escape" },
+  Command { id: :help, label: "Show this help", keys: "?" },
+]
+
+pub fn press(event: KeyEvent) {
+  order = @listener.press(event, @commands) else return
+  match order {
+    :pause => play.toggle_pause()
+    :hurry => play.set_pace(:fast)
+    :do_job => if play.job is some(job) { play.make(job.move) }
+    :undo => play.undo()
+    :signal => play.toggle_signal()
+    :gardener => play.toggle_gardener()
+    :let_go => hand.let_go()
+    :help => open_help()
+  }
+}
+
+pub fn open_help() { @shows_help = true }
+
+pub view Help() {
+  if @shows_help {
+    <Dialog class="help" aria-label="How to train a pear tree" on.close={@shows_help = false}>
+      <h2>"How to train a pear tree"</h2>
+      <p>
+        <b>"Tips keep buds asleep. "</b>
+        "Each tip sends a signal down the wood, which fades as it goes. A bud wakes when it hears too little, and then sends a signal of its own."
+      </p>
+      <p>
+        <b>"Click to cut. "</b>
+        "Point at any wood first, to see what would fall in red and what would wake in green. A cut just above a wire wakes buds to grow along it."
+      </p>
+      <p>
+        <b>"Drag to tie. "</b>
+        "Green shoots bend onto the wires until they harden in November. Hard wood can be cut, but never moved."
+      </p>
+      <p>
+        <b>"Level wood fruits. "</b>
+        "Upright shoots race away, and drink the sap that would have swelled the pears. Scroll or pinch to look closer."
+      </p>
+      <shortcuts.Sheet commands={@commands}/>
+      <button class="primary" on.click={@shows_help = false}>"Back to the garden"</button>
+    </Dialog>
+  }
+}
