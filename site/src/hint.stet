@@ -27,7 +27,11 @@ fn current_note() -> Note {
 
   Note {
     headline: words.about_season(play.garden),
-    detail: if play.pace.rate == 0 { "Time is stopped until you press Play." } else { "Click wood to cut it, or drag a green shoot onto a wire." },
+    detail: if play.pace.rate == 0 {
+      "Time is stopped until you press Play."
+    } else {
+      "Click wood to cut it, or drag a green shoot onto a wire."
+    },
   }
 }
 

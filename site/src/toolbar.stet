@@ -48,7 +48,12 @@ pub view Toolbar() {
         <Icon name={icons.scissors}/>
         "Head gardener"
       </button>
-      <button class="ghost icon" aria-label="Help" data-tip="How it works" on.click={commands.open_help()}>
+      <button
+        class="ghost icon"
+        aria-label="Help"
+        data-tip="How it works"
+        on.click={commands.open_help()}
+      >
         <Icon name={icons.circle_question_mark}/>
       </button>
     </div>

@@ -10,6 +10,8 @@ pub data Flower { at: Vec2, radius: F32, turn: F32, petals: Rgb, heart: Rgb, opa
 
 const flowers_per_spur = 5
 const petal_white = srgb(0xfffaf4)
+const bud_pink = srgb(0xf2a0b0)
+const heart_green = srgb(0xb8c050)
 
 // The flowers open from pink buds. When they're over, petals drift down among the `leaves`.
 pub fn add_blossom(
@@ -28,30 +30,29 @@ pub fn add_blossom(
     outward = direction(F32(k) * 1.57 + random(twig.id()) * 6)
 
     // The last flower sits in the middle of the others.
-    spread = if k == flowers_per_spur - 1 { 0.006 } else { 0.012 + open * (0.024 + random(seed +% 2) * 0.03) }
+    spread = if k == flowers_per_spur - 1 {
+      0.006
+    } else {
+      0.012 + open * (0.024 + random(seed +% 2) * 0.03)
+    }
+
     at = stems.spur_end(twig) + outward * spread + vec2(day.breeze(twig.to) * 0.003, 0.01)
     radius =
       (0.011 * smoothstep(0, 2, day.week) + 0.021 * open) * smoothstep(drops + 0.6, drops, day.week)
     if radius > 0 {
-      petals = srgb(0xf2a0b0).mix(petal_white, open)
+      petals = bud_pink.mix(petal_white, open)
       flowers.push(Flower {
         at,
         radius,
         turn: random(seed +% 3) * 6,
         petals,
-        heart: petals.mix(srgb(0xb8c050), open),
+        heart: petals.mix(heart_green, open),
         opacity,
       })
     }
 
     if day.week > drops {
-      petal = Leaf {
-        base: at,
-        span: outward * 0.028,
-        width: 0.8,
-        color: petal_white,
-        veins: 0,
-      }
+      petal = Leaf { base: at, span: outward * 0.028, width: 0.8, color: petal_white, veins: 0 }
 
       leaves.push(Leaf {
         ..petal.falling(day.week - drops, seed),

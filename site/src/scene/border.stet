@@ -8,6 +8,14 @@ import ./leaves { Leaf }
 
 const spacing: F32 = 0.31
 
+const dark_strap = srgb(0x3e7440)
+const pale_strap = srgb(0x7aa85c)
+const dark_sage = srgb(0x4c6e50)
+const pale_sage = srgb(0x93ad8c)
+const frost = srgb(0xe8eef8)
+const deep_lavender = srgb(0x6a4cb8)
+const pale_lavender = srgb(0xb09ae8)
+
 pub fn add_to(edit cast: Cast, day: Day, camera: Camera2d) {
   half_width = camera.top_left.x.abs() + camera.size.x
   plants_a_side = (half_width / spacing).to_int_clamped(0, 24)
@@ -38,9 +46,7 @@ fn add_daffodils(edit cast: Cast, foot: Vec2, seed: Int, day: Day) {
     base = foot + vec2(F32(k - 6) * 0.009, 0)
     span = direction(F32(k - 6) * 5 + luck * 10 - 5 + day.breeze(base) * 3) * (0.15 + luck * 0.14)
       * grown
-    cast.leaves.push(
-      blade(base, span, 0.07, srgb(0x3e7440).mix(srgb(0x7aa85c), random(seed + 30 + k)))
-    )
+    cast.leaves.push(blade(base, span, 0.07, dark_strap.mix(pale_strap, random(seed + 30 + k))))
     if k % 3 == 0 and open > 0 {
       (petals, heart) = (srgb(0xffe450), srgb(0xf08c14))
       cast.flowers.push(Flower {
@@ -61,14 +67,14 @@ fn add_lavender(edit cast: Cast, foot: Vec2, seed: Int, day: Day) {
     luck = random(seed + 10 + k)
     way = direction((random(seed + 50 + k) - 0.5) * 130 + day.breeze(foot) * (2 + tall * 3))
     base = foot + vec2(way.x * 0.07, 0)
-    color = srgb(0x4c6e50).mix(srgb(0x93ad8c), luck).mix(srgb(0xe8eef8), day.snow() * luck)
+    color = dark_sage.mix(pale_sage, luck).mix(frost, day.snow() * luck)
     cast.leaves.push(blade(base, way * (0.1 + luck * 0.06 + tall * 0.04) * size, 0.13, color))
     if bloom == 0 { continue }
 
     stalk = (way + vec2(0, 0.5)).normalize_or_zero() * (0.14 + luck * 0.13) * size * tall
     cast.leaves.push(blade(base, stalk, 0.025, color))
     cast.leaves.push(
-      blade(base + stalk * 0.9, stalk * 0.3 * bloom, 0.3, srgb(0x6a4cb8).mix(srgb(0xb09ae8), luck))
+      blade(base + stalk * 0.9, stalk * 0.3 * bloom, 0.3, deep_lavender.mix(pale_lavender, luck))
     )
   }
 }

@@ -10,6 +10,13 @@ import ./pose { Twig }
 // to 1.
 pub data Leaf { base: Vec2, span: Vec2, width: F32, color: Rgb, opacity: F32 = 1, veins: F32 = 1 }
 
+const fresh_green = srgb(0xb4cc50)
+const deep_green = srgb(0x2c6428)
+const bright_green = srgb(0x5c9632)
+const autumn_gold = srgb(0xeab428)
+const autumn_red = srgb(0xc03c1c)
+const dead_brown = srgb(0x7a4e2a)
+
 // A new joint has a leaf on each side, and an older one has a small rosette.
 pub fn add_leaves(edit leaves: List<Leaf>, twig: Twig, day: Day, opacity: F32) {
   is_old = twig.look.age > day.week
@@ -50,13 +57,13 @@ pub fn add_leaves(edit leaves: List<Leaf>, twig: Twig, day: Day, opacity: F32) {
 
 fn leaf_color(seed: Int, unfurled: F32, is_old: Bool, day: Day) -> Rgb {
   shade = random(seed +% 5)
-  mature = srgb(0x2c6428).mix(srgb(0x5c9632), if is_old { shade } else { 0.6 + shade * 0.6 })
-  green = srgb(0xb4cc50).mix(mature, unfurled * unfurled)
-  turned = srgb(0xeab428).mix(srgb(0xc03c1c), random(seed +% 6).powi(2))
+  mature = deep_green.mix(bright_green, if is_old { shade } else { 0.6 + shade * 0.6 })
+  green = fresh_green.mix(mature, unfurled * unfurled)
+  turned = autumn_gold.mix(autumn_red, random(seed +% 6).powi(2))
   turning = 28.5 + random(seed +% 7) * 3.5
   green
     .mix(turned, smoothstep(turning, turning + 2, day.week))
-    .mix(srgb(0x7a4e2a), smoothstep(35, 41, day.week))
+    .mix(dead_brown, smoothstep(35, 41, day.week))
 }
 
 // Where it is `weeks` after letting go. It flutters down, and then lies on the ground.
