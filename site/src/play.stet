@@ -1,6 +1,6 @@
 // The state of play: the garden, the clock that moves it on, and the way back.
 import extra/undo { History }
-import ./rules/calendar { weeks_per_year }
+import ./rules/calendar { midwinter, weeks_per_year }
 import ./rules/garden { Garden }
 import ./rules/gardener
 import ./rules/limbs { lay_out }
@@ -83,7 +83,7 @@ pub fn week() -> F32 { F32(@garden.date.week) + @week_part }
 
 // Little happens in midwinter, so it's hurried through.
 fn weeks_per_second() -> F32 {
-  @pace.rate * (if @garden.date.week >= 38 { 1.7 } else { 0.85 })
+  @pace.rate * (if @garden.date.week >= midwinter { 1.7 } else { 0.85 })
 }
 
 // Moves the calendar on, and returns how many weeks went by. The head gardener does a job in the

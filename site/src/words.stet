@@ -78,16 +78,24 @@ pub table why(reason: Reason) -> Str {
 }
 
 pub fn about_season(garden: Garden) -> Text {
-  crop = garden.last_crop
   match garden.date.week {
     0..calendar.sap_starts => "The buds are swelling, and the sap is about to rise."
     calendar.sap_starts..calendar.sap_ends =>
       "The sap is rising, and every tip and pear takes its share."
     calendar.sap_ends..calendar.harvest =>
       "Growth has stopped. Soft shoots can be tied until November."
-    calendar.harvest..38 if crop.pears > 0 => "The harvest is {crop.pears.with_noun("pear", "pears")}, weighing {(F64(crop.grams) / 1000.0).to_fixed(1)} kg."
-    calendar.harvest..38 =>
-      "There are no pears this year. They only come on hardened wood that leans."
+    calendar.harvest..calendar.midwinter => about_harvest(garden)
     else => "The tree is resting. Buds that are woken now will grow in spring."
   }
+}
+
+fn about_harvest(garden: Garden) -> Text {
+  crop = garden.last_crop
+  if crop.pears > 0 {
+    kilograms = (F64(crop.grams) / 1000.0).to_fixed(1)
+    return "The harvest is {crop.pears.with_noun("pear", "pears")}, weighing {kilograms} kg."
+  }
+
+  if garden.sap.fruit > 0 { return "The pears were starved of sap, and shriveled." }
+  "There are no pears this year. They only come on hardened wood that leans."
 }

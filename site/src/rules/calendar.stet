@@ -12,6 +12,7 @@ pub const sap_ends = 26
 pub const fruit_sets = 8
 pub const harvest = 29
 pub const wood_hardens = 32
+pub const midwinter = 38
 
 const months: [Str; 12] = [
   "March", "April", "May", "June", "July", "August",

@@ -54,6 +54,9 @@ pub fn Garden.pass_week(edit self) {
         == @sap.fruit - old @sap.fruit
   }
 
+  // For the rest of the year, the ledger stands as it is.
+  claim old @date.is_growing() or @date.week == 0 or identical(@sap, old @sap)
+
   if @date.is_growing() {
     var ration = @sap.ration(calendar.sap_ends - @date.week, @tree.thirst())
     @tree.drink(edit ration)
@@ -77,7 +80,11 @@ pub fn Garden.pass_week(edit self) {
   }
 }
 
+// A pear that had less sap than this shrivels, and isn't picked.
+pub const least_pear = 15
+
 // A pear that had all the sap it wanted weighs a little over 200 grams.
-fn crop_of(pears: [Size]) -> Crop {
+fn crop_of(set: [Size]) -> Crop {
+  pears = set.filter(sap => sap >= least_pear)
   Crop { pears: pears.size, grams: pears.sum(sap => sap * 5 / 2) }
 }

@@ -44,3 +44,8 @@ test "a tree that's never pruned stays a size that can be drawn" {
   run_weeks(edit garden, 40 * calendar.weeks_per_year)
   expect 100 < garden.tree.trunk.count() < 1500
 }
+
+test "starved pears aren't counted in the crop" {
+  expect crop_of([0, 14, 15, 90]) == Crop { pears: 2, grams: 37 + 225 }
+  expect crop_of([]) == Crop {}
+}

@@ -4,6 +4,7 @@ import shading {
   Quad, Rgba, Vec2, direction, noise, random, saturate, sin, smoothstep, sqrt, srgb, vec2,
 }
 import ../rules/calendar
+import ../rules/garden
 import ./day { Day }
 import ./pose { Twig }
 import ./stems { Stem }
@@ -29,7 +30,13 @@ pub fn add_pear(edit pears: List<Pear>, twig: Twig, day: Day, opacity: F32) {
   }
 
   picked = saturate(day.week - F32(calendar.harvest) - random(twig.id()) * 2)
-  pears.push(if picked > 0 { hanging.tossed(picked, twig.id(), day) } else { hanging })
+  if picked == 0 {
+    pears.push(hanging)
+  } else if twig.look.pear.round() < F32(garden.least_pear) {
+    pears.push(Pear { ..hanging, opacity: hanging.opacity * (1 - picked) })
+  } else {
+    pears.push(hanging.tossed(picked, twig.id(), day))
+  }
 }
 
 // A picked pear arcs over to its own place in the heap, as `flight` goes from 0 to 1.
