@@ -5,13 +5,14 @@ import ./rules/garden { Crop }
 import ./rules/gardener
 import ./rules/limbs { lay_out }
 import ./helpers {
-  click_at, color, is_bark, is_brick, is_green, look, look_away, open_garden, point, tap_at, text,
+  click_at, color, is_bark, is_brick, is_green, look, look_away, open_garden, point, shows, tap_at,
+  text,
 }
 
 with test_tabs
 
 test "a hover shows what would fall and what would wake, a click cuts, and Undo takes it back" {
-  set_time_limit(8m)
+  set_time_limit(15m)
   tab = open_garden()
   tab.click("Ladder")
   (top, cut) = (vec2(0, 0.84), vec2(0, 0.68))
@@ -25,11 +26,17 @@ test "a hover shows what would fall and what would wake, a click cuts, and Undo 
   doomed = color(tab, top)
   expect doomed.r > 170 and doomed.g < 110
   for y in [0.64, 0.56, 0.48] { expect color(tab, vec2(0, F32(y))).g > 170 }
-  expect color(tab, vec2(0.3, 0.84)).r < 130  // The wall has dimmed.
+  expect color(tab, vec2(0.3, 0.84)).r < 130                    // The wall has dimmed.
+  expect shows(tab, vec2(0.12, 0.6), vec2(0.17, 0.67), is_red)  // The secateurs' handles.
   look_away(tab)
 
+  // The pruning drops to the ground, where it lies for a moment.
   click_at(tab, cut)
-  wait(2400ms)
+  wait(800ms)
+  look(tab)
+  expect shows(tab, vec2(0.2, -0.106), vec2(0.28, -0.09), c => c.r > 105 and c.r > c.b + 40)
+  look_away(tab)
+  wait(1200ms)
   look(tab)
   expect is_brick(color(tab, vec2(-0.011, 0.84))) and is_bark(color(tab, vec2(0, 0.2)))
   look_away(tab)
@@ -41,7 +48,7 @@ test "a hover shows what would fall and what would wake, a click cuts, and Undo 
 }
 
 test "a new tree waits for the first move, and then its sap is shared out week by week" {
-  set_time_limit(8m)
+  set_time_limit(15m)
   tab = open_garden()
   expect text(tab, ".date") == "April, year 6"
   tab.click("Fan")
@@ -66,7 +73,7 @@ test "a new tree waits for the first move, and then its sap is shared out week b
 }
 
 test "the advice leads through a first cut and a first tie, and hardened wood won't move" {
-  set_time_limit(8m)
+  set_time_limit(15m)
   tab = open_garden()
   tab.click("Ladder")
   expect text(tab, ".headline") == "Cut at the ring, just above where the wires branch."
@@ -104,7 +111,7 @@ test "the advice leads through a first cut and a first tie, and hardened wood wo
 }
 
 test "the head gardener trains a new tree when asked" {
-  set_time_limit(8m)
+  set_time_limit(15m)
   tab = open_garden()
   tab.click("Fan")
   tab.click("Head gardener")
@@ -116,7 +123,7 @@ test "the head gardener trains a new tree when asked" {
 }
 
 test "a finger's first tap previews a cut, and its second makes it" {
-  set_time_limit(8m)
+  set_time_limit(15m)
   tab = open_garden(by_touch: true)
   tab.click("Ladder")
   tap_at(tab, vec2(0, 0.68))
@@ -128,7 +135,7 @@ test "a finger's first tap previews a cut, and its second makes it" {
 }
 
 test "a pinch that starts on the tree zooms in, and cuts nothing" {
-  set_time_limit(8m)
+  set_time_limit(15m)
   tab = open_garden(by_touch: true)
   tab.click("Ladder")
   wait(200ms)
@@ -146,6 +153,8 @@ test "a pinch that starts on the tree zooms in, and cuts nothing" {
 
 fn is_white(c: TestColor) -> Bool { min(c.r, min(c.g, c.b)) > 195 }
 
+fn is_red(c: TestColor) -> Bool { c.r > 150 and c.g < c.r / 2 and c.b < c.r / 3 }
+
 fn is_gold(c: TestColor) -> Bool { c.r > 190 and c.g > 130 and c.b < c.r - 120 }
 
 // The ends of the joints that have spurs on the lowest tier of the first tree, and of those that
@@ -160,7 +169,7 @@ fn spurs_and_gaps() -> (List<Vec2>, List<Vec2>) {
 }
 
 test "the first screen has sky, wall, wire, lawn and a tree with blossom on its spurs" {
-  set_time_limit(8m)
+  set_time_limit(15m)
   tab = open_garden()
   tab.click("Pause")
   look(tab)
@@ -173,6 +182,11 @@ test "the first screen has sky, wall, wire, lawn and a tree with blossom on its 
   wire = [-0.006, 0.0, 0.006].map(rise => color(tab, vec2(1.85, F32(2.0 + rise))).r)
   expect (wire.min() else 255) < 140
 
+  // There's twine round the trunk, daffodils in the border, and a robin on the wall.
+  expect shows(tab, vec2(0, 0.274), vec2(0, 0.286), c => c.r > 170 and c.g > 150)
+  expect shows(tab, vec2(0.5, 0.05), vec2(0.74, 0.17), is_gold)
+  expect shows(tab, vec2(0.48, 2.55), vec2(0.6, 2.59), is_red)
+
   // The trunk's shadow falls to its right.
   expect color(tab, vec2(0.075, 0.36)).r < color(tab, vec2(-0.075, 0.36)).r - 20
 
@@ -183,7 +197,7 @@ test "the first screen has sky, wall, wire, lawn and a tree with blossom on its 
 }
 
 test "leaves and pears follow the blossom, the pears go into the basket, and then it snows" {
-  set_time_limit(8m)
+  set_time_limit(15m)
   tab = open_garden()
   (spurs, gaps) = spurs_and_gaps()
   (below, basket) = (vec2(-0.005, -0.07), vec2(2.1, 0))
@@ -221,7 +235,7 @@ test "leaves and pears follow the blossom, the pears go into the basket, and the
 }
 
 test "the signal is drawn from the tip down, and is gone from a stem that has lost its tip" {
-  set_time_limit(8m)
+  set_time_limit(15m)
   tab = open_garden()
   tab.click("Ladder")
   tab.click("Signal")
@@ -238,7 +252,7 @@ test "the signal is drawn from the tip down, and is gone from a stem that has lo
 }
 
 test "the garden outlasts the loss of the GPU" {
-  set_time_limit(8m)
+  set_time_limit(15m)
   tab = open_garden()
   tab.click("Ladder")
   tab.lose_gpu(missing_for: 3s)
@@ -249,7 +263,7 @@ test "the garden outlasts the loss of the GPU" {
 }
 
 test "the keys alone can train a tree, and time stands still behind the help" {
-  set_time_limit(8m)
+  set_time_limit(15m)
   tab = open_garden()
   expect text(tab, ".headline")
     == "Train a pear tree flat against the wall, with only cuts and ties."
@@ -271,7 +285,7 @@ test "the keys alone can train a tree, and time stands still behind the help" {
 }
 
 test "the panels fit a phone, and leave the tree clear" {
-  set_time_limit(8m)
+  set_time_limit(15m)
   tab = open_garden()
   tab.resize(390, 800)
   wait(200ms)

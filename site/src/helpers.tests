@@ -50,6 +50,16 @@ pub fn color(tab: BrowserTab, at: Vec2) -> TestColor {
   tab.color_at(css("canvas"), x, y)
 }
 
+// Whether any of 25 points in a box, with these corners, has a color that passes the test.
+pub fn shows(tab: BrowserTab, from: Vec2, to: Vec2, is_wanted: fn(TestColor) -> Bool) -> Bool {
+  for k in 0..25 {
+    at = from + (to - from) * vec2(F32(k % 5), F32(k / 5)) / 4
+    if is_wanted(color(tab, at)) { return true }
+  }
+
+  false
+}
+
 pub fn text(tab: BrowserTab, selector: Str) -> Text { tab.texts(css(selector)).join(" | ") }
 
 pub fn is_brick(c: TestColor) -> Bool { c.r > 130 and c.r > c.g > c.b > 60 }

@@ -86,3 +86,27 @@ test "a soft shoot reaches farther as it grows, and a hard one reaches nothing" 
   expect can_reach(shoot_of(lay_out(garden.tree.trunk), 11), wire)
   expect not can_reach(shoot_of(lay_out(garden.tree.trunk), 10), garden.wires[0])
 }
+
+// The signal at each bud, worked out slowly from the tips down, with none of the joints' own sums.
+fn model_signals(limbs: [Limb]) -> List<Int> {
+  var heard = List.filled(limbs.size, 0), from_side = List.filled(limbs.size, 0)
+  for k, limb in reverse limbs {
+    if limb.ahead is :tip(_) { heard[k] = 850 - 3 * min(limb.wood.heading.abs(), 90) }
+    if limb.side is :tip(_) { from_side[k] = 150 }
+    from_spur = if limb.wood.spur is :bare { 0 } else { 40 }
+    passed = (heard[k] + from_side[k] + from_spur) * 95 / 100
+    below = limb.parent else continue
+    if limb.is_fork { from_side[below] = passed } else { heard[below] = passed }
+  }
+
+  heard
+}
+
+test "each bud hears what a plain model says" (pattern: Pattern, seed: u16, steps: List<Step>) {
+  var garden = young_garden(pattern, seed)
+  for step in steps {
+    take_step(edit garden, step)
+    limbs = lay_out(garden.tree.trunk)
+    expect limbs.map(limb => limb.signal) == model_signals(limbs)
+  }
+}
