@@ -34,7 +34,7 @@ These are proved, for every call that returns:
 
 Undo and planting swap the whole garden for another, so the rules about change don't apply across them.
 
-Everything else is only tested: ties and their reach, hardening in November, the head gardener filling each pattern, and the page. Its tests open it with a GPU, read its text, and look in the picture for the wall, wires, wood, leaves, blossom, pears, prunings, signal and preview. No test looks for the bees, the butterflies, the falling snow or the notice that a pattern is finished.
+Everything else is only tested: ties and their reach, hardening in November, the head gardener filling each pattern, and the page. Its tests open it with a GPU, read its text, and look in the picture for the wall, wires, wood, leaves, blossom, pears, prunings, signal and preview. No test looks for the bees, the butterflies or the falling snow.
 
 ## The code
 

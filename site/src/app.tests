@@ -294,3 +294,21 @@ test "the panels fit a phone, and leave the tree clear" {
     expect panel.y + panel.height < 290 or panel.y > 520
   }
 }
+
+test "a pattern that's finished is praised" {
+  set_time_limit(15m)
+  tab = open_garden()
+
+  // Going away and coming back makes the nearly finished first tree the visitor's own.
+  tab.click("Fan")
+  tab.click("Undo")
+  tab.click("Head gardener")
+  tab.click("Hurry")
+  expect not tab.is_visible("Every wire is filled, in year 6.")
+  expect becomes_true(10s, () => tab.is_visible("Every wire is filled, in year 6."))
+}
+
+test "pressing things at random breaks nothing" {
+  set_time_limit(15m)
+  open_garden().run_random_steps(25)
+}
