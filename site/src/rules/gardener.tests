@@ -1,3 +1,4 @@
+import shading { vec2 }
 import ./calendar { weeks_per_year }
 import ./garden { run_weeks }
 import ./pattern { Pattern, percent_filled }
@@ -45,4 +46,141 @@ test "a shoot that's cut before it's tied still carries on its branch" {
   var garden = Garden(pattern, u16(seed))
   tend(edit garden, years_to_fill(pattern) * weeks_per_year)
   expect filled(garden) == 100
+}
+
+// The weeks that the first eight trees of each pattern may take.
+table weeks_to_fill(pattern: Pattern) -> [Int; 8] {
+  :ladder  => [300, 303, 304, 261, 257, 302, 256, 264]
+  :fan     => [251, 215, 216, 213, 215, 255, 210, 213]
+  :lattice => [397, 360, 391, 392, 359, 361, 360, 392]
+}
+
+test "a tree that's tended from planting loses no time" {
+  (pattern, seed) = (each(Pattern.ladder, Pattern.fan, Pattern.lattice), each(0..8))
+  expect filled(tended(pattern, u16(seed), weeks_to_fill(pattern)[seed])) == 100
+}
+
+// This tier only just reaches the start of its wire, a year late, and needs no mending.
+test "a tier that comes down to its wire slowly is left to do so" {
+  expect filled(tended(:ladder, 754, 259)) == 100
+}
+
+// ## Mending a tree
+
+fn tended(pattern: Pattern, seed: u16, weeks: Int) -> Garden {
+  var garden = Garden(pattern, seed)
+  tend(edit garden, weeks)
+  garden
+}
+
+fn opening_tree() -> Garden { tended(:ladder, 4, 5 * weeks_per_year + 5) }
+
+fn cut_trunk(edit garden: Garden, height: F32) {
+  trunk = lay_out(garden.tree.trunk).filter(limb => limb.is_tied_to(garden.wires[0]))
+  limb = trunk.min_by(limb => limb.distance(vec2(0, height))) else panic("there's no trunk")
+  garden.make(:cut(limb.wood.id))
+}
+
+fn tie_top_shoot(edit garden: Garden, wire: Wire) {
+  limbs = lay_out(garden.tree.trunk)
+  soft = limbs.filter(limb => not limb.wood.is_hard)
+  top = soft.max_by(limb => limbs[limb.shoot].from.y) else panic("nothing is soft")
+  expect can_reach(shoot_of(limbs, top.shoot), wire)
+  garden.make(:tie(limbs[top.shoot].wood.id, wire))
+}
+
+fn is_filled_within(take garden: Garden, years: Int) -> Bool {
+  for _ in 0..years {
+    tend(edit garden, weeks_per_year)
+    if filled(garden) == 100 { return true }
+  }
+
+  false
+}
+
+const june = 12
+
+test "a trunk that's cut above the lowest tier grows back, with pears in every year" {
+  var garden = opening_tree()
+  cut_trunk(edit garden, 0.6)
+  expect filled(garden) == 25
+  for _ in 0..20 {
+    tend(edit garden, weeks_per_year)
+    expect garden.last_crop.pears > 0
+  }
+
+  expect filled(garden) == 100
+}
+
+test "a shoot that comes up beside the bare trunk wire is tied in as the new leader" {
+  var garden = opening_tree()
+  cut_trunk(edit garden, 0.6)
+  for _ in 0..5 * weeks_per_year {
+    garden.pass_week()
+    limbs = lay_out(garden.tree.trunk)
+    shoot = limbs.first_where(limb => {
+      not limb.wood.is_hard and limb.load >= 5 and (limb.from - vec2(0, 0.56)).length() < 0.25
+    }) else continue
+
+    tend(edit garden, 1)
+    leader = lay_out(garden.tree.trunk).filter(limb => limb.is_tied_to(garden.wires[0]))
+    expect leader.any(limb => limb.wood.id == shoot.wood.id)
+    return
+  }
+
+  panic("no shoot came up")
+}
+
+test "the opening tree recovers from any one cut" {
+  set_time_limit(10m)
+  whole = opening_tree()
+  for limb in lay_out(whole.tree.trunk)[1..] {
+    var garden = copy whole
+    garden.make(:cut(limb.wood.id))
+    expect is_filled_within(garden, 20)
+  }
+}
+
+test "a ladder recovers when its new leader is tied to the lowest wire" (seed: u16) {
+  var garden = Garden(:ladder, seed)
+  garden.make(next_job(garden)?.move else panic("there's no advice"))
+  run_weeks(edit garden, june)
+  tie_top_shoot(edit garden, garden.wires[1])
+  expect is_filled_within(garden, 20)
+}
+
+test "a ladder recovers when its uncut leader is tied to the second wire" (seed: u16) {
+  var garden = Garden(:ladder, seed)
+  run_weeks(edit garden, june)
+  leader = lay_out(garden.tree.trunk)[11]
+  garden.make(:tie(leader.wood.id, garden.wires[3]))
+  expect is_filled_within(garden, 20)
+}
+
+test "a fan or a lattice recovers from a first cut that's too high" (seed: u16) {
+  var garden = Garden(each(Pattern.fan, Pattern.lattice), seed)
+  cut_trunk(edit garden, 0.76)
+  expect garden.tree.trunk.count() == 9
+  expect is_filled_within(garden, 20)
+}
+
+test "a fan recovers from a year's neglect" (seed: u16) {
+  var garden = Garden(:fan, seed)
+  run_weeks(edit garden, weeks_per_year)
+  expect is_filled_within(garden, 20)
+}
+
+test "a tree that's cut to the ground fills again in eleven years" (pattern: Pattern, seed: u16) {
+  var garden = tended(pattern, seed, 10 * weeks_per_year)
+  for limb in lay_out(garden.tree.trunk).filter(limb => limb.parent == 0) {
+    garden.make(:cut(limb.wood.id))
+  }
+
+  expect garden.tree.trunk.count() == 1
+  expect is_filled_within(garden, 11)
+}
+
+// With no slip at all, a tier's shoot can start so high that it sweeps over the start of its wire.
+test "a tier that misses the start of its wire is mended" {
+  expect is_filled_within(Garden(:ladder, each(380, 434, 1440, 2745, 4938)), 9)
 }
