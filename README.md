@@ -21,6 +21,14 @@ Wood grows in joints of 8 cm, each with one bud. Every tip sends a signal toward
 
 Upright shoots drink more than twice as much sap as level ones. Wood that hardens at 40° or more from upright may make a spur, which flowers and fruits, and sends a small signal too. A tip rests at the end of its wire. Half of each year's reserve is carried into the next, and a thicket that's never pruned starves itself.
 
+## The advice
+
+Whatever cuts, ties or neglect came before, following the advice fills every wire within twenty years, and they then stay filled. It asks only for cuts and ties that a player can make, and never says that no wire needs a shoot that's the way to fill one.
+
+A wire is filled from its start outward. Where its wood has stopped, the advice ties in a shoot from nearby, or takes back one that went to the wrong wire and is still soft. Failing that, it asks for the cut that wakes a bud there at the least cost in trained wood, and the line below says why.
+
+While any wire is unfilled, it also cuts out hardened wood that was tied where it adds nothing, or that joins its wire partway along. A branch that joins partway is kept if it fills half the wire, unless more than two branches stop short, since their sprouting would starve the rest. No trained wood is cut from a finished pattern.
+
 ## The rules that it keeps
 
 These are proved, for every call that returns:
@@ -34,13 +42,13 @@ These are proved, for every call that returns:
 
 Undo and planting swap the whole garden for another, so the rules about change don't apply across them.
 
-Everything else is only tested: ties and their reach, hardening in November, the head gardener filling each pattern, and the page. Its tests open it with a GPU, read its text, and look in the picture for the wall, wires, wood, leaves, blossom, pears, prunings, signal and preview. No test looks for the bees, the butterflies or the falling snow.
+Everything else is only tested: ties and their reach, hardening in November, the advice, and the page. The advice is followed after slips that are drawn at random, at one job a week, two, or all at once. The page's tests open it with a GPU, read its text, and look in the picture for the wall, wires, wood, leaves, blossom, pears, prunings, signal and preview. No test looks for the bees, the butterflies or the falling snow.
 
 ## The code
 
 It's all in site/src.
 
-- **rules/** has no drawing. Start with joint.stet, which has the signal, and laws.stet, which says what any change must keep. garden.stet passes the weeks, and gardener.stet chooses jobs.
+- **rules/** has no drawing. Start with joint.stet, which has the signal, and laws.stet, which says what any change must keep. garden.stet passes the weeks. front.stet finds how far each wire is filled, gardener.stet chooses the routine jobs, and repair.stet takes over where those can't go on.
 - **scene/** draws. pose.stet follows the rules' whole joints smoothly, and there are no images, since each shape is cut out of a quad by its shader.
 - **The rest** is the page: play.stet has the state, hand.stet and aim.stet the pointer, and words.stet the hints.
 

@@ -146,3 +146,11 @@ test "whatever came before, the advice fills every wire within twenty years, for
   for slip in slips { slip_up(edit garden, slip) }
   follow_advice(garden, diligence)
 }
+
+// The second has so many branches that stop short that they starve the rest, until they're cut out.
+test "a lattice that was tangled for years is sorted out" {
+  var garden = Garden(:lattice, 0)
+  tangles: List<u8> = each([106], [242, 249])
+  for weeks in tangles { slip_up(edit garden, :tangle(weeks)) }
+  follow_advice(garden, each(Diligence.leisurely, Diligence.eager))
+}

@@ -62,19 +62,31 @@ fn about_slope(wire: Wire) -> Text {
 }
 
 pub table advice(reason: Reason) -> Str {
-  :wake_buds    => "Cut at the ring, just above where the wires branch."
-  :renew        => "Cut back at the ring, to grow young wood."
-  :start_wire   => "Drag the ringed shoot onto the bare wire beside it."
-  :extend_wire  => "Drag the ringed shoot back onto its wire."
-  :remove_stray => "Cut out the ringed shoot."
+  :wake_buds        => "Cut at the ring, just above where the wires branch."
+  :renew            => "Cut back at the ring, to grow young wood."
+  :start_wire       => "Drag the ringed shoot onto the bare wire beside it."
+  :extend_wire      => "Drag the ringed shoot back onto its wire."
+  :remove_stray     => "Cut out the ringed shoot."
+  :take_over        => "Drag the ringed shoot onto the lit wire, as its new leader."
+  :retie            => "Drag the ringed shoot off its wire, and onto the lit one."
+  :too_hard         => "Cut back at the ring, to get a soft shoot."
+  :make_way         => "Cut off the trained branch at the ring."
+  :borrow_bud       => "Shorten the trained branch at the ring."
+  :remove_misplaced => "Cut out the tied branch at the ring."
 }
 
 pub table why(reason: Reason) -> Str {
-  :wake_buds    => "With the tip gone, its signal stops, and the nearest buds wake."
-  :renew        => "The old buds here sleep too deeply for a cut to wake enough of them."
-  :start_wire   => "A tie holds for the summer. Once the wood hardens in November, it’s set for good."
-  :extend_wire  => "Each year’s new growth curls up toward the light until it’s tied in."
-  :remove_stray => "No wire needs it, and it drinks sap that could swell the pears."
+  :wake_buds        => "With the tip gone, its signal stops, and the nearest buds wake."
+  :renew            => "The old buds here sleep too deeply for a cut to wake enough of them."
+  :start_wire       => "A tie holds for the summer. Once the wood hardens in November, it’s set for good."
+  :extend_wire      => "Each year’s new growth curls up toward the light until it’s tied in."
+  :remove_stray     => "No wire needs it, and it drinks sap that could swell the pears."
+  :take_over        => "The wood on that wire has come to a stop, and this shoot can carry it on."
+  :retie            => "It’s the shoot that should carry its own branch on, and it’s still soft enough to move."
+  :too_hard         => "This hardened before it was tied. The bud that wakes can fill the bare wire."
+  :make_way         => "It stands where the bare wire needs a shoot. With it gone, the bud there will wake."
+  :borrow_bud       => "Its signal keeps asleep a bud that the bare wire needs. The branch will grow back."
+  :remove_misplaced => "It’s tied in the wrong place, and drinks sap that the bare wires need."
 }
 
 pub fn about_season(garden: Garden) -> Text {

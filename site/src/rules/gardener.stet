@@ -2,110 +2,179 @@
 // advice, or carried out, by the same cuts and ties that anyone can make.
 import shading { Vec2 }
 import ./calendar
+import ./front { Front, grows_on }
 import ./garden { Garden }
 import ./growth
-import ./limbs { Limb, can_reach, lay_out, shoot_of }
+import ./limbs { Limb, can_reach, is_free, lay_out, shoot_of }
 import ./preview
+import ./repair { Sacrifice }
 import ./tree { Move, Tree }
 import ./wire { Wire }
 
-pub type Reason = wake_buds | renew | start_wire | extend_wire | remove_stray
+pub type Reason =
+  | wake_buds
+  | renew
+  | start_wire
+  | extend_wire
+  | remove_stray
+  | take_over
+  | retie
+  | too_hard
+  | make_way
+  | borrow_bud
+  | remove_misplaced
 
 // `at` is where to take hold of the wood.
 pub data Job { move: Move, reason: Reason, at: Vec2 }
 
+// What a wire needs next. `wait` has the joints that it's counting on to grow, which mustn't be
+// cut.
+pub type Need = job(Job) | wait(List<Int>) | sacrifice(Sacrifice)
+
 // A bud or a shoot can serve a wire if it's this near to where the wire starts.
-const nearby: F32 = 0.2
+pub const nearby: F32 = 0.2
 
 // `shortest` is how many joints a shoot should have before it's worth tying.
-type Survey { tree: Tree, wires: List<Wire>, limbs: List<Limb>, shortest: Int }
+pub data Survey { tree: Tree, fronts: List<Front>, limbs: List<Limb>, shortest: Int }
 
+// Trained wood is given up last of all, since clearing away the rest may wake the bud that's
+// needed.
 pub fn next_job(garden: Garden) -> Job? {
+  limbs = lay_out(garden.tree.trunk)
   survey = Survey {
     tree: garden.tree,
-    wires: garden.wires,
-    limbs: lay_out(garden.tree.trunk),
+    fronts: garden.wires.map(wire => Front(wire, limbs)),
+    limbs,
     shortest: if garden.date.week < calendar.sap_ends { 3 } else { 1 },
   }
 
-  for wire in garden.wires {
-    job = if survey.lead(wire) is some(lead) {
-      survey.extend(wire, lead)
+  var awaited = List<Int>(), sacrifices = List<Sacrifice>()
+  for front in survey.fronts {
+    routine = if front.lead is some(lead) {
+      survey.extend(front, lead)
     } else {
-      survey.start(wire)
+      survey.start(front)
     }
 
-    if job is not none { return job }
+    match routine else repair.need(survey, front) {
+      :job(job) => return job
+      :wait(places) => awaited.extend(places)
+      :sacrifice(sacrifice) => sacrifices.push(sacrifice)
+    }
   }
 
-  survey.remove_stray()
+  // Misplaced wood can sprout strays faster than they're cut, so it goes first.
+  repair.remove_misplaced(survey, awaited)
+    else survey.remove_stray(awaited)
+    else repair.choose(survey, sacrifices, awaited)
 }
 
-// The joint that has come farthest along a wire.
-fn Survey.lead(self, wire: Wire) -> Int? {
-  @places().filter(k => @limbs[k].is_tied_to(wire)).max_by(k => wire.progress(@limbs[k].to))
+pub fn Survey.places(self) -> List<Int> { List.filled_by(@limbs.size, k => k) }
+
+// Whether a wire that isn't filled is to carry on from this joint.
+pub fn Survey.is_lead(self, place: Int) -> Bool {
+  @fronts.any(front => front.gap is not none and front.lead == place)
 }
 
-fn Survey.places(self) -> List<Int> { List.filled_by(@limbs.size, k => k) }
+// The wire that this one branches from. For the trunk's, that's itself.
+pub fn Survey.parent_of(self, wire: Wire) -> read Front {
+  @fronts.first_where(front => front.wire.distance(wire.from) < 0.001) else panic("no such wire")
+}
 
-// Ties in whatever has grown from the end of the wood on a wire. That's the next joint in the list,
-// whether it comes from the tip or from the bud at a cut end.
-fn Survey.extend(self, wire: Wire, lead: Int) -> Job? {
-  next = try @limbs.get(lead + 1)
-  if next.parent != lead or @limbs[lead].ahead is :tip(_) or not @is_free(lead + 1) { return none }
-  @tie(lead + 1, wire, :extend_wire)
+// The joint of a wire's parent that ends nearest to the wire's start. Any tied wood will do as well
+// while it's soft, since little is lost by cutting that.
+pub fn Survey.level_of(self, wire: Wire) -> Int? {
+  parent = @parent_of(wire).wire
+  @places()
+    .filter(k => @limbs[k].wood.tie is some(tie) and (tie == parent or not @limbs[k].wood.is_hard))
+    .min_by(k => (@limbs[k].to - wire.from).length())
+}
+
+// ## The routine
+// These give none for a wire that they can't get any farther with, which is then for repair.stet.
+
+// Ties in whatever has grown from the end of the wood on a wire.
+fn Survey.extend(self, front: Front, lead: Int) -> Need? {
+  (limb, next) = (@limbs[lead], lead + 1)
+  has_grown = limb.load > 1 and limb.ahead is not :tip(_)
+  is_untrained = has_grown and @trained_joints(next) == 0
+
+  // A wire that's filled counts on nothing, and is no reason to move wood that fills another.
+  if front.gap is none {
+    can_tie = is_untrained and is_free(@limbs, next)
+    return if can_tie { @tie_or_wait(next, front.wire, :extend_wire, []) } else { :wait([]) }
+  }
+
+  if not has_grown { return :wait([lead]) }
+  if is_free(@limbs, next) { return @tie_or_wait(next, front.wire, :extend_wire, [next]) }
+  if is_untrained { :job(@cut(next, :too_hard)) } else { none }
 }
 
 // Finds a shoot for a bare wire, or else wakes a bud to make one.
-fn Survey.start(self, wire: Wire) -> Job? {
+fn Survey.start(self, front: Front) -> Need? {
+  if not front.is_bare { return none }
+  wire = front.wire
   spare = @places().filter(k => @is_spare(k) and (@limbs[k].from - wire.from).length() < nearby)
   best = spare.max_by(k => (@limbs[k].to - wire.from).dot(wire.direction()))
-  if best is some(shoot) { return @tie(shoot, wire, :start_wire) }
+  if best is some(shoot) { return @tie_or_wait(shoot, wire, :start_wire, spare) }
 
-  is_coming = @limbs.any(limb => limb.side is :tip(_) and (limb.to - wire.from).length() < nearby)
-  if is_coming { none } else { @wake_buds(wire) }
-}
+  coming = @places().filter(k => {
+    limb = @limbs[k]
+    limb.side is :tip(_)
+      and (limb.to - wire.from).length() < nearby
+      and (limb.ahead is not :closed or @is_lead(k))
+  })
 
-// Whether a soft shoot that isn't tied starts here.
-fn Survey.is_free(self, place: Int) -> Bool {
-  limb = @limbs[place]
-  limb.shoot == place and not limb.wood.is_hard and limb.wood.tie is none
+  if coming.is_empty() { @wake_buds(wire) } else { :wait(coming) }
 }
 
 // The shoot at a cut end is needed to carry on its own branch, but other side shoots are spare.
 fn Survey.is_spare(self, place: Int) -> Bool {
   parent = @limbs[place].parent else return false
-  @is_free(place) and @limbs[place].is_fork and @limbs[parent].ahead is not :closed
+  is_free(@limbs, place) and @limbs[place].is_fork and @limbs[parent].ahead is not :closed
 }
 
-fn Survey.tie(self, place: Int, wire: Wire, reason: Reason) -> Job? {
+pub fn Survey.tie(self, place: Int, wire: Wire, reason: Reason) -> Job? {
   shoot = shoot_of(@limbs, place)
   can_wait = shoot.size < @shortest and shoot[shoot.size - 1].ahead is :tip(_)
   if can_wait or not can_reach(shoot, wire) { return none }
   Job { move: :tie(shoot[0].wood.id, wire), reason, at: shoot[shoot.size / 2].middle() }
 }
 
+pub fn Survey.tie_or_wait(self, place: Int, wire: Wire, reason: Reason, awaited: [Int]) -> Need {
+  if @tie(place, wire, reason) is some(job) { :job(job) } else { :wait(awaited) }
+}
+
 // Cuts a little above the start of a wire, where the preview shows that enough buds will wake. Old
 // buds may sleep through any such cut, and the branch is then cut back below the place, to grow
 // young wood there.
-fn Survey.wake_buds(self, wire: Wire) -> Job? {
-  trained = @places().filter(k => @limbs[k].wood.tie is not none)
-  level = try trained.min_by(k => (@limbs[k].to - wire.from).length())
+fn Survey.wake_buds(self, wire: Wire) -> Need? {
+  level = try @level_of(wire)
   if (@limbs[level].to - wire.from).length() > nearby / 2 { return none }
 
   var top = level
   while top < level + 4 and @limbs[top].ahead is :joint { top += 1 }
-  bare_wires = @wires.count(other => other.from == wire.from and @lead(other) is none)
+  bare_wires = @fronts.count(other => other.wire.from == wire.from and other.lead is none)
   for place in level + 2..=top {
     if @is_expendable(place, level) and @spare_buds(place, wire.from) >= bare_wires {
-      return @cut(place, :wake_buds)
+      return :job(@cut(place, :wake_buds))
     }
   }
 
+  if top < level + 4 and not growth.is_resting(@limbs[top].wood, @limbs[top].to) {
+    is_still_coming = @fronts.any(front => {
+      front.lead is some(lead) and level <= lead <= top and grows_on(@limbs, lead)
+    })
+
+    return if is_still_coming { :wait([]) } else { none }
+  }
+
+  // If young wood has come to rest too soon to be cut, so would the wood that replaced it.
+  is_futile = top < level + 2 and not @limbs[level].wood.is_hard
   below = try @limbs[level].parent
-  is_still_coming = top < level + 4 and not growth.is_resting(@limbs[top].wood, @limbs[top].to)
-  if is_still_coming or not @is_expendable(below, level) { return none }
-  @cut(below, :renew)
+  if is_futile or not @is_expendable(below, level) { return none }
+
+  :job(@cut(below, :renew))
 }
 
 // Whether a joint can go without costing the pattern any branch but the one at `level`, and with a
@@ -123,19 +192,30 @@ fn Survey.spare_buds(self, place: Int, near: Vec2) -> Int {
   @limbs[..place - 1].count(limb => woken.has(limb.wood.id) and (limb.to - near).length() < nearby)
 }
 
-fn Survey.cut(self, place: Int, reason: Reason) -> Job {
+pub fn Survey.cut(self, place: Int, reason: Reason) -> Job {
   Job { move: :cut(@limbs[place].wood.id), reason, at: @limbs[place].middle() }
 }
 
-fn Survey.carried(self, place: Int) -> [Limb] { @limbs[place..place + @limbs[place].load] }
+// ## Clearing
+
+pub fn Survey.carried(self, place: Int) -> [Limb] { @limbs[place..place + @limbs[place].load] }
+
+pub fn Survey.carries(self, place: Int, other: Int) -> Bool {
+  place <= other < place + @limbs[place].load
+}
+
+pub fn Survey.trained_joints(self, place: Int) -> Int {
+  @carried(place).count(limb => limb.wood.tie is not none)
+}
 
 // Cuts off the biggest branch that has nothing tied on it, once it's plain that no wire needs it.
-fn Survey.remove_stray(self) -> Job? {
+fn Survey.remove_stray(self, awaited: [Int]) -> Job? {
   strays = @places().filter(k => {
     limb = @limbs[k]
     k > 0
       and (limb.wood.is_hard or limb.load > 4)
       and @carried(k).all(part => part.wood.tie is none)
+      and not awaited.any(other => @carries(k, other))
   })
 
   @cut(try strays.max_by(k => @limbs[k].load), :remove_stray)

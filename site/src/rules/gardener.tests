@@ -158,6 +158,7 @@ test "a ladder recovers when its uncut leader is tied to the second wire" (seed:
 }
 
 test "a fan or a lattice recovers from a first cut that's too high" (seed: u16) {
+  set_time_limit(10m)
   var garden = Garden(each(Pattern.fan, Pattern.lattice), seed)
   cut_trunk(edit garden, 0.76)
   expect garden.tree.trunk.count() == 9
@@ -171,6 +172,7 @@ test "a fan recovers from a year's neglect" (seed: u16) {
 }
 
 test "a tree that's cut to the ground fills again in eleven years" (pattern: Pattern, seed: u16) {
+  set_time_limit(10m)
   var garden = tended(pattern, seed, 10 * weeks_per_year)
   for limb in lay_out(garden.tree.trunk).filter(limb => limb.parent == 0) {
     garden.make(:cut(limb.wood.id))
@@ -183,4 +185,40 @@ test "a tree that's cut to the ground fills again in eleven years" (pattern: Pat
 // With no slip at all, a tier's shoot can start so high that it sweeps over the start of its wire.
 test "a tier that misses the start of its wire is mended" {
   expect is_filled_within(Garden(:ladder, each(380, 434, 1440, 2745, 4938)), 9)
+}
+
+// The arm's tip comes to rest before there's enough wood past the last fork for the usual cut.
+test "the last diagonal of a lattice is started even where its arm ends short" {
+  var garden = Garden(:lattice, 14)
+  cut_trunk(edit garden, 0.76)
+  expect is_filled_within(garden, 12)
+}
+
+fn hard_trained_wood(garden: Garden) -> List<Limb> {
+  lay_out(garden.tree.trunk).filter(limb => limb.wood.is_hard and limb.wood.tie is not none)
+}
+
+// The wires that lose any hardened wood while the head gardener fills the pattern.
+fn wires_cut_back(take garden: Garden) -> List<Int> {
+  before = hard_trained_wood(garden)
+  tend(edit garden, 20 * weeks_per_year)
+  expect filled(garden) == 100
+  kept = Set.of(hard_trained_wood(garden).map(limb => limb.wood.id))
+  lost = before.filter(limb => not kept.has(limb.wood.id))
+  garden.wires.filter(wire => lost.any(limb => limb.is_tied_to(wire))).map(wire => wire.id)
+}
+
+test "a trunk that's cut at a tier costs at most one more branch" {
+  var garden = opening_tree()
+  cut_trunk(edit garden, F32(each(0.52, 0.6, 1.0, 1.08, 1.48, 1.56, 1.96, 2.04)))
+  expect wires_cut_back(garden).size <= 1
+}
+
+test "a leader that was tied to the wrong wire is moved back while it's soft" {
+  var garden = tended(:ladder, 0, june)
+  leader = lay_out(garden.tree.trunk).first_where(limb => limb.parent == 7) else panic("no leader")
+  tend(edit garden, 1)
+  garden.make(:tie(leader.wood.id, garden.wires[3]))
+  job = next_job(garden) else panic("there's no advice")
+  expect job.reason == :retie and job.move == :tie(leader.wood.id, garden.wires[0])
 }

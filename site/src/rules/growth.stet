@@ -21,8 +21,10 @@ pub proof fn leaning_slows_a_shoot(upright: Heading, leaning: Heading) {
 // its signal.
 pub fn is_resting(wood: Wood, end: Vec2) -> Bool {
   if wood.tie is some(wire) and wire.is_finished_at(end) { return true }
-  end.x.abs() > 2.5 or end.y > 2.75 or end.y < 0.04
+  is_unsheltered(end)
 }
+
+pub fn is_unsheltered(at: Vec2) -> Bool { at.x.abs() > 2.5 or at.y > 2.75 or at.y < 0.04 }
 
 pub fn tip_thirst(wood: Wood, end: Vec2) -> Size {
   if is_resting(wood, end) { 0 } else { vigor(wood.heading) }

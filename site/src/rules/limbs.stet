@@ -78,6 +78,12 @@ pub fn shoot_of(limbs: [Limb], place: Int) -> [Limb] {
   limbs[first..end]
 }
 
+// Whether a soft shoot that isn't tied starts at `place`.
+pub fn is_free(limbs: [Limb], place: Int) -> Bool {
+  limb = limbs[place]
+  limb.shoot == place and not limb.wood.is_hard and limb.wood.tie is none
+}
+
 // Only a soft shoot can be tied, and a longer one can stretch to a farther wire.
 pub fn can_reach(shoot: [Limb], wire: Wire) -> Bool {
   first = shoot.first() else return false

@@ -61,21 +61,29 @@ fn lattice_half() -> List<(Vec2, Vec2)> {
   ]
 }
 
+// The places along a wire that should have wood. A shoot takes a joint or two to sweep onto its
+// wire, so those aren't asked for.
+pub fn spots(wire: Wire) -> List<Vec2> {
+  joints = (wire.length() / joint_length).round().to_int_clamped(2, 100)
+  List.filled_by(joints - 2, k => wire.point(F32(k + 2) * joint_length))
+}
+
+pub fn fills(limb: Limb, wire: Wire, spot: Vec2) -> Bool {
+  limb.is_tied_to(wire) and limb.distance(spot) < 0.1
+}
+
 // The percentage of the wire that has wood tied along it, rounded down.
 pub fn percent_filled(wires: [Wire], limbs: [Limb]) -> Int {
-  var spots = 0, filled = 0
+  var wanted = 0, filled = 0
   for wire in wires {
     tied = limbs.filter(limb => limb.is_tied_to(wire))
-
-    // A shoot takes a joint or two to sweep onto its wire, so those aren't asked for.
-    for k in 2..(wire.length() / joint_length).round().to_int_clamped(0, 100) {
-      spot = wire.point(F32(k) * joint_length)
-      spots += 1
-      if tied.any(limb => limb.distance(spot) < 0.1) { filled += 1 }
+    for spot in spots(wire) {
+      wanted += 1
+      if tied.any(limb => fills(limb, wire, spot)) { filled += 1 }
     }
   }
 
-  filled * 100 / max(spots, 1)
+  filled * 100 / max(wanted, 1)
 }
 
 test "every wire but the trunk's starts on an earlier one" (pattern: Pattern) {

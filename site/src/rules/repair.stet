@@ -1,0 +1,195 @@
+// What the head gardener does for a wire that his routine can't fill, because its branch has been
+// cut away, tied elsewhere or grown past. He looks for the way that costs the least trained wood.
+import ./front { Front, grows_on, in_reach }
+import ./gardener { Job, Need, Reason, Survey, nearby }
+import ./geometry { joint_length, stride }
+import ./growth
+import ./limbs { Limb, can_reach, is_free, lay_out, shoot_of }
+import ./pattern { fills, spots }
+import ./preview
+
+// A cut that would lead to a shoot for the gap in `front`, and the trained joints that it costs.
+pub data Sacrifice { front: Front, place: Int, reason: Reason, loss: Int }
+
+// A cut can wake the buds a couple of joints below it.
+const cut_reach = in_reach + 2 * joint_length
+
+pub fn need(survey: Survey, front: Front) -> Need {
+  (wire, limbs) = (front.wire, survey.limbs)
+  is_early = not survey.parent_of(wire).has_passed(wire.from)
+  is_reached =
+    limbs.any(limb => limb.wood.tie is not none and limb.distance(wire.from) < nearby / 2)
+  if is_early and front.is_bare and not is_reached { return :wait([]) }
+
+  spare = survey.places().filter(k => is_spare_for(survey, front, k))
+  if spare.min_by(k => wire.distance(limbs[k].from)) is some(shoot) {
+    reason: Reason = if front.lead is none { :start_wire } else { :take_over }
+    return survey.tie_or_wait(shoot, wire, reason, spare)
+  }
+
+  if retie(survey, front) is some(job) { return :job(job) }
+  coming =
+    survey.places().filter(k => limbs[k].side is :tip(_) and front.is_served_by_bud(limbs[k]))
+
+  // Nothing is cut for a wire until its parent has been brought as far as its start.
+  if is_early or not coming.is_empty() { return :wait(coming) }
+
+  ways = survey.places().filter_map(k => cut_at(survey, front, k))
+  best = ways.min_by(way => (way.loss, -limbs[way.place].load)) else start_afresh(survey, front)
+  if best.loss == 0 { :job(survey.cut(best.place, :too_hard)) } else { :sacrifice(best) }
+}
+
+// ## Finding a shoot
+
+// Whether a free shoot that no other wire is to carry on with starts here, and would fill the gap.
+// One that's too far off to be sent there will do if it's already long enough to lay over it.
+fn is_spare_for(survey: Survey, front: Front, place: Int) -> Bool {
+  (limb, gap) = (survey.limbs[place], front.gap else return false)
+  parent = limb.parent else return false
+  if not is_free(survey.limbs, place) or (place == parent + 1 and survey.is_lead(parent)) {
+    return false
+  }
+
+  if front.is_served_from(limb.from, survey.limbs[parent].wood.heading, limb.is_fork) {
+    return true
+  }
+
+  shoot = shoot_of(survey.limbs, place)
+  (limb.from - gap).length() < F32(shoot.size + 2) * joint_length
+    and can_reach(shoot, front.wire)
+    and lay_out(preview.of(survey.tree, :tie(limb.wood.id, front.wire)).tree.trunk)
+      .any(tied => fills(tied, front.wire, gap))
+}
+
+// Takes back the shoot at the end of a wire's wood, if it's tied to another wire but is still soft.
+fn retie(survey: Survey, front: Front) -> Job? {
+  place = (try front.lead) + 1
+  limb = survey.limbs[place]
+  if limb.shoot != place or limb.is_tied_to(front.wire) { return none }
+  survey.tie(place, front.wire, :retie)
+}
+
+// ## Waking a bud
+
+// What a cut at `place` would do for the gap, if anything.
+fn cut_at(survey: Survey, front: Front, place: Int) -> Sacrifice? {
+  (limbs, gap) = (survey.limbs, try front.gap)
+  stub = try limbs[place].parent
+  (limb, end) = (limbs[place], limbs[stub])
+  can_be_tied = not limb.wood.is_hard and limb.wood.tie is none
+  if can_be_tied or (end.to - gap).length() > cut_reach { return none }
+
+  // Other wires that lose their wood here will each want a bud too, and might take this one's.
+  rivals = survey.fronts.count(other => {
+    other.wire != front.wire
+      and not end.is_tied_to(other.wire)
+      and survey.carried(place)
+        .any(part => part.is_tied_to(other.wire) and (part.to - gap).length() < cut_reach)
+  })
+
+  // A bud always wakes once its joint carries nothing, though that may take a second cut.
+  is_own = end.is_tied_to(front.wire) or (end.wood.tie is none and rivals == 0)
+  if is_own and front.is_served_by_bud(end) {
+    loss = survey.carried(stub)[1..].count(part => part.wood.tie is not none)
+    return Sacrifice { front, place, reason: :make_way, loss }
+  }
+
+  // On another wire's branch, the bud at the cut is needed to carry that on.
+  woken = preview.of(survey.tree, :cut(limb.wood.id)).woken
+  loss = survey.trained_joints(place)
+  spare = limbs[..stub].count(below => woken.has(below.wood.id) and front.is_served_by_bud(below))
+  if spare > rivals { return Sacrifice { front, place, reason: :borrow_bud, loss } }
+
+  // The first joint that it grows will have a young bud, which a later cut can wake.
+  other = try end.wood.tie
+  heading = other.steer(end.to, end.wood.heading, true)
+  renews = rivals == 0 and limb.is_tied_to(other) and woken.has(end.wood.id)
+  if not renews or not front.is_served_from(end.to + stride(heading), heading, true) { return none }
+  Sacrifice { front, place, reason: :renew, loss }
+}
+
+// Cuts the wire's parent back to below the fork, so that the routine can make it all again.
+fn start_afresh(survey: Survey, front: Front) -> Sacrifice {
+  level = survey.level_of(front.wire) else panic("the parent has no wood")
+
+  // The joint in the ground can't be cut.
+  place = max(survey.limbs[level].parent else 0, 1)
+  Sacrifice { front, place, reason: :renew, loss: survey.trained_joints(place) }
+}
+
+// Makes the first sacrifice that has to be made now. Wherever something is growing near a gap, that
+// will soon offer a cheaper cut, or is what an earlier cut was made for.
+pub fn choose(survey: Survey, sacrifices: [Sacrifice], awaited: [Int]) -> Job? {
+  for sacrifice in sacrifices {
+    gap = sacrifice.front.gap else continue
+    if awaited.any(k => (survey.limbs[k].to - gap).length() < in_reach) { continue }
+    return survey.cut(sacrifice.place, sacrifice.reason)
+  }
+
+  none
+}
+
+// ## Misplaced wood
+
+// A branch that stops short sprouts again each time that it's trimmed. More of them than this would
+// starve the wires that are still to fill.
+const most_loose_ends = 2
+
+// Cuts off the biggest branch that isn't sound. Once every wire is filled, it does no harm.
+pub fn remove_misplaced(survey: Survey, awaited: [Int]) -> Job? {
+  if survey.fronts.all(front => front.gap is none) { return none }
+  leads = survey.fronts.filter_map(front => front.lead)
+  loose_ends = survey.places().count(k => is_open_end(survey.limbs, k) and not leads.has(k))
+  is_starved = loose_ends > most_loose_ends
+  needed = awaited + leads.filter(_ => not is_starved)
+  branches = survey.places().filter(k => {
+    starts_a_branch(survey.limbs, k)
+      and not needed.any(other => survey.carries(k, other))
+      and survey.trained_joints(k) > 0
+  })
+
+  misplaced = try branches
+    .sorted_by(k => -survey.limbs[k].load)
+    .first_where(k => not survey.fronts.any(front => is_sound(survey, front, k, is_starved)))
+  survey.cut(misplaced, :remove_misplaced)
+}
+
+// Whether trained wood ends here, and what grows from it is free.
+fn is_open_end(limbs: [Limb], place: Int) -> Bool {
+  limb = limbs[place]
+  limb.wood.tie is not none
+    and (limb.wood.is_hard or limb.ahead is :closed)
+    and grows_on(limbs, place)
+    and not growth.is_resting(limb.wood, limb.to)
+}
+
+// Soft wood doesn't count, so that a tie has the rest of the summer to come good.
+fn starts_a_branch(limbs: [Limb], place: Int) -> Bool {
+  limb = limbs[place]
+  parent = limbs[limb.parent else return false]
+  is_at_fork = parent.side is :joint and parent.ahead is not :closed
+  limb.wood.is_hard and (is_at_fork or limb.wood.tie != parent.wood.tie)
+}
+
+// Whether the branch at `place` fills some of a wire that nothing else does, and is worth keeping
+// for it. If it leaves a gap or a loose end behind it, it has to fill half the wire, on a tree that
+// has sap to spare.
+fn is_sound(survey: Survey, front: Front, place: Int, is_starved: Bool) -> Bool {
+  (wire, limbs) = (front.wire, survey.limbs)
+  own = survey.carried(place).filter(limb => limb.is_tied_to(wire))
+  if own.is_empty() { return false }
+  rest = survey.places().filter(k => limbs[k].is_tied_to(wire) and not survey.carries(place, k))
+  filled = spots(wire).filter(spot => {
+    own.any(limb => fills(limb, wire, spot)) and not rest.any(k => fills(limbs[k], wire, spot))
+  })
+
+  first = filled.first() else return false
+  leaves_gap = front.gap is some(gap) and wire.progress(gap) < wire.progress(first)
+  leaves_loose_end = rest.any(k => {
+    (limbs[k].to - first).length() < nearby
+      and wire.progress(limbs[k].to) < wire.progress(first)
+      and is_open_end(limbs, k)
+  })
+
+  not (leaves_gap or leaves_loose_end) or (filled.size * 2 >= spots(wire).size and not is_starved)
+}
