@@ -122,6 +122,22 @@ test "the head gardener trains a new tree when asked" {
   expect text(tab, ".score") == "Fan 16% filled · 0 pears picked"
 }
 
+test "after a cut through the trunk, the page waits for a bud and rings it as the new leader" {
+  set_time_limit(15m)
+  tab = open_garden()
+  tab.click("Pause")
+  click_at(tab, vec2(0, 0.61))
+  expect text(tab, ".score").starts_with("Ladder 25% filled")
+  expect text(tab, ".headline")
+    == "Wait for a bud beside the bare wire, which is due to wake in year 8."
+
+  tab.click("Hurry")
+  expect becomes_true(60s, () => text(tab, ".date") == "March, year 8")
+  tab.click("Head gardener")
+  leader = "Drag the ringed shoot onto the lit wire, as its new leader."
+  expect becomes_true(6s, () => text(tab, ".headline") == leader)
+}
+
 test "a finger's first tap previews a cut, and its second makes it" {
   set_time_limit(15m)
   tab = open_garden(by_touch: true)

@@ -13,6 +13,8 @@ fn current_note() -> Note {
     return if hand.is_touching { Note { ..about, detail: "Tap it again to cut." } } else { about }
   }
 
+  if play.advice is some(:await_bud(year)) { return words.about_waiting(year) }
+
   if play.is_tended {
     is_greeting = play.is_showpiece and play.garden.date.is_growing()
     return Note {

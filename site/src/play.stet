@@ -31,7 +31,8 @@ var history = History<Garden>.new(max_steps: 50)
 
 pub live limbs = lay_out(@garden.tree.trunk)
 pub live filled = percent_filled(@garden.wires, @limbs)
-pub live job = gardener.next_job(@garden)
+pub live advice = gardener.advise(@garden)
+pub live job = if @advice is some(:job(next)) { some(next) } else { none }
 pub live is_showpiece = @swaps == 0
 pub live can_undo = @history.can_undo()
 

@@ -89,6 +89,13 @@ pub table why(reason: Reason) -> Str {
   :remove_misplaced => "It’s tied in the wrong place, and drinks sap that the bare wires need."
 }
 
+pub fn about_waiting(year: Int) -> Note {
+  Note {
+    headline: "Wait for a bud beside the bare wire, which is due to wake in year {year}.",
+    detail: "Each spring a few old buds are restless. Waking one sooner would cost a trained branch.",
+  }
+}
+
 pub fn about_season(garden: Garden) -> Text {
   match garden.date.week {
     0..calendar.sap_starts => "The buds are swelling, and the sap is about to rise."

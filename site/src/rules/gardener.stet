@@ -27,25 +27,31 @@ pub type Reason =
 // `at` is where to take hold of the wood.
 pub data Job { move: Move, reason: Reason, at: Vec2 }
 
-// What a wire needs next. `wait` has the joints that it's counting on to grow, which mustn't be
-// cut.
+// `await_bud` says that a wire is stuck, but that a bud is due to wake beside it in that year.
+pub type Advice = job(Job) | await_bud(year: Int)
+
+// What a wire needs next. `wait` has the joints that it's counting on to grow, which mustn't go.
 pub type Need = job(Job) | wait(List<Int>) | sacrifice(Sacrifice)
 
 // A bud or a shoot can serve a wire if it's this near to where the wire starts.
 pub const nearby: F32 = 0.2
 
 // `shortest` is how many joints a shoot should have before it's worth tying.
-pub data Survey { tree: Tree, fronts: List<Front>, limbs: List<Limb>, shortest: Int }
+pub data Survey { tree: Tree, fronts: List<Front>, limbs: List<Limb>, shortest: Int, year: Int }
 
-// Trained wood is given up last of all, since clearing away the rest may wake the bud that's
-// needed.
 pub fn next_job(garden: Garden) -> Job? {
+  if advise(garden) is some(:job(job)) { job } else { none }
+}
+
+// Sound wood is given up last of all, since clearing away the rest may wake the bud that's needed.
+pub fn advise(garden: Garden) -> Advice? {
   limbs = lay_out(garden.tree.trunk)
   survey = Survey {
     tree: garden.tree,
     fronts: garden.wires.map(wire => Front(wire, limbs)),
     limbs,
     shortest: if garden.date.week < calendar.sap_ends { 3 } else { 1 },
+    year: garden.date.year,
   }
 
   var awaited = List<Int>(), sacrifices = List<Sacrifice>()
@@ -57,16 +63,15 @@ pub fn next_job(garden: Garden) -> Job? {
     }
 
     match routine else repair.need(survey, front) {
-      :job(job) => return job
+      :job(job) => return :job(job)
       :wait(places) => awaited.extend(places)
       :sacrifice(sacrifice) => sacrifices.push(sacrifice)
     }
   }
 
   // Misplaced wood can sprout strays faster than they're cut, so it goes first.
-  repair.remove_misplaced(survey, awaited)
-    else survey.remove_stray(awaited)
-    else repair.choose(survey, sacrifices, awaited)
+  clearing = repair.remove_misplaced(survey, awaited) else survey.remove_stray(awaited)
+  if clearing is some(job) { :job(job) } else { repair.choose(survey, sacrifices, awaited) }
 }
 
 pub fn Survey.places(self) -> List<Int> { List.filled_by(@limbs.size, k => k) }

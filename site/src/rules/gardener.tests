@@ -222,3 +222,25 @@ test "a leader that was tied to the wrong wire is moved back while it's soft" {
   job = next_job(garden) else panic("there's no advice")
   expect job.reason == :retie and job.move == :tie(leader.wood.id, garden.wires[0])
 }
+
+test "a bud that's soon to wake by itself is waited for, and no trained wood is lost" {
+  var garden = opening_tree()
+  cut_trunk(edit garden, 0.6)
+  expect advise(garden) == some(:await_bud(8))
+  expect wires_cut_back(garden).is_empty()
+}
+
+// In year 7 a stray comes up farther along the tier, and its signal is gone again by year 8.
+test "a summer's strays don't make the head gardener give up on a bud" {
+  var garden = opening_tree()
+  cut_trunk(edit garden, 0.52)
+  expect wires_cut_back(garden).is_empty()
+}
+
+test "a trained branch is given up at once if no bud is due for years" {
+  var garden = opening_tree()
+  tier = lay_out(garden.tree.trunk).filter(limb => limb.is_tied_to(garden.wires[4]))
+  garden.make(:cut(tier[0].wood.id))
+  expect next_job(garden)?.reason == :borrow_bud
+  expect wires_cut_back(garden) == [3]
+}

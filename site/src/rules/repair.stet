@@ -1,10 +1,11 @@
 // What the head gardener does for a wire that his routine can't fill, because its branch has been
 // cut away, tied elsewhere or grown past. He looks for the way that costs the least trained wood.
 import ./front { Front, grows_on, in_reach }
-import ./gardener { Job, Need, Reason, Survey, nearby }
+import ./gardener { Advice, Job, Need, Reason, Survey, nearby }
 import ./geometry { joint_length, stride }
 import ./growth
-import ./limbs { Limb, can_reach, is_free, lay_out, shoot_of }
+import ./joint { Joint, Outlet }
+import ./limbs { Limb, can_reach, find, is_free, lay_out, shoot_of }
 import ./pattern { fills, spots }
 import ./preview
 
@@ -117,16 +118,62 @@ fn start_afresh(survey: Survey, front: Front) -> Sacrifice {
   Sacrifice { front, place, reason: :renew, loss: survey.trained_joints(place) }
 }
 
-// Makes the first sacrifice that has to be made now. Wherever something is growing near a gap, that
+// ## Sparing trained wood
+
+// A restless bud is worth waiting a year for, for each so many joints that it saves, up to a limit
+// that leaves time to fill the pattern.
+const joints_worth_a_year = 4
+const longest_wait = 5
+
+// Makes the first sacrifice that can't be put off. Wherever something is growing near a gap, that
 // will soon offer a cheaper cut, or is what an earlier cut was made for.
-pub fn choose(survey: Survey, sacrifices: [Sacrifice], awaited: [Int]) -> Job? {
+pub fn choose(survey: Survey, sacrifices: [Sacrifice], take awaited: List<Int>) -> Advice? {
+  var advice: Advice? = none
   for sacrifice in sacrifices {
     gap = sacrifice.front.gap else continue
     if awaited.any(k => (survey.limbs[k].to - gap).length() < in_reach) { continue }
-    return survey.cut(sacrifice.place, sacrifice.reason)
+    (bud, year) = restless_bud(survey, sacrifice)
+      else return :job(survey.cut(sacrifice.place, sacrifice.reason))
+
+    awaited.push(bud)
+    if advice is none { advice = :await_bud(year) }
+  }
+
+  advice
+}
+
+// A bud that would serve as well, and the spring in which it's due to wake by itself.
+fn restless_bud(survey: Survey, sacrifice: Sacrifice) -> (Int, Int)? {
+  in_winter = without_strays(survey.tree.trunk)
+  for wait in 1..=min(sacrifice.loss / joints_worth_a_year, longest_wait) {
+    year = survey.year + wait
+    for limb in lay_out(in_winter.after(:spring(year))) {
+      if limb.side is :tip(_) and sacrifice.front.is_served_by_bud(limb) {
+        return (try find(survey.limbs, limb.wood.id), year)
+      }
+    }
   }
 
   none
+}
+
+// This summer's strays will be cut out before the spring, so their signal mustn't be counted.
+fn without_strays(joint: Joint) -> Joint {
+  claim result.wood.is_hard == joint.wood.is_hard
+
+  ahead: Outlet = if joint.ahead is :joint(next) {
+    :joint(without_strays(next))
+  } else {
+    joint.ahead
+  }
+
+  side: Outlet = match joint.side {
+    :joint(first) if first.wood.is_hard or first.wood.tie is not none =>
+      :joint(without_strays(first))
+    else => :closed
+  }
+
+  Joint(joint.wood.scarred(), ahead, side)
 }
 
 // ## Misplaced wood
