@@ -6,7 +6,7 @@ The page opens on a ladder that the head gardener has tended for five years. Wat
 
 - **Point at any wood** to see the signal that runs down from the tips, what a cut there would take, and which buds it would wake. **Click** to cut. On a touch screen, tap twice.
 - **Drag a green shoot onto a wire** to tie it. The tie guides it for the rest of that summer, and it hardens in November.
-- A white ring points out the next job, and the line below says why. The head gardener will do the jobs if asked.
+- A white ring points out the next job, and the line below says why. The head gardener will do the jobs if asked, and the line then explains only the cuts that take hardened, trained wood.
 - Pause, hurry, zoom, or undo a move, which turns the calendar back too. `?` lists the keys. Nothing is saved when the page is closed.
 
 To run it:

@@ -138,6 +138,28 @@ test "after a cut through the trunk, the page waits for a bud and rings it as th
   expect becomes_true(6s, () => text(tab, ".headline") == leader)
 }
 
+test "the line below says why trained wood must go, and for long enough if the gardener cuts it" {
+  set_time_limit(15m)
+  tab = open_garden()
+  tab.click("Pause")
+  tab.click("Head gardener")
+
+  // This takes the second tier on the left, where no bud is due to wake for years.
+  tier = lay_out(play.showpiece().tree.trunk).filter(limb => limb.wood.tie?.id == 4)
+  click_at(tab, tier[0].middle())
+  why = "Its signal keeps asleep a bud that the bare wire needs. The branch will grow back."
+  expect text(tab, ".headline") == "Shorten the trained branch at the ring."
+  expect text(tab, ".detail") == why
+
+  tab.click("Head gardener")
+  tab.click("Play")
+  wait(4s)
+  expect text(tab, ".headline") == "The head gardener cuts back some trained wood."
+  expect text(tab, ".detail") == why
+  wait(4s)
+  expect text(tab, ".detail").starts_with("The head gardener is at work.")
+}
+
 test "a finger's first tap previews a cut, and its second makes it" {
   set_time_limit(15m)
   tab = open_garden(by_touch: true)

@@ -13,6 +13,10 @@ fn current_note() -> Note {
     return if hand.is_touching { Note { ..about, detail: "Tap it again to cut." } } else { about }
   }
 
+  if play.is_tended and play.sacrifice is some(reason) {
+    return Note { headline: "The head gardener cuts back some trained wood.", detail: words.why(reason) }
+  }
+
   if play.advice is some(:await_bud(year)) { return words.about_waiting(year) }
 
   if play.is_tended {

@@ -2,7 +2,7 @@
 import extra/undo { History }
 import ./rules/calendar { midwinter, weeks_per_year }
 import ./rules/garden { Garden }
-import ./rules/gardener
+import ./rules/gardener { Job, Reason }
 import ./rules/limbs { lay_out }
 import ./rules/pattern { Pattern, percent_filled }
 import ./rules/tree { Move }
@@ -27,12 +27,25 @@ pub var swaps = 0
 
 // How much of this week has gone by, from 0 to 1.
 var week_part: F32 = 0
+
+// The head gardener's last cut of trained wood, and for how many more weeks it's to be explained.
+var last_sacrifice: Reason? = none
+var weeks_to_explain = 0
+
 var history = History<Garden>.new(max_steps: 50)
 
 pub live limbs = lay_out(@garden.tree.trunk)
 pub live filled = percent_filled(@garden.wires, @limbs)
 pub live advice = gardener.advise(@garden)
 pub live job = if @advice is some(:job(next)) { some(next) } else { none }
+pub live sacrifice = if @job is some(next) and next.costs_trained_wood(@limbs) {
+  some(next.reason)
+} else if @weeks_to_explain > 0 {
+  @last_sacrifice
+} else {
+  none
+}
+
 pub live is_showpiece = @swaps == 0
 pub live can_undo = @history.can_undo()
 
@@ -63,6 +76,7 @@ pub fn undo() {
 fn start_over() {
   @swaps += 1
   @week_part = 0
+  @weeks_to_explain = 0
   @pace = :waiting
   @is_tended = false
 }
@@ -87,6 +101,12 @@ fn weeks_per_second() -> F32 {
   @pace.rate * (if @garden.date.week >= midwinter { 1.7 } else { 0.85 })
 }
 
+// These moves aren't recorded, since Undo is for the visitor's own.
+fn let_gardener_do(next: Job) {
+  if next.costs_trained_wood(@limbs) { (@last_sacrifice, @weeks_to_explain) = (next.reason, 6) }
+  @garden.make(next.move)
+}
+
 // Moves the calendar on, and returns how many weeks went by. The head gardener does a job in the
 // middle of each week and another at its end, however the frames fall.
 pub fn pass_time(seconds: F32) -> F32 {
@@ -98,10 +118,10 @@ pub fn pass_time(seconds: F32) -> F32 {
     left -= next_stop - @week_part
     @week_part = next_stop
 
-    // These moves aren't recorded, since Undo is for the visitor's own.
-    if @is_tended and @job is some(next) { @garden.make(next.move) }
+    if @is_tended and @job is some(next) { let_gardener_do(next) }
     if next_stop == 1 {
       @garden.pass_week()
+      if @weeks_to_explain > 0 { @weeks_to_explain -= 1 }
       @week_part = 0
     }
   }

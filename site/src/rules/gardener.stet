@@ -5,7 +5,7 @@ import ./calendar
 import ./front { Front, grows_on }
 import ./garden { Garden }
 import ./growth
-import ./limbs { Limb, can_reach, is_free, lay_out, shoot_of }
+import ./limbs { Limb, can_reach, find, is_free, lay_out, shoot_of }
 import ./preview
 import ./repair { Sacrifice }
 import ./tree { Move, Tree }
@@ -26,6 +26,13 @@ pub type Reason =
 
 // `at` is where to take hold of the wood.
 pub data Job { move: Move, reason: Reason, at: Vec2 }
+
+// Whether the job cuts off wood that has hardened on a wire.
+pub fn Job.costs_trained_wood(self, limbs: [Limb]) -> Bool {
+  :cut(id) = @move else return false
+  place = find(limbs, id) else return false
+  limbs[place..place + limbs[place].load].any(limb => limb.wood.is_hard and limb.wood.tie is not none)
+}
 
 // `await_bud` says that a wire is stuck, but that a bud is due to wake beside it in that year.
 pub type Advice = job(Job) | await_bud(year: Int)
