@@ -14,7 +14,10 @@ fn current_note() -> Note {
   }
 
   if play.is_tended and play.sacrifice is some(reason) {
-    return Note { headline: "The head gardener cuts back some trained wood.", detail: words.why(reason) }
+    return Note {
+      headline: "The head gardener cuts back some trained wood.",
+      detail: words.why(reason),
+    }
   }
 
   if play.advice is some(:await_bud(year)) { return words.about_waiting(year) }

@@ -38,6 +38,7 @@ pub live limbs = lay_out(@garden.tree.trunk)
 pub live filled = percent_filled(@garden.wires, @limbs)
 pub live advice = gardener.advise(@garden)
 pub live job = if @advice is some(:job(next)) { some(next) } else { none }
+
 pub live sacrifice = if @job is some(next) and next.costs_trained_wood(@limbs) {
   some(next.reason)
 } else if @weeks_to_explain > 0 {

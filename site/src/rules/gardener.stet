@@ -31,7 +31,9 @@ pub data Job { move: Move, reason: Reason, at: Vec2 }
 pub fn Job.costs_trained_wood(self, limbs: [Limb]) -> Bool {
   :cut(id) = @move else return false
   place = find(limbs, id) else return false
-  limbs[place..place + limbs[place].load].any(limb => limb.wood.is_hard and limb.wood.tie is not none)
+  limbs[place..place + limbs[place].load].any(
+    limb => limb.wood.is_hard and limb.wood.tie is not none
+  )
 }
 
 // `await_bud` says that a wire is stuck, but that a bud is due to wake beside it in that year.
@@ -42,6 +44,9 @@ pub type Need = job(Job) | wait(List<Int>) | sacrifice(Sacrifice)
 
 // A bud or a shoot can serve a wire if it's this near to where the wire starts.
 pub const nearby: F32 = 0.2
+
+// A tree that's tended from planting has a shoot on every wire by this year.
+const years_to_train = 10
 
 // `shortest` is how many joints a shoot should have before it's worth tying.
 pub data Survey { tree: Tree, fronts: List<Front>, limbs: List<Limb>, shortest: Int, year: Int }
@@ -184,7 +189,11 @@ fn Survey.wake_buds(self, wire: Wire) -> Need? {
   // If young wood has come to rest too soon to be cut, so would the wood that replaced it.
   is_futile = top < level + 2 and not @limbs[level].wood.is_hard
   below = try @limbs[level].parent
-  if is_futile or not @is_expendable(below, level) { return none }
+
+  // Renewing the same wood again is quickest on the whole, but a run of bad luck can take years. An
+  // older tree is being mended, and has a deadline to keep.
+  is_gamble = @limbs[below].is_fork and @year > years_to_train
+  if is_futile or is_gamble or not @is_expendable(below, level) { return none }
 
   :job(@cut(below, :renew))
 }

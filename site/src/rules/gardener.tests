@@ -171,15 +171,24 @@ test "a fan recovers from a year's neglect" (seed: u16) {
   expect is_filled_within(garden, 20)
 }
 
-test "a tree that's cut to the ground fills again in eleven years" (pattern: Pattern, seed: u16) {
-  set_time_limit(10m)
+fn cut_to_the_ground(pattern: Pattern, seed: u16) -> Garden {
   var garden = tended(pattern, seed, 10 * weeks_per_year)
   for limb in lay_out(garden.tree.trunk).filter(limb => limb.parent == 0) {
     garden.make(:cut(limb.wood.id))
   }
 
   expect garden.tree.trunk.count() == 1
-  expect is_filled_within(garden, 11)
+  garden
+}
+
+test "a tree that's cut to the ground fills again in eleven years" (pattern: Pattern, seed: u16) {
+  set_time_limit(10m)
+  expect is_filled_within(cut_to_the_ground(pattern, seed), 11)
+}
+
+// On this one, the same arm would be renewed four times running.
+test "an old lattice doesn't lose years to a run of bad luck" {
+  expect is_filled_within(cut_to_the_ground(:lattice, 1100), 11)
 }
 
 // With no slip at all, a tier's shoot can start so high that it sweeps over the start of its wire.
