@@ -64,6 +64,8 @@ pub fn Joint.passes_down(self) -> Int {
 // What's left once the joint `id` is cut off at its base, with all that it carries.
 pub fn Joint.without(self, id: Id) -> Joint {
   claim laws.wood_stays_put(self, result) and laws.buds_wake_by_signal(self, result)
+  claim laws.loses_just(self, result, id)
+  claim every other: Id { laws.numbered(result, other) <= laws.numbered(self, other) }
   claim result.wood.is_hard == @wood.is_hard
 
   wood = if @side is :joint(first) and first.wood.id == id { @wood.scarred() } else { @wood }
@@ -88,6 +90,8 @@ pub data Footing { base: Vec2, parent: Heading, is_fork: Bool }
 // what they stand on may have moved.
 pub fn Joint.tied(self, id: Id, wire: Wire, footing: Footing, is_held: Bool) -> Joint {
   claim laws.wood_stays_put(self, result) and laws.buds_wake_by_signal(self, result)
+  claim laws.keeps_all_wood(self, result) and laws.keeps_all_wood(result, self)
+  claim every other: Id { laws.numbered(result, other) == laws.numbered(self, other) }
   claim result.wood.is_hard == @wood.is_hard
 
   is_chosen = not @wood.is_hard and (is_held or @wood.id == id)
@@ -128,6 +132,12 @@ fn Outlet.thirst(self, base: Vec2, if_tip: Size) -> Size {
 // The joint after a week of drinking from `ration`. New joints are numbered from `next_id`.
 pub fn Joint.fed(self, base: Vec2, edit ration: Ration, edit next_id: Id) -> Joint {
   claim laws.wood_stays_put(self, result) and laws.buds_wake_by_signal(self, result)
+  claim laws.keeps_all_wood(self, result) and next_id >= old next_id
+  claim every id: Id {
+    laws.numbered(result, id)
+      == laws.numbered(self, id) + (if old next_id <= id < next_id { 1 } else { 0 })
+  }
+
   claim result.wood.is_hard == @wood.is_hard and ration.size == old ration.size
   claim laws.sap_in_shoots(result) - laws.sap_in_shoots(self) == ration.shoots - old ration.shoots
   claim laws.sap_in_fruit(result) - laws.sap_in_fruit(self) == ration.fruit - old ration.fruit
@@ -165,6 +175,8 @@ fn extend(sap: Size, wood: Wood, edit next_id: Id) -> Outlet {
 
 pub fn Joint.after(self, season: Season) -> Joint {
   claim laws.wood_stays_put(self, result) and laws.buds_wake_by_signal(self, result)
+  claim laws.keeps_all_wood(self, result) and laws.keeps_all_wood(result, self)
+  claim every id: Id { laws.numbered(result, id) == laws.numbered(self, id) }
   claim result.wood.is_hard == (@wood.is_hard or season is :autumn)
   claim laws.sap_in_shoots(result) == laws.sap_in_shoots(self)
   claim season is :harvest or laws.sap_in_fruit(result) == laws.sap_in_fruit(self)

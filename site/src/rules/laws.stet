@@ -2,6 +2,49 @@
 // joint now, and goes on to all the joints that it still carries.
 import ./growth
 import ./joint { Joint, Outlet }
+import ./tree { Move }
+
+// Every joint is still there, attached as it was.
+pub spec fn keeps_all_wood(was: Joint, now: Joint) -> Bool {
+  now.wood.id == was.wood.id
+    and (if was.ahead is :joint(a) {
+      now.ahead is :joint(b) and keeps_all_wood(a, b)
+    } else {
+      true
+    })
+    and (if was.side is :joint(a) { now.side is :joint(b) and keeps_all_wood(a, b) } else { true })
+}
+
+// The joint `id` is gone with all that it carried. Every other is still there, and none is new.
+pub spec fn loses_just(was: Joint, now: Joint, id: Int) -> Bool {
+  now.wood.id == was.wood.id
+    and beyond_loses_just(was.ahead, now.ahead, id)
+    and beyond_loses_just(was.side, now.side, id)
+}
+
+spec fn beyond_loses_just(was: Outlet, now: Outlet, id: Int) -> Bool {
+  match was {
+    :joint(a) if a.wood.id != id => now is :joint(b) and loses_just(a, b, id)
+    else => now is not :joint(_)
+  }
+}
+
+// A cut takes the branch that was chosen, and a tie neither takes nor adds any wood.
+pub spec fn is_made(was: Joint, now: Joint, move: Move) -> Bool {
+  match move {
+    :cut(id) => loses_just(was, now, id)
+    :tie(_, _) => keeps_all_wood(was, now) and keeps_all_wood(now, was)
+  }
+}
+
+// How many joints have this number.
+pub spec fn numbered(joint: Joint, id: Int) -> Int {
+  claim result >= 0
+
+  (if joint.wood.id == id { 1 } else { 0 })
+    + (if joint.ahead is :joint(next) { numbered(next, id) } else { 0 })
+    + (if joint.side is :joint(first) { numbered(first, id) } else { 0 })
+}
 
 // Hardened wood stays hard and keeps its heading. Since it only stands on other hardened wood, that
 // fixes its place on the wall.

@@ -1,4 +1,5 @@
 // These play at random, and check the rules by the places on the wall, which no claim mentions.
+import math
 import shading { vec2 }
 import ./garden { Garden }
 import ./gardener
@@ -36,12 +37,49 @@ fn young_garden(pattern: Pattern, seed: u16) -> Garden {
 test "hardened wood is always where it hardened" (pattern: Pattern, seed: u16, steps: List<Step>) {
   var garden = young_garden(pattern, seed), hardened = Map<Id, (Vec2, Vec2)>()
   for step in steps {
+    before = lay_out(garden.tree.trunk)
     take_step(edit garden, step)
     limbs = lay_out(garden.tree.trunk)
-    expect Set.of(limbs.map(limb => limb.wood.id)).size == limbs.size
+    ids = Set.of(limbs.map(limb => limb.wood.id))
+    expect ids.size == limbs.size
+    if step is :tie(_, _) | :wait(_) { expect before.all(limb => ids.has(limb.wood.id)) }
     for limb in limbs.filter(limb => limb.wood.is_hard) {
       expect hardened.get_or_insert(limb.wood.id, (limb.from, limb.to)) == (limb.from, limb.to)
     }
+  }
+}
+
+// Each joint's number, the number of the one that it stands on, and where it ends.
+data Placed { id: Id, parent: Id?, x: F64, y: F64 }
+
+fn model_places(joint: Joint, parent: Id?, x: F64, y: F64) -> List<Placed> {
+  radians = F64(joint.wood.heading) * math.pi / 180
+  end = Placed {
+    id: joint.wood.id,
+    parent,
+    x: x + 0.08 * radians.sin(),
+    y: y + 0.08 * radians.cos(),
+  }
+
+  var places: List<Placed> = [end]
+  if joint.ahead is :joint(next) { places.append(model_places(next, end.id, end.x, end.y)) }
+  if joint.side is :joint(first) { places.append(model_places(first, end.id, end.x, end.y)) }
+  places
+}
+
+test "each joint is laid out where a plain model says" (
+  pattern: Pattern,
+  seed: u16,
+  steps: List<Step>,
+) {
+  var garden = young_garden(pattern, seed)
+  for step in steps { take_step(edit garden, step) }
+  (limbs, places) = (lay_out(garden.tree.trunk), model_places(garden.tree.trunk, none, 0, 0))
+  expect limbs.map(limb => limb.wood.id) == places.map(placed => placed.id)
+  for k, limb in limbs {
+    expect limb.parent.map(below => limbs[below].wood.id) == places[k].parent
+    expect limb.from == (limb.parent.map(below => limbs[below].to) else Vec2.zero())
+    expect (limb.to - vec2(F32(places[k].x), F32(places[k].y))).length() < 0.0001
   }
 }
 

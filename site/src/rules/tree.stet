@@ -9,6 +9,11 @@ import ./wood { Id, Season, Wood }
 const maiden_joints = 11
 
 pub type Tree { pub readonly trunk: Joint, next_id: Id }
+  // A number names just one joint, so a move can't act in two places.
+  claim every id: Id {
+    laws.numbered(@trunk, id) <= (if id < @next_id { 1 } else { 0 })
+  }
+  claim every method except [make, cut] { laws.keeps_all_wood(old @trunk, @trunk) }
   claim every method { laws.wood_stays_put(old @trunk, @trunk) }
   claim every method { laws.buds_wake_by_signal(old @trunk, @trunk) }
 
@@ -17,6 +22,11 @@ pub type Tree { pub readonly trunk: Joint, next_id: Id }
 pub fn Tree.new(first_id: Id, stake: Wire? = none) -> Tree {
   var above: Outlet = :tip(0)
   for k in reverse 1..maiden_joints {
+    invariant every id: Id {
+      (if above is :joint(joint) { laws.numbered(joint, id) } else { 0 })
+        == (if first_id + k <= id < first_id + maiden_joints { 1 } else { 0 })
+    }
+
     above = :joint(Joint(maiden_wood(first_id + k, stake), above, :closed))
   }
 
@@ -35,6 +45,8 @@ fn maiden_wood(id: Id, stake: Wire?) -> Wood {
 pub type Move = cut(Id) | tie(Id, Wire)
 
 pub fn Tree.make(edit self, move: Move) {
+  claim laws.is_made(old @trunk, @trunk, move)
+
   match move {
     :cut(id) => @cut(id)
     :tie(id, wire) => @tie(id, wire)
