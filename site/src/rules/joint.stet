@@ -64,6 +64,8 @@ pub fn Joint.passes_down(self) -> Int {
 // What's left once the joint `id` is cut off at its base, with all that it carries.
 pub fn Joint.without(self, id: Id) -> Joint {
   claim laws.wood_stays_put(self, result) and laws.buds_wake_by_signal(self, result)
+  claim laws.tips_live_on(self, result) and laws.keeps_thresholds(self, result)
+  claim laws.nothing_hardens(self, result)
   claim laws.loses_just(self, result, id)
   claim every other: Id { laws.numbered(result, other) <= laws.numbered(self, other) }
   claim result.wood.is_hard == @wood.is_hard
@@ -90,6 +92,8 @@ pub data Footing { base: Vec2, parent: Heading, is_fork: Bool }
 // what they stand on may have moved.
 pub fn Joint.tied(self, id: Id, wire: Wire, footing: Footing, is_held: Bool) -> Joint {
   claim laws.wood_stays_put(self, result) and laws.buds_wake_by_signal(self, result)
+  claim laws.tips_live_on(self, result) and laws.keeps_thresholds(self, result)
+  claim laws.nothing_hardens(self, result)
   claim laws.keeps_all_wood(self, result) and laws.keeps_all_wood(result, self)
   claim every other: Id { laws.numbered(result, other) == laws.numbered(self, other) }
   claim result.wood.is_hard == @wood.is_hard
@@ -132,6 +136,8 @@ fn Outlet.thirst(self, base: Vec2, if_tip: Size) -> Size {
 // The joint after a week of drinking from `ration`. New joints are numbered from `next_id`.
 pub fn Joint.fed(self, base: Vec2, edit ration: Ration, edit next_id: Id) -> Joint {
   claim laws.wood_stays_put(self, result) and laws.buds_wake_by_signal(self, result)
+  claim laws.tips_live_on(self, result) and laws.keeps_thresholds(self, result)
+  claim laws.nothing_hardens(self, result)
   claim laws.keeps_all_wood(self, result) and next_id >= old next_id
   claim every id: Id {
     laws.numbered(result, id)
@@ -175,6 +181,14 @@ fn extend(sap: Size, wood: Wood, edit next_id: Id) -> Outlet {
 
 pub fn Joint.after(self, season: Season) -> Joint {
   claim laws.wood_stays_put(self, result) and laws.buds_wake_by_signal(self, result)
+  claim laws.tips_live_on(self, result)
+  claim season is :spring(_) or laws.keeps_thresholds(self, result)
+  claim if season is :autumn {
+    laws.is_all_hard(result)
+  } else {
+    laws.nothing_hardens(self, result)
+  }
+
   claim laws.keeps_all_wood(self, result) and laws.keeps_all_wood(result, self)
   claim every id: Id { laws.numbered(result, id) == laws.numbered(self, id) }
   claim result.wood.is_hard == (@wood.is_hard or season is :autumn)

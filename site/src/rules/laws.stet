@@ -59,6 +59,60 @@ pub spec fn wood_stays_put(was: Joint, now: Joint) -> Bool {
     and (if was.side is :joint(a) and now.side is :joint(b) { wood_stays_put(a, b) } else { true })
 }
 
+// Whatever is hard was hard before. Nothing hard stands on a new joint, if that's soft.
+pub spec fn nothing_hardens(was: Joint, now: Joint) -> Bool {
+  (was.wood.is_hard or not now.wood.is_hard)
+    and nothing_beyond_hardens(was.ahead, now.ahead)
+    and nothing_beyond_hardens(was.side, now.side)
+}
+
+spec fn nothing_beyond_hardens(was: Outlet, now: Outlet) -> Bool {
+  match (was, now) {
+    (:joint(a), :joint(b)) => nothing_hardens(a, b)
+    (_, :joint(new)) => not new.wood.is_hard
+    else => true
+  }
+}
+
+pub spec fn is_all_hard(joint: Joint) -> Bool {
+  joint.wood.is_hard
+    and (if joint.ahead is :joint(next) { is_all_hard(next) } else { true })
+    and (if joint.side is :joint(first) { is_all_hard(first) } else { true })
+}
+
+// A woken bud stays awake, and a tip stays a tip, until it grows into a joint. A cut end stays
+// shut.
+pub spec fn tips_live_on(was: Joint, now: Joint) -> Bool {
+  (was.ahead is not :closed or now.ahead is :closed)
+    and tips_beyond_live_on(was.ahead, now.ahead)
+    and tips_beyond_live_on(was.side, now.side)
+}
+
+spec fn tips_beyond_live_on(was: Outlet, now: Outlet) -> Bool {
+  match (was, now) {
+    (:joint(a), :joint(b)) => tips_live_on(a, b)
+    (:tip(_), :closed) => false
+    else => true
+  }
+}
+
+// Every bud keeps its threshold, except where a side shoot has been cut off. Without this, a change
+// could wake any bud by raising that.
+pub spec fn keeps_thresholds(was: Joint, now: Joint) -> Bool {
+  (now.wood.threshold == was.wood.threshold
+      or (was.side is :joint(_) and now.side is not :joint(_)))
+    and (if was.ahead is :joint(a) and now.ahead is :joint(b) {
+      keeps_thresholds(a, b)
+    } else {
+      true
+    })
+    and (if was.side is :joint(a) and now.side is :joint(b) {
+      keeps_thresholds(a, b)
+    } else {
+      true
+    })
+}
+
 // A bud that was asleep, or that's new, is only awake if the signal that reaches it is below its
 // threshold. The same goes for the bud that's left when a side shoot is cut off.
 pub spec fn buds_wake_by_signal(was: Joint, now: Joint) -> Bool {

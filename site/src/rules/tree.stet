@@ -16,6 +16,9 @@ pub type Tree { pub readonly trunk: Joint, next_id: Id }
   claim every method except [make, cut] { laws.keeps_all_wood(old @trunk, @trunk) }
   claim every method { laws.wood_stays_put(old @trunk, @trunk) }
   claim every method { laws.buds_wake_by_signal(old @trunk, @trunk) }
+  claim every method { laws.tips_live_on(old @trunk, @trunk) }
+  claim every method except [pass] { laws.keeps_thresholds(old @trunk, @trunk) }
+  claim every method except [pass] { laws.nothing_hardens(old @trunk, @trunk) }
 
 // A maiden, as it comes from the nursery: one straight stem, a year old. Its joints are numbered up
 // from `first_id`, and since a joint's luck goes by its number, that makes each tree different.
@@ -67,4 +70,13 @@ pub fn Tree.drink(edit self, edit ration: Ration) {
   @trunk = @trunk.fed(Vec2.zero(), edit ration, edit @next_id)
 }
 
-pub fn Tree.pass(edit self, season: Season) { @trunk = @trunk.after(season) }
+pub fn Tree.pass(edit self, season: Season) {
+  claim season is :spring(_) or laws.keeps_thresholds(old @trunk, @trunk)
+  claim if season is :autumn {
+    laws.is_all_hard(@trunk)
+  } else {
+    laws.nothing_hardens(old @trunk, @trunk)
+  }
+
+  @trunk = @trunk.after(season)
+}
