@@ -19,7 +19,7 @@ pub type Joint {
   pub readonly signal: Int,
 }
   // The signal at a bud is whatever comes down from straight ahead of it.
-  claim @signal == @ahead.sends(tip_signal(@wood.heading))
+  claim @signal == laws.signal_through(@ahead, laws.signal_of_tip(@wood.heading))
   // No bud sleeps through a signal that's below its threshold.
   claim @side is not :closed or @signal >= @wood.threshold
   // Hardened wood only stands on hardened wood.
@@ -45,6 +45,8 @@ const spur_signal = 40
 pub fn tip_signal(heading: Heading) -> Int { 850 - geometry.lean(heading) * 3 }
 
 fn Outlet.sends(self, if_tip: Int) -> Int {
+  claim result == laws.signal_through(self, if_tip)
+
   match self {
     :closed => 0
     :tip(_) => if_tip
@@ -55,6 +57,8 @@ fn Outlet.sends(self, if_tip: Int) -> Int {
 // Signals add up where they meet, and lose a twentieth along each joint.
 // A spur has a small tip of its own, so a branch that's fruiting keeps itself quiet.
 pub fn Joint.passes_down(self) -> Int {
+  claim result == laws.signal_through(:joint(self), 0)
+
   from_spur = if @wood.spur is :bare { 0 } else { spur_signal }
   (@signal + @side.sends(woken_bud_signal) + from_spur) * 19 / 20
 }

@@ -113,6 +113,22 @@ pub spec fn keeps_thresholds(was: Joint, now: Joint) -> Bool {
     })
 }
 
+// The signal that comes down through an outlet, worked out afresh from every tip, woken bud and
+// spur beyond it. `if_tip` is what it sends if it's a tip itself.
+pub spec fn signal_through(outlet: Outlet, if_tip: Int) -> Int {
+  match outlet {
+    :closed => 0
+    :tip(_) => if_tip
+    :joint(joint) => {
+      from_ahead = signal_through(joint.ahead, signal_of_tip(joint.wood.heading))
+      from_spur = if joint.wood.spur is :bare { 0 } else { 40 }
+      (from_ahead + signal_through(joint.side, 150) + from_spur) * 95 / 100
+    }
+  }
+}
+
+pub spec fn signal_of_tip(heading: Int) -> Int { 850 - 3 * min(heading.abs(), 90) }
+
 // A bud that was asleep, or that's new, is only awake if the signal that reaches it is below its
 // threshold. The same goes for the bud that's left when a side shoot is cut off.
 pub spec fn buds_wake_by_signal(was: Joint, now: Joint) -> Bool {
