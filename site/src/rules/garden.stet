@@ -20,6 +20,23 @@ pub type Garden {
 }
   // By the end of the summer, all the year's sap has been given out.
   claim @date.week < calendar.sap_ends or @sap.rising == 0
+  // Whatever is done to a garden, and whatever a week brings, its tree keeps the laws.
+  claim every method { laws.wood_stays_put(old @tree.trunk, @tree.trunk) }
+  claim every method { laws.buds_wake_by_signal(old @tree.trunk, @tree.trunk) }
+  claim every method { laws.tips_live_on(old @tree.trunk, @tree.trunk) }
+  claim every method except [make] { laws.keeps_all_wood(old @tree.trunk, @tree.trunk) }
+  // Buds change how soundly they sleep with each new year.
+  claim every method {
+    @date.year > old @date.year or laws.keeps_thresholds(old @tree.trunk, @tree.trunk)
+  }
+  // All soft wood hardens as November begins, and none does at any other time.
+  claim every method {
+    if old @date.month() == "October" and @date.month() == "November" {
+      laws.is_all_hard(@tree.trunk)
+    } else {
+      laws.nothing_hardens(old @tree.trunk, @tree.trunk)
+    }
+  }
 
 pub fn Garden.new(pattern: Pattern, seed: u16) -> Garden {
   wires = pattern.wires()
@@ -40,6 +57,7 @@ fn years_sap(tree: Tree, reserve: Size) -> Size {
 pub fn Garden.make(edit self, move: Move) {
   // A move does just what its preview showed, and nothing else.
   claim identical(self, Garden { ..old self, tree: preview.of(old @tree, move).tree })
+  claim laws.is_made(old @tree.trunk, @tree.trunk, move)
 
   @tree.make(move)
 }
@@ -63,20 +81,26 @@ pub fn Garden.pass_week(edit self) {
     @sap.enter(ration)
   }
 
+  spec grown = @tree.trunk
   @date = @date.next()
   match @date.week {
     0 => {
       @sap = Ledger(years_sap(@tree, @sap.reserve))
       @tree.pass(:spring(@date.year))
     }
-    calendar.fruit_sets => @tree.pass(:fruit_set(@date.year))
+    calendar.fruit_sets => {
+      @tree.pass(:fruit_set(@date.year))
+      proof laws.fruit_breaks_no_law(old @tree.trunk, grown, @tree.trunk)
+    }
     calendar.harvest => {
       @last_crop = crop_of(@tree.trunk.pears())
       @pears_picked += @last_crop.pears
       @tree.pass(:harvest)
     }
     calendar.wood_hardens => @tree.pass(:autumn)
-    else => {}
+    else => {
+      proof laws.rest_breaks_no_law(grown)
+    }
   }
 }
 

@@ -186,6 +186,11 @@ fn extend(sap: Size, wood: Wood, edit next_id: Id) -> Outlet {
 pub fn Joint.after(self, season: Season) -> Joint {
   claim laws.wood_stays_put(self, result) and laws.buds_wake_by_signal(self, result)
   claim laws.tips_live_on(self, result)
+  claim if season is :fruit_set(_) {
+    laws.differs_only_in_fruit(self, result)
+      and laws.signal_through(:joint(result), 0) == laws.signal_through(:joint(self), 0)
+  }
+
   claim season is :spring(_) or laws.keeps_thresholds(self, result)
   claim if season is :autumn {
     laws.is_all_hard(result)

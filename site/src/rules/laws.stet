@@ -194,3 +194,53 @@ pub proof fn never_dies(joint: Joint) {
   if joint.ahead is :joint(next) { never_dies(next) }
   if joint.side is :joint(first) { never_dies(first) }
 }
+
+// ## A week with two changes
+// Fruit sets at the end of a week of growth. These show that the laws hold across both together.
+
+pub spec fn differs_only_in_fruit(was: Joint, now: Joint) -> Bool {
+  (now.wood.id, now.wood.heading, now.wood.threshold, now.wood.is_hard, now.signal)
+      == (was.wood.id, was.wood.heading, was.wood.threshold, was.wood.is_hard, was.signal)
+    and (now.wood.spur is :bare) == (was.wood.spur is :bare)
+    and beyond_differs_only_in_fruit(was.ahead, now.ahead)
+    and beyond_differs_only_in_fruit(was.side, now.side)
+}
+
+spec fn beyond_differs_only_in_fruit(was: Outlet, now: Outlet) -> Bool {
+  match (was, now) {
+    (:joint(a), :joint(b)) => differs_only_in_fruit(a, b)
+    (:tip(_), :tip(_)) | (:closed, :closed) => true
+    else => false
+  }
+}
+
+pub proof fn fruit_breaks_no_law(was: Joint, grown: Joint, now: Joint) {
+  require differs_only_in_fruit(grown, now)
+  claim if keeps_all_wood(was, grown) { keeps_all_wood(was, now) }
+  claim if wood_stays_put(was, grown) { wood_stays_put(was, now) }
+  claim if nothing_hardens(was, grown) { nothing_hardens(was, now) }
+  claim if tips_live_on(was, grown) { tips_live_on(was, now) }
+  claim if keeps_thresholds(was, grown) { keeps_thresholds(was, now) }
+  claim if buds_wake_by_signal(was, grown) { buds_wake_by_signal(was, now) }
+
+  if (was.ahead, grown.ahead, now.ahead) is (:joint(a), :joint(b), :joint(c)) {
+    fruit_breaks_no_law(a, b, c)
+  }
+
+  if (was.side, grown.side, now.side) is (:joint(a), :joint(b), :joint(c)) {
+    fruit_breaks_no_law(a, b, c)
+  }
+}
+
+// Most weeks leave the tree as it is.
+pub proof fn rest_breaks_no_law(joint: Joint) {
+  claim keeps_all_wood(joint, joint)
+    and wood_stays_put(joint, joint)
+    and nothing_hardens(joint, joint)
+  claim tips_live_on(joint, joint)
+    and keeps_thresholds(joint, joint)
+    and buds_wake_by_signal(joint, joint)
+
+  if joint.ahead is :joint(next) { rest_breaks_no_law(next) }
+  if joint.side is :joint(first) { rest_breaks_no_law(first) }
+}
