@@ -58,6 +58,10 @@ pub fn Garden.make(edit self, move: Move) {
   // A move does just what its preview showed, and nothing else.
   claim identical(self, Garden { ..old self, tree: preview.of(old @tree, move).tree })
   claim laws.is_made(old @tree.trunk, @tree.trunk, move)
+  claim if move is :tie(_, _) {
+    laws.sap_in_shoots(@tree.trunk) == laws.sap_in_shoots(old @tree.trunk)
+      and laws.sap_in_fruit(@tree.trunk) == laws.sap_in_fruit(old @tree.trunk)
+  }
 
   @tree.make(move)
 }
@@ -72,8 +76,16 @@ pub fn Garden.pass_week(edit self) {
         == @sap.fruit - old @sap.fruit
   }
 
-  // For the rest of the year, the ledger stands as it is.
+  // For the rest of the year, the ledger stands as it is, and the tree gets no sap from elsewhere.
   claim old @date.is_growing() or @date.week == 0 or identical(@sap, old @sap)
+  claim if not old @date.is_growing() {
+    laws.sap_in_shoots(@tree.trunk) == laws.sap_in_shoots(old @tree.trunk)
+      and laws.sap_in_fruit(@tree.trunk) == (if @date.week == calendar.harvest { 0 } else { laws.sap_in_fruit(old @tree.trunk) })
+  }
+
+  // No week is skipped or repeated, and each year opens a ledger with nothing given out.
+  claim @date.year * 48 + @date.week == old @date.year * 48 + old @date.week + 1
+  claim if @date.week == 0 { @sap.rising == @sap.total >= old @sap.reserve / 2 }
 
   if @date.is_growing() {
     var ration = @sap.ration(calendar.sap_ends - @date.week, @tree.thirst())

@@ -101,6 +101,8 @@ pub fn Joint.tied(self, id: Id, wire: Wire, footing: Footing, is_held: Bool) -> 
   claim laws.keeps_all_wood(self, result) and laws.keeps_all_wood(result, self)
   claim every other: Id { laws.numbered(result, other) == laws.numbered(self, other) }
   claim result.wood.is_hard == @wood.is_hard
+  claim laws.sap_in_shoots(result) == laws.sap_in_shoots(self)
+  claim laws.sap_in_fruit(result) == laws.sap_in_fruit(self)
 
   is_chosen = not @wood.is_hard and (is_held or @wood.id == id)
   tie = if is_chosen { some(wire) } else { @wood.tie }
@@ -202,7 +204,7 @@ pub fn Joint.after(self, season: Season) -> Joint {
   claim every id: Id { laws.numbered(result, id) == laws.numbered(self, id) }
   claim result.wood.is_hard == (@wood.is_hard or season is :autumn)
   claim laws.sap_in_shoots(result) == laws.sap_in_shoots(self)
-  claim season is :harvest or laws.sap_in_fruit(result) == laws.sap_in_fruit(self)
+  claim laws.sap_in_fruit(result) == (if season is :harvest { 0 } else { laws.sap_in_fruit(self) })
 
   Joint(@wood.after(season), @ahead.after(season), @side.after(season))
 }

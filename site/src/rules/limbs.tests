@@ -1,8 +1,10 @@
 // These play at random, and check the rules by the places on the wall, which no claim mentions.
 import math
 import shading { vec2 }
+import ./calendar
 import ./garden { Garden }
 import ./gardener
+import ./growth
 import ./pattern { Pattern }
 import ./preview
 import ./tree { Move }
@@ -123,6 +125,45 @@ test "a soft shoot reaches farther as it grows, and a hard one reaches nothing" 
   for _ in 0..8 { garden.pass_week() }
   expect can_reach(shoot_of(lay_out(garden.tree.trunk), 11), wire)
   expect not can_reach(shoot_of(lay_out(garden.tree.trunk), 10), garden.wires[0])
+}
+
+// What the tips, the woken buds and the pears would like in a week, as (shoots, fruit).
+fn model_thirst(limbs: [Limb]) -> (Int, Int) {
+  tips = limbs.filter(limb => limb.ahead is :tip(_) and not growth.is_resting(limb.wood, limb.to))
+  (
+    tips.sum(limb => 72 - min(limb.wood.heading.abs(), 90) * 42 / 90)
+      + 60 * limbs.count(limb => limb.side is :tip(_)),
+    5 * limbs.count(limb => limb.wood.spur is :pear(_)),
+  )
+}
+
+// The ledger would balance even if all the sap went to the reserve, so no claim covers this.
+test "each week the tree drinks all that it wants, or else nine tenths of what rises, by thirst" (
+  pattern: Pattern,
+  seed: u16,
+  steps: List<Step>,
+) {
+  var garden = young_garden(pattern, seed)
+  for step in steps {
+    take_step(edit garden, step)
+    if not garden.date.is_growing() { continue }
+    (limbs, was) = (lay_out(garden.tree.trunk), garden.sap)
+    (for_shoots, for_fruit) = model_thirst(limbs)
+    garden.pass_week()
+
+    risen = was.rising - garden.sap.rising
+    (shoots, fruit) = (garden.sap.shoots - was.shoots, garden.sap.fruit - was.fruit)
+    expect risen == was.rising / (calendar.sap_ends - (garden.date.week - 1))
+    expect shoots + fruit == min(for_shoots + for_fruit, risen - risen / 10)
+    expect shoots <= for_shoots and fruit <= for_fruit
+
+    // Rounding can move a drop from each drinker to those that come after it.
+    fair = (shoots + fruit) * for_fruit / max(for_shoots + for_fruit, 1)
+    drinkers = limbs.count(limb => limb.ahead is :tip(_))
+      + limbs.count(limb => limb.side is :tip(_))
+      + for_fruit / 5
+    expect (fruit - fair).abs() <= drinkers
+  }
 }
 
 // The signal at each bud, worked out slowly from the tips down, with none of the joints' own sums.
