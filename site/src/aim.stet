@@ -22,6 +22,13 @@ pub data Aim {
   reachable: List<Wire> = [],
 }
 
+// An aim that has a move shows just what that move's preview has.
+pub spec fn is_faithful(aim: Aim, garden: Garden) -> Bool {
+  move = aim.move else return true
+  outcome = preview.of(garden.tree, move)
+  aim.woken == outcome.woken and identical(aim.after, lay_out(outcome.tree.trunk))
+}
+
 // The joint nearest to a place, if any is within `reach`. The one in the ground can't be taken.
 pub fn joint_at(limbs: [Limb], at: Vec2, reach: F32) -> Id? {
   nearest = try limbs[1..].min_by(limb => limb.distance(at))
@@ -29,6 +36,8 @@ pub fn joint_at(limbs: [Limb], at: Vec2, reach: F32) -> Id? {
 }
 
 pub fn of_move(garden: Garden, limbs: [Limb], move: Move) -> Aim? {
+  claim if result is some(aim) { is_faithful(aim, garden) and identical(aim.move, some(move)) }
+
   (id, intent) = match move {
     :cut(id) => (id, Intent.cut)
     :tie(id, wire) => (id, Intent.tie(wire))
@@ -44,6 +53,9 @@ const snap: F32 = 0.16
 
 // The aim of a hand that has taken hold of the joint `id`, and has moved to `at`.
 pub fn of_drag(garden: Garden, limbs: [Limb], id: Id, at: Vec2) -> Aim? {
+  claim if result is some(aim) { is_faithful(aim, garden) }
+  claim result?.move is not some(:cut(_))
+
   place = try limbs.find_where(limb => limb.wood.id == id)
   if limbs[place].wood.is_hard {
     return Aim { intent: :strain, place, move: none, after: limbs }

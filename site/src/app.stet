@@ -3,6 +3,7 @@ import browser
 import gpu
 import graphics
 import shading { vec2 }
+import extra/undo { History }
 import widgets/toasts { ToastList }
 import widgets/tooltips { Tooltips }
 import ./aim as aiming
@@ -11,10 +12,21 @@ import ./hand
 import ./hint { Hint }
 import ./panels { Almanac, SapLedger }
 import ./play
+import ./rules/garden { Garden }
 import ./scene/pose { Elapsed }
 import ./scene/scene
 import ./scene/stage { Stage }
 import ./toolbar { Toolbar }
+
+// The garden changes only by a move or a week, which keep its laws, or else is swapped for another.
+// These cover every handler and task, and play.stet says what each function here does.
+claim never uses Garden.make except [play.make, play.let_gardener_do, play.showpiece]
+claim never uses Garden.pass_week except [play.end_week, play.showpiece]
+claim never uses Garden.new except [play.plant, play.showpiece]
+claim never uses History.undo except [play.undo]
+claim never uses play.make except [hand.lift, commands.press]
+claim never uses play.let_gardener_do except [play.pass_time]
+claim never uses play.end_week except [play.pass_time]
 
 var screen: HTMLCanvasElement? = none
 var has_gpu: Bool? = none
@@ -70,6 +82,10 @@ task animate {
 }
 
 fn advance(edit stage: Stage, canvas: HTMLCanvasElement, seconds: F32) {
+  // A frame never swaps the garden.
+  claim never uses play.plant
+  claim never uses play.undo
+
   graphics.resize_to_display(canvas)
   hand.resize(vec2(F32(canvas.client_width), F32(canvas.client_height)))
   pixel = hand.framing.camera().size.x / F32(max(canvas.width, 1))

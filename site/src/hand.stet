@@ -98,8 +98,13 @@ fn pan(motion: gestures.Motion) {
 }
 
 pub fn lift(event: PointerEvent) {
-  @fingers.lift(event)
+  // The only move that the pointer makes is the one that was being previewed.
+  spec shown = old @aim?.move
+  claim before play.make(move) { identical(shown, some(move)) }
+  claim play.make.calls.size <= 1
+
   (held, planned, previewed) = (@grip, @aim?.move, @tapped)
+  @fingers.lift(event)
   let_go()
   if held is none { return }
   if event.touch and planned is some(:cut(id)) and previewed != id {

@@ -3,8 +3,10 @@ import extra/undo { History }
 import ./rules/calendar { midwinter, weeks_per_year }
 import ./rules/garden { Garden }
 import ./rules/gardener { Job, Reason }
+import ./rules/laws
 import ./rules/limbs { lay_out }
 import ./rules/pattern { Pattern, percent_filled }
+import ./rules/preview
 import ./rules/tree { Move }
 
 // `waiting` is a pause that ends by itself at the next move.
@@ -57,6 +59,9 @@ pub fn showpiece() -> Garden {
   shown
 }
 
+// The prover asks for a garden that keeps its type's claims, before it will reason about the var.
+pub spec fn some_garden() -> Garden { Garden(:ladder, 0) }
+
 pub fn plant(pattern: Pattern) {
   @history.record(@garden)
   @garden = Garden(pattern, u16(Random.below(10_000)))
@@ -64,6 +69,9 @@ pub fn plant(pattern: Pattern) {
 }
 
 pub fn make(move: Move) {
+  claim identical(@garden.tree, preview.of(old @garden.tree, move).tree)
+  claim @garden.date == old @garden.date and @garden.sap == old @garden.sap
+
   @history.record(@garden)
   @garden.make(move)
   if @pace is :waiting { @pace = :steady }
@@ -104,14 +112,30 @@ fn weeks_per_second() -> F32 {
 
 // These moves aren't recorded, since Undo is for the visitor's own.
 fn let_gardener_do(next: Job) {
+  claim identical(@garden.tree, preview.of(old @garden.tree, next.move).tree)
+
   if next.costs_trained_wood(@limbs) { (@last_sacrifice, @weeks_to_explain) = (next.reason, 6) }
   @garden.make(next.move)
+}
+
+fn end_week() {
+  spec was = old @garden.tree.trunk
+  claim laws.keeps_all_wood(was, @garden.tree.trunk) and laws.wood_stays_put(was, @garden.tree.trunk)
+  claim laws.buds_wake_by_signal(was, @garden.tree.trunk)
+
+  @garden.pass_week()
+  if @weeks_to_explain > 0 { @weeks_to_explain -= 1 }
+  @week_part = 0
 }
 
 // Moves the calendar on, and returns how many weeks went by. The head gardener does a job in the
 // middle of each week and another at its end, however the frames fall.
 pub fn pass_time(seconds: F32) -> F32 {
+  // Nothing is cut or tied for a visitor who has dismissed the head gardener.
+  claim if not old @is_tended { Garden.make never called }
+
   weeks = seconds * weeks_per_second()
+  is_helped = @is_tended
   var left = weeks
   loop {
     next_stop: F32 = if @week_part < 0.5 { 0.5 } else { 1 }
@@ -119,12 +143,8 @@ pub fn pass_time(seconds: F32) -> F32 {
     left -= next_stop - @week_part
     @week_part = next_stop
 
-    if @is_tended and @job is some(next) { let_gardener_do(next) }
-    if next_stop == 1 {
-      @garden.pass_week()
-      if @weeks_to_explain > 0 { @weeks_to_explain -= 1 }
-      @week_part = 0
-    }
+    if is_helped and @job is some(next) { let_gardener_do(next) }
+    if next_stop == 1 { end_week() }
   }
 
   @week_part += left

@@ -80,7 +80,8 @@ pub fn Garden.pass_week(edit self) {
   claim old @date.is_growing() or @date.week == 0 or identical(@sap, old @sap)
   claim if not old @date.is_growing() {
     laws.sap_in_shoots(@tree.trunk) == laws.sap_in_shoots(old @tree.trunk)
-      and laws.sap_in_fruit(@tree.trunk) == (if @date.week == calendar.harvest { 0 } else { laws.sap_in_fruit(old @tree.trunk) })
+      and laws.sap_in_fruit(@tree.trunk)
+        == (if @date.week == calendar.harvest { 0 } else { laws.sap_in_fruit(old @tree.trunk) })
   }
 
   // No week is skipped or repeated, and each year opens a ledger with nothing given out.

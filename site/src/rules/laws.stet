@@ -3,6 +3,7 @@
 import ./growth
 import ./joint { Joint, Outlet }
 import ./tree { Move }
+import ./wood { Id }
 
 // Every joint is still there, attached as it was.
 pub spec fn keeps_all_wood(was: Joint, now: Joint) -> Bool {
@@ -34,6 +35,13 @@ pub spec fn is_made(was: Joint, now: Joint, move: Move) -> Bool {
   match move {
     :cut(id) => loses_just(was, now, id)
     :tie(_, _) => keeps_all_wood(was, now) and keeps_all_wood(now, was)
+  }
+}
+
+// No two joints have the same number, and those from `next_id` on are still free.
+pub spec fn is_numbered_apart(trunk: Joint, next_id: Int) -> Bool {
+  every id: Id {
+    numbered(trunk, id) <= (if id < next_id { 1 } else { 0 })
   }
 }
 

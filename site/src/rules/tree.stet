@@ -10,8 +10,8 @@ const maiden_joints = 11
 
 pub type Tree { pub readonly trunk: Joint, next_id: Id }
   // A number names just one joint, so a move can't act in two places.
-  claim every id: Id {
-    laws.numbered(@trunk, id) <= (if id < @next_id { 1 } else { 0 })
+  claim every method {
+    if laws.is_numbered_apart(old @trunk, old @next_id) { laws.is_numbered_apart(@trunk, @next_id) }
   }
   claim every method except [make, cut] { laws.keeps_all_wood(old @trunk, @trunk) }
   claim every method { laws.wood_stays_put(old @trunk, @trunk) }
@@ -23,6 +23,8 @@ pub type Tree { pub readonly trunk: Joint, next_id: Id }
 // A maiden, as it comes from the nursery: one straight stem, a year old. Its joints are numbered up
 // from `first_id`, and since a joint's luck goes by its number, that makes each tree different.
 pub fn Tree.new(first_id: Id, stake: Wire? = none) -> Tree {
+  claim laws.is_numbered_apart(result.trunk, result.next_id)
+
   var above: Outlet = :tip(0)
   for k in reverse 1..maiden_joints {
     invariant every id: Id {
