@@ -25,7 +25,7 @@ Upright shoots drink more than twice as much sap as level ones. Wood that harden
 
 Whatever cuts, ties or neglect came before, following the advice fills every wire within twenty years, and they then stay filled. It asks only for cuts and ties that a player can make, and never says that no wire needs a shoot that's the way to fill one.
 
-A wire is filled from its start outward. Where its wood has stopped, the advice ties in a shoot from nearby, or takes back one that went to the wrong wire and is still soft. Failing that, it asks for the cut that wakes a bud there at the least cost in trained wood, and the line below says why. But if a restless bud is due to wake there by itself, it says so and waits. It looks a year ahead for each 32 cm of trained wood that this would save, and five years at most.
+A wire is filled from its start outward. Where its wood has stopped, the advice ties in a shoot from nearby, or takes back one that went to the wrong wire and is still soft. Failing that, it asks for the cut that wakes a bud there at the least cost in trained wood, and the line below says why. But if a restless bud is due to wake there by itself, it says so and waits. It looks a year ahead for each 32 cm of trained wood that this would save, and five years at most. If the line says that a bud "is due to wake in year N", and the advice is followed, the bud wakes by the end of that year, unless the wire gets a shoot sooner. Where other growth could still keep it asleep, the line says only that it "may wake", and the advice cuts after all if that hope is lost.
 
 While any wire is unfilled, it also cuts out hardened wood that was tied where it adds nothing, or that leaves a gap or a growing end behind it on its wire. Such a branch is kept if it alone fills half the wire, unless more than two branches stop short, since their sprouting would starve the rest. No trained wood is cut from a finished pattern.
 

@@ -3,7 +3,7 @@
 import shading { Vec2 }
 import ./rules/calendar { weeks_per_year }
 import ./rules/garden { Garden }
-import ./rules/gardener { Job, next_job }
+import ./rules/gardener { Forecast, Job, advise, next_job }
 import ./rules/limbs { Limb, can_reach, find, lay_out, shoot_of }
 import ./rules/pattern { Pattern, percent_filled }
 import ./rules/wire { Wire }
@@ -67,14 +67,18 @@ fn has_wood(limbs: [Limb], wire: Wire, at: Vec2) -> Bool {
   limbs.any(limb => limb.is_tied_to(wire) and limb.distance(at) < 0.1)
 }
 
-// The first bare place on a wire that the tree has come to, if nothing near it is growing.
-fn dead_end(limbs: [Limb], wire: Wire) -> Vec2? {
+fn first_bare_place(limbs: [Limb], wire: Wire) -> Vec2? {
   spots = List.filled_by((wire.length() / 0.08).round().to_int_clamped(2, 99) - 2, k => {
     wire.point(F32(k + 2) * 0.08)
   })
 
-  bare = try spots.first_where(spot => not has_wood(limbs, wire, spot))
-  is_reached = bare != spots[0]
+  spots.first_where(spot => not has_wood(limbs, wire, spot))
+}
+
+// The first bare place on a wire that the tree has come to, if nothing near it is growing.
+fn dead_end(limbs: [Limb], wire: Wire) -> Vec2? {
+  bare = try first_bare_place(limbs, wire)
+  is_reached = bare != wire.point(2 * 0.08)
     or limbs.any(limb => limb.wood.tie is not none and limb.distance(wire.from) < 0.05)
   is_growing = limbs.any(limb => {
     limb.distance(bare) < 0.5
@@ -118,17 +122,69 @@ fn do_job(edit garden: Garden, job: Job) {
   }
 }
 
+// The buds that the line has said are due to wake. Those that are `open` are still waited for.
+data Promises { open: List<Forecast> = [], made: Int = 0, kept_to_the_year: Int = 0 }
+
+fn Promises.hear(edit self, garden: Garden, forecast: Forecast) {
+  limbs = lay_out(garden.tree.trunk)
+  bud = limbs[find(limbs, forecast.bud) else panic("there's no such joint")]
+  bare = first_bare_place(limbs, forecast.wire) else panic("the wire is filled")
+  expect bud.side is :closed and (bud.to - bare).length() < 0.4
+  expect garden.date.year <= forecast.year <= garden.date.year + 5
+
+  is_due = words.about_waiting(forecast).headline.ends_with("due to wake in year {forecast.year}.")
+  if is_due and not @open.has(forecast) {
+    @open.push(forecast)
+    @made += 1
+  }
+}
+
+// A bud must be awake by the end of the year that was named, unless its wire gets a shoot sooner.
+fn Promises.check(edit self, garden: Garden) {
+  if @open.is_empty() { return }
+  limbs = lay_out(garden.tree.trunk)
+  for promise in replace(edit @open, []) {
+    bud = limbs[find(limbs, promise.bud) else panic("the bud was cut off")]
+    expect garden.date.year <= promise.year
+    if bud.side is :closed {
+      @open.push(promise)
+    } else if garden.date.year == promise.year {
+      @kept_to_the_year += 1
+    }
+  }
+}
+
+// Does the week's jobs, and then lets it go by.
+fn follow_for_a_week(
+  edit garden: Garden,
+  diligence: Diligence,
+  edit promises: Promises,
+  is_full: Bool,
+) {
+  for _ in 0..diligence.jobs {
+    match advise(garden) else break {
+      :job(job) => {
+        do_job(edit garden, job)
+        expect not is_full or filled(garden) == 100
+        if job.move is :tie(_, wire) { promises.open.retain(promise => promise.wire != wire) }
+      }
+      :await_bud(forecast) => {
+        promises.hear(garden, forecast)
+        break
+      }
+    }
+  }
+
+  if diligence is :eager { expect next_job(garden) is none }
+  garden.pass_week()
+  promises.check(garden)
+}
+
 // The pattern must be full after twenty years, and at every moment from when it first is.
 fn follow_advice(take garden: Garden, diligence: Diligence) {
-  var weeks_full = 0
+  var weeks_full = 0, promises = Promises {}
   for week in 0..23 * weeks_per_year {
-    for _ in 0..diligence.jobs {
-      do_job(edit garden, next_job(garden) else break)
-      expect weeks_full == 0 or filled(garden) == 100
-    }
-
-    if diligence is :eager { expect next_job(garden) is none }
-    garden.pass_week()
+    follow_for_a_week(edit garden, diligence, edit promises, weeks_full > 0)
     if filled(garden) == 100 { weeks_full += 1 } else { expect weeks_full == 0 }
     expect weeks_full > 0 or week + 1 < 20 * weeks_per_year
     if weeks_full == 3 * weeks_per_year { return }
@@ -153,4 +209,75 @@ test "a lattice that was tangled for years is sorted out" {
   tangles: List<u8> = each([106], [242, 249])
   for weeks in tangles { slip_up(edit garden, :tangle(weeks)) }
   follow_advice(garden, each(Diligence.leisurely, Diligence.eager))
+}
+
+// ## Waiting for a bud
+
+fn after_slips(pattern: Pattern, seed: u16, weeks: Int, slips: [Slip]) -> Garden {
+  var garden = Garden(pattern, seed)
+  gardener.tend(edit garden, weeks)
+  for slip in slips { slip_up(edit garden, slip) }
+  garden
+}
+
+// Few random slips lead to a wait, so this tries every cut near a fork, in summer and in winter.
+test "a bud that's said to be due in some year wakes by then, and mostly in that very year" {
+  set_time_limit(20m)
+  var promises = Promises {}
+  for pattern in Pattern.all {
+    for seed in 0..4 {
+      whole = after_slips(pattern, u16(seed), 8 * weeks_per_year + 12 * seed, [])
+      limbs = lay_out(whole.tree.trunk)[1..]
+      for limb in limbs.filter(limb => whole.wires.any(wire => limb.distance(wire.from) < 0.1)) {
+        var garden = copy whole
+        garden.make(:cut(limb.wood.id))
+        for week in 0..6 * weeks_per_year {
+          follow_for_a_week(edit garden, :steady, edit promises, false)
+          if week >= 4 and promises.open.is_empty() { break }
+        }
+
+        expect promises.open.is_empty()
+      }
+    }
+  }
+
+  expect promises.made >= 30 and promises.kept_to_the_year * 2 > promises.made
+}
+
+// On each of these, the line once said that a bud was due, and it slept on. In the first three, the
+// wood ahead of it was still growing. In the last, its branch was cleared away in November.
+test "a bud whose signal can't be foreseen isn't said to be due" {
+  (pattern, seed, weeks, slips): (Pattern, u16, Int, List<Slip>) = each(
+    (:ladder, 2897, 146, [:cut_by_fork(194), :cut(5078)]),
+    (:ladder, 586, 222, [:cut_by_fork(161), :cut(20_728)]),
+    (:fan, 837, 104, [:cut(20_028)]),
+    (:fan, 2556, 391, [:tangle(20), :cut_by_fork(118), :cut_by_fork(35)]),
+  )
+
+  follow_advice(
+    after_slips(pattern, seed, weeks, slips),
+    each(Diligence.leisurely, :steady, :eager),
+  )
+}
+
+// The advice once named a bud that already had a shoot.
+test "only a sleeping bud is waited for" {
+  slips: List<Slip> = [:cut_by_fork(88), :tangle(15), :cut_by_fork(107)]
+  follow_advice(after_slips(:lattice, 5675, 55, slips), :leisurely)
+}
+
+// A bud that woke last autumn keeps this one asleep in the spring, until its shoot is cut out.
+test "the advice doesn't give up on a bud in the very year that it's due" {
+  var garden = after_slips(:ladder, 4005, 438, [:cut_by_fork(5), :tie(151, 134), :neglect(34)])
+  var promises = Promises {}
+  while garden.date.year < 12 { follow_for_a_week(edit garden, :eager, edit promises, false) }
+  expect promises.open.map(promise => promise.year) == [12]
+
+  trained = lay_out(garden.tree.trunk).filter(limb => limb.wood.tie is not none)
+  while not promises.open.is_empty() {
+    follow_for_a_week(edit garden, :eager, edit promises, false)
+  }
+
+  left = lay_out(garden.tree.trunk)
+  expect promises.kept_to_the_year > 0 and trained.all(limb => find(left, limb.wood.id) is not none)
 }

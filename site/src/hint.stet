@@ -20,7 +20,7 @@ fn current_note() -> Note {
     }
   }
 
-  if play.advice is some(:await_bud(year)) { return words.about_waiting(year) }
+  if play.advice is some(:await_bud(forecast)) { return words.about_waiting(forecast) }
 
   if play.is_tended {
     is_greeting = play.is_showpiece and play.garden.date.is_growing()

@@ -120,7 +120,8 @@ fn let_gardener_do(next: Job) {
 
 fn end_week() {
   spec was = old @garden.tree.trunk
-  claim laws.keeps_all_wood(was, @garden.tree.trunk) and laws.wood_stays_put(was, @garden.tree.trunk)
+  claim laws.keeps_all_wood(was, @garden.tree.trunk)
+    and laws.wood_stays_put(was, @garden.tree.trunk)
   claim laws.buds_wake_by_signal(was, @garden.tree.trunk)
 
   @garden.pass_week()

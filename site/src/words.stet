@@ -2,7 +2,7 @@
 import ./aim { Aim }
 import ./rules/calendar
 import ./rules/garden { Garden }
-import ./rules/gardener { Reason }
+import ./rules/gardener { Forecast, Reason }
 import ./rules/geometry { joint_length }
 import ./rules/limbs { Limb }
 import ./rules/wire { Wire }
@@ -89,9 +89,16 @@ pub table why(reason: Reason) -> Str {
   :remove_misplaced => "It’s tied in the wrong place, and drinks sap that the bare wires need."
 }
 
-pub fn about_waiting(year: Int) -> Note {
+pub fn about_waiting(forecast: Forecast) -> Note {
+  if not forecast.is_sure {
+    return Note {
+      headline: "Wait for a bud beside the bare wire, which may wake in year {forecast.year}.",
+      detail: "New growth could still keep it asleep, but waking one now would cost a trained branch.",
+    }
+  }
+
   Note {
-    headline: "Wait for a bud beside the bare wire, which is due to wake in year {year}.",
+    headline: "Wait for a bud beside the bare wire, which is due to wake in year {forecast.year}.",
     detail: "Each spring a few old buds are restless. Waking one sooner would cost a trained branch.",
   }
 }

@@ -29,3 +29,10 @@ test "a wire's slope says whether it will fruit" {
   expect about_slope(wires[0]).starts_with("Upright")
     and about_slope(wires[9]).starts_with("Upright")
 }
+
+test "a bud is only said to be due if that's sure" {
+  forecast = Forecast { wire: Garden(:ladder, 0).wires[0], bud: 5, year: 9, is_sure: true }
+  expect about_waiting(forecast).headline.ends_with("which is due to wake in year 9.")
+  expect about_waiting(Forecast { ..forecast, is_sure: false }).headline
+    .ends_with("which may wake in year 9.")
+}

@@ -1,7 +1,7 @@
 // The head gardener, who looks at a tree and says what should be done to it next. That's given as
 // advice, or carried out, by the same cuts and ties that anyone can make.
 import shading { Vec2 }
-import ./calendar
+import ./calendar { Date }
 import ./front { Front, grows_on }
 import ./garden { Garden }
 import ./growth
@@ -10,6 +10,7 @@ import ./preview
 import ./repair { Sacrifice }
 import ./tree { Move, Tree }
 import ./wire { Wire }
+import ./wood { Id }
 
 pub type Reason =
   | wake_buds
@@ -36,8 +37,12 @@ pub fn Job.costs_trained_wood(self, limbs: [Limb]) -> Bool {
   )
 }
 
-// `await_bud` says that a wire is stuck, but that a bud is due to wake beside it in that year.
-pub type Advice = job(Job) | await_bud(year: Int)
+// The year in which the bud of a joint will wake by itself, if the wood ahead of it stays as it is.
+// It `is_sure` if the advice will leave that wood alone until then.
+pub data Forecast { wire: Wire, bud: Id, year: Int, is_sure: Bool }
+
+// `await_bud` says that a wire is stuck, but that a bud beside it is expected to wake.
+pub type Advice = job(Job) | await_bud(Forecast)
 
 // What a wire needs next. `wait` has the joints that it's counting on to grow, which mustn't go.
 pub type Need = job(Job) | wait(List<Int>) | sacrifice(Sacrifice)
@@ -49,7 +54,7 @@ pub const nearby: F32 = 0.2
 const years_to_train = 10
 
 // `shortest` is how many joints a shoot should have before it's worth tying.
-pub data Survey { tree: Tree, fronts: List<Front>, limbs: List<Limb>, shortest: Int, year: Int }
+pub data Survey { tree: Tree, fronts: List<Front>, limbs: List<Limb>, shortest: Int, date: Date }
 
 pub fn next_job(garden: Garden) -> Job? {
   if advise(garden) is some(:job(job)) { job } else { none }
@@ -63,7 +68,7 @@ pub fn advise(garden: Garden) -> Advice? {
     fronts: garden.wires.map(wire => Front(wire, limbs)),
     limbs,
     shortest: if garden.date.week < calendar.sap_ends { 3 } else { 1 },
-    year: garden.date.year,
+    date: garden.date,
   }
 
   var awaited = List<Int>(), sacrifices = List<Sacrifice>()
@@ -192,7 +197,7 @@ fn Survey.wake_buds(self, wire: Wire) -> Need? {
 
   // Renewing the same wood again is quickest on the whole, but a run of bad luck can take years. An
   // older tree is being mended, and has a deadline to keep.
-  is_gamble = @limbs[below].is_fork and @year > years_to_train
+  is_gamble = @limbs[below].is_fork and @date.year > years_to_train
   if is_futile or is_gamble or not @is_expendable(below, level) { return none }
 
   :job(@cut(below, :renew))

@@ -235,7 +235,7 @@ test "a leader that was tied to the wrong wire is moved back while it's soft" {
 test "a bud that's soon to wake by itself is waited for, and no trained wood is lost" {
   var garden = opening_tree()
   cut_trunk(edit garden, 0.6)
-  expect advise(garden) == some(:await_bud(8))
+  expect advise(garden) is some(:await_bud(Forecast { year: 8, is_sure: true, .. }))
   expect wires_cut_back(garden).is_empty()
 }
 

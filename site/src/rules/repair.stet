@@ -1,7 +1,8 @@
 // What the head gardener does for a wire that his routine can't fill, because its branch has been
 // cut away, tied elsewhere or grown past. He looks for the way that costs the least trained wood.
+import ./calendar
 import ./front { Front, grows_on, in_reach }
-import ./gardener { Advice, Job, Need, Reason, Survey, nearby }
+import ./gardener { Advice, Forecast, Job, Need, Reason, Survey, nearby }
 import ./geometry { joint_length, stride }
 import ./growth
 import ./joint { Joint, Outlet }
@@ -136,25 +137,65 @@ pub fn choose(survey: Survey, sacrifices: [Sacrifice], take awaited: List<Int>) 
       else return :job(survey.cut(sacrifice.place, sacrifice.reason))
 
     awaited.push(bud)
-    if advice is none { advice = :await_bud(year) }
+    if advice is none {
+      is_sure = is_left_alone(survey, sacrifice.front, bud)
+      advice = :await_bud(Forecast {
+        wire: sacrifice.front.wire,
+        bud: survey.limbs[bud].wood.id,
+        year,
+        is_sure,
+      })
+    }
   }
 
   advice
 }
 
-// A bud that would serve as well, and the spring in which it's due to wake by itself.
+// A sleeping bud that would serve as well, and the year in which it should wake by itself. That's
+// this year if it's restless already, and only strays that will be gone by November keep it asleep.
 fn restless_bud(survey: Survey, sacrifice: Sacrifice) -> (Int, Int)? {
+  // It looks a year ahead for each 32 cm of trained wood that's saved, and five years at most.
+  claim if result is some((_, year)) {
+    0 <= year - survey.date.year <= 5 and (year - survey.date.year) * 4 <= sacrifice.loss
+  }
+
+  patience = min(sacrifice.loss / joints_worth_a_year, longest_wait)
+  if patience == 0 { return none }
   in_winter = without_strays(survey.tree.trunk)
-  for wait in 1..=min(sacrifice.loss / joints_worth_a_year, longest_wait) {
-    year = survey.year + wait
+  soonest = if survey.date.week < calendar.wood_hardens { 0 } else { 1 }
+  for wait in soonest..=patience {
+    year = survey.date.year + wait
     for limb in lay_out(in_winter.after(:spring(year))) {
-      if limb.side is :tip(_) and sacrifice.front.is_served_by_bud(limb) {
-        return (try find(survey.limbs, limb.wood.id), year)
-      }
+      if limb.side is not :tip(_) or not sacrifice.front.is_served_by_bud(limb) { continue }
+      bud = try find(survey.limbs, limb.wood.id)
+
+      // A bud that was made or scarred since the spring isn't restless this year.
+      is_restless = wait > 0 or survey.limbs[bud].wood.threshold == limb.wood.threshold
+      if is_restless and survey.limbs[bud].side is :closed { return (bud, year) }
     }
   }
 
   none
+}
+
+// Whether the wood ahead of a bud and around it has finished growing, and no wire but `front`'s
+// will want a shoot from what's ahead. Otherwise there's no telling what signal the bud will hear.
+fn is_left_alone(survey: Survey, front: Front, bud: Int) -> Bool {
+  limbs = survey.limbs
+  is_growing = survey.places().any(k => {
+    (survey.carries(bud, k) or (limbs[k].to - limbs[bud].to).length() < in_reach)
+      and limbs[k].wood.tie is not none
+      and (not limbs[k].wood.is_hard or (survey.carries(bud, k) and is_open_end(limbs, k)))
+  })
+
+  is_wanted = survey.fronts.any(other => {
+    gap = other.gap else return false
+    other.wire != front.wire
+      and survey.carried(bud)
+        .any(limb => limb.is_tied_to(other.wire) or (limb.to - gap).length() < in_reach)
+  })
+
+  not is_growing and not is_wanted
 }
 
 // This summer's strays will be cut out before the spring, so their signal mustn't be counted.
