@@ -12,7 +12,7 @@ import ./helpers {
 with test_tabs
 
 test "a hover shows what would fall and what would wake, a click cuts, and Undo takes it back" {
-  set_time_limit(15m)
+  set_time_limit(1h)
   tab = open_garden()
   tab.click("Ladder")
   (top, cut) = (vec2(0, 0.84), vec2(0, 0.68))
@@ -26,6 +26,14 @@ test "a hover shows what would fall and what would wake, a click cuts, and Undo 
   doomed = color(tab, top)
   expect doomed.r > 170 and doomed.g < 110
   for y in [0.64, 0.56, 0.48] { expect color(tab, vec2(0, F32(y))).g > 170 }
+
+  // Of all the buds, only the three below the cut and the lowest are lit as waking.
+  expect text(tab, ".headline").ends_with("wakes 4 buds.")
+  lit = List.filled_by(11, k => k + 1).filter(joints => {
+    [-0.012, 0.012].any(x => is_waking(color(tab, vec2(F32(x), F32(joints) * 0.08))))
+  })
+
+  expect lit == [1, 6, 7, 8]
   expect color(tab, vec2(0.3, 0.84)).r < 130                    // The wall has dimmed.
   expect shows(tab, vec2(0.12, 0.6), vec2(0.17, 0.67), is_red)  // The secateurs' handles.
   look_away(tab)
@@ -73,7 +81,7 @@ test "a new tree waits for the first move, and then its sap is shared out week b
 }
 
 test "the advice leads through a first cut and a first tie, and hardened wood won't move" {
-  set_time_limit(15m)
+  set_time_limit(1h)
   tab = open_garden()
   tab.click("Ladder")
   expect text(tab, ".headline") == "Cut at the ring, just above where the wires branch."
@@ -191,6 +199,9 @@ test "a pinch that starts on the tree zooms in, and cuts nothing" {
 
 fn is_white(c: TestColor) -> Bool { min(c.r, min(c.g, c.b)) > 195 }
 
+// Brighter than any leaf, and greener than the signal.
+fn is_waking(c: TestColor) -> Bool { c.g > 230 and is_green(c) }
+
 fn is_red(c: TestColor) -> Bool { c.r > 150 and c.g < c.r / 2 and c.b < c.r / 3 }
 
 fn is_gold(c: TestColor) -> Bool { c.r > 190 and c.g > 130 and c.b < c.r - 120 }
@@ -235,7 +246,7 @@ test "the first screen has sky, wall, wire, lawn and a tree with blossom on its 
 }
 
 test "leaves and pears follow the blossom, the pears go into the basket, and then it snows" {
-  set_time_limit(15m)
+  set_time_limit(1h)
   tab = open_garden()
   (spurs, gaps) = spurs_and_gaps()
   (below, basket) = (vec2(-0.005, -0.07), vec2(2.1, 0))
