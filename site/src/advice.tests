@@ -187,6 +187,13 @@ fn follow_advice(take garden: Garden, diligence: Diligence) {
     follow_for_a_week(edit garden, diligence, edit promises, weeks_full > 0)
     if filled(garden) == 100 { weeks_full += 1 } else { expect weeks_full == 0 }
     expect weeks_full > 0 or week + 1 < 20 * weeks_per_year
+
+    // The percentage is the program's own, so the wall is looked at too.
+    if week % weeks_per_year == 0 or weeks_full == 1 {
+      limbs = lay_out(garden.tree.trunk)
+      expect garden.wires.all(wire => first_bare_place(limbs, wire) is none) == (weeks_full > 0)
+    }
+
     if weeks_full == 3 * weeks_per_year { return }
   }
 }

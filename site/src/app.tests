@@ -118,6 +118,30 @@ test "the advice leads through a first cut and a first tie, and hardened wood wo
   expect text(tab, ".score") == "Ladder 6% filled · 0 pears picked"
 }
 
+test "a drag that ends on the bare wall, or is let go of by Escape, makes no move" {
+  set_time_limit(15m)
+  tab = open_garden()
+  tab.click("Pause")
+  tab.click("Head gardener")
+  score = text(tab, ".score")
+
+  point(tab, vec2(0, 0.3))
+  tab.pointer_down()
+  point(tab, vec2(0.5, 0.3))
+  tab.pointer_up()
+  expect tab.is_disabled("Undo") and text(tab, ".score") == score
+
+  point(tab, vec2(0, 0.3))
+  tab.pointer_down()
+  expect text(tab, ".headline").starts_with("A cut here takes")
+  tab.press("escape")
+  tab.pointer_up()
+  expect tab.is_disabled("Undo") and text(tab, ".score") == score
+
+  click_at(tab, vec2(0, 0.3))
+  expect not tab.is_disabled("Undo") and text(tab, ".score") != score
+}
+
 test "the head gardener trains a new tree when asked" {
   set_time_limit(15m)
   tab = open_garden()
@@ -271,6 +295,9 @@ test "leaves and pears follow the blossom, the pears go into the basket, and the
   expect model.last_crop == Crop { pears: 78, grams: 15_618 }
   expect text(tab, ".headline") == "The harvest is 78 pears, weighing 15.6 kg."
   expect text(tab, ".score") == "Ladder 100% filled · 201 pears picked"
+  shares = [model.sap.shoots, model.sap.fruit, model.sap.reserve, 0]
+  expect model.sap.fruit > 0
+    and text(tab, ".sap dd") == shares.map(drops => drops.with_commas()).join(" | ")
   expect is_gold(color(tab, basket))
   look_away(tab)
 

@@ -34,3 +34,9 @@ expect Date { year: 3, week: 47 }.next() == Date { year: 4, week: 0 }
 expect Date { week: 3 }.month() == "March" and Date { week: 4 }.month() == "April"
 expect Date { week: harvest }.month() == "October"
 expect Date { week: wood_hardens }.month() == "November"
+
+expect Date { week: sap_starts }.month() == "March"
+  and Date { week: sap_ends }.month() == "September"
+
+expect [1, 2, 25, 26].map(week => Date { week: Week(week) }.is_growing())
+  == [false, true, true, false]

@@ -223,6 +223,8 @@ pub fn Joint.count(self) -> Size {
 
 // The sap in each pear that this joint carries.
 pub fn Joint.pears(self) -> List<Size> {
+  claim result.sum(sap => Int(sap)) == laws.sap_in_fruit(self)
+
   var pears = if @ahead is :joint(next) { next.pears() } else { List<Size>() }
   if @side is :joint(first) { pears.append(first.pears()) }
   if @wood.spur is :pear(sap) { pears.push(sap) }

@@ -94,6 +94,28 @@ test "a cut takes the joint and what it carries, and nothing else" (pattern: Pat
   expect lay_out(garden.tree.trunk).map(limb => limb.wood.id) == kept.map(limb => limb.wood.id)
 }
 
+test "a tie takes the whole of a soft shoot, and bends no other wood that's free" (
+  pattern: Pattern,
+  seed: u16,
+  steps: List<Step>,
+) {
+  var garden = young_garden(pattern, seed)
+  for step in steps {
+    (before, move) = (lay_out(garden.tree.trunk), move_of(step, garden))
+    take_step(edit garden, step)
+    some(:tie(id, wire)) = move else continue
+    for k, limb in lay_out(garden.tree.trunk) {
+      was = before[k].wood
+      if before[before[k].shoot].wood.id == id and not was.is_hard {
+        expect limb.wood.tie == wire
+      } else {
+        expect limb.wood.tie == was.tie
+        expect limb.wood == was or (was.tie is not none and not was.is_hard)
+      }
+    }
+  }
+}
+
 test "the buds that wake are those in the preview" (
   pattern: Pattern,
   seed: u16,

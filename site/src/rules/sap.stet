@@ -47,6 +47,7 @@ pub type Use = shoot | fruit
 // Gives a tip or a pear all that it wants, or its fair share if there's too little to go round.
 pub fn Ration.pour(edit self, use: Use, want: Size) -> Size {
   claim result <= want and @size == old @size
+  claim if want <= old @thirst <= old @spare { result == want }
   claim @shoots == old @shoots + (if use == :shoot { result } else { 0 })
   claim @fruit == old @fruit + (if use == :fruit { result } else { 0 })
 
