@@ -115,6 +115,12 @@ fn do_job(edit garden: Garden, job: Job) {
       place = find(limbs, id) else panic("there's no such joint")
       is_trained = limbs[place..place + limbs[place].load].any(limb => limb.wood.tie is not none)
       if is_trained { expect filled(before) < 100 }
+
+      // The head gardener explains just the cuts that take hardened, trained wood.
+      left = Set.of(lay_out(garden.tree.trunk).map(limb => limb.wood.id))
+      expect job.costs_trained_wood(limbs) == limbs.any(
+        limb => not left.has(limb.wood.id) and limb.wood.is_hard and limb.wood.tie is not none
+      )
       if words.why(job.reason).contains("No wire needs it") {
         expect not is_trained and not wastes_a_shoot(before, garden)
       }
@@ -123,7 +129,12 @@ fn do_job(edit garden: Garden, job: Job) {
 }
 
 // The buds that the line has said are due to wake. Those that are `open` are still waited for.
-data Promises { open: List<Forecast> = [], made: Int = 0, kept_to_the_year: Int = 0 }
+data Promises {
+  open: List<Forecast> = [],
+  made: Int = 0,
+  kept_to_the_year: Int = 0,
+  longest: Int = 0,
+}
 
 fn Promises.hear(edit self, garden: Garden, forecast: Forecast) {
   limbs = lay_out(garden.tree.trunk)
@@ -136,6 +147,7 @@ fn Promises.hear(edit self, garden: Garden, forecast: Forecast) {
   if is_due and not @open.has(forecast) {
     @open.push(forecast)
     @made += 1
+    @longest = max(@longest, forecast.year - garden.date.year)
   }
 }
 
@@ -249,6 +261,7 @@ test "a bud that's said to be due in some year wakes by then, and mostly in that
   }
 
   expect promises.made >= 30 and promises.kept_to_the_year * 2 > promises.made
+  expect promises.longest == 5
 }
 
 // On each of these, the line once said that a bud was due, and it slept on. In the first three, the

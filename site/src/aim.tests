@@ -1,5 +1,7 @@
 import shading { vec2 }
 import ./rules/garden { run_weeks }
+import ./rules/gardener
+import ./rules/pattern { Pattern }
 
 // A maiden in May, whose soft leader runs from 0.88 m to about 1.35 m.
 fn garden_in_may() -> Garden {
@@ -36,4 +38,31 @@ test "hardened wood doesn't follow the hand at all" {
   aim = drag(8, 0.6, 0.56)
   expect aim.intent is :strain and aim.move is none
   expect aim.after == lay_out(garden_in_may().tree.trunk)
+}
+
+test "wherever a joint is dragged, it's only tied to a wire that its shoot can reach" (
+  pattern: Pattern,
+  weeks: u8,
+  joint: u8,
+) {
+  var garden = Garden(pattern, 0)
+  gardener.tend(edit garden, weeks / 48 * 48)
+  run_weeks(edit garden, 6 + weeks % 24)
+  limbs = lay_out(garden.tree.trunk)
+  soft = limbs.filter(limb => not limb.wood.is_hard)
+  if soft.is_empty() { return }
+  held = soft[joint % soft.size]
+  (base, joints) = (limbs[held.shoot], limbs.count(limb => limb.shoot == held.shoot))
+  for wire in garden.wires {
+    aim = of_drag(garden, limbs, held.wood.id, wire.point(wire.length() - 0.03))
+      else panic("there's no such joint")
+    in_reach =
+      garden.wires.filter(other => other.distance(base.from) < 0.2 + F32(joints) * 0.08 * 0.6)
+    expect aim.reachable == in_reach
+    if aim.move is some(:tie(id, chosen)) {
+      expect id == base.wood.id and in_reach.has(chosen)
+    } else {
+      expect not in_reach.has(wire)
+    }
+  }
 }

@@ -84,6 +84,10 @@ pub fn Garden.pass_week(edit self) {
         == (if @date.week == calendar.harvest { 0 } else { laws.sap_in_fruit(old @tree.trunk) })
   }
 
+  // Each crop is counted once.
+  claim @pears_picked
+    == old @pears_picked + (if @date.week == calendar.harvest { @last_crop.pears } else { 0 })
+
   // No week is skipped or repeated, and each year opens a ledger with nothing given out.
   claim @date.year * 48 + @date.week == old @date.year * 48 + old @date.week + 1
   claim if @date.week == 0 { @sap.rising == @sap.total >= old @sap.reserve / 2 }

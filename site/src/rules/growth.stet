@@ -1,5 +1,5 @@
 // How thirsty a tip is, and which way it grows.
-import shading { Vec2 }
+import shading { Vec2, vec2 }
 import ./geometry { Heading, heading_of, lean }
 import ./wire { Wire }
 import ./wood { Id, Wood, luck }
@@ -66,4 +66,11 @@ pub fn tied(wood: Wood, wire: Wire, heading: Heading) -> Wood {
 
 pub fn wood_aside(parent: Wood, id: Id, is_at_cut: Bool) -> Wood {
   Wood(id, heading_aside(parent, is_at_cut))
+}
+
+test "a tip rests above the wall, beyond either end of it, and on the ground" {
+  (wood, x) = (Wood(0, 0), F32(each(-1, 1)))
+  expect tip_thirst(wood, vec2(x * 2.45, 2.7)) > 0 and tip_thirst(wood, vec2(x, 0.05)) > 0
+  expect tip_thirst(wood, vec2(x * 2.55, 1)) == 0
+  expect tip_thirst(wood, vec2(x, 2.8)) == 0 and tip_thirst(wood, vec2(x, 0.03)) == 0
 }

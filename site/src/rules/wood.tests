@@ -26,3 +26,8 @@ test "a spur flowers again after its pear is picked, and the next pear starts fr
   expect spurs.size / 2 < pears.size < spurs.size
   expect pears.all(wood => wood.with_pear_fed(50).after(:harvest).spur is :flower)
 }
+
+test "the bud at a scar sleeps more soundly than any other" (id: u16, year: u8) {
+  wood = Wood(id, 0)
+  expect wood.scarred().threshold < min(wood.threshold, wood.after(:spring(year)).threshold)
+}
