@@ -13,7 +13,7 @@ To run it:
 
     stet run     # serves it at http://127.0.0.1:8080
     stet prove   # proves the claims
-    stet test    # takes a few minutes, since the page's tests draw in software
+    stet test    # takes about ten minutes, since the page's tests draw in software
 
 ## How the tree works
 
@@ -31,18 +31,28 @@ While any wire is unfilled, it also cuts out hardened wood that was tied where i
 
 ## The rules that it keeps
 
-These are proved, for every call that returns:
+These are proved of every cut, every tie and every week, for calls that return:
 
-- **A bud wakes only when the signal that reaches it is below its threshold,** and no bud sleeps through such a signal. The arithmetic of the signal is only tested, against a plain model.
-- **The preview uses that same rule.** It lists exactly the sleeping buds whose signal would be below their threshold, and making the move gives exactly the tree that was previewed.
-- **Each year's sap is divided exactly among shoots, fruit and reserve.** They and what's still to rise always add up to the year's total, and nothing is left to rise when growth stops in September. What the ledger gives to shoots and fruit each week is exactly what the wood, the tips and the pears gain. That the shares are fair is only tested.
-- **Hardened wood is never repositioned.** No cut, tie, growth or season softens it or changes its heading, and it only stands on other hardened wood. Places aren't stored, but follow from the headings. Working them out is only tested, as is that a cut takes just the branch that was chosen.
+- **A bud wakes only when the signal that reaches it is below its threshold,** and no bud sleeps through such a signal. The signal is exactly what the tips, woken buds and spurs ahead of it send. A woken bud stays awake until it grows or is cut off. A threshold changes only with the new year, or where a side shoot is cut off. What it changes to is only tested.
+- **The preview uses that same rule.** It lists exactly the sleeping buds whose signal would be below their threshold, and making the move gives exactly the tree that was previewed. That the picture lights those buds and no others is only tested.
+- **Each year's sap is divided exactly among shoots, fruit and reserve.** They and what's still to rise always add up to the year's total, and nothing is left to rise when growth stops in September. What the ledger gives to shoots and fruit each week is exactly what the wood, the tips and the pears gain, and they gain nothing from a tie or in the other months. The size of the year's total, and that the weekly shares are fair, are only tested.
+- **Only a cut removes wood,** and it takes just the joint that was chosen and what that carries. The joint in the ground can't be cut. Which joint the pointer chooses is only tested.
+- **Hardened wood is never repositioned.** Nothing softens it, changes its heading or moves it to another parent, and it only stands on other hardened wood. Places aren't stored, but follow from the headings. Working them out is only tested, against a plain model.
+- **All soft wood hardens as November begins,** and none does at any other time.
 - **Only hardened wood that leans by 40° or more bears fruit,** and leaning further never makes a tip thirstier. That level wood does fruit, and that upright shoots outgrow it, is only tested.
-- **The tree always has a tip or a woken bud to grow from,** however it's cut.
+- **The tree always has a tip or a woken bud,** however it's cut. That tip may be one that's resting.
 
-Undo and planting swap the whole garden for another, so the rules about change don't apply across them.
+These are proved of the page, by Stet's experimental model of one:
 
-Everything else is only tested: ties and their reach, hardening in November, the advice, and the page. The advice is followed after slips that are drawn at random, at one job a week, two, or all at once. The page's tests open it with a GPU, read its text, and look in the picture for the wall, wires, wood, leaves, blossom, pears, prunings, signal and preview. No test looks for the bees, the butterflies or the falling snow.
+- **No handler or task makes a move or passes a week, except through the three functions in play.stet that do so.** Those give the tree that was previewed, or a week that keeps the rules above.
+- **The pointer makes at most one move when it's lifted, and that's the one being previewed.** That it makes any is only tested.
+- **The clock makes no cut or tie once the head gardener is dismissed.**
+
+Undo and planting swap the whole garden for another, so the rules about change don't apply across them. No other code may plant a tree or step back through the history. But no claim would stop new code in play.stet from swapping in the opening tree, or a copy that it had kept.
+
+Everything else is only tested: which wood a tie bends and how far it reaches, what Undo restores, the advice, and what the page shows. Of the advice, only the limit on how far it looks for a restless bud is proved. It's followed after slips that are drawn at random, at one job a week, two, or all at once, and each year that the line calls due is checked against what then happens. The page's tests open it with a GPU, read its text, and look in the picture for the wall, wires, wood, leaves, blossom, pears, prunings, signal and preview. No test looks for the bees, the butterflies or the falling snow.
+
+None of these rules is checked at run time. Nothing is proved about panics, so an index or a sum that the compiler couldn't prove safe is checked as it runs.
 
 ## The code
 
