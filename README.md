@@ -44,7 +44,7 @@ These are proved of every cut, every tie and every week, for calls that return:
 
 These are proved of the page, by Stet's experimental model of one:
 
-- **No handler or task makes a move or passes a week, except through the three functions in play.stet that do so.** Those give the tree that was previewed, or a week that keeps the rules above.
+- **Apart from growing the opening tree, no handler or task makes a move or passes a week, except through three functions in play.stet.** The visitor's move and the head gardener's give the tree that the preview gives. The week loses no wood, moves none that's hardened, and wakes buds only by their signal.
 - **The pointer makes at most one move when it's lifted, and that's the one being previewed.** That it makes any is only tested.
 - **The clock makes no cut or tie once the head gardener is dismissed.**
 
