@@ -265,13 +265,15 @@ test "a bud that's said to be due in some year wakes by then, and mostly in that
 }
 
 // On each of these, the line once said that a bud was due, and it slept on. In the first three, the
-// wood ahead of it was still growing. In the last, its branch was cleared away in November.
+// wood ahead of it was still growing. In the fourth, its branch was cleared away in November, and
+// in the last, another wire took a long shoot from ahead of it.
 test "a bud whose signal can't be foreseen isn't said to be due" {
   (pattern, seed, weeks, slips): (Pattern, u16, Int, List<Slip>) = each(
     (:ladder, 2897, 146, [:cut_by_fork(194), :cut(5078)]),
     (:ladder, 586, 222, [:cut_by_fork(161), :cut(20_728)]),
     (:fan, 837, 104, [:cut(20_028)]),
     (:fan, 2556, 391, [:tangle(20), :cut_by_fork(118), :cut_by_fork(35)]),
+    (:fan, 1822, 204, [:cut_by_fork(103), :tangle(21)]),
   )
 
   follow_advice(

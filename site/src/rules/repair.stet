@@ -19,9 +19,7 @@ const cut_reach = in_reach + 2 * joint_length
 pub fn need(survey: Survey, front: Front) -> Need {
   (wire, limbs) = (front.wire, survey.limbs)
   is_early = not survey.parent_of(wire).has_passed(wire.from)
-  is_reached =
-    limbs.any(limb => limb.wood.tie is not none and limb.distance(wire.from) < nearby / 2)
-  if is_early and front.is_bare and not is_reached { return :wait([]) }
+  if is_early and is_untouched(survey, front) { return :wait([]) }
 
   spare = survey.places().filter(k => is_spare_for(survey, front, k))
   if spare.min_by(k => wire.distance(limbs[k].from)) is some(shoot) {
@@ -39,6 +37,14 @@ pub fn need(survey: Survey, front: Front) -> Need {
   ways = survey.places().filter_map(k => cut_at(survey, front, k))
   best = ways.min_by(way => (way.loss, -limbs[way.place].load)) else start_afresh(survey, front)
   if best.loss == 0 { :job(survey.cut(best.place, :too_hard)) } else { :sacrifice(best) }
+}
+
+// Whether no trained wood has come to the start of a wire yet.
+fn is_untouched(survey: Survey, front: Front) -> Bool {
+  front.is_bare
+    and not survey.limbs.any(
+      limb => limb.wood.tie is not none and limb.distance(front.wire.from) < nearby / 2
+    )
 }
 
 // ## Finding a shoot
@@ -190,9 +196,12 @@ fn is_left_alone(survey: Survey, front: Front, bud: Int) -> Bool {
 
   is_wanted = survey.fronts.any(other => {
     gap = other.gap else return false
+
+    // Once the tree has come to a wire, a long shoot may be laid over its gap from farther off.
+    reach = if is_untouched(survey, other) { in_reach } else { 2 * in_reach }
     other.wire != front.wire
       and survey.carried(bud)
-        .any(limb => limb.is_tied_to(other.wire) or (limb.to - gap).length() < in_reach)
+        .any(limb => limb.is_tied_to(other.wire) or (limb.to - gap).length() < reach)
   })
 
   not is_growing and not is_wanted
