@@ -1,0 +1,16 @@
+import test_tabs { css }
+import ./helpers { open_garden, point, text }
+
+with test_tabs
+
+test "turning the wheel during a drag doesn't make it a cut" {
+  set_time_limit(15m)
+  tab = open_garden()
+  point(tab, vec2(0, 0.3))
+  tab.pointer_down()
+  point(tab, vec2(0.8, 0.3))
+  tab.scroll_by(css("canvas"), 0.0, 10.0)
+  expect text(tab, ".headline") == "This wood has hardened. It can be cut, but never moved."
+  tab.pointer_up()
+  expect tab.is_disabled("Undo")
+}
