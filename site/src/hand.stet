@@ -103,6 +103,10 @@ pub fn lift(event: PointerEvent) {
   claim before play.make(move) { identical(shown, some(move)) }
   claim play.make.calls.size <= 1
 
+  // A drag never ends in a cut, whatever else happened while the wood was held.
+  spec was_dragged = old @grip?.is_drag == true
+  claim before play.make(move) { move is not :cut(_) or not was_dragged }
+
   (held, planned, previewed) = (@grip, @aim?.move, @tapped)
   @fingers.lift(event)
   let_go()
