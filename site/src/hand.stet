@@ -7,8 +7,8 @@ import ./play
 import ./rules/wood { Id }
 import ./scene/framing { Framing }
 
-// A press on a joint. It becomes a drag once it has moved away from the pixel where it began.
-data Grip { id: Id, start: Vec2, is_drag: Bool = false }
+// A press on a joint, which is now `at` some pixel. It becomes a drag once it has left its `start`.
+data Grip { id: Id, start: Vec2, at: Vec2, is_drag: Bool = false }
 
 // These are in the page's pixels.
 const slack: F32 = 7
@@ -26,7 +26,7 @@ var grip: Grip? = none
 var tapped: Id? = none
 
 live hovered = joint_under(@pointer)
-live dragged_to = if @grip?.is_drag == true { @pointer } else { none }
+live dragged_to = if @grip?.is_drag == true { @grip?.at } else { none }
 live chosen = @grip?.id else @tapped else @hovered
 
 pub live aim = current_aim()
@@ -62,8 +62,9 @@ pub fn press(event: PointerEvent) {
   @fingers.press(event)
   if @fingers.count() > 1 { return let_go() }
   @reach = if event.touch { finger_reach } else { mouse_reach }
-  @pointer = pixel_of(event)
-  @grip = (tapped_again() else @hovered).map(id => Grip { id, start: pixel_of(event) })
+  at = pixel_of(event)
+  @pointer = at
+  @grip = (tapped_again() else @hovered).map(id => Grip { id, start: at, at })
 }
 
 // A finger is wider than a joint, so a second tap only has to land near the one that's previewed.
@@ -80,8 +81,8 @@ fn tapped_again() -> Id? {
 pub fn move(event: PointerEvent) {
   motion = @fingers.move(event)
   if @grip is some(held) {
-    @pointer = pixel_of(event)
-    if (pixel_of(event) - held.start).length() > slack { @grip = Grip { ..held, is_drag: true } }
+    at = pixel_of(event)
+    @grip = Grip { ..held, at, is_drag: held.is_drag or (at - held.start).length() > slack }
   } else if motion is some(panning) {
     pan(panning)
   } else if @fingers.count() == 0 {
@@ -127,6 +128,4 @@ pub fn cancel(event: PointerEvent) {
 // preview of another.
 pub fn let_go() { (@pointer, @grip, @tapped) = (none, none, none) }
 
-pub fn leave() {
-  if @grip is none { @pointer = none }
-}
+pub fn leave() { @pointer = none }
