@@ -1,5 +1,5 @@
 import test_tabs { css }
-import ./helpers { open_garden, point, text }
+import ./helpers { click_at, open_garden, point, text }
 
 with test_tabs
 
@@ -13,4 +13,18 @@ test "turning the wheel during a drag doesn't make it a cut" {
   expect text(tab, ".headline") == "This wood has hardened. It can be cut, but never moved."
   tab.pointer_up()
   expect tab.is_disabled("Undo")
+}
+
+test "a double click makes one cut, even from a hand that shakes" {
+  set_time_limit(15m)
+  tab = open_garden()
+  tab.click("Ladder")
+  click_at(tab, vec2(0, 0.66))
+  tab.pointer_down()
+  tab.pointer_up()
+  click_at(tab, vec2(0.01, 0.65))
+
+  // Eight of the maiden's eleven joints are left.
+  point(tab, vec2(0, 0.12))
+  expect text(tab, ".headline").starts_with("A cut here takes 56 cm of wood")
 }
