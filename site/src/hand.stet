@@ -58,6 +58,10 @@ fn pixel_of(event: PointerEvent) -> Vec2 { vec2(F32(event.x), F32(event.y)) }
 
 // A second finger lets go of the wood, and begins a pinch.
 pub fn press(event: PointerEvent) {
+  // A press doesn't count as pointing or tapping, so it can't stand in for a preview.
+  claim @pointer is none or identical(@pointer, old @pointer)
+  claim @tapped is none or @tapped == old @tapped
+
   if event.button != 0 { return }
   @fingers.press(event)
   if @fingers.count() > 1 { return let_go() }
@@ -107,6 +111,12 @@ pub fn lift(event: PointerEvent) {
   // A drag never ends in a cut, whatever else happened while the wood was held.
   spec was_dragged = old @grip?.is_drag == true
   claim before play.make(move) { move is not :cut(_) or not was_dragged }
+
+  // Wood is only cut if it was being pointed at, or had been tapped.
+  spec seen = (old @hovered, old @tapped)
+  claim before play.make(move) {
+    if move is :cut(id) { seen.0 == id or seen.1 == id }
+  }
 
   (held, planned, previewed) = (@grip, @aim?.move, @tapped)
   @fingers.lift(event)
