@@ -25,6 +25,10 @@ var grip: Grip? = none
 // A finger can't hover, so its first tap only previews a cut. This is the joint that it chose.
 var tapped: Id? = none
 
+// Where the mouse has just cut. It points at nothing until it leaves, so that the result isn't
+// hidden by the preview of another cut, and a double click doesn't make one.
+var cut_at: Vec2? = none
+
 live hovered = joint_under(@pointer)
 live dragged_to = if @grip?.is_drag == true { @grip?.at } else { none }
 live chosen = @grip?.id else @tapped else @hovered
@@ -56,6 +60,8 @@ pub fn resize(window: Vec2) {
 
 fn pixel_of(event: PointerEvent) -> Vec2 { vec2(F32(event.x), F32(event.y)) }
 
+fn is_still_at_cut(pixel: Vec2) -> Bool { @cut_at is some(cut) and (pixel - cut).length() <= slack }
+
 // A second finger lets go of the wood, and begins a pinch.
 pub fn press(event: PointerEvent) {
   // A press doesn't count as pointing or tapping, so it can't stand in for a preview.
@@ -67,15 +73,15 @@ pub fn press(event: PointerEvent) {
   if @fingers.count() > 1 { return let_go() }
   @reach = if event.touch { finger_reach } else { mouse_reach }
   at = pixel_of(event)
-  @pointer = at
-  @grip = (tapped_again() else @hovered).map(id => Grip { id, start: at, at })
+  if is_still_at_cut(at) { return }
+  @grip = (tapped_again(at) else joint_under(at)).map(id => Grip { id, start: at, at })
 }
 
 // A finger is wider than a joint, so a second tap only has to land near the one that's previewed.
-fn tapped_again() -> Id? {
+fn tapped_again(pixel: Vec2) -> Id? {
   id = try @tapped
   limb = try play.limbs.first_where(limb => limb.wood.id == id)
-  if limb.distance(@framing.place_under(try @pointer)) < second_tap_reach * @framing.scale() {
+  if limb.distance(@framing.place_under(pixel)) < second_tap_reach * @framing.scale() {
     id
   } else {
     none
@@ -83,14 +89,13 @@ fn tapped_again() -> Id? {
 }
 
 pub fn move(event: PointerEvent) {
-  motion = @fingers.move(event)
+  (motion, at) = (@fingers.move(event), pixel_of(event))
   if @grip is some(held) {
-    at = pixel_of(event)
     @grip = Grip { ..held, at, is_drag: held.is_drag or (at - held.start).length() > slack }
   } else if motion is some(panning) {
     pan(panning)
-  } else if @fingers.count() == 0 {
-    @pointer = pixel_of(event)
+  } else if @fingers.count() == 0 and not is_still_at_cut(at) {
+    (@pointer, @tapped, @cut_at) = (at, none, none)
   }
 }
 
@@ -118,14 +123,15 @@ pub fn lift(event: PointerEvent) {
     if move is :cut(id) { seen.0 == id or seen.1 == id }
   }
 
-  (held, planned, previewed) = (@grip, @aim?.move, @tapped)
+  (held, planned, pointed_at, tapped_before) = (@grip, @aim?.move, @hovered, @tapped)
   @fingers.lift(event)
   let_go()
   if held is none { return }
-  if event.touch and planned is some(:cut(id)) and previewed != id {
+  if planned is some(:cut(id)) and id != pointed_at and id != tapped_before {
     @tapped = id
   } else if planned is some(move) {
     play.make(move)
+    if move is :cut(_) and not event.touch { @cut_at = pixel_of(event) }
   }
 }
 
@@ -134,8 +140,7 @@ pub fn cancel(event: PointerEvent) {
   let_go()
 }
 
-// The pointer is forgotten until it next moves, so that the result of a cut isn't hidden by the
-// preview of another.
+// The pointer is forgotten too, until it next moves.
 pub fn let_go() { (@pointer, @grip, @tapped) = (none, none, none) }
 
-pub fn leave() { @pointer = none }
+pub fn leave() { (@pointer, @cut_at) = (none, none) }
