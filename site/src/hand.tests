@@ -1,5 +1,5 @@
-import test_tabs { css }
-import ./helpers { click_at, open_garden, point, text }
+import test_tabs { css, wait }
+import ./helpers { click_at, open_garden, point, tap_at, text }
 
 with test_tabs
 
@@ -27,4 +27,41 @@ test "a double click makes one cut, even from a hand that shakes" {
   // Eight of the maiden's eleven joints are left.
   point(tab, vec2(0, 0.12))
   expect text(tab, ".headline").starts_with("A cut here takes 56 cm of wood")
+}
+
+// The tree that's gone back to will grow another joint with the number of the one that was tapped.
+test "a tap is forgotten after Undo" {
+  set_time_limit(15m)
+  tab = open_garden(by_touch: true)
+  tab.click("Ladder")
+  tab.press("j")
+  wait(8s)
+  tap_at(tab, vec2(0, 0.7))
+  expect text(tab, ".detail") == "Tap it again to cut."
+
+  tab.click("Undo")
+  tab.press("j")
+  wait(12s)
+  expect text(tab, ".detail") != "Tap it again to cut." and text(tab, ".date") == "May, year 1"
+}
+
+test "time stops for a tap, until the visitor asks for it to go on" {
+  set_time_limit(15m)
+  tab = open_garden(by_touch: true)
+  tap_at(tab, vec2(0, 0.3))
+  wait(5s)
+  expect text(tab, ".date") == "April, year 6"
+  tab.click("Play")
+  wait(5s)
+  expect text(tab, ".date") == "May, year 6"
+}
+
+test "a drag that follows a tap isn't described as a cut" {
+  set_time_limit(15m)
+  tab = open_garden(by_touch: true)
+  tap_at(tab, vec2(0, 0.3))
+  (x, y) = helpers.pixel_of(vec2(0, 0.3))
+  tab.finger_down(css("canvas"), x, y)
+  tab.finger_move(css("canvas"), x + 80, y)
+  expect text(tab, ".detail") == "Only this year’s green shoots bend, and they harden in November."
 }
