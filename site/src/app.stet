@@ -28,6 +28,10 @@ claim never uses play.make except [hand.lift, commands.press]
 claim never uses play.let_gardener_do except [play.pass_time]
 claim never uses play.end_week except [play.pass_time]
 
+// Another tree uses the same numbers for other joints, so no wood is held across a swap.
+claim before play.plant(_) { hand.let_go called }
+claim before play.undo() { hand.let_go called }
+
 var screen: HTMLCanvasElement? = none
 var has_gpu: Bool? = none
 
