@@ -1,8 +1,9 @@
-// The keyboard's shortcuts, and the dialog that lists them and explains the game.
+// What the buttons and the keys do, and the dialog that lists the keys and explains the game.
 import widgets/dialog { Dialog }
 import widgets/shortcuts { Command, Listener }
 import ./hand
-import ./play
+import ./play { Pace }
+import ./rules/pattern { Pattern }
 
 type Order = pause | hurry | do_job | undo | signal | gardener | let_go | help
 
@@ -23,15 +24,42 @@ live commands: List<Command<Order>> = [
 pub fn press(event: KeyEvent) {
   order = @listener.press(event, @commands) else return
   match order {
-    :pause => play.toggle_pause()
-    :hurry => play.set_pace(:fast)
-    :do_job => if play.job is some(job) { play.make(job.move) }
-    :undo => play.undo()
+    :pause => set_pace(if play.pace.rate == 0 { :steady } else { :paused })
+    :hurry => set_pace(:fast)
+    :do_job => do_job()
+    :undo => undo()
     :signal => play.toggle_signal()
-    :gardener => play.toggle_gardener()
+    :gardener => toggle_gardener()
     :let_go => hand.let_go()
     :help => open_help()
   }
+}
+
+pub fn plant(pattern: Pattern) {
+  hand.let_go()
+  play.plant(pattern)
+}
+
+pub fn undo() {
+  hand.let_go()
+  play.undo()
+}
+
+// A tap's preview stops the calendar, so each way of asking to go on has to end it.
+pub fn set_pace(pace: Pace) {
+  if pace.rate > 0 { hand.forget_tap() }
+  play.set_pace(pace)
+}
+
+pub fn toggle_gardener() {
+  if not play.is_tended { hand.forget_tap() }
+  play.toggle_gardener()
+}
+
+fn do_job() {
+  job = play.job else return
+  hand.forget_tap()
+  play.make(job.move)
 }
 
 pub fn open_help() { @shows_help = true }

@@ -34,7 +34,7 @@ live dragged_to = if @grip?.is_drag == true { @grip?.at } else { none }
 live chosen = @grip?.id else @tapped else @hovered
 
 pub live aim = current_aim()
-pub live is_touching = @tapped is not none
+pub live is_touching = @tapped is not none and @dragged_to is none
 
 fn joint_under(pixel: Vec2?) -> Id? {
   aiming.joint_at(play.limbs, @framing.place_under(try pixel), @reach * @framing.scale())
@@ -142,5 +142,7 @@ pub fn cancel(event: PointerEvent) {
 
 // The pointer is forgotten too, until it next moves.
 pub fn let_go() { (@pointer, @grip, @tapped) = (none, none, none) }
+
+pub fn forget_tap() { @tapped = none }
 
 pub fn leave() { (@pointer, @cut_at) = (none, none) }

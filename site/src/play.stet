@@ -92,10 +92,6 @@ fn start_over() {
 
 pub fn set_pace(chosen: Pace) { @pace = chosen }
 
-pub fn toggle_pause() {
-  @pace = if @pace.rate == 0 { :steady } else { :paused }
-}
-
 pub fn toggle_signal() { @shows_signal = not @shows_signal }
 
 pub fn toggle_gardener() {

@@ -9,7 +9,7 @@ pub view Toolbar() {
     <div class="panel tools" role="group" aria-label="Plant a new tree">
       <span class="wide-only">"Plant a"</span>
       for pattern in Pattern.all {
-        <button class="ghost" data-tip={pattern.about} on.click={play.plant(pattern)}>
+        <button class="ghost" data-tip={pattern.about} on.click={commands.plant(pattern)}>
           <Sketch pattern={pattern}/>
           {pattern.title}
         </button>
@@ -24,7 +24,7 @@ pub view Toolbar() {
         aria-label="Undo"
         data-tip="Go back to before your last move"
         disabled={not play.can_undo}
-        on.click={play.undo()}
+        on.click={commands.undo()}
       >
         <Icon name={icons.undo_2}/>
       </button>
@@ -43,7 +43,7 @@ pub view Toolbar() {
         class="ghost"
         aria-pressed={play.is_tended}
         data-tip="Have the cutting and tying done for you"
-        on.click={play.toggle_gardener()}
+        on.click={commands.toggle_gardener()}
       >
         <Icon name={icons.scissors}/>
         "Head gardener"
@@ -66,7 +66,7 @@ view PaceButton(pace: Pace, label: Str, icon: Drawing) {
     aria-label={label}
     data-tip={label}
     aria-pressed={play.pace.rate == pace.rate}
-    on.click={play.set_pace(pace)}
+    on.click={commands.set_pace(pace)}
   >
     <Icon name={icon}/>
   </button>
