@@ -36,3 +36,20 @@ test "a bud is only said to be due if that's sure" {
   expect about_waiting(Forecast { ..forecast, is_sure: false }).headline
     .ends_with("which may wake in year 9.")
 }
+
+test "pears that were cut off aren't said to have starved" {
+  var garden = Garden(:ladder, 0)
+  gardener.tend(edit garden, 3 * 48 + calendar.harvest - 1)
+  garden.make(:cut(1))
+  garden.pass_week()
+  expect about_season(garden) == "This year’s pears were cut off before the harvest."
+}
+
+test "a bud that's awake already isn't said to wake" {
+  var garden = Garden(:ladder, 0)
+  garden.make(:cut(3))
+  limbs = lay_out(garden.tree.trunk)
+  note = about_aim(aiming.of_move(garden, limbs, :cut(2)) else panic("no aim"), limbs)
+  expect note.headline == "A cut here takes 8 cm of wood, and wakes no buds."
+  expect note.detail == "The bud below is already awake, and would carry on."
+}
