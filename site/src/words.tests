@@ -1,6 +1,8 @@
 import ./aim as aiming
+import ./rules/garden { run_weeks }
 import ./rules/gardener
 import ./rules/limbs { lay_out }
+import ./rules/pattern { Pattern }
 
 test "a cut is described by what falls, what wakes and why" {
   garden = Garden(:ladder, 0)
@@ -52,4 +54,47 @@ test "a bud that's awake already isn't said to wake" {
   note = about_aim(aiming.of_move(garden, limbs, :cut(2)) else panic("no aim"), limbs)
   expect note.headline == "A cut here takes 8 cm of wood, and wakes no buds."
   expect note.detail == "The bud below is already awake, and would carry on."
+}
+
+test "the figures for the bud below a cut say whether that cut wakes it" (
+  pattern: Pattern,
+  seed: u16,
+  weeks: u8,
+) {
+  var garden = Garden(pattern, seed)
+  gardener.tend(edit garden, weeks / 2)
+  limbs = lay_out(garden.tree.trunk)
+  for limb in limbs {
+    below = limb.parent else continue
+    aim = aiming.of_move(garden, limbs, :cut(limb.wood.id)) else panic("no aim")
+    figures = about_aim(aim, limbs).detail.replace(",", "").replace(".", "")
+    [signal, threshold] = figures.words().list().filter_map(word => word.to_int()) else continue
+    expect (signal < threshold) == aim.woken.has(limbs[below].wood.id)
+  }
+}
+
+// Decades of neglect make a thicket, whose pears get little sap or none.
+test "the harvest is described by what became of that summer's pears" (
+  seed: u16,
+  tended: u8,
+  neglected: u8,
+  cut: u8?,
+) {
+  set_time_limit(10m)
+  var garden = Garden(:ladder, seed)
+  gardener.tend(edit garden, Int(tended % 4) * 48)
+  run_weeks(edit garden, Int(neglected % 32) * 48 + calendar.sap_starts)
+  expect about_season(garden).starts_with("The sap is rising") == (garden.sap.rising > 0)
+
+  run_weeks(edit garden, calendar.harvest - 1 - calendar.sap_starts)
+  (grown, limbs) = (garden.tree.trunk.pears(), lay_out(garden.tree.trunk))
+  if cut is some(k) { garden.make(:cut(limbs[k % 8].wood.id)) }
+  left = garden.tree.trunk.pears()
+  ripe = left.count(sap => sap >= 15)
+
+  garden.pass_week()
+  line = about_season(garden)
+  expect line.starts_with("The harvest is {ripe} pear") == (ripe > 0)
+  expect line.contains("starved") == (ripe == 0 and not left.is_empty())
+  expect line.contains("cut off") == (left.is_empty() and grown.any(sap => sap > 0))
 }
