@@ -38,11 +38,14 @@ fn about_cut(aim: Aim, limbs: [Limb]) -> Note {
   buds = if aim.woken.is_empty() { "no buds" } else { aim.woken.size.with_noun("bud", "buds") }
 
   // What comes before the cut keeps its place in the list.
-  below = aim.after[limb.parent else 0]
+  stub = limb.parent else panic("the joint in the ground can't be cut")
+  below = aim.after[stub]
   detail = if not limb.wood.is_hard and limb.wood.tie is none {
     "It’s still soft, so you could drag it onto a wire instead."
   } else if below.side is :joint {
     "The shoot beside the cut would carry on."
+  } else if limbs[stub].side is :tip(_) {
+    "The bud below is already awake, and would carry on."
   } else {
     "The bud below would hear a signal of {below.signal}, and wakes under {below.wood.threshold}."
   }
@@ -104,6 +107,10 @@ pub fn about_waiting(forecast: Forecast) -> Note {
 }
 
 pub fn about_season(garden: Garden) -> Text {
+  if garden.sap.total == 0 and garden.date.week < calendar.sap_ends {
+    return "No sap rises this year, since a thicket costs more to keep than it gives."
+  }
+
   match garden.date.week {
     0..calendar.sap_starts => "The buds are swelling, and the sap is about to rise."
     calendar.sap_starts..calendar.sap_ends =>
@@ -122,6 +129,7 @@ fn about_harvest(garden: Garden) -> Text {
     return "The harvest is {crop.pears.with_noun("pear", "pears")}, weighing {kilograms} kg."
   }
 
-  if garden.sap.fruit > 0 { return "The pears were starved of sap, and shriveled." }
+  if crop.shriveled > 0 { return "The pears were starved of sap, and shriveled." }
+  if garden.sap.fruit > 0 { return "This year’s pears were cut off before the harvest." }
   "There are no pears this year. They only come on hardened wood that leans."
 }

@@ -7,7 +7,7 @@ import ./sap { Ledger }
 import ./tree { Move, Tree }
 import ./wire { Wire }
 
-pub data Crop { pears: Int = 0, grams: Int = 0 }
+pub data Crop { pears: Int = 0, grams: Int = 0, shriveled: Int = 0 }
 
 pub type Garden {
   pub readonly pattern: Pattern,
@@ -127,5 +127,5 @@ pub const least_pear = 15
 // A pear that had all the sap it wanted weighs a little over 200 grams.
 fn crop_of(set: [Size]) -> Crop {
   pears = set.filter(sap => sap >= least_pear)
-  Crop { pears: pears.size, grams: pears.sum(sap => sap * 5 / 2) }
+  Crop { pears: pears.size, grams: pears.sum(sap => sap * 5 / 2), shriveled: set.size - pears.size }
 }
