@@ -22,9 +22,14 @@ pub data Aim {
   reachable: List<Wire> = [],
 }
 
-// An aim that has a move shows just what that move's preview has.
-pub spec fn is_faithful(aim: Aim, garden: Garden) -> Bool {
-  move = aim.move else return true
+// An aim that has a move shows just what that move's preview has. One with no move shows every bud
+// as it is.
+pub spec fn is_faithful(aim: Aim, garden: Garden, limbs: [Limb]) -> Bool {
+  move = aim.move
+    else return aim.woken.is_empty() and aim.after.size == limbs.size and every k in 0..limbs.size {
+      aim.after[k].side == limbs[k].side and aim.after[k].signal == limbs[k].signal
+    }
+
   outcome = preview.of(garden.tree, move)
   aim.woken == outcome.woken and identical(aim.after, lay_out(outcome.tree.trunk))
 }
@@ -36,7 +41,9 @@ pub fn joint_at(limbs: [Limb], at: Vec2, reach: F32) -> Id? {
 }
 
 pub fn of_move(garden: Garden, limbs: [Limb], move: Move) -> Aim? {
-  claim if result is some(aim) { is_faithful(aim, garden) and identical(aim.move, some(move)) }
+  claim if result is some(aim) {
+    is_faithful(aim, garden, limbs) and identical(aim.move, some(move))
+  }
 
   (id, intent) = match move {
     :cut(id) => (id, Intent.cut)
@@ -53,7 +60,7 @@ const snap: F32 = 0.16
 
 // The aim of a hand that has taken hold of the joint `id`, and has moved to `at`.
 pub fn of_drag(garden: Garden, limbs: [Limb], id: Id, at: Vec2) -> Aim? {
-  claim if result is some(aim) { is_faithful(aim, garden) }
+  claim if result is some(aim) { is_faithful(aim, garden, limbs) }
   claim result?.move is not some(:cut(_))
 
   place = try limbs.find_where(limb => limb.wood.id == id)
