@@ -76,6 +76,10 @@ pub fn of_drag(garden: Garden, limbs: [Limb], id: Id, at: Vec2) -> Aim? {
 
   // It's bent as if along a wire to the hand, but there's no move to make, so it will spring back.
   to_hand = Wire { id: -1, from: shoot[0].from, to: at }
-  bent = try of_move(garden, limbs, :tie(shoot[0].wood.id, to_hand))
-  Aim { ..bent, intent: :pull, move: none, reachable }
+  bent = lay_out(preview.of(garden.tree, :tie(shoot[0].wood.id, to_hand)).tree.trunk)
+  after = List.filled_by(limbs.size, k => {
+    Limb { ..limbs[k], wood: bent[k].wood, from: bent[k].from, to: bent[k].to }
+  })
+
+  Aim { intent: :pull, place, move: none, after, reachable }
 }
