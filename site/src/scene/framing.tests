@@ -1,0 +1,26 @@
+import ../rules/calendar { sap_ends, weeks_per_year }
+import ../rules/garden { Garden, run_weeks }
+import ../rules/gardener
+import ../rules/pattern { Pattern }
+
+fn is_in_view(framing: Framing, at: Vec2) -> Bool {
+  (top_left, bottom_right) = (framing.place_under(Vec2.zero()), framing.place_under(framing.window))
+  top_left.x < at.x < bottom_right.x and bottom_right.y < at.y < top_left.y
+}
+
+// A shoot that isn't tied until September may be longer than what's left of its wire.
+fn tied_late(pattern: Pattern, seed: u16, years: Int) -> Garden {
+  var garden = Garden(pattern, seed)
+  gardener.tend(edit garden, years * weeks_per_year)
+  run_weeks(edit garden, sap_ends)
+  gardener.tend(edit garden, weeks_per_year - sap_ends)
+  garden
+}
+
+test "a phone shows the ring on a branch that has overshot its wire" {
+  var garden = tied_late(:fan, 3, 5)
+  gardener.tend(edit garden, 32)
+  job = gardener.next_job(garden) else panic("there's no advice")
+  expect job.at.x > 2.7
+  expect is_in_view(Framing { window: vec2(390, 800) }, job.at)
+}
