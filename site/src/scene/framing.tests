@@ -1,6 +1,7 @@
 import ../rules/calendar { sap_ends, weeks_per_year }
 import ../rules/garden { Garden, run_weeks }
 import ../rules/gardener
+import ../rules/limbs { lay_out }
 import ../rules/pattern { Pattern }
 
 fn is_in_view(framing: Framing, at: Vec2) -> Bool {
@@ -23,4 +24,19 @@ test "a phone shows the ring on a branch that has overshot its wire" {
   job = gardener.next_job(garden) else panic("there's no advice")
   expect job.at.x > 2.7
   expect is_in_view(Framing { window: vec2(390, 800) }, job.at)
+}
+
+test "a window of any shape shows all of the tree" (
+  pattern: Pattern,
+  seed: u16,
+  tended: u8,
+  neglected: u8,
+  width: u8,
+  height: u8,
+) {
+  var garden = tied_late(pattern, seed, tended % 6)
+  run_weeks(edit garden, neglected)
+  window = vec2(F32(width), F32(height)) * 8 + vec2(300, 300)
+  framing = Framing { window }
+  expect lay_out(garden.tree.trunk).all(limb => is_in_view(framing, limb.to))
 }
