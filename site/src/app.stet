@@ -91,7 +91,7 @@ fn advance(edit stage: Stage, canvas: HTMLCanvasElement, seconds: F32) {
   claim never uses play.undo
 
   graphics.resize_to_display(canvas)
-  hand.resize(vec2(F32(canvas.client_width), F32(canvas.client_height)))
+  hand.fit_view(vec2(F32(canvas.client_width), F32(canvas.client_height)), seconds)
   pixel = hand.framing.camera().size.x / F32(max(canvas.width, 1))
   weeks = if commands.shows_help { 0 } else { play.pass_time(seconds * hand.pace()) }
   dusk: F32 = if play.shows_signal { 1 } else if hand.aim is not none { 0.7 } else { 0 }

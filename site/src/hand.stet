@@ -54,8 +54,9 @@ pub fn pace() -> F32 {
   if @aim is none { 1 } else if @grip is not none or @is_touching { 0 } else { 0.2 }
 }
 
-pub fn resize(window: Vec2) {
-  if window != @framing.window { @framing.window = window }
+pub fn fit_view(window: Vec2, seconds: F32) {
+  fitted = Framing { ..@framing, window }.making_room(play.limbs, seconds)
+  if fitted != @framing { @framing = fitted }
 }
 
 fn pixel_of(event: PointerEvent) -> Vec2 { vec2(F32(event.x), F32(event.y)) }

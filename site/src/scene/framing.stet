@@ -1,17 +1,25 @@
 // Which part of the garden the window shows.
 import shading { Camera2d, Vec2, vec2 }
+import ../rules/geometry { joint_length }
+import ../rules/limbs { Limb }
 
 // Zoomed right out, every pattern is in view, with room above and below for the panels.
 const home = vec2(0, 1.2)
 const least_size = vec2(4.7, 3.7)
 const most_zoom: F32 = 4
 
-// `window` is its size in the page's pixels, and `middle` is the place at its center.
-pub data Framing { window: Vec2 = vec2(1280, 800), middle: Vec2 = home, zoom: F32 = 1 }
+// `window` is its size in the page's pixels, and `middle` is the place at its center. `room` is
+// the size of what has to be in view when it's zoomed right out.
+pub data Framing {
+  window: Vec2 = vec2(1280, 800),
+  room: Vec2 = least_size,
+  middle: Vec2 = home,
+  zoom: F32 = 1,
+}
 
 // The size of one of the page's pixels, in meters.
 pub fn Framing.scale(self) -> F32 {
-  max(least_size.x / max(@window.x, 1), least_size.y / max(@window.y, 1)) / @zoom
+  max(@room.x / max(@window.x, 1), @room.y / max(@window.y, 1)) / @zoom
 }
 
 pub fn Framing.place_under(self, pixel: Vec2) -> Vec2 {
@@ -23,11 +31,23 @@ pub fn Framing.camera(self) -> Camera2d {
   Camera2d { top_left: @place_under(Vec2.zero()), size: @window * vec2(1, -1) * @scale() }
 }
 
+// Draws back to take in any wood that has outgrown the wires, or closes in once that's cut. It
+// goes at a meter a second.
+pub fn Framing.making_room(self, limbs: [Limb], seconds: F32) -> Framing {
+  var wanted = least_size
+  for limb in limbs {
+    wanted = wanted.max(((limb.to - home).abs() + vec2(joint_length, joint_length)) * 2)
+  }
+
+  step = vec2(seconds, seconds)
+  Framing { ..self, room: wanted.max(@room - step).min(@room + step) }
+}
+
 // Zooms by `factor`, and brings the place that was under `from` to `to`, without leaving the wall.
 pub fn Framing.follow(edit self, from: Vec2, to: Vec2, factor: F32) {
   held = @place_under(from)
   @zoom = (@zoom * factor).clamp(1, most_zoom)
-  leeway = least_size / 2 * (1 - 1 / @zoom)
+  leeway = @room / 2 * (1 - 1 / @zoom)
   @middle = (@middle + held - @place_under(to)).max(home - leeway).min(home + leeway)
 }
 

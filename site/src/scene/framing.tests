@@ -23,7 +23,10 @@ test "a phone shows the ring on a branch that has overshot its wire" {
   gardener.tend(edit garden, 32)
   job = gardener.next_job(garden) else panic("there's no advice")
   expect job.at.x > 2.7
-  expect is_in_view(Framing { window: vec2(390, 800) }, job.at)
+  phone = Framing { window: vec2(390, 800) }
+  drawn_back = phone.making_room(lay_out(garden.tree.trunk), 5)
+  expect is_in_view(drawn_back, job.at)
+  expect drawn_back.making_room(lay_out(Garden(:fan, 0).tree.trunk), 5) == phone
 }
 
 test "a window of any shape shows all of the tree" (
@@ -37,6 +40,6 @@ test "a window of any shape shows all of the tree" (
   var garden = tied_late(pattern, seed, tended % 6)
   run_weeks(edit garden, neglected)
   window = vec2(F32(width), F32(height)) * 8 + vec2(300, 300)
-  framing = Framing { window }
+  framing = Framing { window }.making_room(lay_out(garden.tree.trunk), 5)
   expect lay_out(garden.tree.trunk).all(limb => is_in_view(framing, limb.to))
 }
