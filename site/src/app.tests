@@ -371,6 +371,14 @@ test "the panels fit a phone, and leave the tree clear" {
   }
 }
 
+test "a phone on its side says that a second tap will cut" {
+  set_time_limit(15m)
+  tab = open_garden(by_touch: true)
+  tap_at(tab, vec2(0, 0.3))
+  tab.resize(844, 390)
+  expect tab.is_visible("Tap it again to cut.")
+}
+
 test "a pattern that's finished is praised" {
   set_time_limit(15m)
   tab = open_garden()
