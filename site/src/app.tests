@@ -379,6 +379,22 @@ test "a phone on its side says that a second tap will cut" {
   expect tab.is_visible("Tap it again to cut.")
 }
 
+test "every phone, either way up, shows why a job is wanted, and leaves the lowest wire clear" {
+  set_time_limit(15m)
+  tab = open_garden()
+  tab.click("Fan")
+  for (short, long) in [(360, 640), (375, 667), (360, 780), (390, 844), (430, 932)] {
+    for (width, height) in [(short, long), (long, short)] {
+      tab.resize(width, height)
+      expect tab.is_visible("With the tip gone, its signal stops, and the nearest buds wake.")
+
+      // That wire is 80 cm below the middle of a view that's at least 4.7 m by 3.7.
+      wire = F64(height) / 2 + 0.8 * min(F64(width) / 4.7, F64(height) / 3.7)
+      expect tab.bounding_box(css(".hint")).y > wire
+    }
+  }
+}
+
 test "a pattern that's finished is praised" {
   set_time_limit(15m)
   tab = open_garden()
