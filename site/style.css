@@ -88,14 +88,21 @@ canvas.aiming { cursor: pointer; }
   .sap { top: 112px; }
 }
 
-/* A phone on its side has no room for the smaller print. */
+/* A phone on its side has little room, but the hint's second line has the reason for each job. */
 @media (max-height: 520px) {
-  .almanac h1, .year, .sap h2, .hint .detail { display: none; }
+  .almanac h1, .year, .sap h2 { display: none; }
   .almanac, .sap { top: 4px; padding: 3px 10px; }
   .almanac .date { font-size: 15px; }
   .shares { height: 6px; margin: 3px 0; }
   .bench { bottom: 3px; gap: 3px; }
   .hint { width: auto; padding: 1px 12px; }
   .hint .headline { font-size: 13px; }
+  .hint .detail { font-size: 12px; }
   .tools { padding: 0; }
+}
+
+/* A second row of buttons would push the hint up over the lowest wire. */
+@media (max-height: 520px) and (max-width: 840px) {
+  .tools > span, .sketch { display: none; }
+  .tools button:not(.icon) { padding-inline: 6px; }
 }
