@@ -379,7 +379,7 @@ test "a phone on its side says that a second tap will cut" {
   expect tab.is_visible("Tap it again to cut.")
 }
 
-test "every phone, either way up, shows why a job is wanted, and leaves the lowest wire clear" {
+test "every phone, either way up, shows why a job is wanted, and covers no wire or date" {
   set_time_limit(15m)
   tab = open_garden()
   tab.click("Fan")
@@ -391,6 +391,9 @@ test "every phone, either way up, shows why a job is wanted, and leaves the lowe
       // That wire is 80 cm below the middle of a view that's at least 4.7 m by 3.7.
       wire = F64(height) / 2 + 0.8 * min(F64(width) / 4.7, F64(height) / 3.7)
       expect tab.bounding_box(css(".hint")).y > wire
+
+      (date, sap) = (tab.bounding_box(css(".almanac")), tab.bounding_box(css(".sap")))
+      expect date.x + date.width <= sap.x or date.y + date.height <= sap.y
     }
   }
 }
