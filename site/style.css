@@ -82,7 +82,7 @@ canvas.aiming { cursor: pointer; }
 
 .no-gpu { position: fixed; inset: 40% 20% auto; padding: 24px; font-size: 16px; text-align: center; }
 
-@media (max-width: 640px) {
+@media (max-width: 640px) and (height > 520px) {
   .almanac, .sap { left: 8px; right: 8px; width: auto; }
   .almanac { top: 8px; }
   .sap { top: 112px; }
@@ -91,7 +91,7 @@ canvas.aiming { cursor: pointer; }
 /* A phone on its side has little room, but the hint's second line has the reason for each job. */
 @media (max-height: 520px) {
   .almanac h1, .year, .sap h2 { display: none; }
-  .almanac, .sap { top: 4px; padding: 3px 10px; }
+  .almanac, .sap { top: 4px; max-width: calc(50% - 16px); padding: 3px 10px; }
   .almanac .date { font-size: 15px; }
   .shares { height: 6px; margin: 3px 0; }
   .bench { bottom: 3px; gap: 3px; }
