@@ -16,9 +16,11 @@ pub spec fn keeps_all_wood(was: Joint, now: Joint) -> Bool {
     and (if was.side is :joint(a) { now.side is :joint(b) and keeps_all_wood(a, b) } else { true })
 }
 
-// The joint `id` is gone with all that it carried. Every other is still there, and none is new.
+// The joint `id` is gone with all that it carried. Every other is still there, with its heading,
+// its tie, its fruit and the sap in its tips. No joint is new, and a bud that wakes has no sap yet.
 pub spec fn loses_just(was: Joint, now: Joint, id: Int) -> Bool {
-  now.wood.id == was.wood.id
+  (now.wood.id, now.wood.heading, now.wood.spur) == (was.wood.id, was.wood.heading, was.wood.spur)
+    and identical(now.wood.tie, was.wood.tie)
     and beyond_loses_just(was.ahead, now.ahead, id)
     and beyond_loses_just(was.side, now.side, id)
 }
@@ -26,7 +28,8 @@ pub spec fn loses_just(was: Joint, now: Joint, id: Int) -> Bool {
 spec fn beyond_loses_just(was: Outlet, now: Outlet, id: Int) -> Bool {
   match was {
     :joint(a) if a.wood.id != id => now is :joint(b) and loses_just(a, b, id)
-    else => now is not :joint(_)
+    :tip(sap) => now is :tip(kept) and kept == sap
+    else => now is :closed | :tip(0)
   }
 }
 
