@@ -24,7 +24,7 @@ claim never uses Garden.make except [play.make, play.let_gardener_do, play.showp
 claim never uses Garden.pass_week except [play.end_week, play.showpiece]
 claim never uses Garden.new except [play.plant, play.showpiece]
 claim never uses History.undo except [play.undo]
-claim never uses play.make except [hand.lift, commands.press]
+claim never uses play.make except [hand.lift, hand.confirm, commands.do_job]
 claim never uses play.let_gardener_do except [play.pass_time]
 claim never uses play.end_week except [play.pass_time]
 
@@ -111,7 +111,7 @@ view Page() {
   <main class="light" on.keydown={commands.press(event)}>
     <canvas
       role="img"
-      aria-label="A pear tree on a garden wall. Click its wood to cut it, or drag a green shoot onto a wire."
+      aria-label="A pear tree on a garden wall. Click its wood to cut it, or drag a green shoot onto a wire. The help lists the keys."
       class.aiming={hand.aim is not none}
       on.mount={@screen = element}
       on.pointerdown={hand.press(event)}

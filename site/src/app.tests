@@ -381,7 +381,7 @@ test "the keys alone can preview and make a cut and a tie that the advice doesn'
   expect text(tab, ".headline").starts_with("Press X to tie it here.")
   expect text(tab, ".detail") == "Leaning wood grows slowly, and sets fruit."
   tab.press("x")
-  expect text(tab, ".headline") == "Drag the ringed shoot off its wire, and onto the lit one."
+  expect text(tab, ".headline") == "Drag the ringed shoot onto the lit wire, as its new leader."
 }
 
 test "the panels fit a phone, and leave the tree clear" {

@@ -1,16 +1,37 @@
 // What the buttons and the keys do, and the dialog that lists the keys and explains the game.
 import widgets/dialog { Dialog }
 import widgets/shortcuts { Command, Listener }
+import ./cursor { Step }
 import ./hand
 import ./play { Pace }
 import ./rules/pattern { Pattern }
 
-type Order = pause | hurry | do_job | undo | signal | gardener | let_go | help
+type Order =
+  | step(Step)
+  | confirm
+  | zoom_in
+  | zoom_out
+  | pause
+  | hurry
+  | do_job
+  | undo
+  | signal
+  | gardener
+  | let_go
+  | help
 
 pub var shows_help = false
 var listener = Listener()
 
 live commands: List<Command<Order>> = [
+  Command { id: :step(:outward), label: "Choose wood nearer the tip", keys: "up" },
+  Command { id: :step(:inward), label: "Choose wood nearer the root", keys: "down" },
+  Command { id: :step(:next_shoot), label: "Choose the next shoot", keys: "right" },
+  Command { id: :step(:previous_shoot), label: "Choose the shoot before", keys: "left" },
+  Command { id: :step(:next_wire), label: "Try a green shoot on the next wire", keys: "t" },
+  Command { id: :confirm, label: "Make the cut or tie that’s shown", keys: "x" },
+  Command { id: :zoom_in, label: "Zoom in", keys: "z" },
+  Command { id: :zoom_out, label: "Zoom out", keys: "shift+z" },
   Command { id: :pause, label: "Pause or play", keys: "p" },
   Command { id: :hurry, label: "Hurry", keys: "h" },
   Command { id: :do_job, label: "Do the job that’s ringed", keys: "j" },
@@ -24,6 +45,10 @@ live commands: List<Command<Order>> = [
 pub fn press(event: KeyEvent) {
   order = @listener.press(event, @commands) else return
   match order {
+    :step(way) => hand.step(way)
+    :confirm => hand.confirm()
+    :zoom_in => hand.zoom(2)
+    :zoom_out => hand.zoom(0.5)
     :pause => set_pace(if play.pace.rate == 0 { :steady } else { :paused })
     :hurry => set_pace(:fast)
     :do_job => do_job()
@@ -45,20 +70,20 @@ pub fn undo() {
   play.undo()
 }
 
-// A tap's preview stops the calendar, so each way of asking to go on has to end it.
+// A choice by tap or key stops the calendar, so each way of asking to go on has to end it.
 pub fn set_pace(pace: Pace) {
-  if pace.rate > 0 { hand.forget_tap() }
+  if pace.rate > 0 { hand.forget_choice() }
   play.set_pace(pace)
 }
 
 pub fn toggle_gardener() {
-  if not play.is_tended { hand.forget_tap() }
+  if not play.is_tended { hand.forget_choice() }
   play.toggle_gardener()
 }
 
 fn do_job() {
   job = play.job else return
-  hand.forget_tap()
+  hand.forget_choice()
   play.make(job.move)
 }
 

@@ -1,9 +1,11 @@
 // The pointer. Resting on wood previews a cut, a click makes it, and a drag bends a shoot.
-// A drag on the bare wall, a pinch or the wheel moves the view.
+// A drag on the bare wall, a pinch or the wheel moves the view. The keys can do all that too.
 import shading { Vec2, vec2 }
 import extra/gestures
 import ./aim as aiming { Aim }
+import ./cursor { Step }
 import ./play
+import ./rules/tree { Move }
 import ./rules/wood { Id }
 import ./scene/framing { Framing }
 
@@ -29,18 +31,23 @@ var tapped: Id? = none
 // hidden by the preview of another cut, and a double click doesn't make one.
 var cut_at: Vec2? = none
 
+// The move that the keys have chosen, and not yet made.
+var keyed: Move? = none
+
 live hovered = joint_under(@pointer)
 live dragged_to = if @grip?.is_drag == true { @grip?.at } else { none }
 live chosen = @grip?.id else @tapped else @hovered
 
 pub live aim = current_aim()
 pub live is_touching = @tapped is not none and @dragged_to is none
+pub live is_keyed = @keyed is not none and @grip is none
 
 fn joint_under(pixel: Vec2?) -> Id? {
   aiming.joint_at(play.limbs, @framing.place_under(try pixel), @reach * @framing.scale())
 }
 
 fn current_aim() -> Aim? {
+  if @is_keyed { return aiming.of_move(play.garden, play.limbs, try @keyed) }
   id = try @chosen
   if @dragged_to is some(pixel) {
     return aiming.of_drag(play.garden, play.limbs, id, @framing.place_under(pixel))
@@ -51,7 +58,7 @@ fn current_aim() -> Aim? {
 
 // Time stops while wood is held, and crawls while it's being looked at.
 pub fn pace() -> F32 {
-  if @aim is none { 1 } else if @grip is not none or @is_touching { 0 } else { 0.2 }
+  if @aim is none { 1 } else if @grip is not none or @is_touching or @is_keyed { 0 } else { 0.2 }
 }
 
 pub fn fit_view(window: Vec2, seconds: F32) {
@@ -96,7 +103,8 @@ pub fn move(event: PointerEvent) {
   } else if motion is some(panning) {
     pan(panning)
   } else if @fingers.count() == 0 and not is_still_at_cut(at) {
-    (@pointer, @tapped, @cut_at) = (at, none, none)
+    forget_choice()
+    (@pointer, @cut_at) = (at, none)
   }
 }
 
@@ -142,8 +150,43 @@ pub fn cancel(event: PointerEvent) {
 }
 
 // The pointer is forgotten too, until it next moves.
-pub fn let_go() { (@pointer, @grip, @tapped) = (none, none, none) }
+pub fn let_go() {
+  (@pointer, @grip, @tapped, @keyed) = (none, none, none, none)
+}
 
-pub fn forget_tap() { @tapped = none }
+pub fn forget_choice() { (@tapped, @keyed) = (none, none) }
 
 pub fn leave() { (@pointer, @cut_at) = (none, none) }
+
+// ## The keys
+
+// The first key only chooses the ringed wood, or else the foot of the tree.
+pub fn step(way: Step) {
+  if @grip is not none { return }
+  if @aim is some(shown) and shown.move is some(offered) {
+    @keyed = cursor.step(play.limbs, play.garden.wires, offered, shown.place, way)
+  } else {
+    @keyed = :cut(aiming.joint_at(play.limbs, play.job?.at else Vec2.zero(), 1) else return)
+  }
+
+  (@pointer, @tapped) = (none, none)
+  zoom(1)
+}
+
+// Zooms about the wood that's chosen, and brings it toward the middle of the window.
+pub fn zoom(factor: F32) {
+  if @aim is some(shown) { @framing.middle = play.limbs[shown.place].middle() }
+  center = @framing.window / 2
+  @framing.follow(center, center, factor)
+}
+
+pub fn confirm() {
+  // The keys, too, only make the move that was being previewed.
+  spec shown = old @aim?.move
+  claim before play.make(made) { identical(shown, some(made)) }
+  claim play.make.calls.size <= 1
+
+  planned = @aim?.move else return
+  let_go()
+  play.make(planned)
+}

@@ -9,7 +9,7 @@ live note = current_note()
 
 fn current_note() -> Note {
   if hand.aim is some(aim) {
-    about = words.about_aim(aim, play.limbs)
+    about = words.about_aim(aim, play.limbs, by_keys: hand.is_keyed)
     return if hand.is_touching { Note { ..about, detail: "Tap it again to cut." } } else { about }
   }
 

@@ -10,10 +10,10 @@ import ./rules/wire { Wire }
 // A sentence, and another that explains it.
 pub data Note { headline: Text, detail: Text }
 
-pub fn about_aim(aim: Aim, limbs: [Limb]) -> Note {
+pub fn about_aim(aim: Aim, limbs: [Limb], by_keys: Bool = false) -> Note {
   match aim.intent {
     :cut => about_cut(aim, limbs)
-    :tie(wire) => Note { headline: about_tie(aim), detail: about_slope(wire) }
+    :tie(wire) => Note { headline: about_tie(aim, by_keys), detail: about_slope(wire) }
     :pull if aim.reachable.is_empty() => Note {
       headline: "This shoot can’t reach any wire yet.",
       detail: "Let it grow longer, or cut it off.",
@@ -53,9 +53,10 @@ fn about_cut(aim: Aim, limbs: [Limb]) -> Note {
   Note { headline: "A cut here takes {loss}, and wakes {buds}.", detail }
 }
 
-fn about_tie(aim: Aim) -> Text {
-  if aim.woken.is_empty() { return "Let go to tie it here." }
-  "Let go to tie it here. Its signal will weaken, and {aim.woken.size.with_noun("bud", "buds")} will wake."
+fn about_tie(aim: Aim, by_keys: Bool) -> Text {
+  how = if by_keys { "Press X" } else { "Let go" }
+  if aim.woken.is_empty() { return "{how} to tie it here." }
+  "{how} to tie it here. Its signal will weaken, and {aim.woken.size.with_noun("bud", "buds")} will wake."
 }
 
 fn about_slope(wire: Wire) -> Text {

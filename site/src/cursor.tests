@@ -1,0 +1,39 @@
+import ./rules/garden { Garden, run_weeks }
+import ./rules/gardener
+import ./rules/limbs { find, lay_out }
+import ./rules/pattern { Pattern }
+
+test "the keys come to every move that the pointer can make, and no other" (
+  pattern: Pattern,
+  seed: u16,
+  tended: u8,
+  neglected: u8,
+) {
+  set_time_limit(10m)
+  var garden = Garden(pattern, seed)
+  gardener.tend(edit garden, tended / 3)
+  run_weeks(edit garden, neglected / 4)
+  laid = lay_out(garden.tree.trunk)
+  var by_pointer = laid[1..].map(limb => Move.cut(limb.wood.id))
+  for k, limb in laid {
+    for wire in garden.wires.filter(
+      wire => limb.shoot == k and can_reach(shoot_of(laid, k), wire)
+    ) {
+      by_pointer.push(:tie(limb.wood.id, wire))
+    }
+  }
+
+  var by_keys = List<Move>(), waiting: List<Move> = [by_pointer[Int(seed) % by_pointer.size]]
+  loop {
+    move = waiting.pop() else break
+    if by_keys.has(move) { continue }
+    by_keys.push(move)
+    place = match move {
+      :cut(id) | :tie(id, _) => find(laid, id) else panic("no such joint")
+    }
+
+    for way in Step.all { waiting.push(step(laid, garden.wires, move, place, way)) }
+  }
+
+  expect by_keys.size == by_pointer.size and by_pointer.all(move => by_keys.has(move))
+}
