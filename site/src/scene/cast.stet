@@ -24,12 +24,18 @@ pub fn Cast.add_wires(edit self, wires: [Wire]) {
   for wire in wires { stems.add_wire(edit @wires, wire) }
 }
 
+// At dusk the foliage fades, so that the signal and the buds can be seen.
+fn foliage_opacity(day: Day) -> F32 { 1 - day.dusk * 0.75 }
+
+pub fn Cast.add_pears(edit self, twigs: [Twig], day: Day) {
+  for twig in twigs { pears.add_pear(edit @pears, twig, day, foliage_opacity(day)) }
+}
+
 pub fn Cast.add_twigs(edit self, twigs: [Twig], day: Day, opacity: F32) {
   // The thickest wood goes on last, and covers the joins.
   for twig in reverse twigs { stems.add_wood(edit @wood, twig, opacity) }
 
-  // At dusk the foliage fades, so that the signal and the buds can be seen.
-  foliage = opacity * (1 - day.dusk * 0.75)
+  foliage = opacity * foliage_opacity(day)
   for twig in twigs {
     stems.add_details(edit @wood, twig, opacity)
     leaves.add_leaves(edit @leaves, twig, day, foliage)

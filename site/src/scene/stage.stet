@@ -1,6 +1,7 @@
 // All that the picture remembers from one frame to the next.
 import shading { Vec2, mix, saturate, smoothstep, vec2 }
 import ../aim { Aim }
+import ../rules/calendar
 import ../rules/limbs { Limb }
 import ./cast { Cast }
 import ./day { Day }
@@ -14,10 +15,12 @@ data Waking { at: Vec2, seconds: F32 = 0 }
 
 const pruning_seconds: F32 = 2.2
 
+// `picked_from` has wood that was cut after this year's harvest, whose pears are in the basket.
 pub type Stage {
   pub readonly twigs: List<Twig>,
   pub readonly day: Day,
   prunings: List<Pruning> = [],
+  picked_from: List<Twig> = [],
   wakings: List<Waking> = [],
   secateurs: Secateurs = Secateurs { at: Vec2.zero() },
 }
@@ -56,7 +59,14 @@ pub fn Stage.follow(edit self, limbs: [Limb], elapsed: Elapsed) {
     }
   }
 
-  cut_off = @twigs.filter(twig => not awake_now.has(twig.id()))
+  var cut_off = @twigs.filter(twig => not awake_now.has(twig.id()))
+  if @day.week < F32(calendar.harvest) {
+    @picked_from.clear()
+  } else {
+    @picked_from.extend(cut_off)
+    for edit twig in cut_off { twig.look.pear = 0 }
+  }
+
   if not cut_off.is_empty() { @prunings.push(Pruning { twigs: cut_off }) }
   @twigs = pose.follow(@twigs, limbs, @day, elapsed)
 }
@@ -73,6 +83,7 @@ pub fn Stage.hold_secateurs(edit self, aim: Aim?, seconds: F32) {
 
 pub fn Stage.add_to(self, edit cast: Cast, edit lights: List<Mark>) {
   cast.add_twigs(@twigs, @day, 1)
+  cast.add_pears(@picked_from, @day)
   for pruning in @prunings {
     cast.add_twigs(pruning.fallen(), @day, smoothstep(pruning_seconds, 1.3, pruning.seconds))
   }
