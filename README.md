@@ -7,13 +7,23 @@ The page opens on a ladder that the head gardener has tended for five years. Wat
 - **Point at any wood** to see the signal that runs down from the tips, what a cut there would take, and which buds it would wake. **Click** to cut. On a touch screen, tap twice.
 - **Drag a green shoot onto a wire** to tie it. The tie guides it for the rest of that summer, and it hardens in November.
 - A white ring points out the next job, and the line below says why. The head gardener will do the jobs if asked, and the line then explains only the cuts that take hardened, trained wood.
+- **With the keys,** the arrows choose wood, T tries a green shoot on each wire, and X makes the move that's shown.
 - Pause, hurry, zoom, or undo a move, which turns the calendar back too. `?` lists the keys. Nothing is saved when the page is closed.
+
+The view draws back to show any wood that outgrows the wires.
 
 To run it:
 
     stet run     # serves it at http://127.0.0.1:8080
     stet prove   # proves the claims
     stet test    # takes about ten minutes, since the page's tests draw in software
+
+## Open questions
+
+The spec doesn't settle these.
+
+- **Should a tree outlast the page?** A reload loses it without warning, and shows the opening tree.
+- **Should there be a Redo?** Undo drops all the years since the visitor's last move, and undoing a planting drops that tree for good. Only the last 50 moves can be undone.
 
 ## How the tree works
 
@@ -36,7 +46,7 @@ These are proved of every cut, every tie and every week, for calls that return:
 - **A bud wakes only when the signal that reaches it is below its threshold,** and no bud sleeps through such a signal. The signal is exactly what the tips, woken buds and spurs ahead of it send. A woken bud stays awake until it grows or is cut off. A threshold changes only with the new year, or where a side shoot is cut off. What it changes to is only tested.
 - **The preview uses that same rule.** It lists exactly the sleeping buds whose signal would be below their threshold, and making the move gives exactly the tree that was previewed. That the picture lights those buds and no others is only tested.
 - **Each year's sap is divided exactly among shoots, fruit and reserve.** They and what's still to rise always add up to the year's total, and nothing is left to rise when growth stops in September. What the ledger gives to shoots and fruit each week is exactly what the wood, the tips and the pears gain, and they gain nothing from a tie or in the other months. The size of the year's total, and that the weekly shares are fair, are only tested.
-- **Only a cut removes wood,** and it takes just the joint that was chosen and what that carries. The joint in the ground can't be cut. Which joint the pointer chooses is only tested.
+- **Only a cut removes wood,** and it takes just the joint that was chosen and what that carries. The rest keeps its headings, ties, fruit and sap. The joint in the ground can't be cut. Which joint the pointer or a key chooses is only tested.
 - **Hardened wood is never repositioned.** Nothing softens it, changes its heading or moves it to another parent, and it only stands on other hardened wood. Places aren't stored, but follow from the headings. Working them out is only tested, against a plain model.
 - **All soft wood hardens as November begins,** and none does at any other time.
 - **Only hardened wood that leans by 40° or more bears fruit,** and leaning further never makes a tip thirstier. That level wood does fruit, and that upright shoots outgrow it, is only tested.
@@ -45,7 +55,10 @@ These are proved of every cut, every tie and every week, for calls that return:
 These are proved of the page, by Stet's experimental model of one:
 
 - **Apart from growing the opening tree, no handler or task makes a move or passes a week, except through three functions in play.stet.** The visitor's move and the head gardener's give the tree that the preview gives. The week loses no wood, moves none that's hardened, and wakes buds only by their signal.
-- **The pointer makes at most one move when it's lifted, and that's the one being previewed.** That it makes any is only tested.
+- **The pointer makes at most one move when it's lifted, and that's the one being previewed.** So does the X key. That either makes any, and that J does the ringed job, is only tested.
+- **Lifting the pointer only cuts wood that was pointed at or tapped, and never after a drag.** A press doesn't count as pointing. When a press becomes a drag, and that a double click cuts once, are only tested.
+- **A drag that would make no move offers no bud as waking.**
+- **The hand is told to let go before Undo or planting.**
 - **The clock makes no cut or tie once the head gardener is dismissed.**
 
 Undo and planting swap the whole garden for another, so the rules about change don't apply across them. No other code may plant a tree or step back through the history. But no claim would stop new code in play.stet from swapping in the opening tree, or a copy that it had kept.
@@ -60,6 +73,6 @@ It's all in site/src.
 
 - **rules/** has no drawing. Start with joint.stet, which has the signal, and laws.stet, which says what any change must keep. garden.stet passes the weeks. front.stet finds how far each wire is filled, gardener.stet chooses the routine jobs, and repair.stet takes over where those can't go on.
 - **scene/** draws. pose.stet follows the rules' whole joints smoothly, and there are no images, since each shape is cut out of a quad by its shader.
-- **The rest** is the page: play.stet has the state, hand.stet and aim.stet the pointer, and words.stet the hints.
+- **The rest** is the page: play.stet has the state, hand.stet and aim.stet the pointer, cursor.stet the arrow keys, and words.stet the hints.
 
 The page uses Stet's look, icons, dialog, tooltips, toasts and shortcuts, with extra/undo and extra/gestures. It leaves extra/zoomable, which moves an element, since here the GPU has to redraw the garden at each zoom.
