@@ -8,7 +8,7 @@ The page opens on a ladder that the head gardener has tended for five years. Wat
 - **Drag a green shoot onto a wire** to tie it. The tie guides it for the rest of that summer, and it hardens in November.
 - A white ring points out the next job, and the line below says why. The head gardener will do the jobs if asked, and the line then explains only the cuts that take hardened, trained wood.
 - **With the keys,** the arrows choose wood, T tries a green shoot on each wire, and X makes the move that's shown.
-- Pause, hurry, zoom, or undo a move, which turns the calendar back too. `?` lists the keys. Nothing is saved when the page is closed.
+- Pause, hurry, zoom, undo a move, which turns the calendar back too, or redo it. `?` lists the keys.
 
 The view draws back to show any wood that outgrows the wires.
 
@@ -18,12 +18,15 @@ To run it:
     stet prove   # proves the claims
     stet test    # takes about ten minutes, since the page's tests draw in software
 
-## Open questions
+## Keeping the tree
 
-The spec doesn't settle these.
+From the visitor's first move or planting, the browser keeps their garden, and keeps up with every move, week, Undo and Redo. The page then opens on it, in the week that it was left, with time stopped, the head gardener dismissed, and nothing to undo or redo. Someone who has only watched gets the opening tree, and watching it never replaces a kept garden.
 
-- **Should a tree outlast the page?** A reload loses it without warning, and shows the opening tree.
-- **Should there be a Redo?** Undo drops all the years since the visitor's last move, and undoing a planting drops that tree for good. Only the last 50 moves can be undone.
+- **One garden is kept.** With two tabs, it's the one that changed last. Neither tab's tree changes because of the other.
+- If what's kept can't be read, or breaks the rules below, the page says so and shows the opening tree.
+- If the browser won't keep the garden, the page says so once, and play goes on.
+
+Undo goes back to just before the visitor's last move or planting, for the last 50 of them. Redo brings back the garden as it stood when Undo was pressed, until the next move or planting. Passing weeks and the head gardener's jobs don't end that. Both end any preview, stop time and dismiss the head gardener. Only planting, Undo, Redo and opening the page swap the garden for another, and none of them is praised for filling every wire.
 
 ## How the tree works
 
