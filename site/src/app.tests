@@ -310,6 +310,23 @@ test "leaves and pears follow the blossom, the pears go into the basket, and the
   expect spurs.all(at => not is_green(color(tab, at + vec2(0.03, 0.06))))
 }
 
+test "the basket holds the harvest after a cut is undone" {
+  set_time_limit(1h)
+  tab = open_garden()
+  tab.click("Hurry")
+  wait(11s)
+  tab.click("Pause")
+  expect text(tab, ".date") == "November, year 6"
+  expect text(tab, ".score") == "Ladder 100% filled · 201 pears picked"
+
+  click_at(tab, vec2(1, 0.56))
+  expect not text(tab, ".score").starts_with("Ladder 100%")
+  tab.click("Undo")
+  expect text(tab, ".headline") == "The harvest is 78 pears, weighing 15.6 kg."
+  look(tab)
+  expect is_gold(color(tab, vec2(2.1, 0)))
+}
+
 test "the signal is drawn from the tip down, and is gone from a stem that has lost its tip" {
   set_time_limit(15m)
   tab = open_garden()
