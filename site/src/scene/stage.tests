@@ -1,7 +1,8 @@
-import ../rules/calendar { harvest, weeks_per_year }
+import ../rules/calendar { harvest, midwinter, weeks_per_year }
 import ../rules/garden { Garden }
 import ../rules/gardener
 import ../rules/limbs { lay_out }
+import ../rules/pattern { Pattern }
 
 fn pears_shown(stage: Stage) -> Int {
   var shown = Cast {}, lights = List<Mark>()
@@ -21,5 +22,47 @@ test "no cut takes picked pears out of the basket" (seed: u16, joint: u8, frames
     stage.pass_time(F32(harvest + 4), 1, 0.005, 0)
     stage.follow(lay_out(garden.tree.trunk), Elapsed { seconds: 1, weeks: 0 })
     expect pears_shown(stage) == garden.last_crop.pears
+  }
+}
+
+fn pears_in_basket(stage: Stage) -> Int {
+  var shown = Cast {}, lights = List<Mark>()
+  stage.add_to(edit shown, edit lights)
+  shown.pears.count(pear => pear.opacity > 0 and (pear.stalk - vec2(2.1, 0.1)).length() < 0.3)
+}
+
+// `swap` is how Undo and Redo show a garden, and `open` is how a page that has just loaded does.
+type Event = week | cut(u8) | swap | open
+type Events = List<Event> where it.size <= 12
+
+test "the basket holds that year's crop and no other, however the week was come to" (
+  pattern: Pattern,
+  seed: u16,
+  events: Events,
+) {
+  set_time_limit(5m)
+  var garden = Garden(pattern, seed)
+  gardener.tend(edit garden, 3 * weeks_per_year + harvest - 2)
+  var stage = Stage(lay_out(garden.tree.trunk), F32(garden.date.week))
+
+  // Pears that are watched take three weeks to be picked.
+  var is_picking = false
+  for event in List.filled(each(0, 2, 5), Event.week) + events {
+    match event {
+      :week => garden.pass_week()
+      :cut(k) => garden.make(:cut(stage.twigs[k % stage.twigs.size].id()))
+      :swap => stage.swap(lay_out(garden.tree.trunk), F32(garden.date.week))
+      :open => stage = Stage(lay_out(garden.tree.trunk), F32(garden.date.week))
+    }
+
+    week = garden.date.week
+    if week >= midwinter { return }
+    if event is :week and week == harvest { is_picking = true }
+    if event is :swap | :open or week == harvest + 3 { is_picking = false }
+
+    stage.pass_time(F32(week), 1, 0.005, 0)
+    stage.follow(lay_out(garden.tree.trunk), Elapsed { seconds: 1, weeks: 1 })
+    crop = if week < harvest { 0 } else { garden.last_crop.pears }
+    expect pears_in_basket(stage) == crop or (is_picking and pears_in_basket(stage) < crop)
   }
 }
