@@ -81,7 +81,7 @@ task animate {
     seconds = F32(min(now - last_frame, 250.0) / 1000.0)
     last_frame = now
     advance(edit stage, canvas, seconds)
-    scene.draw(canvas, hand.framing.camera(), stage, play.garden.wires, @aim, @advice)
+    scene.draw(canvas, hand.framing.camera(), stage, play.garden, @aim, @advice)
   }
 }
 

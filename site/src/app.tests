@@ -1,7 +1,6 @@
 import shading { Vec2 }
 import test_tabs { TestColor, becomes_true, css, wait }
 import ./play
-import ./rules/garden { Crop }
 import ./rules/gardener
 import ./rules/limbs { lay_out }
 import ./helpers {
@@ -292,7 +291,8 @@ test "leaves and pears follow the blossom, the pears go into the basket, and the
   // The page gets the same crop as the rules do by themselves.
   var model = play.showpiece()
   gardener.tend(edit model, 24)
-  expect model.last_crop == Crop { pears: 78, grams: 15_618 }
+  crop = model.last_crop
+  expect (crop.pears.size, crop.grams(), crop.shriveled) == (78, 15_618, 0)
   expect text(tab, ".headline") == "The harvest is 78 pears, weighing 15.6 kg."
   expect text(tab, ".score") == "Ladder 100% filled · 201 pears picked"
   shares = [model.sap.shoots, model.sap.fruit, model.sap.reserve, 0]

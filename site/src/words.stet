@@ -125,9 +125,9 @@ pub fn about_season(garden: Garden) -> Text {
 
 fn about_harvest(garden: Garden) -> Text {
   crop = garden.last_crop
-  if crop.pears > 0 {
-    kilograms = (F64(crop.grams) / 1000.0).to_fixed(1)
-    return "The harvest is {crop.pears.with_noun("pear", "pears")}, weighing {kilograms} kg."
+  if not crop.pears.is_empty() {
+    kilograms = (F64(crop.grams()) / 1000.0).to_fixed(1)
+    return "The harvest is {crop.pears.size.with_noun("pear", "pears")}, weighing {kilograms} kg."
   }
 
   if crop.shriveled > 0 { return "The pears were starved of sap, and shriveled." }

@@ -90,11 +90,11 @@ test "the harvest is described by what became of that summer's pears" (
   (grown, limbs) = (garden.tree.trunk.pears(), lay_out(garden.tree.trunk))
   if cut is some(k) { garden.make(:cut(limbs[k % 8].wood.id)) }
   left = garden.tree.trunk.pears()
-  ripe = left.count(sap => sap >= 15)
+  ripe = left.count(pear => pear.sap >= 15)
 
   garden.pass_week()
   line = about_season(garden)
   expect line.starts_with("The harvest is {ripe} pear") == (ripe > 0)
   expect line.contains("starved") == (ripe == 0 and not left.is_empty())
-  expect line.contains("cut off") == (left.is_empty() and grown.any(sap => sap > 0))
+  expect line.contains("cut off") == (left.is_empty() and grown.any(pear => pear.sap > 0))
 }

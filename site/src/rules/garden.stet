@@ -1,5 +1,6 @@
 // A tree on its wires, the date, and the year's sap. This is what moves on from week to week.
 import ./calendar { Date }
+import ./joint { Fruit }
 import ./laws
 import ./pattern { Pattern }
 import ./preview
@@ -7,7 +8,7 @@ import ./sap { Ledger }
 import ./tree { Move, Tree }
 import ./wire { Wire }
 
-pub data Crop { pears: Int = 0, grams: Int = 0, shriveled: Int = 0 }
+pub data Crop { pears: List<Fruit> = [], shriveled: Int = 0 }
 
 pub type Garden {
   pub readonly pattern: Pattern,
@@ -86,7 +87,7 @@ pub fn Garden.pass_week(edit self) {
 
   // Each crop is counted once.
   claim @pears_picked
-    == old @pears_picked + (if @date.week == calendar.harvest { @last_crop.pears } else { 0 })
+    == old @pears_picked + (if @date.week == calendar.harvest { @last_crop.pears.size } else { 0 })
 
   // No week is skipped or repeated, and each year opens a ledger with nothing given out.
   claim @date.year * 48 + @date.week == old @date.year * 48 + old @date.week + 1
@@ -111,7 +112,7 @@ pub fn Garden.pass_week(edit self) {
     }
     calendar.harvest => {
       @last_crop = crop_of(@tree.trunk.pears())
-      @pears_picked += @last_crop.pears
+      @pears_picked += @last_crop.pears.size
       @tree.pass(:harvest)
     }
     calendar.wood_hardens => @tree.pass(:autumn)
@@ -124,8 +125,10 @@ pub fn Garden.pass_week(edit self) {
 // A pear that had less sap than this shrivels, and isn't picked.
 pub const least_pear = 15
 
-// A pear that had all the sap it wanted weighs a little over 200 grams.
-fn crop_of(set: [Size]) -> Crop {
-  pears = set.filter(sap => sap >= least_pear)
-  Crop { pears: pears.size, grams: pears.sum(sap => sap * 5 / 2), shriveled: set.size - pears.size }
+fn crop_of(set: [Fruit]) -> Crop {
+  pears = set.filter(pear => pear.sap >= least_pear)
+  Crop { shriveled: set.size - pears.size, pears }
 }
+
+// A pear that had all the sap it wanted weighs a little over 200 grams.
+pub fn Crop.grams(self) -> Int { @pears.sum(pear => pear.sap * 5 / 2) }

@@ -46,6 +46,8 @@ test "a tree that's never pruned stays a size that can be drawn" {
 }
 
 test "starved pears aren't counted in the crop" {
-  expect crop_of([0, 14, 15, 90]) == Crop { pears: 2, grams: 37 + 225, shriveled: 2 }
+  set = [0, 14, 15, 90].map(sap => Fruit { id: sap, sap: Size(sap) })
+  expect crop_of(set) == Crop { pears: set[2..], shriveled: 2 }
+  expect crop_of(set).grams() == 37 + 225
   expect crop_of([]) == Crop {}
 }

@@ -16,7 +16,7 @@ test "each pattern can be filled by cuts and ties alone, and then bears fruit" {
   var garden = Garden(pattern, u16(each(0..4)))
   tend(edit garden, years_to_fill(pattern) * weeks_per_year)
   expect filled(garden) == 100
-  expect garden.last_crop.pears >= 25
+  expect garden.last_crop.pears.size >= 25
 }
 
 test "a tree that's left alone fills only its trunk's wire, and barely fruits" {
@@ -25,7 +25,7 @@ test "a tree that's left alone fills only its trunk's wire, and barely fruits" {
   expect filled(garden) == 5
   run_weeks(edit garden, 8 * weeks_per_year)
   expect filled(garden) == 5
-  expect garden.last_crop.pears < garden.tree.trunk.count() / 10
+  expect garden.last_crop.pears.size < garden.tree.trunk.count() / 10
 }
 
 test "the first job on a ladder is a cut just above the lowest wire" {
@@ -106,7 +106,7 @@ test "a trunk that's cut above the lowest tier grows back, with pears in every y
   expect filled(garden) == 25
   for _ in 0..20 {
     tend(edit garden, weeks_per_year)
-    expect garden.last_crop.pears > 0
+    expect garden.last_crop.pears.size > 0
   }
 
   expect filled(garden) == 100

@@ -221,12 +221,14 @@ pub fn Joint.count(self) -> Size {
     + (if @side is :joint(first) { first.count() } else { 0 })
 }
 
-// The sap in each pear that this joint carries.
-pub fn Joint.pears(self) -> List<Size> {
-  claim result.sum(sap => Int(sap)) == laws.sap_in_fruit(self)
+// A pear, by the joint that bore it and the sap that it has drunk.
+pub data Fruit { id: Id, sap: Size }
 
-  var pears = if @ahead is :joint(next) { next.pears() } else { List<Size>() }
+pub fn Joint.pears(self) -> List<Fruit> {
+  claim result.sum(pear => Int(pear.sap)) == laws.sap_in_fruit(self)
+
+  var pears = if @ahead is :joint(next) { next.pears() } else { List<Fruit>() }
   if @side is :joint(first) { pears.append(first.pears()) }
-  if @wood.spur is :pear(sap) { pears.push(sap) }
+  if @wood.spur is :pear(sap) { pears.push(Fruit { id: @wood.id, sap }) }
   pears
 }

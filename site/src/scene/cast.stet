@@ -1,6 +1,7 @@
 // The things that stand in front of the wall, sorted by the shader that draws them.
 import gpu
 import graphics { RenderPass }
+import ../rules/garden { Crop }
 import ../rules/wire { Wire }
 import ./blossom { Flower }
 import ./day { Day }
@@ -27,8 +28,8 @@ pub fn Cast.add_wires(edit self, wires: [Wire]) {
 // At dusk the foliage fades, so that the signal and the buds can be seen.
 fn foliage_opacity(day: Day) -> F32 { 1 - day.dusk * 0.75 }
 
-pub fn Cast.add_pears(edit self, twigs: [Twig], day: Day) {
-  for twig in twigs { pears.add_pear(edit @pears, twig, day, foliage_opacity(day)) }
+pub fn Cast.add_crop(edit self, crop: Crop, twigs: [Twig], day: Day) {
+  pears.add_crop(edit @pears, crop, twigs, day, foliage_opacity(day))
 }
 
 pub fn Cast.add_twigs(edit self, twigs: [Twig], day: Day, opacity: F32) {

@@ -4,7 +4,8 @@ import shading {
   Quad, Rgba, Vec2, direction, noise, random, saturate, sin, smoothstep, sqrt, srgb, vec2,
 }
 import ../rules/calendar
-import ../rules/garden
+import ../rules/garden { Crop, least_pear }
+import ../rules/wood { Id }
 import ./day { Day }
 import ./pose { Twig }
 import ./stems { Stem }
@@ -18,24 +19,38 @@ const basket_middle = vec2(2.1, -0.1)
 // The basket is brought out for the harvest, and taken in before the snow.
 fn basket_opacity(day: Day) -> F32 { day.during(26.5, 39.5, 1) }
 
-pub fn add_pear(edit pears: List<Pear>, twig: Twig, day: Day, opacity: F32) {
-  if twig.look.pear == 0 or day.week > 40 { return }
-  luck = random(twig.id() *% 40 +% 7)
-  hanging = Pear {
-    stalk: stems.spur_end(twig) + vec2((luck - 0.5) * 0.02, -0.02),
-    size: 0.025 + 0.0145 * sqrt(twig.look.pear),
-    swing: (luck - 0.5) * 0.35 + day.breeze(twig.to) * 0.06,
+// The pear that hangs from the joint `id`, whose spur ends `at` some place.
+fn Pear.new(id: Id, sap: F32, at: Vec2, day: Day, opacity: F32) -> Pear {
+  luck = random(id *% 40 +% 7)
+  Pear {
+    stalk: at + vec2((luck - 0.5) * 0.02, -0.02),
+    size: 0.025 + 0.0145 * sqrt(sap),
+    swing: (luck - 0.5) * 0.35 + day.breeze(at) * 0.06,
     ripeness: smoothstep(15 + luck * 3, 25 + luck * 3, day.week),
-    opacity: opacity * saturate(twig.look.pear / 4),
+    opacity: opacity * saturate(sap / 4),
   }
+}
 
-  picked = saturate(day.week - F32(calendar.harvest) - random(twig.id()) * 2)
-  if picked == 0 {
-    pears.push(hanging)
-  } else if twig.look.pear.round() < F32(garden.least_pear) {
-    pears.push(Pear { ..hanging, opacity: hanging.opacity * (1 - picked) })
-  } else {
-    pears.push(hanging.tossed(picked, twig.id(), day))
+// This goes from 0 to 1 in the week that a joint's pear is picked.
+fn picking(id: Id, day: Day) -> F32 { saturate(day.week - F32(calendar.harvest) - random(id) * 2) }
+
+// From the harvest on, a twig only has a pear that's shriveling. The rest belong to the crop.
+pub fn add_pear(edit pears: List<Pear>, twig: Twig, day: Day, opacity: F32) {
+  is_in_crop = day.week >= F32(calendar.harvest) and twig.look.pear.round() >= F32(least_pear)
+  if twig.look.pear == 0 or is_in_crop or day.week > 40 { return }
+  left = 1 - picking(twig.id(), day)
+  pears.push(Pear(twig.id(), twig.look.pear, stems.spur_end(twig), day, opacity * left))
+}
+
+// A pear that was seen to grow on one of `twigs` is picked from it. Any other is in the basket.
+pub fn add_crop(edit pears: List<Pear>, crop: Crop, twigs: [Twig], day: Day, opacity: F32) {
+  if day.week < F32(calendar.harvest) or day.week > 40 { return }
+  spurs =
+    Map.of(twigs.filter(twig => twig.look.pear > 0), twig => (twig.id(), stems.spur_end(twig)))
+  for fruit in crop.pears {
+    pear = Pear(fruit.id, F32(fruit.sap), spurs.get(fruit.id) else basket_middle, day, opacity)
+    flight = if spurs.has(fruit.id) { picking(fruit.id, day) } else { 1 }
+    pears.push(if flight == 0 { pear } else { pear.tossed(flight, fruit.id, day) })
   }
 }
 

@@ -4,8 +4,8 @@ import gpu
 import graphics { Frame, Texture }
 import shading { Camera2d, Vec2, black, direction, transparent }
 import ../aim { Aim }
+import ../rules/garden { Garden }
 import ../rules/gardener { Job }
-import ../rules/wire { Wire }
 import ./backdrop
 import ./border
 import ./cast { Cast }
@@ -21,16 +21,16 @@ pub fn draw(
   canvas: HTMLCanvasElement,
   camera: Camera2d,
   stage: Stage,
-  wires: [Wire],
+  garden: Garden,
   aim: Aim?,
   advice: Job?,
 ) {
   day = stage.day
   var cast = Cast {}, lights = List<Mark>()
-  cast.add_wires(wires)
+  cast.add_wires(garden.wires)
   border.add_to(edit cast, day, camera)
   pears.add_basket(edit cast.props, day)
-  stage.add_to(edit cast, edit lights)
+  stage.add_to(edit cast, edit lights, garden.last_crop)
   visitors.add_to(edit cast, day)
   visitors.add_snow(edit lights, day, camera)
 

@@ -1,7 +1,7 @@
 // All that the picture remembers from one frame to the next.
 import shading { Vec2, mix, saturate, smoothstep, vec2 }
 import ../aim { Aim }
-import ../rules/calendar
+import ../rules/garden { Crop }
 import ../rules/limbs { Limb }
 import ./cast { Cast }
 import ./day { Day }
@@ -15,12 +15,10 @@ data Waking { at: Vec2, seconds: F32 = 0 }
 
 const pruning_seconds: F32 = 2.2
 
-// `picked_from` has wood that was cut after this year's harvest, whose pears are in the basket.
 pub type Stage {
   pub readonly twigs: List<Twig>,
   pub readonly day: Day,
   prunings: List<Pruning> = [],
-  picked_from: List<Twig> = [],
   wakings: List<Waking> = [],
   secateurs: Secateurs = Secateurs { at: Vec2.zero() },
 }
@@ -59,14 +57,7 @@ pub fn Stage.follow(edit self, limbs: [Limb], elapsed: Elapsed) {
     }
   }
 
-  var cut_off = @twigs.filter(twig => not awake_now.has(twig.id()))
-  if @day.week < F32(calendar.harvest) {
-    @picked_from.clear()
-  } else {
-    @picked_from.extend(cut_off)
-    for edit twig in cut_off { twig.look.pear = 0 }
-  }
-
+  cut_off = @twigs.filter(twig => not awake_now.has(twig.id()))
   if not cut_off.is_empty() { @prunings.push(Pruning { twigs: cut_off }) }
   @twigs = pose.follow(@twigs, limbs, @day, elapsed)
 }
@@ -81,9 +72,9 @@ pub fn Stage.hold_secateurs(edit self, aim: Aim?, seconds: F32) {
   @secateurs.follow(goal, seconds)
 }
 
-pub fn Stage.add_to(self, edit cast: Cast, edit lights: List<Mark>) {
+pub fn Stage.add_to(self, edit cast: Cast, edit lights: List<Mark>, crop: Crop) {
   cast.add_twigs(@twigs, @day, 1)
-  cast.add_pears(@picked_from, @day)
+  cast.add_crop(crop, @twigs, @day)
   for pruning in @prunings {
     cast.add_twigs(pruning.fallen(), @day, smoothstep(pruning_seconds, 1.3, pruning.seconds))
   }

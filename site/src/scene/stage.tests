@@ -4,9 +4,9 @@ import ../rules/gardener
 import ../rules/limbs { lay_out }
 import ../rules/pattern { Pattern }
 
-fn pears_shown(stage: Stage) -> Int {
+fn pears_shown(stage: Stage, garden: Garden) -> Int {
   var shown = Cast {}, lights = List<Mark>()
-  stage.add_to(edit shown, edit lights)
+  stage.add_to(edit shown, edit lights, garden.last_crop)
   shown.pears.count(pear => pear.opacity == 1)
 }
 
@@ -15,19 +15,19 @@ test "no cut takes picked pears out of the basket" (seed: u16, joint: u8, frames
   gardener.tend(edit garden, 2 * weeks_per_year + harvest - 1)
   var stage = Stage(lay_out(garden.tree.trunk), F32(harvest + 4))
   garden.pass_week()
-  expect pears_shown(stage) == garden.last_crop.pears > 0
+  expect pears_shown(stage, garden) == garden.last_crop.pears.size > 0
 
   garden.make(:cut(stage.twigs[joint % stage.twigs.size].id()))
   for _ in 0..=frames % 4 {
     stage.pass_time(F32(harvest + 4), 1, 0.005, 0)
     stage.follow(lay_out(garden.tree.trunk), Elapsed { seconds: 1, weeks: 0 })
-    expect pears_shown(stage) == garden.last_crop.pears
+    expect pears_shown(stage, garden) == garden.last_crop.pears.size
   }
 }
 
-fn pears_in_basket(stage: Stage) -> Int {
+fn pears_in_basket(stage: Stage, garden: Garden) -> Int {
   var shown = Cast {}, lights = List<Mark>()
-  stage.add_to(edit shown, edit lights)
+  stage.add_to(edit shown, edit lights, garden.last_crop)
   shown.pears.count(pear => pear.opacity > 0 and (pear.stalk - vec2(2.1, 0.1)).length() < 0.3)
 }
 
@@ -62,7 +62,8 @@ test "the basket holds that year's crop and no other, however the week was come 
 
     stage.pass_time(F32(week), 1, 0.005, 0)
     stage.follow(lay_out(garden.tree.trunk), Elapsed { seconds: 1, weeks: 1 })
-    crop = if week < harvest { 0 } else { garden.last_crop.pears }
-    expect pears_in_basket(stage) == crop or (is_picking and pears_in_basket(stage) < crop)
+    crop = if week < harvest { 0 } else { garden.last_crop.pears.size }
+    held = pears_in_basket(stage, garden)
+    expect held == crop or (is_picking and held < crop)
   }
 }
