@@ -310,7 +310,7 @@ test "leaves and pears follow the blossom, the pears go into the basket, and the
   expect spurs.all(at => not is_green(color(tab, at + vec2(0.03, 0.06))))
 }
 
-test "the basket holds the harvest after a cut is undone" {
+test "after a cut is undone, the basket holds the harvest, and there's no praise" {
   set_time_limit(1h)
   tab = open_garden()
   tab.click("Hurry")
@@ -323,6 +323,7 @@ test "the basket holds the harvest after a cut is undone" {
   expect not text(tab, ".score").starts_with("Ladder 100%")
   tab.click("Undo")
   expect text(tab, ".headline") == "The harvest is 78 pears, weighing 15.6 kg."
+  expect not tab.is_visible("Every wire is filled, in year 6.")
   look(tab)
   expect is_gold(color(tab, vec2(2.1, 0)))
 }
