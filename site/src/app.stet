@@ -28,6 +28,10 @@ claim never uses play.make except [hand.lift, hand.confirm, commands.do_job]
 claim never uses play.let_gardener_do except [play.pass_time]
 claim never uses play.end_week except [play.pass_time]
 
+// Praise is for finishing, which only a move or the passing of time can do.
+claim never uses toasts.show except [play.praise]
+claim never uses play.praise except [play.make, play.pass_time]
+
 // Another tree uses the same numbers for other joints, so no wood is held across a swap.
 claim before play.plant(_) { hand.let_go called }
 claim before play.undo() { hand.let_go called }
@@ -60,11 +64,7 @@ task find_gpu {
 task congratulate {
   run while play.filled == 100 and not play.is_showpiece
 
-  toasts.show(
-    "Every wire is filled, in year {play.garden.date.year}.",
-    kind: :success,
-    duration: 10s,
-  )
+  play.praise()
 }
 
 task animate {

@@ -1,5 +1,6 @@
 // The state of play: the garden, the clock that moves it on, and the way back.
 import extra/undo { History }
+import widgets/toasts
 import ./rules/calendar { midwinter, weeks_per_year }
 import ./rules/garden { Garden }
 import ./rules/gardener { Job, Reason }
@@ -88,6 +89,10 @@ fn start_over() {
   @weeks_to_explain = 0
   @pace = :waiting
   @is_tended = false
+}
+
+pub fn praise() {
+  toasts.show("Every wire is filled, in year {@garden.date.year}.", kind: :success, duration: 10s)
 }
 
 pub fn set_pace(chosen: Pace) { @pace = chosen }
