@@ -61,12 +61,6 @@ task find_gpu {
   }
 }
 
-task congratulate {
-  run while play.filled == 100 and not play.is_showpiece
-
-  play.praise()
-}
-
 task animate {
   run while @has_gpu == true and @screen is some(canvas)
 

@@ -73,8 +73,10 @@ pub fn make(move: Move) {
   claim identical(@garden.tree, preview.of(old @garden.tree, move).tree)
   claim @garden.date == old @garden.date and @garden.sap == old @garden.sap
 
+  was_filled = @filled
   @history.record(@garden)
   @garden.make(move)
+  praise(was_filled)
   if @pace is :waiting { @pace = :steady }
 }
 
@@ -91,7 +93,9 @@ fn start_over() {
   @is_tended = false
 }
 
-pub fn praise() {
+// `was_filled` is the score before a move, or before some time passed.
+fn praise(was_filled: Int) {
+  if was_filled == 100 or @filled < 100 or @is_showpiece { return }
   toasts.show("Every wire is filled, in year {@garden.date.year}.", kind: :success, duration: 10s)
 }
 
@@ -137,7 +141,7 @@ pub fn pass_time(seconds: F32) -> F32 {
   claim if not old @is_tended { Garden.make never called }
 
   weeks = seconds * weeks_per_second()
-  is_helped = @is_tended
+  (is_helped, was_filled) = (@is_tended, @filled)
   var left = weeks
   loop {
     next_stop: F32 = if @week_part < 0.5 { 0.5 } else { 1 }
@@ -150,5 +154,6 @@ pub fn pass_time(seconds: F32) -> F32 {
   }
 
   @week_part += left
+  praise(was_filled)
   weeks
 }
