@@ -67,3 +67,6 @@ pub fn is_brick(c: TestColor) -> Bool { c.r > 130 and c.r > c.g > c.b > 60 }
 pub fn is_bark(c: TestColor) -> Bool { c.r < 125 and c.r > c.g >= c.b and c.g < 85 }
 
 pub fn is_green(c: TestColor) -> Bool { c.g > c.r + 15 and c.g > c.b + 30 }
+
+// The date, the score and the shares of sap.
+pub fn figures(tab: BrowserTab) -> Text { text(tab, ".date, .score, .sap dd") }

@@ -1,0 +1,60 @@
+// These tabs have no GPU, so they get no frames, and time stays stopped whatever is pressed.
+import test_tabs { BrowserTab, open_tab, role }
+import ./helpers { figures }
+
+with test_tabs
+
+test "showing and hiding the signal leaves the garden as it was" {
+  tab = open_tab("/")
+  for button in ["Fan", "Signal", "Signal"] { tab.click(button) }
+  expect figures(tab) == "March, year 1 | Fan 5% filled · 0 pears picked | 0 | 0 | 0 | 4,128"
+}
+
+// The buttons are read from the screen and every letter is tried, so that new ones are covered too.
+fn idle_buttons(tab: BrowserTab) -> List<Text> {
+  var labels = List<Text>()
+  for part in tab.screen().split('[').list()[1..] {
+    button = part.cut(']').0
+    if not button.ends_with(", disabled") { labels.push(button.cut(',').0) }
+  }
+
+  labels.filter(label => label is not "Ladder" | "Fan" | "Lattice" | "Undo" | "Redo")
+}
+
+fn idle_keys() -> List<Text> {
+  var keys: List<Text> = ["up", "down", "left", "right", "shift+z", "escape", "?", "escape"]
+  for letter in "abcdefghiklmnopqrstuvwyz".chars { keys.push("{letter}") }
+  keys
+}
+
+type Press = button(u8) | key(u8)
+type Presses = List<Press> where it.size <= 12
+
+fn expect_no_change(presses: [Press]) {
+  tab = open_tab("/")
+  tab.click("Fan")
+  tab.press("j")
+  was = figures(tab)
+  for press in presses {
+    (buttons, keys) = (idle_buttons(tab), idle_keys())
+    match press {
+      :button(k) => tab.click(role(:button, buttons[k % buttons.size]))
+      :key(k) => tab.press(keys[k % keys.size])
+    }
+
+    expect figures(tab) == was
+  }
+}
+
+test "no button or key changes the garden, but for a move, a planting, Undo or Redo" (
+  presses: Presses,
+) {
+  set_time_limit(10m)
+  expect_no_change(presses)
+}
+
+test "nor does any of them when it's turned on and off again" {
+  set_time_limit(5m)
+  twice = List.filled_by(2 * idle_keys().size, k => u8(k / 2))
+  expect_no_change(twice.map(k => Press.key(k)) + twice.map(k => Press.button(k)))
+}
