@@ -12,6 +12,7 @@ import ./hand
 import ./hint { Hint }
 import ./panels { Almanac, SapLedger }
 import ./play
+import ./plot
 import ./rules/garden { Garden }
 import ./scene/pose { Elapsed }
 import ./scene/scene
@@ -19,29 +20,36 @@ import ./scene/stage { Stage }
 import ./toolbar { Toolbar }
 
 // The garden changes only by a move or a week, which keep its laws, or else is swapped for another.
-// These cover every handler and task, and play.stet says what each function here does.
-claim never uses Garden.make except [play.make, play.let_gardener_do, play.showpiece]
-claim never uses Garden.pass_week except [play.end_week, play.showpiece]
-claim never uses Garden.new except [play.plant, play.showpiece]
-claim never uses History.undo except [play.undo]
+// These cover every handler and task, and plot.stet and play.stet say what each function here does.
+claim never uses Garden.make except [plot.make, plot.tend, plot.showpiece]
+claim never uses Garden.pass_week except [plot.pass_week, plot.showpiece]
+claim never uses Garden.new except [plot.plant, plot.showpiece]
+claim never uses History.undo except [plot.undo]
+claim never uses plot.make except [play.make]
 claim never uses play.make except [hand.lift, hand.confirm, commands.do_job]
+claim never uses plot.tend except [play.let_gardener_do]
 claim never uses play.let_gardener_do except [play.pass_time]
+claim never uses plot.pass_week except [play.end_week]
 claim never uses play.end_week except [play.pass_time]
+
+// Only a button or a key swaps the garden, and `obey` says which.
+claim never uses plot.plant except [commands.obey]
+claim never uses plot.undo except [commands.obey]
 
 // Praise is for finishing, which only a move or the passing of time can do.
 claim never uses toasts.show except [play.praise]
 claim never uses play.praise except [play.make, play.pass_time]
 
 // Another tree uses the same numbers for other joints, so no wood is held across a swap.
-claim before play.plant(_) { hand.let_go called }
-claim before play.undo() { hand.let_go called }
+claim before plot.plant(_) { hand.let_go called }
+claim before plot.undo() { hand.let_go called }
 
 var screen: HTMLCanvasElement? = none
 var has_gpu: Bool? = none
 
 // The visitor's own aim comes first, and otherwise the head gardener's is shown.
 live aim = if hand.aim is none and play.is_tended and play.job is some(job) {
-  aiming.of_move(play.garden, play.limbs, job.move)
+  aiming.of_move(plot.garden, play.limbs, job.move)
 } else {
   hand.aim
 }
@@ -75,14 +83,14 @@ task animate {
     seconds = F32(min(now - last_frame, 250.0) / 1000.0)
     last_frame = now
     advance(edit stage, canvas, seconds)
-    scene.draw(canvas, hand.framing.camera(), stage, play.garden, @aim, @advice)
+    scene.draw(canvas, hand.framing.camera(), stage, plot.garden, @aim, @advice)
   }
 }
 
 fn advance(edit stage: Stage, canvas: HTMLCanvasElement, seconds: F32) {
   // A frame never swaps the garden.
-  claim never uses play.plant
-  claim never uses play.undo
+  claim never uses plot.plant
+  claim never uses plot.undo
 
   graphics.resize_to_display(canvas)
   hand.fit_view(vec2(F32(canvas.client_width), F32(canvas.client_height)), seconds)

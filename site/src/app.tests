@@ -1,6 +1,6 @@
 import shading { Vec2 }
 import test_tabs { TestColor, becomes_true, css, wait }
-import ./play
+import ./plot
 import ./rules/gardener
 import ./rules/limbs { lay_out }
 import ./helpers {
@@ -176,7 +176,7 @@ test "the line below says why trained wood must go, and for long enough if the g
   tab.click("Head gardener")
 
   // This takes the second tier on the left, where no bud is due to wake for years.
-  tier = lay_out(play.showpiece().tree.trunk).filter(limb => limb.wood.tie?.id == 4)
+  tier = lay_out(plot.showpiece().tree.trunk).filter(limb => limb.wood.tie?.id == 4)
   click_at(tab, tier[0].middle())
   why = "Its signal keeps asleep a bud that the bare wire needs. The branch will grow back."
   expect text(tab, ".headline") == "Shorten the trained branch at the ring."
@@ -232,7 +232,7 @@ fn is_gold(c: TestColor) -> Bool { c.r > 190 and c.g > 130 and c.b < c.r - 120 }
 // The ends of the joints that have spurs on the lowest tier of the first tree, and of those that
 // have none and no neighbor with one.
 fn spurs_and_gaps() -> (List<Vec2>, List<Vec2>) {
-  tier = lay_out(play.showpiece().tree.trunk).filter(limb => {
+  tier = lay_out(plot.showpiece().tree.trunk).filter(limb => {
     limb.wood.is_hard and (limb.to.y - 0.56).abs() < 0.03 and limb.to.x.abs() > 0.3
   })
 
@@ -289,7 +289,7 @@ test "leaves and pears follow the blossom, the pears go into the basket, and the
   look(tab)
 
   // The page gets the same crop as the rules do by themselves.
-  var model = play.showpiece()
+  var model = plot.showpiece()
   gardener.tend(edit model, 24)
   crop = model.last_crop
   expect (crop.pears.size, crop.grams(), crop.shriveled) == (78, 15_618, 0)

@@ -4,16 +4,18 @@ import widgets/shortcuts { Command, Listener }
 import ./cursor { Step }
 import ./hand
 import ./play { Pace }
+import ./plot
 import ./rules/pattern { Pattern }
 
-type Order =
+pub type Order =
   | step(Step)
   | confirm
   | zoom_in
   | zoom_out
   | pause
-  | hurry
+  | pace(Pace)
   | do_job
+  | plant(Pattern)
   | undo
   | signal
   | gardener
@@ -33,7 +35,7 @@ live commands: List<Command<Order>> = [
   Command { id: :zoom_in, label: "Zoom in", keys: "z" },
   Command { id: :zoom_out, label: "Zoom out", keys: "shift+z" },
   Command { id: :pause, label: "Pause or play", keys: "p" },
-  Command { id: :hurry, label: "Hurry", keys: "h" },
+  Command { id: :pace(:fast), label: "Hurry", keys: "h" },
   Command { id: :do_job, label: "Do the job that’s ringed", keys: "j" },
   Command { id: :undo, label: "Go back to before your last move", keys: "mod+z" },
   Command { id: :signal, label: "Show or hide the signal", keys: "s" },
@@ -42,41 +44,51 @@ live commands: List<Command<Order>> = [
   Command { id: :help, label: "Show this help", keys: "?" },
 ]
 
-pub fn press(event: KeyEvent) {
-  order = @listener.press(event, @commands) else return
+pub fn press(event: KeyEvent) { obey(@listener.press(event, @commands) else return) }
+
+// Every button and key comes here.
+pub fn obey(order: Order) {
+  // The garden is swapped only when the visitor asks for that.
+  claim before plot.plant(pattern) { order == :plant(pattern) }
+  claim before plot.undo() { order is :undo }
+
+  // Any order that isn't a swap or a move leaves the garden just as it was.
+  claim order is :plant(_) | :undo | :confirm | :do_job or identical(plot.garden, old plot.garden)
+
   match order {
     :step(way) => hand.step(way)
     :confirm => hand.confirm()
     :zoom_in => hand.zoom(2)
     :zoom_out => hand.zoom(0.5)
     :pause => set_pace(if play.pace.rate == 0 { :steady } else { :paused })
-    :hurry => set_pace(:fast)
+    :pace(pace) => set_pace(pace)
     :do_job => do_job()
+    :plant(pattern) => plant(pattern)
     :undo => undo()
     :signal => play.toggle_signal()
     :gardener => toggle_gardener()
     :let_go => hand.let_go()
-    :help => open_help()
+    :help => @shows_help = true
   }
 }
 
-pub fn plant(pattern: Pattern) {
+fn plant(pattern: Pattern) {
   hand.let_go()
   play.plant(pattern)
 }
 
-pub fn undo() {
+fn undo() {
   hand.let_go()
   play.undo()
 }
 
 // A choice by tap or key stops the calendar, so each way of asking to go on has to end it.
-pub fn set_pace(pace: Pace) {
+fn set_pace(pace: Pace) {
   if pace.rate > 0 { hand.forget_choice() }
   play.set_pace(pace)
 }
 
-pub fn toggle_gardener() {
+fn toggle_gardener() {
   if not play.is_tended { hand.forget_choice() }
   play.toggle_gardener()
 }
@@ -86,8 +98,6 @@ fn do_job() {
   hand.forget_choice()
   play.make(job.move)
 }
-
-pub fn open_help() { @shows_help = true }
 
 pub view Help() {
   if @shows_help {

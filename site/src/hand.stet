@@ -5,6 +5,7 @@ import extra/gestures
 import ./aim as aiming { Aim }
 import ./cursor { Step }
 import ./play
+import ./plot
 import ./rules/tree { Move }
 import ./rules/wood { Id }
 import ./scene/framing { Framing }
@@ -47,13 +48,13 @@ fn joint_under(pixel: Vec2?) -> Id? {
 }
 
 fn current_aim() -> Aim? {
-  if @is_keyed { return aiming.of_move(play.garden, play.limbs, try @keyed) }
+  if @is_keyed { return aiming.of_move(plot.garden, play.limbs, try @keyed) }
   id = try @chosen
   if @dragged_to is some(pixel) {
-    return aiming.of_drag(play.garden, play.limbs, id, @framing.place_under(pixel))
+    return aiming.of_drag(plot.garden, play.limbs, id, @framing.place_under(pixel))
   }
 
-  aiming.of_move(play.garden, play.limbs, :cut(id))
+  aiming.of_move(plot.garden, play.limbs, :cut(id))
 }
 
 // Time stops while wood is held, and crawls while it's being looked at.
@@ -164,7 +165,7 @@ pub fn leave() { (@pointer, @cut_at) = (none, none) }
 pub fn step(way: Step) {
   if @grip is not none { return }
   if @aim is some(shown) and shown.move is some(offered) {
-    @keyed = cursor.step(play.limbs, play.garden.wires, offered, shown.place, way)
+    @keyed = cursor.step(play.limbs, plot.garden.wires, offered, shown.place, way)
   } else {
     @keyed = :cut(aiming.joint_at(play.limbs, play.job?.at else Vec2.zero(), 1) else return)
   }

@@ -1,6 +1,7 @@
 // The line above the toolbar, which says whatever is most useful now.
 import ./hand
 import ./play
+import ./plot
 import ./words { Note }
 
 const greeting = "Train a pear tree flat against the wall, with only cuts and ties."
@@ -23,9 +24,9 @@ fn current_note() -> Note {
   if play.advice is some(:await_bud(forecast)) { return words.about_waiting(forecast) }
 
   if play.is_tended {
-    is_greeting = play.is_showpiece and play.garden.date.is_growing()
+    is_greeting = play.is_showpiece and plot.garden.date.is_growing()
     return Note {
-      headline: if is_greeting { greeting } else { words.about_season(play.garden) },
+      headline: if is_greeting { greeting } else { words.about_season(plot.garden) },
       detail: "The head gardener is at work. Point at a branch to see what a cut would wake, or plant your own tree.",
     }
   }
@@ -35,7 +36,7 @@ fn current_note() -> Note {
   }
 
   Note {
-    headline: words.about_season(play.garden),
+    headline: words.about_season(plot.garden),
     detail: if play.pace.rate == 0 {
       "Time is stopped until you press Play."
     } else {

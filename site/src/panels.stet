@@ -1,9 +1,10 @@
 // The date and the year's sap, which sit in the sky.
 import ./play
+import ./plot
 import ./rules/calendar { weeks_per_year }
 
 pub view Almanac() {
-  live date = play.garden.date
+  live date = plot.garden.date
 
   <header class="panel almanac">
     <h1>"Pear Tree on Wires"</h1>
@@ -12,13 +13,13 @@ pub view Almanac() {
       <span style.left="{@date.week * 100 / weeks_per_year}%"></span>
     </div>
     <p class="score">
-      "{play.garden.pattern.title} {play.filled}% filled · {play.garden.pears_picked.with_noun("pear", "pears")} picked"
+      "{plot.garden.pattern.title} {play.filled}% filled · {plot.garden.pears_picked.with_noun("pear", "pears")} picked"
     </p>
   </header>
 }
 
 pub view SapLedger() {
-  live sap = play.garden.sap
+  live sap = plot.garden.sap
   live shares = [
     ("Shoots", @sap.shoots),
     ("Fruit", @sap.fruit),

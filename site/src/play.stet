@@ -1,7 +1,7 @@
-// The state of play: the garden, the clock that moves it on, and the way back.
-import extra/undo { History }
+// The state of play: the clock that moves the garden on, and who is tending it.
 import widgets/toasts
-import ./rules/calendar { midwinter, weeks_per_year }
+import ./plot
+import ./rules/calendar { midwinter }
 import ./rules/garden { Garden }
 import ./rules/gardener { Job, Reason }
 import ./rules/laws
@@ -18,7 +18,6 @@ pub table Pace | rate: F32 {
   fast         | 3.0
 }
 
-pub var garden = showpiece()
 pub var pace = Pace.steady
 pub var shows_signal = false
 
@@ -35,11 +34,9 @@ var week_part: F32 = 0
 var last_sacrifice: Reason? = none
 var weeks_to_explain = 0
 
-var history = History<Garden>.new(max_steps: 50)
-
-pub live limbs = lay_out(@garden.tree.trunk)
-pub live filled = percent_filled(@garden.wires, @limbs)
-pub live advice = gardener.advise(@garden)
+pub live limbs = lay_out(plot.garden.tree.trunk)
+pub live filled = percent_filled(plot.garden.wires, @limbs)
+pub live advice = gardener.advise(plot.garden)
 pub live job = if @advice is some(:job(next)) { some(next) } else { none }
 
 pub live sacrifice = if @job is some(next) and next.costs_trained_wood(@limbs) {
@@ -51,38 +48,24 @@ pub live sacrifice = if @job is some(next) and next.costs_trained_wood(@limbs) {
 }
 
 pub live is_showpiece = @swaps == 0
-pub live can_undo = @history.can_undo()
-
-// The first thing that a visitor sees is a ladder in blossom, after five years of care.
-pub fn showpiece() -> Garden {
-  var shown = Garden(:ladder, 4)
-  gardener.tend(edit shown, 5 * weeks_per_year + 5)
-  shown
-}
-
-// The prover asks for a garden that keeps its type's claims, before it will reason about the var.
-pub spec fn some_garden() -> Garden { Garden(:ladder, 0) }
 
 pub fn plant(pattern: Pattern) {
-  @history.record(@garden)
-  @garden = Garden(pattern, u16(Random.below(10_000)))
+  plot.plant(pattern)
   start_over()
 }
 
 pub fn make(move: Move) {
-  claim identical(@garden.tree, preview.of(old @garden.tree, move).tree)
-  claim @garden.date == old @garden.date and @garden.sap == old @garden.sap
+  claim before plot.make(made) { identical(made, move) }
+  claim plot.make.calls.size == 1
 
   was_filled = @filled
-  @history.record(@garden)
-  @garden.make(move)
+  plot.make(move)
   praise(was_filled)
   if @pace is :waiting { @pace = :steady }
 }
 
-// Turns the calendar back to just before the last move, so that it can be thought about again.
 pub fn undo() {
-  if @history.undo(edit @garden) { start_over() }
+  if plot.undo() { start_over() }
 }
 
 fn start_over() {
@@ -96,7 +79,11 @@ fn start_over() {
 // `was_filled` is the score before a move, or before some time passed.
 fn praise(was_filled: Int) {
   if was_filled == 100 or @filled < 100 or @is_showpiece { return }
-  toasts.show("Every wire is filled, in year {@garden.date.year}.", kind: :success, duration: 10s)
+  toasts.show(
+    "Every wire is filled, in year {plot.garden.date.year}.",
+    kind: :success,
+    duration: 10s,
+  )
 }
 
 pub fn set_pace(chosen: Pace) { @pace = chosen }
@@ -108,28 +95,27 @@ pub fn toggle_gardener() {
   if @is_tended and @pace is :waiting { @pace = :steady }
 }
 
-pub fn week() -> F32 { F32(@garden.date.week) + @week_part }
+pub fn week() -> F32 { F32(plot.garden.date.week) + @week_part }
 
 // Little happens in midwinter, so it's hurried through.
 fn weeks_per_second() -> F32 {
-  @pace.rate * (if @garden.date.week >= midwinter { 1.7 } else { 0.85 })
+  @pace.rate * (if plot.garden.date.week >= midwinter { 1.7 } else { 0.85 })
 }
 
-// These moves aren't recorded, since Undo is for the visitor's own.
 fn let_gardener_do(next: Job) {
-  claim identical(@garden.tree, preview.of(old @garden.tree, next.move).tree)
+  claim identical(plot.garden.tree, preview.of(old plot.garden.tree, next.move).tree)
 
   if next.costs_trained_wood(@limbs) { (@last_sacrifice, @weeks_to_explain) = (next.reason, 6) }
-  @garden.make(next.move)
+  plot.tend(next.move)
 }
 
 fn end_week() {
-  spec was = old @garden.tree.trunk
-  claim laws.keeps_all_wood(was, @garden.tree.trunk)
-    and laws.wood_stays_put(was, @garden.tree.trunk)
-  claim laws.buds_wake_by_signal(was, @garden.tree.trunk)
+  spec was = old plot.garden.tree.trunk
+  claim laws.keeps_all_wood(was, plot.garden.tree.trunk)
+    and laws.wood_stays_put(was, plot.garden.tree.trunk)
+  claim laws.buds_wake_by_signal(was, plot.garden.tree.trunk)
 
-  @garden.pass_week()
+  plot.pass_week()
   if @weeks_to_explain > 0 { @weeks_to_explain -= 1 }
   @week_part = 0
 }

@@ -1,7 +1,8 @@
 // The buttons along the bottom of the window.
 import icons { Drawing, Icon }
-import ./commands
+import ./commands { obey }
 import ./play { Pace }
+import ./plot
 import ./rules/pattern { Pattern }
 
 pub view Toolbar() {
@@ -9,7 +10,7 @@ pub view Toolbar() {
     <div class="panel tools" role="group" aria-label="Plant a new tree">
       <span class="wide-only">"Plant a"</span>
       for pattern in Pattern.all {
-        <button class="ghost" data-tip={pattern.about} on.click={commands.plant(pattern)}>
+        <button class="ghost" data-tip={pattern.about} on.click={obey(:plant(pattern))}>
           <Sketch pattern={pattern}/>
           {pattern.title}
         </button>
@@ -23,8 +24,8 @@ pub view Toolbar() {
         class="ghost icon"
         aria-label="Undo"
         data-tip="Go back to before your last move"
-        disabled={not play.can_undo}
-        on.click={commands.undo()}
+        disabled={not plot.can_undo}
+        on.click={obey(:undo)}
       >
         <Icon name={icons.undo_2}/>
       </button>
@@ -34,7 +35,7 @@ pub view Toolbar() {
         class="ghost"
         aria-pressed={play.shows_signal}
         data-tip="See what keeps the buds asleep"
-        on.click={play.toggle_signal()}
+        on.click={obey(:signal)}
       >
         <Icon name={icons.sparkles}/>
         "Signal"
@@ -43,17 +44,12 @@ pub view Toolbar() {
         class="ghost"
         aria-pressed={play.is_tended}
         data-tip="Have the cutting and tying done for you"
-        on.click={commands.toggle_gardener()}
+        on.click={obey(:gardener)}
       >
         <Icon name={icons.scissors}/>
         "Head gardener"
       </button>
-      <button
-        class="ghost icon"
-        aria-label="Help"
-        data-tip="How it works"
-        on.click={commands.open_help()}
-      >
+      <button class="ghost icon" aria-label="Help" data-tip="How it works" on.click={obey(:help)}>
         <Icon name={icons.circle_question_mark}/>
       </button>
     </div>
@@ -66,7 +62,7 @@ view PaceButton(pace: Pace, label: Str, icon: Drawing) {
     aria-label={label}
     data-tip={label}
     aria-pressed={play.pace.rate == pace.rate}
-    on.click={commands.set_pace(pace)}
+    on.click={obey(:pace(pace))}
   >
     <Icon name={icon}/>
   </button>

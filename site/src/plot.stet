@@ -1,0 +1,46 @@
+// The garden that's on show, and the way back. Only this file can write them, so these functions
+// are all the ways that a garden can change or be swapped, and app.stet says who may call each.
+import extra/undo { History }
+import ./rules/calendar { weeks_per_year }
+import ./rules/garden { Garden }
+import ./rules/gardener
+import ./rules/pattern { Pattern }
+import ./rules/preview
+import ./rules/tree { Move }
+
+pub var garden = showpiece()
+
+var history = History<Garden>.new(max_steps: 50)
+
+pub live can_undo = @history.can_undo()
+
+// The first thing that a visitor sees is a ladder in blossom, after five years of care.
+pub fn showpiece() -> Garden {
+  var shown = Garden(:ladder, 4)
+  gardener.tend(edit shown, 5 * weeks_per_year + 5)
+  shown
+}
+
+// The prover asks for a garden that keeps its type's claims, before it will reason about the var.
+pub spec fn some_garden() -> Garden { Garden(:ladder, 0) }
+
+pub fn make(move: Move) {
+  claim identical(@garden.tree, preview.of(old @garden.tree, move).tree)
+  claim @garden.date == old @garden.date and @garden.sap == old @garden.sap
+
+  @history.record(@garden)
+  @garden.make(move)
+}
+
+// The head gardener's moves aren't recorded, since Undo is for the visitor's own.
+pub fn tend(move: Move) { @garden.make(move) }
+
+pub fn pass_week() { @garden.pass_week() }
+
+pub fn plant(pattern: Pattern) {
+  @history.record(@garden)
+  @garden = Garden(pattern, u16(Random.below(10_000)))
+}
+
+// Turns the calendar back to just before the last move. Returns false if there was none.
+pub fn undo() -> Bool { @history.undo(edit @garden) }
