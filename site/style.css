@@ -106,3 +106,12 @@ canvas.aiming { cursor: pointer; }
   .tools > span, .sketch { display: none; }
   .tools button:not(.icon) { padding-inline: 6px; }
 }
+
+/* The five buttons for time squeeze together, so that they don't start another row. */
+@media (max-width: 890px) {
+  .time { gap: 0; }
+  .time button { min-width: 0; width: 26px; }
+}
+@media (max-width: 890px) and (pointer: coarse) {
+  .time button { width: 36px; }
+}

@@ -25,6 +25,7 @@ claim never uses Garden.make except [plot.make, plot.tend, plot.showpiece]
 claim never uses Garden.pass_week except [plot.pass_week, plot.showpiece]
 claim never uses Garden.new except [plot.plant, plot.showpiece]
 claim never uses History.undo except [plot.undo]
+claim never uses History.redo except [plot.redo]
 claim never uses plot.make except [play.make]
 claim never uses play.make except [hand.lift, hand.confirm, commands.do_job]
 claim never uses plot.tend except [play.let_gardener_do]
@@ -35,6 +36,7 @@ claim never uses play.end_week except [play.pass_time]
 // Only a button or a key swaps the garden, and `obey` says which.
 claim never uses plot.plant except [commands.obey]
 claim never uses plot.undo except [commands.obey]
+claim never uses plot.redo except [commands.obey]
 
 // Praise is for finishing, which only a move or the passing of time can do.
 claim never uses toasts.show except [play.praise]
@@ -43,6 +45,7 @@ claim never uses play.praise except [play.make, play.pass_time]
 // Another tree uses the same numbers for other joints, so no wood is held across a swap.
 claim before plot.plant(_) { hand.let_go called }
 claim before plot.undo() { hand.let_go called }
+claim before plot.redo() { hand.let_go called }
 
 var screen: HTMLCanvasElement? = none
 var has_gpu: Bool? = none
@@ -91,6 +94,7 @@ fn advance(edit stage: Stage, canvas: HTMLCanvasElement, seconds: F32) {
   // A frame never swaps the garden.
   claim never uses plot.plant
   claim never uses plot.undo
+  claim never uses plot.redo
 
   graphics.resize_to_display(canvas)
   hand.fit_view(vec2(F32(canvas.client_width), F32(canvas.client_height)), seconds)

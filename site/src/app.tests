@@ -440,6 +440,24 @@ test "every phone, either way up, shows why a job is wanted, and covers no wire 
   }
 }
 
+// A finger's buttons are the larger. Each row of them is 44 pixels high, or 50 on an upright phone.
+test "the toolbar takes one row on a phone on its side, and no more than three on an upright one" {
+  set_time_limit(15m)
+  tab = open_garden(by_touch: true)
+  for (width, height, tallest) in [
+    (592, 360, 44), (640, 360, 44), (844, 390, 44), (852, 393, 44), (896, 414, 44), (568, 320, 94),
+    (360, 512, 94), (320, 568, 162), (390, 844, 162), (480, 854, 106),
+  ] {
+    tab.resize(width, height)
+    expect tab.bounding_box(css(".toolbar")).height <= F64(tallest)
+    for button in tab.bounding_boxes(css(".toolbar button")) {
+      expect button.x >= 0 and button.x + button.width <= F64(width)
+    }
+
+    expect tab.bounding_box("Redo").width >= 36
+  }
+}
+
 test "a pattern that's finished is praised" {
   set_time_limit(15m)
   tab = open_garden()

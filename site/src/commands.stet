@@ -17,6 +17,7 @@ pub type Order =
   | do_job
   | plant(Pattern)
   | undo
+  | redo
   | signal
   | gardener
   | let_go
@@ -38,6 +39,7 @@ live commands: List<Command<Order>> = [
   Command { id: :pace(:fast), label: "Hurry", keys: "h" },
   Command { id: :do_job, label: "Do the job that’s ringed", keys: "j" },
   Command { id: :undo, label: "Go back to before your last move", keys: "mod+z" },
+  Command { id: :redo, label: "Redo what you undid", keys: "mod+shift+z" },
   Command { id: :signal, label: "Show or hide the signal", keys: "s" },
   Command { id: :gardener, label: "Call or dismiss the head gardener", keys: "g" },
   Command { id: :let_go, label: "Let go of a shoot", keys: "escape" },
@@ -51,9 +53,11 @@ pub fn obey(order: Order) {
   // The garden is swapped only when the visitor asks for that.
   claim before plot.plant(pattern) { order == :plant(pattern) }
   claim before plot.undo() { order is :undo }
+  claim before plot.redo() { order is :redo }
 
   // Any order that isn't a swap or a move leaves the garden just as it was.
-  claim order is :plant(_) | :undo | :confirm | :do_job or identical(plot.garden, old plot.garden)
+  claim order is :plant(_) | :undo | :redo | :confirm | :do_job
+    or identical(plot.garden, old plot.garden)
 
   match order {
     :step(way) => hand.step(way)
@@ -65,6 +69,7 @@ pub fn obey(order: Order) {
     :do_job => do_job()
     :plant(pattern) => plant(pattern)
     :undo => undo()
+    :redo => redo()
     :signal => play.toggle_signal()
     :gardener => toggle_gardener()
     :let_go => hand.let_go()
@@ -80,6 +85,11 @@ fn plant(pattern: Pattern) {
 fn undo() {
   hand.let_go()
   play.undo()
+}
+
+fn redo() {
+  hand.let_go()
+  play.redo()
 }
 
 // A choice by tap or key stops the calendar, so each way of asking to go on has to end it.

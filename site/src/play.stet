@@ -68,6 +68,10 @@ pub fn undo() {
   if plot.undo() { start_over() }
 }
 
+pub fn redo() {
+  if plot.redo() { start_over() }
+}
+
 fn start_over() {
   @swaps += 1
   @week_part = 0

@@ -13,6 +13,7 @@ pub var garden = showpiece()
 var history = History<Garden>.new(max_steps: 50)
 
 pub live can_undo = @history.can_undo()
+pub live can_redo = @history.can_redo()
 
 // The first thing that a visitor sees is a ladder in blossom, after five years of care.
 pub fn showpiece() -> Garden {
@@ -44,3 +45,6 @@ pub fn plant(pattern: Pattern) {
 
 // Turns the calendar back to just before the last move. Returns false if there was none.
 pub fn undo() -> Bool { @history.undo(edit @garden) }
+
+// Brings back the garden that the last Undo left. Only `make` and `plant` end that offer.
+pub fn redo() -> Bool { @history.redo(edit @garden) }

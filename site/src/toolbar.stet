@@ -16,7 +16,7 @@ pub view Toolbar() {
         </button>
       }
     </div>
-    <div class="panel tools" role="group" aria-label="Time">
+    <div class="panel tools time" role="group" aria-label="Time">
       <PaceButton pace={:paused} label="Pause" icon={icons.pause}/>
       <PaceButton pace={:steady} label="Play" icon={icons.play}/>
       <PaceButton pace={:fast} label="Hurry" icon={icons.fast_forward}/>
@@ -28,6 +28,15 @@ pub view Toolbar() {
         on.click={obey(:undo)}
       >
         <Icon name={icons.undo_2}/>
+      </button>
+      <button
+        class="ghost icon"
+        aria-label="Redo"
+        data-tip="Redo what you undid"
+        disabled={not plot.can_redo}
+        on.click={obey(:redo)}
+      >
+        <Icon name={icons.redo_2}/>
       </button>
     </div>
     <div class="panel tools">

@@ -1,0 +1,88 @@
+import shading { vec2 }
+import test_tabs { css, open_tab, wait }
+import ./helpers { click_at, figures, open_garden, point, text }
+
+with test_tabs
+
+test "Redo brings back an undone planting with all its years, until the next move" {
+  set_time_limit(30m)
+  tab = open_garden()
+  tab.click("Pause")
+  ladder = figures(tab)
+  for button in ["Fan", "Head gardener", "Hurry"] { tab.click(button) }
+  wait(38s)
+  tab.click("Pause")
+  fan = figures(tab)
+  expect fan.contains("year 3 | Fan") and tab.is_disabled("Redo")
+
+  tab.click("Undo")
+  expect figures(tab) == ladder
+  for button in ["Head gardener", "Play"] { tab.click(button) }
+  wait(5s)
+  expect text(tab, ".date") == "May, year 6"
+  later = figures(tab)
+
+  // Time stops, and the head gardener goes.
+  tab.click("Redo")
+  wait(3s)
+  expect figures(tab) == fan and tab.attribute("Head gardener", "aria-pressed") == "false"
+
+  tab.click("Undo")
+  expect figures(tab) == later and tab.is_enabled("Redo")
+  click_at(tab, vec2(0, 0.3))
+  expect tab.is_disabled("Redo")
+}
+
+test "the key for Redo is in the help, and lets go of wood that's held" {
+  set_time_limit(15m)
+  tab = open_garden()
+  tab.click("Ladder")
+  for key in ["j", "ctrl+z"] { tab.press(key) }
+  point(tab, vec2(0, 0.3))
+  tab.pointer_down()
+  expect text(tab, ".headline").starts_with("A cut here takes")
+  tab.press("ctrl+shift+z")
+  expect not text(tab, ".headline").starts_with("A cut here takes")
+  tab.pointer_up()
+  expect text(tab, ".score") == "Ladder 3% filled · 0 pears picked"
+
+  tab.press("?")
+  expect tab.screen().contains("Redo what you undid\nCtrl Shift Z")
+}
+
+type Step = plant(Pattern) | cut | undo | redo
+type Steps = List<Step> where it.size <= 12
+
+// This tab has no GPU, so no time passes.
+test "Undo and Redo go back and forth through the gardens that there have been" (steps: Steps) {
+  set_time_limit(10m)
+  tab = open_tab("/")
+  var gardens: List<Text> = [figures(tab)], at = 0
+  for step in steps {
+    match step {
+      :plant(pattern) => tab.click(pattern.title)
+      :cut => {
+        for key in ["up", "down"] { tab.press(key) }
+
+        // A stump has nothing left to cut.
+        if not text(tab, ".headline").starts_with("A cut here takes") { continue }
+        tab.press("x")
+      }
+      :undo => tab.press("ctrl+z")
+      :redo => tab.press("ctrl+shift+z")
+    }
+
+    match step {
+      :undo => at = max(at - 1, 0)
+      :redo => at = min(at + 1, gardens.size - 1)
+      else => {
+        at += 1
+        gardens.truncate(at)
+        gardens.push(figures(tab))
+      }
+    }
+
+    expect figures(tab) == gardens[at]
+    expect tab.is_enabled("Undo") == (at > 0) and tab.is_enabled("Redo") == (at + 1 < gardens.size)
+  }
+}
