@@ -45,6 +45,19 @@ pub fn Garden.new(pattern: Pattern, seed: u16) -> Garden {
   Garden { pattern, wires, sap: Ledger(years_sap(tree, 0)), tree }
 }
 
+// A garden as it was kept, unless it breaks a rule.
+pub fn Garden.restore(
+  pattern: Pattern,
+  take tree: Tree,
+  sap: Ledger,
+  date: Date,
+  take last_crop: Crop,
+  pears_picked: Int,
+) -> Garden? {
+  if date.week >= calendar.sap_ends and sap.rising > 0 { return none }
+  Garden { pattern, wires: pattern.wires(), tree, sap, date, last_crop, pears_picked }
+}
+
 // The roots give a fixed amount, and each joint's leaves add to it until they shade one another.
 // A thicket costs more to keep than it gives, so a neglected tree comes to a halt until it's
 // pruned. Half the reserve is burned to get through the winter.

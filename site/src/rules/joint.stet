@@ -36,6 +36,17 @@ pub fn Joint.new(wood: Wood, take ahead: Outlet, take side: Outlet) -> Joint {
   Joint { wood, ahead, side: if wakes { :tip(0) } else { side }, signal }
 }
 
+// A joint as it was kept, unless it breaks a rule. A bud that should be awake isn't woken for it.
+pub fn Joint.restore(wood: Wood, take ahead: Outlet, take side: Outlet) -> Joint? {
+  claim if result is some(joint) {
+    identical((joint.wood, joint.ahead, joint.side), (wood, ahead, side))
+  }
+
+  if not wood.is_hard and (ahead.is_hard() or side.is_hard()) { return none }
+  if side is :closed and ahead.sends(tip_signal(wood.heading)) < wood.threshold { return none }
+  Joint(wood, ahead, side)
+}
+
 // ## The signal
 
 const woken_bud_signal = 150

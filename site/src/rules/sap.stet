@@ -1,4 +1,5 @@
 // A year's sap, counted in whole drops.
+import json { Json }
 
 // Every drop of the year's `total` is still to rise, or has gone to exactly one of three places.
 pub type Ledger {
@@ -9,6 +10,9 @@ pub type Ledger {
   pub readonly reserve: Size = 0,
 }
   claim @total == @rising + @shoots + @fruit + @reserve
+
+// A ledger whose shares don't add up can't be read.
+pub Ledger is Json
 
 pub fn Ledger.new(total: Size) -> Ledger { Ledger { total, rising: total } }
 

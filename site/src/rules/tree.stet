@@ -8,7 +8,7 @@ import ./wood { Id, Season, Wood }
 
 const maiden_joints = 11
 
-pub type Tree { pub readonly trunk: Joint, next_id: Id }
+pub type Tree { pub readonly trunk: Joint, pub readonly next_id: Id }
   // A number names just one joint, so a move can't act in two places.
   claim every method {
     if laws.is_numbered_apart(old @trunk, old @next_id) { laws.is_numbered_apart(@trunk, @next_id) }
@@ -44,6 +44,31 @@ pub fn Tree.new(first_id: Id, stake: Wire? = none) -> Tree {
 fn maiden_wood(id: Id, stake: Wire?) -> Wood {
   soft = if stake is some(wire) { Wood(id, 0).tied(wire, 0) } else { Wood(id, 0) }
   soft.after(:autumn)
+}
+
+// A tree as it was kept, unless two joints have one number, or will have once it grows.
+pub fn Tree.restore(take trunk: Joint, next_id: Id) -> Tree? {
+  claim if result is some(tree) { laws.is_numbered_apart(tree.trunk, tree.next_id) }
+
+  var taken = Set<Id>()
+  if not take_numbers(trunk, next_id, edit taken) { return none }
+  Tree { trunk, next_id }
+}
+
+// Adds the numbers of a joint and all that it carries. Returns false if one of them isn't free.
+fn take_numbers(joint: Joint, next_id: Id, edit taken: Set<Id>) -> Bool {
+  claim if result {
+    every id: Id {
+      laws.numbered(joint, id) + (if (old taken).has(id) { 1 } else { 0 })
+          == (if taken.has(id) { 1 } else { 0 })
+        and (id < next_id or laws.numbered(joint, id) == 0)
+    }
+  }
+
+  if joint.wood.id >= next_id or taken.has(joint.wood.id) { return false }
+  taken.add(joint.wood.id)
+  if joint.ahead is :joint(next) and not take_numbers(next, next_id, edit taken) { return false }
+  if joint.side is :joint(first) { take_numbers(first, next_id, edit taken) } else { true }
 }
 
 // All that a gardener can do to a tree.

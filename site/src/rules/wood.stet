@@ -34,6 +34,19 @@ pub fn Wood.new(id: Id, heading: Heading) -> Wood {
   Wood { id, heading, threshold: 300 + luck(id, 0, 60) }
 }
 
+// Wood as it was kept, unless it bears fruit where none could grow.
+pub fn Wood.restore(
+  id: Id,
+  heading: Heading,
+  threshold: Threshold,
+  is_hard: Bool,
+  spur: Spur,
+  tie: Wire?,
+) -> Wood? {
+  if spur is not :bare and not (is_hard and heading.abs() >= fruiting_lean) { return none }
+  Wood { id, heading, threshold, is_hard, spur, tie }
+}
+
 // The bud that's left where a side shoot was cut off is the soundest sleeper of all.
 pub fn Wood.scarred(self) -> Wood { Wood { ..self, threshold: 20 } }
 

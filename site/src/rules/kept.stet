@@ -1,0 +1,98 @@
+// A garden as the text that a browser keeps. That text may come back damaged, or changed by hand.
+import json { Json }
+import ./calendar { Date }
+import ./garden { Crop, Garden }
+import ./geometry { Heading }
+import ./joint { Joint, Outlet }
+import ./laws
+import ./limbs { Limb, Opening, lay_out }
+import ./pattern { Pattern }
+import ./sap { Ledger }
+import ./tree { Tree }
+import ./wire { Wire }
+import ./wood { Id, Spur, Threshold, Wood }
+
+// Wires, places and signals all follow from the rest, so they aren't kept. The joints are listed as
+// `lay_out` has them, since a long branch would nest more deeply than JSON can be read.
+data Kept {
+  pattern: Pattern,
+  date: Date,
+  sap: Ledger,
+  last_crop: Crop,
+  pears_picked: Int,
+  next_id: Id,
+  joints: List<KeptJoint>,
+}
+
+Kept is Json { is_saved = true }
+
+// `wire` is the number of the one that it's tied to.
+data KeptJoint {
+  id: Id,
+  heading: Heading,
+  threshold: Threshold,
+  is_hard: Bool,
+  spur: Spur,
+  wire: Int?,
+  ahead: Opening,
+  side: Opening,
+}
+
+pub fn write(garden: Garden) -> Text {
+  json.encode(Kept {
+    pattern: garden.pattern,
+    date: garden.date,
+    sap: garden.sap,
+    last_crop: garden.last_crop,
+    pears_picked: garden.pears_picked,
+    next_id: garden.tree.next_id,
+    joints: lay_out(garden.tree.trunk).map(kept_joint),
+  })
+}
+
+fn kept_joint(limb: Limb) -> KeptJoint {
+  KeptJoint {
+    id: limb.wood.id,
+    heading: limb.wood.heading,
+    threshold: limb.wood.threshold,
+    is_hard: limb.wood.is_hard,
+    spur: limb.wood.spur,
+    wire: limb.wood.tie?.id,
+    ahead: limb.ahead,
+    side: limb.side,
+  }
+}
+
+// Nothing is mended, so this gives none for a garden that breaks a rule.
+pub fn read(text: Str) -> Garden? {
+  // The other rules are claims on the types, so no garden can be made that breaks them.
+  claim if result is some(garden) {
+    laws.is_numbered_apart(garden.tree.trunk, garden.tree.next_id)
+  }
+
+  kept = try json.try_decode<Kept>(text)
+  tree = try Tree.restore(try trunk_of(kept.joints, kept.pattern.wires()), kept.next_id)
+  Garden.restore(kept.pattern, tree, kept.sap, kept.date, kept.last_crop, kept.pears_picked)
+}
+
+// Each joint is listed before those that it carries, so this builds from the end of the list.
+fn trunk_of(joints: [KeptJoint], wires: [Wire]) -> Joint? {
+  var branches = List<Joint>()
+  for kept in reverse joints {
+    tie = if kept.wire is some(id) { some(try wires.get(id)) } else { none }
+    wood = try Wood.restore(kept.id, kept.heading, kept.threshold, kept.is_hard, kept.spur, tie)
+    ahead = try outlet_of(kept.ahead, edit branches)
+    side = try outlet_of(kept.side, edit branches)
+    branches.push(try Joint.restore(wood, ahead, side))
+  }
+
+  if branches.size == 1 { branches.pop() } else { none }
+}
+
+fn outlet_of(opening: Opening, edit branches: List<Joint>) -> Outlet? {
+  match opening {
+    :closed => :closed
+    :tip(sap) => :tip(sap)
+    :joint => :joint(try branches.pop())
+  }
+}

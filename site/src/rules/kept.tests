@@ -1,0 +1,129 @@
+import ./calendar { weeks_per_year }
+import ./gardener
+import ./limbs { can_reach, shoot_of }
+
+// The numbers choose a joint and a wire, or how many weeks.
+type Care = tend(u8) | neglect(u8) | cut(u16) | tie(u16, u8)
+type Cares = List<Care> where it.size <= 10
+
+fn meddle(edit garden: Garden, care: Care) {
+  limbs = lay_out(garden.tree.trunk)
+  match care {
+    :tend(weeks) => gardener.tend(edit garden, weeks)
+    :neglect(weeks) => for _ in 0..weeks { garden.pass_week() }
+    :cut(k) => garden.make(:cut(limbs[k % limbs.size].wood.id))
+    :tie(k, w) => {
+      soft = limbs.filter(limb => not limb.wood.is_hard)
+      if soft.is_empty() { return }
+      shoot = shoot_of(limbs, soft[k % soft.size].shoot)
+      wires = garden.wires.filter(wire => can_reach(shoot, wire))
+      if not wires.is_empty() { garden.make(:tie(shoot[0].wood.id, wires[w % wires.size])) }
+    }
+  }
+}
+
+fn reopened(garden: Garden) -> Garden { read(write(garden)) else panic("it was refused") }
+
+test "a reopened garden is the one that was left, and grows as it would have for five years" (
+  pattern: Pattern,
+  seed: u16,
+  before: Cares,
+  years_neglected: u8,
+  after: Cares,
+) {
+  set_time_limit(20m)
+  var garden = Garden(pattern, seed)
+  for care in before {
+    meddle(edit garden, care)
+    expect reopened(garden) == garden
+  }
+
+  for _ in 0..Int(years_neglected % 31) * weeks_per_year { garden.pass_week() }
+  var again = reopened(garden)
+  for week in 0..5 * weeks_per_year {
+    expect again == garden
+    if week % 20 == 0 and after.get(week / 20) is some(care) and care is :cut(_) | :tie(_, _) {
+      meddle(edit garden, care)
+      meddle(edit again, care)
+    }
+
+    // The head gardener comes in the second and fourth years.
+    if week / weeks_per_year % 2 == 1 {
+      gardener.tend(edit garden, 1)
+      gardener.tend(edit again, 1)
+    } else {
+      garden.pass_week()
+      again.pass_week()
+    }
+  }
+}
+
+test "a garden can be reopened in every week of thirty years, whether it's tended or not" {
+  set_time_limit(20m)
+  var garden = Garden(each(Pattern.ladder, :fan, :lattice), 65_535)
+  years_tended = each(0, 4, 30)
+  for week in 0..30 * weeks_per_year {
+    meddle(edit garden, if week < years_tended * weeks_per_year { :tend(1) } else { :neglect(1) })
+    expect reopened(garden) == garden
+  }
+}
+
+// A ladder in the July of its fourth year, with pears on it and soft shoots.
+fn in_summer() -> Kept {
+  var garden = Garden(:ladder, 4)
+  gardener.tend(edit garden, 3 * weeks_per_year + 18)
+  json.try_decode<Kept>(write(garden)) else panic("it can't be read")
+}
+
+fn opens(kept: Kept) -> Bool { read(json.encode(kept)) is not none }
+
+fn Kept.first(self, is_wanted: fn(KeptJoint) -> Bool) -> Int {
+  @joints.find_where(is_wanted) else panic("there's no such joint")
+}
+
+test "text that's cut short, or isn't a garden, is refused" {
+  text = json.encode(in_summer())
+  expect read(text) is not none
+  expect read(each(text[..text.size / 2], text[..text.size - 1], "", "null", "[]", `{}`)) is none
+}
+
+test "a garden whose shares of sap don't add up to the year's total is refused" {
+  text = write(Garden(:fan, 0))
+  expect read(text) is not none and text.contains(`"rising":4128`)
+  expect read(text.replace(`"rising":4128`, `"rising":4127`)) is none
+}
+
+type Flaw =
+  | shared_number
+  | number_still_to_come
+  | sap_left_in_september
+  | sleeps_through_silence
+  | hard_on_soft
+  | fruit_on_upright_wood
+  | fruit_on_soft_wood
+  | no_such_wire
+  | joint_missing
+  | joint_left_over
+  | no_joints
+
+test "a garden that breaks a rule is refused" {
+  var kept = in_summer()
+  expect opens(kept)
+  last = kept.joints.size - 1
+  match Flaw.all[each(0..Flaw.all.size)] {
+    :shared_number => kept.joints[last].id = kept.joints[3].id
+    :number_still_to_come => kept.joints[last].id = kept.next_id
+    :sap_left_in_september => kept.date.week = 26
+    :sleeps_through_silence => kept.joints[kept.first(it => it.side is :closed)].threshold = 9999
+    :hard_on_soft => kept.joints[1].is_hard = false
+    :fruit_on_upright_wood => kept.joints[1].spur = :flower
+    :fruit_on_soft_wood =>
+      kept.joints[kept.first(it => not it.is_hard and it.heading.abs() > 40)].spur = :flower
+    :no_such_wire => kept.joints[last].wire = each(-1, 9)
+    :joint_missing => kept.joints.truncate(last)
+    :joint_left_over => kept.joints.push(KeptJoint { ..kept.joints[last], id: 0 })
+    :no_joints => kept.joints.clear()
+  }
+
+  expect not opens(kept)
+}
