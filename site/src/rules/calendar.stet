@@ -30,6 +30,9 @@ pub fn Date.month(self) -> Str { months[@week / weeks_per_month] }
 
 pub fn Date.is_growing(self) -> Bool { sap_starts <= @week < sap_ends }
 
+// New wood first shows after a week of sap.
+pub fn Date.has_soft_wood(self) -> Bool { sap_starts < @week < wood_hardens }
+
 expect Date { year: 3, week: 47 }.next() == Date { year: 4, week: 0 }
 expect Date { week: 3 }.month() == "March" and Date { week: 4 }.month() == "April"
 expect Date { week: harvest }.month() == "October"

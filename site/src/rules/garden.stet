@@ -21,6 +21,8 @@ pub type Garden {
 }
   // By the end of the summer, all the year's sap has been given out.
   claim @date.week < calendar.sap_ends or @sap.rising == 0
+  // No wood is soft from November until growth begins again.
+  claim @date.has_soft_wood() or laws.is_all_hard(@tree.trunk)
   // Whatever is done to a garden, and whatever a week brings, its tree keeps the laws.
   claim every method { laws.wood_stays_put(old @tree.trunk, @tree.trunk) }
   claim every method { laws.buds_wake_by_signal(old @tree.trunk, @tree.trunk) }
@@ -55,6 +57,7 @@ pub fn Garden.restore(
   pears_picked: Int,
 ) -> Garden? {
   if date.week >= calendar.sap_ends and sap.rising > 0 { return none }
+  if not date.has_soft_wood() and not tree.trunk.is_all_hard() { return none }
   Garden { pattern, wires: pattern.wires(), tree, sap, date, last_crop, pears_picked }
 }
 

@@ -80,7 +80,7 @@ pub fn Joint.passes_down(self) -> Int {
 pub fn Joint.without(self, id: Id) -> Joint {
   claim laws.wood_stays_put(self, result) and laws.buds_wake_by_signal(self, result)
   claim laws.tips_live_on(self, result) and laws.keeps_thresholds(self, result)
-  claim laws.nothing_hardens(self, result)
+  claim laws.nothing_hardens(self, result) and laws.stays_all_hard(self, result)
   claim laws.loses_just(self, result, id)
   claim every other: Id { laws.numbered(result, other) <= laws.numbered(self, other) }
   claim result.wood.is_hard == @wood.is_hard
@@ -108,7 +108,7 @@ pub data Footing { base: Vec2, parent: Heading, is_fork: Bool }
 pub fn Joint.tied(self, id: Id, wire: Wire, footing: Footing, is_held: Bool) -> Joint {
   claim laws.wood_stays_put(self, result) and laws.buds_wake_by_signal(self, result)
   claim laws.tips_live_on(self, result) and laws.keeps_thresholds(self, result)
-  claim laws.nothing_hardens(self, result)
+  claim laws.nothing_hardens(self, result) and laws.stays_all_hard(self, result)
   claim laws.keeps_all_wood(self, result) and laws.keeps_all_wood(result, self)
   claim every other: Id { laws.numbered(result, other) == laws.numbered(self, other) }
   claim result.wood.is_hard == @wood.is_hard
@@ -198,7 +198,7 @@ fn extend(sap: Size, wood: Wood, edit next_id: Id) -> Outlet {
 
 pub fn Joint.after(self, season: Season) -> Joint {
   claim laws.wood_stays_put(self, result) and laws.buds_wake_by_signal(self, result)
-  claim laws.tips_live_on(self, result)
+  claim laws.tips_live_on(self, result) and laws.stays_all_hard(self, result)
   claim if season is :fruit_set(_) {
     laws.differs_only_in_fruit(self, result)
       and laws.signal_through(:joint(result), 0) == laws.signal_through(:joint(self), 0)
@@ -230,6 +230,14 @@ pub fn Joint.count(self) -> Size {
   1
     + (if @ahead is :joint(next) { next.count() } else { 0 })
     + (if @side is :joint(first) { first.count() } else { 0 })
+}
+
+pub fn Joint.is_all_hard(self) -> Bool {
+  claim result == laws.is_all_hard(self)
+
+  @wood.is_hard
+    and (if @ahead is :joint(next) { next.is_all_hard() } else { true })
+    and (if @side is :joint(first) { first.is_all_hard() } else { true })
 }
 
 // A pear, by the joint that bore it and the sap that it has drunk.

@@ -1,8 +1,9 @@
 // A garden as the text that a browser keeps. That text may come back damaged, or changed by hand.
 import json { Json }
 import ./calendar { Date }
-import ./garden { Crop, Garden }
+import ./garden { Crop, Garden, least_pear }
 import ./geometry { Heading }
+import ./growth { joint_cost }
 import ./joint { Joint, Outlet }
 import ./laws
 import ./limbs { Limb, Opening, lay_out }
@@ -71,8 +72,47 @@ pub fn read(text: Str) -> Garden? {
   }
 
   kept = try json.try_decode<Kept>(text)
+  if not kept.is_in_bounds() or not kept.is_planted() or not kept.is_in_season() { return none }
   tree = try Tree.restore(try trunk_of(kept.joints, kept.pattern.wires()), kept.next_id)
   Garden.restore(kept.pattern, tree, kept.sap, kept.date, kept.last_crop, kept.pears_picked)
+}
+
+// No tree comes near these, since a thicket starves itself at some 1,100 joints, and a year has
+// under 38,000 drops. They stop text that was written by hand from hanging the page, or
+// overflowing.
+const most_joints = 2000
+const most_sap = 100_000
+const most_counted = 1_000_000_000_000
+
+fn Kept.is_in_bounds(self) -> Bool {
+  crop = @last_crop
+  1 <= @date.year <= most_counted
+    and crop.pears.size <= @pears_picked <= most_counted
+    and @next_id <= most_counted
+    and @sap.total <= most_sap
+    and @joints.size <= most_joints
+    and @joints.all(joint => joint.id >= 0 and not joint.hoards_sap())
+    and 0 <= crop.shriveled <= most_joints - crop.pears.size
+    and crop.pears.all(pear => least_pear <= pear.sap <= most_sap)
+}
+
+// A tip spends its sap as soon as it has enough for a joint.
+fn KeptJoint.hoards_sap(self) -> Bool {
+  [@ahead, @side].any(opening => opening is :tip(sap) and sap >= joint_cost)
+}
+
+// Nothing can move or untie the joint in the ground.
+fn Kept.is_planted(self) -> Bool {
+  foot = @joints.first() else return false
+  foot.is_hard and foot.heading == 0 and foot.wire == 0
+}
+
+// No sap is given out before it rises, and pears hang only in summer, with sap that was given them.
+fn Kept.is_in_season(self) -> Bool {
+  pears = @joints.filter_map(joint => if joint.spur is :pear(sap) { some(sap) } else { none })
+  (@date.week > calendar.sap_starts or @sap.rising == @sap.total)
+    and (pears.is_empty() or calendar.fruit_sets <= @date.week < calendar.harvest)
+    and pears.sum(sap => i128(sap)) <= @sap.fruit
 }
 
 // Each joint is listed before those that it carries, so this builds from the end of the list.

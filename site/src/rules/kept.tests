@@ -72,6 +72,10 @@ test "a garden can be reopened in every week of thirty years, whether it's tende
 fn in_summer() -> Kept {
   var garden = Garden(:ladder, 4)
   gardener.tend(edit garden, 3 * weeks_per_year + 18)
+  kept_of(garden)
+}
+
+fn kept_of(garden: Garden) -> Kept {
   json.try_decode<Kept>(write(garden)) else panic("it can't be read")
 }
 
@@ -126,4 +130,117 @@ test "a garden that breaks a rule is refused" {
   }
 
   expect not opens(kept)
+}
+
+type Oddity =
+  | soft_in_winter
+  | pears_in_winter
+  | sap_given_early
+  | pear_fed_from_nowhere
+  | tip_fed_from_nowhere
+  | foot_moved
+  | foot_untied
+  | year_zero
+  | fewer_picked_than_in_the_basket
+
+test "a garden that no play could have come to is refused" {
+  var garden = Garden(:ladder, 4)
+  gardener.tend(edit garden, 4 * weeks_per_year)
+  var kept = kept_of(garden), summer = in_summer()
+  expect opens(kept) and opens(summer)
+  match Oddity.all[each(0..Oddity.all.size)] {
+    :soft_in_winter => {
+      kept.date.week = each(32, 47, 0, 2)
+      if kept.date.week >= 32 { kept.sap = Ledger(0) }
+      expect opens(kept)
+      kept.joints[
+        kept.first(it => it.ahead is :tip(_) and it.side is not :joint and it.spur is :bare)
+      ].is_hard = false
+    }
+    :pears_in_winter => kept.joints[kept.first(it => it.spur is :flower)].spur = :pear(0)
+    :sap_given_early => kept.sap = summer.sap
+    :pear_fed_from_nowhere => {
+      summer.joints[summer.first(it => it.spur is :pear(_))].spur = :pear(summer.sap.fruit)
+      kept = summer
+    }
+    :tip_fed_from_nowhere => kept.joints[kept.first(it => it.ahead is :tip(_))].ahead = :tip(100)
+    :foot_moved => kept.joints[0].heading = 1
+    :foot_untied => kept.joints[0].wire = none
+    :year_zero => kept.date.year = 0
+    :fewer_picked_than_in_the_basket => kept.pears_picked = kept.last_crop.pears.size - 1
+  }
+
+  expect not opens(kept)
+}
+
+// The text of a maiden whose stem coils round and round, to this many joints.
+pub fn coil(joints: Int) -> Text {
+  var kept = kept_of(Garden(:ladder, 0))
+  foot = KeptJoint { ..kept.joints[0], threshold: 1, side: :tip(0) }
+  kept.joints =
+    List.filled_by(joints, k => KeptJoint { ..foot, id: k, heading: geometry.heading_of(k * 20) })
+  kept.joints[joints - 1].ahead = :tip(0)
+  kept.next_id = joints
+  json.encode(kept)
+}
+
+test "a branch of any length that a tree could have is read back" {
+  garden = read(coil(2000)) else panic("it was refused")
+  expect write(garden) == coil(2000) and read(coil(2001)) is none
+}
+
+// The first number chooses a joint.
+type Edit =
+  | id(u8, Int)
+  | heading(u8, Heading)
+  | threshold(u8, Threshold)
+  | wire(u8, u8?)
+  | spur(u8, Spur)
+  | harden(u8)
+  | untie_all
+  | date(Date)
+  | sap(Size)
+  | picked(Int)
+  | next_id(Int)
+  | crop(Crop)
+  | pattern(Pattern)
+
+type Edits = List<Edit> where it.size <= 4
+
+fn Kept.tamper(edit self, change: Edit) {
+  size = @joints.size
+  match change {
+    :id(k, id) => @joints[k % size].id = id
+    :heading(k, heading) => @joints[k % size].heading = heading
+    :threshold(k, threshold) => @joints[k % size].threshold = threshold
+    :wire(k, wire) => @joints[k % size].wire = wire.map(id => Int(id % 14))
+    :spur(k, spur) => @joints[k % size].spur = spur
+    :harden(k) => @joints[k % size].is_hard = not @joints[k % size].is_hard
+    :untie_all => for k in 1..size { @joints[k].wire = none }
+    :date(date) => @date = date
+    :sap(total) => @sap = Ledger(total)
+    :picked(pears) => @pears_picked = pears
+    :next_id(id) => @next_id = id
+    :crop(crop) => @last_crop = crop
+    :pattern(pattern) => @pattern = pattern
+  }
+}
+
+test "text that was changed by hand is refused, or opens just as it's written and can be played" (
+  pattern: Pattern,
+  seed: u16,
+  care: Care,
+  weeks: u8,
+  edits: Edits,
+) {
+  set_time_limit(20m)
+  var garden = Garden(pattern, seed)
+  gardener.tend(edit garden, weeks)
+  meddle(edit garden, care)
+  var kept = kept_of(garden)
+  for change in edits { kept.tamper(change) }
+
+  garden = read(json.encode(kept)) else return
+  expect kept_of(garden) == kept and garden.last_crop.grams() >= 0
+  gardener.tend(edit garden, 2 * weeks_per_year)
 }

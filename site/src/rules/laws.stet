@@ -91,6 +91,10 @@ pub spec fn is_all_hard(joint: Joint) -> Bool {
     and (if joint.side is :joint(first) { is_all_hard(first) } else { true })
 }
 
+pub spec fn stays_all_hard(was: Joint, now: Joint) -> Bool {
+  not is_all_hard(was) or is_all_hard(now)
+}
+
 // A woken bud stays awake, and a tip stays a tip, until it grows into a joint. A cut end stays
 // shut.
 pub spec fn tips_live_on(was: Joint, now: Joint) -> Bool {

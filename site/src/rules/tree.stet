@@ -23,10 +23,11 @@ pub type Tree { pub readonly trunk: Joint, pub readonly next_id: Id }
 // A maiden, as it comes from the nursery: one straight stem, a year old. Its joints are numbered up
 // from `first_id`, and since a joint's luck goes by its number, that makes each tree different.
 pub fn Tree.new(first_id: Id, stake: Wire? = none) -> Tree {
-  claim laws.is_numbered_apart(result.trunk, result.next_id)
+  claim laws.is_numbered_apart(result.trunk, result.next_id) and laws.is_all_hard(result.trunk)
 
   var above: Outlet = :tip(0)
   for k in reverse 1..maiden_joints {
+    invariant if above is :joint(joint) { laws.is_all_hard(joint) }
     invariant every id: Id {
       (if above is :joint(joint) { laws.numbered(joint, id) } else { 0 })
         == (if first_id + k <= id < first_id + maiden_joints { 1 } else { 0 })
