@@ -18,12 +18,14 @@ import ./scene/pose { Elapsed }
 import ./scene/scene
 import ./scene/stage { Stage }
 import ./toolbar { Toolbar }
+import ./keeping
 
 // The garden changes only by a move or a week, which keep its laws, or else is swapped for another.
 // These cover every handler and task, and plot.stet and play.stet say what each function here does.
 claim never uses Garden.make except [plot.make, plot.tend, plot.showpiece]
 claim never uses Garden.pass_week except [plot.pass_week, plot.showpiece]
 claim never uses Garden.new except [plot.plant, plot.showpiece]
+claim never uses plot.showpiece except [plot.opening_garden]
 claim never uses History.undo except [plot.undo]
 claim never uses History.redo except [plot.redo]
 claim never uses plot.make except [play.make]
@@ -37,6 +39,9 @@ claim never uses play.end_week except [play.pass_time]
 claim never uses plot.plant except [commands.obey]
 claim never uses plot.undo except [commands.obey]
 claim never uses plot.redo except [commands.obey]
+
+// Nothing but a garden is ever written over the one that's kept.
+claim never uses Storage.set except [keeping.keep]
 
 // Praise is for finishing, which only a move or the passing of time can do.
 claim never uses toasts.show except [play.praise]

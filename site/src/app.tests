@@ -1,11 +1,11 @@
 import shading { Vec2 }
-import test_tabs { TestColor, becomes_true, css, wait }
+import test_tabs { BrowserTab, TestColor, becomes_true, css, wait }
 import ./plot
 import ./rules/gardener
 import ./rules/limbs { lay_out }
 import ./helpers {
-  click_at, color, is_bark, is_brick, is_green, look, look_away, open_garden, point, shows, tap_at,
-  text,
+  click_at, color, is_bark, is_brick, is_green, look, look_away, open_garden, point, reload, shows,
+  tap_at, text,
 }
 
 with test_tabs
@@ -310,7 +310,7 @@ test "leaves and pears follow the blossom, the pears go into the basket, and the
   expect spurs.all(at => not is_green(color(tab, at + vec2(0.03, 0.06))))
 }
 
-test "after a cut is undone, the basket holds the harvest, and there's no praise" {
+test "after Undo, Redo or a reload, the basket holds the harvest, and there's no praise" {
   set_time_limit(1h)
   tab = open_garden()
   tab.click("Hurry")
@@ -323,9 +323,18 @@ test "after a cut is undone, the basket holds the harvest, and there's no praise
   expect not text(tab, ".score").starts_with("Ladder 100%")
   tab.click("Undo")
   expect text(tab, ".headline") == "The harvest is 78 pears, weighing 15.6 kg."
-  expect not tab.is_visible("Every wire is filled, in year 6.")
+  expect_harvest_and_no_praise(tab)
+  tab.click("Redo")
+  expect_harvest_and_no_praise(tab)
+  reload(tab)
+  expect_harvest_and_no_praise(tab)
+}
+
+fn expect_harvest_and_no_praise(tab: BrowserTab) {
   look(tab)
-  expect is_gold(color(tab, vec2(2.1, 0)))
+  expect is_gold(color(tab, vec2(2.1, 0))) and text(tab, ".score").ends_with("201 pears picked")
+  expect not tab.is_visible("Every wire is filled, in year 6.")
+  look_away(tab)
 }
 
 test "the signal is drawn from the tip down, and is gone from a stem that has lost its tip" {

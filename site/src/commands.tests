@@ -1,6 +1,6 @@
 // These tabs have no GPU, so they get no frames, and time stays stopped whatever is pressed.
 import test_tabs { BrowserTab, open_tab, role }
-import ./helpers { figures }
+import ./helpers { figures, kept_text }
 
 with test_tabs
 
@@ -34,7 +34,7 @@ fn expect_no_change(presses: [Press]) {
   tab = open_tab("/")
   tab.click("Fan")
   tab.press("j")
-  was = figures(tab)
+  was = (figures(tab), kept_text(tab))
   for press in presses {
     (buttons, keys) = (idle_buttons(tab), idle_keys())
     match press {
@@ -42,7 +42,7 @@ fn expect_no_change(presses: [Press]) {
       :key(k) => tab.press(keys[k % keys.size])
     }
 
-    expect figures(tab) == was
+    expect (figures(tab), kept_text(tab)) == was
   }
 }
 

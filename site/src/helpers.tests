@@ -9,8 +9,10 @@ pub fn pixel_of(at: Vec2) -> (F64, F64) {
   (480.0 + F64(at.x) * pixels_per_meter, 300.0 - (F64(at.y) - 1.2) * pixels_per_meter)
 }
 
-pub fn open_garden(by_touch: Bool = false) -> BrowserTab {
+// `kept` is the text of a garden for the browser to hold already.
+pub fn open_garden(by_touch: Bool = false, kept: Str? = none) -> BrowserTab {
   tab = open_blank_tab()
+  if kept is some(text) { tab.store(:local, "garden", text) }
   if by_touch { tab.add_touch_screen() }
   tab.add_gpu()
   tab.resize(960, 600)
@@ -70,3 +72,10 @@ pub fn is_green(c: TestColor) -> Bool { c.g > c.r + 15 and c.g > c.b + 30 }
 
 // The date, the score and the shares of sap.
 pub fn figures(tab: BrowserTab) -> Text { text(tab, ".date, .score, .sap dd") }
+
+pub fn reload(tab: BrowserTab) {
+  tab.reload()
+  tab.set_gpu_drawing(false)
+}
+
+pub fn kept_text(tab: BrowserTab) -> Text? { tab.stored(:local, "garden") }

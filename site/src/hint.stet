@@ -14,6 +14,13 @@ fn current_note() -> Note {
     return if hand.is_touching { Note { ..about, detail: "Tap it again to cut." } } else { about }
   }
 
+  if play.is_as_left {
+    return Note {
+      headline: "This is your tree, as you left it.",
+      detail: "Time is stopped until you press Play, or make a cut or a tie.",
+    }
+  }
+
   if play.is_tended and play.sacrifice is some(reason) {
     return Note {
       headline: "The head gardener cuts back some trained wood.",

@@ -1,5 +1,6 @@
 // The state of play: the clock that moves the garden on, and who is tending it.
 import widgets/toasts
+import ./keeping
 import ./plot
 import ./rules/calendar { midwinter }
 import ./rules/garden { Garden }
@@ -18,11 +19,14 @@ pub table Pace | rate: F32 {
   fast         | 3.0
 }
 
-pub var pace = Pace.steady
+// Whether the page opened on a kept garden, and the visitor hasn't gone on from there yet.
+pub var is_as_left = keeping.reopened is not none
+
+pub var pace = if @is_as_left { Pace.waiting } else { Pace.steady }
 pub var shows_signal = false
 
 // Whether the head gardener does the jobs, or only points them out.
-pub var is_tended = true
+pub var is_tended = not @is_as_left
 
 // This goes up whenever the garden is swapped for another, and doesn't grow into it.
 pub var swaps = 0
@@ -47,7 +51,7 @@ pub live sacrifice = if @job is some(next) and next.costs_trained_wood(@limbs) {
   none
 }
 
-pub live is_showpiece = @swaps == 0
+pub live is_showpiece = @swaps == 0 and keeping.reopened is none
 
 pub fn plant(pattern: Pattern) {
   plot.plant(pattern)
@@ -61,6 +65,7 @@ pub fn make(move: Move) {
   was_filled = @filled
   plot.make(move)
   praise(was_filled)
+  @is_as_left = false
   if @pace is :waiting { @pace = :steady }
 }
 
@@ -78,6 +83,7 @@ fn start_over() {
   @weeks_to_explain = 0
   @pace = :waiting
   @is_tended = false
+  @is_as_left = false
 }
 
 // `was_filled` is the score before a move, or before some time passed.
@@ -90,12 +96,16 @@ fn praise(was_filled: Int) {
   )
 }
 
-pub fn set_pace(chosen: Pace) { @pace = chosen }
+pub fn set_pace(chosen: Pace) {
+  @pace = chosen
+  if chosen.rate > 0 { @is_as_left = false }
+}
 
 pub fn toggle_signal() { @shows_signal = not @shows_signal }
 
 pub fn toggle_gardener() {
   @is_tended = not @is_tended
+  @is_as_left = false
   if @is_tended and @pace is :waiting { @pace = :steady }
 }
 

@@ -1,6 +1,7 @@
 import shading { vec2 }
 import test_tabs { css, open_tab, wait }
-import ./helpers { click_at, figures, open_garden, point, text }
+import ./helpers { click_at, figures, kept_text, open_garden, point, text }
+import ./rules/kept
 
 with test_tabs
 
@@ -12,7 +13,7 @@ test "Redo brings back an undone planting with all its years, until the next mov
   for button in ["Fan", "Head gardener", "Hurry"] { tab.click(button) }
   wait(38s)
   tab.click("Pause")
-  fan = figures(tab)
+  (fan, kept_fan) = (figures(tab), kept_text(tab))
   expect fan.contains("year 3 | Fan") and tab.is_disabled("Redo")
 
   tab.click("Undo")
@@ -26,6 +27,7 @@ test "Redo brings back an undone planting with all its years, until the next mov
   tab.click("Redo")
   wait(3s)
   expect figures(tab) == fan and tab.attribute("Head gardener", "aria-pressed") == "false"
+  expect kept_text(tab) == kept_fan
 
   tab.click("Undo")
   expect figures(tab) == later and tab.is_enabled("Redo")
@@ -50,14 +52,17 @@ test "the key for Redo is in the help, and lets go of wood that's held" {
   expect tab.screen().contains("Redo what you undid\nCtrl Shift Z")
 }
 
-type Step = plant(Pattern) | cut | undo | redo
+type Step = plant(Pattern) | cut | undo | redo | reload
 type Steps = List<Step> where it.size <= 12
 
-// This tab has no GPU, so no time passes.
-test "Undo and Redo go back and forth through the gardens that there have been" (steps: Steps) {
+// This tab has no GPU, so no time passes. Each garden is known by its figures and its kept text.
+test "Undo and Redo go through the gardens that there have been, and the one on show is kept" (
+  steps: Steps,
+) {
   set_time_limit(10m)
   tab = open_tab("/")
-  var gardens: List<Text> = [figures(tab)], at = 0
+  var gardens: List<(Text, Text?)> = [(figures(tab), kept.write(showpiece()))]
+  var at = 0, is_watching = true
   for step in steps {
     match step {
       :plant(pattern) => tab.click(pattern.title)
@@ -70,19 +75,23 @@ test "Undo and Redo go back and forth through the gardens that there have been" 
       }
       :undo => tab.press("ctrl+z")
       :redo => tab.press("ctrl+shift+z")
+      :reload => tab.reload()
     }
 
     match step {
       :undo => at = max(at - 1, 0)
       :redo => at = min(at + 1, gardens.size - 1)
+      :reload => (gardens, at) = ([gardens[at]], 0)
       else => {
-        at += 1
+        expect kept_text(tab) != gardens[at].1 or step is :plant(_)
+        (at, is_watching) = (at + 1, false)
         gardens.truncate(at)
-        gardens.push(figures(tab))
+        gardens.push((figures(tab), kept_text(tab)))
       }
     }
 
-    expect figures(tab) == gardens[at]
+    expect figures(tab) == gardens[at].0
+    expect kept_text(tab) == (if is_watching { none } else { gardens[at].1 })
     expect tab.is_enabled("Undo") == (at > 0) and tab.is_enabled("Redo") == (at + 1 < gardens.size)
   }
 }
