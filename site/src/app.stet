@@ -44,7 +44,7 @@ claim never uses plot.redo except [commands.obey]
 claim never uses Storage.set except [keeping.keep]
 
 // Praise is for finishing, which only a move or the passing of time can do.
-claim never uses toasts.show except [play.praise]
+claim never uses toasts.show except [play.praise, keeping.warn]
 claim never uses play.praise except [play.make, play.pass_time]
 
 // Another tree uses the same numbers for other joints, so no wood is held across a swap.

@@ -4,8 +4,8 @@ import ./plot
 import ./rules/gardener
 import ./rules/limbs { lay_out }
 import ./helpers {
-  click_at, color, is_bark, is_brick, is_green, look, look_away, open_garden, point, reload, shows,
-  tap_at, text,
+  click_at, color, is_bark, is_brick, is_green, look, look_away, open_garden, point, shows, tap_at,
+  text,
 }
 
 with test_tabs
@@ -310,7 +310,7 @@ test "leaves and pears follow the blossom, the pears go into the basket, and the
   expect spurs.all(at => not is_green(color(tab, at + vec2(0.03, 0.06))))
 }
 
-test "after Undo, Redo or a reload, the basket holds the harvest, and there's no praise" {
+test "after Undo, Redo or a the basket holds the harvest, and there's no praise" {
   set_time_limit(1h)
   tab = open_garden()
   tab.click("Hurry")
@@ -326,7 +326,7 @@ test "after Undo, Redo or a reload, the basket holds the harvest, and there's no
   expect_harvest_and_no_praise(tab)
   tab.click("Redo")
   expect_harvest_and_no_praise(tab)
-  reload(tab)
+  tab.reload()
   expect_harvest_and_no_praise(tab)
 }
 

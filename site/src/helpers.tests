@@ -73,9 +73,4 @@ pub fn is_green(c: TestColor) -> Bool { c.g > c.r + 15 and c.g > c.b + 30 }
 // The date, the score and the shares of sap.
 pub fn figures(tab: BrowserTab) -> Text { text(tab, ".date, .score, .sap dd") }
 
-pub fn reload(tab: BrowserTab) {
-  tab.reload()
-  tab.set_gpu_drawing(false)
-}
-
 pub fn kept_text(tab: BrowserTab) -> Text? { tab.stored(:local, "garden") }

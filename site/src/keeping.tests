@@ -1,7 +1,8 @@
 import shading { vec2 }
-import test_tabs { BrowserTab, becomes_true, open_tab, wait }
-import ./helpers { click_at, figures, kept_text, open_garden, point, reload, text }
+import test_tabs { BrowserTab, becomes_true, css, open_blank_tab, open_tab, wait }
+import ./helpers { click_at, figures, kept_text, open_garden, point, text }
 import ./plot
+import ./rules/kept { coil }
 
 with test_tabs
 
@@ -24,7 +25,7 @@ test "a reload opens the garden as it was left, and it waits for Play" {
   (left, garden) = (figures(tab), kept_garden(tab))
   expect left.starts_with("March, year 1 | Fan") and left.ends_with("155 | 0 | 17 | 3,956")
 
-  reload(tab)
+  tab.reload()
   expect figures(tab) == left and text(tab, ".headline") == as_left
   expect tab.is_disabled("Undo") and tab.is_disabled("Redo") and not is_tended(tab)
 
@@ -50,7 +51,7 @@ test "someone who has only watched gets the opening tree again" {
   expect becomes_true(15s, () => text(tab, ".date") == "November, year 6")
   point(tab, vec2(0, 0.3))
   expect text(tab, ".headline").starts_with("A cut here takes")
-  reload(tab)
+  tab.reload()
   expect figures(tab).starts_with(opening_tree) and is_tended(tab) and kept_text(tab) is none
 }
 
@@ -62,7 +63,7 @@ test "the head gardener's jobs are kept too, and finishing a reopened tree is pr
   tab.click("Pause")
   left = figures(tab)
 
-  reload(tab)
+  tab.reload()
   wait(1s)
   expect figures(tab) == left and left.contains("100% filled") and not is_tended(tab)
   expect not tab.is_visible("Every wire is filled, in year 6.")
@@ -99,7 +100,7 @@ test "of several tabs, the one that changed last is kept, and none changes anoth
   first.press("j")
   expect kept_garden(first).pattern == :fan and figures(second) == lattice
   second.close()
-  reload(watching)
+  watching.reload()
   expect figures(watching) == figures(first)
 
   // Both now play the fan at once, and each tab's goes its own way.
@@ -110,6 +111,86 @@ test "of several tabs, the one that changed last is kept, and none changes anoth
   wait(4s)
   first.click("Pause")
   expect figures(watching) == paused and figures(first) != paused
-  reload(watching)
+  watching.reload()
   expect figures(watching) == figures(first)
+}
+
+const unreadable = "Your kept tree couldn’t be opened."
+
+const unkept =
+  "This browser can’t keep your tree. You can play on, but closing the page may lose it."
+
+test "the page says so if what's kept is damaged, and watching doesn't replace it" {
+  set_time_limit(15m)
+  sound = kept.write(Garden(:fan, 0))
+  damaged = each(
+    sound[..sound.size / 2],
+    sound.replace(`"rising":4128`, `"rising":4127`),
+    sound.replace(`"id":7,`, `"id":6,`),
+  )
+
+  tab = open_garden(kept: damaged)
+  expect figures(tab).starts_with(opening_tree) and is_tended(tab) and tab.is_visible(unreadable)
+  wait(2s)
+  expect kept_text(tab) == damaged
+
+  tab.click("Lattice")
+  tab.reload()
+  expect text(tab, ".headline") == as_left and not tab.is_visible(unreadable)
+}
+
+test "the page opens whatever text the browser holds" (held: Text) {
+  set_time_limit(10m)
+  tab = open_blank_tab()
+  tab.store(:local, "garden", held)
+  tab.visit("/")
+  expect figures(tab).starts_with(opening_tree) and tab.is_visible(unreadable)
+}
+
+test "the page opens on the longest branch and the largest numbers that can be read" {
+  set_time_limit(30m)
+  tab = open_garden(
+    kept: coil(2000)
+      .replace(`"year":1,`, `"year":1000000000000,`)
+      .replace(`"next_id":2000`, `"next_id":1000000000000`)
+  )
+  expect text(tab, ".headline") == as_left
+  tab.click("Hurry")
+  wait(2s)
+  expect text(tab, ".date") == "April, year 1000000000000"
+}
+
+test "with the storage full, the page says so once, and play goes on" {
+  set_time_limit(30m)
+  tab = open_garden()
+  tab.set_storage_full(true)
+  wait(2s)
+  expect not tab.is_visible(unkept) and not tab.is_visible(unreadable)
+  tab.click("Lattice")
+  expect tab.is_visible(unkept)
+  tab.click(css(".toasts button"))
+
+  first_job = "Cut at the ring, just above where the wires branch."
+  tab.press("j")
+  expect text(tab, ".headline") != first_job
+  tab.click("Undo")
+  expect text(tab, ".headline") == first_job
+  tab.click("Redo")
+  expect text(tab, ".headline") != first_job
+
+  // Only ties can add to the score.
+  expect text(tab, ".score") == "Lattice 1% filled · 0 pears picked"
+  tab.click("Hurry")
+  while text(tab, ".date") != "March, year 2" {
+    wait(400ms)
+    tab.press("j")
+    expect not tab.is_visible(unkept)
+  }
+
+  expect kept_text(tab) is none and text(tab, ".score") == "Lattice 7% filled · 0 pears picked"
+
+  // It's kept after all once there's room.
+  tab.set_storage_full(false)
+  wait(1s)
+  expect kept_garden(tab).date.year == 2
 }
