@@ -16,17 +16,20 @@ To run it:
 
     stet run     # serves it at http://127.0.0.1:8080
     stet prove   # proves the claims
-    stet test    # takes about ten minutes, since the page's tests draw in software
+    stet test    # takes about fifteen minutes, since the page's tests draw in software
 
 ## Keeping the tree
 
 From the visitor's first move or planting, the browser keeps their garden, and keeps up with every move, week, Undo and Redo. The page then opens on it, in the week that it was left, with time stopped, the head gardener dismissed, and nothing to undo or redo. Someone who has only watched gets the opening tree, and watching it never replaces a kept garden.
 
 - **One garden is kept.** With two tabs, it's the one that changed last. Neither tab's tree changes because of the other.
-- If what's kept can't be read, or breaks the rules below, the page says so and shows the opening tree.
-- If the browser won't keep the garden, the page says so once, and play goes on.
+- If what's kept can't be read, or breaks the rules below, the page says so and shows the opening tree. The next move or planting replaces what was kept.
+- If the browser won't keep the garden, the page says so once, and play goes on. It tries again at each change, and until that works, a reload opens whatever was kept before.
+- Only the garden on show is kept, so one that's been undone is lost if the page is closed before Redo. A browser that's killed can lose its last minute.
 
 Undo goes back to just before the visitor's last move or planting, for the last 50 of them. Redo brings back the garden as it stood when Undo was pressed, until the next move or planting. Passing weeks and the head gardener's jobs don't end that. Both end any preview, stop time and dismiss the head gardener. Only planting, Undo, Redo and opening the page swap the garden for another, and none of them is praised for filling every wire.
+
+From the harvest until the snow, the basket holds that year's pears, however the week was come to. Those that were watched on the tree take three weeks to be picked.
 
 ## How the tree works
 
@@ -51,31 +54,37 @@ These are proved of every cut, every tie and every week, for calls that return:
 - **Each year's sap is divided exactly among shoots, fruit and reserve.** They and what's still to rise always add up to the year's total, and nothing is left to rise when growth stops in September. What the ledger gives to shoots and fruit each week is exactly what the wood, the tips and the pears gain, and they gain nothing from a tie or in the other months. The size of the year's total, and that the weekly shares are fair, are only tested.
 - **Only a cut removes wood,** and it takes just the joint that was chosen and what that carries. The rest keeps its headings, ties, fruit and sap. The joint in the ground can't be cut. Which joint the pointer or a key chooses is only tested.
 - **Hardened wood is never repositioned.** Nothing softens it, changes its heading or moves it to another parent, and it only stands on other hardened wood. Places aren't stored, but follow from the headings. Working them out is only tested, against a plain model.
-- **All soft wood hardens as November begins,** and none does at any other time.
+- **All soft wood hardens as November begins,** and none does at any other time. None is soft from then until growth begins.
 - **Only hardened wood that leans by 40° or more bears fruit,** and leaning further never makes a tip thirstier. That level wood does fruit, and that upright shoots outgrow it, is only tested.
 - **The tree always has a tip or a woken bud,** however it's cut. That tip may be one that's resting.
 
+This is proved of any text that the browser may hold:
+
+- **It's refused, or gives a garden that keeps those rules:** its sap adds up, with none left to rise from September, no bud sleeps through too weak a signal, hard wood stands only on hard wood, none is soft in winter, only hard and leaning wood bears fruit, and no two joints have one number. The rest of what's refused is only tested: pears or sap out of season, a foot that has moved, and sizes that no tree reaches, such as over 2,000 joints. So is that every real garden is read back, as the very one that was left.
+
 These are proved of the page, by Stet's experimental model of one:
 
-- **Apart from growing the opening tree, no handler or task makes a move or passes a week, except through three functions in play.stet.** The visitor's move and the head gardener's give the tree that the preview gives. The week loses no wood, moves none that's hardened, and wakes buds only by their signal.
+- **Apart from growing the opening tree, no handler or task makes a move or passes a week, except through three functions in plot.stet.** The visitor's move and the head gardener's give the tree that the preview gives. The week loses no wood, moves none that's hardened, and wakes buds only by their signal.
 - **The pointer makes at most one move when it's lifted, and that's the one being previewed.** So does the X key. That either makes any, and that J does the ringed job, is only tested.
 - **Lifting the pointer only cuts wood that was pointed at or tapped, and never after a drag.** A press doesn't count as pointing. When a press becomes a drag, and that a double click cuts once, are only tested.
 - **A drag that would make no move offers no bud as waking.**
-- **The hand is told to let go before Undo or planting.**
+- **No button or key changes the garden, unless it's for a move, a planting, Undo or Redo.** That's proved of the orders that they give. That each gives the right order is only tested.
+- **Nothing plants, undoes or redoes but the order for just that,** and the hand is told to let go first.
+- **Only a move or the passing of time brings praise.** That it's for filling the last wire is only tested.
 - **The clock makes no cut or tie once the head gardener is dismissed.**
 
-Undo and planting swap the whole garden for another, so the rules about change don't apply across them. No other code may plant a tree or step back through the history. But no claim would stop new code in play.stet from swapping in the opening tree, or a copy that it had kept.
+Planting, Undo and Redo swap the whole garden for another, so the rules about change don't apply across them. Only plot.stet can write the garden, and the opening tree is only grown as the page opens. New code in that one file could still swap in a copy that it had kept, and no claim would stop it if it ran along with a move or a swap, or from the pointer or the clock.
 
-Everything else is only tested: which wood a tie bends and how far it reaches, what Undo restores, the advice, and what the page shows. Of the advice, only the limit on how far it looks for a restless bud is proved. It's followed after slips that are drawn at random, at one job a week, two, or all at once, and each year that the line calls due is checked against what then happens. The page's tests open it with a GPU, read its text, and look in the picture for the wall, wires, wood, leaves, blossom, pears, prunings, signal and preview. No test looks for the bees, the butterflies or the falling snow.
+Everything else is only tested: which wood a tie bends and how far it reaches, what Undo and Redo restore, when a garden is kept, the advice, and what the page shows. Of the advice, only the limit on how far it looks for a restless bud is proved. It's followed after slips that are drawn at random, at one job a week, two, or all at once, and each year that the line calls due is checked against what then happens. The page's tests open it with a GPU, read its text, and look in the picture for the wall, wires, wood, leaves, blossom, pears, prunings, signal and preview. No test looks for the bees, the butterflies or the falling snow.
 
-None of these rules is checked at run time. Nothing is proved about panics, so an index or a sum that the compiler couldn't prove safe is checked as it runs.
+These rules are checked at run time only on a kept garden, as it's read. Nothing is proved about panics, so an index or a sum that the compiler couldn't prove safe is checked as it runs.
 
 ## The code
 
 It's all in site/src.
 
-- **rules/** has no drawing. Start with joint.stet, which has the signal, and laws.stet, which says what any change must keep. garden.stet passes the weeks. front.stet finds how far each wire is filled, gardener.stet chooses the routine jobs, and repair.stet takes over where those can't go on.
+- **rules/** has no drawing. Start with joint.stet, which has the signal, and laws.stet, which says what any change must keep. garden.stet passes the weeks, and kept.stet writes a garden as text and reads it back. front.stet finds how far each wire is filled, gardener.stet chooses the routine jobs, and repair.stet takes over where those can't go on.
 - **scene/** draws. pose.stet follows the rules' whole joints smoothly, and there are no images, since each shape is cut out of a quad by its shader.
-- **The rest** is the page: play.stet has the state, hand.stet and aim.stet the pointer, cursor.stet the arrow keys, and words.stet the hints.
+- **The rest** is the page: plot.stet has the garden and its history, keeping.stet the browser's storage, play.stet the clock, commands.stet the buttons and keys, hand.stet and aim.stet the pointer, cursor.stet the arrow keys, and words.stet the hints.
 
-The page uses Stet's look, icons, dialog, tooltips, toasts and shortcuts, with extra/undo and extra/gestures. It leaves extra/zoomable, which moves an element, since here the GPU has to redraw the garden at each zoom.
+The page uses Stet's look, icons, dialog, tooltips, toasts and shortcuts, with extra/undo and extra/gestures. It leaves extra/zoomable, which moves an element, since here the GPU has to redraw the garden at each zoom. It uses `Storage` and not `storage.slot`, since a slot follows the other tabs. saved/ records the kept garden's layout, so run `stet accept` after changing that.

@@ -40,7 +40,7 @@ claim never uses plot.plant except [commands.obey]
 claim never uses plot.undo except [commands.obey]
 claim never uses plot.redo except [commands.obey]
 
-// Nothing but a garden is ever written over the one that's kept.
+// The browser's storage is written in one place.
 claim never uses Storage.set except [keeping.keep]
 
 // Praise is for finishing, which only a move or the passing of time can do.
