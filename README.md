@@ -16,7 +16,7 @@ To run it:
 
     stet run     # serves it at http://127.0.0.1:8080
     stet prove   # proves the claims
-    stet test    # takes about fifteen minutes, since the page's tests draw in software
+    stet test    # takes about ten minutes, since the page's tests draw in software
 
 ## Keeping the tree
 
@@ -73,7 +73,7 @@ These are proved of the page, by Stet's experimental model of one:
 - **Only a move or the passing of time brings praise.** That it's for filling the last wire is only tested.
 - **The clock makes no cut or tie once the head gardener is dismissed.**
 
-Planting, Undo and Redo swap the whole garden for another, so the rules about change don't apply across them. Only plot.stet can write the garden, and the opening tree is only grown as the page opens. New code in that one file could still swap in a copy that it had kept, and no claim would stop it if it ran along with a move or a swap, or from the pointer or the clock.
+Planting, Undo and Redo swap the whole garden for another, so the rules about change don't apply across them. Only plot.stet can write the garden. No claim would stop new code in that one file from swapping it along with a move or a swap, from the pointer or the clock, or behind a new button that gave no order. A test presses every button on the screen and every letter, to catch the last of those.
 
 Everything else is only tested: which wood a tie bends and how far it reaches, what Undo and Redo restore, when a garden is kept, the advice, and what the page shows. Of the advice, only the limit on how far it looks for a restless bud is proved. It's followed after slips that are drawn at random, at one job a week, two, or all at once, and each year that the line calls due is checked against what then happens. The page's tests open it with a GPU, read its text, and look in the picture for the wall, wires, wood, leaves, blossom, pears, prunings, signal and preview. No test looks for the bees, the butterflies or the falling snow.
 

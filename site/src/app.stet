@@ -10,6 +10,7 @@ import ./aim as aiming
 import ./commands { Help }
 import ./hand
 import ./hint { Hint }
+import ./keeping
 import ./panels { Almanac, SapLedger }
 import ./play
 import ./plot
@@ -18,7 +19,6 @@ import ./scene/pose { Elapsed }
 import ./scene/scene
 import ./scene/stage { Stage }
 import ./toolbar { Toolbar }
-import ./keeping
 
 // The garden changes only by a move or a week, which keep its laws, or else is swapped for another.
 // These cover every handler and task, and plot.stet and play.stet say what each function here does.

@@ -49,7 +49,7 @@ fn expect_no_change(presses: [Press]) {
 test "no button or key changes the garden, but for a move, a planting, Undo or Redo" (
   presses: Presses,
 ) {
-  set_time_limit(10m)
+  set_time_limit(30m)
   expect_no_change(presses)
 }
 

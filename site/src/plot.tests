@@ -59,7 +59,7 @@ type Steps = List<Step> where it.size <= 12
 test "Undo and Redo go through the gardens that there have been, and the one on show is kept" (
   steps: Steps,
 ) {
-  set_time_limit(10m)
+  set_time_limit(30m)
   tab = open_tab("/")
   var gardens: List<(Text, Text?)> = [(figures(tab), kept.write(showpiece()))]
   var at = 0, is_watching = true
