@@ -1,11 +1,12 @@
 # Pear Tree on Wires
 
-Train a pear tree flat against a garden wall, using only cuts and ties. It's written in Stet and drawn by WebGPU. A year takes about fifty seconds, from blossom through the harvest to snow.
+Train a pear tree flat against a garden wall, using only cuts, ties and notches. It's written in Stet and drawn by WebGPU. A year takes about fifty seconds, from blossom through the harvest to snow.
 
 The page opens on a ladder that the head gardener has tended for five years. Watch, meddle with it, or plant a ladder, fan or lattice of your own.
 
 - **Point at any wood** to see the signal that runs down from the tips, what a cut there would take, and which buds it would wake. **Click** to cut. On a touch screen, tap twice.
 - **Drag a green shoot onto a wire** to tie it. The tie guides it for the rest of that summer, and it hardens in November.
+- **Notch,** or N, changes the secateurs for a knife until it's pressed again. Clicks, taps and X then notch a bud, and never cut. Dragging still ties.
 - A white ring points out the next job, and the line below says why. The head gardener will do the jobs if asked, and the line then explains only the cuts that take hardened, trained wood.
 - **With the keys,** the arrows choose wood, T tries a green shoot on each wire, and X makes the move that's shown.
 - Pause, hurry, zoom, undo a move, which turns the calendar back too, or redo it. `?` lists the keys.
@@ -37,13 +38,21 @@ Wood grows in joints of 8 cm, each with one bud. Every tip sends a signal toward
 
 Upright shoots drink more than twice as much sap as level ones. Wood that hardens at 40° or more from upright may make a spur, which flowers and fruits, and sends a small signal too. A tip rests at the end of its wire. Half of each year's reserve is carried into the next, and a thicket that's never pruned starves itself.
 
+## Notching and summer pruning
+
+A sleeping bud on hardened wood can be notched in any week, unless it's notched already. It then hears a twentieth of its signal, rounded down, and the signal that passes on toward the root isn't weakened. A notch that wakes nothing is allowed. It heals as November begins, or when its bud's shoot is cut off, so one that's made in winter lasts through the next summer.
+
+In July or August, cutting a green side shoot off at its base leaves a fruit bud on the joint that it grew from. The cut must take at least 24 cm, and that joint must be hardened, lean by 40° or more, and have no spur or fruit bud. A fruit bud sends no signal, and becomes a spur as November begins. A garden that was kept before there were notches and fruit buds opens with none.
+
 ## The advice
 
-Whatever cuts, ties or neglect came before, following the advice fills every wire within twenty years, and they then stay filled. It asks only for cuts and ties that a player can make, and never says that no wire needs a shoot that's the way to fill one.
+Whatever cuts, ties, notches or neglect came before, following the advice fills every wire within twenty years, and they then stay filled. It asks only for moves that a player can make, asks for a notch only if the bud will wake, and never says that no wire needs a shoot that's the way to fill one.
 
-A wire is filled from its start outward. Where its wood has stopped, the advice ties in a shoot from nearby, or takes back one that went to the wrong wire and is still soft. Failing that, it asks for the cut that wakes a bud there at the least cost in trained wood, and the line below says why. But if a restless bud is due to wake there by itself, it says so and waits. It looks a year ahead for each 32 cm of trained wood that this would save, and five years at most. If the line says that a bud "is due to wake in year N", and the advice is followed, the bud wakes by the end of that year, unless the wire gets a shoot sooner. Where other growth could still keep it asleep, the line says only that it "may wake", and the advice cuts after all if that hope is lost.
+A wire is filled from its start outward. Where its wood has stopped, the advice ties in a shoot from nearby, or takes back one that went to the wrong wire and is still soft. Failing that, it notches a bud that would serve the wire, sooner than give up trained wood or wait. Only if no notch would wake one does it ask for the cut that wakes a bud there at the least cost in trained wood, and the line below says why. But if a restless bud is due to wake there by itself, it says so and waits. It looks a year ahead for each 32 cm of trained wood that this would save, and five years at most. If the line says that a bud "is due to wake in year N", and the advice is followed, the bud wakes by the end of that year, unless the wire gets a shoot sooner. Where other growth could still keep it asleep, the line says only that it "may wake", and the advice cuts after all if that hope is lost.
 
 While any wire is unfilled, it also cuts out hardened wood that was tied where it adds nothing, or that leaves a gap or a growing end behind it on its wire. Such a branch is kept if it alone fills half the wire, unless more than two branches stop short, since their sprouting would starve the rest. No trained wood is cut from a finished pattern.
+
+Once every wire is filled, it builds spurs, a few each year. It notches bare, leaning, trained wood, lets those shoots and any others that could make a spur grow until July, and then prunes them. The line says why it's waiting.
 
 ## The rules that it keeps
 
