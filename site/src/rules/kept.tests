@@ -22,6 +22,20 @@ fn meddle(edit garden: Garden, care: Care) {
   }
 }
 
+// The opening tree, as it was kept before there were notches or fruit buds.
+const old_ladder_bytes: [u8] = embed "old_ladder.json"
+
+pub fn old_ladder_text() -> Text { old_ladder_bytes.utf8_lossy() }
+
+pub fn old_ladder() -> Garden { read(old_ladder_text()) else panic("it was refused") }
+
+test "a garden that an earlier version kept opens as it was" {
+  garden = old_ladder()
+  limbs = lay_out(garden.tree.trunk)
+  expect (garden.date.month(), garden.date.year, garden.pears_picked) == ("April", 6, 123)
+  expect limbs.size == 219 and limbs.count(limb => limb.wood.spur is not :bare) == 89
+}
+
 fn reopened(garden: Garden) -> Garden { read(write(garden)) else panic("it was refused") }
 
 test "a reopened garden is the one that was left, and grows as it would have for five years" (
