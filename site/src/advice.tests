@@ -111,6 +111,7 @@ fn do_job(edit garden: Garden, job: Job) {
       shoot = shoot_of(limbs, find(limbs, id) else panic("there's no such joint"))
       expect shoot[0].wood.id == id and can_reach(shoot, wire) and before.wires.has(wire)
     }
+    :notch(_) => panic("the advice asks for no notches")
     :cut(id) => {
       place = find(limbs, id) else panic("there's no such joint")
       is_trained = limbs[place..place + limbs[place].load].any(limb => limb.wood.tie is not none)

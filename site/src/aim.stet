@@ -1,15 +1,15 @@
 // What the gardener's hand is about to do, and what would come of it.
 import shading { Vec2 }
 import ./rules/garden { Garden }
-import ./rules/limbs { Limb, can_reach, lay_out, shoot_of }
+import ./rules/limbs { Limb, Refusal, can_reach, lay_out, shoot_of }
 import ./rules/preview
 import ./rules/tree { Move }
 import ./rules/wire { Wire }
 import ./rules/wood { Id }
 
 // `pull` is a soft shoot that's being bent, but isn't over any wire that it can reach. `strain` is
-// a pull on hardened wood.
-pub type Intent = cut | tie(Wire) | pull | strain
+// a pull on hardened wood. `refused` is a notch that can't be made.
+pub type Intent = cut | tie(Wire) | pull | strain | notch | refused(Refusal)
 
 // `place` is where the joint in hand is among the tree's limbs. `after` has the limbs as they would
 // be, and `woken` has the joints whose buds would wake.
@@ -42,15 +42,21 @@ pub fn joint_at(limbs: [Limb], at: Vec2, reach: F32) -> Id? {
 
 pub fn of_move(garden: Garden, limbs: [Limb], move: Move) -> Aim? {
   claim if result is some(aim) {
-    is_faithful(aim, garden, limbs) and identical(aim.move, some(move))
+    is_faithful(aim, garden, limbs)
+      and (identical(aim.move, some(move)) or (move is :notch(_) and aim.move is none))
   }
 
   (id, intent) = match move {
     :cut(id) => (id, Intent.cut)
     :tie(id, wire) => (id, Intent.tie(wire))
+    :notch(id) => (id, Intent.notch)
   }
 
   place = try limbs.find_where(limb => limb.wood.id == id)
+  if intent is :notch and limbs[place].notch_refusal() is some(why) {
+    return Aim { intent: :refused(why), place, move: none, after: limbs }
+  }
+
   outcome = preview.of(garden.tree, move)
   Aim { intent, place, move, after: lay_out(outcome.tree.trunk), woken: outcome.woken }
 }

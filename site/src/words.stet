@@ -4,7 +4,7 @@ import ./rules/calendar
 import ./rules/garden { Garden }
 import ./rules/gardener { Forecast, Reason }
 import ./rules/geometry { joint_length }
-import ./rules/limbs { Limb }
+import ./rules/limbs { Limb, Refusal }
 import ./rules/wire { Wire }
 
 // A sentence, and another that explains it.
@@ -25,6 +25,11 @@ pub fn about_aim(aim: Aim, limbs: [Limb], by_keys: Bool = false) -> Note {
     :strain => Note {
       headline: "This wood has hardened. It can be cut, but never moved.",
       detail: "Only this year’s green shoots bend, and they harden in November.",
+    }
+    :notch => about_notch(aim, limbs)
+    :refused(refusal) => Note {
+      headline: why_not(refusal),
+      detail: "A notch needs a sleeping bud on hardened wood.",
     }
   }
 }
@@ -47,10 +52,26 @@ fn about_cut(aim: Aim, limbs: [Limb]) -> Note {
   } else if limbs[stub].side is :tip(_) {
     "The bud below is already awake, and would carry on."
   } else {
-    "The bud below would hear a signal of {below.signal}, and wakes under {below.wood.threshold}."
+    "The bud below would hear a signal of {below.heard()}, and wakes under {below.wood.threshold}."
   }
 
   Note { headline: "A cut here takes {loss}, and wakes {buds}.", detail }
+}
+
+fn about_notch(aim: Aim, limbs: [Limb]) -> Note {
+  (now, then) = (limbs[aim.place], aim.after[aim.place])
+  outcome = if aim.woken.is_empty() { "leaves this bud asleep" } else { "wakes this bud" }
+  Note {
+    headline: "A notch here {outcome}.",
+    detail: "It hears a signal of {now.heard().with_commas()}, would hear {then.heard().with_commas()}, and wakes under {now.wood.threshold}.",
+  }
+}
+
+table why_not(refusal: Refusal) -> Str {
+  :soft_wood => "This wood is too soft to notch, until it hardens in November."
+  :has_shoot => "This bud has a shoot already, so it can’t be notched."
+  :awake     => "This bud is awake already, so it can’t be notched."
+  :notched   => "This bud is notched already. The notch heals as November begins."
 }
 
 fn about_tie(aim: Aim, by_keys: Bool) -> Text {

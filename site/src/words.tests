@@ -1,5 +1,8 @@
+import shading { Vec2, vec2 }
 import ./aim as aiming
-import ./rules/garden { run_weeks }
+import ./rules/garden { bare_bud, bud_near, ladder_without_an_arm, run_weeks }
+import ./rules/kept { old_ladder }
+import ./rules/tree { Move }
 import ./rules/gardener
 import ./rules/limbs { lay_out }
 import ./rules/pattern { Pattern }
@@ -97,4 +100,38 @@ test "the harvest is described by what became of that summer's pears" (
   expect line.starts_with("The harvest is {ripe} pear") == (ripe > 0)
   expect line.contains("starved") == (ripe == 0 and not left.is_empty())
   expect line.contains("cut off") == (left.is_empty() and grown.any(pear => pear.sap > 0))
+}
+
+fn note_on(garden: Garden, move: Move) -> Note {
+  limbs = lay_out(garden.tree.trunk)
+  about_aim(aiming.of_move(garden, limbs, move) else panic("no aim"), limbs)
+}
+
+fn notch_near(garden: Garden, at: Vec2) -> Move { :notch(bud_near(garden, at).wood.id) }
+
+test "a notch is described by what its bud hears, would hear and wakes under" {
+  garden = old_ladder()
+  expect note_on(garden, notch_near(garden, bare_bud)) == Note {
+    headline: "A notch here wakes this bud.",
+    detail: "It hears a signal of 466, would hear 23, and wakes under 196.",
+  }
+
+  cut = ladder_without_an_arm()
+  expect note_on(cut, notch_near(cut, vec2(0, 0.48))) == Note {
+    headline: "A notch here leaves this bud asleep.",
+    detail: "It hears a signal of 2,878, would hear 143, and wakes under 20.",
+  }
+}
+
+test "the line says why a bud can't be notched" {
+  var garden = ladder_without_an_arm()
+  (scar, below) = (notch_near(garden, vec2(0, 0.48)), notch_near(garden, vec2(0, 0.4)))
+  for move in [scar, below] { garden.make(move) }
+  expect note_on(garden, scar).headline.starts_with("This bud is notched already.")
+  expect note_on(garden, below).headline.starts_with("This bud is awake already")
+
+  run_weeks(edit garden, 4)
+  expect note_on(garden, below).headline.starts_with("This bud has a shoot already")
+  shoot = garden.tree.next_id - 1
+  expect note_on(garden, :notch(shoot)).headline.starts_with("This wood is too soft to notch")
 }

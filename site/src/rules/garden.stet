@@ -75,7 +75,7 @@ pub fn Garden.make(edit self, move: Move) {
   // A move does just what its preview showed, and nothing else.
   claim identical(self, Garden { ..old self, tree: preview.of(old @tree, move).tree })
   claim laws.is_made(old @tree.trunk, @tree.trunk, move)
-  claim if move is :tie(_, _) {
+  claim if move is not :cut(_) {
     laws.sap_in_shoots(@tree.trunk) == laws.sap_in_shoots(old @tree.trunk)
       and laws.sap_in_fruit(@tree.trunk) == laws.sap_in_fruit(old @tree.trunk)
   }

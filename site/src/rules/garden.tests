@@ -1,4 +1,7 @@
+import shading { Vec2, vec2 }
 import ./joint { Joint }
+import ./kept { old_ladder }
+import ./limbs { Limb, find, lay_out }
 
 fn height(joint: Joint) -> Int {
   if joint.ahead is :joint(next) { 1 + height(next) } else { 1 }
@@ -50,4 +53,77 @@ test "starved pears aren't counted in the crop" {
   expect crop_of(set) == Crop { pears: set[2..], shriveled: 2 }
   expect crop_of(set).grams() == 37 + 225
   expect crop_of([]) == Crop {}
+}
+
+// ## Notching
+
+// The hardened joint whose bud is nearest to a place.
+pub fn bud_near(garden: Garden, at: Vec2) -> Limb {
+  hard = lay_out(garden.tree.trunk).filter(limb => limb.wood.is_hard)
+  hard.min_by(limb => (limb.to - at).length()) else panic("nothing is hard")
+}
+
+// A bare joint on the old ladder's lowest right arm.
+pub const bare_bud = vec2(1.02, 0.56)
+
+pub fn limb_of(garden: Garden, id: Int) -> Limb {
+  lay_out(garden.tree.trunk).first_where(limb => limb.wood.id == id) else panic("no such joint")
+}
+
+pub fn spurs(garden: Garden) -> Int {
+  lay_out(garden.tree.trunk).count(limb => limb.wood.spur is not :bare)
+}
+
+pub fn run_until(edit garden: Garden, week: Int) {
+  while garden.date.week != week { garden.pass_week() }
+}
+
+pub fn ladder_without_an_arm() -> Garden {
+  var garden = old_ladder()
+  arm = lay_out(garden.tree.trunk).filter(limb => limb.is_tied_to(garden.wires[1]))
+  garden.make(:cut(arm[0].wood.id))
+  garden
+}
+
+test "a notch wakes its own bud alone, which then adds to the signal" {
+  var garden = old_ladder()
+  (bud, next, sap) = (bud_near(garden, bare_bud), bud_near(garden, vec2(0.94, 0.56)), garden.sap)
+  expect bud.wood.spur is :bare and (bud.heard(), bud.wood.threshold) == (466, 196)
+  expect next.heard() == 442
+  expect preview.of(garden.tree, :notch(bud.wood.id)).woken == [bud.wood.id]
+
+  garden.make(:notch(bud.wood.id))
+  expect limb_of(garden, bud.wood.id).heard() == 23 and limb_of(garden, bud.wood.id).side is :tip(0)
+  expect limb_of(garden, next.wood.id).heard() == 585
+  expect spurs(garden) == 89 and garden.sap == sap
+}
+
+test "a notch may wake nothing, can't be made twice, and heals as November begins" {
+  var garden = ladder_without_an_arm()
+  (scar, below) = (bud_near(garden, vec2(0, 0.48)), bud_near(garden, vec2(0, 0.4)))
+  expect (scar.heard(), scar.wood.threshold) == (2878, 20)
+  garden.make(:notch(scar.wood.id))
+  notched = limb_of(garden, scar.wood.id)
+  expect notched.heard() == 143 and notched.side is :closed and notched.notch_refusal() == :notched
+
+  expect (limb_of(garden, below.wood.id).heard(), below.wood.threshold) == (2734, 180)
+  garden.make(:notch(below.wood.id))
+  expect limb_of(garden, below.wood.id).heard() == 136
+  expect limb_of(garden, below.wood.id).side is :tip(0)
+
+  run_until(edit garden, calendar.wood_hardens - 1)
+  expect lay_out(garden.tree.trunk).count(limb => limb.wood.is_notched) == 2
+  garden.pass_week()
+  expect lay_out(garden.tree.trunk).count(limb => limb.wood.is_notched) == 0
+}
+
+test "a notch that's made in winter lasts into spring, and can wake its bud then" {
+  var garden = ladder_without_an_arm()
+  run_until(edit garden, calendar.wood_hardens)
+  id = bud_near(garden, vec2(0, 0.48)).wood.id
+  garden.make(:notch(id))
+  run_until(edit garden, calendar.weeks_per_year - 1)
+  expect limb_of(garden, id).side is :closed
+  garden.pass_week()
+  expect limb_of(garden, id).wood.is_notched and limb_of(garden, id).side is :tip(0)
 }

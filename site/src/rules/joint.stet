@@ -20,8 +20,8 @@ pub type Joint {
 }
   // The signal at a bud is whatever comes down from straight ahead of it.
   claim @signal == laws.signal_through(@ahead, laws.signal_of_tip(@wood.heading))
-  // No bud sleeps through a signal that's below its threshold.
-  claim @side is not :closed or @signal >= @wood.threshold
+  // No bud sleeps while it hears less than its threshold.
+  claim @side is not :closed or laws.heard(@wood, @signal) >= @wood.threshold
   // Hardened wood only stands on hardened wood.
   claim @wood.is_hard or not (@ahead.is_hard() or @side.is_hard())
 
@@ -32,7 +32,7 @@ pub fn Joint.new(wood: Wood, take ahead: Outlet, take side: Outlet) -> Joint {
   proved require wood.is_hard or not (ahead.is_hard() or side.is_hard())
 
   signal = ahead.sends(tip_signal(wood.heading))
-  wakes = side is :closed and signal < wood.threshold
+  wakes = side is :closed and wood.wakes_at(signal)
   Joint { wood, ahead, side: if wakes { :tip(0) } else { side }, signal }
 }
 
@@ -43,7 +43,10 @@ pub fn Joint.restore(wood: Wood, take ahead: Outlet, take side: Outlet) -> Joint
   }
 
   if not wood.is_hard and (ahead.is_hard() or side.is_hard()) { return none }
-  if side is :closed and ahead.sends(tip_signal(wood.heading)) < wood.threshold { return none }
+  if side is :closed and wood.wakes_at(ahead.sends(tip_signal(wood.heading))) { return none }
+
+  // A notch heals as its shoot hardens.
+  if wood.is_notched and side.is_hard() { return none }
   Joint(wood, ahead, side)
 }
 
@@ -130,6 +133,29 @@ pub fn Joint.tied(self, id: Id, wire: Wire, footing: Footing, is_held: Bool) -> 
 
 fn Outlet.tied(self, id: Id, wire: Wire, footing: Footing, is_held: Bool) -> Outlet {
   if self is :joint(joint) { :joint(joint.tied(id, wire, footing, is_held)) } else { self }
+}
+
+// ## Notching
+
+// Nicks the bark just beyond the bud of the joint `id`, if that's asleep on hardened wood.
+pub fn Joint.notched(self, id: Id) -> Joint {
+  claim laws.wood_stays_put(self, result) and laws.buds_wake_by_signal(self, result)
+  claim laws.tips_live_on(self, result) and laws.keeps_thresholds(self, result)
+  claim laws.nothing_hardens(self, result) and laws.stays_all_hard(self, result)
+  claim laws.keeps_all_wood(self, result) and laws.keeps_all_wood(result, self)
+  claim laws.notches_just(self, result, id)
+  claim laws.is_roused(self, result, id) or laws.keeps_signals(self, result)
+  claim every other: Id { laws.numbered(result, other) == laws.numbered(self, other) }
+  claim result.wood.is_hard == @wood.is_hard
+  claim laws.sap_in_shoots(result) == laws.sap_in_shoots(self)
+  claim laws.sap_in_fruit(result) == laws.sap_in_fruit(self)
+
+  wood = if @wood.id == id and @side is :closed { @wood.notched() } else { @wood }
+  Joint(wood, @ahead.notched(id), @side.notched(id))
+}
+
+fn Outlet.notched(self, id: Id) -> Outlet {
+  if self is :joint(joint) { :joint(joint.notched(id)) } else { self }
 }
 
 // ## Growing

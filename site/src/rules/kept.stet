@@ -37,6 +37,7 @@ data KeptJoint {
   wire: Int?,
   ahead: Opening,
   side: Opening,
+  is_notched: Bool = false,
 }
 
 pub fn write(garden: Garden) -> Text {
@@ -61,6 +62,7 @@ fn kept_joint(limb: Limb) -> KeptJoint {
     wire: limb.wood.tie?.id,
     ahead: limb.ahead,
     side: limb.side,
+    is_notched: limb.wood.is_notched,
   }
 }
 
@@ -120,7 +122,9 @@ fn trunk_of(joints: [KeptJoint], wires: [Wire]) -> Joint? {
   var branches = List<Joint>()
   for kept in reverse joints {
     tie = if kept.wire is some(id) { some(try wires.get(id)) } else { none }
-    wood = try Wood.restore(kept.id, kept.heading, kept.threshold, kept.is_hard, kept.spur, tie)
+    wood = try Wood.restore(
+      kept.id, kept.heading, kept.threshold, kept.is_hard, kept.spur, tie, kept.is_notched,
+    )
     ahead = try outlet_of(kept.ahead, edit branches)
     side = try outlet_of(kept.side, edit branches)
     branches.push(try Joint.restore(wood, ahead, side))

@@ -3,7 +3,7 @@ import ./gardener
 import ./limbs { can_reach, shoot_of }
 
 // The numbers choose a joint and a wire, or how many weeks.
-type Care = tend(u8) | neglect(u8) | cut(u16) | tie(u16, u8)
+type Care = tend(u8) | neglect(u8) | cut(u16) | tie(u16, u8) | notch(u16)
 type Cares = List<Care> where it.size <= 10
 
 fn meddle(edit garden: Garden, care: Care) {
@@ -12,6 +12,7 @@ fn meddle(edit garden: Garden, care: Care) {
     :tend(weeks) => gardener.tend(edit garden, weeks)
     :neglect(weeks) => for _ in 0..weeks { garden.pass_week() }
     :cut(k) => garden.make(:cut(limbs[k % limbs.size].wood.id))
+    :notch(k) => garden.make(:notch(limbs[k % limbs.size].wood.id))
     :tie(k, w) => {
       soft = limbs.filter(limb => not limb.wood.is_hard)
       if soft.is_empty() { return }
@@ -34,6 +35,7 @@ test "a garden that an earlier version kept opens as it was" {
   limbs = lay_out(garden.tree.trunk)
   expect (garden.date.month(), garden.date.year, garden.pears_picked) == ("April", 6, 123)
   expect limbs.size == 219 and limbs.count(limb => limb.wood.spur is not :bare) == 89
+  expect not limbs.any(limb => limb.wood.is_notched)
 }
 
 fn reopened(garden: Garden) -> Garden { read(write(garden)) else panic("it was refused") }
@@ -56,7 +58,9 @@ test "a reopened garden is the one that was left, and grows as it would have for
   var again = reopened(garden)
   for week in 0..5 * weeks_per_year {
     expect again == garden
-    if week % 20 == 0 and after.get(week / 20) is some(care) and care is :cut(_) | :tie(_, _) {
+    if week % 20 == 0
+        and after.get(week / 20) is some(care)
+        and care is :cut(_) | :tie(_, _) | :notch(_) {
       meddle(edit garden, care)
       meddle(edit again, care)
     }
@@ -119,6 +123,9 @@ type Flaw =
   | hard_on_soft
   | fruit_on_upright_wood
   | fruit_on_soft_wood
+  | notch_on_soft_wood
+  | notch_under_hard_shoot
+  | sleeps_through_a_notch
   | no_such_wire
   | joint_missing
   | joint_left_over
@@ -137,6 +144,16 @@ test "a garden that breaks a rule is refused" {
     :fruit_on_upright_wood => kept.joints[1].spur = :flower
     :fruit_on_soft_wood =>
       kept.joints[kept.first(it => not it.is_hard and it.heading.abs() > 40)].spur = :flower
+    :notch_on_soft_wood => {
+      soft = kept.first(it => not it.is_hard and it.side is :closed)
+      kept.joints[soft].threshold = 1
+      expect opens(kept)
+      kept.joints[soft].is_notched = true
+    }
+    :notch_under_hard_shoot => kept.joints[kept.first(it => it.side is :joint)].is_notched = true
+    :sleeps_through_a_notch => kept.joints[
+      kept.first(it => it.side is :closed and it.heading.abs() > 80 and it.is_hard)
+    ].is_notched = true
     :no_such_wire => kept.joints[last].wire = each(-1, 9)
     :joint_missing => kept.joints.truncate(last)
     :joint_left_over => kept.joints.push(KeptJoint { ..kept.joints[last], id: 0 })
@@ -211,6 +228,7 @@ type Edit =
   | wire(u8, u8?)
   | spur(u8, Spur)
   | harden(u8)
+  | notch(u8)
   | untie_all
   | date(Date)
   | sap(Size)
@@ -230,6 +248,7 @@ fn Kept.tamper(edit self, change: Edit) {
     :wire(k, wire) => @joints[k % size].wire = wire.map(id => Int(id % 14))
     :spur(k, spur) => @joints[k % size].spur = spur
     :harden(k) => @joints[k % size].is_hard = not @joints[k % size].is_hard
+    :notch(k) => @joints[k % size].is_notched = not @joints[k % size].is_notched
     :untie_all => for k in 1..size { @joints[k].wire = none }
     :date(date) => @date = date
     :sap(total) => @sap = Ledger(total)

@@ -3,7 +3,7 @@
 import ./growth
 import ./joint { Joint, Outlet }
 import ./tree { Move }
-import ./wood { Id }
+import ./wood { Id, Wood }
 
 // Every joint is still there, attached as it was.
 pub spec fn keeps_all_wood(was: Joint, now: Joint) -> Bool {
@@ -33,11 +33,42 @@ spec fn beyond_loses_just(was: Outlet, now: Outlet, id: Int) -> Bool {
   }
 }
 
-// A cut takes the branch that was chosen, and a tie neither takes nor adds any wood.
+// The bud of the joint `id` is notched, if it was asleep on hardened wood, and it may have woken.
+// All other wood, buds and tips are as they were, and no signal is weaker.
+pub spec fn notches_just(was: Joint, now: Joint, id: Int) -> Bool {
+  is_nicked = was.wood.id == id and was.wood.is_hard and was.side is :closed
+  (now.wood.id, now.wood.heading, now.wood.threshold, now.wood.is_hard, now.wood.spur)
+      == (was.wood.id, was.wood.heading, was.wood.threshold, was.wood.is_hard, was.wood.spur)
+    and identical(now.wood.tie, was.wood.tie)
+    and now.wood.is_notched == (was.wood.is_notched or is_nicked)
+    and now.signal >= was.signal
+    and beyond_notches_just(was.ahead, now.ahead, id)
+    and (beyond_notches_just(was.side, now.side, id) or (is_nicked and now.side is :tip(0)))
+}
+
+spec fn beyond_notches_just(was: Outlet, now: Outlet, id: Int) -> Bool {
+  if was is :joint(a) { now is :joint(b) and notches_just(a, b, id) } else { identical(now, was) }
+}
+
+// No bud has woken, and the same signal comes down to each.
+pub spec fn keeps_signals(was: Joint, now: Joint) -> Bool {
+  now.signal == was.signal
+    and beyond_keeps_signals(was.ahead, now.ahead)
+    and beyond_keeps_signals(was.side, now.side)
+}
+
+spec fn beyond_keeps_signals(was: Outlet, now: Outlet) -> Bool {
+  if was is :joint(a) { now is :joint(b) and keeps_signals(a, b) } else { identical(now, was) }
+}
+
+// A cut takes the branch that was chosen, and a tie neither takes nor adds any wood. A notch
+// changes what its own bud hears, and nothing else unless that bud wakes.
 pub spec fn is_made(was: Joint, now: Joint, move: Move) -> Bool {
   match move {
     :cut(id) => loses_just(was, now, id)
     :tie(_, _) => keeps_all_wood(was, now) and keeps_all_wood(now, was)
+    :notch(id) =>
+      notches_just(was, now, id) and (is_roused(was, now, id) or keeps_signals(was, now))
   }
 }
 
@@ -144,7 +175,12 @@ pub spec fn signal_through(outlet: Outlet, if_tip: Int) -> Int {
 
 pub spec fn signal_of_tip(heading: Int) -> Int { 850 - 3 * min(heading.abs(), 90) }
 
-// A bud that was asleep, or that's new, is only awake if the signal that reaches it is below its
+// A notched bud hears a twentieth of the signal that comes down to it, rounded down.
+pub spec fn heard(wood: Wood, signal: Int) -> Int {
+  if wood.is_notched { signal * 5 / 100 } else { signal }
+}
+
+// A bud that was asleep, or that's new, is only awake if the signal that it hears is below its
 // threshold. The same goes for the bud that's left when a side shoot is cut off.
 pub spec fn buds_wake_by_signal(was: Joint, now: Joint) -> Bool {
   (not had_sleeping_bud(was, now) or sleeps_if_held(now))
@@ -165,13 +201,15 @@ spec fn had_sleeping_bud(was: Joint, now: Joint) -> Bool {
   was.side is :closed or (was.side is :joint(_) and now.side is not :joint(_))
 }
 
-spec fn sleeps_if_held(joint: Joint) -> Bool {
-  joint.side is :closed or joint.signal < joint.wood.threshold
+spec fn sleeps_if_held(joint: Joint) -> Bool { joint.side is :closed or hears_too_little(joint) }
+
+spec fn hears_too_little(joint: Joint) -> Bool {
+  heard(joint.wood, joint.signal) < joint.wood.threshold
 }
 
 // Whether the joint `id` had a sleeping bud, which now hears less than its threshold.
 pub spec fn is_roused(was: Joint, now: Joint, id: Int) -> Bool {
-  (now.wood.id == id and had_sleeping_bud(was, now) and now.signal < now.wood.threshold)
+  (now.wood.id == id and had_sleeping_bud(was, now) and hears_too_little(now))
     or (was.ahead is :joint(a) and now.ahead is :joint(b) and is_roused(a, b, id))
     or (was.side is :joint(a) and now.side is :joint(b) and is_roused(a, b, id))
 }
@@ -216,6 +254,7 @@ pub proof fn never_dies(joint: Joint) {
 pub spec fn differs_only_in_fruit(was: Joint, now: Joint) -> Bool {
   (now.wood.id, now.wood.heading, now.wood.threshold, now.wood.is_hard, now.signal)
       == (was.wood.id, was.wood.heading, was.wood.threshold, was.wood.is_hard, was.signal)
+    and now.wood.is_notched == was.wood.is_notched
     and (now.wood.spur is :bare) == (was.wood.spur is :bare)
     and beyond_differs_only_in_fruit(was.ahead, now.ahead)
     and beyond_differs_only_in_fruit(was.side, now.side)

@@ -90,6 +90,20 @@ pub fn can_reach(shoot: [Limb], wire: Wire) -> Bool {
   not first.wood.is_hard and wire.distance(first.from) < 0.2 + F32(shoot.size) * joint_length * 0.6
 }
 
+// Why a bud can't be notched.
+pub type Refusal = soft_wood | has_shoot | awake | notched
+
+pub fn Limb.notch_refusal(self) -> Refusal? {
+  if not @wood.is_hard { return :soft_wood }
+  match @side {
+    :joint => :has_shoot
+    :tip(_) => :awake
+    :closed => if @wood.is_notched { :notched } else { none }
+  }
+}
+
+pub fn Limb.heard(self) -> Int { @wood.hears(@signal) }
+
 pub fn Limb.is_tied_to(self, wire: Wire) -> Bool { @wood.tie?.id == wire.id }
 
 pub fn Limb.middle(self) -> Vec2 { @from.mix(@to, 0.5) }

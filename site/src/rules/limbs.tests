@@ -9,7 +9,7 @@ import ./pattern { Pattern }
 import ./preview
 import ./tree { Move }
 
-type Step = cut(u8) | tie(u8, u8) | wait(u8) | tend(u8)
+type Step = cut(u8) | tie(u8, u8) | notch(u8) | wait(u8) | tend(u8)
 
 // A step's numbers choose a joint and a wire, from however many there are.
 fn move_of(step: Step, garden: Garden) -> Move? {
@@ -18,6 +18,7 @@ fn move_of(step: Step, garden: Garden) -> Move? {
     :cut(k) => :cut(limbs[limbs.size - 1 - k % limbs.size].wood.id)
     :tie(k, w) =>
       :tie(limbs[limbs[k % limbs.size].shoot].wood.id, garden.wires[w % garden.wires.size])
+    :notch(k) => :notch(limbs[k % limbs.size].wood.id)
     else => none
   }
 }
@@ -44,7 +45,10 @@ test "hardened wood is always where it hardened" (pattern: Pattern, seed: u16, s
     limbs = lay_out(garden.tree.trunk)
     ids = Set.of(limbs.map(limb => limb.wood.id))
     expect ids.size == limbs.size
-    if step is :tie(_, _) | :wait(_) { expect before.all(limb => ids.has(limb.wood.id)) }
+    if step is :tie(_, _) | :notch(_) | :wait(_) {
+      expect before.all(limb => ids.has(limb.wood.id))
+    }
+
     for limb in limbs.filter(limb => limb.wood.is_hard) {
       expect hardened.get_or_insert(limb.wood.id, (limb.from, limb.to)) == (limb.from, limb.to)
     }
@@ -209,5 +213,22 @@ test "each bud hears what a plain model says" (pattern: Pattern, seed: u16, step
     take_step(edit garden, step)
     limbs = lay_out(garden.tree.trunk)
     expect limbs.map(limb => limb.signal) == model_signals(limbs)
+    for limb in limbs {
+      heard = if limb.wood.is_notched { limb.signal / 20 } else { limb.signal }
+      expect limb.heard() == heard and (limb.side is not :closed or heard >= limb.wood.threshold)
+    }
+  }
+}
+
+test "a notch is made on just the buds that aren't refused" (
+  pattern: Pattern,
+  seed: u16,
+  steps: List<Step>,
+) {
+  var garden = young_garden(pattern, seed)
+  for step in steps { take_step(edit garden, step) }
+  for limb in lay_out(garden.tree.trunk) {
+    is_made = preview.of(garden.tree, :notch(limb.wood.id)).tree != garden.tree
+    expect is_made == (limb.notch_refusal() is none)
   }
 }

@@ -73,7 +73,7 @@ fn take_numbers(joint: Joint, next_id: Id, edit taken: Set<Id>) -> Bool {
 }
 
 // All that a gardener can do to a tree.
-pub type Move = cut(Id) | tie(Id, Wire)
+pub type Move = cut(Id) | tie(Id, Wire) | notch(Id)
 
 pub fn Tree.make(edit self, move: Move) {
   claim laws.is_made(old @trunk, @trunk, move)
@@ -81,6 +81,7 @@ pub fn Tree.make(edit self, move: Move) {
   match move {
     :cut(id) => @cut(id)
     :tie(id, wire) => @tie(id, wire)
+    :notch(id) => @notch(id)
   }
 }
 
@@ -91,6 +92,9 @@ fn Tree.cut(edit self, id: Id) { @trunk = @trunk.without(id) }
 fn Tree.tie(edit self, id: Id, wire: Wire) {
   @trunk = @trunk.tied(id, wire, Footing { base: Vec2.zero(), parent: 0, is_fork: false }, false)
 }
+
+// Notches a joint's bud. It does nothing to one that isn't asleep on hardened wood.
+fn Tree.notch(edit self, id: Id) { @trunk = @trunk.notched(id) }
 
 pub fn Tree.thirst(self) -> Size { @trunk.thirst(Vec2.zero()) }
 

@@ -20,9 +20,12 @@ pub type Wood {
   pub readonly is_hard: Bool = false,
   pub readonly spur: Spur = :bare,
   pub readonly tie: Wire? = none,
+  pub readonly is_notched: Bool = false,
 }
   // Only hardened wood that leans well over ever bears fruit.
   claim @spur is :bare or (@is_hard and @heading.abs() >= fruiting_lean)
+  // Only hardened wood is ever notched.
+  claim @is_hard or not @is_notched
 
 // A number below `limit` that looks random, but is always the same for the same wood and occasion.
 pub fn luck(id: Id, occasion: Int, limit: Int) -> Int {
@@ -34,7 +37,7 @@ pub fn Wood.new(id: Id, heading: Heading) -> Wood {
   Wood { id, heading, threshold: 300 + luck(id, 0, 60) }
 }
 
-// Wood as it was kept, unless it bears fruit where none could grow.
+// Wood as it was kept, unless it bears fruit where none could grow, or is soft and notched.
 pub fn Wood.restore(
   id: Id,
   heading: Heading,
@@ -42,13 +45,26 @@ pub fn Wood.restore(
   is_hard: Bool,
   spur: Spur,
   tie: Wire?,
+  is_notched: Bool,
 ) -> Wood? {
   if spur is not :bare and not (is_hard and heading.abs() >= fruiting_lean) { return none }
-  Wood { id, heading, threshold, is_hard, spur, tie }
+  if is_notched and not is_hard { return none }
+  Wood { id, heading, threshold, is_hard, spur, tie, is_notched }
 }
 
-// The bud that's left where a side shoot was cut off is the soundest sleeper of all.
-pub fn Wood.scarred(self) -> Wood { Wood { ..self, threshold: 20 } }
+// What the bud hears of the signal that comes down to it.
+pub fn Wood.hears(self, signal: Int) -> Int {
+  if @is_notched { signal / 20 } else { signal }
+}
+
+pub fn Wood.wakes_at(self, signal: Int) -> Bool { @hears(signal) < @threshold }
+
+// Soft wood is left as it is.
+pub fn Wood.notched(self) -> Wood { Wood { ..self, is_notched: @is_hard } }
+
+// The bud that's left where a side shoot was cut off is the soundest sleeper of all. Its notch
+// heals.
+pub fn Wood.scarred(self) -> Wood { Wood { ..self, threshold: 20, is_notched: false } }
 
 // Hardened wood is left as it is.
 pub fn Wood.tied(self, wire: Wire, heading: Heading) -> Wood {
@@ -73,6 +89,7 @@ pub fn Wood.after(self, season: Season) -> Wood {
     }
     :harvest if @spur is :pear(_) => Wood { ..self, spur: :flower }
     :autumn if not @is_hard => Wood { ..self, is_hard: true, spur: @first_spur() }
+    :autumn => Wood { ..self, is_notched: false }
     else => self
   }
 }

@@ -63,7 +63,7 @@ pub fn add_signal(edit marks: List<Mark>, twigs: [Twig], limbs: [Limb], opacity:
 
 // A bud looks larger and paler the nearer it is to waking.
 fn sleeping_bud(twig: Twig, limb: Limb, opacity: F32) -> Mark {
-  stirring = (F32(limb.wood.threshold) / F32(max(limb.signal, 1))).powi(3)
+  stirring = (F32(limb.wood.threshold) / F32(max(limb.heard(), 1))).powi(3)
   at = twig.bud() + twig.outward() * 0.012
   spot(
     :glow,
