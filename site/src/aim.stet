@@ -12,13 +12,14 @@ import ./rules/wood { Id }
 pub type Intent = cut | tie(Wire) | pull | strain | notch | refused(Refusal)
 
 // `place` is where the joint in hand is among the tree's limbs. `after` has the limbs as they would
-// be, and `woken` has the joints whose buds would wake.
+// be, `woken` has the joints whose buds would wake, and `budded` any that would get a fruit bud.
 pub data Aim {
   intent: Intent,
   place: Int,
   move: Move?,
   after: List<Limb>,
   woken: List<Id> = [],
+  budded: List<Id> = [],
   reachable: List<Wire> = [],
 }
 
@@ -26,12 +27,17 @@ pub data Aim {
 // as it is.
 pub spec fn is_faithful(aim: Aim, garden: Garden, limbs: [Limb]) -> Bool {
   move = aim.move
-    else return aim.woken.is_empty() and aim.after.size == limbs.size and every k in 0..limbs.size {
-      aim.after[k].side == limbs[k].side and aim.after[k].signal == limbs[k].signal
-    }
+    else return aim.woken.is_empty()
+      and aim.budded.is_empty()
+      and aim.after.size == limbs.size
+      and every k in 0..limbs.size {
+        aim.after[k].side == limbs[k].side and aim.after[k].signal == limbs[k].signal
+      }
 
-  outcome = preview.of(garden.tree, move)
-  aim.woken == outcome.woken and identical(aim.after, lay_out(outcome.tree.trunk))
+  outcome = preview.of(garden.tree, move, garden.date)
+  aim.woken == outcome.woken
+    and aim.budded == outcome.budded
+    and identical(aim.after, lay_out(outcome.tree.trunk))
 }
 
 // The joint nearest to a place, if any is within `reach`. The one in the ground can't be taken.
@@ -57,8 +63,15 @@ pub fn of_move(garden: Garden, limbs: [Limb], move: Move) -> Aim? {
     return Aim { intent: :refused(why), place, move: none, after: limbs }
   }
 
-  outcome = preview.of(garden.tree, move)
-  Aim { intent, place, move, after: lay_out(outcome.tree.trunk), woken: outcome.woken }
+  outcome = preview.of(garden.tree, move, garden.date)
+  Aim {
+    intent,
+    place,
+    move,
+    after: lay_out(outcome.tree.trunk),
+    woken: outcome.woken,
+    budded: outcome.budded,
+  }
 }
 
 // A shoot snaps to a wire that's this near to the hand.
@@ -82,7 +95,7 @@ pub fn of_drag(garden: Garden, limbs: [Limb], id: Id, at: Vec2) -> Aim? {
 
   // It's bent as if along a wire to the hand, but there's no move to make, so it will spring back.
   to_hand = Wire { id: -1, from: shoot[0].from, to: at }
-  bent = lay_out(preview.of(garden.tree, :tie(shoot[0].wood.id, to_hand)).tree.trunk)
+  bent = lay_out(preview.of(garden.tree, :tie(shoot[0].wood.id, to_hand), garden.date).tree.trunk)
   after = List.filled_by(limbs.size, k => {
     Limb { ..limbs[k], wood: bent[k].wood, from: bent[k].from, to: bent[k].to }
   })

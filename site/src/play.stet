@@ -117,7 +117,10 @@ fn weeks_per_second() -> F32 {
 }
 
 fn let_gardener_do(next: Job) {
-  claim identical(plot.garden.tree, preview.of(old plot.garden.tree, next.move).tree)
+  claim identical(
+    plot.garden.tree,
+    preview.of(old plot.garden.tree, next.move, old plot.garden.date).tree,
+  )
 
   if next.costs_trained_wood(@limbs) { (@last_sacrifice, @weeks_to_explain) = (next.reason, 6) }
   plot.tend(next.move)

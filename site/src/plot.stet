@@ -39,7 +39,7 @@ pub fn showpiece() -> Garden {
 pub spec fn some_garden() -> Garden { Garden(:ladder, 0) }
 
 pub fn make(move: Move) {
-  claim identical(@garden.tree, preview.of(old @garden.tree, move).tree)
+  claim identical(@garden.tree, preview.of(old @garden.tree, move, old @garden.date).tree)
   claim @garden.date == old @garden.date and @garden.sap == old @garden.sap
 
   @is_own = true

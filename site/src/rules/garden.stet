@@ -73,14 +73,14 @@ fn years_sap(tree: Tree, reserve: Size) -> Size {
 
 pub fn Garden.make(edit self, move: Move) {
   // A move does just what its preview showed, and nothing else.
-  claim identical(self, Garden { ..old self, tree: preview.of(old @tree, move).tree })
-  claim laws.is_made(old @tree.trunk, @tree.trunk, move)
+  claim identical(self, Garden { ..old self, tree: preview.of(old @tree, move, @date).tree })
+  claim laws.is_made(old @tree.trunk, @tree.trunk, move, @date)
   claim if move is not :cut(_) {
     laws.sap_in_shoots(@tree.trunk) == laws.sap_in_shoots(old @tree.trunk)
       and laws.sap_in_fruit(@tree.trunk) == laws.sap_in_fruit(old @tree.trunk)
   }
 
-  @tree.make(move)
+  @tree.make(move, @date)
 }
 
 pub fn Garden.pass_week(edit self) {

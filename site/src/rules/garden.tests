@@ -90,7 +90,7 @@ test "a notch wakes its own bud alone, which then adds to the signal" {
   (bud, next, sap) = (bud_near(garden, bare_bud), bud_near(garden, vec2(0.94, 0.56)), garden.sap)
   expect bud.wood.spur is :bare and (bud.heard(), bud.wood.threshold) == (466, 196)
   expect next.heard() == 442
-  expect preview.of(garden.tree, :notch(bud.wood.id)).woken == [bud.wood.id]
+  expect preview.of(garden.tree, :notch(bud.wood.id), garden.date).woken == [bud.wood.id]
 
   garden.make(:notch(bud.wood.id))
   expect limb_of(garden, bud.wood.id).heard() == 23 and limb_of(garden, bud.wood.id).side is :tip(0)
@@ -126,4 +126,77 @@ test "a notch that's made in winter lasts into spring, and can wake its bud then
   expect limb_of(garden, id).side is :closed
   garden.pass_week()
   expect limb_of(garden, id).wood.is_notched and limb_of(garden, id).side is :tip(0)
+}
+
+// ## Summer pruning
+
+// The old ladder in some week of its sixth year, with a shoot from a bud that was notched in April.
+pub fn notched_ladder(at: Vec2, week: Int) -> Garden {
+  var garden = old_ladder()
+  garden.make(:notch(bud_near(garden, at).wood.id))
+  run_until(edit garden, week)
+  garden
+}
+
+// The joints of the side shoot that grows from the bud nearest to a place.
+pub fn shoot_near(garden: Garden, at: Vec2) -> List<Limb> {
+  limbs = lay_out(garden.tree.trunk)
+  stub = find(limbs, bud_near(garden, at).wood.id)
+  first = limbs.find_where(limb => limb.is_fork and limb.parent == stub) else panic("no shoot")
+  limbs[first..first + limbs[first].load]
+}
+
+// The joints that a cut leaves with fruit buds, which must be those that its preview promised.
+fn budded_by(edit garden: Garden, limb: Limb) -> List<Int> {
+  promised = preview.of(garden.tree, :cut(limb.wood.id), garden.date).budded
+  garden.make(:cut(limb.wood.id))
+  budded = lay_out(garden.tree.trunk).filter(left => left.wood.has_fruit_bud)
+  expect budded.map(left => left.wood.id) == promised
+  promised
+}
+
+test "a July cut leaves a silent fruit bud, which becomes a spur as November begins" {
+  var garden = notched_ladder(bare_bud, calendar.july)
+  (id, shoot) = (bud_near(garden, bare_bud).wood.id, shoot_near(garden, bare_bud))
+  expect shoot.size * 8 == 40 and budded_by(edit garden, shoot[0]) == [id]
+  stub = limb_of(garden, id)
+  expect not stub.wood.is_notched and stub.passes_down == stub.signal * 95 / 100
+
+  while garden.date.month() != "November" {
+    expect spurs(garden) == 89 and limb_of(garden, id).wood.has_fruit_bud
+    garden.pass_week()
+  }
+
+  expect limb_of(garden, id).wood.spur is :flower and not limb_of(garden, id).wood.has_fruit_bud
+  run_until(edit garden, 5)
+  expect garden.date.year == 7 and limb_of(garden, id).wood.spur is :flower
+}
+
+test "the same cut leaves a fruit bud in July and August, and in no other week" {
+  var garden = notched_ladder(bare_bud, each(12..calendar.weeks_per_year))
+  (shoot, month) = (shoot_near(garden, bare_bud), garden.date.month())
+  expect shoot.size * 8 == 24 or (shoot.size > 3 and garden.date.week > 12)
+  expect budded_by(edit garden, shoot[0]).is_empty() == (month is not "July" | "August")
+}
+
+test "a July cut leaves no fruit bud farther out, or unless it takes 24 cm" {
+  var garden = notched_ladder(bare_bud, calendar.july)
+  (shoot, left) = (shoot_near(garden, bare_bud), each(1, 2, 3))
+  expect budded_by(edit garden, shoot[left]).is_empty()
+  expect budded_by(edit garden, shoot[0]).is_empty() == (left < 3)
+}
+
+test "a July cut leaves no fruit bud on the trunk, or where there's a spur" {
+  limbs = lay_out(old_ladder().tree.trunk)
+  spur = limbs.first_where(limb => limb.wood.spur is :flower) else panic("there's no spur")
+  at = each(vec2(0, 1.76), spur.to)
+  var garden = notched_ladder(at, calendar.july)
+  shoot = shoot_near(garden, at)
+  expect shoot.size >= 3 and budded_by(edit garden, shoot[0]).is_empty()
+}
+
+test "a July cut of a side shoot that has hardened leaves no fruit bud" {
+  var garden = notched_ladder(bare_bud, 0)
+  run_until(edit garden, calendar.july)
+  expect budded_by(edit garden, shoot_near(garden, bare_bud)[0]).is_empty()
 }

@@ -214,7 +214,7 @@ fn Survey.is_expendable(self, place: Int, level: Int) -> Bool {
 
 // How many buds a cut would wake near a place, besides the top one, which carries on the branch.
 fn Survey.spare_buds(self, place: Int, near: Vec2) -> Int {
-  woken = preview.of(@tree, :cut(@limbs[place].wood.id)).woken
+  woken = preview.of(@tree, :cut(@limbs[place].wood.id), @date).woken
   @limbs[..place - 1].count(limb => woken.has(limb.wood.id) and (limb.to - near).length() < nearby)
 }
 

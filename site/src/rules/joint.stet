@@ -79,23 +79,32 @@ pub fn Joint.passes_down(self) -> Int {
 
 // ## Cutting
 
+// A summer cut has to take this many joints to leave a fruit bud.
+pub const joints_for_fruit_bud = 3
+
 // What's left once the joint `id` is cut off at its base, with all that it carries.
-pub fn Joint.without(self, id: Id) -> Joint {
+pub fn Joint.without(self, id: Id, is_high_summer: Bool) -> Joint {
   claim laws.wood_stays_put(self, result) and laws.buds_wake_by_signal(self, result)
   claim laws.tips_live_on(self, result) and laws.keeps_thresholds(self, result)
   claim laws.nothing_hardens(self, result) and laws.stays_all_hard(self, result)
-  claim laws.loses_just(self, result, id)
+  claim laws.loses_just(self, result, id, is_high_summer)
   claim every other: Id { laws.numbered(result, other) <= laws.numbered(self, other) }
   claim result.wood.is_hard == @wood.is_hard
 
-  wood = if @side is :joint(first) and first.wood.id == id { @wood.scarred() } else { @wood }
-  Joint(wood, @ahead.without(id), @side.without(id))
+  wood = if @side is :joint(first) and first.wood.id == id {
+    is_pruning = is_high_summer and not first.wood.is_hard and first.count() >= joints_for_fruit_bud
+    if is_pruning { @wood.scarred().budded() } else { @wood.scarred() }
+  } else {
+    @wood
+  }
+
+  Joint(wood, @ahead.without(id, is_high_summer), @side.without(id, is_high_summer))
 }
 
-fn Outlet.without(self, id: Id) -> Outlet {
+fn Outlet.without(self, id: Id, is_high_summer: Bool) -> Outlet {
   match self {
     :joint(joint) if joint.wood.id == id => :closed
-    :joint(joint) => :joint(joint.without(id))
+    :joint(joint) => :joint(joint.without(id, is_high_summer))
     else => self
   }
 }
@@ -253,6 +262,8 @@ fn Outlet.after(self, season: Season) -> Outlet {
 // ## Counting
 
 pub fn Joint.count(self) -> Size {
+  claim result * 8 == laws.centimeters(self)
+
   1
     + (if @ahead is :joint(next) { next.count() } else { 0 })
     + (if @side is :joint(first) { first.count() } else { 0 })

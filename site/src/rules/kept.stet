@@ -38,6 +38,7 @@ data KeptJoint {
   ahead: Opening,
   side: Opening,
   is_notched: Bool = false,
+  has_fruit_bud: Bool = false,
 }
 
 pub fn write(garden: Garden) -> Text {
@@ -63,6 +64,7 @@ fn kept_joint(limb: Limb) -> KeptJoint {
     ahead: limb.ahead,
     side: limb.side,
     is_notched: limb.wood.is_notched,
+    has_fruit_bud: limb.wood.has_fruit_bud,
   }
 }
 
@@ -110,11 +112,14 @@ fn Kept.is_planted(self) -> Bool {
 }
 
 // No sap is given out before it rises, and pears hang only in summer, with sap that was given them.
+// Fruit buds last from July until November.
 fn Kept.is_in_season(self) -> Bool {
   pears = @joints.filter_map(joint => if joint.spur is :pear(sap) { some(sap) } else { none })
   (@date.week > calendar.sap_starts or @sap.rising == @sap.total)
     and (pears.is_empty() or calendar.fruit_sets <= @date.week < calendar.harvest)
     and pears.sum(sap => i128(sap)) <= @sap.fruit
+    and (calendar.july <= @date.week < calendar.wood_hardens
+      or not @joints.any(joint => joint.has_fruit_bud))
 }
 
 // Each joint is listed before those that it carries, so this builds from the end of the list.
@@ -124,6 +129,7 @@ fn trunk_of(joints: [KeptJoint], wires: [Wire]) -> Joint? {
     tie = if kept.wire is some(id) { some(try wires.get(id)) } else { none }
     wood = try Wood.restore(
       kept.id, kept.heading, kept.threshold, kept.is_hard, kept.spur, tie, kept.is_notched,
+      kept.has_fruit_bud,
     )
     ahead = try outlet_of(kept.ahead, edit branches)
     side = try outlet_of(kept.side, edit branches)

@@ -1,4 +1,6 @@
+import shading { vec2 }
 import ./calendar { weeks_per_year }
+import ./garden { bare_bud, bud_near, notched_ladder, shoot_near }
 import ./gardener
 import ./limbs { can_reach, shoot_of }
 
@@ -35,7 +37,7 @@ test "a garden that an earlier version kept opens as it was" {
   limbs = lay_out(garden.tree.trunk)
   expect (garden.date.month(), garden.date.year, garden.pears_picked) == ("April", 6, 123)
   expect limbs.size == 219 and limbs.count(limb => limb.wood.spur is not :bare) == 89
-  expect not limbs.any(limb => limb.wood.is_notched)
+  expect not limbs.any(limb => limb.wood.is_notched or limb.wood.has_fruit_bud)
 }
 
 fn reopened(garden: Garden) -> Garden { read(write(garden)) else panic("it was refused") }
@@ -123,6 +125,9 @@ type Flaw =
   | hard_on_soft
   | fruit_on_upright_wood
   | fruit_on_soft_wood
+  | fruit_bud_on_upright_wood
+  | fruit_bud_on_soft_wood
+  | fruit_bud_on_a_spur
   | notch_on_soft_wood
   | notch_under_hard_shoot
   | sleeps_through_a_notch
@@ -144,6 +149,10 @@ test "a garden that breaks a rule is refused" {
     :fruit_on_upright_wood => kept.joints[1].spur = :flower
     :fruit_on_soft_wood =>
       kept.joints[kept.first(it => not it.is_hard and it.heading.abs() > 40)].spur = :flower
+    :fruit_bud_on_upright_wood => kept.joints[1].has_fruit_bud = true
+    :fruit_bud_on_soft_wood =>
+      kept.joints[kept.first(it => not it.is_hard and it.heading.abs() > 40)].has_fruit_bud = true
+    :fruit_bud_on_a_spur => kept.joints[kept.first(it => it.spur is not :bare)].has_fruit_bud = true
     :notch_on_soft_wood => {
       soft = kept.first(it => not it.is_hard and it.side is :closed)
       kept.joints[soft].threshold = 1
@@ -161,6 +170,36 @@ test "a garden that breaks a rule is refused" {
   }
 
   expect not opens(kept)
+}
+
+test "a fruit bud is refused, except from July until November" {
+  var garden = Garden(:ladder, 4)
+  gardener.tend(edit garden, 3 * weeks_per_year + each(0, 15, 16, 31, 32, 40))
+  var kept = kept_of(garden)
+  expect opens(kept)
+  kept.joints[
+    kept.first(it => it.is_hard and it.heading.abs() > 40 and it.spur is :bare)
+  ].has_fruit_bud = true
+  expect opens(kept) == (garden.date.week is 16 | 31)
+}
+
+// The old ladder in July, with a fruit bud on its lowest right arm and a notch on its trunk.
+pub fn pruned_ladder() -> Garden {
+  var garden = notched_ladder(bare_bud, calendar.july)
+  garden.make(:cut(shoot_near(garden, bare_bud)[0].wood.id))
+  garden.make(:notch(bud_near(garden, vec2(0, 0.24)).wood.id))
+  garden
+}
+
+test "an open notch and a waiting fruit bud are kept, and the garden grows as it would have" {
+  var garden = pruned_ladder(), again = reopened(garden)
+  expect bud_near(again, bare_bud).wood.has_fruit_bud
+    and bud_near(again, vec2(0, 0.24)).wood.is_notched
+  for _ in 0..2 * weeks_per_year {
+    expect again == garden
+    garden.pass_week()
+    again.pass_week()
+  }
 }
 
 type Oddity =
@@ -229,6 +268,7 @@ type Edit =
   | spur(u8, Spur)
   | harden(u8)
   | notch(u8)
+  | fruit_bud(u8)
   | untie_all
   | date(Date)
   | sap(Size)
@@ -249,6 +289,7 @@ fn Kept.tamper(edit self, change: Edit) {
     :spur(k, spur) => @joints[k % size].spur = spur
     :harden(k) => @joints[k % size].is_hard = not @joints[k % size].is_hard
     :notch(k) => @joints[k % size].is_notched = not @joints[k % size].is_notched
+    :fruit_bud(k) => @joints[k % size].has_fruit_bud = not @joints[k % size].has_fruit_bud
     :untie_all => for k in 1..size { @joints[k].wire = none }
     :date(date) => @date = date
     :sap(total) => @sap = Ledger(total)

@@ -1,5 +1,6 @@
 // What must be true of any change to a tree. Each law compares a joint as it was with the same
 // joint now, and goes on to all the joints that it still carries.
+import ./calendar { Date }
 import ./growth
 import ./joint { Joint, Outlet }
 import ./tree { Move }
@@ -18,16 +19,37 @@ pub spec fn keeps_all_wood(was: Joint, now: Joint) -> Bool {
 
 // The joint `id` is gone with all that it carried. Every other is still there, with its heading,
 // its tie, its fruit and the sap in its tips. No joint is new, and a bud that wakes has no sap yet.
-pub spec fn loses_just(was: Joint, now: Joint, id: Int) -> Bool {
+// Where a side shoot is taken, the notch heals, and summer pruning leaves a fruit bud.
+pub spec fn loses_just(was: Joint, now: Joint, id: Int, is_summer: Bool) -> Bool {
+  is_stub = was.side is :joint(first) and first.wood.id == id
   (now.wood.id, now.wood.heading, now.wood.spur) == (was.wood.id, was.wood.heading, was.wood.spur)
     and identical(now.wood.tie, was.wood.tie)
-    and beyond_loses_just(was.ahead, now.ahead, id)
-    and beyond_loses_just(was.side, now.side, id)
+    and now.wood.is_notched == (was.wood.is_notched and not is_stub)
+    and now.wood.has_fruit_bud
+      == (was.wood.has_fruit_bud or (is_stub and is_summer and is_fit_to_prune(was)))
+    and beyond_loses_just(was.ahead, now.ahead, id, is_summer)
+    and beyond_loses_just(was.side, now.side, id, is_summer)
 }
 
-spec fn beyond_loses_just(was: Outlet, now: Outlet, id: Int) -> Bool {
+// The joint is hardened, leans and has no spur, and its side shoot is green and long enough.
+spec fn is_fit_to_prune(joint: Joint) -> Bool {
+  joint.wood.is_hard
+    and joint.wood.heading.abs() >= 40
+    and joint.wood.spur is :bare
+    and joint.side is :joint(first)
+    and not first.wood.is_hard
+    and centimeters(first) >= 24
+}
+
+pub spec fn centimeters(joint: Joint) -> Int {
+  8
+    + (if joint.ahead is :joint(next) { centimeters(next) } else { 0 })
+    + (if joint.side is :joint(first) { centimeters(first) } else { 0 })
+}
+
+spec fn beyond_loses_just(was: Outlet, now: Outlet, id: Int, is_summer: Bool) -> Bool {
   match was {
-    :joint(a) if a.wood.id != id => now is :joint(b) and loses_just(a, b, id)
+    :joint(a) if a.wood.id != id => now is :joint(b) and loses_just(a, b, id, is_summer)
     :tip(sap) => now is :tip(kept) and kept == sap
     else => now is :closed | :tip(0)
   }
@@ -40,6 +62,7 @@ pub spec fn notches_just(was: Joint, now: Joint, id: Int) -> Bool {
   (now.wood.id, now.wood.heading, now.wood.threshold, now.wood.is_hard, now.wood.spur)
       == (was.wood.id, was.wood.heading, was.wood.threshold, was.wood.is_hard, was.wood.spur)
     and identical(now.wood.tie, was.wood.tie)
+    and now.wood.has_fruit_bud == was.wood.has_fruit_bud
     and now.wood.is_notched == (was.wood.is_notched or is_nicked)
     and now.signal >= was.signal
     and beyond_notches_just(was.ahead, now.ahead, id)
@@ -63,9 +86,9 @@ spec fn beyond_keeps_signals(was: Outlet, now: Outlet) -> Bool {
 
 // A cut takes the branch that was chosen, and a tie neither takes nor adds any wood. A notch
 // changes what its own bud hears, and nothing else unless that bud wakes.
-pub spec fn is_made(was: Joint, now: Joint, move: Move) -> Bool {
+pub spec fn is_made(was: Joint, now: Joint, move: Move, date: Date) -> Bool {
   match move {
-    :cut(id) => loses_just(was, now, id)
+    :cut(id) => loses_just(was, now, id, date.month() == "July" or date.month() == "August")
     :tie(_, _) => keeps_all_wood(was, now) and keeps_all_wood(now, was)
     :notch(id) =>
       notches_just(was, now, id) and (is_roused(was, now, id) or keeps_signals(was, now))
@@ -212,6 +235,13 @@ pub spec fn is_roused(was: Joint, now: Joint, id: Int) -> Bool {
   (now.wood.id == id and had_sleeping_bud(was, now) and hears_too_little(now))
     or (was.ahead is :joint(a) and now.ahead is :joint(b) and is_roused(a, b, id))
     or (was.side is :joint(a) and now.side is :joint(b) and is_roused(a, b, id))
+}
+
+// Whether the joint `id` has a fruit bud that it didn't have.
+pub spec fn is_budded(was: Joint, now: Joint, id: Int) -> Bool {
+  (now.wood.id == id and now.wood.has_fruit_bud and not was.wood.has_fruit_bud)
+    or (was.ahead is :joint(a) and now.ahead is :joint(b) and is_budded(a, b, id))
+    or (was.side is :joint(a) and now.side is :joint(b) and is_budded(a, b, id))
 }
 
 // The sap that it took to build these joints, and what their tips hold toward the next ones.

@@ -132,7 +132,7 @@ test "the buds that wake are those in the preview" (
       continue
     }
 
-    (were_awake, shown) = (awake_buds(garden), preview.of(garden.tree, move).woken)
+    (were_awake, shown) = (awake_buds(garden), preview.of(garden.tree, move, garden.date).woken)
     garden.make(move)
     expect awake_buds(garden).filter(id => not were_awake.has(id)).sorted() == shown.sorted()
   }
@@ -228,7 +228,7 @@ test "a notch is made on just the buds that aren't refused" (
   var garden = young_garden(pattern, seed)
   for step in steps { take_step(edit garden, step) }
   for limb in lay_out(garden.tree.trunk) {
-    is_made = preview.of(garden.tree, :notch(limb.wood.id)).tree != garden.tree
+    is_made = preview.of(garden.tree, :notch(limb.wood.id), garden.date).tree != garden.tree
     expect is_made == (limb.notch_refusal() is none)
   }
 }

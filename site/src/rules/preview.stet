@@ -1,21 +1,30 @@
 // What a move would do. It's found by making the move on a copy of the tree, so it can't disagree
 // with the real thing.
+import ./calendar { Date }
 import ./joint { Joint }
 import ./laws
 import ./tree { Move, Tree }
 import ./wood { Id }
 
-// `woken` has the joints whose buds would wake.
-pub data Preview { tree: Tree, woken: List<Id> }
+// `woken` has the joints whose buds would wake, and `budded` any that would be left a fruit bud.
+pub data Preview { tree: Tree, woken: List<Id>, budded: List<Id> }
 
-pub fn of(tree: Tree, move: Move) -> Preview {
+pub fn of(tree: Tree, move: Move, date: Date) -> Preview {
   claim every id: Id {
     result.woken.has(id) == laws.is_roused(tree.trunk, result.tree.trunk, id)
   }
 
+  claim every id: Id {
+    result.budded.has(id) == laws.is_budded(tree.trunk, result.tree.trunk, id)
+  }
+
   var after = copy tree
-  after.make(move)
-  Preview { woken: woken_between(tree.trunk, after.trunk), tree: after }
+  after.make(move, date)
+  Preview {
+    woken: woken_between(tree.trunk, after.trunk),
+    budded: budded_between(tree.trunk, after.trunk),
+    tree: after,
+  }
 }
 
 fn woken_between(was: Joint, now: Joint) -> List<Id> {
@@ -31,4 +40,14 @@ fn woken_between(was: Joint, now: Joint) -> List<Id> {
   }
 
   woken
+}
+
+fn budded_between(was: Joint, now: Joint) -> List<Id> {
+  claim every id: Id { result.has(id) == laws.is_budded(was, now, id) }
+
+  var budded = List<Id>()
+  if now.wood.has_fruit_bud and not was.wood.has_fruit_bud { budded.push(now.wood.id) }
+  if was.ahead is :joint(a) and now.ahead is :joint(b) { budded.append(budded_between(a, b)) }
+  if was.side is :joint(a) and now.side is :joint(b) { budded.append(budded_between(a, b)) }
+  budded
 }

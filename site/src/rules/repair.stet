@@ -65,7 +65,7 @@ fn is_spare_for(survey: Survey, front: Front, place: Int) -> Bool {
   shoot = shoot_of(survey.limbs, place)
   (limb.from - gap).length() < F32(shoot.size + 2) * joint_length
     and can_reach(shoot, front.wire)
-    and lay_out(preview.of(survey.tree, :tie(limb.wood.id, front.wire)).tree.trunk)
+    and lay_out(preview.of(survey.tree, :tie(limb.wood.id, front.wire), survey.date).tree.trunk)
       .any(tied => fills(tied, front.wire, gap))
 }
 
@@ -103,7 +103,7 @@ fn cut_at(survey: Survey, front: Front, place: Int) -> Sacrifice? {
   }
 
   // On another wire's branch, the bud at the cut is needed to carry that on.
-  woken = preview.of(survey.tree, :cut(limb.wood.id)).woken
+  woken = preview.of(survey.tree, :cut(limb.wood.id), survey.date).woken
   loss = survey.trained_joints(place)
   spare = limbs[..stub].count(below => woken.has(below.wood.id) and front.is_served_by_bud(below))
   if spare > rivals { return Sacrifice { front, place, reason: :borrow_bud, loss } }

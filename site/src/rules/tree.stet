@@ -1,5 +1,6 @@
 // A pear tree. Other modules can only change one through these methods.
 import shading { Vec2 }
+import ./calendar { Date }
 import ./joint { Footing, Joint, Outlet }
 import ./laws
 import ./sap { Ration }
@@ -75,18 +76,18 @@ fn take_numbers(joint: Joint, next_id: Id, edit taken: Set<Id>) -> Bool {
 // All that a gardener can do to a tree.
 pub type Move = cut(Id) | tie(Id, Wire) | notch(Id)
 
-pub fn Tree.make(edit self, move: Move) {
-  claim laws.is_made(old @trunk, @trunk, move)
+pub fn Tree.make(edit self, move: Move, date: Date) {
+  claim laws.is_made(old @trunk, @trunk, move, date)
 
   match move {
-    :cut(id) => @cut(id)
+    :cut(id) => @cut(id, date)
     :tie(id, wire) => @tie(id, wire)
     :notch(id) => @notch(id)
   }
 }
 
 // Cuts off a joint and all that it carries. The one that stands in the ground can't be cut.
-fn Tree.cut(edit self, id: Id) { @trunk = @trunk.without(id) }
+fn Tree.cut(edit self, id: Id, date: Date) { @trunk = @trunk.without(id, date.is_high_summer()) }
 
 // Bends a soft joint and those straight ahead of it onto a wire. It does nothing to a hard one.
 fn Tree.tie(edit self, id: Id, wire: Wire) {

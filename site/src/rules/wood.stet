@@ -21,9 +21,12 @@ pub type Wood {
   pub readonly spur: Spur = :bare,
   pub readonly tie: Wire? = none,
   pub readonly is_notched: Bool = false,
+  pub readonly has_fruit_bud: Bool = false,
 }
   // Only hardened wood that leans well over ever bears fruit.
   claim @spur is :bare or (@is_hard and @heading.abs() >= fruiting_lean)
+  // A fruit bud is only found where a spur could be, and isn't yet.
+  claim not @has_fruit_bud or (@is_hard and @heading.abs() >= fruiting_lean and @spur is :bare)
   // Only hardened wood is ever notched.
   claim @is_hard or not @is_notched
 
@@ -46,10 +49,12 @@ pub fn Wood.restore(
   spur: Spur,
   tie: Wire?,
   is_notched: Bool,
+  has_fruit_bud: Bool,
 ) -> Wood? {
   if spur is not :bare and not (is_hard and heading.abs() >= fruiting_lean) { return none }
   if is_notched and not is_hard { return none }
-  Wood { id, heading, threshold, is_hard, spur, tie, is_notched }
+  wood = Wood { id, heading, threshold, is_hard, spur, tie, is_notched }
+  if not has_fruit_bud { wood } else if wood.can_bud() { wood.budded() } else { none }
 }
 
 // What the bud hears of the signal that comes down to it.
@@ -65,6 +70,15 @@ pub fn Wood.notched(self) -> Wood { Wood { ..self, is_notched: @is_hard } }
 // The bud that's left where a side shoot was cut off is the soundest sleeper of all. Its notch
 // heals.
 pub fn Wood.scarred(self) -> Wood { Wood { ..self, threshold: 20, is_notched: false } }
+
+// Whether summer pruning could leave a fruit bud here.
+pub fn Wood.can_bud(self) -> Bool {
+  @is_hard and @heading.abs() >= fruiting_lean and @spur is :bare and not @has_fruit_bud
+}
+
+pub fn Wood.budded(self) -> Wood {
+  if @can_bud() { Wood { ..self, has_fruit_bud: true } } else { self }
+}
 
 // Hardened wood is left as it is.
 pub fn Wood.tied(self, wire: Wire, heading: Heading) -> Wood {
@@ -89,7 +103,12 @@ pub fn Wood.after(self, season: Season) -> Wood {
     }
     :harvest if @spur is :pear(_) => Wood { ..self, spur: :flower }
     :autumn if not @is_hard => Wood { ..self, is_hard: true, spur: @first_spur() }
-    :autumn => Wood { ..self, is_notched: false }
+    :autumn => Wood {
+      ..self,
+      is_notched: false,
+      has_fruit_bud: false,
+      spur: if @has_fruit_bud { :flower } else { @spur },
+    }
     else => self
   }
 }
