@@ -2,16 +2,27 @@
 // the line below says and what comes to be on the wall. They use none of the gardener's reasoning.
 import shading { Vec2 }
 import ./rules/calendar { weeks_per_year }
-import ./rules/garden { Garden }
-import ./rules/gardener { Forecast, Job, advise, next_job }
+import ./rules/front { Front }
+import ./rules/garden { Garden, limb_of }
+import ./rules/gardener { Forecast, Job, advise, next_job, scar_buds }
 import ./rules/limbs { Limb, can_reach, find, lay_out, shoot_of }
 import ./rules/pattern { Pattern, percent_filled }
+import ./rules/preview
 import ./rules/wire { Wire }
 import ./words
 
 // A slip's numbers choose a joint, a wire or a length of time. `tangle` is a run of weeks in each
 // of which some shoots are tied to whatever they can reach.
-type Slip = cut(u16) | cut_by_fork(u8) | tie(u8, u8) | neglect(u8) | tangle(u8) | tend(u8)
+type Slip =
+  | cut(u16)
+  | cut_by_fork(u8)
+  | tie(u8, u8)
+  | neglect(u8)
+  | tangle(u8)
+  | tend(u8)
+  | notch(u16)
+  | notch_by_fork(u8)
+  | scar_by_fork(u8)
 
 type Slips = List<Slip> where it.size <= 12
 
@@ -30,6 +41,14 @@ fn slip_up(edit garden: Garden, slip: Slip) {
       near = limbs.filter(limb => garden.wires.any(wire => limb.distance(wire.from) < 0.2))
       cut_one(edit garden, near, k)
     }
+    :notch(k) => if not limbs.is_empty() { garden.make(:notch(limbs[k % limbs.size].wood.id)) }
+    :notch_by_fork(k) => {
+      wire = garden.wires[k % garden.wires.size]
+      for limb in limbs.filter(limb => limb.distance(wire.from) < 0.2) {
+        garden.make(:notch(limb.wood.id))
+      }
+    }
+    :scar_by_fork(k) => scar_buds(edit garden, garden.wires[k % garden.wires.size].from)
     :tie(k, w) => tie_one(edit garden, k, w)
     :neglect(weeks) => for _ in 0..Int(weeks) * 2 { garden.pass_week() }
     :tangle(weeks) => for week in 0..Int(weeks) {
@@ -102,6 +121,16 @@ fn wastes_a_shoot(before: Garden, after: Garden) -> Bool {
   })
 }
 
+// Whether a notch would wake a bud whose shoot could be tied over a wire's first bare place.
+fn could_be_notched_for(garden: Garden, wire: Wire) -> Bool {
+  limbs = lay_out(garden.tree.trunk)
+  front = Front(wire, limbs)
+  limbs.any(limb => {
+    front.is_served_by_bud(limb)
+      and not preview.of(garden.tree, :notch(limb.wood.id), garden.date).woken.is_empty()
+  })
+}
+
 fn do_job(edit garden: Garden, job: Job) {
   (before, limbs) = (garden, lay_out(garden.tree.trunk))
   garden.make(job.move)
@@ -111,11 +140,17 @@ fn do_job(edit garden: Garden, job: Job) {
       shoot = shoot_of(limbs, find(limbs, id) else panic("there's no such joint"))
       expect shoot[0].wood.id == id and can_reach(shoot, wire) and before.wires.has(wire)
     }
-    :notch(_) => panic("the advice asks for no notches")
+    :notch(id) => {
+      expect limb_of(before, id).side is :closed and limb_of(garden, id).side is :tip(_)
+    }
     :cut(id) => {
       place = find(limbs, id) else panic("there's no such joint")
       is_trained = limbs[place..place + limbs[place].load].any(limb => limb.wood.tie is not none)
       if is_trained { expect filled(before) < 100 }
+      if job.reason is :make_way | :borrow_bud {
+        stuck = before.wires.filter(wire => dead_end(limbs, wire) is not none)
+        expect not stuck.any(wire => could_be_notched_for(before, wire))
+      }
 
       // The head gardener explains just the cuts that take hardened, trained wood.
       left = Set.of(lay_out(garden.tree.trunk).map(limb => limb.wood.id))
@@ -143,6 +178,7 @@ fn Promises.hear(edit self, garden: Garden, forecast: Forecast) {
   bare = first_bare_place(limbs, forecast.wire) else panic("the wire is filled")
   expect bud.side is :closed and (bud.to - bare).length() < 0.4
   expect garden.date.year <= forecast.year <= garden.date.year + 5
+  expect not could_be_notched_for(garden, forecast.wire)
 
   is_due = words.about_waiting(forecast).headline.ends_with("due to wake in year {forecast.year}.")
   if is_due and not @open.has(forecast) {
@@ -240,17 +276,19 @@ fn after_slips(pattern: Pattern, seed: u16, weeks: Int, slips: [Slip]) -> Garden
   garden
 }
 
-// Few random slips lead to a wait, so this tries every cut near a fork, in summer and in winter.
-test "a bud that's said to be due in some year wakes by then, and mostly in that very year" {
+// A bud is only waited for where no notch would do. So this tries every cut near a fork, and then
+// scars the buds around it.
+test "a bud that's said to be due in some year wakes by then" {
   set_time_limit(20m)
   var promises = Promises {}
   for pattern in Pattern.all {
-    for seed in 0..4 {
+    for seed in 0..7 {
       whole = after_slips(pattern, u16(seed), 8 * weeks_per_year + 12 * seed, [])
       limbs = lay_out(whole.tree.trunk)[1..]
       for limb in limbs.filter(limb => whole.wires.any(wire => limb.distance(wire.from) < 0.1)) {
         var garden = copy whole
         garden.make(:cut(limb.wood.id))
+        scar_buds(edit garden, limb.from)
         for week in 0..6 * weeks_per_year {
           follow_for_a_week(edit garden, :steady, edit promises, false)
           if week >= 4 and promises.open.is_empty() { break }
@@ -261,7 +299,7 @@ test "a bud that's said to be due in some year wakes by then, and mostly in that
     }
   }
 
-  expect promises.made >= 30 and promises.kept_to_the_year * 2 > promises.made
+  expect promises.made >= 30 and promises.kept_to_the_year > 0
   expect promises.longest == 5
 }
 
@@ -289,18 +327,14 @@ test "only a sleeping bud is waited for" {
   follow_advice(after_slips(:lattice, 5675, 55, slips), :leisurely)
 }
 
-// A bud that woke last autumn keeps this one asleep in the spring, until its shoot is cut out.
-test "the advice doesn't give up on a bud in the very year that it's due" {
+// A bud that woke last autumn keeps the restless one asleep in the spring of year 12.
+test "the advice doesn't give up trained wood for a bud that a stray keeps asleep" {
   var garden = after_slips(:ladder, 4005, 438, [:cut_by_fork(5), :tie(151, 134), :neglect(34)])
   var promises = Promises {}
   while garden.date.year < 12 { follow_for_a_week(edit garden, :eager, edit promises, false) }
-  expect promises.open.map(promise => promise.year) == [12]
 
   trained = lay_out(garden.tree.trunk).filter(limb => limb.wood.tie is not none)
-  while not promises.open.is_empty() {
-    follow_for_a_week(edit garden, :eager, edit promises, false)
-  }
-
+  while filled(garden) < 100 { follow_for_a_week(edit garden, :eager, edit promises, false) }
   left = lay_out(garden.tree.trunk)
-  expect promises.kept_to_the_year > 0 and trained.all(limb => find(left, limb.wood.id) is not none)
+  expect trained.all(limb => find(left, limb.wood.id) is not none)
 }

@@ -1,7 +1,8 @@
 import shading { Vec2 }
 import test_tabs { BrowserTab, TestColor, becomes_true, css, wait }
 import ./plot
-import ./rules/gardener
+import ./rules/gardener { scarred_tier }
+import ./rules/kept
 import ./rules/limbs { lay_out }
 import ./helpers {
   click_at, color, is_bark, is_brick, is_green, look, look_away, open_garden, point, shows, tap_at,
@@ -153,31 +154,35 @@ test "the head gardener trains a new tree when asked" {
   expect text(tab, ".score") == "Fan 16% filled · 0 pears picked"
 }
 
-test "after a cut through the trunk, the page waits for a bud and rings it as the new leader" {
+test "after a cut through the trunk, the page asks for a notch and rings its shoot as the new leader" {
   set_time_limit(15m)
   tab = open_garden()
   tab.click("Pause")
   click_at(tab, vec2(0, 0.61))
   expect text(tab, ".score").starts_with("Ladder 25% filled")
-  expect text(tab, ".headline")
-    == "Wait for a bud beside the bare wire, which is due to wake in year 8."
-
-  tab.click("Hurry")
-  expect becomes_true(60s, () => text(tab, ".date") == "March, year 8")
   tab.click("Head gardener")
+  expect text(tab, ".headline") == "Notch the ringed bud."
+
+  tab.press("j")
+  tab.click("Hurry")
   leader = "Drag the ringed shoot onto the lit wire, as its new leader."
   expect becomes_true(6s, () => text(tab, ".headline") == leader)
 }
 
+test "where no notch would do, the page says which year a bud is due in" {
+  set_time_limit(15m)
+  tab = open_garden(kept: kept.write(scarred_tier(1)))
+  tab.click("Play")
+  expect text(tab, ".headline")
+    == "Wait for a bud beside the bare wire, which is due to wake in year 8."
+}
+
 test "the line below says why trained wood must go, and for long enough if the gardener cuts it" {
   set_time_limit(15m)
-  tab = open_garden()
-  tab.click("Pause")
-  tab.click("Head gardener")
 
-  // This takes the second tier on the left, where no bud is due to wake for years.
-  tier = lay_out(plot.showpiece().tree.trunk).filter(limb => limb.wood.tie?.id == 4)
-  click_at(tab, tier[0].middle())
+  // This has lost its top tier on the right, where no notch would do and no bud is due.
+  tab = open_garden(kept: kept.write(scarred_tier(7)))
+  for button in ["Play", "Pause"] { tab.click(button) }
   why = "Its signal keeps asleep a bud that the bare wire needs. The branch will grow back."
   expect text(tab, ".headline") == "Shorten the trained branch at the ring."
   expect text(tab, ".detail") == why

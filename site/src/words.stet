@@ -95,6 +95,7 @@ pub table advice(reason: Reason) -> Str {
   :take_over        => "Drag the ringed shoot onto the lit wire, as its new leader."
   :retie            => "Drag the ringed shoot off its wire, and onto the lit one."
   :too_hard         => "Cut back at the ring, to get a soft shoot."
+  :notch_for_wire   => "Notch the ringed bud."
   :make_way         => "Cut off the trained branch at the ring."
   :borrow_bud       => "Shorten the trained branch at the ring."
   :remove_misplaced => "Cut out the tied branch at the ring."
@@ -109,6 +110,7 @@ pub table why(reason: Reason) -> Str {
   :take_over        => "The wood on that wire has come to a stop, and this shoot can carry it on."
   :retie            => "It’s the shoot that should carry its own branch on, and it’s still soft enough to move."
   :too_hard         => "This hardened before it was tied. The bud that wakes can fill the bare wire."
+  :notch_for_wire   => "It will wake, and give the bare wire a shoot without costing any trained wood."
   :make_way         => "It stands where the bare wire needs a shoot. With it gone, the bud there will wake."
   :borrow_bud       => "Its signal keeps asleep a bud that the bare wire needs. The branch will grow back."
   :remove_misplaced => "It’s tied in the wrong place, and drinks sap that the bare wires need."
@@ -124,7 +126,7 @@ pub fn about_waiting(forecast: Forecast) -> Note {
 
   Note {
     headline: "Wait for a bud beside the bare wire, which is due to wake in year {forecast.year}.",
-    detail: "Each spring a few old buds are restless. Waking one sooner would cost a trained branch.",
+    detail: "Each spring a few old buds are restless. Waking one now would cost a trained branch.",
   }
 }
 

@@ -1,5 +1,5 @@
 // The head gardener, who looks at a tree and says what should be done to it next. That's given as
-// advice, or carried out, by the same cuts and ties that anyone can make.
+// advice, or carried out, by the same moves that anyone can make.
 import shading { Vec2 }
 import ./calendar { Date }
 import ./front { Front, grows_on }
@@ -21,6 +21,7 @@ pub type Reason =
   | take_over
   | retie
   | too_hard
+  | notch_for_wire
   | make_way
   | borrow_bud
   | remove_misplaced
@@ -147,7 +148,13 @@ fn Survey.start(self, front: Front) -> Need? {
       and (limb.ahead is not :closed or @is_lead(k))
   })
 
-  if coming.is_empty() { @wake_buds(wire) } else { :wait(coming) }
+  if not coming.is_empty() { return :wait(coming) }
+  need = try @wake_buds(wire)
+
+  // A maiden is headed back as it comes from the nursery. Later, a notch spares hardened wood.
+  is_maiden = @date.year == 1 and @date.week < calendar.wood_hardens
+  is_costly = not is_maiden and need is :job(job) and job.costs_trained_wood(@limbs)
+  if is_costly and repair.is_served_by_notch(self, front) { none } else { need }
 }
 
 // The shoot at a cut end is needed to carry on its own branch, but other side shoots are spare.
@@ -220,6 +227,11 @@ fn Survey.spare_buds(self, place: Int, near: Vec2) -> Int {
 
 pub fn Survey.cut(self, place: Int, reason: Reason) -> Job {
   Job { move: :cut(@limbs[place].wood.id), reason, at: @limbs[place].middle() }
+}
+
+pub fn Survey.notch(self, place: Int, reason: Reason) -> Job {
+  limb = @limbs[place]
+  Job { move: :notch(limb.wood.id), reason, at: limb.from.mix(limb.to, 0.9) }
 }
 
 // ## Clearing

@@ -1,6 +1,6 @@
 import shading { vec2 }
 import ./calendar { weeks_per_year }
-import ./garden { run_weeks }
+import ./garden { ladder_without_an_arm, run_weeks }
 import ./pattern { Pattern, percent_filled }
 
 fn filled(garden: Garden) -> Int { percent_filled(garden.wires, lay_out(garden.tree.trunk)) }
@@ -50,9 +50,9 @@ test "a shoot that's cut before it's tied still carries on its branch" {
 
 // The weeks that the first eight trees of each pattern may take.
 table weeks_to_fill(pattern: Pattern) -> [Int; 8] {
-  :ladder  => [300, 303, 304, 261, 257, 302, 256, 264]
-  :fan     => [251, 215, 216, 213, 215, 255, 210, 213]
-  :lattice => [397, 360, 391, 392, 359, 361, 360, 392]
+  :ladder  => [297, 306, 307, 261, 257, 299, 256, 265]
+  :fan     => [209, 215, 211, 213, 210, 213, 210, 213]
+  :lattice => [394, 391, 361, 392, 360, 362, 360, 391]
 }
 
 test "a tree that's tended from planting loses no time" {
@@ -79,6 +79,23 @@ fn cut_trunk(edit garden: Garden, height: F32) {
   trunk = lay_out(garden.tree.trunk).filter(limb => limb.is_tied_to(garden.wires[0]))
   limb = trunk.min_by(limb => limb.distance(vec2(0, height))) else panic("there's no trunk")
   garden.make(:cut(limb.wood.id))
+}
+
+// Notches the buds near a place and cuts off their shoots, which leaves scars that a notch can't
+// wake until next spring. That takes six weeks of growth.
+pub fn scar_buds(edit garden: Garden, at: Vec2) {
+  while not (calendar.sap_starts <= garden.date.week < 20) { garden.pass_week() }
+  for limb in lay_out(garden.tree.trunk).filter(limb => limb.distance(at) < 0.5) {
+    garden.make(:notch(limb.wood.id))
+  }
+
+  run_weeks(edit garden, 6)
+  limbs = lay_out(garden.tree.trunk)
+  for limb in limbs {
+    if limb.is_fork and limb.parent is some(below) and limbs[below].wood.is_notched {
+      garden.make(:cut(limb.wood.id))
+    }
+  }
 }
 
 fn tie_top_shoot(edit garden: Garden, wire: Wire) {
@@ -235,6 +252,7 @@ test "a leader that was tied to the wrong wire is moved back while it's soft" {
 test "a bud that's soon to wake by itself is waited for, and no trained wood is lost" {
   var garden = opening_tree()
   cut_trunk(edit garden, 0.6)
+  scar_buds(edit garden, vec2(0, 0.6))
   expect advise(garden) is some(:await_bud(Forecast { year: 8, is_sure: true, .. }))
   expect wires_cut_back(garden).is_empty()
 }
@@ -246,10 +264,59 @@ test "a summer's strays don't make the head gardener give up on a bud" {
   expect wires_cut_back(garden).is_empty()
 }
 
-test "a trained branch is given up at once if no bud is due for years" {
+// The opening tree without one of its tiers, and with only scars near where that grew.
+pub fn scarred_tier(wire: Int) -> Garden {
   var garden = opening_tree()
-  tier = lay_out(garden.tree.trunk).filter(limb => limb.is_tied_to(garden.wires[4]))
+  tier = lay_out(garden.tree.trunk).filter(limb => limb.is_tied_to(garden.wires[wire]))
   garden.make(:cut(tier[0].wood.id))
-  expect next_job(garden)?.reason == :borrow_bud
-  expect wires_cut_back(garden) == [3]
+  scar_buds(edit garden, tier[0].from)
+  garden
+}
+
+test "a trained branch is given up at once if no notch would do, and no bud is due for years" {
+  (wire, reason, lost) = each((4, Reason.renew, 3), (7, Reason.borrow_bud, 0))
+  garden = scarred_tier(wire)
+  expect next_job(garden)?.reason == reason
+  expect wires_cut_back(garden) == [lost]
+}
+
+// ## Notching for a wire
+
+test "a lost arm is replaced by way of a notch, by the end of year 9, for no trained wood" {
+  var garden = ladder_without_an_arm(), notched_in = List<Int>()
+  while garden.date.year <= 9 {
+    for _ in 0..2 {
+      job = next_job(garden) else break
+      expect not job.costs_trained_wood(lay_out(garden.tree.trunk))
+      if job.move is :notch(_) { notched_in.push(garden.date.year) }
+      garden.make(job.move)
+    }
+
+    garden.pass_week()
+  }
+
+  expect notched_in.first() == 6 and filled(garden) == 100
+}
+
+test "whichever tier is lost, a notch spares the rest" {
+  var garden = opening_tree()
+  wire = garden.wires[each(1..9)]
+  garden.make(:cut(lay_out(garden.tree.trunk).filter(limb => limb.is_tied_to(wire))[0].wood.id))
+  expect wires_cut_back(garden).is_empty()
+}
+
+test "a bud that a notch would wake isn't waited for" {
+  var garden = opening_tree()
+  cut_trunk(edit garden, 0.6)
+  expect next_job(garden)?.reason == :notch_for_wire
+}
+
+test "once the maiden is headed back, a tended tree loses no hardened, trained wood" {
+  var garden = Garden(each(Pattern.ladder, :fan, :lattice), u16(each(0..8)))
+  garden.make(next_job(garden)?.move else panic("there's no advice"))
+  while filled(garden) < 100 {
+    was = hard_trained_wood(garden)
+    tend(edit garden, 1)
+    expect hard_trained_wood(garden).size >= was.size
+  }
 }

@@ -102,6 +102,10 @@ pub fn Limb.notch_refusal(self) -> Refusal? {
   }
 }
 
+pub fn Limb.wakes_if_notched(self) -> Bool {
+  @notch_refusal() is none and @wood.notched().wakes_at(@signal)
+}
+
 pub fn Limb.heard(self) -> Int { @wood.hears(@signal) }
 
 pub fn Limb.is_tied_to(self, wire: Wire) -> Bool { @wood.tie?.id == wire.id }

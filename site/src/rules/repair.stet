@@ -36,7 +36,8 @@ pub fn need(survey: Survey, front: Front) -> Need {
 
   ways = survey.places().filter_map(k => cut_at(survey, front, k))
   best = ways.min_by(way => (way.loss, -limbs[way.place].load)) else start_afresh(survey, front)
-  if best.loss == 0 { :job(survey.cut(best.place, :too_hard)) } else { :sacrifice(best) }
+  if best.loss == 0 { return :job(survey.cut(best.place, :too_hard)) }
+  :job(survey.notch(bud_to_notch(survey, front) else return :sacrifice(best), :notch_for_wire))
 }
 
 // Whether no trained wood has come to the start of a wire yet.
@@ -78,6 +79,29 @@ fn retie(survey: Survey, front: Front) -> Job? {
 }
 
 // ## Waking a bud
+
+// The nearest bud to the gap that would serve it, and that a notch would wake.
+fn bud_to_notch(survey: Survey, front: Front) -> Int? {
+  (limbs, gap) = (survey.limbs, try front.gap)
+  survey.places()
+    .filter(k => limbs[k].wakes_if_notched() and front.is_served_by_bud(limbs[k]))
+    .min_by(k => (limbs[k].to - gap).length())
+}
+
+// Whether a notch would wake a bud for the gap, or has woken one whose shoot is still free.
+pub fn is_served_by_notch(survey: Survey, front: Front) -> Bool {
+  limbs = survey.limbs
+  bud_to_notch(survey, front) is not none or survey.places().any(k => {
+    if limbs[k].side is :tip(_) and limbs[k].wood.is_notched and front.is_served_by_bud(limbs[k]) {
+      return true
+    }
+
+    limbs[k].is_fork
+      and limbs[k].parent is some(below)
+      and limbs[below].wood.is_notched
+      and is_spare_for(survey, front, k)
+  })
+}
 
 // What a cut at `place` would do for the gap, if anything.
 fn cut_at(survey: Survey, front: Front, place: Int) -> Sacrifice? {
