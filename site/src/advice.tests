@@ -221,6 +221,10 @@ fn follow_for_a_week(
         promises.hear(garden, forecast)
         break
       }
+      :await_pruning => {
+        expect filled(garden) == 100 and garden.date.week < calendar.september
+        break
+      }
     }
   }
 

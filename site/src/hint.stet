@@ -29,6 +29,7 @@ fn current_note() -> Note {
   }
 
   if play.advice is some(:await_bud(forecast)) { return words.about_waiting(forecast) }
+  if play.advice is some(:await_pruning) { return words.about_awaiting_pruning(plot.garden.date) }
 
   if play.is_tended {
     is_greeting = play.is_showpiece and plot.garden.date.is_growing()

@@ -1,6 +1,6 @@
 // What the page says about the move in hand, the next job and the time of year.
 import ./aim { Aim }
-import ./rules/calendar
+import ./rules/calendar { Date }
 import ./rules/garden { Garden }
 import ./rules/gardener { Forecast, Reason }
 import ./rules/geometry { joint_length }
@@ -99,6 +99,8 @@ pub table advice(reason: Reason) -> Str {
   :make_way         => "Cut off the trained branch at the ring."
   :borrow_bud       => "Shorten the trained branch at the ring."
   :remove_misplaced => "Cut out the tied branch at the ring."
+  :notch_for_spur   => "Notch the ringed bud, to start a spur."
+  :prune_for_spur   => "Cut the ringed shoot off at its base."
 }
 
 pub table why(reason: Reason) -> Str {
@@ -114,6 +116,8 @@ pub table why(reason: Reason) -> Str {
   :make_way         => "It stands where the bare wire needs a shoot. With it gone, the bud there will wake."
   :borrow_bud       => "Its signal keeps asleep a bud that the bare wire needs. The branch will grow back."
   :remove_misplaced => "It’s tied in the wrong place, and drinks sap that the bare wires need."
+  :notch_for_spur   => "This wood is bare. Its shoot can be pruned in July, to leave a fruit bud."
+  :prune_for_spur   => "In July or August that leaves a fruit bud, which becomes a spur in November."
 }
 
 pub fn about_waiting(forecast: Forecast) -> Note {
@@ -127,6 +131,13 @@ pub fn about_waiting(forecast: Forecast) -> Note {
   Note {
     headline: "Wait for a bud beside the bare wire, which is due to wake in year {forecast.year}.",
     detail: "Each spring a few old buds are restless. Waking one now would cost a trained branch.",
+  }
+}
+
+pub fn about_awaiting_pruning(date: Date) -> Note {
+  Note {
+    headline: "Let the side shoots on bare, leaning wood grow {if date.is_high_summer() { "to 24 cm" } else { "until July" }}.",
+    detail: "Pruned at their base in July or August, they’ll leave fruit buds, which become spurs.",
   }
 }
 

@@ -135,3 +135,8 @@ test "the line says why a bud can't be notched" {
   shoot = garden.tree.next_id - 1
   expect note_on(garden, :notch(shoot)).headline.starts_with("This wood is too soft to notch")
 }
+
+test "the line says what shoots are being left to grow for" {
+  expect about_awaiting_pruning(Date { week: 15 }).headline.ends_with("grow until July.")
+  expect about_awaiting_pruning(Date { week: 16 }).headline.ends_with("grow to 24 cm.")
+}

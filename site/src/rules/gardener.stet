@@ -8,6 +8,7 @@ import ./growth
 import ./limbs { Limb, can_reach, find, is_free, lay_out, shoot_of }
 import ./preview
 import ./repair { Sacrifice }
+import ./spurs
 import ./tree { Move, Tree }
 import ./wire { Wire }
 import ./wood { Id }
@@ -25,6 +26,8 @@ pub type Reason =
   | make_way
   | borrow_bud
   | remove_misplaced
+  | notch_for_spur
+  | prune_for_spur
 
 // `at` is where to take hold of the wood.
 pub data Job { move: Move, reason: Reason, at: Vec2 }
@@ -43,7 +46,8 @@ pub fn Job.costs_trained_wood(self, limbs: [Limb]) -> Bool {
 pub data Forecast { wire: Wire, bud: Id, year: Int, is_sure: Bool }
 
 // `await_bud` says that a wire is stuck, but that a bud beside it is expected to wake.
-pub type Advice = job(Job) | await_bud(Forecast)
+// `await_pruning` says that shoots are being left to grow, so that they can be pruned into spurs.
+pub type Advice = job(Job) | await_bud(Forecast) | await_pruning
 
 // What a wire needs next. `wait` has the joints that it's counting on to grow, which mustn't go.
 pub type Need = job(Job) | wait(List<Int>) | sacrifice(Sacrifice)
@@ -87,12 +91,20 @@ pub fn advise(garden: Garden) -> Advice? {
     }
   }
 
+  hopefuls = spurs.hopefuls(survey)
+  shoots = hopefuls.filter_map(k => spurs.side_shoot(survey, k))
+  if (spurs.prune(survey, shoots) else spurs.notch(survey)) is some(job) { return :job(job) }
+  awaited.extend(survey.places().filter(k => shoots.any(first => survey.carries(first, k))))
+
   // Misplaced wood can sprout strays faster than they're cut, so it goes first.
   clearing = repair.remove_misplaced(survey, awaited) else survey.remove_stray(awaited)
-  if clearing is some(job) { :job(job) } else { repair.choose(survey, sacrifices, awaited) }
+  if clearing is some(job) { return :job(job) }
+  if hopefuls.is_empty() { repair.choose(survey, sacrifices, awaited) } else { :await_pruning }
 }
 
 pub fn Survey.places(self) -> List<Int> { List.filled_by(@limbs.size, k => k) }
+
+pub fn Survey.is_finished(self) -> Bool { @fronts.all(front => front.gap is none) }
 
 // Whether a wire that isn't filled is to carry on from this joint.
 pub fn Survey.is_lead(self, place: Int) -> Bool {

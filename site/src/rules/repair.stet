@@ -258,7 +258,7 @@ const most_loose_ends = 2
 
 // Cuts off the biggest branch that isn't sound. Once every wire is filled, it does no harm.
 pub fn remove_misplaced(survey: Survey, awaited: [Int]) -> Job? {
-  if survey.fronts.all(front => front.gap is none) { return none }
+  if survey.is_finished() { return none }
   leads = survey.fronts.filter_map(front => front.lead)
   loose_ends = survey.places().count(k => is_open_end(survey.limbs, k) and not leads.has(k))
   is_starved = loose_ends > most_loose_ends
