@@ -2,7 +2,7 @@
 import ./hand
 import ./play
 import ./plot
-import ./words { Note }
+import ./words { Means, Note }
 
 const greeting = "Train a pear tree flat against the wall, with only cuts and ties."
 
@@ -10,8 +10,8 @@ live note = current_note()
 
 fn current_note() -> Note {
   if hand.aim is some(aim) {
-    about = words.about_aim(aim, play.limbs, by_keys: hand.is_keyed)
-    return if hand.is_touching { Note { ..about, detail: "Tap it again to cut." } } else { about }
+    by: Means = if hand.is_touching { :tap } else if hand.is_keyed { :keys } else { :pointer }
+    return words.about_aim(aim, play.limbs, plot.garden.date, by)
   }
 
   if play.is_as_left {

@@ -4,16 +4,20 @@ import ./rules/calendar { Date }
 import ./rules/garden { Garden }
 import ./rules/gardener { Forecast, Reason }
 import ./rules/geometry { joint_length }
+import ./rules/joint { joints_for_fruit_bud }
 import ./rules/limbs { Limb, Refusal }
 import ./rules/wire { Wire }
 
 // A sentence, and another that explains it.
 pub data Note { headline: Text, detail: Text }
 
-pub fn about_aim(aim: Aim, limbs: [Limb], by_keys: Bool = false) -> Note {
+// How the wood was chosen. After a tap, it takes another to make the move.
+pub type Means = pointer | keys | tap
+
+pub fn about_aim(aim: Aim, limbs: [Limb], date: Date, by: Means = :pointer) -> Note {
   match aim.intent {
-    :cut => about_cut(aim, limbs)
-    :tie(wire) => Note { headline: about_tie(aim, by_keys), detail: about_slope(wire) }
+    :cut => about_cut(aim, limbs, date, by)
+    :tie(wire) => Note { headline: about_tie(aim, by), detail: about_slope(wire) }
     :pull if aim.reachable.is_empty() => Note {
       headline: "This shoot can’t reach any wire yet.",
       detail: "Let it grow longer, or cut it off.",
@@ -26,7 +30,7 @@ pub fn about_aim(aim: Aim, limbs: [Limb], by_keys: Bool = false) -> Note {
       headline: "This wood has hardened. It can be cut, but never moved.",
       detail: "Only this year’s green shoots bend, and they harden in November.",
     }
-    :notch => about_notch(aim, limbs)
+    :notch => about_notch(aim, limbs, by)
     :refused(refusal) => Note {
       headline: why_not(refusal),
       detail: "A notch needs a sleeping bud on hardened wood.",
@@ -34,7 +38,7 @@ pub fn about_aim(aim: Aim, limbs: [Limb], by_keys: Bool = false) -> Note {
   }
 }
 
-fn about_cut(aim: Aim, limbs: [Limb]) -> Note {
+fn about_cut(aim: Aim, limbs: [Limb], date: Date, by: Means) -> Note {
   limb = limbs[aim.place]
   centimeters = (F32(limb.load) * joint_length * 100).round().to_int_clamped()
   pears = limbs[aim.place..aim.place + limb.load].count(part => part.wood.spur is :pear(_))
@@ -45,7 +49,11 @@ fn about_cut(aim: Aim, limbs: [Limb]) -> Note {
   // What comes before the cut keeps its place in the list.
   stub = limb.parent else panic("the joint in the ground can't be cut")
   below = aim.after[stub]
-  detail = if not limb.wood.is_hard and limb.wood.tie is none {
+  detail = if about_fruit_bud(aim, limb, limbs[stub], date) is some(pruning) {
+    if by is :tap { "{pruning} Tap it again to cut." } else { pruning }
+  } else if by is :tap {
+    "Tap it again to cut."
+  } else if not limb.wood.is_hard and limb.wood.tie is none {
     "It’s still soft, so you could drag it onto a wire instead."
   } else if below.side is :joint {
     "The shoot beside the cut would carry on."
@@ -58,12 +66,29 @@ fn about_cut(aim: Aim, limbs: [Limb]) -> Note {
   Note { headline: "A cut here takes {loss}, and wakes {buds}.", detail }
 }
 
-fn about_notch(aim: Aim, limbs: [Limb]) -> Note {
+// Promises a fruit bud, or says when to cut if only the month or the length is wrong for one.
+fn about_fruit_bud(aim: Aim, limb: Limb, stub: Limb, date: Date) -> Text? {
+  if not aim.budded.is_empty() {
+    return "It leaves a fruit bud, which becomes a spur in November."
+  }
+
+  if limb.wood.is_hard or not limb.is_fork or not stub.wood.can_bud() { return none }
+  if date.week >= calendar.september {
+    "It’s too late for a fruit bud, which takes a cut in July or August."
+  } else if limb.load < joints_for_fruit_bud {
+    "To leave a fruit bud, cut it in July or August, once it’s 24 cm long."
+  } else {
+    "To leave a fruit bud, cut it in July or August instead."
+  }
+}
+
+fn about_notch(aim: Aim, limbs: [Limb], by: Means) -> Note {
   (now, then) = (limbs[aim.place], aim.after[aim.place])
   outcome = if aim.woken.is_empty() { "leaves this bud asleep" } else { "wakes this bud" }
   Note {
     headline: "A notch here {outcome}.",
-    detail: "It hears a signal of {now.heard().with_commas()}, would hear {then.heard().with_commas()}, and wakes under {now.wood.threshold}.",
+    detail: "It hears a signal of {now.heard().with_commas()}, would hear {then.heard().with_commas()}, and wakes under {now.wood.threshold}."
+      + (if by is :tap { " Tap it again to notch." } else { "" }),
   }
 }
 
@@ -74,8 +99,8 @@ table why_not(refusal: Refusal) -> Str {
   :notched   => "This bud is notched already. The notch heals as November begins."
 }
 
-fn about_tie(aim: Aim, by_keys: Bool) -> Text {
-  how = if by_keys { "Press X" } else { "Let go" }
+fn about_tie(aim: Aim, by: Means) -> Text {
+  how = if by is :keys { "Press X" } else { "Let go" }
   if aim.woken.is_empty() { return "{how} to tie it here." }
   "{how} to tie it here. Its signal will weaken, and {aim.woken.size.with_noun("bud", "buds")} will wake."
 }

@@ -1,6 +1,8 @@
 import shading { Vec2, vec2 }
 import ./aim as aiming
-import ./rules/garden { bare_bud, bud_near, ladder_without_an_arm, run_weeks }
+import ./rules/garden {
+  bare_bud, bud_near, ladder_without_an_arm, notched_ladder, run_weeks, shoot_near,
+}
 import ./rules/kept { old_ladder }
 import ./rules/tree { Move }
 import ./rules/gardener
@@ -10,7 +12,7 @@ import ./rules/pattern { Pattern }
 test "a cut is described by what falls, what wakes and why" {
   garden = Garden(:ladder, 0)
   limbs = lay_out(garden.tree.trunk)
-  note = about_aim(aiming.of_move(garden, limbs, :cut(8)) else panic("no aim"), limbs)
+  note = about_aim(aiming.of_move(garden, limbs, :cut(8)) else panic("no aim"), limbs, garden.date)
   expect note.headline == "A cut here takes 24 cm of wood, and wakes 3 buds."
   expect note.detail
     == "The bud below would hear a signal of 0, and wakes under {limbs[7].wood.threshold}."
@@ -21,7 +23,7 @@ test "a cut at the foot of a fruiting tree counts every pear" {
   gardener.tend(edit garden, 3 * 48 + 20)
   limbs = lay_out(garden.tree.trunk)
   pears = garden.tree.trunk.pears().size
-  note = about_aim(aiming.of_move(garden, limbs, :cut(1)) else panic("no aim"), limbs)
+  note = about_aim(aiming.of_move(garden, limbs, :cut(1)) else panic("no aim"), limbs, garden.date)
   expect pears > 1
   expect note.headline
     == "A cut here takes {(limbs.size - 1) * 8} cm of wood and {pears} pears, and wakes 1 bud."
@@ -54,7 +56,7 @@ test "a bud that's awake already isn't said to wake" {
   var garden = Garden(:ladder, 0)
   garden.make(:cut(3))
   limbs = lay_out(garden.tree.trunk)
-  note = about_aim(aiming.of_move(garden, limbs, :cut(2)) else panic("no aim"), limbs)
+  note = about_aim(aiming.of_move(garden, limbs, :cut(2)) else panic("no aim"), limbs, garden.date)
   expect note.headline == "A cut here takes 8 cm of wood, and wakes no buds."
   expect note.detail == "The bud below is already awake, and would carry on."
 }
@@ -70,7 +72,7 @@ test "the figures for the bud below a cut say whether that cut wakes it" (
   for limb in limbs {
     below = limb.parent else continue
     aim = aiming.of_move(garden, limbs, :cut(limb.wood.id)) else panic("no aim")
-    figures = about_aim(aim, limbs).detail.replace(",", "").replace(".", "")
+    figures = about_aim(aim, limbs, garden.date).detail.replace(",", "").replace(".", "")
     [signal, threshold] = figures.words().list().filter_map(word => word.to_int()) else continue
     expect (signal < threshold) == aim.woken.has(limbs[below].wood.id)
   }
@@ -102,9 +104,9 @@ test "the harvest is described by what became of that summer's pears" (
   expect line.contains("cut off") == (left.is_empty() and grown.any(pear => pear.sap > 0))
 }
 
-fn note_on(garden: Garden, move: Move) -> Note {
+fn note_on(garden: Garden, move: Move, by: Means = :pointer) -> Note {
   limbs = lay_out(garden.tree.trunk)
-  about_aim(aiming.of_move(garden, limbs, move) else panic("no aim"), limbs)
+  about_aim(aiming.of_move(garden, limbs, move) else panic("no aim"), limbs, garden.date, by)
 }
 
 fn notch_near(garden: Garden, at: Vec2) -> Move { :notch(bud_near(garden, at).wood.id) }
@@ -139,4 +141,36 @@ test "the line says why a bud can't be notched" {
 test "the line says what shoots are being left to grow for" {
   expect about_awaiting_pruning(Date { week: 15 }).headline.ends_with("grow until July.")
   expect about_awaiting_pruning(Date { week: 16 }).headline.ends_with("grow to 24 cm.")
+}
+
+fn cut_of_shoot(garden: Garden, at: Vec2, joint: Int = 0) -> Move {
+  :cut(shoot_near(garden, at)[joint].wood.id)
+}
+
+test "a cut's preview promises a fruit bud, or names the months to cut in, to a finger too" {
+  (week, length, detail) = each(
+    (8, 8, "To leave a fruit bud, cut it in July or August, once it’s 24 cm long."),
+    (12, 24, "To leave a fruit bud, cut it in July or August instead."),
+    (16, 40, "It leaves a fruit bud, which becomes a spur in November."),
+    (24, 64, "It’s too late for a fruit bud, which takes a cut in July or August."),
+  )
+
+  garden = notched_ladder(bare_bud, week)
+  note = note_on(garden, cut_of_shoot(garden, bare_bud))
+  expect note.headline.starts_with("A cut here takes {length} cm of wood") and note.detail == detail
+  expect note_on(garden, cut_of_shoot(garden, bare_bud), :tap).detail
+    == "{detail} Tap it again to cut."
+}
+
+test "a July cut that's too short for a fruit bud says how long it should be" {
+  var garden = notched_ladder(bare_bud, calendar.july)
+  garden.make(cut_of_shoot(garden, bare_bud, 2))
+  expect note_on(garden, cut_of_shoot(garden, bare_bud)).detail.ends_with("once it’s 24 cm long.")
+}
+
+test "no fruit bud is spoken of farther out on a shoot, or on the trunk" {
+  (at, joint) = each((bare_bud, 1), (vec2(0, 1.76), 0))
+  garden = notched_ladder(at, calendar.july)
+  expect note_on(garden, cut_of_shoot(garden, at, joint)).detail
+    == "It’s still soft, so you could drag it onto a wire instead."
 }
