@@ -28,6 +28,7 @@ canvas.aiming { cursor: pointer; }
 .almanac, .sap { position: fixed; top: 12px; padding: 9px 14px; pointer-events: none; }
 .almanac { left: 12px; width: 272px; }
 .almanac .date { font: 600 21px/1.25 var(--font-heading); }
+.spurs { position: absolute; top: 9px; right: 14px; }
 .year {
   position: relative;
   height: 6px;
@@ -93,6 +94,7 @@ canvas.aiming { cursor: pointer; }
   .almanac h1, .year, .sap h2 { display: none; }
   .almanac, .sap { top: 4px; max-width: calc(50% - 16px); padding: 3px 10px; }
   .almanac .date { font-size: 15px; }
+  .spurs { top: 5px; right: 10px; }
   .shares { height: 6px; margin: 3px 0; }
   .bench { bottom: 3px; gap: 3px; }
   .hint { width: auto; padding: 1px 12px; }

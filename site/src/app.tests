@@ -1,8 +1,9 @@
 import shading { Vec2 }
 import test_tabs { BrowserTab, TestColor, becomes_true, css, wait }
 import ./plot
+import ./rules/garden
 import ./rules/gardener { scarred_tier }
-import ./rules/kept
+import ./rules/kept { pruned_ladder }
 import ./rules/limbs { lay_out }
 import ./helpers {
   click_at, color, is_bark, is_brick, is_green, look, look_away, open_garden, point, shows, tap_at,
@@ -315,7 +316,37 @@ test "leaves and pears follow the blossom, the pears go into the basket, and the
   expect spurs.all(at => not is_green(color(tab, at + vec2(0.03, 0.06))))
 }
 
-test "after Undo, Redo or a the basket holds the harvest, and there's no praise" {
+fn is_notch(c: TestColor) -> Bool { c.r > 200 and 70 < c.g < 140 and c.b < 60 }
+
+fn is_fruit_bud(c: TestColor) -> Bool { c.r > 170 and c.g < 110 and c.b > c.g + 20 }
+
+test "a notch and a fruit bud show after a reload, until November makes a spur of the bud" {
+  set_time_limit(1h)
+  tab = open_garden(kept: kept.write(pruned_ladder()))
+  for button in ["Play", "Pause"] { tab.click(button) }
+  tab.reload()
+  notch = (vec2(-0.03, 0.26), vec2(0.03, 0.27))
+  bud = (vec2(1, 0.58), vec2(1.04, 0.61))
+  look(tab)
+  expect shows(tab, notch.0, notch.1, is_notch) and shows(tab, bud.0, bud.1, is_fruit_bud)
+  expect text(tab, ".spurs") == "89 spurs"
+  look_away(tab)
+
+  tab.click("Hurry")
+  expect becomes_true(10s, () => text(tab, ".date") == "October, year 6")
+  expect text(tab, ".spurs") == "89 spurs"
+  expect becomes_true(10s, () => text(tab, ".date") == "November, year 6")
+  tab.click("Pause")
+  look(tab)
+  expect not shows(tab, notch.0, notch.1, is_notch) and not shows(tab, bud.0, bud.1, is_fruit_bud)
+
+  // The rest come by luck, on the wood that has just hardened.
+  var model = pruned_ladder()
+  garden.run_until(edit model, 32)
+  expect text(tab, ".spurs") == "{garden.spurs(model)} spurs" and garden.spurs(model) > 89
+}
+
+test "after Undo, Redo or a reload the basket holds the harvest, and there's no praise" {
   set_time_limit(1h)
   tab = open_garden()
   tab.click("Hurry")

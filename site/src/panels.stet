@@ -5,6 +5,7 @@ import ./rules/calendar { weeks_per_year }
 
 pub view Almanac() {
   live date = plot.garden.date
+  live spurs = play.limbs.count(limb => limb.wood.spur is not :bare)
 
   <header class="panel almanac">
     <h1>"Pear Tree on Wires"</h1>
@@ -15,6 +16,7 @@ pub view Almanac() {
     <p class="score">
       "{plot.garden.pattern.title} {play.filled}% filled · {plot.garden.pears_picked.with_noun("pear", "pears")} picked"
     </p>
+    <p class="spurs">{@spurs.with_noun("spur", "spurs")}</p>
   </header>
 }
 

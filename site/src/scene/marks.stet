@@ -27,6 +27,7 @@ pub data Mark {
 const signal_gold = srgb(0xffb830)
 const sleeping_blue = srgb(0x58a0ff)
 const waking_green = srgb(0x70ff70)
+const fruiting_pink = srgb(0xff80c0)
 const doomed_red = srgb(0xff3c30)
 
 pub fn spot(shape: Shape, at: Vec2, radius: F32, color: Rgb, opacity: F32) -> Mark {
@@ -93,6 +94,7 @@ pub fn add_aim(edit marks: List<Mark>, twigs: [Twig], aim: Aim, day: Day) {
 
   for twig in twigs {
     if aim.woken.has(twig.id()) { add_waking_bud(edit marks, twig, aim, day) }
+    if aim.budded.has(twig.id()) { marks.push(spot(:ring, twig.bud(), 0.042, fruiting_pink, 1)) }
   }
 }
 

@@ -1,13 +1,14 @@
 import ../aim as aiming
-import ../rules/garden { Garden }
+import ../rules/garden { Garden, bare_bud, bud_near, notched_ladder, shoot_near }
 import ../rules/gardener
 import ../rules/limbs { find, lay_out }
 import ../rules/pattern { Pattern }
 import ../rules/tree { Move }
 import ./pose
 
-// A cut, or for an odd `choice`, a tie of any soft shoot that there is.
+// A notch for every third `choice`. Else a cut, or for an odd one, a tie of any soft shoot there is.
 fn any_move(garden: Garden, limbs: [Limb], choice: Int) -> Move {
+  if choice % 3 == 2 { return :notch(limbs[choice / 3 % limbs.size].wood.id) }
   soft = limbs.filter(limb => not limb.wood.is_hard)
   if choice % 2 == 0 or soft.is_empty() {
     return :cut(limbs[1 + choice / 2 % (limbs.size - 1)].wood.id)
@@ -48,4 +49,16 @@ test "a preview lights just the buds that the move goes on to wake, and the wood
   lost = twigs.filter(twig => find(left, twig.id()) is none)
   expect of_aim.filter(mark => mark.color == doomed_red).map(mark => mark.to)
     == lost.map(twig => twig.to)
+}
+
+test "a cut's preview rings the joint that it leaves a fruit bud on, and no other" {
+  week = each(12, 16)
+  garden = notched_ladder(bare_bud, week)
+  (limbs, day) = (lay_out(garden.tree.trunk), Day { week: 0, seconds: 0, pixel: 0.01 })
+  twigs = pose.settled(limbs, day)
+  aim = aiming.of_move(garden, limbs, :cut(shoot_near(garden, bare_bud)[0].wood.id)) else panic("there's no such joint")
+  var lit = List<Mark>()
+  add_aim(edit lit, twigs, aim, day)
+  stub = twigs.filter(twig => week == 16 and twig.id() == bud_near(garden, bare_bud).wood.id)
+  expect centers(lit, :ring, fruiting_pink) == stub.map(twig => twig.bud())
 }

@@ -21,6 +21,8 @@ const soft_green = srgb(0x93b83e)
 const young_bark = srgb(0x5e3a26)
 const old_bark = srgb(0x51443a)
 const fresh_cut = srgb(0xf2dfb0)
+const notch_orange = srgb(0xff7018)
+const fruit_bud_rose = srgb(0xe0508c)
 const twine = srgb(0xf0dc9c)
 const iron = srgb(0x30343a)
 
@@ -80,6 +82,13 @@ pub fn add_details(edit stems: List<Stem>, twig: Twig, opacity: F32) {
     stems.push(Stem { from: twig.to, to: spur_end(twig), radii, color: young_bark, opacity })
   }
 
+  if limb.wood.has_fruit_bud {
+    radii = vec2(0.013, 0.007)
+    stems.push(Stem { from: twig.bud() + twig.outward() * 0.006, to: spur_end(twig), radii, color: fruit_bud_rose, opacity })
+  }
+
+  if limb.wood.is_notched { stems.push(notch(twig, opacity)) }
+
   if limb.ahead is :closed and limb.side is not :joint {
     stems.push(band(twig, twig.to + twig.direction() * look.radius * 0.7, 0.6, fresh_cut, opacity))
   }
@@ -92,6 +101,12 @@ pub fn add_details(edit stems: List<Stem>, twig: Twig, opacity: F32) {
 // A spur stands up from its branch, and carries the blossom and the fruit.
 pub fn spur_end(twig: Twig) -> Vec2 {
   twig.to + twig.outward() * (twig.look.radius + 0.022) * twig.look.hardness
+}
+
+// A wedge out of the bark, just beyond the bud.
+pub fn notch(twig: Twig, opacity: F32) -> Stem {
+  (middle, edge) = (twig.to + twig.direction() * 0.024, twig.outward() * twig.look.radius)
+  Stem { from: middle + edge * 0.7, to: middle - edge * 0.6, radii: vec2(0.011, 0.003), color: notch_orange, opacity }
 }
 
 fn knob(at: Vec2, way: Vec2, length: F32, color: Rgb, opacity: F32) -> Stem {
