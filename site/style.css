@@ -12,6 +12,7 @@
 html, body { margin: 0; height: 100%; overflow: hidden; background: #b98263; }
 canvas { position: fixed; inset: 0; width: 100%; height: 100%; touch-action: none; }
 canvas.aiming { cursor: pointer; }
+canvas.notching { cursor: crosshair; }
 
 .panel {
   color: var(--ink);
@@ -107,6 +108,16 @@ canvas.aiming { cursor: pointer; }
 @media (max-height: 520px) and (max-width: 840px) {
   .tools > span, .sketch { display: none; }
   .tools button:not(.icon) { padding-inline: 6px; }
+}
+
+/* These three give up their icons, so that Notch doesn't start another row. */
+@media (max-width: 1000px) {
+  .modes { gap: 0; }
+  .modes button:not(.icon) svg { display: none; }
+  .tools.modes button:not(.icon) { padding-inline: 8px; }
+}
+@media (max-height: 520px) and (max-width: 840px) {
+  .tools.modes button:not(.icon) { padding-inline: 5px; }
 }
 
 /* The five buttons for time squeeze together, so that they don't start another row. */

@@ -1,6 +1,7 @@
 // What the gardener's hand is about to do, and what would come of it.
 import shading { Vec2 }
 import ./rules/garden { Garden }
+import ./rules/geometry { joint_length }
 import ./rules/limbs { Limb, Refusal, can_reach, lay_out, shoot_of }
 import ./rules/preview
 import ./rules/tree { Move }
@@ -10,6 +11,13 @@ import ./rules/wood { Id }
 // `pull` is a soft shoot that's being bent, but isn't over any wire that it can reach. `strain` is
 // a pull on hardened wood. `refused` is a notch that can't be made.
 pub type Intent = cut | tie(Wire) | pull | strain | notch | refused(Refusal)
+
+// What a click, a tap or X does to wood.
+pub type Tool = secateurs | knife
+
+pub fn Tool.move_at(self, id: Id) -> Move {
+  if self is :knife { :notch(id) } else { :cut(id) }
+}
 
 // `place` is where the joint in hand is among the tree's limbs. `after` has the limbs as they would
 // be, `woken` has the joints whose buds would wake, and `budded` any that would get a fruit bud.
@@ -46,6 +54,23 @@ pub fn joint_at(limbs: [Limb], at: Vec2, reach: F32) -> Id? {
   if nearest.distance(at) < reach { nearest.wood.id } else { none }
 }
 
+// A bud is at the end of its joint, so the start of the next hardened joint counts for it too. The
+// one in the ground has a bud like any other.
+pub fn bud_at(limbs: [Limb], at: Vec2, reach: F32) -> Id? {
+  nearest = try limbs.min_by(limb => limb.distance(at))
+  if nearest.distance(at) >= reach { return none }
+  is_at_start = (at - nearest.from).dot(nearest.to - nearest.from) < joint_length * joint_length / 3
+  if is_at_start and nearest.wood.is_hard and nearest.parent is some(below) {
+    limbs[below].wood.id
+  } else {
+    nearest.wood.id
+  }
+}
+
+pub fn Tool.target(self, limbs: [Limb], at: Vec2, reach: F32) -> Id? {
+  if self is :knife { bud_at(limbs, at, reach) } else { joint_at(limbs, at, reach) }
+}
+
 pub fn of_move(garden: Garden, limbs: [Limb], move: Move) -> Aim? {
   claim if result is some(aim) {
     is_faithful(aim, garden, limbs)
@@ -80,7 +105,7 @@ const snap: F32 = 0.16
 // The aim of a hand that has taken hold of the joint `id`, and has moved to `at`.
 pub fn of_drag(garden: Garden, limbs: [Limb], id: Id, at: Vec2) -> Aim? {
   claim if result is some(aim) { is_faithful(aim, garden, limbs) }
-  claim result?.move is not some(:cut(_))
+  claim result?.move is not some(:cut(_) | :notch(_))
 
   place = try limbs.find_where(limb => limb.wood.id == id)
   if limbs[place].wood.is_hard {

@@ -73,3 +73,10 @@ test "a shoot that's held over the bare wall isn't shown to wake a bud" {
   aim = of_drag(garden, lay_out(garden.tree.trunk), 11, vec2(1, 0.8)) else panic("no aim")
   expect aim.move is none and aim.woken.is_empty()
 }
+
+test "the knife picks the bud that's pointed at from either side, and the one in the ground too" {
+  limbs = lay_out(Garden(:ladder, 0).tree.trunk)
+  expect [0.6, 0.64, 0.66].all(y => bud_at(limbs, vec2(0.01, F32(y)), 0.06) == 7)
+  expect bud_at(limbs, vec2(0, 0.68), 0.06) == 8 and bud_at(limbs, vec2(0, 0.01), 0.06) == 0
+  expect bud_at(limbs, vec2(0.07, 0.64), 0.06) is none
+}

@@ -109,7 +109,7 @@ fn advance(edit stage: Stage, canvas: HTMLCanvasElement, seconds: F32) {
   stage.pass_time(play.week(), seconds, pixel, dusk)
 
   // A shoot that's being dragged bends with the hand, before anything has been tied.
-  if hand.aim is some(held) and held.intent is not :cut {
+  if hand.aim is some(held) and held.intent is :tie(_) | :pull | :strain {
     stage.follow(held.after, Elapsed { seconds, weeks })
   } else {
     stage.follow(play.limbs, Elapsed { seconds, weeks })
@@ -122,8 +122,9 @@ view Page() {
   <main class="light" on.keydown={commands.press(event)}>
     <canvas
       role="img"
-      aria-label="A pear tree on a garden wall. Click its wood to cut it, or drag a green shoot onto a wire. The help lists the keys."
+      aria-label="A pear tree on a garden wall. Click its wood to cut or notch it, or drag a green shoot onto a wire. The help lists the keys."
       class.aiming={hand.aim is not none}
+      class.notching={hand.tool is :knife}
       on.mount={@screen = element}
       on.pointerdown={hand.press(event)}
       on.pointermove={hand.move(event)}

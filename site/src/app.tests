@@ -5,6 +5,7 @@ import ./rules/garden
 import ./rules/gardener { scarred_tier }
 import ./rules/kept { pruned_ladder }
 import ./rules/limbs { lay_out }
+import ./rules/spurs { finished }
 import ./helpers {
   click_at, color, is_bark, is_brick, is_green, look, look_away, open_garden, point, shows, tap_at,
   text,
@@ -162,7 +163,9 @@ test "after a cut through the trunk, the page asks for a notch and rings its sho
   click_at(tab, vec2(0, 0.61))
   expect text(tab, ".score").starts_with("Ladder 25% filled")
   tab.click("Head gardener")
-  expect text(tab, ".headline") == "Notch the ringed bud."
+  expect text(tab, ".headline") == "Turn on Notch. Nick the bark at the ringed bud."
+  tab.click("Notch")
+  expect text(tab, ".headline") == "Nick the bark at the ringed bud."
 
   tab.press("j")
   tab.click("Hurry")
@@ -176,6 +179,17 @@ test "where no notch would do, the page says which year a bud is due in" {
   tab.click("Play")
   expect text(tab, ".headline")
     == "Wait for a bud beside the bare wire, which is due to wake in year 8."
+}
+
+test "on a finished tree, the line says why it waits for July, and then asks for the pruning" {
+  set_time_limit(15m)
+  var in_may = finished(:ladder, 4)
+  gardener.tend(edit in_may, 11)
+  tab = open_garden(kept: kept.write(in_may))
+  tab.click("Play")
+  expect text(tab, ".headline") == "Let the side shoots on bare, leaning wood grow until July."
+  expect becomes_true(10s, () => text(tab, ".date").starts_with("July"))
+  expect text(tab, ".headline") == "Cut the ringed shoot off at its base."
 }
 
 test "the line below says why trained wood must go, and for long enough if the gardener cuts it" {
@@ -405,7 +419,7 @@ test "the keys alone can train a tree, and time stands still behind the help" {
   set_time_limit(15m)
   tab = open_garden()
   expect text(tab, ".headline")
-    == "Train a pear tree flat against the wall, with only cuts and ties."
+    == "Train a pear tree flat against the wall, with only cuts, ties and notches."
   tab.click("Ladder")
   tab.press("j")
   expect text(tab, ".score") == "Ladder 3% filled · 0 pears picked"

@@ -10,6 +10,7 @@ import ./rules/pattern { Pattern }
 pub type Order =
   | step(Step)
   | confirm
+  | change_tool
   | zoom_in
   | zoom_out
   | pause
@@ -32,7 +33,8 @@ live commands: List<Command<Order>> = [
   Command { id: :step(:next_shoot), label: "Choose the next shoot", keys: "right" },
   Command { id: :step(:previous_shoot), label: "Choose the shoot before", keys: "left" },
   Command { id: :step(:next_wire), label: "Try a green shoot on the next wire", keys: "t" },
-  Command { id: :confirm, label: "Make the cut or tie that’s shown", keys: "x" },
+  Command { id: :confirm, label: "Make the cut, tie or notch that’s shown", keys: "x" },
+  Command { id: :change_tool, label: "Notch instead of cutting, or cut again", keys: "n" },
   Command { id: :zoom_in, label: "Zoom in", keys: "z" },
   Command { id: :zoom_out, label: "Zoom out", keys: "shift+z" },
   Command { id: :pause, label: "Pause or play", keys: "p" },
@@ -62,6 +64,7 @@ pub fn obey(order: Order) {
   match order {
     :step(way) => hand.step(way)
     :confirm => hand.confirm()
+    :change_tool => hand.change_tool()
     :zoom_in => hand.zoom(2)
     :zoom_out => hand.zoom(0.5)
     :pause => set_pace(if play.pace.rate == 0 { :steady } else { :paused })
@@ -128,6 +131,14 @@ pub view Help() {
       <p>
         <b>"Level wood fruits. "</b>
         "Upright shoots race away, and drink the sap that would have swelled the pears. Scroll or pinch to look closer."
+      </p>
+      <p>
+        <b>"Notch to wake a bud. "</b>
+        "Press Notch, and click a sleeping bud on hardened wood. Until November it hears only a twentieth of its signal, and no wood is lost. Press Notch again to cut."
+      </p>
+      <p>
+        <b>"Prune in summer for spurs. "</b>
+        "On bare, hardened wood that leans, let a green side shoot reach 24 cm, and cut it off at its base in July or August. That leaves a fruit bud, which becomes a spur in November. These shoots drink sap that the pears could have had, so grow only a few."
       </p>
       <shortcuts.Sheet commands={@commands}/>
       <button class="primary" on.click={@shows_help = false}>"Back to the garden"</button>

@@ -58,3 +58,16 @@ test "nor does any of them when it's turned on and off again" {
   twice = List.filled_by(2 * idle_keys().size, k => u8(k / 2))
   expect_no_change(twice.map(k => Press.key(k)) + twice.map(k => Press.button(k)))
 }
+
+test "the help explains notching and summer pruning, and what their shoots cost" {
+  tab = open_tab("/")
+  tab.press("?")
+  for part in [
+    "twentieth of its signal",
+    "July or August",
+    "sap that the pears could have had",
+    "or cut again\nN",
+  ] {
+    expect tab.screen().contains(part)
+  }
+}

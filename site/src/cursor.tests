@@ -8,13 +8,19 @@ test "the keys come to every move that the pointer can make, and no other" (
   seed: u16,
   tended: u8,
   neglected: u8,
+  tool: Tool,
 ) {
   set_time_limit(10m)
   var garden = Garden(pattern, seed)
   gardener.tend(edit garden, tended / 3)
   run_weeks(edit garden, neglected / 4)
   laid = lay_out(garden.tree.trunk)
-  var by_pointer = laid[1..].map(limb => Move.cut(limb.wood.id))
+  var by_pointer = if tool is :knife {
+    laid.map(limb => Move.notch(limb.wood.id))
+  } else {
+    laid[1..].map(limb => Move.cut(limb.wood.id))
+  }
+
   for k, limb in laid {
     for wire in garden.wires.filter(
       wire => limb.shoot == k and can_reach(shoot_of(laid, k), wire)
@@ -32,7 +38,9 @@ test "the keys come to every move that the pointer can make, and no other" (
       :cut(id) | :tie(id, _) | :notch(id) => find(laid, id) else panic("no such joint")
     }
 
-    for way in Step.all { waiting.push(step(laid, garden.wires, move, place, way)) }
+    for way in Step.all {
+      waiting.push(step(laid, garden.wires, move, place, way, tool))
+    }
   }
 
   expect by_keys.size == by_pointer.size and by_pointer.all(move => by_keys.has(move))

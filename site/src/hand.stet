@@ -1,8 +1,9 @@
-// The pointer. Resting on wood previews a cut, a click makes it, and a drag bends a shoot.
-// A drag on the bare wall, a pinch or the wheel moves the view. The keys can do all that too.
+// The pointer. Resting on wood previews a cut or a notch, a click makes it, and a drag bends a
+// shoot. A drag on the bare wall, a pinch or the wheel moves the view. The keys can do all that
+// too.
 import shading { Vec2, vec2 }
 import extra/gestures
-import ./aim as aiming { Aim }
+import ./aim as aiming { Aim, Tool }
 import ./cursor { Step }
 import ./play
 import ./plot
@@ -20,19 +21,20 @@ const finger_reach: F32 = 26
 const second_tap_reach: F32 = 10
 
 pub var framing = Framing {}
+pub var tool = Tool.secateurs
 var pointer: Vec2? = none
 var fingers = gestures.Pointers.new()
 var reach = mouse_reach
 var grip: Grip? = none
 
-// A finger can't hover, so its first tap only previews a cut. This is the joint that it chose.
+// A finger can't hover, so its first tap only previews a move. This is the joint that it chose.
 var tapped: Id? = none
 
-// Where the mouse has just cut. It points at nothing until it leaves, so that the result isn't
-// hidden by the preview of another cut, and a double click doesn't make one.
+// Where the mouse has just cut or notched. It points at nothing until it leaves, so that the result
+// isn't hidden by the preview of another move, and a double click doesn't make one.
 var cut_at: Vec2? = none
 
-// The move that the keys have chosen, and not yet made.
+// The move that the keys have chosen, and not yet made. A cut or a notch follows the tool in hand.
 var keyed: Move? = none
 
 live hovered = joint_under(@pointer)
@@ -44,17 +46,25 @@ pub live is_touching = @tapped is not none and @dragged_to is none
 pub live is_keyed = @keyed is not none and @grip is none
 
 fn joint_under(pixel: Vec2?) -> Id? {
-  aiming.joint_at(play.limbs, @framing.place_under(try pixel), @reach * @framing.scale())
+  @tool.target(play.limbs, @framing.place_under(try pixel), @reach * @framing.scale())
 }
 
 fn current_aim() -> Aim? {
-  if @is_keyed { return aiming.of_move(plot.garden, play.limbs, try @keyed) }
+  if @is_keyed {
+    offered = try @keyed
+    return aiming.of_move(
+      plot.garden,
+      play.limbs,
+      if offered is :cut(id) | :notch(id) { @tool.move_at(id) } else { offered },
+    )
+  }
+
   id = try @chosen
   if @dragged_to is some(pixel) {
     return aiming.of_drag(plot.garden, play.limbs, id, @framing.place_under(pixel))
   }
 
-  aiming.of_move(plot.garden, play.limbs, :cut(id))
+  aiming.of_move(plot.garden, play.limbs, @tool.move_at(id))
 }
 
 // Time stops while wood is held, and crawls while it's being looked at.
@@ -123,26 +133,40 @@ pub fn lift(event: PointerEvent) {
   claim before play.make(move) { identical(shown, some(move)) }
   claim play.make.calls.size <= 1
 
-  // A drag never ends in a cut, whatever else happened while the wood was held.
-  spec was_dragged = old @grip?.is_drag == true
-  claim before play.make(move) { move is not :cut(_) or not was_dragged }
+  // The knife never cuts, and the secateurs never notch.
+  spec tool_held = old @tool
+  claim before play.make(move) { fits(tool_held, move) }
 
-  // Wood is only cut if it was being pointed at, or had been tapped.
+  // A drag never ends in a cut or a notch, whatever else happened while the wood was held.
+  spec was_dragged = old @grip?.is_drag == true
+  claim before play.make(move) { move is :tie(_, _) or not was_dragged }
+
+  // Wood is only cut or notched if it was being pointed at, or had been tapped.
   spec seen = (old @hovered, old @tapped)
   claim before play.make(move) {
-    if move is :cut(id) { seen.0 == id or seen.1 == id }
+    if move is :cut(id) | :notch(id) { seen.0 == id or seen.1 == id }
   }
 
   (held, planned, pointed_at, tapped_before) = (@grip, @aim?.move, @hovered, @tapped)
+  (is_refused, pointer_before) = (@aim?.intent is some(:refused(_)), @pointer)
   @fingers.lift(event)
   let_go()
-  if held is none { return }
-  if planned is some(:cut(id)) and id != pointed_at and id != tapped_before {
+  id = held?.id else return
+
+  // A bud that can't be notched stays chosen, so that the line goes on saying why.
+  if is_refused and id == pointed_at and not event.touch {
+    @pointer = pointer_before
+  } else if is_refused
+      or (planned is some(:cut(_) | :notch(_)) and id != pointed_at and id != tapped_before) {
     @tapped = id
   } else if planned is some(move) {
     play.make(move)
-    if move is :cut(_) and not event.touch { @cut_at = pixel_of(event) }
+    if move is not :tie(_, _) and not event.touch { @cut_at = pixel_of(event) }
   }
+}
+
+spec fn fits(tool_held: Tool, move: Move) -> Bool {
+  if tool_held is :knife { move is not :cut(_) } else { move is not :notch(_) }
 }
 
 pub fn cancel(event: PointerEvent) {
@@ -157,6 +181,16 @@ pub fn let_go() {
 
 pub fn forget_choice() { (@tapped, @keyed) = (none, none) }
 
+// The mouse and the keys go on to preview the new tool's move, but a tap or a press starts over.
+pub fn change_tool() {
+  @tool = if @tool is :knife { :secateurs } else { :knife }
+  (@grip, @tapped) = (none, none)
+
+  // The joint in the ground can be notched, but not cut.
+  if @keyed == some(:notch(play.limbs[0].wood.id)) { @keyed = none }
+  (@pointer, @cut_at) = (@pointer else @cut_at, none)
+}
+
 pub fn leave() { (@pointer, @cut_at) = (none, none) }
 
 // ## The keys
@@ -164,10 +198,11 @@ pub fn leave() { (@pointer, @cut_at) = (none, none) }
 // The first key only chooses the ringed wood, or else the foot of the tree.
 pub fn step(way: Step) {
   if @grip is not none { return }
-  if @aim is some(shown) and shown.move is some(offered) {
-    @keyed = cursor.step(play.limbs, plot.garden.wires, offered, shown.place, way)
+  if @aim is some(shown) {
+    offered = shown.move else @tool.move_at(play.limbs[shown.place].wood.id)
+    @keyed = cursor.step(play.limbs, plot.garden.wires, offered, shown.place, way, @tool)
   } else {
-    @keyed = :cut(aiming.joint_at(play.limbs, play.job?.at else Vec2.zero(), 1) else return)
+    @keyed = @tool.move_at(@tool.target(play.limbs, play.job?.at else Vec2.zero(), 1) else return)
   }
 
   (@pointer, @tapped) = (none, none)
@@ -186,6 +221,9 @@ pub fn confirm() {
   spec shown = old @aim?.move
   claim before play.make(made) { identical(shown, some(made)) }
   claim play.make.calls.size <= 1
+
+  spec tool_held = old @tool
+  claim before play.make(made) { fits(tool_held, made) }
 
   planned = @aim?.move else return
   let_go()

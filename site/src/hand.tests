@@ -1,5 +1,8 @@
-import test_tabs { css, wait }
-import ./helpers { click_at, open_garden, point, tap_at, text }
+import test_tabs { BrowserTab, css, wait }
+import ./helpers { click_at, kept_garden, open_garden, point, tap_at, text }
+import ./rules/garden { bare_bud, bud_near, limb_of, notched_ladder, shoot_near }
+import ./rules/kept { old_ladder, old_ladder_text }
+import ./rules/limbs { lay_out }
 
 with test_tabs
 
@@ -76,4 +79,103 @@ test "the keys zoom in on the wood that they've chosen, and out again" {
   tab.press("shift+z")
   point(tab, vec2(0, 0.84))
   expect text(tab, ".headline").starts_with("A cut here takes 8 cm of wood")
+}
+
+// ## The knife
+
+fn notches(tab: BrowserTab) -> List<Id> {
+  lay_out(kept_garden(tab).tree.trunk)
+    .filter(limb => limb.wood.is_notched)
+    .map(limb => limb.wood.id)
+}
+
+test "a click notches the bud that's previewed, Undo and Redo follow it, and after N a click cuts" {
+  set_time_limit(15m)
+  tab = open_garden(kept: old_ladder_text())
+  (was, bud) =
+    (text(tab, ".date, .score, .spurs, .sap dd"), bud_near(old_ladder(), bare_bud).wood.id)
+  tab.click("Notch")
+  expect tab.attribute("Notch", "aria-pressed") == "true" and was.contains("89 spurs")
+  point(tab, bare_bud)
+  expect text(tab, ".hint p")
+    == "A notch here wakes this bud. | It hears a signal of 466, would hear 23, and wakes under 196."
+
+  click_at(tab, bare_bud)
+  tab.click("Pause")
+  expect notches(tab) == [bud] and limb_of(kept_garden(tab), bud).side is :tip(_)
+  expect text(tab, ".date, .score, .spurs, .sap dd") == was
+  point(tab, vec2(0.94, 0.56))
+  expect text(tab, ".detail").starts_with("It hears a signal of 585,")
+
+  tab.click("Undo")
+  expect kept_garden(tab) == old_ladder()
+  tab.click("Redo")
+  expect notches(tab) == [bud] and tab.attribute("Notch", "aria-pressed") == "true"
+
+  point(tab, vec2(0.5, 0.56))
+  tab.press("n")
+  expect tab.attribute("Notch", "aria-pressed") == "false"
+  tab.pointer_down()
+  tab.pointer_up()
+  expect notches(tab).is_empty() and not text(tab, ".score").starts_with("Ladder 94%")
+}
+
+test "the knife does nothing to a green shoot and says why, but a drag still ties it" {
+  set_time_limit(15m)
+  in_july = notched_ladder(bare_bud, 16)
+  shoot = shoot_near(in_july, bare_bud)
+  tab = open_garden(by_touch: true, kept: kept.write(in_july))
+  tab.press("n")
+  for attempt in 0..4 {
+    match attempt {
+      0 => click_at(tab, shoot[2].middle())
+      1 | 2 => tap_at(tab, shoot[2].middle())
+      else => tab.press("x")
+    }
+
+    expect text(tab, ".headline") == "This wood is too soft to notch, until it hardens in November."
+    expect tab.is_disabled("Undo") and kept_garden(tab) == in_july
+  }
+
+  point(tab, shoot[2].middle())
+  tab.pointer_down()
+  point(tab, vec2(1.5, 0.58))
+  tab.pointer_up()
+  expect limb_of(kept_garden(tab), shoot[0].wood.id).is_tied_to(in_july.wires[1])
+}
+
+test "two taps make a notch, and so do the arrows and X, but a tap isn't carried to the other tool" {
+  set_time_limit(15m)
+  tab = open_garden(by_touch: true, kept: old_ladder_text())
+  tab.click("Notch")
+  tap_at(tab, bare_bud)
+  expect text(tab, ".detail")
+    .ends_with("would hear 23, and wakes under 196. Tap it again to notch.")
+  tab.click("Notch")
+  tap_at(tab, bare_bud)
+  tab.click("Notch")
+  tap_at(tab, bare_bud)
+  expect tab.is_disabled("Undo")
+  tap_at(tab, bare_bud)
+  tab.click("Pause")
+  expect notches(tab) == [bud_near(old_ladder(), bare_bud).wood.id]
+
+  for key in ["up", "down", "down"] { tab.press(key) }
+  expect text(tab, ".headline").starts_with("A notch here")
+  tab.press("x")
+  expect notches(tab).size == 2 and kept_garden(tab).tree.trunk.count() == 219
+}
+
+test "what the keys have chosen follows the tool, and the joint in the ground is only notched" {
+  set_time_limit(15m)
+  tab = open_garden()
+  tab.click("Ladder")
+  for key in ["up", "n"] { tab.press(key) }
+  expect text(tab, ".headline") == "A notch here wakes this bud."
+  for _ in 0..9 { tab.press("down") }
+  expect text(tab, ".detail").starts_with("It hears a signal of 505, would hear 25,")
+  for key in ["n", "x"] { tab.press(key) }
+  expect text(tab, ".score").starts_with("Ladder 5% filled") and notches(tab).is_empty()
+  tab.press("n")
+  expect text(tab, ".headline").starts_with("Turn off Notch. Cut at the ring")
 }

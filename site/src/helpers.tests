@@ -1,6 +1,8 @@
 // Steps for the page's tests. The GPU here is drawn in software, so it's only on for a look.
 import shading { Vec2, vec2 }
 import test_tabs { BrowserTab, TestColor, css, open_blank_tab, wait }
+import ./rules/garden { Garden }
+import ./rules/kept as keeper
 
 // In a window of 960 by 600, the garden is 3.7 m high, and the middle is 1.2 m above the ground.
 const pixels_per_meter = 600.0 / 3.7
@@ -74,3 +76,7 @@ pub fn is_green(c: TestColor) -> Bool { c.g > c.r + 15 and c.g > c.b + 30 }
 pub fn figures(tab: BrowserTab) -> Text { text(tab, ".date, .score, .sap dd") }
 
 pub fn kept_text(tab: BrowserTab) -> Text? { tab.stored(:local, "garden") }
+
+pub fn kept_garden(tab: BrowserTab) -> Garden {
+  keeper.read(kept_text(tab) else panic("nothing is kept")) else panic("it was refused")
+}

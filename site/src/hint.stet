@@ -4,7 +4,7 @@ import ./play
 import ./plot
 import ./words { Means, Note }
 
-const greeting = "Train a pear tree flat against the wall, with only cuts and ties."
+const greeting = "Train a pear tree flat against the wall, with only cuts, ties and notches."
 
 live note = current_note()
 
@@ -17,7 +17,7 @@ fn current_note() -> Note {
   if play.is_as_left {
     return Note {
       headline: "This is your tree, as you left it.",
-      detail: "Time is stopped until you press Play, or make a cut or a tie.",
+      detail: "Time is stopped until you press Play, or make a move.",
     }
   }
 
@@ -35,18 +35,24 @@ fn current_note() -> Note {
     is_greeting = play.is_showpiece and plot.garden.date.is_growing()
     return Note {
       headline: if is_greeting { greeting } else { words.about_season(plot.garden) },
-      detail: "The head gardener is at work. Point at a branch to see what a cut would wake, or plant your own tree.",
+      detail: if hand.tool is :knife {
+        "The head gardener is at work. Point at a bud to see whether a notch would wake it."
+      } else {
+        "The head gardener is at work. Point at a branch to see what a cut would wake, or plant your own tree."
+      },
     }
   }
 
   if play.job is some(job) {
-    return Note { headline: words.advice(job.reason), detail: words.why(job.reason) }
+    return Note { headline: words.about_job(job, hand.tool), detail: words.why(job.reason) }
   }
 
   Note {
     headline: words.about_season(plot.garden),
     detail: if play.pace.rate == 0 {
       "Time is stopped until you press Play."
+    } else if hand.tool is :knife {
+      "Click a bud to notch it, or drag a green shoot onto a wire."
     } else {
       "Click wood to cut it, or drag a green shoot onto a wire."
     },

@@ -1,6 +1,6 @@
 import shading { vec2 }
 import test_tabs { BrowserTab, becomes_true, css, open_blank_tab, open_tab, wait }
-import ./helpers { click_at, figures, kept_text, open_garden, point, text }
+import ./helpers { click_at, figures, kept_garden, kept_text, open_garden, point, text }
 import ./plot
 import ./rules/kept { coil }
 
@@ -8,10 +8,6 @@ with test_tabs
 
 const as_left = "This is your tree, as you left it."
 const opening_tree = "April, year 6 | Ladder 94% filled · 123 pears picked"
-
-fn kept_garden(tab: BrowserTab) -> Garden {
-  kept.read(kept_text(tab) else panic("nothing is kept")) else panic("it was refused")
-}
 
 fn is_tended(tab: BrowserTab) -> Bool { tab.attribute("Head gardener", "aria-pressed") == "true" }
 

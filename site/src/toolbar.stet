@@ -1,6 +1,7 @@
 // The buttons along the bottom of the window.
 import icons { Drawing, Icon }
 import ./commands { obey }
+import ./hand
 import ./play { Pace }
 import ./plot
 import ./rules/pattern { Pattern }
@@ -39,7 +40,16 @@ pub view Toolbar() {
         <Icon name={icons.redo_2}/>
       </button>
     </div>
-    <div class="panel tools">
+    <div class="panel tools modes">
+      <button
+        class="ghost"
+        aria-pressed={hand.tool is :knife}
+        data-tip="Notch buds instead of cutting"
+        on.click={obey(:change_tool)}
+      >
+        <Icon name={icons.slice}/>
+        "Notch"
+      </button>
       <button
         class="ghost"
         aria-pressed={play.shows_signal}

@@ -1,8 +1,8 @@
 // What the page says about the move in hand, the next job and the time of year.
-import ./aim { Aim }
+import ./aim { Aim, Tool }
 import ./rules/calendar { Date }
 import ./rules/garden { Garden }
-import ./rules/gardener { Forecast, Reason }
+import ./rules/gardener { Forecast, Job, Reason }
 import ./rules/geometry { joint_length }
 import ./rules/joint { joints_for_fruit_bud }
 import ./rules/limbs { Limb, Refusal }
@@ -111,7 +111,16 @@ fn about_slope(wire: Wire) -> Text {
   "Upright wood races away, and sets no fruit."
 }
 
-pub table advice(reason: Reason) -> Str {
+// A click with the wrong tool could cost a branch, so this says when to change it.
+pub fn about_job(job: Job, tool: Tool) -> Text {
+  match (job.move, tool) {
+    (:notch(_), :secateurs) => "Turn on Notch. {advice(job.reason)}"
+    (:cut(_), :knife) => "Turn off Notch. {advice(job.reason)}"
+    else => advice(job.reason)
+  }
+}
+
+table advice(reason: Reason) -> Str {
   :wake_buds        => "Cut at the ring, just above where the wires branch."
   :renew            => "Cut back at the ring, to grow young wood."
   :start_wire       => "Drag the ringed shoot onto the bare wire beside it."
@@ -120,11 +129,11 @@ pub table advice(reason: Reason) -> Str {
   :take_over        => "Drag the ringed shoot onto the lit wire, as its new leader."
   :retie            => "Drag the ringed shoot off its wire, and onto the lit one."
   :too_hard         => "Cut back at the ring, to get a soft shoot."
-  :notch_for_wire   => "Notch the ringed bud."
+  :notch_for_wire   => "Nick the bark at the ringed bud."
   :make_way         => "Cut off the trained branch at the ring."
   :borrow_bud       => "Shorten the trained branch at the ring."
   :remove_misplaced => "Cut out the tied branch at the ring."
-  :notch_for_spur   => "Notch the ringed bud, to start a spur."
+  :notch_for_spur   => "Nick the bark at the ringed bud, to start a spur."
   :prune_for_spur   => "Cut the ringed shoot off at its base."
 }
 

@@ -78,6 +78,12 @@ fn sleeping_bud(twig: Twig, limb: Limb, opacity: F32) -> Mark {
 pub fn add_aim(edit marks: List<Mark>, twigs: [Twig], aim: Aim, day: Day) {
   for wire in aim.reachable { marks.push(lit_wire(wire, white, 0.4)) }
   if aim.intent is :tie(wire) { marks.push(lit_wire(wire, waking_green, 0.55)) }
+  if aim.intent is :notch | :refused(_) and aim.woken.is_empty() {
+    marks.push(
+      spot(:ring, twigs[aim.place].bud(), 0.032, white, if aim.move is none { 0.4 } else { 1 })
+    )
+  }
+
   if aim.intent is :cut {
     for twig in twigs[aim.place..aim.place + twigs[aim.place].limb.load] {
       radius = twig.look.radius * 0.7

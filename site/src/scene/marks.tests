@@ -6,7 +6,8 @@ import ../rules/pattern { Pattern }
 import ../rules/tree { Move }
 import ./pose
 
-// A notch for every third `choice`. Else a cut, or for an odd one, a tie of any soft shoot there is.
+// A notch for every third `choice`. Else a cut, or for an odd one, a tie of any soft shoot there
+// is.
 fn any_move(garden: Garden, limbs: [Limb], choice: Int) -> Move {
   if choice % 3 == 2 { return :notch(limbs[choice / 3 % limbs.size].wood.id) }
   soft = limbs.filter(limb => not limb.wood.is_hard)
@@ -56,7 +57,8 @@ test "a cut's preview rings the joint that it leaves a fruit bud on, and no othe
   garden = notched_ladder(bare_bud, week)
   (limbs, day) = (lay_out(garden.tree.trunk), Day { week: 0, seconds: 0, pixel: 0.01 })
   twigs = pose.settled(limbs, day)
-  aim = aiming.of_move(garden, limbs, :cut(shoot_near(garden, bare_bud)[0].wood.id)) else panic("there's no such joint")
+  aim = aiming.of_move(garden, limbs, :cut(shoot_near(garden, bare_bud)[0].wood.id))
+    else panic("there's no such joint")
   var lit = List<Mark>()
   add_aim(edit lit, twigs, aim, day)
   stub = twigs.filter(twig => week == 16 and twig.id() == bud_near(garden, bare_bud).wood.id)

@@ -31,6 +31,10 @@ pub fn draw(
   border.add_to(edit cast, day, camera)
   pears.add_basket(edit cast.props, day)
   stage.add_to(edit cast, edit lights, garden.last_crop)
+  if aim is some(planned) and planned.intent is :notch | :refused(_) {
+    tools.add_knife(edit cast.props, stage.twigs[planned.place])
+  }
+
   visitors.add_to(edit cast, day)
   visitors.add_snow(edit lights, day, camera)
 

@@ -84,7 +84,13 @@ pub fn add_details(edit stems: List<Stem>, twig: Twig, opacity: F32) {
 
   if limb.wood.has_fruit_bud {
     radii = vec2(0.013, 0.007)
-    stems.push(Stem { from: twig.bud() + twig.outward() * 0.006, to: spur_end(twig), radii, color: fruit_bud_rose, opacity })
+    stems.push(Stem {
+      from: twig.bud() + twig.outward() * 0.006,
+      to: spur_end(twig),
+      radii,
+      color: fruit_bud_rose,
+      opacity,
+    })
   }
 
   if limb.wood.is_notched { stems.push(notch(twig, opacity)) }
@@ -106,7 +112,13 @@ pub fn spur_end(twig: Twig) -> Vec2 {
 // A wedge out of the bark, just beyond the bud.
 pub fn notch(twig: Twig, opacity: F32) -> Stem {
   (middle, edge) = (twig.to + twig.direction() * 0.024, twig.outward() * twig.look.radius)
-  Stem { from: middle + edge * 0.7, to: middle - edge * 0.6, radii: vec2(0.011, 0.003), color: notch_orange, opacity }
+  Stem {
+    from: middle + edge * 0.7,
+    to: middle - edge * 0.6,
+    radii: vec2(0.011, 0.003),
+    color: notch_orange,
+    opacity,
+  }
 }
 
 fn knob(at: Vec2, way: Vec2, length: F32, color: Rgb, opacity: F32) -> Stem {

@@ -1,14 +1,16 @@
-// The secateurs, and the ring that points out the next job.
+// The secateurs, the knife, and the ring that points out the next job.
 import shading { Vec2, fract, sin, smoothstep, srgb, vec2, white }
 import ../rules/gardener { Job }
 import ../rules/geometry { direction }
 import ../rules/wire { Wire }
 import ./day { Day }
 import ./marks { Mark, spot }
+import ./pose { Twig }
 import ./stems { Stem }
 
 const steel = srgb(0xdce4ec)
 const handle_red = srgb(0xd8281c)
+const handle_wood = srgb(0xc8863c)
 
 // The blades close on `at`, and the handles trail away at `angle` degrees from straight up.
 pub data Secateurs { at: Vec2, angle: F32 = 125, opacity: F32 = 0 }
@@ -64,6 +66,20 @@ pub fn Secateurs.add_to(self, edit rods: List<Stem>) {
       opacity: @opacity,
     })
   }
+}
+
+// Its point rests where the notch would be. It comes from behind the bud, so as not to hide that.
+pub fn add_knife(edit rods: List<Stem>, twig: Twig) {
+  point = stems.notch(twig, 1).from
+  way = (twig.direction() * 0.5 - twig.outward()).normalize_or_zero()
+  heel = point + way * 0.11
+  rods.push(Stem { from: point, to: heel, radii: vec2(0.002, 0.012), color: steel })
+  rods.push(Stem {
+    from: heel,
+    to: heel + way * 0.11,
+    radii: vec2(0.012, 0.014),
+    color: handle_wood,
+  })
 }
 
 // A ring round the wood to take hold of. For a tie, a spark runs from there to the wire.
