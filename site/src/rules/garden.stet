@@ -40,6 +40,19 @@ pub type Garden {
       laws.nothing_hardens(old @tree.trunk, @tree.trunk)
     }
   }
+  // A spur only appears as November begins, on wood that hardens then or has a fruit bud.
+  claim every method {
+    if old @date.month() == "October" and @date.month() == "November" {
+      laws.heals_and_makes_spurs(old @tree.trunk, @tree.trunk)
+    } else {
+      laws.keeps_spurs(old @tree.trunk, @tree.trunk)
+    }
+  }
+  // Only a move makes a notch or a fruit bud, and left alone they last until November.
+  claim every method except [make] {
+    (old @date.month() == "October" and @date.month() == "November")
+      or laws.keeps_notches_and_fruit_buds(old @tree.trunk, @tree.trunk)
+  }
 
 pub fn Garden.new(pattern: Pattern, seed: u16) -> Garden {
   wires = pattern.wires()

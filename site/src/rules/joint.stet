@@ -87,12 +87,14 @@ pub fn Joint.without(self, id: Id, is_high_summer: Bool) -> Joint {
   claim laws.wood_stays_put(self, result) and laws.buds_wake_by_signal(self, result)
   claim laws.tips_live_on(self, result) and laws.keeps_thresholds(self, result)
   claim laws.nothing_hardens(self, result) and laws.stays_all_hard(self, result)
-  claim laws.loses_just(self, result, id, is_high_summer)
+  claim laws.loses_just(self, result, id, is_high_summer) and laws.keeps_spurs(self, result)
   claim every other: Id { laws.numbered(result, other) <= laws.numbered(self, other) }
   claim result.wood.is_hard == @wood.is_hard
 
   wood = if @side is :joint(first) and first.wood.id == id {
-    is_pruning = is_high_summer and not first.wood.is_hard and first.count() >= joints_for_fruit_bud
+    is_pruning = is_high_summer
+      and not first.wood.is_hard
+      and first.count_for_fruit_bud() == joints_for_fruit_bud
     if is_pruning { @wood.scarred().budded() } else { @wood.scarred() }
   } else {
     @wood
@@ -109,6 +111,15 @@ fn Outlet.without(self, id: Id, is_high_summer: Bool) -> Outlet {
   }
 }
 
+// Counts no further than a fruit bud needs, so that it can be proved not to overflow.
+fn Joint.count_for_fruit_bud(self) -> Int {
+  claim 1 <= result and result * 8 == min(laws.centimeters(self), 24)
+
+  ahead = if @ahead is :joint(next) { next.count_for_fruit_bud() } else { 0 }
+  aside = if @side is :joint(first) { first.count_for_fruit_bud() } else { 0 }
+  min(1 + ahead + aside, joints_for_fruit_bud)
+}
+
 // ## Tying
 
 // Where a joint starts, and how it's attached there.
@@ -118,6 +129,7 @@ pub data Footing { base: Vec2, parent: Heading, is_fork: Bool }
 // joint behind this one was among those. Soft shoots that were tied before are steered again, since
 // what they stand on may have moved.
 pub fn Joint.tied(self, id: Id, wire: Wire, footing: Footing, is_held: Bool) -> Joint {
+  claim laws.keeps_notches_and_fruit_buds(self, result) and laws.keeps_spurs(self, result)
   claim laws.wood_stays_put(self, result) and laws.buds_wake_by_signal(self, result)
   claim laws.tips_live_on(self, result) and laws.keeps_thresholds(self, result)
   claim laws.nothing_hardens(self, result) and laws.stays_all_hard(self, result)
@@ -152,8 +164,11 @@ pub fn Joint.notched(self, id: Id) -> Joint {
   claim laws.tips_live_on(self, result) and laws.keeps_thresholds(self, result)
   claim laws.nothing_hardens(self, result) and laws.stays_all_hard(self, result)
   claim laws.keeps_all_wood(self, result) and laws.keeps_all_wood(result, self)
-  claim laws.notches_just(self, result, id)
-  claim laws.is_roused(self, result, id) or laws.keeps_signals(self, result)
+  claim laws.notches_just(self, result, id) and laws.keeps_spurs(self, result)
+  claim laws.signal_through(:joint(result), 0) >= laws.signal_through(:joint(self), 0)
+  claim laws.is_roused(self, result, id)
+    or (laws.keeps_signals(self, result)
+      and laws.signal_through(:joint(result), 0) == laws.signal_through(:joint(self), 0))
   claim every other: Id { laws.numbered(result, other) == laws.numbered(self, other) }
   claim result.wood.is_hard == @wood.is_hard
   claim laws.sap_in_shoots(result) == laws.sap_in_shoots(self)
@@ -187,6 +202,7 @@ fn Outlet.thirst(self, base: Vec2, if_tip: Size) -> Size {
 
 // The joint after a week of drinking from `ration`. New joints are numbered from `next_id`.
 pub fn Joint.fed(self, base: Vec2, edit ration: Ration, edit next_id: Id) -> Joint {
+  claim laws.keeps_notches_and_fruit_buds(self, result) and laws.keeps_spurs(self, result)
   claim laws.wood_stays_put(self, result) and laws.buds_wake_by_signal(self, result)
   claim laws.tips_live_on(self, result) and laws.keeps_thresholds(self, result)
   claim laws.nothing_hardens(self, result)
@@ -241,9 +257,11 @@ pub fn Joint.after(self, season: Season) -> Joint {
 
   claim season is :spring(_) or laws.keeps_thresholds(self, result)
   claim if season is :autumn {
-    laws.is_all_hard(result)
+    laws.is_all_hard(result) and laws.heals_and_makes_spurs(self, result)
   } else {
     laws.nothing_hardens(self, result)
+      and laws.keeps_notches_and_fruit_buds(self, result)
+      and laws.keeps_spurs(self, result)
   }
 
   claim laws.keeps_all_wood(self, result) and laws.keeps_all_wood(result, self)
@@ -262,8 +280,6 @@ fn Outlet.after(self, season: Season) -> Outlet {
 // ## Counting
 
 pub fn Joint.count(self) -> Size {
-  claim result * 8 == laws.centimeters(self)
-
   1
     + (if @ahead is :joint(next) { next.count() } else { 0 })
     + (if @side is :joint(first) { first.count() } else { 0 })

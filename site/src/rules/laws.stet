@@ -89,7 +89,9 @@ spec fn beyond_keeps_signals(was: Outlet, now: Outlet) -> Bool {
 pub spec fn is_made(was: Joint, now: Joint, move: Move, date: Date) -> Bool {
   match move {
     :cut(id) => loses_just(was, now, id, date.month() == "July" or date.month() == "August")
-    :tie(_, _) => keeps_all_wood(was, now) and keeps_all_wood(now, was)
+    :tie(_, _) => keeps_all_wood(was, now)
+      and keeps_all_wood(now, was)
+      and keeps_notches_and_fruit_buds(was, now)
     :notch(id) =>
       notches_just(was, now, id) and (is_roused(was, now, id) or keeps_signals(was, now))
   }
@@ -177,6 +179,48 @@ pub spec fn keeps_thresholds(was: Joint, now: Joint) -> Bool {
     })
     and (if was.side is :joint(a) and now.side is :joint(b) {
       keeps_thresholds(a, b)
+    } else {
+      true
+    })
+}
+
+// No notch or fruit bud comes or goes. Without this, a change could wake a bud by notching it. New
+// wood is soft, and so has neither.
+pub spec fn keeps_notches_and_fruit_buds(was: Joint, now: Joint) -> Bool {
+  (now.wood.is_notched, now.wood.has_fruit_bud) == (was.wood.is_notched, was.wood.has_fruit_bud)
+    and (if was.ahead is :joint(a) and now.ahead is :joint(b) {
+      keeps_notches_and_fruit_buds(a, b)
+    } else {
+      true
+    })
+    and (if was.side is :joint(a) and now.side is :joint(b) {
+      keeps_notches_and_fruit_buds(a, b)
+    } else {
+      true
+    })
+}
+
+// No joint gains a spur or loses one.
+pub spec fn keeps_spurs(was: Joint, now: Joint) -> Bool {
+  (now.wood.spur is :bare) == (was.wood.spur is :bare)
+    and (if was.ahead is :joint(a) and now.ahead is :joint(b) { keeps_spurs(a, b) } else { true })
+    and (if was.side is :joint(a) and now.side is :joint(b) { keeps_spurs(a, b) } else { true })
+}
+
+// As November begins, every notch heals and every fruit bud becomes a spur. The only other wood
+// that may gain a spur is what hardens then.
+pub spec fn heals_and_makes_spurs(was: Joint, now: Joint) -> Bool {
+  not now.wood.is_notched
+    and not now.wood.has_fruit_bud
+    and (not was.wood.is_hard
+      or (now.wood.spur is not :bare) == (was.wood.spur is not :bare or was.wood.has_fruit_bud))
+    and (if was.ahead is :joint(a) and now.ahead is :joint(b) {
+      heals_and_makes_spurs(a, b)
+    } else {
+      true
+    })
+    and (if was.side is :joint(a) and now.side is :joint(b) {
+      heals_and_makes_spurs(a, b)
     } else {
       true
     })
@@ -284,7 +328,8 @@ pub proof fn never_dies(joint: Joint) {
 pub spec fn differs_only_in_fruit(was: Joint, now: Joint) -> Bool {
   (now.wood.id, now.wood.heading, now.wood.threshold, now.wood.is_hard, now.signal)
       == (was.wood.id, was.wood.heading, was.wood.threshold, was.wood.is_hard, was.signal)
-    and now.wood.is_notched == was.wood.is_notched
+    and (now.wood.is_notched, now.wood.has_fruit_bud)
+      == (was.wood.is_notched, was.wood.has_fruit_bud)
     and (now.wood.spur is :bare) == (was.wood.spur is :bare)
     and beyond_differs_only_in_fruit(was.ahead, now.ahead)
     and beyond_differs_only_in_fruit(was.side, now.side)
@@ -305,6 +350,8 @@ pub proof fn fruit_breaks_no_law(was: Joint, grown: Joint, now: Joint) {
   claim if nothing_hardens(was, grown) { nothing_hardens(was, now) }
   claim if tips_live_on(was, grown) { tips_live_on(was, now) }
   claim if keeps_thresholds(was, grown) { keeps_thresholds(was, now) }
+  claim if keeps_notches_and_fruit_buds(was, grown) { keeps_notches_and_fruit_buds(was, now) }
+  claim if keeps_spurs(was, grown) { keeps_spurs(was, now) }
   claim if buds_wake_by_signal(was, grown) { buds_wake_by_signal(was, now) }
 
   if (was.ahead, grown.ahead, now.ahead) is (:joint(a), :joint(b), :joint(c)) {
@@ -324,6 +371,7 @@ pub proof fn rest_breaks_no_law(joint: Joint) {
   claim tips_live_on(joint, joint)
     and keeps_thresholds(joint, joint)
     and buds_wake_by_signal(joint, joint)
+  claim keeps_notches_and_fruit_buds(joint, joint) and keeps_spurs(joint, joint)
 
   if joint.ahead is :joint(next) { rest_breaks_no_law(next) }
   if joint.side is :joint(first) { rest_breaks_no_law(first) }

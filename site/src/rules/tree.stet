@@ -20,6 +20,7 @@ pub type Tree { pub readonly trunk: Joint, pub readonly next_id: Id }
   claim every method { laws.tips_live_on(old @trunk, @trunk) }
   claim every method except [pass] { laws.keeps_thresholds(old @trunk, @trunk) }
   claim every method except [pass] { laws.nothing_hardens(old @trunk, @trunk) }
+  claim every method except [pass] { laws.keeps_spurs(old @trunk, @trunk) }
 
 // A maiden, as it comes from the nursery: one straight stem, a year old. Its joints are numbered up
 // from `first_id`, and since a joint's luck goes by its number, that makes each tree different.
