@@ -6,7 +6,7 @@ The page opens on a ladder that the head gardener has tended for five years. Wat
 
 - **Point at any wood** to see the signal that runs down from the tips, what a cut there would take, and which buds it would wake. **Click** to cut. On a touch screen, tap twice.
 - **Drag a green shoot onto a wire** to tie it. The tie guides it for the rest of that summer, and it hardens in November.
-- **Notch,** or N, changes the secateurs for a knife until it's pressed again. Clicks, taps and X then notch a bud, and never cut. Dragging still ties.
+- **Notch,** or N, changes the secateurs for a knife until it's pressed again. Clicks, taps and X then notch a bud, and never cut. Dragging still ties, and J does the ringed job with either tool.
 - A white ring points out the next job, and the line below says why. The head gardener will do the jobs if asked, and the line then explains only the cuts that take hardened, trained wood.
 - **With the keys,** the arrows choose wood, T tries a green shoot on each wire, and X makes the move that's shown.
 - Pause, hurry, zoom, undo a move, which turns the calendar back too, or redo it. `?` lists the keys.
@@ -42,25 +42,30 @@ Upright shoots drink more than twice as much sap as level ones. Wood that harden
 
 A sleeping bud on hardened wood can be notched in any week, unless it's notched already. It then hears a twentieth of its signal, rounded down, and the signal that passes on toward the root isn't weakened. A notch that wakes nothing is allowed. It heals as November begins, or when its bud's shoot is cut off, so one that's made in winter lasts through the next summer.
 
-In July or August, cutting a green side shoot off at its base leaves a fruit bud on the joint that it grew from. The cut must take at least 24 cm, and that joint must be hardened, lean by 40° or more, and have no spur or fruit bud. A fruit bud sends no signal, and becomes a spur as November begins. A garden that was kept before there were notches and fruit buds opens with none.
+In July or August, cutting a green side shoot off at its base leaves a fruit bud on the joint that it grew from. The cut must take at least 24 cm, and that joint must be hardened, lean by 40° or more, and have no spur or fruit bud. A fruit bud sends no signal, and becomes a spur as November begins. On the wood, a notch is orange and a fruit bud is pink. A garden that was kept before there were notches and fruit buds opens with none.
 
 ## The advice
 
 Whatever cuts, ties, notches or neglect came before, following the advice fills every wire within twenty years, and they then stay filled. It asks only for moves that a player can make, asks for a notch only if the bud will wake, and never says that no wire needs a shoot that's the way to fill one.
 
-A wire is filled from its start outward. Where its wood has stopped, the advice ties in a shoot from nearby, or takes back one that went to the wrong wire and is still soft. Failing that, it notches a bud that would serve the wire, sooner than give up trained wood or wait. Only if no notch would wake one does it ask for the cut that wakes a bud there at the least cost in trained wood, and the line below says why. But if a restless bud is due to wake there by itself, it says so and waits. It looks a year ahead for each 32 cm of trained wood that this would save, and five years at most. If the line says that a bud "is due to wake in year N", and the advice is followed, the bud wakes by the end of that year, unless the wire gets a shoot sooner. Where other growth could still keep it asleep, the line says only that it "may wake", and the advice cuts after all if that hope is lost.
+A wire is filled from its start outward. Where its wood has stopped, the advice ties in a shoot from nearby, or takes back one that went to the wrong wire and is still soft. Failing that, it notches a bud that would serve the wire, sooner than give up trained wood or wait. Only if no notch would wake one does it ask for the cut that wakes a bud there at the least cost in trained wood, and the line below says why. But if a restless bud is due to wake there by itself, it says so and waits. It looks a year ahead for each 32 cm of trained wood that this would save, and five years at most. If the line says that a bud "is due to wake in year N", and the advice is followed, the bud wakes by the end of that year, unless the wire gets a shoot sooner. Where other growth could still keep it asleep, the line says only that it "may wake", and the advice cuts after all if that hope is lost. Either wait ends as soon as a notch would do, which is usually the next spring.
+
+There's one exception, for the owner to confirm. A newly planted maiden is still headed back by a cut, though notches could wake its first branches. Its stem comes from the nursery, and the cut is the game's first lesson.
 
 While any wire is unfilled, it also cuts out hardened wood that was tied where it adds nothing, or that leaves a gap or a growing end behind it on its wire. Such a branch is kept if it alone fills half the wire, unless more than two branches stop short, since their sprouting would starve the rest. No trained wood is cut from a finished pattern.
 
-Once every wire is filled, it builds spurs, a few each year. It notches bare, leaning, trained wood, lets those shoots and any others that could make a spur grow until July, and then prunes them. The line says why it's waiting.
+Once every wire is filled, it builds spurs. Each May it notches up to four buds on the barest leaning, trained wood. It lets those shoots and any others that could make a spur grow until July, and then prunes them, or in August if they're short of 24 cm till then. The line says why it's waiting. It also says when the ringed job needs the other tool.
 
 ## The rules that it keeps
 
-These are proved of every cut, every tie and every week, for calls that return:
+These are proved of every cut, tie and notch, and every week, for calls that return:
 
-- **A bud wakes only when the signal that reaches it is below its threshold,** and no bud sleeps through such a signal. The signal is exactly what the tips, woken buds and spurs ahead of it send. A woken bud stays awake until it grows or is cut off. A threshold changes only with the new year, or where a side shoot is cut off. What it changes to is only tested.
+- **A bud wakes only when the signal that it hears is below its threshold,** and no bud sleeps through such a signal. It hears exactly what the tips, woken buds and spurs ahead of it send, or a twentieth of that if it's notched. A woken bud stays awake until it grows or is cut off. A threshold changes only with the new year, or where a side shoot is cut off. What it changes to is only tested.
 - **The preview uses that same rule.** It lists exactly the sleeping buds whose signal would be below their threshold, and making the move gives exactly the tree that was previewed. That the picture lights those buds and no others is only tested.
-- **Each year's sap is divided exactly among shoots, fruit and reserve.** They and what's still to rise always add up to the year's total, and nothing is left to rise when growth stops in September. What the ledger gives to shoots and fruit each week is exactly what the wood, the tips and the pears gain, and they gain nothing from a tie or in the other months. The size of the year's total, and that the weekly shares are fair, are only tested.
+- **A notch changes what its own bud hears, and nothing else unless that bud wakes.** Even then it wakes no other bud, and weakens no signal. It's made on just a sleeping bud on hardened wood, and lasts until November begins or its shoot is cut off. That the page refuses the other buds, and says why, is only tested.
+- **A fruit bud only comes from a cut whose preview promised it.** That's exactly a July or August cut of a green side shoot of 24 cm or more, at its base, from a hardened, leaning joint with no spur. That the line and the picture pass the promise on is only tested.
+- **A spur only appears as November begins,** on wood that hardens then or has a fruit bud, and every fruit bud becomes one. Which hardening wood is lucky is only tested.
+- **Each year's sap is divided exactly among shoots, fruit and reserve.** They and what's still to rise always add up to the year's total, and nothing is left to rise when growth stops in September. What the ledger gives to shoots and fruit each week is exactly what the wood, the tips and the pears gain, and they gain nothing from a tie or a notch, or in the other months. The size of the year's total, and that the weekly shares are fair, are only tested.
 - **Only a cut removes wood,** and it takes just the joint that was chosen and what that carries. The rest keeps its headings, ties, fruit and sap. The joint in the ground can't be cut. Which joint the pointer or a key chooses is only tested.
 - **Hardened wood is never repositioned.** Nothing softens it, changes its heading or moves it to another parent, and it only stands on other hardened wood. Places aren't stored, but follow from the headings. Working them out is only tested, against a plain model.
 - **All soft wood hardens as November begins,** and none does at any other time. None is soft from then until growth begins.
@@ -69,22 +74,23 @@ These are proved of every cut, every tie and every week, for calls that return:
 
 This is proved of any text that the browser may hold:
 
-- **It's refused, or gives a garden that keeps those rules:** its sap adds up, with none left to rise from September, no bud sleeps through too weak a signal, hard wood stands only on hard wood, none is soft in winter, only hard and leaning wood bears fruit, and no two joints have one number. The rest of what's refused is only tested: pears or sap out of season, a foot that has moved, and sizes that no tree reaches, such as over 2,000 joints. So is that every real garden is read back, as the very one that was left.
+- **It's refused, or gives a garden that keeps those rules:** its sap adds up, with none left to rise from September, no bud sleeps through too weak a signal, hard wood stands only on hard wood, none is soft in winter, only hard and leaning wood bears fruit or has a fruit bud, only hard wood is notched, and no two joints have one number. The rest of what's refused is only tested: pears, fruit buds or sap out of season, a notch under a hardened shoot, a foot that has moved, and sizes that no tree reaches, such as over 2,000 joints. So is that every real garden is read back, as the very one that was left.
 
 These are proved of the page, by Stet's experimental model of one:
 
 - **Apart from growing the opening tree, no handler or task makes a move or passes a week, except through three functions in plot.stet.** The visitor's move and the head gardener's give the tree that the preview gives. The week loses no wood, moves none that's hardened, and wakes buds only by their signal.
 - **The pointer makes at most one move when it's lifted, and that's the one being previewed.** So does the X key. That either makes any, and that J does the ringed job, is only tested.
-- **Lifting the pointer only cuts wood that was pointed at or tapped, and never after a drag.** A press doesn't count as pointing. When a press becomes a drag, and that a double click cuts once, are only tested.
-- **A drag that would make no move offers no bud as waking.**
+- **Lifting the pointer only cuts or notches wood that was pointed at or tapped, and never after a drag.** A press doesn't count as pointing. When a press becomes a drag, and that a double click cuts once, are only tested.
+- **With the knife in hand, the pointer and X never cut,** and without it they never notch.
+- **A drag or a notch that would make no move offers no bud as waking.**
 - **No button or key changes the garden, unless it's for a move, a planting, Undo or Redo.** That's proved of the orders that they give. That each gives the right order is only tested.
 - **Nothing plants, undoes or redoes but the order for just that,** and the hand is told to let go first.
 - **Only a move or the passing of time brings praise.** That it's for filling the last wire is only tested.
-- **The clock makes no cut or tie once the head gardener is dismissed.**
+- **The clock makes no move once the head gardener is dismissed.**
 
 Planting, Undo and Redo swap the whole garden for another, so the rules about change don't apply across them. Only plot.stet can write the garden. No claim would stop new code in that one file from swapping it along with a move or a swap, from the pointer or the clock, or behind a new button that gave no order. A test presses every button on the screen and every letter, to catch the last of those.
 
-Everything else is only tested: which wood a tie bends and how far it reaches, what Undo and Redo restore, when a garden is kept, the advice, and what the page shows. Of the advice, only the limit on how far it looks for a restless bud is proved. It's followed after slips that are drawn at random, at one job a week, two, or all at once, and each year that the line calls due is checked against what then happens. The page's tests open it with a GPU, read its text, and look in the picture for the wall, wires, wood, leaves, blossom, pears, prunings, signal and preview. No test looks for the bees, the butterflies or the falling snow.
+Everything else is only tested: which wood a tie bends and how far it reaches, what Undo and Redo restore, when a garden is kept, the advice, and what the page shows. Of the advice, only the limit on how far it looks for a restless bud is proved. It's followed after slips that are drawn at random, at one job a week, two, or all at once, and each year that the line calls due is checked against what then happens. The page's tests open it with a GPU, read its text, and look in the picture for the wall, wires, wood, leaves, blossom, pears, notches, fruit buds, prunings, signal and preview. No test looks for the bees, the butterflies or the falling snow.
 
 These rules are checked at run time only on a kept garden, as it's read. Nothing is proved about panics, so an index or a sum that the compiler couldn't prove safe is checked as it runs.
 
@@ -92,7 +98,7 @@ These rules are checked at run time only on a kept garden, as it's read. Nothing
 
 It's all in site/src.
 
-- **rules/** has no drawing. Start with joint.stet, which has the signal, and laws.stet, which says what any change must keep. garden.stet passes the weeks, and kept.stet writes a garden as text and reads it back. front.stet finds how far each wire is filled, gardener.stet chooses the routine jobs, and repair.stet takes over where those can't go on.
+- **rules/** has no drawing. Start with joint.stet, which has the signal, and laws.stet, which says what any change must keep. garden.stet passes the weeks, and kept.stet writes a garden as text and reads it back. front.stet finds how far each wire is filled, gardener.stet chooses the routine jobs, repair.stet takes over where those can't go on, and spurs.stet once the wires are filled. old_ladder.json is a garden that an earlier version kept, for the tests.
 - **scene/** draws. pose.stet follows the rules' whole joints smoothly, and there are no images, since each shape is cut out of a quad by its shader.
 - **The rest** is the page: plot.stet has the garden and its history, keeping.stet the browser's storage, play.stet the clock, commands.stet the buttons and keys, hand.stet and aim.stet the pointer, cursor.stet the arrow keys, and words.stet the hints.
 
