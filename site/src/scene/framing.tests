@@ -22,7 +22,7 @@ test "a phone shows the ring on a branch that has overshot its wire" {
   var garden = tied_late(:fan, 3, 5)
   gardener.tend(edit garden, 32)
   job = gardener.next_job(garden) else panic("there's no advice")
-  expect job.at.x > 2.7
+  expect job.at.x < -2.7
   phone = Framing { window: vec2(390, 800) }
   drawn_back = phone.making_room(lay_out(garden.tree.trunk), 5)
   expect is_in_view(drawn_back, job.at)
