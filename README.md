@@ -6,9 +6,10 @@ The page opens on a ladder that the head gardener has tended for five years. Wat
 
 - **Point at any wood** to see the signal that runs down from the tips, what a cut there would take, and which buds it would wake. **Click** to cut. On a touch screen, tap twice.
 - **Drag a green shoot onto a wire** to tie it. The tie guides it for the rest of that summer, and it hardens in November.
-- **Notch,** or N, changes the secateurs for a knife until it's pressed again. Clicks, taps and X then notch a bud, and never cut. Dragging still ties, and J does the ringed job with either tool.
+- **Drag it clear of the wires** to untie it, at any time until then. Escape or a second finger lets go of any drag with no move made.
+- **Notch,** or N, changes the secateurs for a knife until it's pressed again. Clicks, taps and X then notch a bud, and never cut. Dragging still ties and unties, and J does the ringed job with either tool.
 - A white ring points out the next job, and the line below says why. The head gardener will do the jobs if asked, and the line then explains only the cuts that take hardened, trained wood.
-- **With the keys,** the arrows choose wood, T tries a green shoot on each wire, and X makes the move that's shown.
+- **With the keys,** the arrows choose wood, T tries a green shoot on each wire and then, if it's tied, off its own, and X makes the move that's shown.
 - Pause, hurry, zoom, undo a move, which turns the calendar back too, or redo it. `?` lists the keys.
 
 The view draws back to show any wood that outgrows the wires.
@@ -38,6 +39,12 @@ Wood grows in joints of 8 cm, each with one bud. Every tip sends a signal toward
 
 Upright shoots drink more than twice as much sap as level ones. Wood that hardens at 40° or more from upright may make a spur, which flowers and fruits, and sends a small signal too. A tip rests at the end of its wire. Half of each year's reserve is carried into the next, and a thicket that's never pruned starves itself.
 
+## Untying
+
+A green, tied branch that's let go of where no tie is offered comes off its wire, from where it was first tied to that wire out to its tip, wherever it was held. It takes the shape that a free shoot would grow from there, fills no wire, grows on freely and can be tied again. Its side shoots move with it, and keep their own ties. A shoot that has taken over at a cut end, and is tied to the same wire, is part of the branch and comes off too. A shoot that isn't tied springs back, and no move is made. Untying is a move like any other for Undo, Redo and keeping the tree. The advice never asks for it.
+
+**For the owner to confirm: only green wood comes off.** The ticket unties a branch from where it was first tied, but hardened wood is never repositioned, and that rule comes first. So on an older branch, this year's growth comes off, and the hardened part keeps its place and its ties, and still fills its wire. Dragging the hardened part makes no move, and the line says why.
+
 ## Notching and summer pruning
 
 A sleeping bud on hardened wood can be notched in any week, unless it's notched already. It then hears a twentieth of its signal, rounded down, and the signal that passes on toward the root isn't weakened. A notch that wakes nothing is allowed. It heals as November begins, or when its bud's shoot is cut off, so one that's made in winter lasts through the next summer.
@@ -46,11 +53,11 @@ In July or August, cutting a green side shoot off at its base leaves a fruit bud
 
 ## The advice
 
-Whatever cuts, ties, notches or neglect came before, following the advice fills every wire within twenty years, and they then stay filled. It asks only for moves that a player can make, asks for a notch only if the bud will wake, and never says that no wire needs a shoot that's the way to fill one.
+Whatever cuts, ties, untyings, notches or neglect came before, following the advice fills every wire within twenty years, and they then stay filled. It asks only for moves that a player can make, asks for a notch only if the bud will wake, and never says that no wire needs a shoot that's the way to fill one.
 
 A wire is filled from its start outward. Where its wood has stopped, the advice ties in a shoot from nearby, or takes back one that went to the wrong wire and is still soft. Failing that, it notches a bud that would serve the wire, sooner than give up trained wood or wait. Only if no notch would wake one does it ask for the cut that wakes a bud there at the least cost in trained wood, and the line below says why. But if a restless bud is due to wake there by itself, it says so and waits. It looks a year ahead for each 32 cm of trained wood that this would save, and five years at most. If the line says that a bud "is due to wake in year N", and the advice is followed, the bud wakes by the end of that year, unless the wire gets a shoot sooner. Where other growth could still keep it asleep, the line says only that it "may wake", and the advice cuts after all if that hope is lost. Either wait ends as soon as a notch would do, which is usually the next spring.
 
-There's one exception, for the owner to confirm. A newly planted maiden is still headed back by a cut, though notches could wake its first branches. Its stem comes from the nursery, and the cut is the game's first lesson.
+There's one exception. A newly planted maiden is still headed back by a cut, though notches could wake its first branches. Its stem comes from the nursery, and the cut is the game's first lesson.
 
 While any wire is unfilled, it also cuts out hardened wood that was tied where it adds nothing, or that leaves a gap or a growing end behind it on its wire. Such a branch is kept if it alone fills half the wire, unless more than two branches stop short, since their sprouting would starve the rest. No trained wood is cut from a finished pattern.
 
