@@ -140,6 +140,7 @@ fn do_job(edit garden: Garden, job: Job) {
       shoot = shoot_of(limbs, find(limbs, id) else panic("there's no such joint"))
       expect shoot[0].wood.id == id and can_reach(shoot, wire) and before.wires.has(wire)
     }
+    :untie(_) => panic("the advice never unties")
     :notch(id) => {
       expect limb_of(before, id).side is :closed and limb_of(garden, id).side is :tip(_)
     }

@@ -10,7 +10,7 @@ import ./rules/wood { Id }
 
 // `pull` is a soft shoot that's being bent, but isn't over any wire that it can reach. `strain` is
 // a pull on hardened wood. `refused` is a notch that can't be made.
-pub type Intent = cut | tie(Wire) | pull | strain | notch | refused(Refusal)
+pub type Intent = cut | tie(Wire) | untie | pull | strain | notch | refused(Refusal)
 
 // What a click, a tap or X does to wood.
 pub type Tool = secateurs | knife
@@ -80,6 +80,7 @@ pub fn of_move(garden: Garden, limbs: [Limb], move: Move) -> Aim? {
   (id, intent) = match move {
     :cut(id) => (id, Intent.cut)
     :tie(id, wire) => (id, Intent.tie(wire))
+    :untie(id) => (id, Intent.untie)
     :notch(id) => (id, Intent.notch)
   }
 

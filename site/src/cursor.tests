@@ -35,7 +35,7 @@ test "the keys come to every move that the pointer can make, and no other" (
     if by_keys.has(move) { continue }
     by_keys.push(move)
     place = match move {
-      :cut(id) | :tie(id, _) | :notch(id) => find(laid, id) else panic("no such joint")
+      :cut(id) | :tie(id, _) | :untie(id) | :notch(id) => find(laid, id) else panic("no such joint")
     }
 
     for way in Step.all {

@@ -18,6 +18,7 @@ pub fn about_aim(aim: Aim, limbs: [Limb], date: Date, by: Means = :pointer) -> N
   match aim.intent {
     :cut => about_cut(aim, limbs, date, by)
     :tie(wire) => Note { headline: about_tie(aim, by), detail: about_slope(wire) }
+    :untie => about_untying(aim, by)
     :pull if aim.reachable.is_empty() => Note {
       headline: "This shoot can’t reach any wire yet.",
       detail: "Let it grow longer, or cut it off.",
@@ -103,6 +104,17 @@ fn about_tie(aim: Aim, by: Means) -> Text {
   how = if by is :keys { "Press X" } else { "Let go" }
   if aim.woken.is_empty() { return "{how} to tie it here." }
   "{how} to tie it here. Its signal will weaken, and {aim.woken.size.with_noun("bud", "buds")} will wake."
+}
+
+fn about_untying(aim: Aim, by: Means) -> Note {
+  Note {
+    headline: "{if by is :keys { "Press X" } else { "Let go" }} to untie it.",
+    detail: if aim.woken.is_empty() {
+      "It will curl toward the light, and no longer fill its wire."
+    } else {
+      "It will no longer fill its wire, and {aim.woken.size.with_noun("bud", "buds")} will wake."
+    },
+  }
 }
 
 fn about_slope(wire: Wire) -> Text {

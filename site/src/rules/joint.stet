@@ -120,10 +120,20 @@ fn Joint.count_for_fruit_bud(self) -> Int {
   min(1 + ahead + aside, joints_for_fruit_bud)
 }
 
-// ## Tying
+// ## Tying and untying
 
 // Where a joint starts, and how it's attached there.
 pub data Footing { base: Vec2, parent: Heading, is_fork: Bool }
+
+fn Footing.beyond(self, wood: Wood) -> Footing {
+  Footing { base: @base + stride(wood.heading), parent: wood.heading, is_fork: false }
+}
+
+// The wood as it lies on this footing, if it's tied to `tie`.
+fn Footing.steered(self, wood: Wood, tie: Wire?) -> Wood {
+  wire = tie else return wood
+  growth.tied(wood, wire, wire.steer(@base, @parent, @is_fork))
+}
 
 // Ties the joint `id` to `wire`, with all that lies straight ahead of it. `is_held` says that the
 // joint behind this one was among those. Soft shoots that were tied before are steered again, since
@@ -140,20 +150,63 @@ pub fn Joint.tied(self, id: Id, wire: Wire, footing: Footing, is_held: Bool) -> 
   claim laws.sap_in_fruit(result) == laws.sap_in_fruit(self)
 
   is_chosen = not @wood.is_hard and (is_held or @wood.id == id)
-  tie = if is_chosen { some(wire) } else { @wood.tie }
-  wood = if tie is some(guide) {
-    growth.tied(@wood, guide, guide.steer(footing.base, footing.parent, footing.is_fork))
-  } else {
-    @wood
-  }
-
-  next = Footing { base: footing.base + stride(wood.heading), parent: wood.heading, is_fork: false }
+  wood = footing.steered(@wood, if is_chosen { some(wire) } else { @wood.tie })
+  next = footing.beyond(wood)
   fork = Footing { ..next, is_fork: true }
   Joint(wood, @ahead.tied(id, wire, next, is_chosen), @side.tied(id, wire, fork, false))
 }
 
 fn Outlet.tied(self, id: Id, wire: Wire, footing: Footing, is_held: Bool) -> Outlet {
   if self is :joint(joint) { :joint(joint.tied(id, wire, footing, is_held)) } else { self }
+}
+
+// Takes the soft joint `id` off its wire, with the rest of its branch: what lies straight ahead, or
+// has taken over at a cut end, on that same wire. `freed_from` is the number of the wire that the
+// branch behind this joint has come off, and `free_heading` is the way that a free joint would grow
+// here. Other soft shoots that are tied are steered again, as they are for a tie.
+pub fn Joint.untied(
+  self,
+  id: Id,
+  footing: Footing,
+  free_heading: Heading,
+  freed_from: Int?,
+) -> Joint {
+  claim laws.keeps_notches_and_fruit_buds(self, result) and laws.keeps_spurs(self, result)
+  claim laws.wood_stays_put(self, result) and laws.buds_wake_by_signal(self, result)
+  claim laws.tips_live_on(self, result) and laws.keeps_thresholds(self, result)
+  claim laws.nothing_hardens(self, result) and laws.stays_all_hard(self, result)
+  claim laws.keeps_all_wood(self, result) and laws.keeps_all_wood(result, self)
+  claim every other: Id { laws.numbered(result, other) == laws.numbered(self, other) }
+  claim result.wood.is_hard == @wood.is_hard
+  claim laws.sap_in_shoots(result) == laws.sap_in_shoots(self)
+  claim laws.sap_in_fruit(result) == laws.sap_in_fruit(self)
+
+  is_chosen = @wood.can_untie() and (@wood.id == id or @wood.tie?.id == freed_from)
+  wood = if is_chosen { @wood.untied(free_heading) } else { footing.steered(@wood, @wood.tie) }
+  (next, is_at_cut) = (footing.beyond(wood), @ahead is :closed)
+  fork = Footing { ..next, is_fork: true }
+  wire = if is_chosen { @wood.tie?.id } else { none }
+  Joint(
+    wood,
+    @ahead.untied(id, next, growth.heading_ahead(wood), wire),
+    @side.untied(
+      id,
+      fork,
+      growth.heading_aside(wood, is_at_cut),
+      if is_at_cut { wire } else { none },
+    ),
+  )
+}
+
+fn Outlet.untied(
+  self,
+  id: Id,
+  footing: Footing,
+  free_heading: Heading,
+  freed_from: Int?,
+) -> Outlet {
+  :joint(joint) = self else return self
+  :joint(joint.untied(id, footing, free_heading, freed_from))
 }
 
 // ## Notching

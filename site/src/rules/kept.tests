@@ -3,9 +3,10 @@ import ./calendar { weeks_per_year }
 import ./garden { bare_bud, bud_near, notched_ladder, shoot_near }
 import ./gardener
 import ./limbs { can_reach, shoot_of }
+import ./wire { untying }
 
 // The numbers choose a joint and a wire, or how many weeks.
-type Care = tend(u8) | neglect(u8) | cut(u16) | tie(u16, u8) | notch(u16)
+type Care = tend(u8) | neglect(u8) | cut(u16) | tie(u16, u8) | untie(u16) | notch(u16)
 type Cares = List<Care> where it.size <= 10
 
 fn meddle(edit garden: Garden, care: Care) {
@@ -15,6 +16,10 @@ fn meddle(edit garden: Garden, care: Care) {
     :neglect(weeks) => for _ in 0..weeks { garden.pass_week() }
     :cut(k) => garden.make(:cut(limbs[k % limbs.size].wood.id))
     :notch(k) => garden.make(:notch(limbs[k % limbs.size].wood.id))
+    :untie(k) => {
+      tied = limbs.filter(limb => limb.wood.can_untie())
+      if not tied.is_empty() { garden.make(untying(garden, tied[k % tied.size])) }
+    }
     :tie(k, w) => {
       soft = limbs.filter(limb => not limb.wood.is_hard)
       if soft.is_empty() { return }
@@ -62,7 +67,7 @@ test "a reopened garden is the one that was left, and grows as it would have for
     expect again == garden
     if week % 20 == 0
         and after.get(week / 20) is some(care)
-        and care is :cut(_) | :tie(_, _) | :notch(_) {
+        and care is :cut(_) | :tie(_, _) | :untie(_) | :notch(_) {
       meddle(edit garden, care)
       meddle(edit again, care)
     }

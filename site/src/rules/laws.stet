@@ -89,7 +89,7 @@ spec fn beyond_keeps_signals(was: Outlet, now: Outlet) -> Bool {
 pub spec fn is_made(was: Joint, now: Joint, move: Move, date: Date) -> Bool {
   match move {
     :cut(id) => loses_just(was, now, id, date.month() == "July" or date.month() == "August")
-    :tie(_, _) => keeps_all_wood(was, now)
+    :tie(_, _) | :untie(_) => keeps_all_wood(was, now)
       and keeps_all_wood(now, was)
       and keeps_notches_and_fruit_buds(was, now)
     :notch(id) =>

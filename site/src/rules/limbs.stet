@@ -90,6 +90,21 @@ pub fn can_reach(shoot: [Limb], wire: Wire) -> Bool {
   not first.wood.is_hard and wire.distance(first.from) < 0.2 + F32(shoot.size) * joint_length * 0.6
 }
 
+// The first joint to come off its wire if the one at `place` is pulled, or none if that can't be
+// untied. A branch goes on through a cut end, and hardened wood stays where it is.
+pub fn first_to_untie(limbs: [Limb], place: Int) -> Id? {
+  if not limbs[place].wood.can_untie() { return none }
+  var first = limbs[place]
+  while first.parent is some(below)
+      and limbs[below].wood.can_untie()
+      and limbs[below].wood.tie == first.wood.tie
+      and (not first.is_fork or limbs[below].ahead is :closed) {
+    first = limbs[below]
+  }
+
+  first.wood.id
+}
+
 // Why a bud can't be notched.
 pub type Refusal = soft_wood | has_shoot | awake | notched
 

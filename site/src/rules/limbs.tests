@@ -9,7 +9,7 @@ import ./pattern { Pattern }
 import ./preview
 import ./tree { Move }
 
-type Step = cut(u8) | tie(u8, u8) | notch(u8) | wait(u8) | tend(u8)
+type Step = cut(u8) | tie(u8, u8) | untie(u8) | notch(u8) | wait(u8) | tend(u8)
 
 // A step's numbers choose a joint and a wire, from however many there are.
 fn move_of(step: Step, garden: Garden) -> Move? {
@@ -18,6 +18,11 @@ fn move_of(step: Step, garden: Garden) -> Move? {
     :cut(k) => :cut(limbs[limbs.size - 1 - k % limbs.size].wood.id)
     :tie(k, w) =>
       :tie(limbs[limbs[k % limbs.size].shoot].wood.id, garden.wires[w % garden.wires.size])
+    :untie(k) => {
+      branches =
+        List.filled_by(limbs.size, place => first_to_untie(limbs, place)).filter_map(id => id)
+      if branches.is_empty() { none } else { :untie(branches[k % branches.size]) }
+    }
     :notch(k) => :notch(limbs[k % limbs.size].wood.id)
     else => none
   }
@@ -45,7 +50,7 @@ test "hardened wood is always where it hardened" (pattern: Pattern, seed: u16, s
     limbs = lay_out(garden.tree.trunk)
     ids = Set.of(limbs.map(limb => limb.wood.id))
     expect ids.size == limbs.size
-    if step is :tie(_, _) | :notch(_) | :wait(_) {
+    if step is :tie(_, _) | :untie(_) | :notch(_) | :wait(_) {
       expect before.all(limb => ids.has(limb.wood.id))
     }
 
@@ -115,6 +120,60 @@ test "a tie takes the whole of a soft shoot, and bends no other wood that's free
       } else {
         expect limb.wood.tie == was.tie
         expect limb.wood == was or (was.tie is not none and not was.is_hard)
+      }
+    }
+  }
+}
+
+// The green joints that run on from one another along a wire, with the one at `place` among them.
+fn model_branch(limbs: [Limb], place: Int) -> List<Int> {
+  wire = limbs[place].wood.tie else return []
+  var run = List<Int>()
+  for k, limb in limbs {
+    is_green_on_wire = not limb.wood.is_hard and limb.is_tied_to(wire)
+
+    // Whatever carries a joint on is next in the list, unless that's a side shoot beside a tip.
+    carries_on = k > 0 and limb.parent == k - 1 and limbs[k - 1].ahead is not :tip(_)
+    if not (is_green_on_wire and carries_on) {
+      if run.has(place) { break }
+      run.clear()
+    }
+
+    if is_green_on_wire { run.push(k) }
+  }
+
+  if run.has(place) { run } else { [] }
+}
+
+test "wherever it's held, the green part of a branch comes off whole, in a free shoot's shape" (
+  pattern: Pattern,
+  seed: u16,
+  steps: List<Step>,
+) {
+  var garden = young_garden(pattern, seed)
+  for step in steps { take_step(edit garden, step) }
+  before = lay_out(garden.tree.trunk)
+  for held in 0..before.size {
+    (branch, first) = (model_branch(before, held), first_to_untie(before, held))
+    expect first == branch.first().map(k => before[k].wood.id)
+    after = lay_out(preview.of(garden.tree, :untie(first else continue), garden.date).tree.trunk)
+    for k, limb in after {
+      was = before[k].wood
+      if branch.has(k) {
+        parent = after[limb.parent else panic("it stands in the ground")]
+        grown = if limb.is_fork {
+          growth.wood_aside(parent.wood, was.id, parent.ahead is :closed)
+        } else {
+          growth.wood_ahead(parent.wood, parent.to, was.id)
+        }
+
+        expect limb.wood.tie is none and limb.wood.heading == grown.heading
+        expect limb.wood.threshold == was.threshold
+      } else {
+        is_carried = branch[0] < k < branch[0] + before[branch[0]].load
+        expect limb.wood.tie == was.tie
+        expect (limb.wood == was and (is_carried or limb.to == before[k].to))
+          or (is_carried and was.tie is not none)
       }
     }
   }

@@ -8,6 +8,7 @@ import ./wire { Wire }
 import ./wood { Id, Season, Wood }
 
 const maiden_joints = 11
+const ground = Footing { base: Vec2.zero(), parent: 0, is_fork: false }
 
 pub type Tree { pub readonly trunk: Joint, pub readonly next_id: Id }
   // A number names just one joint, so a move can't act in two places.
@@ -75,7 +76,7 @@ fn take_numbers(joint: Joint, next_id: Id, edit taken: Set<Id>) -> Bool {
 }
 
 // All that a gardener can do to a tree.
-pub type Move = cut(Id) | tie(Id, Wire) | notch(Id)
+pub type Move = cut(Id) | tie(Id, Wire) | untie(Id) | notch(Id)
 
 pub fn Tree.make(edit self, move: Move, date: Date) {
   claim laws.is_made(old @trunk, @trunk, move, date)
@@ -83,6 +84,7 @@ pub fn Tree.make(edit self, move: Move, date: Date) {
   match move {
     :cut(id) => @cut(id, date)
     :tie(id, wire) => @tie(id, wire)
+    :untie(id) => @untie(id)
     :notch(id) => @notch(id)
   }
 }
@@ -91,9 +93,10 @@ pub fn Tree.make(edit self, move: Move, date: Date) {
 fn Tree.cut(edit self, id: Id, date: Date) { @trunk = @trunk.without(id, date.is_high_summer()) }
 
 // Bends a soft joint and those straight ahead of it onto a wire. It does nothing to a hard one.
-fn Tree.tie(edit self, id: Id, wire: Wire) {
-  @trunk = @trunk.tied(id, wire, Footing { base: Vec2.zero(), parent: 0, is_fork: false }, false)
-}
+fn Tree.tie(edit self, id: Id, wire: Wire) { @trunk = @trunk.tied(id, wire, ground, false) }
+
+// Frees a soft, tied joint and the rest of its branch. It does nothing to any other.
+fn Tree.untie(edit self, id: Id) { @trunk = @trunk.untied(id, ground, 0, none) }
 
 // Notches a joint's bud. It does nothing to one that isn't asleep on hardened wood.
 fn Tree.notch(edit self, id: Id) { @trunk = @trunk.notched(id) }

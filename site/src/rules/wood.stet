@@ -85,6 +85,13 @@ pub fn Wood.tied(self, wire: Wire, heading: Heading) -> Wood {
   if @is_hard { self } else { Wood { ..self, heading, tie: wire } }
 }
 
+pub fn Wood.can_untie(self) -> Bool { not @is_hard and @tie is not none }
+
+// Hardened wood is left as it is.
+pub fn Wood.untied(self, heading: Heading) -> Wood {
+  if @is_hard { self } else { Wood { ..self, heading, tie: none } }
+}
+
 pub fn Wood.with_pear_fed(self, drops: Size) -> Wood {
   if @spur is :pear(sap) { Wood { ..self, spur: :pear(sap + drops) } } else { self }
 }
