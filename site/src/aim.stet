@@ -2,13 +2,13 @@
 import shading { Vec2 }
 import ./rules/garden { Garden }
 import ./rules/geometry { joint_length }
-import ./rules/limbs { Limb, Refusal, can_reach, lay_out, shoot_of }
+import ./rules/limbs { Limb, Refusal, can_reach, first_to_untie, lay_out, shoot_of }
 import ./rules/preview
 import ./rules/tree { Move }
 import ./rules/wire { Wire }
 import ./rules/wood { Id }
 
-// `pull` is a soft shoot that's being bent, but isn't over any wire that it can reach. `strain` is
+// `pull` is a free shoot that's being bent, but isn't over any wire that it can reach. `strain` is
 // a pull on hardened wood. `refused` is a notch that can't be made.
 pub type Intent = cut | tie(Wire) | untie | pull | strain | notch | refused(Refusal)
 
@@ -117,6 +117,10 @@ pub fn of_drag(garden: Garden, limbs: [Limb], id: Id, at: Vec2) -> Aim? {
   reachable = garden.wires.filter(wire => can_reach(shoot, wire))
   if reachable.min_by(wire => wire.distance(at)) is some(wire) and wire.distance(at) < snap {
     return Aim { ..try of_move(garden, limbs, :tie(shoot[0].wood.id, wire)), reachable }
+  }
+
+  if first_to_untie(limbs, place) is some(first) {
+    return Aim { ..try of_move(garden, limbs, :untie(first)), reachable }
   }
 
   // It's bent as if along a wire to the hand, but there's no move to make, so it will spring back.

@@ -1,7 +1,8 @@
 import shading { vec2 }
-import ./rules/garden { run_weeks }
+import ./rules/garden { run_weeks, shoot_near }
 import ./rules/gardener
 import ./rules/pattern { Pattern }
+import ./rules/wire { shoot_base, tied_down }
 
 // A maiden in May, whose soft leader runs from 0.88 m to about 1.35 m.
 fn garden_in_may() -> Garden {
@@ -63,6 +64,7 @@ test "wherever a joint is dragged, it's only tied to a wire that its shoot can r
       expect id == base.wood.id and in_reach.has(chosen)
     } else {
       expect not in_reach.has(wire)
+      expect (aim.move is some(:untie(_))) == (held.wood.tie is not none)
     }
   }
 }
@@ -72,6 +74,14 @@ test "a shoot that's held over the bare wall isn't shown to wake a bud" {
   run_weeks(edit garden, 8)
   aim = of_drag(garden, lay_out(garden.tree.trunk), 11, vec2(1, 0.8)) else panic("no aim")
   expect aim.move is none and aim.woken.is_empty()
+}
+
+test "a tied shoot is untied from its base, over the bare wall or a wire that's out of reach" {
+  garden = tied_down(20)
+  (shoot, at) = (shoot_near(garden, shoot_base), each(vec2(1.5, 1.76), vec2(1.5, 0.56)))
+  aim = of_drag(garden, lay_out(garden.tree.trunk), shoot[each(0..7)].wood.id, at)
+  expect aim?.intent == some(:untie) and aim?.move == some(:untie(shoot[0].wood.id))
+  expect aim?.reachable.map(wire => wire.id) == some([3, 5, 7])
 }
 
 test "the knife picks the bud that's pointed at from either side, and the one in the ground too" {

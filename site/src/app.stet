@@ -108,8 +108,8 @@ fn advance(edit stage: Stage, canvas: HTMLCanvasElement, seconds: F32) {
   dusk: F32 = if play.shows_signal { 1 } else if hand.aim is not none { 0.7 } else { 0 }
   stage.pass_time(play.week(), seconds, pixel, dusk)
 
-  // A shoot that's being dragged bends with the hand, before anything has been tied.
-  if hand.aim is some(held) and held.intent is :tie(_) | :pull | :strain {
+  // A shoot that's being dragged bends with the hand, before it has been tied or untied.
+  if hand.aim is some(held) and held.intent is :tie(_) | :untie | :pull | :strain {
     stage.follow(held.after, Elapsed { seconds, weeks })
   } else {
     stage.follow(play.limbs, Elapsed { seconds, weeks })
@@ -122,7 +122,7 @@ view Page() {
   <main class="light" on.keydown={commands.press(event)}>
     <canvas
       role="img"
-      aria-label="A pear tree on a garden wall. Click its wood to cut or notch it, or drag a green shoot onto a wire. The help lists the keys."
+      aria-label="A pear tree on a garden wall. Click its wood to cut or notch it, or drag a green shoot onto a wire or off it. The help lists the keys."
       class.aiming={hand.aim is not none}
       class.notching={hand.tool is :knife}
       on.mount={@screen = element}

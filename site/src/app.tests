@@ -6,9 +6,10 @@ import ./rules/gardener { scarred_tier }
 import ./rules/kept { pruned_ladder }
 import ./rules/limbs { lay_out }
 import ./rules/spurs { finished }
+import ./rules/wire { july_ladder, shoot_base, tied_down }
 import ./helpers {
-  click_at, color, is_bark, is_brick, is_green, look, look_away, open_garden, point, shows, tap_at,
-  text,
+  click_at, color, is_bark, is_brick, is_green, look, look_away, open_garden, point, pull, shows,
+  tap_at, text,
 }
 
 with test_tabs
@@ -402,6 +403,29 @@ test "the signal is drawn from the tip down, and is gone from a stem that has lo
   point(tab, vec2(0, 0.44))
   look(tab)
   expect not is_gold(color(tab, vec2(0, 0.88))) and not stem.any(at => is_gold(color(tab, at)))
+}
+
+test "a shoot that's pulled off its wire is drawn in its free shape, until Escape puts it back" {
+  set_time_limit(1h)
+  (tied, free) =
+    (garden.shoot_near(tied_down(), shoot_base), garden.shoot_near(july_ladder(), shoot_base))
+  tab = open_garden(kept: kept.write(tied_down()))
+  tab.click("Signal")
+  pull(tab, tied[3].middle(), vec2(1.7, 1.76))
+  wait(6s)
+  look(tab)
+  expect has_lit_tip(tab, free[5].to) and not has_lit_tip(tab, tied[5].to)
+  look_away(tab)
+
+  tab.press("escape")
+  wait(6s)
+  look(tab)
+  expect has_lit_tip(tab, tied[5].to) and not has_lit_tip(tab, free[5].to)
+}
+
+// A tip may sway, and its bud's light pales part of it.
+fn has_lit_tip(tab: BrowserTab, at: Vec2) -> Bool {
+  shows(tab, at - vec2(0.02, 0.01), at + vec2(0.02, 0.01), is_gold)
 }
 
 test "the garden outlasts the loss of the GPU" {

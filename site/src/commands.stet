@@ -32,8 +32,8 @@ live commands: List<Command<Order>> = [
   Command { id: :step(:inward), label: "Choose wood nearer the root", keys: "down" },
   Command { id: :step(:next_shoot), label: "Choose the next shoot", keys: "right" },
   Command { id: :step(:previous_shoot), label: "Choose the shoot before", keys: "left" },
-  Command { id: :step(:next_wire), label: "Try a green shoot on the next wire", keys: "t" },
-  Command { id: :confirm, label: "Make the cut, tie or notch that’s shown", keys: "x" },
+  Command { id: :step(:next_wire), label: "Try a green shoot on each wire or untied", keys: "t" },
+  Command { id: :confirm, label: "Make the move that’s shown", keys: "x" },
   Command { id: :change_tool, label: "Notch instead of cutting, or cut again", keys: "n" },
   Command { id: :zoom_in, label: "Zoom in", keys: "z" },
   Command { id: :zoom_out, label: "Zoom out", keys: "shift+z" },
@@ -125,8 +125,8 @@ pub view Help() {
         "Point at any wood first, to see what would fall in red and what would wake in green. A cut just above a wire wakes buds to grow along it."
       </p>
       <p>
-        <b>"Drag to tie. "</b>
-        "Green shoots bend onto the wires until they harden in November. Hard wood can be cut, but never moved."
+        <b>"Drag to tie or untie. "</b>
+        "Green shoots bend onto the wires until they harden in November. To untie one, drag it clear of the wires and let go. Hard wood can be cut, but never moved."
       </p>
       <p>
         <b>"Level wood fruits. "</b>

@@ -59,10 +59,11 @@ test "nor does any of them when it's turned on and off again" {
   expect_no_change(twice.map(k => Press.key(k)) + twice.map(k => Press.button(k)))
 }
 
-test "the help explains notching and summer pruning, and what their shoots cost" {
+test "the help explains untying, notching and summer pruning, and what their shoots cost" {
   tab = open_tab("/")
   tab.press("?")
   for part in [
+    "To untie one, drag it clear of the wires",
     "twentieth of its signal",
     "July or August",
     "sap that the pears could have had",

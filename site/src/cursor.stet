@@ -1,7 +1,7 @@
 // Choosing a move with the keys. The arrows go over the tree, and offer a cut or a notch wherever
 // they stop.
 import ./aim { Tool }
-import ./rules/limbs { Limb, can_reach, shoot_of }
+import ./rules/limbs { Limb, can_reach, first_to_untie, shoot_of }
 import ./rules/tree { Move }
 import ./rules/wire { Wire }
 
@@ -21,13 +21,21 @@ pub fn step(limbs: [Limb], wires: [Wire], move: Move, place: Int, way: Step, too
     :next_shoot => starts.first_where(k => k > place) else starts[0]
     :previous_shoot => starts.last_where(k => k < place) else starts[starts.size - 1]
     :next_wire =>
-      return next_tie(shoot_of(limbs, place), wires, move) else tool.move_at(limbs[place].wood.id)
+      return next_bend(limbs, place, wires, move) else tool.move_at(limbs[place].wood.id)
   }
 
   tool.move_at(limbs[to].wood.id)
 }
 
-fn next_tie(shoot: [Limb], wires: [Wire], move: Move) -> Move? {
+// Each wire in reach is offered in turn, and then untying.
+fn next_bend(limbs: [Limb], place: Int, wires: [Wire], move: Move) -> Move? {
+  if move is :untie(_) { return none }
+  shoot = shoot_of(limbs, place)
   tried = if move is :tie(_, last) { last.id } else { -1 }
-  :tie(shoot[0].wood.id, try wires.first_where(wire => wire.id > tried and can_reach(shoot, wire)))
+  next = wires.first_where(wire => wire.id > tried and can_reach(shoot, wire))
+  if next is some(wire) {
+    :tie(shoot[0].wood.id, wire)
+  } else {
+    :untie(try first_to_untie(limbs, place))
+  }
 }

@@ -1,7 +1,8 @@
-import ./rules/garden { Garden, run_weeks }
+import ./rules/garden { Garden, run_weeks, shoot_near }
 import ./rules/gardener
 import ./rules/limbs { find, lay_out }
 import ./rules/pattern { Pattern }
+import ./rules/wire { july_ladder, shoot_base, tied_down }
 
 test "the keys come to every move that the pointer can make, and no other" (
   pattern: Pattern,
@@ -27,6 +28,8 @@ test "the keys come to every move that the pointer can make, and no other" (
     ) {
       by_pointer.push(:tie(limb.wood.id, wire))
     }
+
+    if first_to_untie(laid, k) == limb.wood.id { by_pointer.push(:untie(limb.wood.id)) }
   }
 
   var by_keys = List<Move>(), waiting: List<Move> = [by_pointer[Int(seed) % by_pointer.size]]
@@ -44,4 +47,19 @@ test "the keys come to every move that the pointer can make, and no other" (
   }
 
   expect by_keys.size == by_pointer.size and by_pointer.all(move => by_keys.has(move))
+}
+
+test "T offers untying after the last wire, and only for a shoot that's tied" {
+  (is_tied, tool) = (each(true, false), each(Tool.secateurs, Tool.knife))
+  garden = if is_tied { tied_down() } else { july_ladder() }
+  (laid, id) = (lay_out(garden.tree.trunk), shoot_near(garden, shoot_base)[0].wood.id)
+  var round = [3, 5, 7].map(k => Move.tie(id, garden.wires[k]))
+  if is_tied { round.push(:untie(id)) }
+  round.push(tool.move_at(id))
+
+  var move = tool.move_at(id)
+  for offered in round + round {
+    move = step(laid, garden.wires, move, find(laid, id) else panic("no shoot"), :next_wire, tool)
+    expect move == offered
+  }
 }

@@ -1,6 +1,6 @@
-// The pointer. Resting on wood previews a cut or a notch, a click makes it, and a drag bends a
-// shoot. A drag on the bare wall, a pinch or the wheel moves the view. The keys can do all that
-// too.
+// The pointer. Resting on wood previews a cut or a notch, a click makes it, and a drag ties or
+// unties a shoot. A drag on the bare wall, a pinch or the wheel moves the view. The keys can do all
+// that too.
 import shading { Vec2, vec2 }
 import extra/gestures
 import ./aim as aiming { Aim, Tool }
@@ -139,7 +139,7 @@ pub fn lift(event: PointerEvent) {
 
   // A drag never ends in a cut or a notch, whatever else happened while the wood was held.
   spec was_dragged = old @grip?.is_drag == true
-  claim before play.make(move) { move is :tie(_, _) or not was_dragged }
+  claim before play.make(move) { move is :tie(_, _) | :untie(_) or not was_dragged }
 
   // Wood is only cut or notched if it was being pointed at, or had been tapped.
   spec seen = (old @hovered, old @tapped)
@@ -161,7 +161,7 @@ pub fn lift(event: PointerEvent) {
     @tapped = id
   } else if planned is some(move) {
     play.make(move)
-    if move is not :tie(_, _) and not event.touch { @cut_at = pixel_of(event) }
+    if move is :cut(_) | :notch(_) and not event.touch { @cut_at = pixel_of(event) }
   }
 }
 

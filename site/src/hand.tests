@@ -1,8 +1,10 @@
 import test_tabs { BrowserTab, css, wait }
-import ./helpers { click_at, kept_garden, open_garden, point, tap_at, text }
-import ./rules/garden { bare_bud, bud_near, limb_of, notched_ladder, shoot_near }
+import ./helpers { click_at, kept_garden, open_garden, point, pull, pull_by_finger, tap_at, text }
+import ./rules/garden { Garden, bare_bud, bud_near, limb_of, notched_ladder, shoot_near }
 import ./rules/kept { old_ladder, old_ladder_text }
+import ./rules/gardener
 import ./rules/limbs { lay_out }
+import ./rules/wire { bud_behind, july_ladder, shoot_base, tied_down }
 
 with test_tabs
 
@@ -178,4 +180,137 @@ test "what the keys have chosen follows the tool, and the joint in the ground is
   expect text(tab, ".score").starts_with("Ladder 5% filled") and notches(tab).is_empty()
   tab.press("n")
   expect text(tab, ".headline").starts_with("Turn off Notch. Cut at the ring")
+}
+
+// ## Untying
+
+// Halfway between two of the ladder's wires, where neither is offered.
+const clear_of_wires = vec2(1.7, 1.76)
+
+// A place on one of the joints of the side shoot that's tied down and untied.
+fn on_shoot(garden: Garden, joint: Int = 3) -> Vec2 {
+  shoot_near(garden, shoot_base)[joint].middle()
+}
+
+fn heard_behind(tab: BrowserTab) -> Int { bud_near(kept_garden(tab), bud_behind).heard() }
+
+test "a shoot that's dragged onto a wire and then clear of them is as it was" {
+  set_time_limit(15m)
+  tab = open_garden(kept: kept.write(july_ladder()))
+  for button in ["Play", "Pause"] { tab.click(button) }
+  shares = text(tab, ".sap dd")
+  pull(tab, on_shoot(july_ladder()), vec2(1.6, 1.04))
+  tab.pointer_up()
+  expect heard_behind(tab) == 902
+
+  pull(tab, on_shoot(tied_down()), clear_of_wires)
+  expect text(tab, ".headline") == "Let go to untie it." and kept_garden(tab) == tied_down()
+  tab.pointer_up()
+  expect heard_behind(tab) == 1053 and text(tab, ".sap dd") == shares
+  expect kept_garden(tab) == july_ladder()
+}
+
+test "wherever it was held, Undo ties an untied shoot again, and Redo and a reload leave it free" {
+  set_time_limit(15m)
+  in_august = tied_down(20)
+  tab = open_garden(kept: kept.write(in_august))
+  pull(tab, on_shoot(in_august, each(0, 3, 6)), clear_of_wires)
+  tab.pointer_up()
+  freed = kept_garden(tab)
+  expect shoot_near(freed, shoot_base).map(limb => limb.wood.heading)
+    == [26, 20, 20, 20, 16, 18, 18]
+  expect shoot_near(freed, shoot_base).all(limb => limb.wood.tie is none)
+
+  tab.click("Undo")
+  expect kept_garden(tab) == in_august and text(tab, ".date") == "August, year 6"
+  expect heard_behind(tab) == 872
+  tab.click("Redo")
+  expect kept_garden(tab) == freed
+  tab.reload()
+  expect kept_garden(tab) == freed
+
+  pull(tab, on_shoot(freed), vec2(1.6, 1.04))
+  tab.pointer_up()
+  expect kept_garden(tab) == in_august
+}
+
+test "a free shoot springs back, and a tied one stays tied after Escape, or goes to another wire" {
+  set_time_limit(15m)
+  tab = open_garden(kept: kept.write(july_ladder()))
+  pull(tab, on_shoot(july_ladder()), clear_of_wires)
+  expect text(tab, ".detail") == "If you let go here, it will spring back."
+  tab.pointer_up()
+  expect tab.is_disabled("Undo") and kept_garden(tab) == july_ladder()
+
+  pull(tab, on_shoot(july_ladder()), vec2(1.6, 1.04))
+  tab.pointer_up()
+  pull(tab, on_shoot(tied_down()), clear_of_wires)
+  tab.press("escape")
+  tab.pointer_up()
+  expect kept_garden(tab) == tied_down()
+
+  pull(tab, on_shoot(tied_down()), clear_of_wires)
+  point(tab, vec2(1.7, 2))
+  tab.pointer_up()
+  expect shoot_near(kept_garden(tab), shoot_base).all(limb => limb.wood.tie?.id == 7)
+  expect heard_behind(tab) == 982
+}
+
+test "a second finger cancels an untying" {
+  set_time_limit(15m)
+  tab = open_garden(by_touch: true, kept: kept.write(tied_down()))
+  pull_by_finger(tab, on_shoot(tied_down()), clear_of_wires)
+  expect text(tab, ".headline") == "Let go to untie it."
+  tab.finger_down(css("canvas"), 200.0, 300.0, finger: 2)
+  tab.finger_up(finger: 2)
+  tab.finger_up()
+  expect tab.is_disabled("Undo") and kept_garden(tab) == tied_down()
+}
+
+test "a finger unties a shoot, and so does the mouse with Notch on" {
+  set_time_limit(15m)
+  by_touch = each(true, false)
+  tab = open_garden(by_touch: by_touch, kept: kept.write(tied_down()))
+  if by_touch {
+    pull_by_finger(tab, on_shoot(tied_down()), clear_of_wires)
+    tab.finger_up()
+  } else {
+    tab.click("Notch")
+    pull(tab, on_shoot(tied_down()), clear_of_wires)
+    tab.pointer_up()
+  }
+
+  expect kept_garden(tab) == july_ladder()
+}
+
+test "so do the arrows, T and X, with either tool" {
+  set_time_limit(15m)
+  tab = open_garden(kept: kept.write(tied_down()))
+  if each(false, true) { tab.press("n") }
+
+  // The first key chooses the ringed shoot, at the end of the same arm.
+  for key in ["up", "right", "t", "t", "t"] { tab.press(key) }
+  expect text(tab, ".headline").starts_with("Press X to tie it here.")
+  tab.press("t")
+  expect text(tab, ".headline") == "Press X to untie it." and kept_garden(tab) == tied_down()
+  tab.press("x")
+  expect kept_garden(tab) == july_ladder()
+}
+
+test "an older arm can't be pulled off by its hardened part, which stays when the green part goes" {
+  set_time_limit(15m)
+  var garden = Garden(:ladder, 0)
+  gardener.tend(edit garden, 48 + 16)
+  arm = lay_out(garden.tree.trunk).filter(limb => limb.is_tied_to(garden.wires[1]))
+  tab = open_garden(kept: kept.write(garden))
+  pull(tab, arm[3].middle(), clear_of_wires)
+  expect text(tab, ".headline") == "This wood has hardened. It can be cut, but never moved."
+  tab.pointer_up()
+  expect tab.is_disabled("Undo") and kept_garden(tab) == garden
+
+  pull(tab, arm[arm.size - 1].middle(), clear_of_wires)
+  tab.pointer_up()
+  left = lay_out(kept_garden(tab).tree.trunk).filter(limb => limb.is_tied_to(garden.wires[1]))
+  expect left.size < arm.size
+  expect left.map(limb => limb.to) == arm.filter(limb => limb.wood.is_hard).map(limb => limb.to)
 }

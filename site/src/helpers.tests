@@ -43,6 +43,19 @@ pub fn click_at(tab: BrowserTab, at: Vec2) {
   tab.pointer_up()
 }
 
+// Takes hold of the wood at one place and moves to another, without letting go.
+pub fn pull(tab: BrowserTab, from: Vec2, to: Vec2) {
+  point(tab, from)
+  tab.pointer_down()
+  point(tab, to)
+}
+
+pub fn pull_by_finger(tab: BrowserTab, from: Vec2, to: Vec2) {
+  (start, end) = (pixel_of(from), pixel_of(to))
+  tab.finger_down(css("canvas"), start.0, start.1)
+  tab.finger_move(css("canvas"), end.0, end.1)
+}
+
 pub fn tap_at(tab: BrowserTab, at: Vec2) {
   (x, y) = pixel_of(at)
   tab.finger_down(css("canvas"), x, y)

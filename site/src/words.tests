@@ -8,6 +8,7 @@ import ./rules/tree { Move }
 import ./rules/gardener
 import ./rules/limbs { lay_out }
 import ./rules/pattern { Pattern }
+import ./rules/wire { shoot_base, tied_down, untying, upright_leader }
 
 test "a cut is described by what falls, what wakes and why" {
   garden = Garden(:ladder, 0)
@@ -107,6 +108,20 @@ test "the harvest is described by what became of that summer's pears" (
 fn note_on(garden: Garden, move: Move, by: Means = :pointer) -> Note {
   limbs = lay_out(garden.tree.trunk)
   about_aim(aiming.of_move(garden, limbs, move) else panic("no aim"), limbs, garden.date, by)
+}
+
+test "untying is described by how to do it, and by any bud that it wakes" {
+  garden = tied_down()
+  expect note_on(garden, untying(garden, shoot_near(garden, shoot_base)[0])) == Note {
+    headline: "Let go to untie it.",
+    detail: "It will curl toward the light, and no longer fill its wire.",
+  }
+
+  (upright, move) = upright_leader()
+  expect note_on(upright, move, :keys) == Note {
+    headline: "Press X to untie it.",
+    detail: "It will no longer fill its wire, and 1 bud will wake.",
+  }
 }
 
 fn notch_near(garden: Garden, at: Vec2) -> Move { :notch(bud_near(garden, at).wood.id) }

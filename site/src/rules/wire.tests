@@ -132,6 +132,23 @@ test "what grew along the wire springs free too, wherever it's held, and can be 
   expect garden == tied_down(calendar.july + 4)
 }
 
+// This leader has been tied upright for a month, and its tip would lean if it were free.
+pub fn upright_leader() -> (Garden, Move) {
+  var garden = Garden(:ladder, 3)
+  run_weeks(edit garden, 12)
+  garden.make(:tie(30_011, garden.wires[0]))
+  run_weeks(edit garden, 4)
+  (garden, :untie(30_011))
+}
+
+test "untying can weaken a tip's signal, and then wakes the bud that its preview shows" {
+  var (garden, move) = upright_leader()
+  [bud] = preview.of(garden.tree, move, garden.date).woken else panic("just one bud should wake")
+  expect limb_of(garden, bud).side is :closed
+  garden.make(move)
+  expect limb_of(garden, bud).side is :tip(0)
+}
+
 test "only this year's growth comes off an older arm, and none once it has hardened" {
   var garden = Garden(:ladder, 0)
   gardener.tend(edit garden, calendar.weeks_per_year + calendar.july)

@@ -1,13 +1,14 @@
 import ../aim as aiming
 import ../rules/garden { Garden, bare_bud, bud_near, notched_ladder, shoot_near }
 import ../rules/gardener
-import ../rules/limbs { find, lay_out }
+import ../rules/limbs { find, first_to_untie, lay_out }
 import ../rules/pattern { Pattern }
 import ../rules/tree { Move }
+import ../rules/wire { upright_leader }
 import ./pose
 
 // A notch for every third `choice`. Else a cut, or for an odd one, a tie of any soft shoot there
-// is.
+// is. Half of those that are tied already are untied instead.
 fn any_move(garden: Garden, limbs: [Limb], choice: Int) -> Move {
   if choice % 3 == 2 { return :notch(limbs[choice / 3 % limbs.size].wood.id) }
   soft = limbs.filter(limb => not limb.wood.is_hard)
@@ -15,7 +16,9 @@ fn any_move(garden: Garden, limbs: [Limb], choice: Int) -> Move {
     return :cut(limbs[1 + choice / 2 % (limbs.size - 1)].wood.id)
   }
 
-  :tie(limbs[soft[choice / 2 % soft.size].shoot].wood.id, garden.wires[choice % garden.wires.size])
+  shoot = soft[choice / 4 % soft.size].shoot
+  if choice % 4 == 1 and first_to_untie(limbs, shoot) is some(id) { return :untie(id) }
+  :tie(limbs[shoot].wood.id, garden.wires[choice % garden.wires.size])
 }
 
 fn centers(marks: [Mark], shape: Shape, color: Rgb) -> List<Vec2> {
@@ -32,8 +35,17 @@ test "a preview lights just the buds that the move goes on to wake, and the wood
 ) {
   var garden = Garden(pattern, seed)
   gardener.tend(edit garden, weeks)
+  expect_lit_as_made(garden, any_move(garden, lay_out(garden.tree.trunk), choice))
+}
+
+test "so does the preview of an untying that wakes a bud" {
+  (garden, move) = upright_leader()
+  expect_lit_as_made(garden, move)
+}
+
+fn expect_lit_as_made(take garden: Garden, move: Move) {
   (limbs, day) = (lay_out(garden.tree.trunk), Day { week: 0, seconds: 0, pixel: 0.01 })
-  (twigs, move) = (pose.settled(limbs, day), any_move(garden, limbs, choice))
+  twigs = pose.settled(limbs, day)
   aim = aiming.of_move(garden, limbs, move) else panic("there's no such joint")
   var of_aim = List<Mark>(), of_signal = List<Mark>()
   add_aim(edit of_aim, twigs, aim, day)
