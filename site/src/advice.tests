@@ -8,15 +8,18 @@ import ./rules/gardener { Forecast, Job, advise, next_job, scar_buds }
 import ./rules/limbs { Limb, can_reach, find, lay_out, shoot_of }
 import ./rules/pattern { Pattern, percent_filled }
 import ./rules/preview
-import ./rules/wire { Wire }
+import ./rules/wire { Wire, untying }
 import ./words
 
 // A slip's numbers choose a joint, a wire or a length of time. `tangle` is a run of weeks in each
-// of which some shoots are tied to whatever they can reach.
+// of which some shoots are tied to whatever they can reach. `untie_all` tends the tree until some
+// week in which wood is soft, and then frees all of that.
 type Slip =
   | cut(u16)
   | cut_by_fork(u8)
   | tie(u8, u8)
+  | untie(u8)
+  | untie_all(u8)
   | neglect(u8)
   | tangle(u8)
   | tend(u8)
@@ -50,6 +53,14 @@ fn slip_up(edit garden: Garden, slip: Slip) {
     }
     :scar_by_fork(k) => scar_buds(edit garden, garden.wires[k % garden.wires.size].from)
     :tie(k, w) => tie_one(edit garden, k, w)
+    :untie(k) => {
+      tied = limbs.filter(limb => limb.wood.can_untie())
+      if not tied.is_empty() { garden.make(untying(garden, tied[k % tied.size])) }
+    }
+    :untie_all(week) => {
+      while garden.date.week != 3 + week % 29 { gardener.tend(edit garden, 1) }
+      untie_all(edit garden)
+    }
     :neglect(weeks) => for _ in 0..Int(weeks) * 2 { garden.pass_week() }
     :tangle(weeks) => for week in 0..Int(weeks) {
       for k in 0..3 { tie_one(edit garden, week * 7 + k * 5, week + k) }
@@ -69,6 +80,12 @@ fn tie_one(edit garden: Garden, k: Int, w: Int) {
   shoot = shoots[k % shoots.size]
   wires = garden.wires.filter(wire => can_reach(shoot, wire))
   if not wires.is_empty() { garden.make(:tie(shoot[0].wood.id, wires[w % wires.size])) }
+}
+
+fn untie_all(edit garden: Garden) {
+  while lay_out(garden.tree.trunk).first_where(limb => limb.wood.can_untie()) is some(limb) {
+    garden.make(untying(garden, limb))
+  }
 }
 
 fn soft_shoots(limbs: [Limb]) -> List<List<Limb>> {
@@ -270,6 +287,42 @@ test "a lattice that was tangled for years is sorted out" {
   tangles: List<u8> = each([106], [242, 249])
   for weeks in tangles { slip_up(edit garden, :tangle(weeks)) }
   follow_advice(garden, each(Diligence.leisurely, Diligence.eager))
+}
+
+// ## Untying
+
+test "a young ladder's arm comes off alone, and the advice still fills every wire" (seed: u16) {
+  set_time_limit(10m)
+  var garden = after_slips(:ladder, seed, calendar.july, [])
+  (before, score) = (lay_out(garden.tree.trunk), filled(garden))
+  arm = before.filter(limb => limb.is_tied_to(garden.wires[1]))
+  garden.make(untying(garden, arm[arm.size / 2]))
+  expect filled(garden) < score
+  for k, limb in lay_out(garden.tree.trunk) {
+    if arm.has(before[k]) {
+      expect limb.wood.tie is none
+    } else {
+      expect (limb.wood, limb.from, limb.to) == (before[k].wood, before[k].from, before[k].to)
+    }
+  }
+
+  follow_advice(garden, :steady)
+}
+
+// Few random slips find a tied shoot. What's untied here may harden before the advice is taken up.
+test "whichever branch is untied while a tree is trained, the advice fills every wire" (
+  pattern: Pattern,
+  seed: u16,
+  year: u8,
+  week: u8,
+  branch: u8,
+  neglected: u8,
+  diligence: Diligence,
+) {
+  set_time_limit(10m)
+  weeks = Int(year) % 6 * weeks_per_year + 10 + week % 22
+  slips: List<Slip> = [:untie(branch), :neglect(neglected % 16)]
+  follow_advice(after_slips(pattern, seed, weeks, slips), diligence)
 }
 
 // ## Waiting for a bud
