@@ -4,7 +4,7 @@ import shading { Vec2 }
 import ./rules/calendar { weeks_per_year }
 import ./rules/front { Front }
 import ./rules/garden { Garden, limb_of }
-import ./rules/gardener { Forecast, Job, advise, next_job, scar_buds }
+import ./rules/gardener { Forecast, Job, advise, advise_without_notches, next_job, scar_buds }
 import ./rules/limbs { Limb, can_reach, find, lay_out, shoot_of }
 import ./rules/pattern { Pattern, percent_filled }
 import ./rules/preview
@@ -182,10 +182,11 @@ fn do_job(edit garden: Garden, job: Job) {
   }
 }
 
-// The buds that the line has said are due to wake. Those that are `open` are still waited for.
+// The buds that the line has said are due to wake. Those that are `open` are still waited for, and
+// `made` has each of them with the garden that it was said of.
 data Promises {
   open: List<Forecast> = [],
-  made: Int = 0,
+  made: List<(Garden, Forecast)> = [],
   kept_to_the_year: Int = 0,
   longest: Int = 0,
 }
@@ -201,7 +202,7 @@ fn Promises.hear(edit self, garden: Garden, forecast: Forecast) {
   is_due = words.about_waiting(forecast).headline.ends_with("due to wake in year {forecast.year}.")
   if is_due and not @open.has(forecast) {
     @open.push(forecast)
-    @made += 1
+    @made.push((garden, forecast))
     @longest = max(@longest, forecast.year - garden.date.year)
   }
 }
@@ -334,9 +335,28 @@ fn after_slips(pattern: Pattern, seed: u16, weeks: Int, slips: [Slip]) -> Garden
   garden
 }
 
+// Follows the advice, but for its notches, until the bud wakes. That must be by the year that was
+// named. This gives the year that it woke in, or none if its wire got a shoot sooner.
+fn leave_to_wake(edit garden: Garden, promise: Forecast) -> Int? {
+  while limb_of(garden, promise.bud).side is :closed {
+    for _ in 0..2 {
+      some(:job(job)) = advise_without_notches(garden) else break
+      if job.move is :tie(_, wire) and wire == promise.wire { return none }
+      expect job.move is not :notch(_)
+      garden.make(job.move)
+    }
+
+    garden.pass_week()
+    expect garden.date.year <= promise.year
+  }
+
+  garden.date.year
+}
+
 // A bud is only waited for where no notch would do. So this tries every cut near a fork, and then
-// scars the buds around it.
-test "a bud that's said to be due in some year wakes by then" {
+// scars the buds around it. The advice would end most of those waits with a notch the next spring,
+// so each bud is also left to wake by itself, on a copy of its tree.
+test "a bud that's said to be due in some year wakes by then, and by itself mostly in that very year" {
   set_time_limit(20m)
   var promises = Promises {}
   for pattern in Pattern.all {
@@ -357,8 +377,16 @@ test "a bud that's said to be due in some year wakes by then" {
     }
   }
 
-  expect promises.made >= 30 and promises.kept_to_the_year > 0
+  expect promises.made.size >= 30 and promises.kept_to_the_year > 0
   expect promises.longest == 5
+
+  var in_that_year = 0
+  for (said_of, promise) in promises.made {
+    var garden = copy said_of
+    if leave_to_wake(edit garden, promise) == promise.year { in_that_year += 1 }
+  }
+
+  expect in_that_year * 2 > promises.made.size
 }
 
 // On each of these, the line once said that a bud was due, and it slept on. In the first three, the

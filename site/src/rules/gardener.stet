@@ -61,21 +61,25 @@ const years_to_train = 10
 // `shortest` is how many joints a shoot should have before it's worth tying.
 pub data Survey { tree: Tree, fronts: List<Front>, limbs: List<Limb>, shortest: Int, date: Date }
 
-pub fn next_job(garden: Garden) -> Job? {
-  if advise(garden) is some(:job(job)) { job } else { none }
-}
-
-// Sound wood is given up last of all, since clearing away the rest may wake the bud that's needed.
-pub fn advise(garden: Garden) -> Advice? {
+fn Survey.new(garden: Garden) -> Survey {
   limbs = lay_out(garden.tree.trunk)
-  survey = Survey {
+  Survey {
     tree: garden.tree,
     fronts: garden.wires.map(wire => Front(wire, limbs)),
     limbs,
     shortest: if garden.date.week < calendar.sap_ends { 3 } else { 1 },
     date: garden.date,
   }
+}
 
+pub fn next_job(garden: Garden) -> Job? {
+  if advise(garden) is some(:job(job)) { job } else { none }
+}
+
+pub fn advise(garden: Garden) -> Advice? { advise_on(Survey(garden)) }
+
+// Sound wood is given up last of all, since clearing away the rest may wake the bud that's needed.
+fn advise_on(survey: Survey) -> Advice? {
   var awaited = List<Int>(), sacrifices = List<Sacrifice>()
   for front in survey.fronts {
     routine = if front.lead is some(lead) {

@@ -98,6 +98,17 @@ pub fn scar_buds(edit garden: Garden, at: Vec2) {
   }
 }
 
+// What the head gardener would advise if no notch could be made, since he takes each sleeping bud
+// to have one already. The tree itself has none, so his forecasts are the real ones.
+pub fn advise_without_notches(garden: Garden) -> Advice? {
+  var survey = Survey(garden)
+  for edit limb in survey.limbs {
+    if limb.side is :closed { limb.wood = limb.wood.notched() }
+  }
+
+  advise_on(survey)
+}
+
 fn tie_top_shoot(edit garden: Garden, wire: Wire) {
   limbs = lay_out(garden.tree.trunk)
   soft = limbs.filter(limb => not limb.wood.is_hard)
