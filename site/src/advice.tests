@@ -1,9 +1,9 @@
 // Whatever has been done to a tree, these follow the advice as a player would, and judge it by what
 // the line below says and what comes to be on the wall. They use none of the gardener's reasoning.
-import shading { Vec2 }
+import shading { Vec2, vec2 }
 import ./rules/calendar { weeks_per_year }
 import ./rules/front { Front }
-import ./rules/garden { Garden, limb_of }
+import ./rules/garden { Garden, bud_near, limb_of, run_until }
 import ./rules/gardener { Forecast, Job, advise, advise_without_notches, next_job, scar_buds }
 import ./rules/limbs { Limb, can_reach, find, lay_out, shoot_of }
 import ./rules/pattern { Pattern, percent_filled }
@@ -411,6 +411,46 @@ test "a bud whose signal can't be foreseen isn't said to be due" {
 test "only a sleeping bud is waited for" {
   slips: List<Slip> = [:cut_by_fork(88), :tangle(15), :cut_by_fork(107)]
   follow_advice(after_slips(:lattice, 5675, 55, slips), :leisurely)
+}
+
+// A ladder that has lost the top of its trunk, in the spring that a bud was said to be due in. That
+// bud would be awake by now, but for one stray that was woken farther along its arm in the winter.
+fn due_but_for_a_stray() -> (Garden, Forecast) {
+  var garden = after_slips(:ladder, 4, 9 * weeks_per_year, []), promises = Promises {}
+  stub = limb_of(garden, 40_078).from
+  garden.make(:cut(40_078))
+  scar_buds(edit garden, stub)
+  while garden.date.week < 40 {
+    follow_for_a_week(edit garden, :steady, edit promises, false)
+  }
+
+  [promise] = promises.open else panic("just one bud should be due")
+
+  var with_no_stray = copy garden
+  garden.make(:notch(bud_near(garden, vec2(0.45, 2)).wood.id))
+  run_until(edit garden, 0)
+  run_until(edit with_no_stray, 0)
+  expect garden.date.year == promise.year and limb_of(garden, promise.bud).side is :closed
+  expect limb_of(with_no_stray, promise.bud).side is :tip(_)
+  (garden, promise)
+}
+
+test "the advice doesn't give up on a bud in the very year that it's due, with a notch or without" {
+  var (garden, promise) = due_but_for_a_stray()
+  trained = lay_out(garden.tree.trunk).filter(limb => limb.wood.tie is not none)
+  if each(true, false) {
+    expect next_job(garden)?.move == some(:notch(promise.bud))
+    var promises = Promises { open: [promise] }
+    follow_for_a_week(edit garden, :eager, edit promises, false)
+    expect promises.kept_to_the_year == 1
+  } else {
+    expect advise_without_notches(garden) == some(:await_bud(promise))
+    expect leave_to_wake(edit garden, promise) == promise.year
+    expect not limb_of(garden, promise.bud).wood.is_notched
+  }
+
+  left = lay_out(garden.tree.trunk)
+  expect trained.all(limb => find(left, limb.wood.id) is not none)
 }
 
 // A bud that woke last autumn keeps the restless one asleep in the spring of year 12.
