@@ -108,6 +108,11 @@ pub fn of_drag(garden: Garden, limbs: [Limb], id: Id, at: Vec2) -> Aim? {
   claim if result is some(aim) { is_faithful(aim, garden, limbs) }
   claim result?.move is not some(:cut(_) | :notch(_))
 
+  // Only green, tied wood is offered for untying, so any other springs back or stays put.
+  claim if result?.move is some(:untie(_)) {
+    limbs.any(limb => limb.wood.id == id and not limb.wood.is_hard and limb.wood.tie is not none)
+  }
+
   place = try limbs.find_where(limb => limb.wood.id == id)
   if limbs[place].wood.is_hard {
     return Aim { intent: :strain, place, move: none, after: limbs }

@@ -141,6 +141,9 @@ pub fn lift(event: PointerEvent) {
   spec was_dragged = old @grip?.is_drag == true
   claim before play.make(move) { move is :tie(_, _) | :untie(_) or not was_dragged }
 
+  // A click or a tap never unties.
+  claim before play.make(move) { move is not :untie(_) or was_dragged }
+
   // Wood is only cut or notched if it was being pointed at, or had been tapped.
   spec seen = (old @hovered, old @tapped)
   claim before play.make(move) {

@@ -171,6 +171,7 @@ pub fn Joint.untied(
   free_heading: Heading,
   freed_from: Int?,
 ) -> Joint {
+  claim laws.unties_just(self, result, id, freed_from) and laws.keeps_fruit_and_sap(self, result)
   claim laws.keeps_notches_and_fruit_buds(self, result) and laws.keeps_spurs(self, result)
   claim laws.wood_stays_put(self, result) and laws.buds_wake_by_signal(self, result)
   claim laws.tips_live_on(self, result) and laws.keeps_thresholds(self, result)

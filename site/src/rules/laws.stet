@@ -73,6 +73,43 @@ spec fn beyond_notches_just(was: Outlet, now: Outlet, id: Int) -> Bool {
   if was is :joint(a) { now is :joint(b) and notches_just(a, b, id) } else { identical(now, was) }
 }
 
+// The joint `id` has no tie now, if it was soft, and nor has the rest of its branch on that wire.
+// `freed_from` is the wire that the branch behind `was` came off. Every other joint has the tie
+// that it had, and wood that's hardened or was free is just as it was.
+pub spec fn unties_just(was: Joint, now: Joint, id: Int, freed_from: Int?) -> Bool {
+  is_green_and_tied = was.wood.tie is not none and not was.wood.is_hard
+  comes_off = is_green_and_tied and (was.wood.id == id or was.wood.tie?.id == freed_from)
+  wire = if comes_off { was.wood.tie?.id } else { none }
+  (if comes_off { now.wood.tie is none } else { identical(now.wood.tie, was.wood.tie) })
+    and (is_green_and_tied or identical(now.wood, was.wood))
+    and (if was.ahead is :joint(a) {
+      now.ahead is :joint(b) and unties_just(a, b, id, wire)
+    } else {
+      true
+    })
+    and (if was.side is :joint(a) {
+      now.side is :joint(b)
+        and unties_just(a, b, id, if was.ahead is :closed { wire } else { none })
+    } else {
+      true
+    })
+}
+
+// Each joint has the very spur or pear that it had, and each tip holds the same sap.
+pub spec fn keeps_fruit_and_sap(was: Joint, now: Joint) -> Bool {
+  now.wood.spur == was.wood.spur
+    and beyond_keeps_fruit_and_sap(was.ahead, now.ahead)
+    and beyond_keeps_fruit_and_sap(was.side, now.side)
+}
+
+spec fn beyond_keeps_fruit_and_sap(was: Outlet, now: Outlet) -> Bool {
+  match was {
+    :joint(a) => now is :joint(b) and keeps_fruit_and_sap(a, b)
+    :tip(sap) => now is :tip(kept) and kept == sap
+    :closed => now is :closed | :tip(0)
+  }
+}
+
 // No bud has woken, and the same signal comes down to each.
 pub spec fn keeps_signals(was: Joint, now: Joint) -> Bool {
   now.signal == was.signal
@@ -84,14 +121,20 @@ spec fn beyond_keeps_signals(was: Outlet, now: Outlet) -> Bool {
   if was is :joint(a) { now is :joint(b) and keeps_signals(a, b) } else { identical(now, was) }
 }
 
-// A cut takes the branch that was chosen, and a tie neither takes nor adds any wood. A notch
-// changes what its own bud hears, and nothing else unless that bud wakes.
+// A cut takes the branch that was chosen, and a tie neither takes nor adds any wood. Nor does
+// untying, which frees just its own branch. A notch changes what its own bud hears, and nothing
+// else unless that bud wakes.
 pub spec fn is_made(was: Joint, now: Joint, move: Move, date: Date) -> Bool {
   match move {
     :cut(id) => loses_just(was, now, id, date.month() == "July" or date.month() == "August")
-    :tie(_, _) | :untie(_) => keeps_all_wood(was, now)
+    :tie(_, _) => keeps_all_wood(was, now)
       and keeps_all_wood(now, was)
       and keeps_notches_and_fruit_buds(was, now)
+    :untie(id) => keeps_all_wood(was, now)
+      and keeps_all_wood(now, was)
+      and keeps_notches_and_fruit_buds(was, now)
+      and keeps_fruit_and_sap(was, now)
+      and unties_just(was, now, id, none)
     :notch(id) =>
       notches_just(was, now, id) and (is_roused(was, now, id) or keeps_signals(was, now))
   }
