@@ -65,14 +65,15 @@ Once every wire is filled, it builds spurs. Each May it notches up to four buds 
 
 ## The rules that it keeps
 
-These are proved of every cut, tie and notch, and every week, for calls that return:
+These are proved of every cut, tie, untying and notch, and every week, for calls that return:
 
 - **A bud wakes only when the signal that it hears is below its threshold,** and no bud sleeps through such a signal. It hears exactly what the tips, woken buds and spurs ahead of it send, or a twentieth of that if it's notched. A woken bud stays awake until it grows or is cut off. A threshold changes only with the new year, or where a side shoot is cut off. What it changes to is only tested.
 - **The preview uses that same rule.** It lists exactly the sleeping buds whose signal would be below their threshold, and making the move gives exactly the tree that was previewed. That the picture lights those buds and no others is only tested.
 - **A notch changes what its own bud hears, and nothing else unless that bud wakes.** Even then it wakes no other bud, and weakens no signal. It's made on just a sleeping bud on hardened wood, and lasts until November begins or its shoot is cut off. That the page refuses the other buds, and says why, is only tested.
+- **Untying adds and removes no wood, fruit or sap.** It takes the ties off a green joint and the rest of its branch on that wire, and no others. Wood that's hardened or was free keeps its heading, and every pear and tip keeps its own sap. Finding the joint where the branch begins, and the shape that it springs into, are only tested.
 - **A fruit bud only comes from a cut whose preview promised it.** That's exactly a July or August cut of a green side shoot of 24 cm or more, at its base, from a hardened, leaning joint with no spur. That the line and the picture pass the promise on is only tested.
 - **A spur only appears as November begins,** on wood that hardens then or has a fruit bud, and every fruit bud becomes one. Which hardening wood is lucky is only tested.
-- **Each year's sap is divided exactly among shoots, fruit and reserve.** They and what's still to rise always add up to the year's total, and nothing is left to rise when growth stops in September. What the ledger gives to shoots and fruit each week is exactly what the wood, the tips and the pears gain, and they gain nothing from a tie or a notch, or in the other months. The size of the year's total, and that the weekly shares are fair, are only tested.
+- **Each year's sap is divided exactly among shoots, fruit and reserve.** They and what's still to rise always add up to the year's total, and nothing is left to rise when growth stops in September. What the ledger gives to shoots and fruit each week is exactly what the wood, the tips and the pears gain, and they gain nothing from a tie, an untying or a notch, or in the other months. The size of the year's total, and that the weekly shares are fair, are only tested.
 - **Only a cut removes wood,** and it takes just the joint that was chosen and what that carries. The rest keeps its headings, ties, fruit and sap. The joint in the ground can't be cut. Which joint the pointer or a key chooses is only tested.
 - **Hardened wood is never repositioned.** Nothing softens it, changes its heading or moves it to another parent, and it only stands on other hardened wood. Places aren't stored, but follow from the headings. Working them out is only tested, against a plain model.
 - **All soft wood hardens as November begins,** and none does at any other time. None is soft from then until growth begins.
@@ -88,6 +89,7 @@ These are proved of the page, by Stet's experimental model of one:
 - **Apart from growing the opening tree, no handler or task makes a move or passes a week, except through three functions in plot.stet.** The visitor's move and the head gardener's give the tree that the preview gives. The week loses no wood, moves none that's hardened, and wakes buds only by their signal.
 - **The pointer makes at most one move when it's lifted, and that's the one being previewed.** So does the X key. That either makes any, and that J does the ringed job, is only tested.
 - **Lifting the pointer only cuts or notches wood that was pointed at or tapped, and never after a drag.** A press doesn't count as pointing. When a press becomes a drag, and that a double click cuts once, are only tested.
+- **Lifting the pointer only unties after a drag,** and a drag only offers that for green, tied wood. That it does offer it, and that Escape or a second finger cancels, are only tested.
 - **With the knife in hand, the pointer and X never cut,** and without it they never notch.
 - **A drag or a notch that would make no move offers no bud as waking.**
 - **No button or key changes the garden, unless it's for a move, a planting, Undo or Redo.** That's proved of the orders that they give. That each gives the right order is only tested.
@@ -97,7 +99,7 @@ These are proved of the page, by Stet's experimental model of one:
 
 Planting, Undo and Redo swap the whole garden for another, so the rules about change don't apply across them. Only plot.stet can write the garden. No claim would stop new code in that one file from swapping it along with a move or a swap, from the pointer or the clock, or behind a new button that gave no order. A test presses every button on the screen and every letter, to catch the last of those.
 
-Everything else is only tested: which wood a tie bends and how far it reaches, what Undo and Redo restore, when a garden is kept, the advice, and what the page shows. Of the advice, only the limit on how far it looks for a restless bud is proved. It's followed after slips that are drawn at random, at one job a week, two, or all at once, and each year that the line calls due is checked against what then happens. The page's tests open it with a GPU, read its text, and look in the picture for the wall, wires, wood, leaves, blossom, pears, notches, fruit buds, prunings, signal and preview. No test looks for the bees, the butterflies or the falling snow.
+Everything else is only tested: which wood a tie bends and how far it reaches, what Undo and Redo restore, when a garden is kept, the advice, and what the page shows. Of the advice, only the limit on how far it looks for a restless bud is proved. It's followed after slips that are drawn at random, at one job a week, two, or all at once, and each year that the line calls due is checked against what then happens. Since a notch ends most waits early, some trees are also followed with the advice's notches left out. Their buds mostly wake by themselves in the very year that was given, and one that only a stray keeps asleep in that year isn't given up on. The page's tests open it with a GPU, read its text, and look in the picture for the wall, wires, wood, leaves, blossom, pears, notches, fruit buds, prunings, signal and preview, including an untied shoot's. No test looks for the bees, the butterflies or the falling snow.
 
 These rules are checked at run time only on a kept garden, as it's read. Nothing is proved about panics, so an index or a sum that the compiler couldn't prove safe is checked as it runs.
 
