@@ -44,7 +44,7 @@ live commands: List<Command<Order>> = [
   Command { id: :redo, label: "Redo what you undid", keys: "mod+shift+z" },
   Command { id: :signal, label: "Show or hide the signal", keys: "s" },
   Command { id: :gardener, label: "Call or dismiss the head gardener", keys: "g" },
-  Command { id: :let_go, label: "Let go of a shoot", keys: "escape" },
+  Command { id: :let_go, label: "Cancel the move that’s shown", keys: "escape" },
   Command { id: :help, label: "Show this help", keys: "?" },
 ]
 
