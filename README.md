@@ -65,43 +65,52 @@ Once every wire is filled, it builds spurs. Each May it notches up to four buds 
 
 ## The rules that it keeps
 
-These are proved of every cut, tie, untying and notch, and every week, for calls that return:
+The proofs are about the tree, and the moves that are made on it. Which wood the pointer or a key chooses, and what the picture and the line show, are only tested. The choice can be wrong where two joints overlap (see REVIEWS.md).
+
+These are proved of every cut, tie, untying and notch, and of every week:
 
 - **A bud wakes only when the signal that it hears is below its threshold,** and no bud sleeps through such a signal. It hears exactly what the tips, woken buds and spurs ahead of it send, or a twentieth of that if it's notched. A woken bud stays awake until it grows or is cut off. A threshold changes only with the new year, or where a side shoot is cut off. What it changes to is only tested.
-- **The preview uses that same rule.** It lists exactly the sleeping buds whose signal would be below their threshold, and making the move gives exactly the tree that was previewed. That the picture lights those buds and no others is only tested.
-- **A notch changes what its own bud hears, and nothing else unless that bud wakes.** Even then it wakes no other bud, and weakens no signal. It's made on just a sleeping bud on hardened wood, and lasts until November begins or its shoot is cut off. That the page refuses the other buds, and says why, is only tested.
-- **Untying adds and removes no wood, fruit or sap.** It takes the ties off a green joint and the rest of its branch on that wire, and no others. Wood that's hardened or was free keeps its heading, and every pear and tip keeps its own sap. Finding the joint where the branch begins, and the shape that it springs into, are only tested.
-- **A fruit bud only comes from a cut whose preview promised it.** That's exactly a July or August cut of a green side shoot of 24 cm or more, at its base, from a hardened, leaning joint with no spur. That the line and the picture pass the promise on is only tested.
+- **The preview uses that same rule.** It lists exactly the sleeping buds whose signal would be below their threshold, and making the move gives exactly the tree that was previewed.
+- **A notch changes what its own bud hears, and nothing else unless that bud wakes.** Even then it wakes no other bud, and weakens no signal. Only a sleeping bud on hardened wood can be notched, and the notch lasts until November begins or its shoot is cut off.
+- **Untying adds and removes no wood, fruit or sap.** It takes the ties off a green joint and the rest of its branch on that wire, and no others. Wood that's hardened or was free keeps its heading, and every pear and tip keeps its own sap. Where the branch begins, the shape that it springs into, and that other green, tied shoots stay along their wires, are only tested.
+- **A fruit bud only comes from a cut whose preview promised it.** That's exactly a July or August cut of a green side shoot of 24 cm or more, at its base, from a hardened, leaning joint with no spur.
 - **A spur only appears as November begins,** on wood that hardens then or has a fruit bud, and every fruit bud becomes one. Which hardening wood is lucky is only tested.
-- **Each year's sap is divided exactly among shoots, fruit and reserve.** They and what's still to rise always add up to the year's total, and nothing is left to rise when growth stops in September. What the ledger gives to shoots and fruit each week is exactly what the wood, the tips and the pears gain, and they gain nothing from a tie, an untying or a notch, or in the other months. The size of the year's total, and that the weekly shares are fair, are only tested.
-- **Only a cut removes wood,** and it takes just the joint that was chosen and what that carries. The rest keeps its headings, ties, fruit and sap. The joint in the ground can't be cut. Which joint the pointer or a key chooses is only tested.
-- **Hardened wood is never repositioned.** Nothing softens it, changes its heading or moves it to another parent, and it only stands on other hardened wood. Places aren't stored, but follow from the headings. Working them out is only tested, against a plain model.
+- **Each year's sap is divided exactly among shoots, fruit and reserve.** Those three and what's still to rise always add up to the year's total, and nothing is left to rise when growth stops in September. The shoots and pears gain exactly what's counted as theirs each week, and get no sap in any other way. The size of the year's total, and that the weekly shares are fair, are only tested.
+- **Only a cut removes wood,** and it takes just the joint that was chosen and what that carries. The rest keeps its headings, ties, fruit and sap. The joint in the ground can't be cut.
+- **Hardened wood is never repositioned.** Nothing softens it, changes its heading or moves it to another parent, and it only stands on other hardened wood. Working out its place on the wall from those headings is only tested.
 - **All soft wood hardens as November begins,** and none does at any other time. None is soft from then until growth begins.
-- **Only hardened wood that leans by 40° or more bears fruit,** and leaning further never makes a tip thirstier. That level wood does fruit, and that upright shoots outgrow it, is only tested.
+- **Only hardened wood that leans by 40° or more bears fruit,** and the rate that's set for a growing tip never rises as it leans further. That level wood does fruit, and that upright shoots do outgrow it, is only tested.
 - **The tree always has a tip or a woken bud,** however it's cut. That tip may be one that's resting.
 
-This is proved of any text that the browser may hold:
+This is proved of opening a kept garden, whatever the browser holds:
 
-- **It's refused, or gives a garden that keeps those rules:** its sap adds up, with none left to rise from September, no bud sleeps through too weak a signal, hard wood stands only on hard wood, none is soft in winter, only hard and leaning wood bears fruit or has a fruit bud, only hard wood is notched, and no two joints have one number. The rest of what's refused is only tested: pears, fruit buds or sap out of season, a notch under a hardened shoot, a foot that has moved, and sizes that no tree reaches, such as over 2,000 joints. So is that every real garden is read back, as the very one that was left.
+- **It's refused, or it keeps the rules.** Its sap adds up, with none left to rise from September. No bud sleeps through too weak a signal. Hard wood stands only on hard wood, and none is soft in winter. Only hard, leaning wood has fruit or a fruit bud, only hard wood is notched, and no two joints have one number.
+
+It's only tested that a real garden is accepted, and opens just as it was left. Some other refusals are only tested too: pears, fruit buds or sap out of season, a notch under a hardened shoot, a foot that has moved, and sizes that no tree reaches, such as over 2,000 joints.
 
 These are proved of the page, by Stet's experimental model of one:
 
-- **Apart from growing the opening tree, no handler or task makes a move or passes a week, except through three functions in plot.stet.** The visitor's move and the head gardener's give the tree that the preview gives. The week loses no wood, moves none that's hardened, and wakes buds only by their signal.
-- **The pointer makes at most one move when it's lifted, and that's the one being previewed.** So does the X key. That either makes any, and that J does the ringed job, is only tested.
-- **Lifting the pointer only cuts or notches wood that was pointed at or tapped, and never after a drag.** A press doesn't count as pointing. When a press becomes a drag, and that a double click cuts once, are only tested.
-- **Lifting the pointer only unties after a drag,** and a drag only offers that for green, tied wood. That it does offer it, and that Escape or a second finger cancels, are only tested.
+- **The page's moves and weeks go by the rules above.** A move gives the tree that its preview gives, whether it's the visitor's or the head gardener's. A week loses no wood, moves none that's hardened, and wakes buds only by their signal.
+- **Lifting the pointer, or pressing X, makes no move but the one being previewed,** and makes it once at most.
+- **A click or a tap only cuts or notches wood that was already pointed at or tapped, and never unties.**
+- **A drag never cuts or notches,** and only offers untying for green, tied wood.
 - **With the knife in hand, the pointer and X never cut,** and without it they never notch.
-- **A drag or a notch that would make no move offers no bud as waking.**
-- **No button or key changes the garden, unless it's for a move, a planting, Undo or Redo.** That's proved of the orders that they give. That each gives the right order is only tested.
-- **Nothing plants, undoes or redoes but the order for just that,** and the hand is told to let go first.
-- **Only a move or the passing of time brings praise.** That it's for filling the last wire is only tested.
+- **A drag or a notch that would make no move lists no bud as waking.**
+- **No button's or key's command changes the garden, unless it's for a move, a planting, Undo or Redo.** Nothing plants, undoes or redoes but the command for just that.
 - **The clock makes no move once the head gardener is dismissed.**
+- **Praise only comes from a move or from the clock.** That it's for filling the last wire, and never follows Undo or Redo, is only tested.
 
-Planting, Undo and Redo swap the whole garden for another, so the rules about change don't apply across them. Only plot.stet can write the garden. No claim would stop new code in that one file from swapping it along with a move or a swap, from the pointer or the clock, or behind a new button that gave no order. A test presses every button on the screen and every letter, to catch the last of those.
+These say what can't happen. It's only tested that each click, drag, button and key does its own job, that a double click cuts once, and that Escape or a second finger cancels a drag. A click or a tap that slips by over 7 pixels counts as a drag, and so can tie or untie.
 
-Everything else is only tested: which wood a tie bends and how far it reaches, what Undo and Redo restore, when a garden is kept, the advice, and what the page shows. Of the advice, only the limit on how far it looks for a restless bud is proved. It's followed after slips that are drawn at random, at one job a week, two, or all at once, and each year that the line calls due is checked against what then happens. Since a notch ends most waits early, some trees are also followed with the advice's notches left out. Their buds mostly wake by themselves in the very year that was given, and one that only a stray keeps asleep in that year isn't given up on. The page's tests open it with a GPU, read its text, and look in the picture for the wall, wires, wood, leaves, blossom, pears, notches, fruit buds, prunings, signal and preview, including an untied shoot's. No test looks for the bees, the butterflies or the falling snow.
+Planting, Undo and Redo swap the whole garden for another, so the rules about change don't apply across them. Only plot.stet can write the garden, but no claim would stop new code there from swapping it at the wrong time: along with a move or another swap, from the pointer or the clock, or behind a new button that gave no command. A test presses every button and every letter, to catch the last of those.
 
-These rules are checked at run time only on a kept garden, as it's read. Nothing is proved about panics, so an index or a sum that the compiler couldn't prove safe is checked as it runs.
+Everything else is only tested: which wood a tie bends and how far it reaches, the score and the harvest, what Undo and Redo restore, when a garden is kept, and the advice.
+
+Of the advice, only the limit on how far it looks for a restless bud is proved. Tests follow it after random slips, at one job a week, two, or all at once. They make each job's move as J does, and not by pointing at the ring. Each year that the line calls due is checked against what then happens. Since a notch ends most waits early, some trees are also followed with the advice's notches left out. Their buds mostly wake by themselves in the very year that was given, and one that only a stray keeps asleep in that year isn't given up on.
+
+The page's tests open it with a GPU, read its text, and look in the picture for the wall, wires, wood, leaves, blossom, pears, notches, fruit buds, prunings, signal and preview, including an untied shoot's. No test looks for the bees, the butterflies or the falling snow.
+
+The rules are checked at run time only on a kept garden, as it's read. No proof says that the page can't hang or panic, so an index or a sum that the compiler couldn't prove safe is checked as it runs.
 
 ## The code
 
