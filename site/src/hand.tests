@@ -83,6 +83,61 @@ test "the keys zoom in on the wood that they've chosen, and out again" {
   expect text(tab, ".headline").starts_with("A cut here takes 8 cm of wood")
 }
 
+// ## The ring
+
+// In June of its year 10, the first joint of the ringed stray lies exactly on that of a diagonal.
+fn full_lattice() -> Garden {
+  var garden = Garden(:lattice, 129)
+  gardener.tend(edit garden, 444)
+  garden
+}
+
+const on_stray = vec2(-0.3, 0.51)
+
+fn after_job(take garden: Garden) -> Garden {
+  job = gardener.next_job(garden) else panic("there's no job")
+  garden.make(job.move)
+  garden
+}
+
+test "a click, two taps, or Up and X take the ringed stray, and not the diagonal that it lies on" {
+  set_time_limit(15m)
+  (lattice, by) = (full_lattice(), each("mouse", "finger", "keys"))
+  tab = open_garden(by_touch: by == "finger", kept: kept.write(lattice))
+  point(tab, on_stray + vec2(0.424, 0.424))
+  expect text(tab, ".headline").starts_with("A cut here takes 168 cm of wood and")
+  point(tab, vec2(2.6, 1.8))
+  match by {
+    "mouse" => point(tab, on_stray)
+    "finger" => tap_at(tab, on_stray)
+    else => tab.press("up")
+  }
+
+  expect text(tab, ".headline").starts_with("A cut here takes 40 cm of wood, and")
+  match by {
+    "mouse" => click_at(tab, on_stray)
+    "finger" => tap_at(tab, on_stray)
+    else => tab.press("x")
+  }
+
+  expect text(tab, ".score").starts_with("Lattice 100% filled")
+  expect text(tab, ".spurs") == "105 spurs" and kept_garden(tab) == after_job(lattice)
+}
+
+test "a tap on the ring isn't taken for a second tap on the wood beside it" {
+  set_time_limit(15m)
+  tab = open_garden(by_touch: true)
+  tab.click("Ladder")
+  maiden = kept_garden(tab)
+  tap_at(tab, vec2(0, 0.6))
+  expect text(tab, ".headline").starts_with("A cut here takes 32 cm of wood")
+  tap_at(tab, vec2(0, 0.68))
+  expect text(tab, ".headline").starts_with("A cut here takes 24 cm of wood")
+  expect kept_garden(tab) == maiden
+  tap_at(tab, vec2(0, 0.68))
+  expect kept_garden(tab) == after_job(maiden)
+}
+
 // ## The knife
 
 fn notches(tab: BrowserTab) -> List<Id> {
