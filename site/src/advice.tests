@@ -1,6 +1,7 @@
 // Whatever has been done to a tree, these follow the advice as a player would, and judge it by what
 // the line below says and what comes to be on the wall. They use none of the gardener's reasoning.
 import shading { Vec2, vec2 }
+import ./aim as aiming { Tool }
 import ./rules/calendar { weeks_per_year }
 import ./rules/front { Front }
 import ./rules/garden { Garden, bud_near, limb_of, run_until }
@@ -288,6 +289,51 @@ test "a lattice that was tangled for years is sorted out" {
   tangles: List<u8> = each([106], [242, 249])
   for weeks in tangles { slip_up(edit garden, :tangle(weeks)) }
   follow_advice(garden, each(Diligence.leisurely, Diligence.eager))
+}
+
+// ## The ring
+
+// How far a pointer reaches on a phone, and how far off a place the nearest pixel can be there.
+const reach: F32 = 0.38
+const near_misses = [vec2(0, 0), vec2(0.015, 0.015), vec2(-0.02, 0), vec2(0, -0.02)]
+
+fn expect_same_move_at_ring(garden: Garden, job: Job) {
+  limbs = lay_out(garden.tree.trunk)
+  for miss in near_misses {
+    for tool in Tool.all {
+      id = tool.target(limbs, job.at + miss, reach) else panic("no wood is there")
+      match (job.move, tool) {
+        (:cut(_), :secateurs) | (:notch(_), :knife) => expect tool.move_at(id) == job.move
+        (:tie(_, wire), _) => {
+          // This is where the ring's spark goes, which may be a fork or a crossing.
+          goal = wire.point(min(max(wire.progress(job.at), 0) + 0.4, wire.length()))
+          expect aiming.of_drag(garden, limbs, id, goal + miss)?.move == some(job.move)
+        }
+        else => {}
+      }
+    }
+  }
+}
+
+test "doing any job at the middle of its ring makes the move that J would" (
+  pattern: Pattern,
+  seed: u16,
+  slips: Slips,
+) {
+  set_time_limit(10m)
+  var garden = Garden(pattern, seed)
+  for year in 0..20 {
+    if slips.get(year) is some(slip) { slip_up(edit garden, slip) }
+    for _ in 0..weeks_per_year {
+      for _ in 0..2 {
+        job = next_job(garden) else break
+        expect_same_move_at_ring(garden, job)
+        garden.make(job.move)
+      }
+
+      garden.pass_week()
+    }
+  }
 }
 
 // ## Untying

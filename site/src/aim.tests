@@ -1,5 +1,5 @@
 import shading { vec2 }
-import ./rules/garden { run_weeks, shoot_near }
+import ./rules/garden { limb_of, run_weeks, shoot_near }
 import ./rules/gardener
 import ./rules/pattern { Pattern }
 import ./rules/wire { shoot_base, tied_down }
@@ -21,6 +21,37 @@ test "the nearest joint is picked, but not from afar, and never the one in the g
   expect joint_at(limbs, vec2(0.04, 0.69), 0.06) == 8
   expect joint_at(limbs, vec2(0.07, 0.69), 0.06) is none
   expect joint_at(limbs, vec2(0, 0.04), 0.06) == 1
+}
+
+// Whether two joints run between the same places.
+fn is_on(limb: Limb, other: Limb) -> Bool {
+  (limb.from - other.from).length() + (limb.to - other.to).length() < 0.00001
+}
+
+test "of joints that lie exactly on each other, the one that carries least is picked" (
+  pattern: Pattern,
+  seed: u16,
+  years: u8,
+) {
+  set_time_limit(10m)
+  var garden = Garden(pattern, seed)
+  gardener.tend(edit garden, Int(years % 8) * 48)
+  run_weeks(edit garden, 20)
+
+  // A side shoot that's tied to its parent's wire runs along the wood that's there already.
+  grown = lay_out(garden.tree.trunk)
+  for limb in grown.filter(limb => limb.is_fork) {
+    garden.make(:tie(limb.wood.id, grown[limb.parent else continue].wood.tie else continue))
+  }
+
+  limbs = lay_out(garden.tree.trunk)
+  for limb in limbs[1..].filter(one => limbs.count(other => is_on(one, other)) > 1) {
+    for tool in Tool.all {
+      id = tool.target(limbs, limb.middle(), 0.1) else panic("no wood is there")
+      picked = limb_of(garden, id)
+      expect limbs[1..].all(other => not is_on(other, picked) or other.load >= picked.load)
+    }
+  }
 }
 
 test "dragging any joint of a soft shoot onto a wire ties the whole shoot to it" {
