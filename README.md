@@ -20,6 +20,12 @@ To run it:
     stet prove   # proves the claims
     stet test    # takes about ten minutes, since the page's tests draw in software
 
+## Choosing wood
+
+The pointer takes the nearest joint. But with the tool that the job needs, the middle of the ring, for 3 cm around, always takes the ringed wood, and so does the first arrow key. A tap there is never a second tap on other wood. Where wires fork or cross, the ringed shoot goes to the job's wire if it's held within 3 cm of that. So a job that's done at the ring is the move that J would make.
+
+Where two joints lie exactly on each other, the pointer takes the ringed one, or if neither is ringed, the one that carries less wood. The other can only be chosen by the keys. After a click has cut or notched, the mouse chooses nothing until it has moved off, even at a ring, so that a double click makes one move.
+
 ## Keeping the tree
 
 From the visitor's first move or planting, the browser keeps their garden, and keeps up with every move, week, Undo and Redo. The page then opens on it, in the week that it was left, with time stopped, the head gardener dismissed, and nothing to undo or redo. Someone who has only watched gets the opening tree, and watching it never replaces a kept garden.
@@ -65,7 +71,7 @@ Once every wire is filled, it builds spurs. Each May it notches up to four buds 
 
 ## The rules that it keeps
 
-The proofs are about the tree, and the moves that are made on it. Which wood the pointer or a key chooses, and what the picture and the line show, are only tested. The choice can be wrong where two joints overlap (see REVIEWS.md).
+The proofs are about the tree, and the moves that are made on it. What the picture and the line show is only tested, and so is which wood the pointer or a key chooses, except as it says below.
 
 These are proved of every cut, tie, untying and notch, and of every week:
 
@@ -93,6 +99,7 @@ These are proved of the page, by Stet's experimental model of one:
 - **The page's moves and weeks go by the rules above.** A move gives the tree that its preview gives, whether it's the visitor's or the head gardener's. A week loses no wood, moves none that's hardened, and wakes buds only by their signal.
 - **Lifting the pointer, or pressing X, makes no move but the one being previewed,** and makes it once at most.
 - **A click or a tap only cuts or notches wood that was already pointed at or tapped, and never unties.**
+- **At the middle of a ring for a cut or a notch, the job's tool finds the job's own joint,** however the wood lies. That the pointer and the first arrow key go by this, and the same rule for a tie, are only tested.
 - **A drag never cuts or notches,** and only offers untying for green, tied wood.
 - **With the knife in hand, the pointer and X never cut,** and without it they never notch.
 - **A drag or a notch that would make no move lists no bud as waking.**
@@ -106,7 +113,7 @@ Planting, Undo and Redo swap the whole garden for another, so the rules about ch
 
 Everything else is only tested: which wood a tie bends and how far it reaches, the score and the harvest, what Undo and Redo restore, when a garden is kept, and the advice.
 
-Of the advice, only the limit on how far it looks for a restless bud is proved. Tests follow it after random slips, at one job a week, two, or all at once. They make each job's move as J does, and not by pointing at the ring. Each year that the line calls due is checked against what then happens. Since a notch ends most waits early, some trees are also followed with the advice's notches left out. Their buds mostly wake by themselves in the very year that was given, and one that only a stray keeps asleep in that year isn't given up on.
+Of the advice, only the limit on how far it looks for a restless bud is proved. Tests follow it after random slips, at one job a week, two, or all at once. They make each job's move as J does, and another checks that the ring gives the same move at every job for twenty years. Each year that the line calls due is checked against what then happens. Since a notch ends most waits early, some trees are also followed with the advice's notches left out. Their buds mostly wake by themselves in the very year that was given, and one that only a stray keeps asleep in that year isn't given up on.
 
 The page's tests open it with a GPU, read its text, and look in the picture for the wall, wires, wood, leaves, blossom, pears, notches, fruit buds, prunings, signal and preview, including an untied shoot's. No test looks for the bees, the butterflies or the falling snow.
 

@@ -301,13 +301,13 @@ fn expect_same_move_at_ring(garden: Garden, job: Job) {
   limbs = lay_out(garden.tree.trunk)
   for miss in near_misses {
     for tool in Tool.all {
-      id = tool.target(limbs, job.at + miss, reach) else panic("no wood is there")
+      id = tool.target(limbs, job, job.at + miss, reach) else panic("no wood is there")
       match (job.move, tool) {
         (:cut(_), :secateurs) | (:notch(_), :knife) => expect tool.move_at(id) == job.move
         (:tie(_, wire), _) => {
           // This is where the ring's spark goes, which may be a fork or a crossing.
           goal = wire.point(min(max(wire.progress(job.at), 0) + 0.4, wire.length()))
-          expect aiming.of_drag(garden, limbs, id, goal + miss)?.move == some(job.move)
+          expect aiming.of_drag(garden, limbs, id, goal + miss, job: job)?.move == some(job.move)
         }
         else => {}
       }

@@ -1,8 +1,9 @@
 // What the gardener's hand is about to do, and what would come of it.
 import shading { Vec2 }
 import ./rules/garden { Garden }
+import ./rules/gardener { Job }
 import ./rules/geometry { joint_length }
-import ./rules/limbs { Limb, Refusal, can_reach, first_to_untie, lay_out, shoot_of }
+import ./rules/limbs { Limb, Refusal, can_reach, find, first_to_untie, lay_out, shoot_of }
 import ./rules/preview
 import ./rules/tree { Move }
 import ./rules/wire { Wire }
@@ -48,17 +49,34 @@ pub spec fn is_faithful(aim: Aim, garden: Garden, limbs: [Limb]) -> Bool {
     and identical(aim.after, lay_out(outcome.tree.trunk))
 }
 
-// The joint nearest to a place, if any is within `reach`. The one in the ground can't be taken.
-pub fn joint_at(limbs: [Limb], at: Vec2, reach: F32) -> Id? {
-  nearest = try limbs[1..].min_by(limb => limb.distance(at))
-  if nearest.distance(at) < reach { nearest.wood.id } else { none }
+// The middle of the ring is the inner half of it. That's wider than a phone's pixel, and leaves
+// the next joint along to be chosen as usual.
+const ring_middle: F32 = 0.03
+
+// Wood that's no farther apart than this differs only by rounding.
+const hair: F32 = 0.0001
+
+// The nearest joint, if any is within `reach`. Of several that lie exactly on each other there,
+// it's the ringed one, or else the one that carries least.
+fn nearest_of(limbs: [Limb], at: Vec2, reach: F32, ringed: Id?) -> Limb? {
+  nearest = try limbs.min_by(limb => limb.distance(at))
+  if nearest.distance(at) >= reach { return none }
+  place = nearest.nearest(at)
+  limbs
+    .filter(limb => (limb.wood.heading - nearest.wood.heading) % 180 == 0)
+    .filter(limb => limb.distance(place) < hair)
+    .min_by(limb => (limb.wood.id != ringed, limb.load))
+}
+
+// The joint in the ground can't be taken.
+fn joint_at(limbs: [Limb], at: Vec2, reach: F32, ringed: Id? = none) -> Id? {
+  nearest_of(limbs[1..], at, reach, ringed)?.wood.id
 }
 
 // A bud is at the end of its joint, so the start of the next hardened joint counts for it too. The
 // one in the ground has a bud like any other.
-pub fn bud_at(limbs: [Limb], at: Vec2, reach: F32) -> Id? {
-  nearest = try limbs.min_by(limb => limb.distance(at))
-  if nearest.distance(at) >= reach { return none }
+fn bud_at(limbs: [Limb], at: Vec2, reach: F32, ringed: Id? = none) -> Id? {
+  nearest = try nearest_of(limbs, at, reach, ringed)
   is_at_start = (at - nearest.from).dot(nearest.to - nearest.from) < joint_length * joint_length / 3
   if is_at_start and nearest.wood.is_hard and nearest.parent is some(below) {
     limbs[below].wood.id
@@ -67,8 +85,34 @@ pub fn bud_at(limbs: [Limb], at: Vec2, reach: F32) -> Id? {
   }
 }
 
-pub fn Tool.target(self, limbs: [Limb], at: Vec2, reach: F32) -> Id? {
-  if self is :knife { bud_at(limbs, at, reach) } else { joint_at(limbs, at, reach) }
+// The joint that a job's ring is on, if this tool can do the job. Either can drag a shoot.
+fn Tool.ringed(self, limbs: [Limb], job: Job) -> Id? {
+  match job.move {
+    :cut(id) if self is :secateurs => id
+    :notch(id) if self is :knife => id
+    :tie(id, _) =>
+      shoot_of(limbs, try find(limbs, id)).min_by(limb => limb.distance(job.at))?.wood.id
+    else => none
+  }
+}
+
+pub fn is_at_ring(job: Job?, at: Vec2) -> Bool {
+  job is some(next) and (at - next.at).length() < ring_middle
+}
+
+// The joint that this tool takes at a place, while `job` is the one that's pointed out.
+pub fn Tool.target(self, limbs: [Limb], job: Job?, at: Vec2, reach: F32) -> Id? {
+  // However the wood lies, a job's own tool does just that job at the middle of its ring.
+  claim if is_at_ring(job, at) {
+    match (job?.move, self) {
+      (some(:cut(id)), :secateurs) | (some(:notch(id)), :knife) => result == id
+      else => true
+    }
+  }
+
+  ringed = if job is some(next) { @ringed(limbs, next) } else { none }
+  if ringed is not none and is_at_ring(job, at) { return ringed }
+  if self is :knife { bud_at(limbs, at, reach, ringed) } else { joint_at(limbs, at, reach, ringed) }
 }
 
 pub fn of_move(garden: Garden, limbs: [Limb], move: Move) -> Aim? {
@@ -104,7 +148,7 @@ pub fn of_move(garden: Garden, limbs: [Limb], move: Move) -> Aim? {
 const snap: F32 = 0.16
 
 // The aim of a hand that has taken hold of the joint `id`, and has moved to `at`.
-pub fn of_drag(garden: Garden, limbs: [Limb], id: Id, at: Vec2) -> Aim? {
+pub fn of_drag(garden: Garden, limbs: [Limb], id: Id, at: Vec2, job: Job? = none) -> Aim? {
   claim if result is some(aim) { is_faithful(aim, garden, limbs) }
   claim result?.move is not some(:cut(_) | :notch(_))
 
@@ -120,7 +164,15 @@ pub fn of_drag(garden: Garden, limbs: [Limb], id: Id, at: Vec2) -> Aim? {
 
   shoot = shoot_of(limbs, place)
   reachable = garden.wires.filter(wire => can_reach(shoot, wire))
-  if reachable.min_by(wire => wire.distance(at)) is some(wire) and wire.distance(at) < snap {
+
+  // Where wires fork or cross, the ringed shoot goes to the one that its job is for.
+  best = reachable.min_by(wire => {
+    is_on_advised =
+      job?.move == some(:tie(shoot[0].wood.id, wire)) and wire.distance(at) < ring_middle
+    (not is_on_advised, wire.distance(at))
+  })
+
+  if best is some(wire) and wire.distance(at) < snap {
     return Aim { ..try of_move(garden, limbs, :tie(shoot[0].wood.id, wire)), reachable }
   }
 

@@ -47,7 +47,7 @@ test "of joints that lie exactly on each other, the one that carries least is pi
   limbs = lay_out(garden.tree.trunk)
   for limb in limbs[1..].filter(one => limbs.count(other => is_on(one, other)) > 1) {
     for tool in Tool.all {
-      id = tool.target(limbs, limb.middle(), 0.1) else panic("no wood is there")
+      id = tool.target(limbs, none, limb.middle(), 0.1) else panic("no wood is there")
       picked = limb_of(garden, id)
       expect limbs[1..].all(other => not is_on(other, picked) or other.load >= picked.load)
     }

@@ -46,7 +46,7 @@ pub live is_touching = @tapped is not none and @dragged_to is none
 pub live is_keyed = @keyed is not none and @grip is none
 
 fn joint_under(pixel: Vec2?) -> Id? {
-  @tool.target(play.limbs, @framing.place_under(try pixel), @reach * @framing.scale())
+  @tool.target(play.limbs, play.job, @framing.place_under(try pixel), @reach * @framing.scale())
 }
 
 fn current_aim() -> Aim? {
@@ -61,7 +61,7 @@ fn current_aim() -> Aim? {
 
   id = try @chosen
   if @dragged_to is some(pixel) {
-    return aiming.of_drag(plot.garden, play.limbs, id, @framing.place_under(pixel))
+    return aiming.of_drag(plot.garden, play.limbs, id, @framing.place_under(pixel), job: play.job)
   }
 
   aiming.of_move(plot.garden, play.limbs, @tool.move_at(id))
@@ -97,8 +97,10 @@ pub fn press(event: PointerEvent) {
 }
 
 // A finger is wider than a joint, so a second tap only has to land near the one that's previewed.
+// But the middle of the ring always chooses afresh.
 fn tapped_again(pixel: Vec2) -> Id? {
   id = try @tapped
+  if aiming.is_at_ring(play.job, @framing.place_under(pixel)) { return none }
   limb = try play.limbs.first_where(limb => limb.wood.id == id)
   if limb.distance(@framing.place_under(pixel)) < second_tap_reach * @framing.scale() {
     id
@@ -205,7 +207,8 @@ pub fn step(way: Step) {
     offered = shown.move else @tool.move_at(play.limbs[shown.place].wood.id)
     @keyed = cursor.step(play.limbs, plot.garden.wires, offered, shown.place, way, @tool)
   } else {
-    @keyed = @tool.move_at(@tool.target(play.limbs, play.job?.at else Vec2.zero(), 1) else return)
+    first = @tool.target(play.limbs, play.job, play.job?.at else Vec2.zero(), 1) else return
+    @keyed = @tool.move_at(first)
   }
 
   (@pointer, @tapped) = (none, none)

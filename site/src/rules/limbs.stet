@@ -127,8 +127,9 @@ pub fn Limb.is_tied_to(self, wire: Wire) -> Bool { @wood.tie?.id == wire.id }
 
 pub fn Limb.middle(self) -> Vec2 { @from.mix(@to, 0.5) }
 
-pub fn Limb.distance(self, at: Vec2) -> F32 {
+pub fn Limb.nearest(self, at: Vec2) -> Vec2 {
   span = @to - @from
-  along = ((at - @from).dot(span) / span.length_squared()).clamp(0, 1)
-  (at - @from.mix(@to, along)).length()
+  @from.mix(@to, ((at - @from).dot(span) / span.length_squared()).clamp(0, 1))
 }
+
+pub fn Limb.distance(self, at: Vec2) -> F32 { (at - @nearest(at)).length() }
