@@ -1,6 +1,5 @@
 // The page: it moves the garden on, and draws it on each frame.
 import browser
-import gpu
 import graphics
 import shading { vec2 }
 import extra/undo { History }
@@ -12,6 +11,7 @@ import ./hand
 import ./hint { Hint }
 import ./keeping
 import ./panels { Almanac, SapLedger }
+import ./picture
 import ./play
 import ./plot
 import ./rules/garden { Garden }
@@ -30,10 +30,12 @@ claim never uses History.undo except [plot.undo]
 claim never uses History.redo except [plot.redo]
 claim never uses plot.make except [play.make]
 claim never uses play.make except [hand.lift, hand.confirm, commands.do_job]
+claim never uses commands.do_job except [commands.obey]
 claim never uses plot.tend except [play.let_gardener_do]
 claim never uses play.let_gardener_do except [play.pass_time]
 claim never uses plot.pass_week except [play.end_week]
 claim never uses play.end_week except [play.pass_time]
+claim never uses play.pass_time except [advance]
 
 // Only a button or a key swaps the garden, and `obey` says which.
 claim never uses plot.plant except [commands.obey]
@@ -53,7 +55,6 @@ claim before plot.undo() { hand.let_go called }
 claim before plot.redo() { hand.let_go called }
 
 var screen: HTMLCanvasElement? = none
-var has_gpu: Bool? = none
 
 // The visitor's own aim comes first, and otherwise the head gardener's is shown.
 live aim = if hand.aim is none and play.is_tended and play.job is some(job) {
@@ -64,21 +65,8 @@ live aim = if hand.aim is none and play.is_tended and play.job is some(job) {
 
 live advice = if @aim is none { play.job } else { none }
 
-// A browser may take its GPU away, as after a long sleep, and then have none for a while.
-task find_gpu {
-  loop {
-    @has_gpu = await gpu.start()
-    if @has_gpu == true {
-      await gpu.lost()
-      @has_gpu = none
-    }
-
-    await sleep(2s)
-  }
-}
-
 task animate {
-  run while @has_gpu == true and @screen is some(canvas)
+  run while picture.is_shown and @screen is some(canvas)
 
   var last_frame = await Window.next_frame()
   var stage = Stage(play.limbs, play.week())
@@ -136,7 +124,7 @@ view Page() {
     <Almanac/>
     <SapLedger/>
     <div class="bench"><Hint/><Toolbar/></div>
-    if @has_gpu == false {
+    if picture.has_gpu == false {
       <p class="panel no-gpu">"This garden needs a browser with WebGPU."</p>
     }
     <Help/>

@@ -3,6 +3,7 @@ import widgets/dialog { Dialog }
 import widgets/shortcuts { Command, Listener }
 import ./cursor { Step }
 import ./hand
+import ./picture
 import ./play { Pace }
 import ./plot
 import ./rules/pattern { Pattern }
@@ -60,6 +61,9 @@ pub fn obey(order: Order) {
   // Any order that isn't a swap or a move leaves the garden just as it was.
   claim order is :plant(_) | :undo | :redo | :confirm | :do_job
     or identical(plot.garden, old plot.garden)
+
+  // So does every order, while the garden can't be drawn.
+  claim old picture.is_shown or identical(plot.garden, old plot.garden)
 
   match order {
     :step(way) => hand.step(way)

@@ -5,6 +5,7 @@ import shading { Vec2, vec2 }
 import extra/gestures
 import ./aim as aiming { Aim, Tool }
 import ./cursor { Step }
+import ./picture
 import ./play
 import ./plot
 import ./rules/tree { Move }
@@ -135,6 +136,9 @@ pub fn lift(event: PointerEvent) {
   claim before play.make(move) { identical(shown, some(move)) }
   claim play.make.calls.size <= 1
 
+  // No move is made while the garden can't be drawn.
+  claim old picture.is_shown or play.make never called
+
   // The knife never cuts, and the secateurs never notch.
   spec tool_held = old @tool
   claim before play.make(move) { fits(tool_held, move) }
@@ -227,6 +231,7 @@ pub fn confirm() {
   spec shown = old @aim?.move
   claim before play.make(made) { identical(shown, some(made)) }
   claim play.make.calls.size <= 1
+  claim old picture.is_shown or play.make never called
 
   spec tool_held = old @tool
   claim before play.make(made) { fits(tool_held, made) }
