@@ -14,6 +14,8 @@ The page opens on a ladder that the head gardener has tended for five years. Wat
 
 The view draws back to show any wood that outgrows the wires.
 
+While the GPU is missing or lost, time stands still, any preview or drag ends, and no click, tap, key or button works but Help. When the picture comes back, play goes on as it was.
+
 To run it:
 
     stet run     # serves it at http://127.0.0.1:8080
@@ -104,6 +106,7 @@ These are proved of the page, by Stet's experimental model of one:
 - **With the knife in hand, the pointer and X never cut,** and without it they never notch.
 - **A drag or a notch that would make no move lists no bud as waking.**
 - **No button's or key's command changes the garden, unless it's for a move, a planting, Undo or Redo.** Nothing plants, undoes or redoes but the command for just that.
+- **No click, tap, key or button changes the garden while the GPU is missing or lost.** That the page notices the loss, and that time then stands still, are only tested.
 - **The clock makes no move once the head gardener is dismissed.**
 - **Praise only comes from a move or from the clock.** That it's for filling the last wire, and never follows Undo or Redo, is only tested.
 
@@ -125,6 +128,6 @@ It's all in site/src.
 
 - **rules/** has no drawing. Start with joint.stet, which has the signal, and laws.stet, which says what any change must keep. garden.stet passes the weeks, and kept.stet writes a garden as text and reads it back. front.stet finds how far each wire is filled, gardener.stet chooses the routine jobs, repair.stet takes over where those can't go on, and spurs.stet once the wires are filled. old_ladder.json is a garden that an earlier version kept, for the tests.
 - **scene/** draws. pose.stet follows the rules' whole joints smoothly, and there are no images, since each shape is cut out of a quad by its shader.
-- **The rest** is the page: plot.stet has the garden and its history, keeping.stet the browser's storage, play.stet the clock, commands.stet the buttons and keys, hand.stet and aim.stet the pointer, cursor.stet the arrow keys, and words.stet the hints.
+- **The rest** is the page: plot.stet has the garden and its history, keeping.stet the browser's storage, picture.stet the GPU's comings and goings, play.stet the clock, commands.stet the buttons and keys, hand.stet and aim.stet the pointer, cursor.stet the arrow keys, and words.stet the hints.
 
 The page uses Stet's look, icons, dialog, tooltips, toasts and shortcuts, with extra/undo and extra/gestures. It leaves extra/zoomable, which moves an element, since here the GPU has to redraw the garden at each zoom. It uses `Storage` and not `storage.slot`, since a slot follows the other tabs. saved/ records the kept garden's layout, so run `stet accept` after changing that.

@@ -11,7 +11,7 @@ import ./hand
 import ./hint { Hint }
 import ./keeping
 import ./panels { Almanac, SapLedger }
-import ./picture
+import ./picture { Display, WebGpu }
 import ./play
 import ./plot
 import ./rules/garden { Garden }
@@ -54,6 +54,8 @@ claim before plot.plant(_) { hand.let_go called }
 claim before plot.undo() { hand.let_go called }
 claim before plot.redo() { hand.let_go called }
 
+with Display = WebGpu {}
+
 var screen: HTMLCanvasElement? = none
 
 // The visitor's own aim comes first, and otherwise the head gardener's is shown.
@@ -68,11 +70,12 @@ live advice = if @aim is none { play.job } else { none }
 task animate {
   run while picture.is_shown and @screen is some(canvas)
 
-  var last_frame = await Window.next_frame()
+  :at(first_frame) = await Display.next_frame() else return
+  var last_frame = first_frame
   var stage = Stage(play.limbs, play.week())
   var swaps_seen = play.swaps
   loop {
-    now = await Window.next_frame()
+    :at(now) = await Display.next_frame() else return
     if replace(edit swaps_seen, play.swaps) != play.swaps { stage.swap(play.limbs, play.week()) }
 
     // A hidden tab gets no frames, so the gap is limited.

@@ -65,6 +65,7 @@ pub fn obey(order: Order) {
   // So does every order, while the garden can't be drawn.
   claim old picture.is_shown or identical(plot.garden, old plot.garden)
 
+  if not picture.is_shown and order is not :help { return }
   match order {
     :step(way) => hand.step(way)
     :confirm => hand.confirm()

@@ -1,8 +1,9 @@
-// These tabs have no GPU, so they get no frames, and time stays stopped whatever is pressed.
+// These tabs get no frames, so time stays stopped whatever is pressed.
 import test_tabs { BrowserTab, open_tab, role }
-import ./helpers { figures, kept_text }
+import ./helpers { StillDisplay, figures, kept_text }
+import ./picture { Display }
 
-with test_tabs
+with test_tabs, Display = StillDisplay {}
 
 test "showing and hiding the signal leaves the garden as it was" {
   tab = open_tab("/")

@@ -42,9 +42,15 @@ live hovered = joint_under(@pointer)
 live dragged_to = if @grip?.is_drag == true { @grip?.at } else { none }
 live chosen = @grip?.id else @tapped else @hovered
 
-pub live aim = current_aim()
+pub live aim = if picture.is_shown { current_aim() } else { none }
 pub live is_touching = @tapped is not none and @dragged_to is none
 pub live is_keyed = @keyed is not none and @grip is none
+
+task let_go_without_picture {
+  run while not picture.is_shown
+
+  let_go()
+}
 
 fn joint_under(pixel: Vec2?) -> Id? {
   @tool.target(play.limbs, play.job, @framing.place_under(try pixel), @reach * @framing.scale())
@@ -88,7 +94,7 @@ pub fn press(event: PointerEvent) {
   claim @pointer is none or identical(@pointer, old @pointer)
   claim @tapped is none or @tapped == old @tapped
 
-  if event.button != 0 { return }
+  if event.button != 0 or not picture.is_shown { return }
   @fingers.press(event)
   if @fingers.count() > 1 { return let_go() }
   @reach = if event.touch { finger_reach } else { mouse_reach }

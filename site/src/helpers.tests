@@ -1,6 +1,7 @@
 // Steps for the page's tests. The GPU here is drawn in software, so it's only on for a look.
 import shading { Vec2, vec2 }
 import test_tabs { BrowserTab, TestColor, css, open_blank_tab, wait }
+import ./picture { Display }
 import ./rules/garden { Garden }
 import ./rules/gardener
 import ./rules/kept as keeper
@@ -23,6 +24,17 @@ pub fn open_garden(by_touch: Bool = false, kept: Str? = none) -> BrowserTab {
   tab.visit("/")
   tab.set_gpu_drawing(false)
   tab
+}
+
+// A display that's always there but gives no frames, so nothing is drawn and time stays stopped.
+pub data StillDisplay {}
+
+pub StillDisplay is Display {
+  fn find(self) -> Display.find { :found }
+
+  fn next_frame(self) -> Display.next_frame { :timed_out }
+
+  fn wait_for_loss(self) -> Display.wait_for_loss { :timed_out }
 }
 
 // A ladder in July of its year 15, with every wire filled and 146 spurs.

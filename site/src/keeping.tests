@@ -1,6 +1,9 @@
 import shading { vec2 }
 import test_tabs { BrowserTab, becomes_true, css, open_blank_tab, open_tab, wait }
-import ./helpers { click_at, figures, kept_garden, kept_text, open_garden, point, text }
+import ./helpers {
+  StillDisplay, click_at, figures, kept_garden, kept_text, open_garden, point, text,
+}
+import ./picture { Display }
 import ./plot
 import ./rules/kept { coil }
 
@@ -65,7 +68,8 @@ test "the head gardener's jobs are kept too, and finishing a reopened tree is pr
   expect not tab.is_visible("Every wire is filled, in year 6.")
 }
 
-test "a move, a planting or a call for the head gardener is going on" {
+test "a move, a planting or a call for the head gardener is going on"
+    with Display = StillDisplay {} {
   tab = open_tab("/")
   tab.click("Fan")
   tab.reload()

@@ -59,4 +59,13 @@ test "losing the GPU ends a preview or a press, and play goes on once the pictur
   expect not text(tab, ".score").starts_with("Ladder 100%")
   tab.click("Undo")
   expect kept_garden(tab) == ladder
+
+  // Nor do the keys leave anything to happen when it's back.
+  tab.press("up")
+  tab.lose_gpu(missing_for: 1s)
+  for key in ["x", "ctrl+shift+z", "g", "p", "up"] { tab.press(key) }
+  expect tab.is_disabled("Redo") and tab.is_disabled("Play") and tab.is_enabled("Help")
+  wait(5s)
+  tab.press("x")
+  expect kept_garden(tab) == ladder and tab.is_enabled("Redo")
 }

@@ -1,6 +1,7 @@
 import shading { vec2 }
 import test_tabs { css, open_tab, wait }
-import ./helpers { click_at, figures, kept_text, open_garden, point, text }
+import ./helpers { StillDisplay, click_at, figures, kept_text, open_garden, point, text }
+import ./picture { Display }
 import ./rules/kept
 
 with test_tabs
@@ -55,10 +56,11 @@ test "the key for Redo is in the help, and lets go of wood that's held" {
 type Step = plant(Pattern) | cut | undo | redo | reload
 type Steps = List<Step> where it.size <= 12
 
-// This tab has no GPU, so no time passes. Each garden is known by its figures and its kept text.
+// This tab gets no frames, so no time passes. Each garden is known by its figures and its kept
+// text.
 test "Undo and Redo go through the gardens that there have been, and the one on show is kept" (
   steps: Steps,
-) {
+) with Display = StillDisplay {} {
   set_time_limit(30m)
   tab = open_tab("/")
   var gardens: List<(Text, Text?)> = [(figures(tab), kept.write(showpiece()))]

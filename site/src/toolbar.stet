@@ -1,7 +1,8 @@
-// The buttons along the bottom of the window.
+// The buttons along the bottom of the window. Only Help works without the picture.
 import icons { Drawing, Icon }
 import ./commands { obey }
 import ./hand
+import ./picture
 import ./play { Pace }
 import ./plot
 import ./rules/pattern { Pattern }
@@ -11,7 +12,12 @@ pub view Toolbar() {
     <div class="panel tools" role="group" aria-label="Plant a new tree">
       <span class="wide-only">"Plant a"</span>
       for pattern in Pattern.all {
-        <button class="ghost" data-tip={pattern.about} on.click={obey(:plant(pattern))}>
+        <button
+          class="ghost"
+          data-tip={pattern.about}
+          disabled={not picture.is_shown}
+          on.click={obey(:plant(pattern))}
+        >
           <Sketch pattern={pattern}/>
           {pattern.title}
         </button>
@@ -25,7 +31,7 @@ pub view Toolbar() {
         class="ghost icon"
         aria-label="Undo"
         data-tip="Go back to before your last move"
-        disabled={not plot.can_undo}
+        disabled={not (picture.is_shown and plot.can_undo)}
         on.click={obey(:undo)}
       >
         <Icon name={icons.undo_2}/>
@@ -34,7 +40,7 @@ pub view Toolbar() {
         class="ghost icon"
         aria-label="Redo"
         data-tip="Redo what you undid"
-        disabled={not plot.can_redo}
+        disabled={not (picture.is_shown and plot.can_redo)}
         on.click={obey(:redo)}
       >
         <Icon name={icons.redo_2}/>
@@ -45,6 +51,7 @@ pub view Toolbar() {
         class="ghost"
         aria-pressed={hand.tool is :knife}
         data-tip="Notch buds instead of cutting"
+        disabled={not picture.is_shown}
         on.click={obey(:change_tool)}
       >
         <Icon name={icons.slice}/>
@@ -54,6 +61,7 @@ pub view Toolbar() {
         class="ghost"
         aria-pressed={play.shows_signal}
         data-tip="See what keeps the buds asleep"
+        disabled={not picture.is_shown}
         on.click={obey(:signal)}
       >
         <Icon name={icons.sparkles}/>
@@ -63,6 +71,7 @@ pub view Toolbar() {
         class="ghost"
         aria-pressed={play.is_tended}
         data-tip="Have the cutting and tying done for you"
+        disabled={not picture.is_shown}
         on.click={obey(:gardener)}
       >
         <Icon name={icons.scissors}/>
@@ -81,6 +90,7 @@ view PaceButton(pace: Pace, label: Str, icon: Drawing) {
     aria-label={label}
     data-tip={label}
     aria-pressed={play.pace.rate == pace.rate}
+    disabled={not picture.is_shown}
     on.click={obey(:pace(pace))}
   >
     <Icon name={icon}/>
