@@ -1,8 +1,10 @@
 import shading { Vec2, vec2 }
-import test_tabs { BoundingBox, BrowserTab, css, wait }
-import ./helpers { fifteen_years, is_bark, kept_garden, look, open_garden, text }
+import test_tabs { BoundingBox, BrowserTab, css, open_blank_tab, wait }
+import ./helpers { StillDisplay, fifteen_years, is_bark, kept_garden, look, open_garden, text }
+import ./picture { Display }
 import ./rules/gardener
 import ./rules/kept
+import ./rules/limbs { Limb, find, lay_out }
 import ./rules/pattern { Pattern }
 import ./scene/framing { Framing }
 
@@ -17,6 +19,12 @@ fn view_of(tab: BrowserTab) -> Framing {
 fn pixel_in(framing: Framing, at: Vec2) -> (F64, F64) {
   pixel = (at - framing.place_under(Vec2.zero())) * vec2(1, -1) / framing.scale()
   (F64(pixel.x), F64(pixel.y))
+}
+
+fn is_behind(panels: [BoundingBox], pixel: (F64, F64)) -> Bool {
+  panels.any(
+    box => box.x <= pixel.0 <= box.x + box.width and box.y <= pixel.1 <= box.y + box.height
+  )
 }
 
 fn tap_twice(tab: BrowserTab, pixel: (F64, F64)) {
@@ -87,4 +95,112 @@ test "two taps on the line, the date or the sap don't touch the trunk behind it"
   tab.finger_down(css("canvas"), 187.5, tab.bounding_box(css(".hint")).y - 5)
   tab.finger_up()
   expect text(tab, ".headline").starts_with("A cut here takes")
+}
+
+// These are on either side of each size at which the layout changes.
+fn phones() -> List<(Int, Int)> {
+  var sizes = List<(Int, Int)>()
+  for width in [320, 340, 360, 375, 399, 400, 430, 480] {
+    for height in [550, 620, 621, 667, 760, 761, 844, 932] { sizes.push((width, height)) }
+  }
+
+  for width in [568, 592, 640, 699, 700, 840, 841, 891, 956] {
+    for height in [320, 360, 390, 440, 520] { sizes.push((width, height)) }
+  }
+
+  sizes
+}
+
+test "on any phone, the panels leave the pattern clear, and the line and every button in reach"
+    with Display = StillDisplay {} {
+  set_time_limit(15m)
+  tab = open_blank_tab()
+  if each(true, false) { tab.add_touch_screen() }
+  tab.visit("/")
+
+  // The greeting has the longest headline and the longest detail of any line.
+  var views = List<Framing>()
+  for is_greeting in [true, false] {
+    expect text(tab, ".headline").starts_with("Train a pear tree") == is_greeting
+    for k, (width, height) in phones() {
+      tab.resize(width, height)
+      expect_patterns_clear(tab)
+      expect tab.count(css(".hint p, .toolbar button")) == 14
+      for box in tab.bounding_boxes(css(".panel, .hint p, .toolbar button")) {
+        expect box.x >= 0 and box.x + box.width <= F64(width)
+        expect box.y >= 0 and box.y + box.height <= F64(height)
+      }
+
+      // The tree doesn't move as the line changes, and an upright phone is 4.7 m across.
+      if is_greeting { views.push(view_of(tab)) } else { expect view_of(tab) == views[k] }
+      expect width > height or views[k].scale() * F32(width) < 4.701
+    }
+
+    for key in ["g", "up"] { tab.press(key) }
+  }
+}
+
+fn is_hidden(limb: Limb, framing: Framing, panels: [BoundingBox]) -> Bool {
+  List
+    .filled_by(21, k => limb.from.mix(limb.to, F32(k) / 20))
+    .all(at => is_behind(panels, pixel_in(framing, at)))
+}
+
+// Places on a panel that hides this pixel, and just outside each of its edges.
+fn places_around(panels: [BoundingBox], pixel: (F64, F64)) -> List<(F64, F64)> {
+  (x, y) = pixel
+  box = panels.first_where(panel => is_behind([panel], pixel)) else return []
+  [(x, y), (x, box.y - 2), (x, box.y + box.height + 2), (box.x - 2, y), (box.x + box.width + 2, y)]
+}
+
+test "no click or tap, on a panel or beside one, cuts or notches wood that's behind it" {
+  set_time_limit(1h)
+  ladder = fifteen_years()
+  limbs = lay_out(ladder.tree.trunk)
+  tab = open_garden(by_touch: true, kept: kept.write(ladder))
+  tab.press("z")
+  var tries = 0, moves = 0
+  for (width, height) in [(960, 600), (700, 560), (568, 320)] {
+    tab.resize(width, height)
+    wait(200ms)
+    framing = Framing { ..view_of(tab), zoom: 2 }
+    (panels, buttons) = (tab.bounding_boxes(css(".panel")), tab.bounding_boxes(css(".tools")))
+    hidden = limbs.filter(limb => is_hidden(limb, framing, panels))
+    for k in 0..hidden.size by 4 {
+      for (x, y) in places_around(panels, pixel_in(framing, hidden[k].middle())) {
+        if is_behind(buttons, (x, y)) or not (0 < x < F64(width) and 0 < y < F64(height)) {
+          continue
+        }
+
+        tries += 1
+        if tries % 3 == 0 { tab.press("n") }
+
+        // The line's size may go by what it says.
+        in_front = tab.bounding_boxes(css(".panel"))
+        if tries % 2 == 0 {
+          tap_twice(tab, (x, y))
+        } else {
+          tab.point_at(css("canvas"), x, y)
+          tab.pointer_down()
+          tab.pointer_up()
+        }
+
+        if tab.is_enabled("Undo") {
+          left = lay_out(kept_garden(tab).tree.trunk)
+          taken = limbs.first_where(limb => {
+            left[find(left, limb.wood.id) else return true].wood.is_notched != limb.wood.is_notched
+          })
+
+          expect not is_behind(in_front, (x, y))
+          expect taken is some(limb) and not is_hidden(limb, framing, in_front)
+          moves += 1
+          tab.press("ctrl+z")
+        }
+
+        tab.press("escape")
+      }
+    }
+  }
+
+  expect tries > 50 and moves > 5
 }
