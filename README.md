@@ -28,6 +28,12 @@ The pointer takes the nearest joint. But with the tool that the job needs, the m
 
 Where two joints lie exactly on each other, the pointer takes the ringed one, or if neither is ringed, the one that carries less wood. The other can only be chosen by the keys. After a click has cut or notched, the mouse chooses nothing until it has moved off, even at a ring, so that a double click makes one move.
 
+Nothing is chosen by a click or a tap on a panel, or by one beside it that reaches for wood behind it. Zoom in and drag the wall to bring such wood out. A pinch, a drag of the wall and the wheel still work over the date, the sap and the line.
+
+## On a phone
+
+From 320 by 550 upright, or 568 by 320 on its side, the panels leave the whole pattern clear when it's zoomed right out, from the ground to the top of its wires. The view moves up if it has to, and on a phone that's on its side it also draws back. The line keeps one size, so the tree stays still as its words change. A short phone has smaller panels, and the shortest leave out the title, the year's bar and the sap's total.
+
 ## Keeping the tree
 
 From the visitor's first move or planting, the browser keeps their garden, and keeps up with every move, week, Undo and Redo. The page then opens on it, in the week that it was left, with time stopped, the head gardener dismissed, and nothing to undo or redo. Someone who has only watched gets the opening tree, and watching it never replaces a kept garden.
@@ -101,6 +107,7 @@ These are proved of the page, by Stet's experimental model of one:
 - **The page's moves and weeks go by the rules above.** A move gives the tree that its preview gives, whether it's the visitor's or the head gardener's. A week loses no wood, moves none that's hardened, and wakes buds only by their signal.
 - **Lifting the pointer, or pressing X, makes no move but the one being previewed,** and makes it once at most.
 - **A click or a tap only cuts or notches wood that was already pointed at or tapped, and never unties.**
+- **A click or a tap only cuts or notches wood that's been found to be in sight** as the pointer lifts. Finding where the panels are, and what they hide, is only tested.
 - **At the middle of a ring for a cut or a notch, the job's tool finds the job's own joint,** however the wood lies. That the pointer and the first arrow key go by this, and the same rule for a tie, are only tested.
 - **A drag never cuts or notches,** and only offers untying for green, tied wood.
 - **With the knife in hand, the pointer and X never cut,** and without it they never notch.
@@ -128,6 +135,6 @@ It's all in site/src.
 
 - **rules/** has no drawing. Start with joint.stet, which has the signal, and laws.stet, which says what any change must keep. garden.stet passes the weeks, and kept.stet writes a garden as text and reads it back. front.stet finds how far each wire is filled, gardener.stet chooses the routine jobs, repair.stet takes over where those can't go on, and spurs.stet once the wires are filled. old_ladder.json is a garden that an earlier version kept, for the tests.
 - **scene/** draws. pose.stet follows the rules' whole joints smoothly, and there are no images, since each shape is cut out of a quad by its shader.
-- **The rest** is the page: plot.stet has the garden and its history, keeping.stet the browser's storage, picture.stet the GPU's comings and goings, play.stet the clock, commands.stet the buttons and keys, hand.stet and aim.stet the pointer, cursor.stet the arrow keys, and words.stet the hints.
+- **The rest** is the page: plot.stet has the garden and its history, keeping.stet the browser's storage, picture.stet the GPU's comings and goings, play.stet the clock, commands.stet the buttons and keys, hand.stet and aim.stet the pointer, cursor.stet the arrow keys, panels.stet what the panels hide, and words.stet the hints.
 
 The page uses Stet's look, icons, dialog, tooltips, toasts and shortcuts, with extra/undo and extra/gestures. It leaves extra/zoomable, which moves an element, since here the GPU has to redraw the garden at each zoom. It uses `Storage` and not `storage.slot`, since a slot follows the other tabs. saved/ records the kept garden's layout, so run `stet accept` after changing that.

@@ -25,7 +25,7 @@ canvas.notching { cursor: crosshair; }
 .panel :is(h1, h2, p, dl, dd) { margin: 0; }
 .panel :is(h1, h2) { font: 600 13px/1.35 var(--font-heading); color: var(--faint-ink); letter-spacing: 0; }
 
-/* The panels in the sky let the pointer through, since a shoot may grow up behind them. */
+/* These and the line let a pinch or the wheel through. hand.stet chooses no wood behind them. */
 .almanac, .sap { position: fixed; top: 12px; padding: 9px 14px; pointer-events: none; }
 .almanac { left: 12px; width: 272px; }
 .almanac .date { font: 600 21px/1.25 var(--font-heading); }
@@ -82,32 +82,58 @@ canvas.notching { cursor: crosshair; }
 .help p { color: inherit; }
 .toasts { --toasts-inset: 7.5rem 12px auto auto; }
 
-.no-gpu { position: fixed; inset: 40% 20% auto; padding: 24px; font-size: 16px; text-align: center; }
+.no-gpu { position: fixed; inset: 32% 20% auto; padding: 24px; font-size: 16px; text-align: center; }
 
-@media (max-width: 640px) and (height > 520px) {
-  .almanac, .sap { left: 8px; right: 8px; width: auto; }
-  .almanac { top: 8px; }
-  .sap { top: 112px; }
+/* The pattern is drawn within the clearing, which on a phone is what the panels leave. There the
+   line has room for the most that it says, so that the tree stays still as the words change. */
+.clearing { position: fixed; inset: 0; pointer-events: none; }
+
+@media (max-width: 640px) or (max-height: 520px) {
+  main {
+    position: fixed;
+    inset: 8px 8px 10px;
+    display: grid;
+    grid-template: "date" "sap" "clearing" 1fr "bench" / 100%;
+    gap: 8px;
+    background: none;
+  }
+  .almanac, .sap, .clearing, .bench { position: relative; inset: auto; }
+  .almanac { grid-area: date; width: auto; }
+  .sap { grid-area: sap; width: auto; }
+  .clearing { grid-area: clearing; }
+  .bench { grid-area: bench; }
+  .hint { display: grid; align-content: center; min-height: 108px; }
 }
 
-/* A phone on its side has little room, but the hint's second line has the reason for each job. */
-@media (max-height: 520px) {
-  .almanac h1, .year, .sap h2 { display: none; }
-  .almanac, .sap { top: 4px; max-width: calc(50% - 16px); padding: 3px 10px; }
+/* A short phone has little room, but the hint's second line has the reason for each job. */
+@media ((max-width: 640px) and (max-height: 760px)) or (max-height: 520px) {
+  main { inset: 4px 4px 3px; gap: 3px; }
+  .almanac, .sap { padding: 3px 10px; }
   .almanac .date { font-size: 15px; }
-  .spurs { top: 5px; right: 10px; }
+  .spurs { top: 4px; right: 10px; }
   .shares { height: 6px; margin: 3px 0; }
-  .bench { bottom: 3px; gap: 3px; }
-  .hint { width: auto; padding: 1px 12px; }
+  .bench, .toolbar { gap: 3px; }
+  .hint { min-height: 85px; padding: 1px 12px; }
   .hint .headline { font-size: 13px; }
   .hint .detail { font-size: 12px; }
   .tools { padding: 0; }
+  .toasts { --toasts-inset: 4px 4px auto auto; }
+}
+@media (min-width: 360px) and (max-width: 640px) and (max-height: 760px) {
+  .hint { min-height: 69px; }
+}
+@media ((max-width: 640px) and (max-height: 620px)) or (max-height: 520px) {
+  .almanac h1, .year, .sap h2 { display: none; }
 }
 
-/* A second row of buttons would push the hint up over the lowest wire. */
-@media (max-height: 520px) and (max-width: 840px) {
-  .tools > span, .sketch { display: none; }
-  .tools button:not(.icon) { padding-inline: 6px; }
+/* A phone on its side has the date and the sap in its corners. */
+@media (max-height: 520px) {
+  main { grid-template: "date . sap" "clearing clearing clearing" 1fr "bench bench bench" / minmax(0, 272px) 1fr minmax(0, 300px); }
+  .almanac { align-self: start; }
+  .hint { width: min(100%, 680px); min-height: 52px; }
+}
+@media (max-height: 520px) and (min-width: 700px) {
+  .hint { min-height: 36px; }
 }
 
 /* These three give up their icons, so that Notch doesn't start another row. */
@@ -116,8 +142,12 @@ canvas.notching { cursor: crosshair; }
   .modes button:not(.icon) svg { display: none; }
   .tools.modes button:not(.icon) { padding-inline: 8px; }
 }
-@media (max-height: 520px) and (max-width: 840px) {
-  .tools.modes button:not(.icon) { padding-inline: 5px; }
+
+/* Each row of buttons on a short phone is taken from the tree. */
+@media ((max-width: 640px) and (max-height: 760px)) or ((max-width: 840px) and (max-height: 520px)) {
+  .tools > span, .sketch { display: none; }
+  .toolbar .tools button:not(.icon) { padding-inline: 5px; }
+  .modes button.icon { min-width: 0; width: 36px; }
 }
 
 /* The five buttons for time squeeze together, so that they don't start another row. */

@@ -117,15 +117,16 @@ view Page() {
       class.aiming={hand.aim is not none}
       class.notching={hand.tool is :knife}
       on.mount={@screen = element}
-      on.pointerdown={hand.press(event)}
-      on.pointermove={hand.move(event)}
-      on.pointerup={hand.lift(event)}
+      on.pointerdown={hand.press(event, panels.cover())}
+      on.pointermove={hand.move(event, panels.cover())}
+      on.pointerup={hand.lift(event, panels.cover())}
       on.pointerleave={hand.leave()}
       on.pointercancel={hand.cancel(event)}
       on.wheel.prevent={hand.wheel(event)}
     ></canvas>
     <Almanac/>
     <SapLedger/>
+    <div class="clearing"></div>
     <div class="bench"><Hint/><Toolbar/></div>
     if picture.has_gpu == false {
       <p class="panel no-gpu">"This garden needs a browser with WebGPU."</p>

@@ -504,7 +504,7 @@ test "a phone on its side says that a second tap will cut" {
   expect tab.is_visible("Tap it again to cut.")
 }
 
-test "every phone, either way up, shows why a job is wanted, and covers no wire or date" {
+test "every phone, either way up, shows why a job is wanted, and covers no date" {
   set_time_limit(15m)
   tab = open_garden()
   tab.click("Fan")
@@ -513,22 +513,18 @@ test "every phone, either way up, shows why a job is wanted, and covers no wire 
       tab.resize(width, height)
       expect tab.is_visible("With the tip gone, its signal stops, and the nearest buds wake.")
 
-      // That wire is 80 cm below the middle of a view that's at least 4.7 m by 3.7.
-      wire = F64(height) / 2 + 0.8 * min(F64(width) / 4.7, F64(height) / 3.7)
-      expect tab.bounding_box(css(".hint")).y > wire
-
       (date, sap) = (tab.bounding_box(css(".almanac")), tab.bounding_box(css(".sap")))
       expect date.x + date.width <= sap.x or date.y + date.height <= sap.y
     }
   }
 }
 
-// A finger's buttons are the larger. Each row of them is 44 pixels high, or 50 on an upright phone.
+// A finger's buttons are the larger. Each row of them is 44 pixels high, or 50 on a tall phone.
 test "the toolbar takes one row on a phone on its side, and no more than three on an upright one" {
   set_time_limit(15m)
   tab = open_garden(by_touch: true)
   for (width, height, tallest) in [
-    (592, 360, 44), (640, 360, 44), (844, 390, 44), (852, 393, 44), (896, 414, 44), (568, 320, 94),
+    (592, 360, 44), (640, 360, 44), (844, 390, 44), (852, 393, 44), (896, 414, 44), (568, 320, 44),
     (360, 512, 94), (320, 568, 162), (390, 844, 162), (480, 854, 106),
   ] {
     tab.resize(width, height)

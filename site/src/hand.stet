@@ -5,6 +5,7 @@ import shading { Vec2, vec2 }
 import extra/gestures
 import ./aim as aiming { Aim, Tool }
 import ./cursor { Step }
+import ./panels { Cover }
 import ./picture
 import ./play
 import ./plot
@@ -56,6 +57,13 @@ fn joint_under(pixel: Vec2?) -> Id? {
   @tool.target(play.limbs, play.job, @framing.place_under(try pixel), @reach * @framing.scale())
 }
 
+// Whether no panel is over the pointer, or over the part of a joint that it's reaching for.
+fn is_in_sight(id: Id, pixel: Vec2, cover: Cover) -> Bool {
+  limb = play.limbs.first_where(limb => limb.wood.id == id) else return false
+  reached = @framing.pixel_over(limb.nearest(@framing.place_under(pixel)))
+  not cover.hides(pixel) and not cover.hides(reached)
+}
+
 fn current_aim() -> Aim? {
   if @is_keyed {
     offered = try @keyed
@@ -80,7 +88,9 @@ pub fn pace() -> F32 {
 }
 
 pub fn fit_view(window: Vec2, seconds: F32) {
-  fitted = Framing { ..@framing, window }.making_room(play.limbs, seconds)
+  fitted = Framing { ..@framing, window, margins: panels.margins(window.y) }.making_room(
+    play.limbs, seconds,
+  )
   if fitted != @framing { @framing = fitted }
 }
 
@@ -89,7 +99,7 @@ fn pixel_of(event: PointerEvent) -> Vec2 { vec2(F32(event.x), F32(event.y)) }
 fn is_still_at_cut(pixel: Vec2) -> Bool { @cut_at is some(cut) and (pixel - cut).length() <= slack }
 
 // A second finger lets go of the wood, and begins a pinch.
-pub fn press(event: PointerEvent) {
+pub fn press(event: PointerEvent, cover: Cover) {
   // A press doesn't count as pointing or tapping, so it can't stand in for a preview.
   claim @pointer is none or identical(@pointer, old @pointer)
   claim @tapped is none or @tapped == old @tapped
@@ -100,7 +110,11 @@ pub fn press(event: PointerEvent) {
   @reach = if event.touch { finger_reach } else { mouse_reach }
   at = pixel_of(event)
   if is_still_at_cut(at) { return }
-  @grip = (tapped_again(at) else joint_under(at)).map(id => Grip { id, start: at, at })
+  @grip = if (tapped_again(at) else joint_under(at)) is some(id) and is_in_sight(id, at, cover) {
+    Grip { id, start: at, at }
+  } else {
+    none
+  }
 }
 
 // A finger is wider than a joint, so a second tap only has to land near the one that's previewed.
@@ -116,7 +130,7 @@ fn tapped_again(pixel: Vec2) -> Id? {
   }
 }
 
-pub fn move(event: PointerEvent) {
+pub fn move(event: PointerEvent, cover: Cover) {
   (motion, at) = (@fingers.move(event), pixel_of(event))
   if @grip is some(held) {
     @grip = Grip { ..held, at, is_drag: held.is_drag or (at - held.start).length() > slack }
@@ -124,7 +138,13 @@ pub fn move(event: PointerEvent) {
     pan(panning)
   } else if @fingers.count() == 0 and not is_still_at_cut(at) {
     forget_choice()
-    (@pointer, @cut_at) = (at, none)
+    is_hidden = if joint_under(at) is some(id) {
+      not is_in_sight(id, at, cover)
+    } else {
+      cover.hides(at)
+    }
+
+    (@pointer, @cut_at) = (if is_hidden { none } else { some(at) }, none)
   }
 }
 
@@ -136,7 +156,7 @@ fn pan(motion: gestures.Motion) {
   @pointer = none
 }
 
-pub fn lift(event: PointerEvent) {
+pub fn lift(event: PointerEvent, cover: Cover) {
   // The only move that the pointer makes is the one that was being previewed.
   spec shown = old @aim?.move
   claim before play.make(move) { identical(shown, some(move)) }
@@ -162,11 +182,19 @@ pub fn lift(event: PointerEvent) {
     if move is :cut(id) | :notch(id) { seen.0 == id or seen.1 == id }
   }
 
+  // Nor is it if a panel is in front of it.
+  claim before play.make(move) {
+    if move is :cut(id) | :notch(id) { last is_in_sight(id) returned true }
+  }
+
   (held, planned, pointed_at, tapped_before) = (@grip, @aim?.move, @hovered, @tapped)
   (is_refused, pointer_before) = (@aim?.intent is some(:refused(_)), @pointer)
   @fingers.lift(event)
   let_go()
-  id = held?.id else return
+  Grip { id, start, is_drag, .. } = held else return
+
+  // The view or the line may have changed since the press.
+  if not is_drag and not is_in_sight(id, start, cover) { return }
 
   // A bud that can't be notched stays chosen, so that the line goes on saying why.
   if is_refused and id == pointed_at and not event.touch {
@@ -228,7 +256,7 @@ pub fn step(way: Step) {
 // Zooms about the wood that's chosen, and brings it toward the middle of the window.
 pub fn zoom(factor: F32) {
   if @aim is some(shown) { @framing.middle = play.limbs[shown.place].middle() }
-  center = @framing.window / 2
+  center = @framing.center()
   @framing.follow(center, center, factor)
 }
 

@@ -1,6 +1,6 @@
 import shading { Vec2, vec2 }
 import test_tabs { BoundingBox, BrowserTab, css, open_blank_tab, wait }
-import ./helpers { StillDisplay, fifteen_years, is_bark, kept_garden, look, open_garden, text }
+import ./helpers { StillDisplay, fifteen_years, kept_garden, look, open_garden, text }
 import ./picture { Display }
 import ./rules/gardener
 import ./rules/kept
@@ -13,7 +13,11 @@ with test_tabs
 // The view when it's zoomed right out, on a tree that's within its wires.
 fn view_of(tab: BrowserTab) -> Framing {
   canvas = tab.bounding_box(css("canvas"))
-  Framing { window: vec2(F32(canvas.width), F32(canvas.height)) }
+  clearing = tab.bounding_box(css(".clearing"))
+  Framing {
+    window: vec2(F32(canvas.width), F32(canvas.height)),
+    margins: (F32(clearing.y), F32(canvas.height - clearing.y - clearing.height)),
+  }
 }
 
 fn pixel_in(framing: Framing, at: Vec2) -> (F64, F64) {
@@ -61,10 +65,13 @@ test "on a short phone, a new tree and its wires are clear, and two taps on the 
     }
   }
 
-  // The picture is where the pointer takes it to be.
+  // The ring is drawn where the pointer takes it to be.
+  tab.click("Ladder")
   look(tab)
-  (x, y) = pixel_in(view_of(tab), vec2(0, 0.2))
-  expect is_bark(tab.color_at(css("canvas"), x, y))
+  for side in [vec2(0.06, 0), vec2(-0.06, 0)] {
+    (x, y) = pixel_in(view_of(tab), vec2(0, 0.68) + side)
+    expect [-1.0, 0.0, 1.0].any(off => tab.color_at(css("canvas"), x + off, y).b > 200)
+  }
 }
 
 test "two taps on the line, the date or the sap don't touch the trunk behind it" {
@@ -100,7 +107,7 @@ test "two taps on the line, the date or the sap don't touch the trunk behind it"
 // These are on either side of each size at which the layout changes.
 fn phones() -> List<(Int, Int)> {
   var sizes = List<(Int, Int)>()
-  for width in [320, 340, 360, 375, 399, 400, 430, 480] {
+  for width in [320, 340, 359, 360, 375, 390, 430, 480] {
     for height in [550, 620, 621, 667, 760, 761, 844, 932] { sizes.push((width, height)) }
   }
 
@@ -177,7 +184,10 @@ test "no click or tap, on a panel or beside one, cuts or notches wood that's beh
 
         // The line's size may go by what it says.
         in_front = tab.bounding_boxes(css(".panel"))
-        if tries % 2 == 0 {
+
+        // A browser gives a button the taps that just miss it.
+        finger = BoundingBox { x: x - 20, y: y - 20, width: 40, height: 40 }
+        if tries % 2 == 0 and not buttons.any(box => box.overlaps(finger)) {
           tap_twice(tab, (x, y))
         } else {
           tab.point_at(css("canvas"), x, y)

@@ -8,22 +8,49 @@ const home = vec2(0, 1.2)
 const least_size = vec2(4.7, 3.7)
 const most_zoom: F32 = 4
 
-// `window` is its size in the page's pixels, and `middle` is the place at its center. `room` is
-// the size of what has to be in view when it's zoomed right out.
+// A phone's panels keep clear of these heights, which take in the ground and the highest wire.
+const lowest: F32 = -0.06
+const highest: F32 = 2.34
+
+// `window` is its size in the page's pixels, and the pattern keeps out of the `margins` at its top
+// and bottom. `middle` is the place at the view's center. `room` is the size of what has to be in
+// view when it's zoomed right out.
 pub data Framing {
   window: Vec2 = vec2(1280, 800),
+  margins: (F32, F32) = (0, 0),
   room: Vec2 = least_size,
   middle: Vec2 = home,
   zoom: F32 = 1,
 }
 
-// The size of one of the page's pixels, in meters.
+// The least scale at which the room fits in the window, and the pattern between the margins.
+fn Framing.fitted_scale(self) -> F32 {
+  between = @window.y - @margins.0 - @margins.1
+  fits_room = max(@room.x / max(@window.x, 1), @room.y / max(@window.y, 1))
+  max(fits_room, (highest - lowest) / max(between, 1))
+}
+
+// The window's middle pixel, moved up or down if that would put the pattern in a margin.
+pub fn Framing.center(self) -> Vec2 {
+  top = @margins.0 + (highest - home.y) / @fitted_scale()
+  bottom = @window.y - @margins.1 - (home.y - lowest) / @fitted_scale()
+  vec2(@window.x / 2, min(max(@window.y / 2, top), bottom))
+}
+
+// The size of one of the page's pixels, in meters. A wide window draws back until the room fits on
+// both sides of the center. In an upright one, that would only bring more wood in behind the date.
 pub fn Framing.scale(self) -> F32 {
-  max(@room.x / max(@window.x, 1), @room.y / max(@window.y, 1)) / @zoom
+  if @window.x <= @window.y { return @fitted_scale() / @zoom }
+  to_edge = min(@center().y, @window.y - @center().y)
+  max(@fitted_scale(), @room.y / max(2 * to_edge, 1)) / @zoom
 }
 
 pub fn Framing.place_under(self, pixel: Vec2) -> Vec2 {
-  @middle + (pixel - @window / 2) * vec2(1, -1) * @scale()
+  @middle + (pixel - @center()) * vec2(1, -1) * @scale()
+}
+
+pub fn Framing.pixel_over(self, place: Vec2) -> Vec2 {
+  @center() + (place - @middle) * vec2(1, -1) / @scale()
 }
 
 // Its height is negative, since the garden's y runs up.

@@ -43,3 +43,30 @@ test "a window of any shape shows all of the tree" (
   framing = Framing { window }.making_room(lay_out(garden.tree.trunk), 5)
   expect lay_out(garden.tree.trunk).all(limb => is_in_view(framing, limb.to))
 }
+
+test "the pattern keeps between any margins, and is no smaller in an upright window that has room" (
+  pattern: Pattern,
+  neglected: u8,
+  width: u8,
+  height: u8,
+  above: u8,
+  below: u8,
+) {
+  var garden = Garden(pattern, 0)
+  run_weeks(edit garden, Int(neglected) * 2)
+  limbs = lay_out(garden.tree.trunk)
+  window = vec2(F32(width), F32(height)) * 3 + vec2(300, 300)
+  (top, bottom) = (F32(above) * window.y / 700, F32(below) * window.y / 700)
+  plain = Framing { window }.making_room(limbs, 50)
+  framing = Framing { ..plain, margins: (top, bottom) }
+  for end in garden.wires.flat_map(wire => [wire.from, wire.to]) {
+    pixel = framing.pixel_over(end)
+    expect top < pixel.y < window.y - bottom and (framing.place_under(pixel) - end).length() < 0.001
+  }
+
+  if window.x > window.y {
+    expect limbs.all(limb => is_in_view(framing, limb.to))
+  } else if (window.y - top - bottom) * plain.scale() > 2.41 {
+    expect framing.scale() == plain.scale()
+  }
+}
