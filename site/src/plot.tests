@@ -1,6 +1,8 @@
 import shading { vec2 }
-import test_tabs { css, open_tab, wait }
-import ./helpers { StillDisplay, click_at, figures, kept_text, open_garden, point, text }
+import test_tabs { becomes_true, css, open_tab, wait }
+import ./helpers {
+  StillDisplay, click_at, fifteen_years, figures, kept_text, open_garden, point, text,
+}
 import ./picture { Display }
 import ./rules/kept
 
@@ -51,6 +53,42 @@ test "the key for Redo is in the help, and lets go of wood that's held" {
 
   tab.press("?")
   expect tab.screen().contains("Redo what you undid\nCtrl Shift Z")
+}
+
+// ## Planting over a tree
+
+const question = "Replace your tree?"
+
+test "planting asks before it replaces an old tree, but not a maiden, and Space never says yes" {
+  set_time_limit(1h)
+  ladder = kept.write(fifteen_years())
+  tab = open_garden(kept: ladder)
+  tab.click("Fan")
+  expect kept_text(tab) == ladder and tab.is_visible(question)
+  tab.press("escape")
+  expect kept_text(tab) == ladder and not tab.is_visible(question)
+  tab.double_click("Fan")
+  expect kept_text(tab) == ladder and tab.is_visible(question)
+
+  tab.click("Plant a fan")
+  expect figures(tab).starts_with("March, year 1 | Fan") and not tab.is_visible(question)
+  tab.click("Ladder")
+  expect figures(tab).starts_with("March, year 1 | Ladder") and not tab.is_visible(question)
+
+  for key in ["g", "h"] { tab.press(key) }
+  expect becomes_true(1m, () => text(tab, ".date") == "March, year 3")
+  (shown, grown) = (figures(tab), kept_text(tab))
+  for is_asking in [true, false, true] {
+    tab.press("space")
+    if is_asking { wait(3s) }
+    expect (figures(tab), kept_text(tab)) == (shown, grown)
+    expect tab.is_visible(question) == is_asking
+  }
+
+  // Time stood still while it asked, and now goes on as it did.
+  tab.press("enter")
+  wait(3s)
+  expect text(tab, ".date").ends_with("year 3") and figures(tab) != shown
 }
 
 type Step = plant(Pattern) | cut | undo | redo | reload
