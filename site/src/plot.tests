@@ -91,7 +91,8 @@ test "planting asks before it replaces an old tree, but not a maiden, and Space 
   expect text(tab, ".date").ends_with("year 3") and figures(tab) != shown
 }
 
-type Step = plant(Pattern) | cut | undo | redo | reload
+type Answer = yes | space | enter | escape
+type Step = plant(Pattern, Answer) | cut | undo | redo | reload
 type Steps = List<Step> where it.size <= 12
 
 // This tab gets no frames, so no time passes. Each garden is known by its figures and its kept
@@ -104,8 +105,21 @@ test "Undo and Redo go through the gardens that there have been, and the one on 
   var gardens: List<(Text, Text?)> = [(figures(tab), kept.write(showpiece()))]
   var at = 0, is_watching = true
   for step in steps {
+    var is_declined = false
     match step {
-      :plant(pattern) => tab.click(pattern.title)
+      :plant(pattern, answer) => {
+        tab.click(pattern.title)
+
+        // Only a yes replaces the visitor's own tree after its first year.
+        is_asked = not is_watching and not gardens[at].0.contains(", year 1 |")
+        expect tab.is_visible(question) == is_asked
+        if is_asked and answer is :yes {
+          tab.click("Plant a {pattern.name}")
+        } else if is_asked {
+          tab.press(answer.name)
+          is_declined = true
+        }
+      }
       :cut => {
         for key in ["up", "down"] { tab.press(key) }
 
@@ -122,8 +136,9 @@ test "Undo and Redo go through the gardens that there have been, and the one on 
       :undo => at = max(at - 1, 0)
       :redo => at = min(at + 1, gardens.size - 1)
       :reload => (gardens, at) = ([gardens[at]], 0)
+      :plant(_, _) if is_declined => expect not tab.is_visible(question)
       else => {
-        expect kept_text(tab) != gardens[at].1 or step is :plant(_)
+        expect kept_text(tab) != gardens[at].1 or step is :plant(_, _)
         (at, is_watching) = (at + 1, false)
         gardens.truncate(at)
         gardens.push((figures(tab), kept_text(tab)))
