@@ -43,6 +43,8 @@ From the visitor's first move or planting, the browser keeps their garden, and k
 - If the browser won't keep the garden, the page says so once, and play goes on. It tries again at each change, and until that works, a reload opens whatever was kept before.
 - Only the garden on show is kept, so one that's been undone is lost if the page is closed before Redo. A browser that's killed can lose its last minute.
 
+Planting asks first if it would replace the visitor's own tree in its year 2 or later. Time stands still while it asks, and Space, Enter or Escape keeps the tree, with its Undo and Redo. The opening tree is the visitor's own once they've made a move on it, or come back to it by Undo. A first-year tree, or an opening tree that's only been watched, is replaced at once.
+
 Undo goes back to just before the visitor's last move or planting, for the last 50 of them. Redo brings back the garden as it stood when Undo was pressed, until the next move or planting. Passing weeks and the head gardener's jobs don't end that. Both end any preview, stop time and dismiss the head gardener. Only planting, Undo, Redo and opening the page swap the garden for another, and none of them is praised for filling every wire.
 
 From the harvest until the snow, the basket holds that year's pears, however the week was come to. Those that were watched on the tree take three weeks to be picked.
@@ -114,6 +116,7 @@ These are proved of the page, by Stet's experimental model of one:
 - **A drag or a notch that would make no move lists no bud as waking.**
 - **No button's or key's command changes the garden, unless it's for a move, a planting, Undo or Redo.** Nothing plants, undoes or redoes but the command for just that.
 - **No click, tap, key or button changes the garden while the GPU is missing or lost.** That the page notices the loss, and that time then stands still, are only tested.
+- **Planting never replaces the visitor's own tree after its first year, but by the command for a yes,** and that plants just the pattern that was asked about. That only the question's own button gives that command, and that a tree becomes the visitor's own when it should, are only tested.
 - **The clock makes no move once the head gardener is dismissed.**
 - **Praise only comes from a move or from the clock.** That it's for filling the last wire, and never follows Undo or Redo, is only tested.
 

@@ -78,8 +78,9 @@ canvas.notching { cursor: crosshair; }
 .tools button[aria-pressed="true"] { color: white; background: #4d7330; }
 .sketch { width: 36px; height: 20px; stroke: #4d7330; stroke-width: 0.15; stroke-linecap: round; }
 
-.help { width: min(36rem, 100% - 2rem); color: var(--ink); background: var(--paper); }
-.help p { color: inherit; }
+.help { width: min(36rem, 100% - 2rem); }
+.help, .question { color: var(--ink); background: var(--paper); }
+:is(.help, .question) p { color: inherit; }
 .toasts { --toasts-inset: 7.5rem 12px auto auto; }
 
 .no-gpu { position: fixed; inset: 32% 20% auto; padding: 24px; font-size: 16px; text-align: center; }

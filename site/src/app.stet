@@ -6,7 +6,7 @@ import extra/undo { History }
 import widgets/toasts { ToastList }
 import widgets/tooltips { Tooltips }
 import ./aim as aiming
-import ./commands { Help }
+import ./commands { Help, Question }
 import ./hand
 import ./hint { Hint }
 import ./keeping
@@ -95,7 +95,7 @@ fn advance(edit stage: Stage, canvas: HTMLCanvasElement, seconds: F32) {
   graphics.resize_to_display(canvas)
   hand.fit_view(vec2(F32(canvas.client_width), F32(canvas.client_height)), seconds)
   pixel = hand.framing.camera().size.x / F32(max(canvas.width, 1))
-  weeks = if commands.shows_help { 0 } else { play.pass_time(seconds * hand.pace()) }
+  weeks = if commands.is_in_dialog { 0 } else { play.pass_time(seconds * hand.pace()) }
   dusk: F32 = if play.shows_signal { 1 } else if hand.aim is not none { 0.7 } else { 0 }
   stage.pass_time(play.week(), seconds, pixel, dusk)
 
@@ -131,6 +131,7 @@ view Page() {
     if picture.has_gpu == false {
       <p class="panel no-gpu">"This garden needs a browser with WebGPU."</p>
     }
+    <Question/>
     <Help/>
     <Tooltips/>
     <ToastList/>

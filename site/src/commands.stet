@@ -1,5 +1,5 @@
-// What the buttons and the keys do, and the dialog that lists the keys and explains the game.
-import widgets/dialog { Dialog }
+// What the buttons and the keys do, and the dialogs: the question before planting, and the help.
+import widgets/dialog { AlertDialog, Dialog }
 import widgets/shortcuts { Command, Listener }
 import ./cursor { Step }
 import ./hand
@@ -18,6 +18,8 @@ pub type Order =
   | pace(Pace)
   | do_job
   | plant(Pattern)
+  | agree
+  | decline
   | undo
   | redo
   | signal
@@ -25,8 +27,20 @@ pub type Order =
   | let_go
   | help
 
-pub var shows_help = false
+var shows_help = false
 var listener = Listener()
+
+// The pattern that will be planted over the visitor's tree, if they agree.
+var proposed: Pattern? = none
+
+// Time stands still behind either dialog.
+pub live is_in_dialog = @shows_help or @proposed is not none
+
+task withdraw_without_picture {
+  run while not picture.is_shown
+
+  @proposed = none
+}
 
 live commands: List<Command<Order>> = [
   Command { id: :step(:outward), label: "Choose wood nearer the tip", keys: "up" },
@@ -54,18 +68,27 @@ pub fn press(event: KeyEvent) { obey(@listener.press(event, @commands) else retu
 // Every button and key comes here.
 pub fn obey(order: Order) {
   // The garden is swapped only when the visitor asks for that.
-  claim before plot.plant(pattern) { order == :plant(pattern) }
+  spec asked = old @proposed
+  claim before plot.plant(pattern) {
+    order == :plant(pattern) or (order is :agree and asked == pattern)
+  }
+
   claim before plot.undo() { order is :undo }
   claim before plot.redo() { order is :redo }
 
+  // Their own tree is only planted over after its first year if they've said yes.
+  spec is_grown = old plot.is_own and old plot.garden.date.year > 1
+  claim before plot.plant(_) { order is :agree or not is_grown }
+
   // Any order that isn't a swap or a move leaves the garden just as it was.
-  claim order is :plant(_) | :undo | :redo | :confirm | :do_job
+  claim order is :plant(_) | :agree | :undo | :redo | :confirm | :do_job
     or identical(plot.garden, old plot.garden)
 
   // So does every order, while the garden can't be drawn.
   claim old picture.is_shown or identical(plot.garden, old plot.garden)
 
   if not picture.is_shown and order is not :help { return }
+  if @proposed is not none and order is not :agree | :decline { return }
   match order {
     :step(way) => hand.step(way)
     :confirm => hand.confirm()
@@ -75,7 +98,10 @@ pub fn obey(order: Order) {
     :pause => set_pace(if play.pace.rate == 0 { :steady } else { :paused })
     :pace(pace) => set_pace(pace)
     :do_job => do_job()
+    :plant(pattern) if plot.is_own and plot.garden.date.year >= 2 => propose(pattern)
     :plant(pattern) => plant(pattern)
+    :agree => plant(@proposed.take() else return)
+    :decline => @proposed = none
     :undo => undo()
     :redo => redo()
     :signal => play.toggle_signal()
@@ -83,6 +109,11 @@ pub fn obey(order: Order) {
     :let_go => hand.let_go()
     :help => @shows_help = true
   }
+}
+
+fn propose(pattern: Pattern) {
+  hand.let_go()
+  @proposed = pattern
 }
 
 fn plant(pattern: Pattern) {
@@ -115,6 +146,24 @@ fn do_job() {
   job = play.job else return
   hand.forget_choice()
   play.make(job.move)
+}
+
+// Keeping the tree has the focus, so that a stray key is a no.
+pub view Question() {
+  if @proposed is some(pattern) {
+    <AlertDialog class="question" aria-label="Replace your tree?" on.close={obey(:decline)}>
+      <h2>"Replace your tree?"</h2>
+      <p>
+        "Your {plot.garden.pattern.name} is in its year {plot.garden.date.year}. Undo can bring it back, but not once the page is closed or reloaded."
+      </p>
+      <footer>
+        <button class="danger" on.click={obey(:agree)}>
+          "Plant a {pattern.name}"
+        </button>
+        <button class="primary" autofocus on.click={obey(:decline)}>"Keep my tree"</button>
+      </footer>
+    </AlertDialog>
+  }
 }
 
 pub view Help() {

@@ -68,4 +68,10 @@ test "losing the GPU ends a preview or a press, and play goes on once the pictur
   wait(5s)
   tab.press("x")
   expect kept_garden(tab) == ladder and tab.is_enabled("Redo")
+
+  // The question before planting is withdrawn too.
+  tab.click("Fan")
+  expect tab.is_visible("Keep my tree")
+  tab.lose_gpu()
+  expect not tab.is_visible("Keep my tree") and kept_garden(tab) == ladder
 }

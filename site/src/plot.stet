@@ -12,7 +12,7 @@ import ./rules/tree { Move }
 pub var garden = opening_garden()
 
 // Until the visitor's first move or planting, they're only watching, and nothing is kept.
-var is_own = keeping.reopened is not none
+pub var is_own = keeping.reopened is not none
 
 var history = History<Garden>.new(max_steps: 50)
 

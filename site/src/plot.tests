@@ -1,5 +1,5 @@
 import shading { vec2 }
-import test_tabs { becomes_true, css, open_tab, wait }
+import test_tabs { BoundingBox, becomes_true, css, open_blank_tab, open_tab, wait }
 import ./helpers {
   StillDisplay, click_at, fifteen_years, figures, kept_text, open_garden, point, text,
 }
@@ -89,6 +89,28 @@ test "planting asks before it replaces an old tree, but not a maiden, and Space 
   tab.press("enter")
   wait(3s)
   expect text(tab, ".date").ends_with("year 3") and figures(tab) != shown
+}
+
+test "a double click isn't a yes, even where that button comes up under the pointer"
+    with Display = StillDisplay {} {
+  set_time_limit(5m)
+  tab = open_blank_tab()
+  tab.add_touch_screen()
+  tab.resize(320, 335)
+  tab.visit("/")
+  for key in ["up", "x"] { tab.press(key) }
+  (own, button) = (kept_text(tab), tab.bounding_box("Lattice"))
+  tab.double_click("Lattice")
+  expect kept_text(tab) == own
+
+  middle = BoundingBox {
+    x: button.x + button.width / 2,
+    y: button.y + button.height / 2,
+    width: 1,
+    height: 1,
+  }
+
+  expect tab.bounding_box("Plant a lattice").overlaps(middle)
 }
 
 type Answer = yes | space | enter | escape
