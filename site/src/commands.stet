@@ -157,9 +157,7 @@ pub view Question() {
         "Your {plot.garden.pattern.name} is in its year {plot.garden.date.year}. Undo can bring it back, but not once the page is closed or reloaded."
       </p>
       <footer>
-        <button class="danger" on.click={obey(:agree)}>
-          "Plant a {pattern.name}"
-        </button>
+        <button class="danger" on.click={obey(:agree)}>"Plant a {pattern.name}"</button>
         <button class="primary" autofocus on.click={obey(:decline)}>"Keep my tree"</button>
       </footer>
     </AlertDialog>

@@ -1,5 +1,5 @@
 // These tabs get no frames, so time stays stopped whatever is pressed.
-import test_tabs { BrowserTab, open_tab, role }
+import test_tabs { BrowserTab, css, open_tab, role }
 import ./helpers { StillDisplay, figures, kept_text }
 import ./picture { Display }
 
@@ -71,5 +71,25 @@ test "the help explains untying, notching and summer pruning, and what their sho
     "or cut again\nN",
   ] {
     expect tab.screen().contains(part)
+  }
+}
+
+fn is_in_help(tab: BrowserTab, target: Str) -> Bool {
+  (help, part) = (tab.bounding_box(css(".help")), tab.bounding_box(target))
+  0 <= help.y <= part.y and part.y + part.height <= help.y + help.height
+}
+
+test "the help opens at its title, by the button or the key, wherever it was last left" {
+  set_time_limit(5m)
+  tab = open_tab("/")
+  for (width, height) in [(1366, 768), (960, 600), (390, 844), (568, 320)] {
+    tab.resize(width, height)
+    for is_by_key in [false, true, false] {
+      if is_by_key { tab.press("?") } else { tab.click("Help") }
+      expect is_in_help(tab, css(".help h2")) and is_in_help(tab, css(".help h2 + p"))
+      tab.scroll_by(css(".help"), 0.0, 5000.0)
+      expect is_in_help(tab, "Back to the garden") and not is_in_help(tab, css(".help h2"))
+      if is_by_key { tab.press("escape") } else { tab.click("Back to the garden") }
+    }
   }
 }
