@@ -81,6 +81,7 @@ canvas.notching { cursor: crosshair; }
 .help { width: min(36rem, 100% - 2rem); }
 .help, .question { color: var(--ink); background: var(--paper); }
 :is(.help, .question) p { color: inherit; }
+.help h2 { outline: none; }
 .toasts { --toasts-inset: 7.5rem 12px auto auto; }
 
 .no-gpu { position: fixed; inset: 32% 20% auto; padding: 24px; font-size: 16px; text-align: center; }

@@ -167,7 +167,8 @@ pub view Question() {
 pub view Help() {
   if @shows_help {
     <Dialog class="help" aria-label="How to train a pear tree" on.close={@shows_help = false}>
-      <h2>"How to train a pear tree"</h2>
+      // Otherwise the focus would go to the button, and scroll the help to its end.
+      <h2 tabindex="-1" autofocus>"How to train a pear tree"</h2>
       <p>
         <b>"Tips keep buds asleep. "</b>
         "Each tip sends a signal down the wood, which fades as it goes. A bud wakes when it hears too little, and then sends a signal of its own."
