@@ -90,7 +90,7 @@ canvas.notching { cursor: crosshair; }
    line has room for the most that it says, so that the tree stays still as the words change. */
 .clearing { position: fixed; inset: 0; pointer-events: none; }
 
-@media (max-width: 640px) or (max-height: 520px) {
+@media (max-width: 640px) or (max-height: 520px) or ((max-width: 959px) and (pointer: coarse)) {
   main {
     position: fixed;
     inset: 8px 8px 10px;
@@ -128,10 +128,17 @@ canvas.notching { cursor: crosshair; }
   .almanac h1, .year, .sap h2 { display: none; }
 }
 
-/* A phone on its side has the date and the sap in its corners. */
-@media (max-height: 520px) {
-  main { grid-template: "date . sap" "clearing clearing clearing" 1fr "bench bench bench" / minmax(0, 272px) 1fr minmax(0, 300px); }
+/* A phone that's on its side, or unfolded, has the date and the sap in its corners. */
+@media (max-height: 520px) or ((640px < width < 960px) and (pointer: coarse)) {
+  main {
+    grid-template-areas: "date . sap" "clearing clearing clearing" "bench bench bench";
+    grid-template-rows: auto 1fr auto;
+    grid-template-columns: minmax(0, 272px) 1fr minmax(0, 300px);
+  }
   .almanac { align-self: start; }
+  .hint { min-height: 70px; }
+}
+@media (max-height: 520px) {
   .hint { width: min(100%, 680px); min-height: 52px; }
 }
 @media (max-height: 520px) and (min-width: 700px) {

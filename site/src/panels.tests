@@ -105,7 +105,7 @@ test "two taps on the line, the date or the sap don't touch the trunk behind it"
 }
 
 // These are on either side of each size at which the layout changes.
-fn phones() -> List<(Int, Int)> {
+fn phones(by_touch: Bool) -> List<(Int, Int)> {
   var sizes = List<(Int, Int)>()
   for width in [320, 340, 359, 360, 375, 390, 430, 480] {
     for height in [550, 620, 621, 667, 760, 761, 844, 932] { sizes.push((width, height)) }
@@ -115,6 +115,11 @@ fn phones() -> List<(Int, Int)> {
     for height in [320, 360, 390, 440, 520] { sizes.push((width, height)) }
   }
 
+  // A phone that unfolds is only told from a small window by its touch screen.
+  if by_touch {
+    sizes.extend([(641, 521), (720, 540), (841, 673), (673, 841), (959, 600)])
+  }
+
   sizes
 }
 
@@ -122,14 +127,15 @@ test "on any phone, the panels leave the pattern clear, and the line and every b
     with Display = StillDisplay {} {
   set_time_limit(15m)
   tab = open_blank_tab()
-  if each(true, false) { tab.add_touch_screen() }
+  by_touch = each(true, false)
+  if by_touch { tab.add_touch_screen() }
   tab.visit("/")
 
   // The greeting has the longest headline and the longest detail of any line.
   var views = List<Framing>()
   for is_greeting in [true, false] {
     expect text(tab, ".headline").starts_with("Train a pear tree") == is_greeting
-    for k, (width, height) in phones() {
+    for k, (width, height) in phones(by_touch) {
       tab.resize(width, height)
       expect_patterns_clear(tab)
       expect tab.count(css(".hint p, .toolbar button")) == 14
