@@ -20,7 +20,7 @@ To run it:
 
     stet run     # serves it at http://127.0.0.1:8080
     stet prove   # proves the claims
-    stet test    # takes about ten minutes, since the page's tests draw in software
+    stet test    # takes about fifteen minutes, since the page's tests draw in software
 
 ## Choosing wood
 
@@ -45,7 +45,7 @@ From the visitor's first move or planting, the browser keeps their garden, and k
 
 Planting asks first if it would replace the visitor's own tree in its year 2 or later. Time stands still while it asks, and Space, Enter or Escape keeps the tree, with its Undo and Redo. The opening tree is the visitor's own once they've made a move on it, or come back to it by Undo. A first-year tree, or an opening tree that's only been watched, is replaced at once.
 
-Undo goes back to just before the visitor's last move or planting, for the last 50 of them. Redo brings back the garden as it stood when Undo was pressed, until the next move or planting. Passing weeks and the head gardener's jobs don't end that. Both end any preview, stop time and dismiss the head gardener. Only planting, Undo, Redo and opening the page swap the garden for another, and none of them is praised for filling every wire.
+Undo goes back to just before the visitor's last move or planting, for the last 50 of them. Redo brings back the garden as it stood when Undo was pressed, until the next move or planting. Passing weeks and the head gardener's jobs don't end that. After a Redo, Undo goes to the garden as it stood when Redo was pressed. That's later than the move if weeks had passed since the first Undo. Both end any preview, stop time and dismiss the head gardener. Only planting, Undo, Redo and opening the page swap the garden for another, and none of them is praised for filling every wire.
 
 From the harvest until the snow, the basket holds that year's pears, however the week was come to. Those that were watched on the tree take three weeks to be picked.
 
@@ -59,7 +59,7 @@ Upright shoots drink more than twice as much sap as level ones. Wood that harden
 
 A green, tied branch that's let go of where no tie is offered comes off its wire, from where it was first tied to that wire out to its tip, wherever it was held. It takes the shape that a free shoot would grow from there, fills no wire, grows on freely and can be tied again. Its side shoots move with it, and keep their own ties. A shoot that has taken over at a cut end, and is tied to the same wire, is part of the branch and comes off too. A shoot that isn't tied springs back, and no move is made. Untying is a move like any other for Undo, Redo and keeping the tree. The advice never asks for it.
 
-**For the owner to confirm: only green wood comes off.** The ticket unties a branch from where it was first tied, but hardened wood is never repositioned, and that rule comes first. So on an older branch, this year's growth comes off, and the hardened part keeps its place and its ties, and still fills its wire. Dragging the hardened part makes no move, and the line says why.
+**Only green wood comes off a wire,** since hardened wood is never repositioned. So on an older branch, this year's growth comes off, and the hardened part keeps its place and its ties, and still fills its wire. Dragging the hardened part makes no move, and the line says why.
 
 ## Notching and summer pruning
 
@@ -75,7 +75,7 @@ A wire is filled from its start outward. Where its wood has stopped, the advice 
 
 There's one exception. A newly planted maiden is still headed back by a cut, though notches could wake its first branches. Its stem comes from the nursery, and the cut is the game's first lesson.
 
-While any wire is unfilled, it also cuts out hardened wood that was tied where it adds nothing, or that leaves a gap or a growing end behind it on its wire. Such a branch is kept if it alone fills half the wire, unless more than two branches stop short, since their sprouting would starve the rest. No trained wood is cut from a finished pattern.
+While any wire is unfilled, it also cuts out hardened wood that was tied where it adds nothing, or that leaves a gap or a growing end behind it on its wire. Such a branch is kept if it alone fills half the wire, unless more than two branches stop short, since their sprouting would starve the rest. No trained wood is cut from a finished pattern, so the advice doesn't thin a full tree that's starved by too much tied wood.
 
 Once every wire is filled, it builds spurs. Each May it notches up to four buds on the barest leaning, trained wood. It lets those shoots and any others that could make a spur grow until July, and then prunes them, or in August if they're short of 24 cm till then. The line says why it's waiting. It also says when the ringed job needs the other tool.
 
