@@ -20,7 +20,7 @@ To run it:
 
     stet run     # serves it at http://127.0.0.1:8080
     stet prove   # proves the claims
-    stet test    # takes about fifteen minutes, since the page's tests draw in software
+    stet test    # takes about twenty minutes, since the page's tests draw in software
 
 ## Choosing wood
 
@@ -32,7 +32,7 @@ Nothing is chosen by a click or a tap on a panel, or by one beside it that reach
 
 ## On a phone
 
-From 320 by 550 upright, or 568 by 320 on its side, the panels leave the whole pattern clear when it's zoomed right out, from the ground to the top of its wires. The view moves up if it has to, and on a phone that's on its side it also draws back. The line keeps one size, so the tree stays still as its words change. A short phone has smaller panels, and the shortest leave out the title, the year's bar and the sap's total.
+From 320 by 550 upright, or 568 by 320 on its side, the panels leave the whole pattern clear when it's zoomed right out, from the ground to the top of its wires. The picture moves up or down if it has to, and it's only drawn smaller for that on a phone that's on its side. The top of a very tall shoot can still be behind the date and the sap. The line keeps one size, so the tree stays still as its words change. A short phone has smaller panels, and the shortest leave out the title, the year's bar and the sap's total.
 
 ## Keeping the tree
 
@@ -109,12 +109,12 @@ These are proved of the page, by Stet's experimental model of one:
 - **The page's moves and weeks go by the rules above.** A move gives the tree that its preview gives, whether it's the visitor's or the head gardener's. A week loses no wood, moves none that's hardened, and wakes buds only by their signal.
 - **Lifting the pointer, or pressing X, makes no move but the one being previewed,** and makes it once at most.
 - **A click or a tap only cuts or notches wood that was already pointed at or tapped, and never unties.**
-- **A click or a tap only cuts or notches wood that's been found to be in sight** as the pointer lifts. Finding where the panels are, and what they hide, is only tested.
+- **A click or a tap only cuts or notches wood that has just been checked for a panel in front of it.** Finding where the panels are, and what they hide, is only tested.
 - **At the middle of a ring for a cut or a notch, the job's tool finds the job's own joint,** however the wood lies. That the pointer and the first arrow key go by this, and the same rule for a tie, are only tested.
 - **A drag never cuts or notches,** and only offers untying for green, tied wood.
 - **With the knife in hand, the pointer and X never cut,** and without it they never notch.
 - **A drag or a notch that would make no move lists no bud as waking.**
-- **No button's or key's command changes the garden, unless it's for a move, a planting, Undo or Redo.** Nothing plants, undoes or redoes but the command for just that.
+- **No button's or key's command changes the garden, unless it's for a move, a planting, Undo or Redo.** Nothing plants, undoes or redoes but the command for just that, or a yes to planting.
 - **No click, tap, key or button changes the garden while the GPU is missing or lost.** That the page notices the loss, and that time then stands still, are only tested.
 - **Planting never replaces the visitor's own tree after its first year, but by the command for a yes,** and that plants just the pattern that was asked about. That only the question's own button gives that command, and that a tree becomes the visitor's own when it should, are only tested.
 - **The clock makes no move once the head gardener is dismissed.**
@@ -124,11 +124,11 @@ These say what can't happen. It's only tested that each click, drag, button and 
 
 Planting, Undo and Redo swap the whole garden for another, so the rules about change don't apply across them. Only plot.stet can write the garden, but no claim would stop new code there from swapping it at the wrong time: along with a move or another swap, from the pointer or the clock, or behind a new button that gave no command. A test presses every button and every letter, to catch the last of those.
 
-Everything else is only tested: which wood a tie bends and how far it reaches, the score and the harvest, what Undo and Redo restore, when a garden is kept, and the advice.
+Everything else is only tested: which wood a tie bends and how far it reaches, the score and the harvest, what Undo and Redo restore, when a garden is kept, how the panels fit a phone, where the help opens, and the advice.
 
 Of the advice, only the limit on how far it looks for a restless bud is proved. Tests follow it after random slips, at one job a week, two, or all at once. They make each job's move as J does, and another checks that the ring gives the same move at every job for twenty years. Each year that the line calls due is checked against what then happens. Since a notch ends most waits early, some trees are also followed with the advice's notches left out. Their buds mostly wake by themselves in the very year that was given, and one that only a stray keeps asleep in that year isn't given up on.
 
-The page's tests open it with a GPU, read its text, and look in the picture for the wall, wires, wood, leaves, blossom, pears, notches, fruit buds, prunings, signal and preview, including an untied shoot's. No test looks for the bees, the butterflies or the falling snow.
+Most of the page's tests open it with a GPU, and the rest stand in for one. They read its text, and look in the picture for the wall, wires, wood, leaves, blossom, pears, notches, fruit buds, prunings, signal and preview, including an untied shoot's. No test looks for the bees, the butterflies or the falling snow.
 
 The rules are checked at run time only on a kept garden, as it's read. No proof says that the page can't hang or panic, so an index or a sum that the compiler couldn't prove safe is checked as it runs.
 

@@ -88,9 +88,8 @@ pub fn pace() -> F32 {
 }
 
 pub fn fit_view(window: Vec2, seconds: F32) {
-  fitted = Framing { ..@framing, window, margins: panels.margins(window.y) }.making_room(
-    play.limbs, seconds,
-  )
+  margins = panels.margins(window.y)
+  fitted = Framing { ..@framing, window, margins }.making_room(play.limbs, seconds)
   if fitted != @framing { @framing = fitted }
 }
 
