@@ -4,12 +4,13 @@ import shading { Vec2, vec2 }
 import ./aim as aiming { Tool }
 import ./rules/calendar { weeks_per_year }
 import ./rules/front { Front }
-import ./rules/garden { Garden, bud_near, limb_of, run_until }
-import ./rules/gardener { Forecast, Job, advise, advise_without_notches, next_job, scar_buds }
+import ./rules/garden { Garden }
+import ./rules/gardener { Forecast, Job, advise, advise_without_notches, next_job }
+import ./rules/gardens { bud_near, filled, limb_of, run_until, scar_buds, tended, untying }
 import ./rules/limbs { Limb, can_reach, find, lay_out, shoot_of }
 import ./rules/pattern { Pattern, percent_filled }
 import ./rules/preview
-import ./rules/wire { Wire, untying }
+import ./rules/wire { Wire }
 import ./words
 
 // A slip's numbers choose a joint, a wire or a length of time. `tangle` is a run of weeks in each
@@ -97,8 +98,6 @@ fn soft_shoots(limbs: [Limb]) -> List<List<Limb>> {
 
   shoots
 }
-
-fn filled(garden: Garden) -> Int { percent_filled(garden.wires, lay_out(garden.tree.trunk)) }
 
 fn has_wood(limbs: [Limb], wire: Wire, at: Vec2) -> Bool {
   limbs.any(limb => limb.is_tied_to(wire) and limb.distance(at) < 0.1)
@@ -340,7 +339,7 @@ test "doing any job at the middle of its ring makes the move that J would" (
 
 test "a young ladder's arm comes off alone, and the advice still fills every wire" (seed: u16) {
   set_time_limit(10m)
-  var garden = after_slips(:ladder, seed, calendar.july, [])
+  var garden = tended(:ladder, seed, calendar.july)
   (before, score) = (lay_out(garden.tree.trunk), filled(garden))
   arm = before.filter(limb => limb.is_tied_to(garden.wires[1]))
   garden.make(untying(garden, arm[arm.size / 2]))
@@ -375,8 +374,7 @@ test "whichever branch is untied while a tree is trained, the advice fills every
 // ## Waiting for a bud
 
 fn after_slips(pattern: Pattern, seed: u16, weeks: Int, slips: [Slip]) -> Garden {
-  var garden = Garden(pattern, seed)
-  gardener.tend(edit garden, weeks)
+  var garden = tended(pattern, seed, weeks)
   for slip in slips { slip_up(edit garden, slip) }
   garden
 }
@@ -407,7 +405,7 @@ test "a bud that's said to be due in some year wakes by then, and by itself most
   var promises = Promises {}
   for pattern in Pattern.all {
     for seed in 0..7 {
-      whole = after_slips(pattern, u16(seed), 8 * weeks_per_year + 12 * seed, [])
+      whole = tended(pattern, u16(seed), 8 * weeks_per_year + 12 * seed)
       limbs = lay_out(whole.tree.trunk)[1..]
       for limb in limbs.filter(limb => whole.wires.any(wire => limb.distance(wire.from) < 0.1)) {
         var garden = copy whole
@@ -462,7 +460,7 @@ test "only a sleeping bud is waited for" {
 // A ladder that has lost the top of its trunk, in the spring that a bud was said to be due in. That
 // bud would be awake by now, but for one stray that was woken farther along its arm in the winter.
 fn due_but_for_a_stray() -> (Garden, Forecast) {
-  var garden = after_slips(:ladder, 4, 9 * weeks_per_year, []), promises = Promises {}
+  var garden = tended(:ladder, 4, 9 * weeks_per_year), promises = Promises {}
   stub = limb_of(garden, 40_078).from
   garden.make(:cut(40_078))
   scar_buds(edit garden, stub)

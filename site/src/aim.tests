@@ -1,8 +1,6 @@
 import shading { vec2 }
-import ./rules/garden { limb_of, run_weeks, shoot_near }
-import ./rules/gardener
+import ./rules/gardens { limb_of, run_weeks, shoot_base, shoot_near, tended, tied_down }
 import ./rules/pattern { Pattern }
-import ./rules/wire { shoot_base, tied_down }
 
 // A maiden in May, whose soft leader runs from 0.88 m to about 1.35 m.
 fn garden_in_may() -> Garden {
@@ -34,8 +32,7 @@ test "of joints that lie exactly on each other, the one that carries least is pi
   years: u8,
 ) {
   set_time_limit(10m)
-  var garden = Garden(pattern, seed)
-  gardener.tend(edit garden, Int(years % 8) * 48)
+  var garden = tended(pattern, seed, Int(years % 8) * 48)
   run_weeks(edit garden, 20)
 
   // A side shoot that's tied to its parent's wire runs along the wood that's there already.
@@ -77,8 +74,7 @@ test "wherever a joint is dragged, it's only tied to a wire that its shoot can r
   weeks: u8,
   joint: u8,
 ) {
-  var garden = Garden(pattern, 0)
-  gardener.tend(edit garden, weeks / 48 * 48)
+  var garden = tended(pattern, 0, weeks / 48 * 48)
   run_weeks(edit garden, 6 + weeks % 24)
   limbs = lay_out(garden.tree.trunk)
   soft = limbs.filter(limb => not limb.wood.is_hard)

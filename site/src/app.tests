@@ -1,12 +1,13 @@
 import shading { Vec2 }
 import test_tabs { BrowserTab, TestColor, becomes_true, css, wait }
 import ./plot
-import ./rules/garden
-import ./rules/gardener { scarred_tier }
-import ./rules/kept { pruned_ladder }
+import ./rules/gardener
+import ./rules/gardens {
+  finished, july_ladder, pruned_ladder, run_until, scarred_tier, shoot_base, shoot_near, spur_count,
+  tied_down,
+}
+import ./rules/kept
 import ./rules/limbs { lay_out }
-import ./rules/spurs { finished }
-import ./rules/wire { july_ladder, shoot_base, tied_down }
 import ./helpers {
   click_at, color, is_bark, is_brick, is_green, look, look_away, open_garden, point, pull, shows,
   tap_at, text,
@@ -357,8 +358,8 @@ test "a notch and a fruit bud show after a reload, until November makes a spur o
 
   // The rest come by luck, on the wood that has just hardened.
   var model = pruned_ladder()
-  garden.run_until(edit model, 32)
-  expect text(tab, ".spurs") == "{garden.spurs(model)} spurs" and garden.spurs(model) > 89
+  run_until(edit model, 32)
+  expect text(tab, ".spurs") == "{spur_count(model)} spurs" and spur_count(model) > 89
 }
 
 test "after Undo, Redo or a reload the basket holds the harvest, and there's no praise" {
@@ -407,8 +408,7 @@ test "the signal is drawn from the tip down, and is gone from a stem that has lo
 
 test "a shoot that's pulled off its wire is drawn in its free shape, until Escape puts it back" {
   set_time_limit(1h)
-  (tied, free) =
-    (garden.shoot_near(tied_down(), shoot_base), garden.shoot_near(july_ladder(), shoot_base))
+  (tied, free) = (shoot_near(tied_down(), shoot_base), shoot_near(july_ladder(), shoot_base))
   tab = open_garden(kept: kept.write(tied_down()))
   tab.click("Signal")
   pull(tab, tied[3].middle(), vec2(1.7, 1.76))

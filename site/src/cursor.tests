@@ -1,19 +1,16 @@
-import ./rules/garden { Garden, run_weeks, shoot_near }
-import ./rules/gardener
+import ./rules/gardens { july_ladder, run_weeks, shoot_base, shoot_near, tended, tied_down }
 import ./rules/limbs { find, lay_out }
 import ./rules/pattern { Pattern }
-import ./rules/wire { july_ladder, shoot_base, tied_down }
 
 test "the keys come to every move that the pointer can make, and no other" (
   pattern: Pattern,
   seed: u16,
-  tended: u8,
+  weeks_tended: u8,
   neglected: u8,
   tool: Tool,
 ) {
   set_time_limit(10m)
-  var garden = Garden(pattern, seed)
-  gardener.tend(edit garden, tended / 3)
+  var garden = tended(pattern, seed, weeks_tended / 3)
   run_weeks(edit garden, neglected / 4)
   laid = lay_out(garden.tree.trunk)
   var by_pointer = if tool is :knife {

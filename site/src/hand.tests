@@ -1,10 +1,13 @@
 import test_tabs { BrowserTab, css, wait }
 import ./helpers { click_at, kept_garden, open_garden, point, pull, pull_by_finger, tap_at, text }
-import ./rules/garden { Garden, bare_bud, bud_near, limb_of, notched_ladder, shoot_near }
-import ./rules/kept { old_ladder, old_ladder_text }
+import ./rules/garden { Garden }
+import ./rules/gardens {
+  bare_bud, bud_behind, bud_near, july_ladder, limb_of, notched_ladder, old_ladder, old_ladder_text,
+  shoot_base, shoot_near, tended, tied_down, tied_to,
+}
+import ./rules/kept
 import ./rules/gardener
 import ./rules/limbs { lay_out }
-import ./rules/wire { bud_behind, july_ladder, shoot_base, tied_down }
 
 with test_tabs
 
@@ -87,8 +90,7 @@ test "the keys zoom in on the wood that they've chosen, and out again" {
 
 // In June of its year 10, the first joint of the ringed stray lies exactly on that of a diagonal.
 fn full_lattice() -> Garden {
-  var garden = Garden(:lattice, 129)
-  gardener.tend(edit garden, 444)
+  var garden = tended(:lattice, 129, 444)
   garden
 }
 
@@ -354,9 +356,8 @@ test "so do the arrows, T and X, with either tool" {
 
 test "an older arm can't be pulled off by its hardened part, which stays when the green part goes" {
   set_time_limit(15m)
-  var garden = Garden(:ladder, 0)
-  gardener.tend(edit garden, 48 + 16)
-  arm = lay_out(garden.tree.trunk).filter(limb => limb.is_tied_to(garden.wires[1]))
+  var garden = tended(:ladder, 0, 48 + 16)
+  arm = tied_to(garden, garden.wires[1])
   tab = open_garden(kept: kept.write(garden))
   pull(tab, arm[3].middle(), clear_of_wires)
   expect text(tab, ".headline") == "This wood has hardened. It can be cut, but never moved."

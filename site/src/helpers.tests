@@ -3,7 +3,6 @@ import shading { Vec2, vec2 }
 import test_tabs { BrowserTab, TestColor, css, open_blank_tab, wait }
 import ./picture { Display }
 import ./rules/garden { Garden }
-import ./rules/gardener
 import ./rules/kept as keeper
 
 // In a window of 960 by 600, the garden is 3.7 m high, and the middle is 1.2 m above the ground.
@@ -35,13 +34,6 @@ pub StillDisplay is Display {
   fn next_frame(self) -> Display.next_frame { :timed_out }
 
   fn wait_for_loss(self) -> Display.wait_for_loss { :timed_out }
-}
-
-// A ladder in July of its year 15, with every wire filled and 146 spurs.
-pub fn fifteen_years() -> Garden {
-  var garden = Garden(:ladder, 4)
-  gardener.tend(edit garden, 690)
-  garden
 }
 
 // Draws two frames, and leaves the second on the canvas.

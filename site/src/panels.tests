@@ -1,8 +1,9 @@
 import shading { Vec2, vec2 }
 import test_tabs { BoundingBox, BrowserTab, css, open_blank_tab, wait }
-import ./helpers { StillDisplay, fifteen_years, kept_garden, look, open_garden, text }
+import ./helpers { StillDisplay, kept_garden, look, open_garden, text }
 import ./picture { Display }
 import ./rules/gardener
+import ./rules/gardens { fifteen_years }
 import ./rules/kept
 import ./rules/limbs { Limb, find, lay_out }
 import ./rules/pattern { Pattern }

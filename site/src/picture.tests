@@ -1,8 +1,7 @@
 import shading { vec2 }
 import test_tabs { becomes_true, css, open_blank_tab, wait }
-import ./helpers {
-  click_at, fifteen_years, figures, kept_garden, kept_text, open_garden, point, text,
-}
+import ./helpers { click_at, figures, kept_garden, kept_text, open_garden, point, text }
+import ./rules/gardens { fifteen_years }
 import ./rules/kept
 
 with test_tabs

@@ -1,9 +1,8 @@
 import shading { vec2 }
 import test_tabs { BoundingBox, becomes_true, css, open_blank_tab, open_tab, wait }
-import ./helpers {
-  StillDisplay, click_at, fifteen_years, figures, kept_text, open_garden, point, text,
-}
+import ./helpers { StillDisplay, click_at, figures, kept_text, open_garden, point, text }
 import ./picture { Display }
+import ./rules/gardens { fifteen_years }
 import ./rules/kept
 
 with test_tabs

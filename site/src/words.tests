@@ -1,14 +1,13 @@
 import shading { Vec2, vec2 }
 import ./aim as aiming
-import ./rules/garden {
-  bare_bud, bud_near, ladder_without_an_arm, notched_ladder, run_weeks, shoot_near,
+import ./rules/gardens {
+  bare_bud, bud_near, ladder_without_an_arm, notched_ladder, old_ladder, run_weeks, shoot_base,
+  shoot_near, tended, tied_down, untying, upright_leader,
 }
-import ./rules/kept { old_ladder }
 import ./rules/tree { Move }
 import ./rules/gardener
 import ./rules/limbs { lay_out }
 import ./rules/pattern { Pattern }
-import ./rules/wire { shoot_base, tied_down, untying, upright_leader }
 
 test "a cut is described by what falls, what wakes and why" {
   garden = Garden(:ladder, 0)
@@ -20,8 +19,7 @@ test "a cut is described by what falls, what wakes and why" {
 }
 
 test "a cut at the foot of a fruiting tree counts every pear" {
-  var garden = Garden(:ladder, 0)
-  gardener.tend(edit garden, 3 * 48 + 20)
+  var garden = tended(:ladder, 0, 3 * 48 + 20)
   limbs = lay_out(garden.tree.trunk)
   pears = garden.tree.trunk.pears().size
   note = about_aim(aiming.of_move(garden, limbs, :cut(1)) else panic("no aim"), limbs, garden.date)
@@ -46,8 +44,7 @@ test "a bud is only said to be due if that's sure" {
 }
 
 test "pears that were cut off aren't said to have starved" {
-  var garden = Garden(:ladder, 0)
-  gardener.tend(edit garden, 3 * 48 + calendar.harvest - 1)
+  var garden = tended(:ladder, 0, 3 * 48 + calendar.harvest - 1)
   garden.make(:cut(1))
   garden.pass_week()
   expect about_season(garden) == "This year’s pears were cut off before the harvest."
@@ -67,8 +64,7 @@ test "the figures for the bud below a cut say whether that cut wakes it" (
   seed: u16,
   weeks: u8,
 ) {
-  var garden = Garden(pattern, seed)
-  gardener.tend(edit garden, weeks / 2)
+  var garden = tended(pattern, seed, weeks / 2)
   limbs = lay_out(garden.tree.trunk)
   for limb in limbs {
     below = limb.parent else continue
@@ -82,13 +78,12 @@ test "the figures for the bud below a cut say whether that cut wakes it" (
 // Decades of neglect make a thicket, whose pears get little sap or none.
 test "the harvest is described by what became of that summer's pears" (
   seed: u16,
-  tended: u8,
+  years_tended: u8,
   neglected: u8,
   cut: u8?,
 ) {
   set_time_limit(10m)
-  var garden = Garden(:ladder, seed)
-  gardener.tend(edit garden, Int(tended % 4) * 48)
+  var garden = tended(:ladder, seed, Int(years_tended % 4) * 48)
   run_weeks(edit garden, Int(neglected % 32) * 48 + calendar.sap_starts)
   expect about_season(garden).starts_with("The sap is rising") == (garden.sap.rising > 0)
 

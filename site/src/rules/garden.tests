@@ -1,14 +1,13 @@
 import shading { Vec2, vec2 }
+import ./gardens {
+  bare_bud, bud_near, ladder_without_an_arm, limb_of, notched_ladder, old_ladder, run_until,
+  run_weeks, shoot_near, spur_count,
+}
 import ./joint { Joint }
-import ./kept { old_ladder }
 import ./limbs { Limb, find, lay_out }
 
 fn height(joint: Joint) -> Int {
   if joint.ahead is :joint(next) { 1 + height(next) } else { 1 }
-}
-
-pub fn run_weeks(edit garden: Garden, weeks: Int) {
-  for _ in 0..weeks { garden.pass_week() }
 }
 
 test "a maiden that's left alone races upward in its first summer, and banks what it can't use" {
@@ -57,34 +56,6 @@ test "starved pears aren't counted in the crop" {
 
 // ## Notching
 
-// The hardened joint whose bud is nearest to a place.
-pub fn bud_near(garden: Garden, at: Vec2) -> Limb {
-  hard = lay_out(garden.tree.trunk).filter(limb => limb.wood.is_hard)
-  hard.min_by(limb => (limb.to - at).length()) else panic("nothing is hard")
-}
-
-// A bare joint on the old ladder's lowest right arm.
-pub const bare_bud = vec2(1.02, 0.56)
-
-pub fn limb_of(garden: Garden, id: Int) -> Limb {
-  lay_out(garden.tree.trunk).first_where(limb => limb.wood.id == id) else panic("no such joint")
-}
-
-pub fn spurs(garden: Garden) -> Int {
-  lay_out(garden.tree.trunk).count(limb => limb.wood.spur is not :bare)
-}
-
-pub fn run_until(edit garden: Garden, week: Int) {
-  while garden.date.week != week { garden.pass_week() }
-}
-
-pub fn ladder_without_an_arm() -> Garden {
-  var garden = old_ladder()
-  arm = lay_out(garden.tree.trunk).filter(limb => limb.is_tied_to(garden.wires[1]))
-  garden.make(:cut(arm[0].wood.id))
-  garden
-}
-
 test "a notch wakes its own bud alone, which then adds to the signal" {
   var garden = old_ladder()
   (bud, next, sap) = (bud_near(garden, bare_bud), bud_near(garden, vec2(0.94, 0.56)), garden.sap)
@@ -95,7 +66,7 @@ test "a notch wakes its own bud alone, which then adds to the signal" {
   garden.make(:notch(bud.wood.id))
   expect limb_of(garden, bud.wood.id).heard() == 23 and limb_of(garden, bud.wood.id).side is :tip(0)
   expect limb_of(garden, next.wood.id).heard() == 585
-  expect spurs(garden) == 89 and garden.sap == sap
+  expect spur_count(garden) == 89 and garden.sap == sap
 }
 
 test "a notch may wake nothing, can't be made twice, and heals as November begins" {
@@ -130,22 +101,6 @@ test "a notch that's made in winter lasts into spring, and can wake its bud then
 
 // ## Summer pruning
 
-// The old ladder in some week of its sixth year, with a shoot from a bud that was notched in April.
-pub fn notched_ladder(at: Vec2, week: Int) -> Garden {
-  var garden = old_ladder()
-  garden.make(:notch(bud_near(garden, at).wood.id))
-  run_until(edit garden, week)
-  garden
-}
-
-// The joints of the side shoot that grows from the bud nearest to a place.
-pub fn shoot_near(garden: Garden, at: Vec2) -> List<Limb> {
-  limbs = lay_out(garden.tree.trunk)
-  stub = find(limbs, bud_near(garden, at).wood.id)
-  first = limbs.find_where(limb => limb.is_fork and limb.parent == stub) else panic("no shoot")
-  limbs[first..first + limbs[first].load]
-}
-
 // The joints that a cut leaves with fruit buds, which must be those that its preview promised.
 fn budded_by(edit garden: Garden, limb: Limb) -> List<Int> {
   promised = preview.of(garden.tree, :cut(limb.wood.id), garden.date).budded
@@ -163,7 +118,7 @@ test "a July cut leaves a silent fruit bud, which becomes a spur as November beg
   expect not stub.wood.is_notched and stub.passes_down == stub.signal * 95 / 100
 
   while garden.date.month() != "November" {
-    expect spurs(garden) == 89 and limb_of(garden, id).wood.has_fruit_bud
+    expect spur_count(garden) == 89 and limb_of(garden, id).wood.has_fruit_bud
     garden.pass_week()
   }
 

@@ -1,9 +1,9 @@
 import shading { vec2 }
 import ./calendar { weeks_per_year }
-import ./garden { ladder_without_an_arm, run_weeks }
+import ./gardens {
+  filled, ladder_without_an_arm, opening_tree, run_weeks, scar_buds, scarred_tier, tended, tied_to,
+}
 import ./pattern { Pattern, percent_filled }
-
-fn filled(garden: Garden) -> Int { percent_filled(garden.wires, lay_out(garden.tree.trunk)) }
 
 table years_to_fill(pattern: Pattern) -> Int {
   :ladder  => 9
@@ -13,8 +13,7 @@ table years_to_fill(pattern: Pattern) -> Int {
 
 test "each pattern can be filled by cuts and ties alone, and then bears fruit" {
   pattern = each(Pattern.ladder, Pattern.fan, Pattern.lattice)
-  var garden = Garden(pattern, u16(each(0..4)))
-  tend(edit garden, years_to_fill(pattern) * weeks_per_year)
+  var garden = tended(pattern, u16(each(0..4)), years_to_fill(pattern) * weeks_per_year)
   expect filled(garden) == 100
   expect garden.last_crop.pears.size >= 25
 }
@@ -43,8 +42,7 @@ test "a tree that has run wild for years can be brought back" {
 // These once stalled, when a shoot that had been cut short was never tied, and was lost as a stray.
 test "a shoot that's cut before it's tied still carries on its branch" {
   (pattern, seed) = each((Pattern.ladder, 17), (Pattern.fan, 5), (Pattern.lattice, 1))
-  var garden = Garden(pattern, u16(seed))
-  tend(edit garden, years_to_fill(pattern) * weeks_per_year)
+  var garden = tended(pattern, u16(seed), years_to_fill(pattern) * weeks_per_year)
   expect filled(garden) == 100
 }
 
@@ -67,35 +65,10 @@ test "a tier that comes down to its wire slowly is left to do so" {
 
 // ## Mending a tree
 
-fn tended(pattern: Pattern, seed: u16, weeks: Int) -> Garden {
-  var garden = Garden(pattern, seed)
-  tend(edit garden, weeks)
-  garden
-}
-
-fn opening_tree() -> Garden { tended(:ladder, 4, 5 * weeks_per_year + 5) }
-
 fn cut_trunk(edit garden: Garden, height: F32) {
-  trunk = lay_out(garden.tree.trunk).filter(limb => limb.is_tied_to(garden.wires[0]))
+  trunk = tied_to(garden, garden.wires[0])
   limb = trunk.min_by(limb => limb.distance(vec2(0, height))) else panic("there's no trunk")
   garden.make(:cut(limb.wood.id))
-}
-
-// Notches the buds near a place and cuts off their shoots, which leaves scars that a notch can't
-// wake until next spring. That takes six weeks of growth.
-pub fn scar_buds(edit garden: Garden, at: Vec2) {
-  while not (calendar.sap_starts <= garden.date.week < 20) { garden.pass_week() }
-  for limb in lay_out(garden.tree.trunk).filter(limb => limb.distance(at) < 0.5) {
-    garden.make(:notch(limb.wood.id))
-  }
-
-  run_weeks(edit garden, 6)
-  limbs = lay_out(garden.tree.trunk)
-  for limb in limbs {
-    if limb.is_fork and limb.parent is some(below) and limbs[below].wood.is_notched {
-      garden.make(:cut(limb.wood.id))
-    }
-  }
 }
 
 // What the head gardener would advise if no notch could be made, since he takes each sleeping bud
@@ -151,7 +124,7 @@ test "a shoot that comes up beside the bare trunk wire is tied in as the new lea
     }) else continue
 
     tend(edit garden, 1)
-    leader = lay_out(garden.tree.trunk).filter(limb => limb.is_tied_to(garden.wires[0]))
+    leader = tied_to(garden, garden.wires[0])
     expect leader.any(limb => limb.wood.id == shoot.wood.id)
     return
   }
@@ -275,15 +248,6 @@ test "a summer's strays don't make the head gardener give up on a bud" {
   expect wires_cut_back(garden).is_empty()
 }
 
-// The opening tree without one of its tiers, and with only scars near where that grew.
-pub fn scarred_tier(wire: Int) -> Garden {
-  var garden = opening_tree()
-  tier = lay_out(garden.tree.trunk).filter(limb => limb.is_tied_to(garden.wires[wire]))
-  garden.make(:cut(tier[0].wood.id))
-  scar_buds(edit garden, tier[0].from)
-  garden
-}
-
 test "a trained branch is given up at once if no notch would do, and no bud is due for years" {
   (wire, reason, lost) = each((4, Reason.renew, 3), (7, Reason.borrow_bud, 0))
   garden = scarred_tier(wire)
@@ -312,7 +276,7 @@ test "a lost arm is replaced by way of a notch, by the end of year 9, for no tra
 test "whichever tier is lost, a notch spares the rest" {
   var garden = opening_tree()
   wire = garden.wires[each(1..9)]
-  garden.make(:cut(lay_out(garden.tree.trunk).filter(limb => limb.is_tied_to(wire))[0].wood.id))
+  garden.make(:cut(tied_to(garden, wire)[0].wood.id))
   expect wires_cut_back(garden).is_empty()
 }
 

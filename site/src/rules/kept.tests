@@ -1,9 +1,8 @@
 import shading { vec2 }
 import ./calendar { weeks_per_year }
-import ./garden { bare_bud, bud_near, notched_ladder, shoot_near }
 import ./gardener
+import ./gardens { bare_bud, bud_near, old_ladder, pruned_ladder, tended, untying }
 import ./limbs { can_reach, shoot_of }
-import ./wire { untying }
 
 // The numbers choose a joint and a wire, or how many weeks.
 type Care = tend(u8) | neglect(u8) | cut(u16) | tie(u16, u8) | untie(u16) | notch(u16)
@@ -29,13 +28,6 @@ fn meddle(edit garden: Garden, care: Care) {
     }
   }
 }
-
-// The opening tree, as it was kept before there were notches or fruit buds.
-const old_ladder_bytes: [u8] = embed "old_ladder.json"
-
-pub fn old_ladder_text() -> Text { old_ladder_bytes.utf8_lossy() }
-
-pub fn old_ladder() -> Garden { read(old_ladder_text()) else panic("it was refused") }
 
 test "a garden that an earlier version kept opens as it was" {
   garden = old_ladder()
@@ -95,8 +87,7 @@ test "a garden can be reopened in every week of thirty years, whether it's tende
 
 // A ladder in the July of its fourth year, with pears on it and soft shoots.
 fn in_summer() -> Kept {
-  var garden = Garden(:ladder, 4)
-  gardener.tend(edit garden, 3 * weeks_per_year + 18)
+  var garden = tended(:ladder, 4, 3 * weeks_per_year + 18)
   kept_of(garden)
 }
 
@@ -178,22 +169,13 @@ test "a garden that breaks a rule is refused" {
 }
 
 test "a fruit bud is refused, except from July until November" {
-  var garden = Garden(:ladder, 4)
-  gardener.tend(edit garden, 3 * weeks_per_year + each(0, 15, 16, 31, 32, 40))
+  var garden = tended(:ladder, 4, 3 * weeks_per_year + each(0, 15, 16, 31, 32, 40))
   var kept = kept_of(garden)
   expect opens(kept)
   kept.joints[
     kept.first(it => it.is_hard and it.heading.abs() > 40 and it.spur is :bare)
   ].has_fruit_bud = true
   expect opens(kept) == (garden.date.week is 16 | 31)
-}
-
-// The old ladder in July, with a fruit bud on its lowest right arm and a notch on its trunk.
-pub fn pruned_ladder() -> Garden {
-  var garden = notched_ladder(bare_bud, calendar.july)
-  garden.make(:cut(shoot_near(garden, bare_bud)[0].wood.id))
-  garden.make(:notch(bud_near(garden, vec2(0, 0.24)).wood.id))
-  garden
 }
 
 test "an open notch and a waiting fruit bud are kept, and the garden grows as it would have" {
@@ -219,8 +201,7 @@ type Oddity =
   | fewer_picked_than_in_the_basket
 
 test "a garden that no play could have come to is refused" {
-  var garden = Garden(:ladder, 4)
-  gardener.tend(edit garden, 4 * weeks_per_year)
+  var garden = tended(:ladder, 4, 4 * weeks_per_year)
   var kept = kept_of(garden), summer = in_summer()
   expect opens(kept) and opens(summer)
   match Oddity.all[each(0..Oddity.all.size)] {
@@ -313,8 +294,7 @@ test "text that was changed by hand is refused, or opens just as it's written an
   edits: Edits,
 ) {
   set_time_limit(20m)
-  var garden = Garden(pattern, seed)
-  gardener.tend(edit garden, weeks)
+  var garden = tended(pattern, seed, weeks)
   meddle(edit garden, care)
   var kept = kept_of(garden)
   for change in edits { kept.tamper(change) }

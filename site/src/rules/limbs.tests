@@ -4,10 +4,14 @@ import shading { vec2 }
 import ./calendar
 import ./garden { Garden }
 import ./gardener
+import ./gardens { tended }
 import ./growth
 import ./pattern { Pattern }
 import ./preview
 import ./tree { Move }
+
+// Each tree is tended until then, so that it has hard and soft wood, both tied and free.
+const second_june = 60
 
 type Step = cut(u8) | tie(u8, u8) | untie(u8) | notch(u8) | wait(u8) | tend(u8)
 
@@ -36,14 +40,8 @@ fn take_step(edit garden: Garden, step: Step) {
   }
 }
 
-fn young_garden(pattern: Pattern, seed: u16) -> Garden {
-  var garden = Garden(pattern, seed)
-  gardener.tend(edit garden, 60)
-  garden
-}
-
 test "hardened wood is always where it hardened" (pattern: Pattern, seed: u16, steps: List<Step>) {
-  var garden = young_garden(pattern, seed), hardened = Map<Id, (Vec2, Vec2)>()
+  var garden = tended(pattern, seed, second_june), hardened = Map<Id, (Vec2, Vec2)>()
   for step in steps {
     before = lay_out(garden.tree.trunk)
     take_step(edit garden, step)
@@ -83,7 +81,7 @@ test "each joint is laid out where a plain model says" (
   seed: u16,
   steps: List<Step>,
 ) {
-  var garden = young_garden(pattern, seed)
+  var garden = tended(pattern, seed, second_june)
   for step in steps { take_step(edit garden, step) }
   (limbs, places) = (lay_out(garden.tree.trunk), model_places(garden.tree.trunk, none, 0, 0))
   expect limbs.map(limb => limb.wood.id) == places.map(placed => placed.id)
@@ -95,7 +93,7 @@ test "each joint is laid out where a plain model says" (
 }
 
 test "a cut takes the joint and what it carries, and nothing else" (pattern: Pattern, k: u8) {
-  var garden = young_garden(pattern, 0)
+  var garden = tended(pattern, 0, second_june)
   limbs = lay_out(garden.tree.trunk)
   place = 1 + k % (limbs.size - 1)
   garden.make(:cut(limbs[place].wood.id))
@@ -108,7 +106,7 @@ test "a tie takes the whole of a soft shoot, and bends no other wood that's free
   seed: u16,
   steps: List<Step>,
 ) {
-  var garden = young_garden(pattern, seed)
+  var garden = tended(pattern, seed, second_june)
   for step in steps {
     (before, move) = (lay_out(garden.tree.trunk), move_of(step, garden))
     take_step(edit garden, step)
@@ -150,7 +148,7 @@ test "wherever it's held, the green part of a branch comes off whole, in a free 
   seed: u16,
   steps: List<Step>,
 ) {
-  var garden = young_garden(pattern, seed)
+  var garden = tended(pattern, seed, second_june)
   for step in steps { take_step(edit garden, step) }
   before = lay_out(garden.tree.trunk)
   for held in 0..before.size {
@@ -184,7 +182,7 @@ test "the buds that wake are those in the preview" (
   seed: u16,
   steps: List<Step>,
 ) {
-  var garden = young_garden(pattern, seed)
+  var garden = tended(pattern, seed, second_june)
   for step in steps {
     move = move_of(step, garden) else {
       take_step(edit garden, step)
@@ -228,7 +226,7 @@ test "each week the tree drinks all that it wants, or else nine tenths of what r
   seed: u16,
   steps: List<Step>,
 ) {
-  var garden = young_garden(pattern, seed)
+  var garden = tended(pattern, seed, second_june)
   for step in steps {
     take_step(edit garden, step)
     if not garden.date.is_growing() { continue }
@@ -267,7 +265,7 @@ fn model_signals(limbs: [Limb]) -> List<Int> {
 }
 
 test "each bud hears what a plain model says" (pattern: Pattern, seed: u16, steps: List<Step>) {
-  var garden = young_garden(pattern, seed)
+  var garden = tended(pattern, seed, second_june)
   for step in steps {
     take_step(edit garden, step)
     limbs = lay_out(garden.tree.trunk)
@@ -284,7 +282,7 @@ test "a notch is made on just the buds that aren't refused" (
   seed: u16,
   steps: List<Step>,
 ) {
-  var garden = young_garden(pattern, seed)
+  var garden = tended(pattern, seed, second_june)
   for step in steps { take_step(edit garden, step) }
   for limb in lay_out(garden.tree.trunk) {
     is_made = preview.of(garden.tree, :notch(limb.wood.id), garden.date).tree != garden.tree

@@ -1,5 +1,6 @@
 import shading { vec2 }
-import ./garden { Garden, run_weeks }
+import ./garden { Garden }
+import ./gardens { run_weeks }
 import ./limbs { lay_out }
 import ./wire { Wire }
 

@@ -1,6 +1,7 @@
 import ./calendar { weeks_per_year }
-import ./garden { Garden, limb_of, shoot_near }
+import ./garden { Garden }
 import ./gardener { advise, next_job, tend }
+import ./gardens { filled, finished, limb_of, shoot_near }
 import ./limbs { Limb, lay_out }
 import ./pattern { Pattern, percent_filled }
 
@@ -23,17 +24,6 @@ test "twenty tended trees crop heavily in years 16 to 20" {
   }
 
   expect grams >= least_kilograms(pattern) * 1000 * 20 * 5
-}
-
-fn is_filled(garden: Garden) -> Bool {
-  percent_filled(garden.wires, lay_out(garden.tree.trunk)) == 100
-}
-
-// A tree in the first March after its wires were filled.
-pub fn finished(pattern: Pattern, seed: u16) -> Garden {
-  var garden = Garden(pattern, seed)
-  while not is_filled(garden) { tend(edit garden, weeks_per_year) }
-  garden
 }
 
 fn is_bare_and_leaning(limb: Limb) -> Bool {
@@ -83,7 +73,7 @@ test "a finished tree has a few buds notched each year, and they and any others 
 
     expect 2 <= notched.size <= 5
     tend(edit garden, weeks_per_year - calendar.july)
-    expect notched.all(id => limb_of(garden, id).wood.spur is :flower) and is_filled(garden)
+    expect notched.all(id => limb_of(garden, id).wood.spur is :flower) and filled(garden) == 100
   }
 }
 
@@ -99,7 +89,7 @@ test "a shoot that the advice didn't ask for is also left until July, and then p
 
 test "no spurs are built while a wire is still to fill" {
   var garden = Garden(each(Pattern.ladder, :fan, :lattice), 0)
-  while not is_filled(garden) {
+  while filled(garden) < 100 {
     expect advise(garden) is not some(:await_pruning)
     expect next_job(garden)?.reason is not some(:notch_for_spur | :prune_for_spur)
     tend(edit garden, 1)

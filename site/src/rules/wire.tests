@@ -1,10 +1,11 @@
 import ./calendar
-import ./garden { Garden, bud_near, limb_of, run_until, run_weeks, shoot_near }
-import ./gardener
-import ./kept { old_ladder }
+import ./garden { Garden }
+import ./gardens {
+  bud_behind, bud_near, july_ladder, limb_of, run_until, run_weeks, shoot_base, shoot_near, tended,
+  tied_down, tied_to, untying, upright_leader,
+}
 import ./limbs { Limb, can_reach, find, first_to_untie, lay_out }
 import ./preview
-import ./tree { Move }
 
 const level_wire = Wire { id: 1, from: vec2(0, 0.4), to: vec2(2, 0.4) }
 const upright_wire = Wire { id: 2, from: vec2(0, 0), to: vec2(0, 2.4) }
@@ -17,10 +18,6 @@ fn headed_back() -> (Garden, Int) {
   run_weeks(edit garden, 8)
   middle = lay_out(garden.tree.trunk).first_where(limb => limb.parent == 4 and limb.is_fork)
   (garden, (middle else panic("the bud didn't grow")).wood.id)
-}
-
-fn tied_to(garden: Garden, wire: Wire) -> List<Limb> {
-  lay_out(garden.tree.trunk).filter(limb => limb.is_tied_to(wire))
 }
 
 test "a tied shoot follows its wire all summer, and curls away from it the next" {
@@ -77,30 +74,6 @@ test "a tip rests at the end of its wire" {
 
 // ## Untying
 
-// On the old ladder's third right arm: where a side shoot comes up, and the bud behind that.
-pub const shoot_base = vec2(1.28, 1.52)
-pub const bud_behind = vec2(1.2, 1.52)
-
-pub fn july_ladder() -> Garden {
-  var garden = old_ladder()
-  run_until(edit garden, calendar.july)
-  garden
-}
-
-// That shoot is tied down to the second right wire in July, and left until `week`.
-pub fn tied_down(week: Int = calendar.july) -> Garden {
-  var garden = july_ladder()
-  garden.make(:tie(shoot_near(garden, shoot_base)[0].wood.id, garden.wires[3]))
-  run_until(edit garden, week)
-  garden
-}
-
-pub fn untying(garden: Garden, held: Limb) -> Move {
-  laid = lay_out(garden.tree.trunk)
-  place = find(laid, held.wood.id) else panic("no such joint")
-  :untie(first_to_untie(laid, place) else panic("it can't be untied"))
-}
-
 test "a shoot that's untied in the week it was tied is as if it had never been touched" {
   var garden = tied_down()
   expect bud_near(july_ladder(), bud_behind).heard() == 1053
@@ -132,15 +105,6 @@ test "what grew along the wire springs free too, wherever it's held, and can be 
   expect garden == tied_down(calendar.july + 4)
 }
 
-// This leader has been tied upright for a month, and its tip would lean if it were free.
-pub fn upright_leader() -> (Garden, Move) {
-  var garden = Garden(:ladder, 3)
-  run_weeks(edit garden, 12)
-  garden.make(:tie(30_011, garden.wires[0]))
-  run_weeks(edit garden, 4)
-  (garden, :untie(30_011))
-}
-
 test "untying can weaken a tip's signal, and then wakes the bud that its preview shows" {
   var (garden, move) = upright_leader()
   [bud] = preview.of(garden.tree, move, garden.date).woken else panic("just one bud should wake")
@@ -150,8 +114,7 @@ test "untying can weaken a tip's signal, and then wakes the bud that its preview
 }
 
 test "only this year's growth comes off an older arm, and none once it has hardened" {
-  var garden = Garden(:ladder, 0)
-  gardener.tend(edit garden, calendar.weeks_per_year + calendar.july)
+  var garden = tended(:ladder, 0, calendar.weeks_per_year + calendar.july)
   arm = tied_to(garden, garden.wires[1])
   hardened = arm.filter(limb => limb.wood.is_hard)
   expect 0 < hardened.size < arm.size

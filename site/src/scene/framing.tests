@@ -1,6 +1,7 @@
 import ../rules/calendar { sap_ends, weeks_per_year }
-import ../rules/garden { Garden, run_weeks }
+import ../rules/garden { Garden }
 import ../rules/gardener
+import ../rules/gardens { run_weeks, tended }
 import ../rules/limbs { lay_out }
 import ../rules/pattern { Pattern }
 
@@ -11,8 +12,7 @@ fn is_in_view(framing: Framing, at: Vec2) -> Bool {
 
 // A shoot that isn't tied until September may be longer than what's left of its wire.
 fn tied_late(pattern: Pattern, seed: u16, years: Int) -> Garden {
-  var garden = Garden(pattern, seed)
-  gardener.tend(edit garden, years * weeks_per_year)
+  var garden = tended(pattern, seed, years * weeks_per_year)
   run_weeks(edit garden, sap_ends)
   gardener.tend(edit garden, weeks_per_year - sap_ends)
   garden
@@ -32,12 +32,12 @@ test "a phone shows the ring on a branch that has overshot its wire" {
 test "a window of any shape shows all of the tree" (
   pattern: Pattern,
   seed: u16,
-  tended: u8,
+  years_tended: u8,
   neglected: u8,
   width: u8,
   height: u8,
 ) {
-  var garden = tied_late(pattern, seed, tended % 6)
+  var garden = tied_late(pattern, seed, years_tended % 6)
   run_weeks(edit garden, neglected)
   window = vec2(F32(width), F32(height)) * 8 + vec2(300, 300)
   framing = Framing { window }.making_room(lay_out(garden.tree.trunk), 5)

@@ -1,10 +1,9 @@
 import ../aim as aiming
-import ../rules/garden { Garden, bare_bud, bud_near, notched_ladder, shoot_near }
-import ../rules/gardener
+import ../rules/garden { Garden }
+import ../rules/gardens { bare_bud, bud_near, notched_ladder, shoot_near, tended, upright_leader }
 import ../rules/limbs { find, first_to_untie, lay_out }
 import ../rules/pattern { Pattern }
 import ../rules/tree { Move }
-import ../rules/wire { upright_leader }
 import ./pose
 
 // A notch for every third `choice`. Else a cut, or for an odd one, a tie of any soft shoot there
@@ -33,8 +32,7 @@ test "a preview lights just the buds that the move goes on to wake, and the wood
   weeks: u8,
   choice: u16,
 ) {
-  var garden = Garden(pattern, seed)
-  gardener.tend(edit garden, weeks)
+  var garden = tended(pattern, seed, weeks)
   expect_lit_as_made(garden, any_move(garden, lay_out(garden.tree.trunk), choice))
 }
 

@@ -1,6 +1,6 @@
 import ../rules/calendar { harvest, midwinter, weeks_per_year }
 import ../rules/garden { Garden }
-import ../rules/gardener
+import ../rules/gardens { tended }
 import ../rules/limbs { lay_out }
 import ../rules/pattern { Pattern }
 
@@ -11,8 +11,7 @@ fn pears_shown(stage: Stage, garden: Garden) -> Int {
 }
 
 test "no cut takes picked pears out of the basket" (seed: u16, joint: u8, frames: u8) {
-  var garden = Garden(:ladder, seed)
-  gardener.tend(edit garden, 2 * weeks_per_year + harvest - 1)
+  var garden = tended(:ladder, seed, 2 * weeks_per_year + harvest - 1)
   var stage = Stage(lay_out(garden.tree.trunk), F32(harvest + 4))
   garden.pass_week()
   expect pears_shown(stage, garden) == garden.last_crop.pears.size > 0
@@ -41,8 +40,7 @@ test "the basket holds that year's crop and no other, however the week was come 
   events: Events,
 ) {
   set_time_limit(5m)
-  var garden = Garden(pattern, seed)
-  gardener.tend(edit garden, 3 * weeks_per_year + harvest - 2)
+  var garden = tended(pattern, seed, 3 * weeks_per_year + harvest - 2)
   var stage = Stage(lay_out(garden.tree.trunk), F32(garden.date.week))
 
   // Pears that are watched take three weeks to be picked.

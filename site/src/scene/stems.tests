@@ -1,7 +1,6 @@
 import ../rules/garden { Garden }
-import ../rules/gardener
+import ../rules/gardens { tended, tied_to, untying }
 import ../rules/limbs { lay_out }
-import ../rules/wire { untying }
 import ./pose
 
 // Where each piece of twine is drawn.
@@ -13,9 +12,8 @@ fn twine_on(garden: Garden) -> List<Vec2> {
 }
 
 test "no twine is drawn on an arm that's untied, and the rest is where it was" {
-  var garden = Garden(:ladder, 0)
-  gardener.tend(edit garden, 16)
-  arm = lay_out(garden.tree.trunk).filter(limb => limb.is_tied_to(garden.wires[1]))
+  var garden = tended(:ladder, 0, 16)
+  arm = tied_to(garden, garden.wires[1])
   before = twine_on(garden)
   elsewhere = before.filter(at => arm.all(limb => limb.distance(at) > 0.001))
   garden.make(untying(garden, arm[0]))
