@@ -8,95 +8,19 @@ import ./rules/garden { Garden }
 import ./rules/gardener { Forecast, Job, advise, advise_without_notches, next_job }
 import ./rules/gardens { bud_near, filled, limb_of, run_until, scar_buds, tended, untying }
 import ./rules/limbs { Limb, can_reach, find, lay_out, shoot_of }
+import ./rules/meddling { PlayersSlip, Slip, meddle, meddled, soft_shoots }
 import ./rules/pattern { Pattern, percent_filled }
 import ./rules/preview
 import ./rules/wire { Wire }
 import ./words
 
-// A slip's numbers choose a joint, a wire or a length of time. `tangle` is a run of weeks in each
-// of which some shoots are tied to whatever they can reach. `untie_all` tends the tree until some
-// week in which wood is soft, and then frees all of that.
-type Slip =
-  | cut(u16)
-  | cut_by_fork(u8)
-  | tie(u8, u8)
-  | untie(u8)
-  | untie_all(u8)
-  | neglect(u8)
-  | tangle(u8)
-  | tend(u8)
-  | notch(u16)
-  | notch_by_fork(u8)
-  | scar_by_fork(u8)
-
-type Slips = List<Slip> where it.size <= 12
+type Slips = List<PlayersSlip> where it.size <= 12
 
 // How many jobs the player gets through in a week.
 table Diligence | jobs: Int {
   leisurely     | 1
   steady        | 2
   eager         | 100
-}
-
-fn slip_up(edit garden: Garden, slip: Slip) {
-  limbs = lay_out(garden.tree.trunk).filter(limb => limb.parent is not none)
-  match slip {
-    :cut(k) => cut_one(edit garden, limbs, k)
-    :cut_by_fork(k) => {
-      near = limbs.filter(limb => garden.wires.any(wire => limb.distance(wire.from) < 0.2))
-      cut_one(edit garden, near, k)
-    }
-    :notch(k) => if not limbs.is_empty() { garden.make(:notch(limbs[k % limbs.size].wood.id)) }
-    :notch_by_fork(k) => {
-      wire = garden.wires[k % garden.wires.size]
-      for limb in limbs.filter(limb => limb.distance(wire.from) < 0.2) {
-        garden.make(:notch(limb.wood.id))
-      }
-    }
-    :scar_by_fork(k) => scar_buds(edit garden, garden.wires[k % garden.wires.size].from)
-    :tie(k, w) => tie_one(edit garden, k, w)
-    :untie(k) => {
-      tied = limbs.filter(limb => limb.wood.can_untie())
-      if not tied.is_empty() { garden.make(untying(garden, tied[k % tied.size])) }
-    }
-    :untie_all(week) => {
-      while garden.date.week != 3 + week % 29 { gardener.tend(edit garden, 1) }
-      untie_all(edit garden)
-    }
-    :neglect(weeks) => for _ in 0..Int(weeks) * 2 { garden.pass_week() }
-    :tangle(weeks) => for week in 0..Int(weeks) {
-      for k in 0..3 { tie_one(edit garden, week * 7 + k * 5, week + k) }
-      garden.pass_week()
-    }
-    :tend(weeks) => gardener.tend(edit garden, weeks)
-  }
-}
-
-fn cut_one(edit garden: Garden, limbs: [Limb], k: Int) {
-  if not limbs.is_empty() { garden.make(:cut(limbs[k % limbs.size].wood.id)) }
-}
-
-fn tie_one(edit garden: Garden, k: Int, w: Int) {
-  shoots = soft_shoots(lay_out(garden.tree.trunk))
-  if shoots.is_empty() { return }
-  shoot = shoots[k % shoots.size]
-  wires = garden.wires.filter(wire => can_reach(shoot, wire))
-  if not wires.is_empty() { garden.make(:tie(shoot[0].wood.id, wires[w % wires.size])) }
-}
-
-fn untie_all(edit garden: Garden) {
-  while lay_out(garden.tree.trunk).first_where(limb => limb.wood.can_untie()) is some(limb) {
-    garden.make(untying(garden, limb))
-  }
-}
-
-fn soft_shoots(limbs: [Limb]) -> List<List<Limb>> {
-  var shoots = List<List<Limb>>()
-  for k, limb in limbs {
-    if limb.shoot == k and not limb.wood.is_hard { shoots.push(shoot_of(limbs, k)) }
-  }
-
-  shoots
 }
 
 fn has_wood(limbs: [Limb], wire: Wire, at: Vec2) -> Bool {
@@ -277,16 +201,14 @@ test "whatever came before, the advice fills every wire within twenty years, for
   diligence: Diligence,
 ) {
   set_time_limit(10m)
-  var garden = Garden(pattern, seed)
-  for slip in slips { slip_up(edit garden, slip) }
-  follow_advice(garden, diligence)
+  follow_advice(meddled(Garden(pattern, seed), slips), diligence)
 }
 
 // The second has so many branches that stop short that they starve the rest, until they're cut out.
 test "a lattice that was tangled for years is sorted out" {
   var garden = Garden(:lattice, 0)
   tangles: List<u8> = each([106], [242, 249])
-  for weeks in tangles { slip_up(edit garden, :tangle(weeks)) }
+  for weeks in tangles { meddle(edit garden, :tangle(weeks)) }
   follow_advice(garden, each(Diligence.leisurely, Diligence.eager))
 }
 
@@ -322,7 +244,7 @@ test "doing any job at the middle of its ring makes the move that J would" (
   set_time_limit(10m)
   var garden = Garden(pattern, seed)
   for year in 0..20 {
-    if slips.get(year) is some(slip) { slip_up(edit garden, slip) }
+    if slips.get(year) is some(slip) { meddle(edit garden, slip) }
     for _ in 0..weeks_per_year {
       for _ in 0..2 {
         job = next_job(garden) else break
@@ -367,17 +289,11 @@ test "whichever branch is untied while a tree is trained, the advice fills every
 ) {
   set_time_limit(10m)
   weeks = Int(year) % 6 * weeks_per_year + 10 + week % 22
-  slips: List<Slip> = [:untie(branch), :neglect(neglected % 16)]
-  follow_advice(after_slips(pattern, seed, weeks, slips), diligence)
+  slips: List<Slip> = [:untie(branch), :neglect(neglected % 16 * 2)]
+  follow_advice(meddled(tended(pattern, seed, weeks), slips), diligence)
 }
 
 // ## Waiting for a bud
-
-fn after_slips(pattern: Pattern, seed: u16, weeks: Int, slips: [Slip]) -> Garden {
-  var garden = tended(pattern, seed, weeks)
-  for slip in slips { slip_up(edit garden, slip) }
-  garden
-}
 
 // Follows the advice, but for its notches, until the bud wakes. That must be by the year that was
 // named. This gives the year that it woke in, or none if its wire got a shoot sooner.
@@ -446,7 +362,7 @@ test "a bud whose signal can't be foreseen isn't said to be due" {
   )
 
   follow_advice(
-    after_slips(pattern, seed, weeks, slips),
+    meddled(tended(pattern, seed, weeks), slips),
     each(Diligence.leisurely, :steady, :eager),
   )
 }
@@ -454,7 +370,7 @@ test "a bud whose signal can't be foreseen isn't said to be due" {
 // The advice once named a bud that already had a shoot.
 test "only a sleeping bud is waited for" {
   slips: List<Slip> = [:cut_by_fork(88), :tangle(15), :cut_by_fork(107)]
-  follow_advice(after_slips(:lattice, 5675, 55, slips), :leisurely)
+  follow_advice(meddled(tended(:lattice, 5675, 55), slips), :leisurely)
 }
 
 // A ladder that has lost the top of its trunk, in the spring that a bud was said to be due in. That
@@ -499,7 +415,7 @@ test "the advice doesn't give up on a bud in the very year that it's due, with a
 
 // A bud that woke last autumn keeps the restless one asleep in the spring of year 12.
 test "the advice doesn't give up trained wood for a bud that a stray keeps asleep" {
-  var garden = after_slips(:ladder, 4005, 438, [:cut_by_fork(5), :tie(151, 134), :neglect(34)])
+  var garden = meddled(tended(:ladder, 4005, 438), [:cut_by_fork(5), :tie(151, 134), :neglect(68)])
   var promises = Promises {}
   while garden.date.year < 12 { follow_for_a_week(edit garden, :eager, edit promises, false) }
 

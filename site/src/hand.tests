@@ -89,10 +89,7 @@ test "the keys zoom in on the wood that they've chosen, and out again" {
 // ## The ring
 
 // In June of its year 10, the first joint of the ringed stray lies exactly on that of a diagonal.
-fn full_lattice() -> Garden {
-  var garden = tended(:lattice, 129, 444)
-  garden
-}
+fn full_lattice() -> Garden { tended(:lattice, 129, 444) }
 
 const on_stray = vec2(-0.3, 0.51)
 

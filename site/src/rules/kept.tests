@@ -3,31 +3,9 @@ import ./calendar { weeks_per_year }
 import ./gardener
 import ./gardens { bare_bud, bud_near, old_ladder, pruned_ladder, tended, untying }
 import ./limbs { can_reach, shoot_of }
+import ./meddling { PlainSlip, meddle, move_of }
 
-// The numbers choose a joint and a wire, or how many weeks.
-type Care = tend(u8) | neglect(u8) | cut(u16) | tie(u16, u8) | untie(u16) | notch(u16)
-type Cares = List<Care> where it.size <= 10
-
-fn meddle(edit garden: Garden, care: Care) {
-  limbs = lay_out(garden.tree.trunk)
-  match care {
-    :tend(weeks) => gardener.tend(edit garden, weeks)
-    :neglect(weeks) => for _ in 0..weeks { garden.pass_week() }
-    :cut(k) => garden.make(:cut(limbs[k % limbs.size].wood.id))
-    :notch(k) => garden.make(:notch(limbs[k % limbs.size].wood.id))
-    :untie(k) => {
-      tied = limbs.filter(limb => limb.wood.can_untie())
-      if not tied.is_empty() { garden.make(untying(garden, tied[k % tied.size])) }
-    }
-    :tie(k, w) => {
-      soft = limbs.filter(limb => not limb.wood.is_hard)
-      if soft.is_empty() { return }
-      shoot = shoot_of(limbs, soft[k % soft.size].shoot)
-      wires = garden.wires.filter(wire => can_reach(shoot, wire))
-      if not wires.is_empty() { garden.make(:tie(shoot[0].wood.id, wires[w % wires.size])) }
-    }
-  }
-}
+type Slips = List<PlainSlip> where it.size <= 10
 
 test "a garden that an earlier version kept opens as it was" {
   garden = old_ladder()
@@ -42,14 +20,14 @@ fn reopened(garden: Garden) -> Garden { read(write(garden)) else panic("it was r
 test "a reopened garden is the one that was left, and grows as it would have for five years" (
   pattern: Pattern,
   seed: u16,
-  before: Cares,
+  before: Slips,
   years_neglected: u8,
-  after: Cares,
+  after: Slips,
 ) {
   set_time_limit(20m)
   var garden = Garden(pattern, seed)
-  for care in before {
-    meddle(edit garden, care)
+  for slip in before {
+    meddle(edit garden, slip)
     expect reopened(garden) == garden
   }
 
@@ -58,10 +36,10 @@ test "a reopened garden is the one that was left, and grows as it would have for
   for week in 0..5 * weeks_per_year {
     expect again == garden
     if week % 20 == 0
-        and after.get(week / 20) is some(care)
-        and care is :cut(_) | :tie(_, _) | :untie(_) | :notch(_) {
-      meddle(edit garden, care)
-      meddle(edit again, care)
+        and after.get(week / 20) is some(slip)
+        and move_of(garden, slip) is some(move) {
+      garden.make(move)
+      again.make(move)
     }
 
     // The head gardener comes in the second and fourth years.
@@ -289,13 +267,13 @@ fn Kept.tamper(edit self, change: Edit) {
 test "text that was changed by hand is refused, or opens just as it's written and can be played" (
   pattern: Pattern,
   seed: u16,
-  care: Care,
+  slip: PlainSlip,
   weeks: u8,
   edits: Edits,
 ) {
   set_time_limit(20m)
   var garden = tended(pattern, seed, weeks)
-  meddle(edit garden, care)
+  meddle(edit garden, slip)
   var kept = kept_of(garden)
   for change in edits { kept.tamper(change) }
 

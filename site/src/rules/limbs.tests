@@ -3,52 +3,38 @@ import math
 import shading { vec2 }
 import ./calendar
 import ./garden { Garden }
-import ./gardener
 import ./gardens { tended }
 import ./growth
+import ./meddling { PlainSlip, Slip, meddle, meddled, move_of }
 import ./pattern { Pattern }
 import ./preview
-import ./tree { Move }
 
 // Each tree is tended until then, so that it has hard and soft wood, both tied and free.
 const second_june = 60
 
-type Step = cut(u8) | tie(u8, u8) | untie(u8) | notch(u8) | wait(u8) | tend(u8)
-
-// A step's numbers choose a joint and a wire, from however many there are.
-fn move_of(step: Step, garden: Garden) -> Move? {
-  limbs = lay_out(garden.tree.trunk)
-  match step {
-    :cut(k) => :cut(limbs[limbs.size - 1 - k % limbs.size].wood.id)
-    :tie(k, w) =>
-      :tie(limbs[limbs[k % limbs.size].shoot].wood.id, garden.wires[w % garden.wires.size])
-    :untie(k) => {
-      branches =
-        List.filled_by(limbs.size, place => first_to_untie(limbs, place)).filter_map(id => id)
-      if branches.is_empty() { none } else { :untie(branches[k % branches.size]) }
-    }
-    :notch(k) => :notch(limbs[k % limbs.size].wood.id)
-    else => none
+// These tests take long lists of slips, so the weeks are kept few, and most cuts leave a tree.
+fn gentle(slip: Slip) -> Slip {
+  match slip {
+    :cut(k) => :trim(k)
+    :neglect(weeks) => :neglect(weeks % 16)
+    :tend(weeks) => :tend(weeks % 16)
+    else => slip
   }
 }
 
-fn take_step(edit garden: Garden, step: Step) {
-  if move_of(step, garden) is some(move) { garden.make(move) }
-  if step is :tend(weeks) { gardener.tend(edit garden, weeks % 16) }
-  if step is :wait(weeks) {
-    for _ in 0..weeks % 16 { garden.pass_week() }
-  }
-}
-
-test "hardened wood is always where it hardened" (pattern: Pattern, seed: u16, steps: List<Step>) {
+test "hardened wood is always where it hardened" (
+  pattern: Pattern,
+  seed: u16,
+  slips: List<PlainSlip>,
+) {
   var garden = tended(pattern, seed, second_june), hardened = Map<Id, (Vec2, Vec2)>()
-  for step in steps {
+  for slip in slips {
     before = lay_out(garden.tree.trunk)
-    take_step(edit garden, step)
+    meddle(edit garden, gentle(slip))
     limbs = lay_out(garden.tree.trunk)
     ids = Set.of(limbs.map(limb => limb.wood.id))
     expect ids.size == limbs.size
-    if step is :tie(_, _) | :untie(_) | :notch(_) | :wait(_) {
+    if slip is not :cut(_) | :trim(_) | :tend(_) {
       expect before.all(limb => ids.has(limb.wood.id))
     }
 
@@ -79,10 +65,9 @@ fn model_places(joint: Joint, parent: Id?, x: F64, y: F64) -> List<Placed> {
 test "each joint is laid out where a plain model says" (
   pattern: Pattern,
   seed: u16,
-  steps: List<Step>,
+  slips: List<PlainSlip>,
 ) {
-  var garden = tended(pattern, seed, second_june)
-  for step in steps { take_step(edit garden, step) }
+  garden = meddled(tended(pattern, seed, second_june), slips.map(slip => gentle(slip)))
   (limbs, places) = (lay_out(garden.tree.trunk), model_places(garden.tree.trunk, none, 0, 0))
   expect limbs.map(limb => limb.wood.id) == places.map(placed => placed.id)
   for k, limb in limbs {
@@ -104,12 +89,12 @@ test "a cut takes the joint and what it carries, and nothing else" (pattern: Pat
 test "a tie takes the whole of a soft shoot, and bends no other wood that's free" (
   pattern: Pattern,
   seed: u16,
-  steps: List<Step>,
+  slips: List<PlainSlip>,
 ) {
   var garden = tended(pattern, seed, second_june)
-  for step in steps {
-    (before, move) = (lay_out(garden.tree.trunk), move_of(step, garden))
-    take_step(edit garden, step)
+  for slip in slips {
+    (before, move) = (lay_out(garden.tree.trunk), move_of(garden, slip))
+    meddle(edit garden, gentle(slip))
     some(:tie(id, wire)) = move else continue
     for k, limb in lay_out(garden.tree.trunk) {
       was = before[k].wood
@@ -146,10 +131,9 @@ fn model_branch(limbs: [Limb], place: Int) -> List<Int> {
 test "wherever it's held, the green part of a branch comes off whole, in a free shoot's shape" (
   pattern: Pattern,
   seed: u16,
-  steps: List<Step>,
+  slips: List<PlainSlip>,
 ) {
-  var garden = tended(pattern, seed, second_june)
-  for step in steps { take_step(edit garden, step) }
+  garden = meddled(tended(pattern, seed, second_june), slips.map(slip => gentle(slip)))
   before = lay_out(garden.tree.trunk)
   for held in 0..before.size {
     (branch, first) = (model_branch(before, held), first_to_untie(before, held))
@@ -180,12 +164,12 @@ test "wherever it's held, the green part of a branch comes off whole, in a free 
 test "the buds that wake are those in the preview" (
   pattern: Pattern,
   seed: u16,
-  steps: List<Step>,
+  slips: List<PlainSlip>,
 ) {
   var garden = tended(pattern, seed, second_june)
-  for step in steps {
-    move = move_of(step, garden) else {
-      take_step(edit garden, step)
+  for slip in slips {
+    move = move_of(garden, slip) else {
+      meddle(edit garden, gentle(slip))
       continue
     }
 
@@ -224,11 +208,11 @@ fn model_thirst(limbs: [Limb]) -> (Int, Int) {
 test "each week the tree drinks all that it wants, or else nine tenths of what rises, by thirst" (
   pattern: Pattern,
   seed: u16,
-  steps: List<Step>,
+  slips: List<PlainSlip>,
 ) {
   var garden = tended(pattern, seed, second_june)
-  for step in steps {
-    take_step(edit garden, step)
+  for slip in slips {
+    meddle(edit garden, gentle(slip))
     if not garden.date.is_growing() { continue }
     (limbs, was) = (lay_out(garden.tree.trunk), garden.sap)
     (for_shoots, for_fruit) = model_thirst(limbs)
@@ -264,10 +248,14 @@ fn model_signals(limbs: [Limb]) -> List<Int> {
   heard
 }
 
-test "each bud hears what a plain model says" (pattern: Pattern, seed: u16, steps: List<Step>) {
+test "each bud hears what a plain model says" (
+  pattern: Pattern,
+  seed: u16,
+  slips: List<PlainSlip>,
+) {
   var garden = tended(pattern, seed, second_june)
-  for step in steps {
-    take_step(edit garden, step)
+  for slip in slips {
+    meddle(edit garden, gentle(slip))
     limbs = lay_out(garden.tree.trunk)
     expect limbs.map(limb => limb.signal) == model_signals(limbs)
     for limb in limbs {
@@ -280,10 +268,9 @@ test "each bud hears what a plain model says" (pattern: Pattern, seed: u16, step
 test "a notch is made on just the buds that aren't refused" (
   pattern: Pattern,
   seed: u16,
-  steps: List<Step>,
+  slips: List<PlainSlip>,
 ) {
-  var garden = tended(pattern, seed, second_june)
-  for step in steps { take_step(edit garden, step) }
+  garden = meddled(tended(pattern, seed, second_june), slips.map(slip => gentle(slip)))
   for limb in lay_out(garden.tree.trunk) {
     is_made = preview.of(garden.tree, :notch(limb.wood.id), garden.date).tree != garden.tree
     expect is_made == (limb.notch_refusal() is none)

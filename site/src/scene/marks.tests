@@ -2,23 +2,10 @@ import ../aim as aiming
 import ../rules/garden { Garden }
 import ../rules/gardens { bare_bud, bud_near, notched_ladder, shoot_near, tended, upright_leader }
 import ../rules/limbs { find, first_to_untie, lay_out }
+import ../rules/meddling { Slip, move_of }
 import ../rules/pattern { Pattern }
 import ../rules/tree { Move }
 import ./pose
-
-// A notch for every third `choice`. Else a cut, or for an odd one, a tie of any soft shoot there
-// is. Half of those that are tied already are untied instead.
-fn any_move(garden: Garden, limbs: [Limb], choice: Int) -> Move {
-  if choice % 3 == 2 { return :notch(limbs[choice / 3 % limbs.size].wood.id) }
-  soft = limbs.filter(limb => not limb.wood.is_hard)
-  if choice % 2 == 0 or soft.is_empty() {
-    return :cut(limbs[1 + choice / 2 % (limbs.size - 1)].wood.id)
-  }
-
-  shoot = soft[choice / 4 % soft.size].shoot
-  if choice % 4 == 1 and first_to_untie(limbs, shoot) is some(id) { return :untie(id) }
-  :tie(limbs[shoot].wood.id, garden.wires[choice % garden.wires.size])
-}
 
 fn centers(marks: [Mark], shape: Shape, color: Rgb) -> List<Vec2> {
   marks
@@ -30,10 +17,13 @@ test "a preview lights just the buds that the move goes on to wake, and the wood
   pattern: Pattern,
   seed: u16,
   weeks: u8,
-  choice: u16,
+  joint: u16,
+  wire: u8,
 ) {
-  var garden = tended(pattern, seed, weeks)
-  expect_lit_as_made(garden, any_move(garden, lay_out(garden.tree.trunk), choice))
+  garden = tended(pattern, seed, weeks)
+  for slip in [Slip.cut(joint), :notch(joint), :tie_anywhere(joint, wire), :untie(joint)] {
+    expect_lit_as_made(garden, move_of(garden, slip) else continue)
+  }
 }
 
 test "so does the preview of an untying that wakes a bud" {
