@@ -2,10 +2,7 @@ import shading { Vec2 }
 import test_tabs { BrowserTab, TestColor, becomes_true, css, wait }
 import ./plot
 import ./rules/gardener
-import ./rules/gardens {
-  finished, july_ladder, pruned_ladder, run_until, scarred_tier, shoot_base, shoot_near, spur_count,
-  tied_down,
-}
+import ./rules/gardens { finished, july_ladder, pruned_ladder, run_until, scarred_tier, shoot_base, shoot_near, spur_count, tied_down }
 import ./rules/kept
 import ./rules/limbs { lay_out }
 import ./helpers {

@@ -1,10 +1,7 @@
 import test_tabs { BrowserTab, css, wait }
 import ./helpers { click_at, kept_garden, open_garden, point, pull, pull_by_finger, tap_at, text }
 import ./rules/garden { Garden }
-import ./rules/gardens {
-  bare_bud, bud_behind, bud_near, july_ladder, limb_of, notched_ladder, old_ladder, old_ladder_text,
-  shoot_base, shoot_near, tended, tied_down, tied_to,
-}
+import ./rules/gardens { bare_bud, bud_behind, bud_near, july_ladder, limb_of, notched_ladder, old_ladder, old_ladder_text, shoot_base, shoot_near, tended, tied_down, tied_to }
 import ./rules/kept
 import ./rules/gardener
 import ./rules/limbs { lay_out }

@@ -1,8 +1,5 @@
 import shading { Vec2, vec2 }
-import ./gardens {
-  bare_bud, bud_near, ladder_without_an_arm, limb_of, notched_ladder, old_ladder, run_until,
-  run_weeks, shoot_near, spur_count,
-}
+import ./gardens { bare_bud, bud_near, ladder_without_an_arm, limb_of, notched_ladder, old_ladder, run_until, run_weeks, shoot_near, spur_count }
 import ./joint { Joint }
 import ./limbs { Limb, find, lay_out }
 
@@ -127,7 +124,7 @@ test "a July cut leaves a silent fruit bud, which becomes a spur as November beg
   expect garden.date.year == 7 and limb_of(garden, id).wood.spur is :flower
 }
 
-test "the same cut leaves a fruit bud in July and August, and in no other week" {
+test "cutting off a side shoot leaves a fruit bud in July and August, and in no other week" {
   var garden = notched_ladder(bare_bud, each(12..calendar.weeks_per_year))
   (shoot, month) = (shoot_near(garden, bare_bud), garden.date.month())
   expect shoot.size * 8 == 24 or (shoot.size > 3 and garden.date.week > 12)

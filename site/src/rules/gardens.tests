@@ -25,6 +25,10 @@ pub fn tied_to(garden: Garden, wire: Wire) -> List<Limb> {
   lay_out(garden.tree.trunk).filter(limb => limb.is_tied_to(wire))
 }
 
+pub fn hard_trained_wood(garden: Garden) -> List<Limb> {
+  lay_out(garden.tree.trunk).filter(limb => limb.wood.is_hard and limb.wood.tie is not none)
+}
+
 // The hardened joint whose bud is nearest to a place.
 pub fn bud_near(garden: Garden, at: Vec2) -> Limb {
   hard = lay_out(garden.tree.trunk).filter(limb => limb.wood.is_hard)

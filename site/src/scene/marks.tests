@@ -26,7 +26,7 @@ test "a preview lights just the buds that the move goes on to wake, and the wood
   }
 }
 
-test "so does the preview of an untying that wakes a bud" {
+test "the preview of an untying lights the bud that it goes on to wake" {
   (garden, move) = upright_leader()
   expect_lit_as_made(garden, move)
 }
