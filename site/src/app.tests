@@ -2,7 +2,10 @@ import shading { Vec2 }
 import test_tabs { BrowserTab, TestColor, becomes_true, css, wait }
 import ./plot
 import ./rules/gardener
-import ./rules/gardens { finished, july_ladder, pruned_ladder, run_until, scarred_tier, shoot_base, shoot_near, spur_count, tied_down }
+import ./rules/gardens {
+  finished, july_ladder, pruned_ladder, run_until, scarred_tier, shoot_base, shoot_near, spur_count,
+  tied_down,
+}
 import ./rules/kept
 import ./rules/limbs { lay_out }
 import ./helpers {
@@ -153,61 +156,6 @@ test "the head gardener trains a new tree when asked" {
   expect text(tab, ".date") == "October, year 1"
   expect text(tab, ".headline").starts_with("There are no pears this year.")
   expect text(tab, ".score") == "Fan 16% filled · 0 pears picked"
-}
-
-test "after a cut through the trunk, the page asks for a notch and rings its shoot as the new leader" {
-  set_time_limit(15m)
-  tab = open_garden()
-  tab.click("Pause")
-  click_at(tab, vec2(0, 0.61))
-  expect text(tab, ".score").starts_with("Ladder 25% filled")
-  tab.click("Head gardener")
-  expect text(tab, ".headline") == "Turn on Notch. Nick the bark at the ringed bud."
-  tab.click("Notch")
-  expect text(tab, ".headline") == "Nick the bark at the ringed bud."
-
-  tab.press("j")
-  tab.click("Hurry")
-  leader = "Drag the ringed shoot onto the lit wire, as its new leader."
-  expect becomes_true(6s, () => text(tab, ".headline") == leader)
-}
-
-test "where no notch would do, the page says which year a bud is due in" {
-  set_time_limit(15m)
-  tab = open_garden(kept: kept.write(scarred_tier(1)))
-  tab.click("Play")
-  expect text(tab, ".headline")
-    == "Wait for a bud beside the bare wire, which is due to wake in year 8."
-}
-
-test "on a finished tree, the line says why it waits for July, and then asks for the pruning" {
-  set_time_limit(15m)
-  var in_may = finished(:ladder, 4)
-  gardener.tend(edit in_may, 11)
-  tab = open_garden(kept: kept.write(in_may))
-  tab.click("Play")
-  expect text(tab, ".headline") == "Let the side shoots on bare, leaning wood grow until July."
-  expect becomes_true(10s, () => text(tab, ".date").starts_with("July"))
-  expect text(tab, ".headline") == "Cut the ringed shoot off at its base."
-}
-
-test "the line below says why trained wood must go, and for long enough if the gardener cuts it" {
-  set_time_limit(15m)
-
-  // This has lost its top tier on the right, where no notch would do and no bud is due.
-  tab = open_garden(kept: kept.write(scarred_tier(7)))
-  for button in ["Play", "Pause"] { tab.click(button) }
-  why = "Its signal keeps asleep a bud that the bare wire needs. The branch will grow back."
-  expect text(tab, ".headline") == "Shorten the trained branch at the ring."
-  expect text(tab, ".detail") == why
-
-  tab.click("Head gardener")
-  tab.click("Play")
-  wait(4s)
-  expect text(tab, ".headline") == "The head gardener cuts back some trained wood."
-  expect text(tab, ".detail") == why
-  wait(4s)
-  expect text(tab, ".detail").starts_with("The head gardener is at work.")
 }
 
 test "a finger's first tap previews a cut, and its second makes it" {
@@ -425,17 +373,6 @@ fn has_lit_tip(tab: BrowserTab, at: Vec2) -> Bool {
   shows(tab, at - vec2(0.02, 0.01), at + vec2(0.02, 0.01), is_gold)
 }
 
-test "the garden outlasts the loss of the GPU" {
-  set_time_limit(15m)
-  tab = open_garden()
-  tab.click("Ladder")
-  tab.lose_gpu(missing_for: 3s)
-  expect becomes_true(3s, () => tab.is_visible("This garden needs a browser with WebGPU."))
-  wait(5s)
-  look(tab)
-  expect is_bark(color(tab, vec2(0, 0.84))) and text(tab, ".date") == "March, year 1"
-}
-
 test "the keys alone can train a tree, and time stands still behind the help" {
   set_time_limit(15m)
   tab = open_garden()
@@ -480,58 +417,6 @@ test "the keys alone can preview and make a cut and a tie that the advice doesn'
   expect text(tab, ".detail") == "Leaning wood grows slowly, and sets fruit."
   tab.press("x")
   expect text(tab, ".headline") == "Drag the ringed shoot onto the lit wire, as its new leader."
-}
-
-test "the panels fit a phone, and leave the tree clear" {
-  set_time_limit(15m)
-  tab = open_garden()
-  tab.resize(390, 800)
-  wait(200ms)
-  for panel in tab.bounding_boxes(css(".panel")) {
-    expect panel.x >= 0 and panel.x + panel.width <= 390
-    expect panel.y + panel.height < 290 or panel.y > 520
-  }
-}
-
-test "a phone on its side says that a second tap will cut" {
-  set_time_limit(15m)
-  tab = open_garden(by_touch: true)
-  tap_at(tab, vec2(0, 0.3))
-  tab.resize(844, 390)
-  expect tab.is_visible("Tap it again to cut.")
-}
-
-test "every phone, either way up, shows why a job is wanted, and covers no date" {
-  set_time_limit(15m)
-  tab = open_garden()
-  tab.click("Fan")
-  for (short, long) in [(360, 640), (375, 667), (360, 780), (390, 844), (430, 932)] {
-    for (width, height) in [(short, long), (long, short)] {
-      tab.resize(width, height)
-      expect tab.is_visible("With the tip gone, its signal stops, and the nearest buds wake.")
-
-      (date, sap) = (tab.bounding_box(css(".almanac")), tab.bounding_box(css(".sap")))
-      expect date.x + date.width <= sap.x or date.y + date.height <= sap.y
-    }
-  }
-}
-
-// A finger's buttons are the larger. Each row of them is 44 pixels high, or 50 on a tall phone.
-test "the toolbar takes one row on a phone on its side, and no more than three on an upright one" {
-  set_time_limit(15m)
-  tab = open_garden(by_touch: true)
-  for (width, height, tallest) in [
-    (592, 360, 44), (640, 360, 44), (844, 390, 44), (852, 393, 44), (896, 414, 44), (568, 320, 44),
-    (360, 512, 94), (320, 568, 162), (390, 844, 162), (480, 854, 106),
-  ] {
-    tab.resize(width, height)
-    expect tab.bounding_box(css(".toolbar")).height <= F64(tallest)
-    for button in tab.bounding_boxes(css(".toolbar button")) {
-      expect button.x >= 0 and button.x + button.width <= F64(width)
-    }
-
-    expect tab.bounding_box("Redo").width >= 36
-  }
 }
 
 test "a pattern that's finished is praised" {

@@ -1,11 +1,14 @@
-// These tabs get no frames, so time stays stopped whatever is pressed.
-import test_tabs { BrowserTab, css, open_tab, role }
-import ./helpers { StillDisplay, figures, kept_text }
+import test_tabs {
+  BoundingBox, BrowserTab, becomes_true, css, open_blank_tab, open_tab, role, wait,
+}
+import ./helpers { StillDisplay, figures, kept_text, open_garden, question, text }
 import ./picture { Display }
+import ./rules/gardens { fifteen_years }
+import ./rules/kept
 
-with test_tabs, Display = StillDisplay {}
+with test_tabs
 
-test "showing and hiding the signal leaves the garden as it was" {
+test "showing and hiding the signal leaves the garden as it was" with Display = StillDisplay {} {
   tab = open_tab("/")
   for button in ["Fan", "Signal", "Signal"] { tab.click(button) }
   expect figures(tab) == "March, year 1 | Fan 5% filled · 0 pears picked | 0 | 0 | 0 | 4,128"
@@ -31,6 +34,7 @@ fn idle_keys() -> List<Text> {
 type Press = button(u8) | key(u8)
 type Presses = List<Press> where it.size <= 12
 
+// The tab must get no frames, so that time stays stopped whatever is pressed.
 fn expect_no_change(presses: [Press]) {
   tab = open_tab("/")
   tab.click("Fan")
@@ -49,18 +53,78 @@ fn expect_no_change(presses: [Press]) {
 
 test "no button or key changes the garden, but for a move, a planting, Undo or Redo" (
   presses: Presses,
-) {
+) with Display = StillDisplay {} {
   set_time_limit(30m)
   expect_no_change(presses)
 }
 
-test "nor does any of them when it's turned on and off again" {
+test "pressing any idle button or key twice running leaves the garden as it was"
+    with Display = StillDisplay {} {
   set_time_limit(5m)
   twice = List.filled_by(2 * idle_keys().size, k => u8(k / 2))
   expect_no_change(twice.map(k => Press.key(k)) + twice.map(k => Press.button(k)))
 }
 
-test "the help explains untying, notching and summer pruning, and what their shoots cost" {
+// ## The question before planting
+
+test "planting asks before it replaces an old tree, but not a maiden, and Space never says yes" {
+  set_time_limit(1h)
+  ladder = kept.write(fifteen_years())
+  tab = open_garden(kept: ladder)
+  tab.click("Fan")
+  expect kept_text(tab) == ladder and tab.is_visible(question)
+  tab.press("escape")
+  expect kept_text(tab) == ladder and not tab.is_visible(question)
+  tab.double_click("Fan")
+  expect kept_text(tab) == ladder and tab.is_visible(question)
+
+  tab.click("Plant a fan")
+  expect figures(tab).starts_with("March, year 1 | Fan") and not tab.is_visible(question)
+  tab.click("Ladder")
+  expect figures(tab).starts_with("March, year 1 | Ladder") and not tab.is_visible(question)
+
+  for key in ["g", "h"] { tab.press(key) }
+  expect becomes_true(1m, () => text(tab, ".date") == "March, year 3")
+  (shown, grown) = (figures(tab), kept_text(tab))
+  for is_asking in [true, false, true] {
+    tab.press("space")
+    if is_asking { wait(3s) }
+    expect (figures(tab), kept_text(tab)) == (shown, grown)
+    expect tab.is_visible(question) == is_asking
+  }
+
+  // Time stood still while it asked, and now goes on as it did.
+  tab.press("enter")
+  wait(3s)
+  expect text(tab, ".date").ends_with("year 3") and figures(tab) != shown
+}
+
+test "a double click isn't a yes, even where that button comes up under the pointer"
+    with Display = StillDisplay {} {
+  set_time_limit(5m)
+  tab = open_blank_tab()
+  tab.add_touch_screen()
+  tab.resize(320, 335)
+  tab.visit("/")
+  for key in ["up", "x"] { tab.press(key) }
+  (own, button) = (kept_text(tab), tab.bounding_box("Lattice"))
+  tab.double_click("Lattice")
+  expect kept_text(tab) == own
+
+  middle = BoundingBox {
+    x: button.x + button.width / 2,
+    y: button.y + button.height / 2,
+    width: 1,
+    height: 1,
+  }
+
+  expect tab.bounding_box("Plant a lattice").overlaps(middle)
+}
+
+// ## The help
+
+test "the help explains untying, notching and summer pruning, and what their shoots cost"
+    with Display = StillDisplay {} {
   tab = open_tab("/")
   tab.press("?")
   for part in [
@@ -79,7 +143,8 @@ fn is_in_help(tab: BrowserTab, target: Str) -> Bool {
   0 <= help.y <= part.y and part.y + part.height <= help.y + help.height
 }
 
-test "the help opens at its title, by the button or the key, wherever it was last left" {
+test "the help opens at its title, by the button or the key, wherever it was last left"
+    with Display = StillDisplay {} {
   set_time_limit(5m)
   tab = open_tab("/")
   for (width, height) in [(1366, 768), (960, 600), (390, 844), (568, 320)] {

@@ -1,7 +1,10 @@
 import test_tabs { BrowserTab, css, wait }
 import ./helpers { click_at, kept_garden, open_garden, point, pull, pull_by_finger, tap_at, text }
 import ./rules/garden { Garden }
-import ./rules/gardens { bare_bud, bud_behind, bud_near, july_ladder, limb_of, notched_ladder, old_ladder, old_ladder_text, shoot_base, shoot_near, tended, tied_down, tied_to }
+import ./rules/gardens {
+  bare_bud, bud_behind, bud_near, july_ladder, limb_of, notched_ladder, old_ladder, old_ladder_text,
+  shoot_base, shoot_near, tended, tied_down, tied_to,
+}
 import ./rules/kept
 import ./rules/gardener
 import ./rules/limbs { lay_out }
@@ -334,7 +337,7 @@ test "a finger unties a shoot, and so does the mouse with Notch on" {
   expect kept_garden(tab) == july_ladder()
 }
 
-test "so do the arrows, T and X, with either tool" {
+test "the arrows, T and X untie a shoot, with either tool" {
   set_time_limit(15m)
   tab = open_garden(kept: kept.write(tied_down()))
   if each(false, true) { tab.press("n") }

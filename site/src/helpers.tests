@@ -97,6 +97,9 @@ pub fn is_bark(c: TestColor) -> Bool { c.r < 125 and c.r > c.g >= c.b and c.g < 
 
 pub fn is_green(c: TestColor) -> Bool { c.g > c.r + 15 and c.g > c.b + 30 }
 
+// The title of the dialog that comes before planting over a tree.
+pub const question = "Replace your tree?"
+
 // The date, the score and the shares of sap.
 pub fn figures(tab: BrowserTab) -> Text { text(tab, ".date, .score, .sap dd") }
 

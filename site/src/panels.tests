@@ -1,6 +1,6 @@
 import shading { Vec2, vec2 }
 import test_tabs { BoundingBox, BrowserTab, css, open_blank_tab, wait }
-import ./helpers { StillDisplay, kept_garden, look, open_garden, text }
+import ./helpers { StillDisplay, kept_garden, look, open_garden, tap_at, text }
 import ./picture { Display }
 import ./rules/gardener
 import ./rules/gardens { fifteen_years }
@@ -26,18 +26,14 @@ fn pixel_in(framing: Framing, at: Vec2) -> (F64, F64) {
   (F64(pixel.x), F64(pixel.y))
 }
 
-fn is_behind(panels: [BoundingBox], pixel: (F64, F64)) -> Bool {
-  panels.any(
-    box => box.x <= pixel.0 <= box.x + box.width and box.y <= pixel.1 <= box.y + box.height
-  )
-}
-
 fn tap_twice(tab: BrowserTab, pixel: (F64, F64)) {
   for _ in 0..2 {
     tab.finger_down(css("canvas"), pixel.0, pixel.1)
     tab.finger_up()
   }
 }
+
+// ## On a phone
 
 // No panel overlaps the box around every pattern's wires, from the ground up.
 fn expect_patterns_clear(tab: BrowserTab) {
@@ -73,36 +69,6 @@ test "on a short phone, a new tree and its wires are clear, and two taps on the 
     (x, y) = pixel_in(view_of(tab), vec2(0, 0.68) + side)
     expect [-1.0, 0.0, 1.0].any(off => tab.color_at(css("canvas"), x + off, y).b > 200)
   }
-}
-
-test "two taps on the line, the date or the sap don't touch the trunk behind it" {
-  set_time_limit(15m)
-  ladder = fifteen_years()
-  tab = open_garden(by_touch: true, kept: kept.write(ladder))
-  tab.resize(375, 553)
-  wait(200ms)
-  tab.finger_down(css("canvas"), 167.5, 260.0)
-  tab.finger_down(css("canvas"), 207.5, 260.0, finger: 2)
-  tab.finger_move(css("canvas"), 107.5, 260.0)
-  tab.finger_move(css("canvas"), 267.5, 260.0, finger: 2)
-  tab.finger_up(finger: 2)
-  tab.finger_up()
-
-  for words in [".detail", ".score", ".sap dl"] {
-    box = tab.bounding_box(css(words))
-    for _ in 0..2 {
-      tab.finger_down(css("canvas"), 187.5, box.y + box.height / 2)
-      tab.finger_up()
-      expect text(tab, ".headline") == "This is your tree, as you left it."
-    }
-  }
-
-  expect tab.is_disabled("Undo") and kept_garden(tab) == ladder
-
-  // It's the trunk that runs on behind the line.
-  tab.finger_down(css("canvas"), 187.5, tab.bounding_box(css(".hint")).y - 5)
-  tab.finger_up()
-  expect text(tab, ".headline").starts_with("A cut here takes")
 }
 
 // These are on either side of each size at which the layout changes.
@@ -152,6 +118,96 @@ test "on any phone, the panels leave the pattern clear, and the line and every b
 
     for key in ["g", "up"] { tab.press(key) }
   }
+}
+
+test "the panels fit a phone, and leave the tree clear" {
+  set_time_limit(15m)
+  tab = open_garden()
+  tab.resize(390, 800)
+  wait(200ms)
+  for panel in tab.bounding_boxes(css(".panel")) {
+    expect panel.x >= 0 and panel.x + panel.width <= 390
+    expect panel.y + panel.height < 290 or panel.y > 520
+  }
+}
+
+test "a phone on its side says that a second tap will cut" {
+  set_time_limit(15m)
+  tab = open_garden(by_touch: true)
+  tap_at(tab, vec2(0, 0.3))
+  tab.resize(844, 390)
+  expect tab.is_visible("Tap it again to cut.")
+}
+
+test "every phone, either way up, shows why a job is wanted, and covers no date" {
+  set_time_limit(15m)
+  tab = open_garden()
+  tab.click("Fan")
+  for (short, long) in [(360, 640), (375, 667), (360, 780), (390, 844), (430, 932)] {
+    for (width, height) in [(short, long), (long, short)] {
+      tab.resize(width, height)
+      expect tab.is_visible("With the tip gone, its signal stops, and the nearest buds wake.")
+
+      (date, sap) = (tab.bounding_box(css(".almanac")), tab.bounding_box(css(".sap")))
+      expect date.x + date.width <= sap.x or date.y + date.height <= sap.y
+    }
+  }
+}
+
+// A finger's buttons are the larger. Each row of them is 44 pixels high, or 50 on a tall phone.
+test "the toolbar takes one row on a phone on its side, and no more than three on an upright one" {
+  set_time_limit(15m)
+  tab = open_garden(by_touch: true)
+  for (width, height, tallest) in [
+    (592, 360, 44), (640, 360, 44), (844, 390, 44), (852, 393, 44), (896, 414, 44), (568, 320, 44),
+    (360, 512, 94), (320, 568, 162), (390, 844, 162), (480, 854, 106),
+  ] {
+    tab.resize(width, height)
+    expect tab.bounding_box(css(".toolbar")).height <= F64(tallest)
+    for button in tab.bounding_boxes(css(".toolbar button")) {
+      expect button.x >= 0 and button.x + button.width <= F64(width)
+    }
+
+    expect tab.bounding_box("Redo").width >= 36
+  }
+}
+
+// ## Wood behind a panel
+
+fn is_behind(panels: [BoundingBox], pixel: (F64, F64)) -> Bool {
+  panels.any(
+    box => box.x <= pixel.0 <= box.x + box.width and box.y <= pixel.1 <= box.y + box.height
+  )
+}
+
+test "two taps on the line, the date or the sap don't touch the trunk behind it" {
+  set_time_limit(15m)
+  ladder = fifteen_years()
+  tab = open_garden(by_touch: true, kept: kept.write(ladder))
+  tab.resize(375, 553)
+  wait(200ms)
+  tab.finger_down(css("canvas"), 167.5, 260.0)
+  tab.finger_down(css("canvas"), 207.5, 260.0, finger: 2)
+  tab.finger_move(css("canvas"), 107.5, 260.0)
+  tab.finger_move(css("canvas"), 267.5, 260.0, finger: 2)
+  tab.finger_up(finger: 2)
+  tab.finger_up()
+
+  for words in [".detail", ".score", ".sap dl"] {
+    box = tab.bounding_box(css(words))
+    for _ in 0..2 {
+      tab.finger_down(css("canvas"), 187.5, box.y + box.height / 2)
+      tab.finger_up()
+      expect text(tab, ".headline") == "This is your tree, as you left it."
+    }
+  }
+
+  expect tab.is_disabled("Undo") and kept_garden(tab) == ladder
+
+  // It's the trunk that runs on behind the line.
+  tab.finger_down(css("canvas"), 187.5, tab.bounding_box(css(".hint")).y - 5)
+  tab.finger_up()
+  expect text(tab, ".headline").starts_with("A cut here takes")
 }
 
 fn is_hidden(limb: Limb, framing: Framing, panels: [BoundingBox]) -> Bool {

@@ -1,6 +1,8 @@
 import shading { vec2 }
 import test_tabs { becomes_true, css, open_blank_tab, wait }
-import ./helpers { click_at, figures, kept_garden, kept_text, open_garden, point, text }
+import ./helpers {
+  click_at, color, figures, is_bark, kept_garden, kept_text, look, open_garden, point, text,
+}
 import ./rules/gardens { fifteen_years }
 import ./rules/kept
 
@@ -73,4 +75,15 @@ test "losing the GPU ends a preview or a press, and play goes on once the pictur
   expect tab.is_visible("Keep my tree")
   tab.lose_gpu()
   expect not tab.is_visible("Keep my tree") and kept_garden(tab) == ladder
+}
+
+test "the garden outlasts the loss of the GPU" {
+  set_time_limit(15m)
+  tab = open_garden()
+  tab.click("Ladder")
+  tab.lose_gpu(missing_for: 3s)
+  expect becomes_true(3s, () => tab.is_visible("This garden needs a browser with WebGPU."))
+  wait(5s)
+  look(tab)
+  expect is_bark(color(tab, vec2(0, 0.84))) and text(tab, ".date") == "March, year 1"
 }

@@ -1,8 +1,7 @@
 import shading { vec2 }
 import test_tabs { BoundingBox, becomes_true, css, open_blank_tab, open_tab, wait }
-import ./helpers { StillDisplay, click_at, figures, kept_text, open_garden, point, text }
+import ./helpers { StillDisplay, click_at, figures, kept_text, open_garden, point, question, text }
 import ./picture { Display }
-import ./rules/gardens { fifteen_years }
 import ./rules/kept
 
 with test_tabs
@@ -52,64 +51,6 @@ test "the key for Redo is in the help, and lets go of wood that's held" {
 
   tab.press("?")
   expect tab.screen().contains("Redo what you undid\nCtrl Shift Z")
-}
-
-// ## Planting over a tree
-
-const question = "Replace your tree?"
-
-test "planting asks before it replaces an old tree, but not a maiden, and Space never says yes" {
-  set_time_limit(1h)
-  ladder = kept.write(fifteen_years())
-  tab = open_garden(kept: ladder)
-  tab.click("Fan")
-  expect kept_text(tab) == ladder and tab.is_visible(question)
-  tab.press("escape")
-  expect kept_text(tab) == ladder and not tab.is_visible(question)
-  tab.double_click("Fan")
-  expect kept_text(tab) == ladder and tab.is_visible(question)
-
-  tab.click("Plant a fan")
-  expect figures(tab).starts_with("March, year 1 | Fan") and not tab.is_visible(question)
-  tab.click("Ladder")
-  expect figures(tab).starts_with("March, year 1 | Ladder") and not tab.is_visible(question)
-
-  for key in ["g", "h"] { tab.press(key) }
-  expect becomes_true(1m, () => text(tab, ".date") == "March, year 3")
-  (shown, grown) = (figures(tab), kept_text(tab))
-  for is_asking in [true, false, true] {
-    tab.press("space")
-    if is_asking { wait(3s) }
-    expect (figures(tab), kept_text(tab)) == (shown, grown)
-    expect tab.is_visible(question) == is_asking
-  }
-
-  // Time stood still while it asked, and now goes on as it did.
-  tab.press("enter")
-  wait(3s)
-  expect text(tab, ".date").ends_with("year 3") and figures(tab) != shown
-}
-
-test "a double click isn't a yes, even where that button comes up under the pointer"
-    with Display = StillDisplay {} {
-  set_time_limit(5m)
-  tab = open_blank_tab()
-  tab.add_touch_screen()
-  tab.resize(320, 335)
-  tab.visit("/")
-  for key in ["up", "x"] { tab.press(key) }
-  (own, button) = (kept_text(tab), tab.bounding_box("Lattice"))
-  tab.double_click("Lattice")
-  expect kept_text(tab) == own
-
-  middle = BoundingBox {
-    x: button.x + button.width / 2,
-    y: button.y + button.height / 2,
-    width: 1,
-    height: 1,
-  }
-
-  expect tab.bounding_box("Plant a lattice").overlaps(middle)
 }
 
 type Answer = yes | space | enter | escape

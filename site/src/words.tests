@@ -1,6 +1,9 @@
 import shading { Vec2, vec2 }
 import ./aim as aiming
-import ./rules/gardens { bare_bud, bud_near, ladder_without_an_arm, notched_ladder, old_ladder, run_weeks, shoot_base, shoot_near, tended, tied_down, untying, upright_leader }
+import ./rules/gardens {
+  bare_bud, bud_near, ladder_without_an_arm, notched_ladder, old_ladder, run_weeks, shoot_base,
+  shoot_near, tended, tied_down, untying, upright_leader,
+}
 import ./rules/tree { Move }
 import ./rules/gardener
 import ./rules/limbs { lay_out }

@@ -1,5 +1,8 @@
 import shading { Vec2, vec2 }
-import ./gardens { bare_bud, bud_near, ladder_without_an_arm, limb_of, notched_ladder, old_ladder, run_until, run_weeks, shoot_near, spur_count }
+import ./gardens {
+  bare_bud, bud_near, ladder_without_an_arm, limb_of, notched_ladder, old_ladder, run_until,
+  run_weeks, shoot_near, spur_count,
+}
 import ./joint { Joint }
 import ./limbs { Limb, find, lay_out }
 

@@ -1,4 +1,3 @@
-import shading { vec2 }
 import ./calendar { weeks_per_year }
 import ./gardens {
   filled, hard_trained_wood, ladder_without_an_arm, opening_tree, run_weeks, scar_buds,

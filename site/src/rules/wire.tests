@@ -5,7 +5,6 @@ import ./gardens {
   tied_down, tied_to, untying, upright_leader,
 }
 import ./limbs { Limb, can_reach, find, first_to_untie, lay_out }
-import ./preview
 
 const level_wire = Wire { id: 1, from: vec2(0, 0.4), to: vec2(2, 0.4) }
 const upright_wire = Wire { id: 2, from: vec2(0, 0), to: vec2(0, 2.4) }
