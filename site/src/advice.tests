@@ -284,12 +284,12 @@ test "whichever branch is untied while a tree is trained, the advice fills every
   year: u8,
   week: u8,
   branch: u8,
-  neglected: u8,
+  weeks_neglected: u8,
   diligence: Diligence,
 ) {
   set_time_limit(10m)
   weeks = Int(year) % 6 * weeks_per_year + 10 + week % 22
-  slips: List<Slip> = [:untie(branch), :neglect(neglected % 16 * 2)]
+  slips: List<Slip> = [:untie(branch), :neglect(weeks_neglected % 16 * 2)]
   follow_advice(meddled(tended(pattern, seed, weeks), slips), diligence)
 }
 

@@ -1,13 +1,9 @@
 import shading { vec2 }
-import ./rules/gardens { limb_of, run_weeks, shoot_base, shoot_near, tended, tied_down }
+import ./rules/gardens { limb_of, neglected, run_weeks, shoot_base, shoot_near, tended, tied_down }
 import ./rules/pattern { Pattern }
 
 // A maiden in May, whose soft leader runs from 0.88 m to about 1.35 m.
-fn garden_in_may() -> Garden {
-  var garden = Garden(:ladder, 0)
-  run_weeks(edit garden, 11)
-  garden
-}
+fn garden_in_may() -> Garden { neglected(:ladder, 0, 11) }
 
 fn drag(id: Id, x: F32, y: F32) -> Aim {
   garden = garden_in_may()
@@ -97,8 +93,7 @@ test "wherever a joint is dragged, it's only tied to a wire that its shoot can r
 }
 
 test "a shoot that's held over the bare wall isn't shown to wake a bud" {
-  var garden = Garden(:ladder, 0)
-  run_weeks(edit garden, 8)
+  var garden = neglected(:ladder, 0, 8)
   aim = of_drag(garden, lay_out(garden.tree.trunk), 11, vec2(1, 0.8)) else panic("no aim")
   expect aim.move is none and aim.woken.is_empty()
 }

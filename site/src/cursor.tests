@@ -6,12 +6,12 @@ test "the keys come to every move that the pointer can make, and no other" (
   pattern: Pattern,
   seed: u16,
   weeks_tended: u8,
-  neglected: u8,
+  weeks_neglected: u8,
   tool: Tool,
 ) {
   set_time_limit(10m)
   var garden = tended(pattern, seed, weeks_tended / 3)
-  run_weeks(edit garden, neglected / 4)
+  run_weeks(edit garden, weeks_neglected / 4)
   laid = lay_out(garden.tree.trunk)
   var by_pointer = if tool is :knife {
     laid.map(limb => Move.notch(limb.wood.id))

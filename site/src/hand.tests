@@ -1,5 +1,8 @@
 import test_tabs { BrowserTab, css, wait }
-import ./helpers { click_at, kept_garden, open_garden, point, pull, pull_by_finger, tap_at, text }
+import ./helpers {
+  clear_of_wires, click_at, kept_garden, on_shoot, open_garden, point, pull, pull_by_finger, tap_at,
+  text,
+}
 import ./rules/garden { Garden }
 import ./rules/gardens {
   bare_bud, bud_behind, bud_near, july_ladder, limb_of, notched_ladder, old_ladder, old_ladder_text,
@@ -237,14 +240,6 @@ test "what the keys have chosen follows the tool, and the joint in the ground is
 }
 
 // ## Untying
-
-// Halfway between two of the ladder's wires, where neither is offered.
-const clear_of_wires = vec2(1.7, 1.76)
-
-// A place on one of the joints of the side shoot that's tied down and untied.
-fn on_shoot(garden: Garden, joint: Int = 3) -> Vec2 {
-  shoot_near(garden, shoot_base)[joint].middle()
-}
 
 fn heard_behind(tab: BrowserTab) -> Int { bud_near(kept_garden(tab), bud_behind).heard() }
 

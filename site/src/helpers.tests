@@ -3,6 +3,7 @@ import shading { Vec2, vec2 }
 import test_tabs { BrowserTab, TestColor, css, open_blank_tab, wait }
 import ./picture { Display }
 import ./rules/garden { Garden }
+import ./rules/gardens { shoot_base, shoot_near }
 import ./rules/kept as keeper
 
 // In a window of 960 by 600, the garden is 3.7 m high, and the middle is 1.2 m above the ground.
@@ -96,6 +97,18 @@ pub fn is_brick(c: TestColor) -> Bool { c.r > 130 and c.r > c.g > c.b > 60 }
 pub fn is_bark(c: TestColor) -> Bool { c.r < 125 and c.r > c.g >= c.b and c.g < 85 }
 
 pub fn is_green(c: TestColor) -> Bool { c.g > c.r + 15 and c.g > c.b + 30 }
+
+// A place on the lowest right arm of `fifteen_years()`, and what the line says of a cut there.
+pub const on_arm = vec2(1, 0.56)
+pub const cut_of_arm = "A cut here takes 104 cm of wood and 6 pears, and wakes 2 buds."
+
+// Halfway between two of the ladder's wires, where neither is offered.
+pub const clear_of_wires = vec2(1.7, 1.76)
+
+// A place on one of the joints of the side shoot that's tied down and untied.
+pub fn on_shoot(garden: Garden, joint: Int = 3) -> Vec2 {
+  shoot_near(garden, shoot_base)[joint].middle()
+}
 
 // The title of the dialog that comes before planting over a tree.
 pub const question = "Replace your tree?"

@@ -2,7 +2,7 @@ import shading { vec2 }
 import test_tabs { becomes_true, wait }
 import ./helpers { click_at, open_garden, text }
 import ./rules/gardener
-import ./rules/gardens { finished, scarred_tier }
+import ./rules/gardens { fifteen_years, finished, scarred_tier }
 import ./rules/kept
 
 with test_tabs
@@ -60,4 +60,25 @@ test "the line below says why trained wood must go, and for long enough if the g
   expect text(tab, ".detail") == why
   wait(4s)
   expect text(tab, ".detail").starts_with("The head gardener is at work.")
+}
+
+test "with no job to do, the line says what the tool, a pause or the head gardener means" {
+  set_time_limit(15m)
+  var in_january = fifteen_years()
+  gardener.tend(edit in_january, 22)
+  tab = open_garden(kept: kept.write(in_january))
+  for (button, detail) in [
+    ("Play", "Click wood to cut it, or drag a green shoot onto a wire."),
+    ("Notch", "Click a bud to notch it, or drag a green shoot onto a wire."),
+    ("Pause", "Time is stopped until you press Play."),
+    (
+      "Head gardener",
+      "The head gardener is at work. Point at a bud to see whether a notch would wake it.",
+    ),
+  ] {
+    tab.click(button)
+    expect text(tab, ".headline")
+      == "The tree is resting. Buds that are woken now will grow in spring."
+    expect text(tab, ".detail") == detail
+  }
 }

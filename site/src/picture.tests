@@ -1,7 +1,7 @@
 import shading { vec2 }
 import test_tabs { becomes_true, css, open_blank_tab, wait }
 import ./helpers {
-  click_at, color, figures, is_bark, kept_garden, kept_text, look, open_garden, point, text,
+  click_at, color, figures, is_bark, kept_garden, kept_text, look, on_arm, open_garden, point, text,
 }
 import ./rules/gardens { fifteen_years }
 import ./rules/kept
@@ -36,27 +36,27 @@ test "with no GPU, a click on the blank page, the keys and the buttons leave the
 
 test "losing the GPU ends a preview or a press, and play goes on once the picture is back" {
   set_time_limit(15m)
-  (ladder, arm) = (fifteen_years(), vec2(1, 0.56))
+  ladder = fifteen_years()
   tab = open_garden(kept: kept.write(ladder))
-  point(tab, arm)
+  point(tab, on_arm)
   expect text(tab, ".headline").starts_with("A cut here takes")
   tab.lose_gpu(missing_for: 3s)
   expect text(tab, ".headline") == "This is your tree, as you left it."
-  click_at(tab, arm)
+  click_at(tab, on_arm)
   expect becomes_true(3s, () => tab.is_visible(no_gpu))
-  click_at(tab, arm)
+  click_at(tab, on_arm)
   wait(5s)
   expect kept_garden(tab) == ladder and not tab.is_visible(no_gpu)
 
   // This press outlasts the loss.
-  point(tab, arm + vec2(0.2, 0))
+  point(tab, on_arm + vec2(0.2, 0))
   tab.pointer_down()
   tab.lose_gpu(missing_for: 1s)
   wait(3s)
   tab.pointer_up()
   expect kept_garden(tab) == ladder
 
-  click_at(tab, arm)
+  click_at(tab, on_arm)
   expect not text(tab, ".score").starts_with("Ladder 100%")
   tab.click("Undo")
   expect kept_garden(tab) == ladder

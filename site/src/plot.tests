@@ -53,6 +53,22 @@ test "the key for Redo is in the help, and lets go of wood that's held" {
   expect tab.screen().contains("Redo what you undid\nCtrl Shift Z")
 }
 
+test "Undo and Redo go back and forth over the last 50 plantings, and no more"
+    with Display = StillDisplay {} {
+  set_time_limit(15m)
+  tab = open_tab("/")
+  for button in ["Ladder", "Fan"] { tab.click(button) }
+  for _ in 0..50 { tab.click("Lattice") }
+  for (button, maiden) in [("Undo", "Fan"), ("Redo", "Lattice")] {
+    for _ in 0..50 {
+      expect tab.is_enabled(button)
+      tab.click(button)
+    }
+
+    expect tab.is_disabled(button) and figures(tab).starts_with("March, year 1 | {maiden}")
+  }
+}
+
 type Answer = yes | space | enter | escape
 type Step = plant(Pattern, Answer) | cut | undo | redo | reload
 type Steps = List<Step> where it.size <= 12

@@ -79,12 +79,12 @@ test "the figures for the bud below a cut say whether that cut wakes it" (
 test "the harvest is described by what became of that summer's pears" (
   seed: u16,
   years_tended: u8,
-  neglected: u8,
+  years_neglected: u8,
   cut: u8?,
 ) {
   set_time_limit(10m)
   var garden = tended(:ladder, seed, Int(years_tended % 4) * 48)
-  run_weeks(edit garden, Int(neglected % 32) * 48 + calendar.sap_starts)
+  run_weeks(edit garden, Int(years_neglected % 32) * 48 + calendar.sap_starts)
   expect about_season(garden).starts_with("The sap is rising") == (garden.sap.rising > 0)
 
   run_weeks(edit garden, calendar.harvest - 1 - calendar.sap_starts)

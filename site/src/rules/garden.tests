@@ -1,7 +1,7 @@
 import shading { Vec2, vec2 }
 import ./gardens {
-  bare_bud, bud_near, ladder_without_an_arm, limb_of, notched_ladder, old_ladder, run_until,
-  run_weeks, shoot_near, spur_count,
+  bare_bud, bud_near, ladder_without_an_arm, limb_of, neglected, notched_ladder, old_ladder,
+  run_until, run_weeks, shoot_near, spur_count,
 }
 import ./joint { Joint }
 import ./limbs { Limb, find, lay_out }
@@ -25,16 +25,14 @@ test "a maiden that's left alone races upward in its first summer, and banks wha
 }
 
 test "nothing grows between September and March" {
-  var garden = Garden(:ladder, 0)
-  run_weeks(edit garden, calendar.sap_ends)
+  var garden = neglected(:ladder, 0, calendar.sap_ends)
   in_september = garden.tree.trunk.count()
   run_weeks(edit garden, calendar.weeks_per_year - calendar.sap_ends + calendar.sap_starts)
   expect garden.tree.trunk.count() == in_september
 }
 
 test "half the reserve is carried into the next year" {
-  var garden = Garden(:ladder, 0)
-  run_weeks(edit garden, calendar.weeks_per_year - 1)
+  var garden = neglected(:ladder, 0, calendar.weeks_per_year - 1)
   (reserve, joints) = (garden.sap.reserve, garden.tree.trunk.count())
   garden.pass_week()
   expect garden.date == Date { year: 2 }
@@ -42,8 +40,7 @@ test "half the reserve is carried into the next year" {
 }
 
 test "a tree that's never pruned stays a size that can be drawn" {
-  var garden = Garden(:ladder, each(0, 1, 2))
-  run_weeks(edit garden, 40 * calendar.weeks_per_year)
+  var garden = neglected(:ladder, each(0, 1, 2), 40 * calendar.weeks_per_year)
   expect 100 < garden.tree.trunk.count() < 1500
 }
 

@@ -1,7 +1,7 @@
 import ./calendar { weeks_per_year }
 import ./gardens {
-  filled, hard_trained_wood, ladder_without_an_arm, opening_tree, run_weeks, scar_buds,
-  scarred_tier, tended, tied_to,
+  filled, hard_trained_wood, ladder_without_an_arm, neglected, opening_tree, run_weeks, scar_buds,
+  scarred_tier, spur_count, tended, tied_to,
 }
 import ./pattern { Pattern, percent_filled }
 
@@ -33,8 +33,7 @@ test "the first job on a ladder is a cut just above the lowest wire" {
 }
 
 test "a tree that has run wild for years can be brought back" {
-  var garden = Garden(:ladder, u16(each(0..3)))
-  run_weeks(edit garden, 5 * weeks_per_year)
+  var garden = neglected(:ladder, u16(each(0..3)), 5 * weeks_per_year)
   tend(edit garden, 12 * weeks_per_year)
   expect filled(garden) == 100
 }
@@ -56,6 +55,20 @@ table weeks_to_fill(pattern: Pattern) -> [Int; 8] {
 test "a tree that's tended from planting loses no time" {
   (pattern, seed) = (each(Pattern.ladder, Pattern.fan, Pattern.lattice), each(0..8))
   expect filled(tended(pattern, u16(seed), weeks_to_fill(pattern)[seed])) == 100
+}
+
+test "twenty years of tending give just these trees and crops" {
+  (pattern, joints, spurs, picked, pears, grams, sap) = each(
+    (Pattern.ladder, 231, 173, 1737, 136, 24_977, 17_320),
+    (Pattern.fan, 228, 119, 1069, 88, 19_304, 18_513),
+    (Pattern.lattice, 349, 196, 1783, 156, 28_464, 21_849),
+  )
+
+  garden = tended(pattern, 7, 960)
+  expect filled(garden) == 100 and garden.date == Date { year: 21 }
+  expect garden.tree.trunk.count() == joints and spur_count(garden) == spurs
+  expect garden.last_crop.pears.size == pears and garden.last_crop.grams() == grams
+  expect garden.pears_picked == picked and garden.sap.total == sap
 }
 
 // This tier only just reaches the start of its wire, a year late, and needs no mending.

@@ -109,10 +109,15 @@ pub fn scarred_tier(wire: Int) -> Garden {
 
 // ## Left to itself
 
+pub fn neglected(pattern: Pattern, seed: u16, weeks: Int) -> Garden {
+  var garden = Garden(pattern, seed)
+  run_weeks(edit garden, weeks)
+  garden
+}
+
 // This leader has been tied upright for a month, and its tip would lean if it were free.
 pub fn upright_leader() -> (Garden, Move) {
-  var garden = Garden(:ladder, 3)
-  run_weeks(edit garden, 12)
+  var garden = neglected(:ladder, 3, 12)
   garden.make(:tie(30_011, garden.wires[0]))
   run_weeks(edit garden, 4)
   (garden, :untie(30_011))

@@ -1,6 +1,6 @@
 import shading { vec2 }
 import ./garden { Garden }
-import ./gardens { run_weeks }
+import ./gardens { neglected, run_weeks }
 import ./limbs { lay_out }
 import ./wire { Wire }
 
@@ -11,8 +11,7 @@ test "a preview of a cut lists the buds that would wake, from the top down" {
 }
 
 test "tying a leader level weakens its signal, and the preview shows the bud that wakes" {
-  var garden = Garden(:ladder, 0)
-  run_weeks(edit garden, 8)
+  var garden = neglected(:ladder, 0, 8)
   preview =
     of(garden.tree, :tie(11, Wire { id: 0, from: vec2(0, 0.9), to: vec2(2, 0.9) }), garden.date)
   expect preview.woken.size == 1

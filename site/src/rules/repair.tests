@@ -3,7 +3,7 @@ import ./calendar { weeks_per_year }
 import ./garden { Garden }
 import ./gardener { advise, next_job, tend }
 import ./gardens {
-  filled, hard_trained_wood, ladder_without_an_arm, opening_tree, run_weeks, scar_buds,
+  filled, hard_trained_wood, ladder_without_an_arm, neglected, opening_tree, run_weeks, scar_buds,
   scarred_tier, tended, tied_to,
 }
 import ./pattern { Pattern }
@@ -86,8 +86,7 @@ test "a ladder recovers when its new leader is tied to the lowest wire" (seed: u
 }
 
 test "a ladder recovers when its uncut leader is tied to the second wire" (seed: u16) {
-  var garden = Garden(:ladder, seed)
-  run_weeks(edit garden, june)
+  var garden = neglected(:ladder, seed, june)
   leader = lay_out(garden.tree.trunk)[11]
   garden.make(:tie(leader.wood.id, garden.wires[3]))
   expect is_filled_within(garden, 20)
@@ -102,8 +101,7 @@ test "a fan or a lattice recovers from a first cut that's too high" (seed: u16) 
 }
 
 test "a fan recovers from a year's neglect" (seed: u16) {
-  var garden = Garden(:fan, seed)
-  run_weeks(edit garden, weeks_per_year)
+  var garden = neglected(:fan, seed, weeks_per_year)
   expect is_filled_within(garden, 20)
 }
 

@@ -1,8 +1,8 @@
 import ./calendar
 import ./garden { Garden }
 import ./gardens {
-  bud_behind, bud_near, july_ladder, limb_of, run_until, run_weeks, shoot_base, shoot_near, tended,
-  tied_down, tied_to, untying, upright_leader,
+  bud_behind, bud_near, july_ladder, limb_of, neglected, run_until, run_weeks, shoot_base,
+  shoot_near, tended, tied_down, tied_to, untying, upright_leader,
 }
 import ./limbs { can_reach, first_to_untie, lay_out }
 import ./preview
@@ -66,8 +66,7 @@ test "only this year's growth comes off an older arm, and none once it has harde
 // A leader that was tied upright and cut short while it was green, with the first joints of the
 // three shoots that then grew from it. The first of those has taken over at the cut.
 fn forked_leader() -> (Garden, List<Int>) {
-  var garden = Garden(:ladder, 0)
-  run_weeks(edit garden, 10)
+  var garden = neglected(:ladder, 0, 10)
   garden.make(:tie(11, garden.wires[0]))
   garden.make(:cut(tied_to(garden, garden.wires[0])[15].wood.id))
   run_weeks(edit garden, 12)

@@ -1,7 +1,7 @@
 import ../rules/calendar { sap_ends, weeks_per_year }
 import ../rules/garden { Garden }
 import ../rules/gardener
-import ../rules/gardens { run_weeks, tended }
+import ../rules/gardens { neglected, run_weeks, tended }
 import ../rules/limbs { lay_out }
 import ../rules/pattern { Pattern }
 
@@ -33,12 +33,12 @@ test "a window of any shape shows all of the tree" (
   pattern: Pattern,
   seed: u16,
   years_tended: u8,
-  neglected: u8,
+  weeks_neglected: u8,
   width: u8,
   height: u8,
 ) {
   var garden = tied_late(pattern, seed, years_tended % 6)
-  run_weeks(edit garden, neglected)
+  run_weeks(edit garden, weeks_neglected)
   window = vec2(F32(width), F32(height)) * 8 + vec2(300, 300)
   framing = Framing { window }.making_room(lay_out(garden.tree.trunk), 5)
   expect lay_out(garden.tree.trunk).all(limb => is_in_view(framing, limb.to))
@@ -46,14 +46,13 @@ test "a window of any shape shows all of the tree" (
 
 test "the pattern keeps between any margins, and is no smaller in an upright window that has room" (
   pattern: Pattern,
-  neglected: u8,
+  weeks_neglected: u8,
   width: u8,
   height: u8,
   above: u8,
   below: u8,
 ) {
-  var garden = Garden(pattern, 0)
-  run_weeks(edit garden, Int(neglected) * 2)
+  var garden = neglected(pattern, 0, Int(weeks_neglected) * 2)
   limbs = lay_out(garden.tree.trunk)
   window = vec2(F32(width), F32(height)) * 3 + vec2(300, 300)
   (top, bottom) = (F32(above) * window.y / 700, F32(below) * window.y / 700)
