@@ -87,20 +87,21 @@ fn do_job(edit garden: Garden, job: Job) {
     }
     :cut(id) => {
       place = find(limbs, id) else panic("there's no such joint")
-      is_trained = limbs[place..place + limbs[place].load].any(limb => limb.wood.tie is not none)
-      if is_trained { expect filled(before) < 100 }
+      takes_tied_wood =
+        limbs[place..place + limbs[place].load].any(limb => limb.wood.tie is not none)
+      if takes_tied_wood { expect filled(before) < 100 }
       if job.reason is :make_way | :borrow_bud {
         stuck = before.wires.filter(wire => dead_end(limbs, wire) is not none)
         expect not stuck.any(wire => could_be_notched_for(before, wire))
       }
 
-      // The head gardener explains just the cuts that take hardened, trained wood.
+      // The head gardener explains just the cuts that take trained wood.
       left = Set.of(lay_out(garden.tree.trunk).map(limb => limb.wood.id))
       expect job.costs_trained_wood(limbs) == limbs.any(
         limb => not left.has(limb.wood.id) and limb.wood.is_hard and limb.wood.tie is not none
       )
       if words.why(job.reason).contains("No wire needs it") {
-        expect not is_trained and not wastes_a_shoot(before, garden)
+        expect not takes_tied_wood and not wastes_a_shoot(before, garden)
       }
     }
   }
@@ -397,7 +398,7 @@ fn due_but_for_a_stray() -> (Garden, Forecast) {
 
 test "the advice doesn't give up on a bud in the very year that it's due, with a notch or without" {
   var (garden, promise) = due_but_for_a_stray()
-  trained = lay_out(garden.tree.trunk).filter(limb => limb.wood.tie is not none)
+  tied = lay_out(garden.tree.trunk).filter(limb => limb.wood.tie is not none)
   if each(true, false) {
     expect next_job(garden)?.move == some(:notch(promise.bud))
     var promises = Promises { open: [promise] }
@@ -410,7 +411,7 @@ test "the advice doesn't give up on a bud in the very year that it's due, with a
   }
 
   left = lay_out(garden.tree.trunk)
-  expect trained.all(limb => find(left, limb.wood.id) is not none)
+  expect tied.all(limb => find(left, limb.wood.id) is not none)
 }
 
 // A bud that woke last autumn keeps the restless one asleep in the spring of year 12.
@@ -419,8 +420,8 @@ test "the advice doesn't give up trained wood for a bud that a stray keeps aslee
   var promises = Promises {}
   while garden.date.year < 12 { follow_for_a_week(edit garden, :eager, edit promises, false) }
 
-  trained = lay_out(garden.tree.trunk).filter(limb => limb.wood.tie is not none)
+  tied = lay_out(garden.tree.trunk).filter(limb => limb.wood.tie is not none)
   while filled(garden) < 100 { follow_for_a_week(edit garden, :eager, edit promises, false) }
   left = lay_out(garden.tree.trunk)
-  expect trained.all(limb => find(left, limb.wood.id) is not none)
+  expect tied.all(limb => find(left, limb.wood.id) is not none)
 }

@@ -128,7 +128,7 @@ pub fn of_move(garden: Garden, limbs: [Limb], move: Move) -> Aim? {
     :notch(id) => (id, Intent.notch)
   }
 
-  place = try limbs.find_where(limb => limb.wood.id == id)
+  place = try find(limbs, id)
   if intent is :notch and limbs[place].notch_refusal() is some(why) {
     return Aim { intent: :refused(why), place, move: none, after: limbs }
   }
@@ -157,7 +157,7 @@ pub fn of_drag(garden: Garden, limbs: [Limb], id: Id, at: Vec2, job: Job? = none
     limbs.any(limb => limb.wood.id == id and not limb.wood.is_hard and limb.wood.tie is not none)
   }
 
-  place = try limbs.find_where(limb => limb.wood.id == id)
+  place = try find(limbs, id)
   if limbs[place].wood.is_hard {
     return Aim { intent: :strain, place, move: none, after: limbs }
   }

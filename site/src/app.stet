@@ -65,7 +65,8 @@ live aim = if hand.aim is none and play.is_tended and play.job is some(job) {
   hand.aim
 }
 
-live advice = if @aim is none { play.job } else { none }
+// The ring points out the next job, unless a move is being shown.
+live ringed = if @aim is none { play.job } else { none }
 
 task animate {
   run while picture.is_shown and @screen is some(canvas)
@@ -82,7 +83,7 @@ task animate {
     seconds = F32(min(now - last_frame, 250.0) / 1000.0)
     last_frame = now
     advance(edit stage, canvas, seconds)
-    scene.draw(canvas, hand.framing.camera(), stage, plot.garden, @aim, @advice)
+    scene.draw(canvas, hand.framing.camera(), stage, plot.garden, @aim, @ringed)
   }
 }
 

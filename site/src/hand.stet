@@ -9,6 +9,7 @@ import ./panels { Cover }
 import ./picture
 import ./play
 import ./plot
+import ./rules/limbs { find }
 import ./rules/tree { Move }
 import ./rules/wood { Id }
 import ./scene/framing { Framing }
@@ -59,7 +60,7 @@ fn joint_under(pixel: Vec2?) -> Id? {
 
 // Whether no panel is over the pointer, or over the part of a joint that it's reaching for.
 fn is_in_sight(id: Id, pixel: Vec2, cover: Cover) -> Bool {
-  limb = play.limbs.first_where(limb => limb.wood.id == id) else return false
+  limb = play.limbs[find(play.limbs, id) else return false]
   reached = @framing.pixel_over(limb.nearest(@framing.place_under(pixel)))
   not cover.hides(pixel) and not cover.hides(reached)
 }
@@ -121,7 +122,7 @@ pub fn press(event: PointerEvent, cover: Cover) {
 fn tapped_again(pixel: Vec2) -> Id? {
   id = try @tapped
   if aiming.is_at_ring(play.job, @framing.place_under(pixel)) { return none }
-  limb = try play.limbs.first_where(limb => limb.wood.id == id)
+  limb = play.limbs[try find(play.limbs, id)]
   if limb.distance(@framing.place_under(pixel)) < second_tap_reach * @framing.scale() {
     id
   } else {

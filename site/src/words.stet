@@ -5,7 +5,7 @@ import ./rules/garden { Garden }
 import ./rules/gardener { Forecast, Job, Reason }
 import ./rules/geometry { joint_length }
 import ./rules/joint { joints_for_fruit_bud }
-import ./rules/limbs { Limb, Refusal }
+import ./rules/limbs { Limb, Refusal, carried }
 import ./rules/wire { Wire }
 
 // A sentence, and another that explains it.
@@ -42,7 +42,7 @@ pub fn about_aim(aim: Aim, limbs: [Limb], date: Date, by: Means = :pointer) -> N
 fn about_cut(aim: Aim, limbs: [Limb], date: Date, by: Means) -> Note {
   limb = limbs[aim.place]
   centimeters = (F32(limb.load) * joint_length * 100).round().to_int_clamped()
-  pears = limbs[aim.place..aim.place + limb.load].count(part => part.wood.spur is :pear(_))
+  pears = carried(limbs, aim.place).count(part => part.wood.spur is :pear(_))
   loss = "{centimeters} cm of wood"
     + (if pears > 0 { " and {pears.with_noun("pear", "pears")}" } else { "" })
   buds = if aim.woken.is_empty() { "no buds" } else { aim.woken.size.with_noun("bud", "buds") }
@@ -126,13 +126,13 @@ fn about_slope(wire: Wire) -> Text {
 // A click with the wrong tool could cost a branch, so this says when to change it.
 pub fn about_job(job: Job, tool: Tool) -> Text {
   match (job.move, tool) {
-    (:notch(_), :secateurs) => "Turn on Notch. {advice(job.reason)}"
-    (:cut(_), :knife) => "Turn off Notch. {advice(job.reason)}"
-    else => advice(job.reason)
+    (:notch(_), :secateurs) => "Turn on Notch. {instruction(job.reason)}"
+    (:cut(_), :knife) => "Turn off Notch. {instruction(job.reason)}"
+    else => instruction(job.reason)
   }
 }
 
-table advice(reason: Reason) -> Str {
+table instruction(reason: Reason) -> Str {
   :wake_buds        => "Cut at the ring, just above where the wires branch."
   :renew            => "Cut back at the ring, to grow young wood."
   :start_wire       => "Drag the ringed shoot onto the bare wire beside it."

@@ -5,7 +5,7 @@ import ./calendar { Date }
 import ./front { Front, grows_on }
 import ./garden { Garden }
 import ./growth
-import ./limbs { Limb, can_reach, find, is_free, lay_out, shoot_of }
+import ./limbs { Limb, can_reach, carried, carries, find, is_free, lay_out, shoot_of, side_shoot }
 import ./preview
 import ./repair { Sacrifice }
 import ./spurs
@@ -36,9 +36,7 @@ pub data Job { move: Move, reason: Reason, at: Vec2 }
 pub fn Job.costs_trained_wood(self, limbs: [Limb]) -> Bool {
   :cut(id) = @move else return false
   place = find(limbs, id) else return false
-  limbs[place..place + limbs[place].load].any(
-    limb => limb.wood.is_hard and limb.wood.tie is not none
-  )
+  carried(limbs, place).any(limb => limb.wood.is_trained())
 }
 
 // The year in which the bud of a joint will wake by itself, if the wood ahead of it stays as it is.
@@ -96,9 +94,9 @@ fn advise_on(survey: Survey) -> Advice? {
   }
 
   hopefuls = spurs.hopefuls(survey)
-  shoots = hopefuls.filter_map(k => spurs.side_shoot(survey, k))
+  shoots = hopefuls.filter_map(k => side_shoot(survey.limbs, k))
   if (spurs.prune(survey, shoots) else spurs.notch(survey)) is some(job) { return :job(job) }
-  awaited.extend(survey.places().filter(k => shoots.any(first => survey.carries(first, k))))
+  awaited.extend(survey.places().filter(k => shoots.any(first => carries(survey.limbs, first, k))))
 
   // Misplaced wood can sprout strays faster than they're cut, so it goes first.
   clearing = repair.remove_misplaced(survey, awaited) else survey.remove_stray(awaited)
@@ -136,17 +134,17 @@ pub fn Survey.level_of(self, wire: Wire) -> Int? {
 fn Survey.extend(self, front: Front, lead: Int) -> Need? {
   (limb, next) = (@limbs[lead], lead + 1)
   has_grown = limb.load > 1 and limb.ahead is not :tip(_)
-  is_untrained = has_grown and @trained_joints(next) == 0
+  has_no_tie = has_grown and @tied_joints(next) == 0
 
   // A wire that's filled counts on nothing, and is no reason to move wood that fills another.
   if front.gap is none {
-    can_tie = is_untrained and is_free(@limbs, next)
+    can_tie = has_no_tie and is_free(@limbs, next)
     return if can_tie { @tie_or_wait(next, front.wire, :extend_wire, []) } else { :wait([]) }
   }
 
   if not has_grown { return :wait([lead]) }
   if is_free(@limbs, next) { return @tie_or_wait(next, front.wire, :extend_wire, [next]) }
-  if is_untrained { :job(@cut(next, :too_hard)) } else { none }
+  if has_no_tie { :job(@cut(next, :too_hard)) } else { none }
 }
 
 // Finds a shoot for a bare wire, or else wakes a bud to make one.
@@ -167,7 +165,7 @@ fn Survey.start(self, front: Front) -> Need? {
   if not coming.is_empty() { return :wait(coming) }
   need = try @wake_buds(wire)
 
-  // A maiden is headed back as it comes from the nursery. Later, a notch spares hardened wood.
+  // A maiden is headed back as it comes from the nursery. Later, a notch spares trained wood.
   is_maiden = @date.year == 1 and @date.week < calendar.wood_hardens
   is_costly = not is_maiden and need is :job(job) and job.costs_trained_wood(@limbs)
   if is_costly and repair.is_served_by_notch(self, front) { none } else { need }
@@ -231,7 +229,7 @@ fn Survey.wake_buds(self, wire: Wire) -> Need? {
 fn Survey.is_expendable(self, place: Int, level: Int) -> Bool {
   stub = @limbs[place].parent else return false
   (@limbs[place].is_fork or @limbs[stub].side is not :joint)
-    and @carried(place)
+    and carried(@limbs, place)
       .all(limb => limb.wood.tie is none or limb.wood.tie == @limbs[level].wood.tie)
 }
 
@@ -252,14 +250,9 @@ pub fn Survey.notch(self, place: Int, reason: Reason) -> Job {
 
 // ## Clearing
 
-pub fn Survey.carried(self, place: Int) -> [Limb] { @limbs[place..place + @limbs[place].load] }
-
-pub fn Survey.carries(self, place: Int, other: Int) -> Bool {
-  place <= other < place + @limbs[place].load
-}
-
-pub fn Survey.trained_joints(self, place: Int) -> Int {
-  @carried(place).count(limb => limb.wood.tie is not none)
+// How many tied joints a cut here would take, whether they're soft or hard.
+pub fn Survey.tied_joints(self, place: Int) -> Int {
+  carried(@limbs, place).count(limb => limb.wood.tie is not none)
 }
 
 // Cuts off the biggest branch that has nothing tied on it, once it's plain that no wire needs it.
@@ -268,8 +261,8 @@ fn Survey.remove_stray(self, awaited: [Int]) -> Job? {
     limb = @limbs[k]
     k > 0
       and (limb.wood.is_hard or limb.load > 4)
-      and @carried(k).all(part => part.wood.tie is none)
-      and not awaited.any(other => @carries(k, other))
+      and carried(@limbs, k).all(part => part.wood.tie is none)
+      and not awaited.any(other => carries(@limbs, k, other))
   })
 
   @cut(try strays.max_by(k => @limbs[k].load), :remove_stray)

@@ -1,6 +1,6 @@
 import ./calendar { weeks_per_year }
 import ./gardens {
-  filled, hard_trained_wood, ladder_without_an_arm, neglected, opening_tree, run_weeks, scar_buds,
+  filled, trained_wood, ladder_without_an_arm, neglected, opening_tree, run_weeks, scar_buds,
   scarred_tier, spur_count, tended, tied_to,
 }
 import ./pattern { Pattern, percent_filled }
@@ -76,13 +76,13 @@ test "a tier that comes down to its wire slowly is left to do so" {
   expect filled(tended(:ladder, 754, 259)) == 100
 }
 
-test "once the maiden is headed back, a tended tree loses no hardened, trained wood" {
+test "once the maiden is headed back, a tended tree loses no trained wood" {
   var garden = Garden(each(Pattern.ladder, :fan, :lattice), u16(each(0..8)))
   garden.make(next_job(garden)?.move else panic("there's no advice"))
   while filled(garden) < 100 {
-    was = hard_trained_wood(garden)
+    was = trained_wood(garden)
     tend(edit garden, 1)
-    expect hard_trained_wood(garden).size >= was.size
+    expect trained_wood(garden).size >= was.size
   }
 }
 

@@ -25,7 +25,8 @@ pub fn tied_to(garden: Garden, wire: Wire) -> List<Limb> {
   lay_out(garden.tree.trunk).filter(limb => limb.is_tied_to(wire))
 }
 
-pub fn hard_trained_wood(garden: Garden) -> List<Limb> {
+// The joints that have hardened on a wire.
+pub fn trained_wood(garden: Garden) -> List<Limb> {
   lay_out(garden.tree.trunk).filter(limb => limb.wood.is_hard and limb.wood.tie is not none)
 }
 

@@ -70,6 +70,21 @@ fn opening(outlet: Outlet) -> Opening {
 
 pub fn find(limbs: [Limb], id: Id) -> Int? { limbs.find_where(limb => limb.wood.id == id) }
 
+// The joint at `place` and all that it carries, which is what a cut there would take.
+pub fn carried(limbs: [Limb], place: Int) -> [Limb] { limbs[place..place + limbs[place].load] }
+
+// Whether the joint at `other` is among those.
+pub fn carries(limbs: [Limb], place: Int, other: Int) -> Bool {
+  place <= other < place + limbs[place].load
+}
+
+// Where the side shoot of the joint at `place` starts. It's listed after all that lies straight
+// ahead of that joint.
+pub fn side_shoot(limbs: [Limb], place: Int) -> Int? {
+  if limbs[place].side is not :joint { return none }
+  place + 1 + (if limbs[place].ahead is :joint { limbs[place + 1].load } else { 0 })
+}
+
 // The joints of the shoot that the joint at `place` belongs to.
 pub fn shoot_of(limbs: [Limb], place: Int) -> [Limb] {
   first = limbs[place].shoot

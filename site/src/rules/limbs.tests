@@ -86,6 +86,24 @@ test "a cut takes the joint and what it carries, and nothing else" (pattern: Pat
   expect lay_out(garden.tree.trunk).map(limb => limb.wood.id) == kept.map(limb => limb.wood.id)
 }
 
+test "what a joint carries, and where its side shoot starts, agree with each joint's parent" (
+  pattern: Pattern,
+  seed: u16,
+) {
+  limbs = lay_out(tended(pattern, seed, second_june).tree.trunk)
+  for place in 0..limbs.size {
+    var above: List<Int> = [place]
+    for k, limb in limbs {
+      if limb.parent is some(below) and above.has(below) { above.push(k) }
+      expect carries(limbs, place, k) == above.has(k)
+    }
+
+    expect carried(limbs, place) == above.map(k => limbs[k])
+    expect side_shoot(limbs, place)
+      == limbs.find_where(limb => limb.is_fork and limb.parent == place)
+  }
+}
+
 test "a tie takes the whole of a soft shoot, and bends no other wood that's free" (
   pattern: Pattern,
   seed: u16,

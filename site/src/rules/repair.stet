@@ -1,16 +1,16 @@
 // What the head gardener does for a wire that his routine can't fill, because its branch has been
-// cut away, tied elsewhere or grown past. He looks for the way that costs the least trained wood.
+// cut away, tied elsewhere or grown past. He looks for the way that costs the least tied wood.
 import ./calendar
 import ./front { Front, grows_on, in_reach }
 import ./gardener { Advice, Forecast, Job, Need, Reason, Survey, nearby }
 import ./geometry { joint_length, stride }
 import ./growth
 import ./joint { Joint, Outlet }
-import ./limbs { Limb, can_reach, find, is_free, lay_out, shoot_of }
+import ./limbs { Limb, can_reach, carried, carries, find, is_free, lay_out, shoot_of }
 import ./pattern { fills, spots }
 import ./preview
 
-// A cut that would lead to a shoot for the gap in `front`, and the trained joints that it costs.
+// A cut that would lead to a shoot for the gap in `front`, and the tied joints that it costs.
 pub data Sacrifice { front: Front, place: Int, reason: Reason, loss: Int }
 
 // A cut can wake the buds a couple of joints below it.
@@ -40,7 +40,7 @@ pub fn need(survey: Survey, front: Front) -> Need {
   :job(survey.notch(bud_to_notch(survey, front) else return :sacrifice(best), :notch_for_wire))
 }
 
-// Whether no trained wood has come to the start of a wire yet.
+// Whether no tied wood has come to the start of a wire yet.
 fn is_untouched(survey: Survey, front: Front) -> Bool {
   front.is_bare
     and not survey.limbs.any(
@@ -115,20 +115,20 @@ fn cut_at(survey: Survey, front: Front, place: Int) -> Sacrifice? {
   rivals = survey.fronts.count(other => {
     other.wire != front.wire
       and not end.is_tied_to(other.wire)
-      and survey.carried(place)
+      and carried(limbs, place)
         .any(part => part.is_tied_to(other.wire) and (part.to - gap).length() < cut_reach)
   })
 
   // A bud always wakes once its joint carries nothing, though that may take a second cut.
   is_own = end.is_tied_to(front.wire) or (end.wood.tie is none and rivals == 0)
   if is_own and front.is_served_by_bud(end) {
-    loss = survey.carried(stub)[1..].count(part => part.wood.tie is not none)
+    loss = carried(limbs, stub)[1..].count(part => part.wood.tie is not none)
     return Sacrifice { front, place, reason: :make_way, loss }
   }
 
   // On another wire's branch, the bud at the cut is needed to carry that on.
   woken = preview.of(survey.tree, :cut(limb.wood.id), survey.date).woken
-  loss = survey.trained_joints(place)
+  loss = survey.tied_joints(place)
   spare = limbs[..stub].count(below => woken.has(below.wood.id) and front.is_served_by_bud(below))
   if spare > rivals { return Sacrifice { front, place, reason: :borrow_bud, loss } }
 
@@ -146,10 +146,10 @@ fn start_afresh(survey: Survey, front: Front) -> Sacrifice {
 
   // The joint in the ground can't be cut.
   place = max(survey.limbs[level].parent else 0, 1)
-  Sacrifice { front, place, reason: :renew, loss: survey.trained_joints(place) }
+  Sacrifice { front, place, reason: :renew, loss: survey.tied_joints(place) }
 }
 
-// ## Sparing trained wood
+// ## Sparing tied wood
 
 // A restless bud is worth waiting a year for, for each so many joints that it saves, up to a limit
 // that leaves time to fill the pattern.
@@ -184,7 +184,7 @@ pub fn choose(survey: Survey, sacrifices: [Sacrifice], take awaited: List<Int>) 
 // A sleeping bud that would serve as well, and the year in which it should wake by itself. That's
 // this year if it's restless already, and only strays that will be gone by November keep it asleep.
 fn restless_bud(survey: Survey, sacrifice: Sacrifice) -> (Int, Int)? {
-  // It looks a year ahead for each 32 cm of trained wood that's saved, and five years at most.
+  // It looks a year ahead for each 32 cm of tied wood that's saved, and five years at most.
   claim if result is some((_, year)) {
     0 <= year - survey.date.year <= 5 and (year - survey.date.year) * 4 <= sacrifice.loss
   }
@@ -213,9 +213,9 @@ fn restless_bud(survey: Survey, sacrifice: Sacrifice) -> (Int, Int)? {
 fn is_left_alone(survey: Survey, front: Front, bud: Int) -> Bool {
   limbs = survey.limbs
   is_growing = survey.places().any(k => {
-    (survey.carries(bud, k) or (limbs[k].to - limbs[bud].to).length() < in_reach)
+    (carries(limbs, bud, k) or (limbs[k].to - limbs[bud].to).length() < in_reach)
       and limbs[k].wood.tie is not none
-      and (not limbs[k].wood.is_hard or (survey.carries(bud, k) and is_open_end(limbs, k)))
+      and (not limbs[k].wood.is_hard or (carries(limbs, bud, k) and is_open_end(limbs, k)))
   })
 
   is_wanted = survey.fronts.any(other => {
@@ -224,7 +224,7 @@ fn is_left_alone(survey: Survey, front: Front, bud: Int) -> Bool {
     // Once the tree has come to a wire, a long shoot may be laid over its gap from farther off.
     reach = if is_untouched(survey, other) { in_reach } else { 2 * in_reach }
     other.wire != front.wire
-      and survey.carried(bud)
+      and carried(limbs, bud)
         .any(limb => limb.is_tied_to(other.wire) or (limb.to - gap).length() < reach)
   })
 
@@ -265,8 +265,8 @@ pub fn remove_misplaced(survey: Survey, awaited: [Int]) -> Job? {
   needed = awaited + leads.filter(_ => not is_starved)
   branches = survey.places().filter(k => {
     starts_a_branch(survey.limbs, k)
-      and not needed.any(other => survey.carries(k, other))
-      and survey.trained_joints(k) > 0
+      and not needed.any(other => carries(survey.limbs, k, other))
+      and survey.tied_joints(k) > 0
   })
 
   misplaced = try branches
@@ -275,7 +275,7 @@ pub fn remove_misplaced(survey: Survey, awaited: [Int]) -> Job? {
   survey.cut(misplaced, :remove_misplaced)
 }
 
-// Whether trained wood ends here, and what grows from it is free.
+// Whether tied wood ends here, and what grows from it is free.
 fn is_open_end(limbs: [Limb], place: Int) -> Bool {
   limb = limbs[place]
   limb.wood.tie is not none
@@ -297,9 +297,9 @@ fn starts_a_branch(limbs: [Limb], place: Int) -> Bool {
 // has sap to spare.
 fn is_sound(survey: Survey, front: Front, place: Int, is_starved: Bool) -> Bool {
   (wire, limbs) = (front.wire, survey.limbs)
-  own = survey.carried(place).filter(limb => limb.is_tied_to(wire))
+  own = carried(limbs, place).filter(limb => limb.is_tied_to(wire))
   if own.is_empty() { return false }
-  rest = survey.places().filter(k => limbs[k].is_tied_to(wire) and not survey.carries(place, k))
+  rest = survey.places().filter(k => limbs[k].is_tied_to(wire) and not carries(limbs, place, k))
   filled = spots(wire).filter(spot => {
     own.any(limb => fills(limb, wire, spot)) and not rest.any(k => fills(limbs[k], wire, spot))
   })

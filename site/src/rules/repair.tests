@@ -3,7 +3,7 @@ import ./calendar { weeks_per_year }
 import ./garden { Garden }
 import ./gardener { advise, next_job, tend }
 import ./gardens {
-  filled, hard_trained_wood, ladder_without_an_arm, neglected, opening_tree, run_weeks, scar_buds,
+  filled, trained_wood, ladder_without_an_arm, neglected, opening_tree, run_weeks, scar_buds,
   scarred_tier, tended, tied_to,
 }
 import ./pattern { Pattern }
@@ -139,10 +139,10 @@ test "the last diagonal of a lattice is started even where its arm ends short" {
 
 // The wires that lose any hardened wood while the head gardener fills the pattern.
 fn wires_cut_back(take garden: Garden) -> List<Int> {
-  before = hard_trained_wood(garden)
+  before = trained_wood(garden)
   tend(edit garden, 20 * weeks_per_year)
   expect filled(garden) == 100
-  kept = Set.of(hard_trained_wood(garden).map(limb => limb.wood.id))
+  kept = Set.of(trained_wood(garden).map(limb => limb.wood.id))
   lost = before.filter(limb => not kept.has(limb.wood.id))
   garden.wires.filter(wire => lost.any(limb => limb.is_tied_to(wire))).map(wire => wire.id)
 }

@@ -3,6 +3,7 @@
 import ./calendar
 import ./gardener { Job, Survey }
 import ./joint { joints_for_fruit_bud }
+import ./limbs { side_shoot }
 
 const notches_a_year = 4
 
@@ -15,17 +16,10 @@ pub fn hopefuls(survey: Survey) -> List<Int> {
   if not survey.is_finished() or survey.date.week >= calendar.september { return [] }
   survey.places().filter(k => {
     limb = survey.limbs[k]
-    if not limb.wood.can_bud() or survey.trained_joints(k) == 0 { return false }
-    first = side_shoot(survey, k) else return limb.side is :tip(_)
-    not survey.limbs[first].wood.is_hard and survey.trained_joints(first) == 0
+    if not limb.wood.can_bud() or survey.tied_joints(k) == 0 { return false }
+    first = side_shoot(survey.limbs, k) else return limb.side is :tip(_)
+    not survey.limbs[first].wood.is_hard and survey.tied_joints(first) == 0
   })
-}
-
-// A side shoot is listed after all that lies straight ahead of its joint.
-pub fn side_shoot(survey: Survey, place: Int) -> Int? {
-  limb = survey.limbs[place]
-  if limb.side is not :joint { return none }
-  place + 1 + (if limb.ahead is :joint { survey.limbs[place + 1].load } else { 0 })
 }
 
 pub fn prune(survey: Survey, shoots: [Int]) -> Job? {

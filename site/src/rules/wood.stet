@@ -85,6 +85,9 @@ pub fn Wood.tied(self, wire: Wire, heading: Heading) -> Wood {
   if @is_hard { self } else { Wood { ..self, heading, tie: wire } }
 }
 
+// Wood is trained once it has hardened on a wire. Until then it's only tied.
+pub fn Wood.is_trained(self) -> Bool { @is_hard and @tie is not none }
+
 pub fn Wood.can_untie(self) -> Bool { not @is_hard and @tie is not none }
 
 // Hardened wood is left as it is.

@@ -16,14 +16,14 @@ import ./stage { Stage }
 import ./tools
 import ./visitors
 
-// `aim` is the move that's being thought about, and `advice` is a job to point out.
+// `aim` is the move that's being thought about, and `ringed` is a job to point out.
 pub fn draw(
   canvas: HTMLCanvasElement,
   camera: Camera2d,
   stage: Stage,
   garden: Garden,
   aim: Aim?,
-  advice: Job?,
+  ringed: Job?,
 ) {
   day = stage.day
   var cast = Cast {}, lights = List<Mark>()
@@ -45,7 +45,7 @@ pub fn draw(
   }
 
   if aim is some(planned) { marks.add_aim(edit lights, stage.twigs, planned, day) }
-  if advice is some(job) { tools.add_advice(edit lights, job, day) }
+  if ringed is some(job) { tools.add_ring(edit lights, job, day) }
   paint(canvas, camera, day, cast, lights)
 }
 

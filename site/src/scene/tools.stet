@@ -83,7 +83,7 @@ pub fn add_knife(edit rods: List<Stem>, twig: Twig) {
 }
 
 // A ring round the wood to take hold of. For a tie, a spark runs from there to the wire.
-pub fn add_advice(edit lights: List<Mark>, job: Job, day: Day) {
+pub fn add_ring(edit lights: List<Mark>, job: Job, day: Day) {
   lights.push(spot(:ring, job.at, 0.06 + sin(day.seconds * 4) * 0.006, white, 1))
   :tie(_, wire) = job.move else return
   goal = wire.point(min(max(wire.progress(job.at), 0) + 0.4, wire.length()))
