@@ -5,8 +5,9 @@ import ./aim as aiming { Tool }
 import ./rules/calendar { weeks_per_year }
 import ./rules/front { Front }
 import ./rules/garden { Garden }
-import ./rules/gardener { Forecast, Job, advise, advise_without_notches, next_job }
+import ./rules/gardener { advise, advise_without_notches, next_job }
 import ./rules/gardens { bud_near, filled, limb_of, run_until, scar_buds, tended, untying }
+import ./rules/job { Forecast, Job }
 import ./rules/limbs { Limb, can_reach, find, lay_out, shoot_of }
 import ./rules/meddling { PlayersSlip, Slip, meddle, meddled, soft_shoots }
 import ./rules/pattern { Pattern, percent_filled }

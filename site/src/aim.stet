@@ -1,8 +1,8 @@
 // What the gardener's hand is about to do, and what would come of it.
 import shading { Vec2 }
 import ./rules/garden { Garden }
-import ./rules/gardener { Job }
 import ./rules/geometry { joint_length }
+import ./rules/job { Job }
 import ./rules/limbs { Limb, Refusal, can_reach, find, first_to_untie, lay_out, shoot_of }
 import ./rules/preview
 import ./rules/tree { Move }

@@ -4,7 +4,8 @@ import ./keeping
 import ./plot
 import ./rules/calendar { midwinter }
 import ./rules/garden { Garden }
-import ./rules/gardener { Job, Reason }
+import ./rules/gardener
+import ./rules/job { Job, Reason }
 import ./rules/laws
 import ./rules/limbs { lay_out }
 import ./rules/pattern { Pattern, percent_filled }

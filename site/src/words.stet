@@ -2,8 +2,8 @@
 import ./aim { Aim, Tool }
 import ./rules/calendar { Date }
 import ./rules/garden { Garden }
-import ./rules/gardener { Forecast, Job, Reason }
 import ./rules/geometry { joint_length }
+import ./rules/job { Forecast, Job, Reason }
 import ./rules/joint { joints_for_fruit_bud }
 import ./rules/limbs { Limb, Refusal, carried }
 import ./rules/wire { Wire }

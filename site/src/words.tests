@@ -5,7 +5,6 @@ import ./rules/gardens {
   shoot_near, tended, tied_down, untying, upright_leader,
 }
 import ./rules/tree { Move }
-import ./rules/gardener
 import ./rules/limbs { lay_out }
 import ./rules/pattern { Pattern }
 

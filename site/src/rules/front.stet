@@ -42,6 +42,15 @@ pub fn grows_on(limbs: [Limb], place: Int) -> Bool {
   }
 }
 
+// Whether tied wood ends here, and what grows from it is free.
+pub fn is_open_end(limbs: [Limb], place: Int) -> Bool {
+  limb = limbs[place]
+  limb.wood.tie is not none
+    and (limb.wood.is_hard or limb.ahead is :closed)
+    and grows_on(limbs, place)
+    and not growth.is_resting(limb.wood, limb.to)
+}
+
 // Whether the wire is filled up to a place on it, and a little beyond.
 pub fn Front.has_passed(self, at: Vec2) -> Bool {
   @wire.progress(@gap else return true) > @wire.progress(at) + 1.5 * joint_length

@@ -1,4 +1,4 @@
-import ./calendar { weeks_per_year }
+import ./calendar { Date, weeks_per_year }
 import ./gardens {
   filled, trained_wood, ladder_without_an_arm, neglected, opening_tree, run_weeks, scar_buds,
   scarred_tier, spur_count, tended, tied_to,

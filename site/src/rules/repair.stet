@@ -1,17 +1,15 @@
 // What the head gardener does for a wire that his routine can't fill, because its branch has been
 // cut away, tied elsewhere or grown past. He looks for the way that costs the least tied wood.
 import ./calendar
-import ./front { Front, grows_on, in_reach }
-import ./gardener { Advice, Forecast, Job, Need, Reason, Survey, nearby }
+import ./front { Front, in_reach, is_open_end }
 import ./geometry { joint_length, stride }
 import ./growth
+import ./job { Advice, Forecast, Job, Reason }
 import ./joint { Joint, Outlet }
-import ./limbs { Limb, can_reach, carried, carries, find, is_free, lay_out, shoot_of }
-import ./pattern { fills, spots }
+import ./limbs { can_reach, carried, carries, find, is_free, lay_out, shoot_of }
+import ./pattern { fills }
 import ./preview
-
-// A cut that would lead to a shoot for the gap in `front`, and the tied joints that it costs.
-pub data Sacrifice { front: Front, place: Int, reason: Reason, loss: Int }
+import ./survey { Need, Sacrifice, Survey, nearby }
 
 // A cut can wake the buds a couple of joints below it.
 const cut_reach = in_reach + 2 * joint_length
@@ -248,69 +246,4 @@ fn without_strays(joint: Joint) -> Joint {
   }
 
   Joint(joint.wood.scarred(), ahead, side)
-}
-
-// ## Misplaced wood
-
-// A branch that stops short sprouts again each time that it's trimmed. More of them than this would
-// starve the wires that are still to fill.
-const most_loose_ends = 2
-
-// Cuts off the biggest branch that isn't sound. Once every wire is filled, it does no harm.
-pub fn remove_misplaced(survey: Survey, awaited: [Int]) -> Job? {
-  if survey.is_finished() { return none }
-  leads = survey.fronts.filter_map(front => front.lead)
-  loose_ends = survey.places().count(k => is_open_end(survey.limbs, k) and not leads.has(k))
-  is_starved = loose_ends > most_loose_ends
-  needed = awaited + leads.filter(_ => not is_starved)
-  branches = survey.places().filter(k => {
-    starts_a_branch(survey.limbs, k)
-      and not needed.any(other => carries(survey.limbs, k, other))
-      and survey.tied_joints(k) > 0
-  })
-
-  misplaced = try branches
-    .sorted_by(k => -survey.limbs[k].load)
-    .first_where(k => not survey.fronts.any(front => is_sound(survey, front, k, is_starved)))
-  survey.cut(misplaced, :remove_misplaced)
-}
-
-// Whether tied wood ends here, and what grows from it is free.
-fn is_open_end(limbs: [Limb], place: Int) -> Bool {
-  limb = limbs[place]
-  limb.wood.tie is not none
-    and (limb.wood.is_hard or limb.ahead is :closed)
-    and grows_on(limbs, place)
-    and not growth.is_resting(limb.wood, limb.to)
-}
-
-// Soft wood doesn't count, so that a tie has the rest of the summer to come good.
-fn starts_a_branch(limbs: [Limb], place: Int) -> Bool {
-  limb = limbs[place]
-  parent = limbs[limb.parent else return false]
-  is_at_fork = parent.side is :joint and parent.ahead is not :closed
-  limb.wood.is_hard and (is_at_fork or limb.wood.tie != parent.wood.tie)
-}
-
-// Whether the branch at `place` fills some of a wire that nothing else does, and is worth keeping
-// for it. If it leaves a gap or a loose end behind it, it has to fill half the wire, on a tree that
-// has sap to spare.
-fn is_sound(survey: Survey, front: Front, place: Int, is_starved: Bool) -> Bool {
-  (wire, limbs) = (front.wire, survey.limbs)
-  own = carried(limbs, place).filter(limb => limb.is_tied_to(wire))
-  if own.is_empty() { return false }
-  rest = survey.places().filter(k => limbs[k].is_tied_to(wire) and not carries(limbs, place, k))
-  filled = spots(wire).filter(spot => {
-    own.any(limb => fills(limb, wire, spot)) and not rest.any(k => fills(limbs[k], wire, spot))
-  })
-
-  first = filled.first() else return false
-  leaves_gap = front.gap is some(gap) and wire.progress(gap) < wire.progress(first)
-  leaves_loose_end = rest.any(k => {
-    (limbs[k].to - first).length() < nearby
-      and wire.progress(limbs[k].to) < wire.progress(first)
-      and is_open_end(limbs, k)
-  })
-
-  not (leaves_gap or leaves_loose_end) or (filled.size * 2 >= spots(wire).size and not is_starved)
 }

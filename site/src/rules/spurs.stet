@@ -1,9 +1,10 @@
 // How the head gardener builds spurs once every wire is filled. He notches a few bare joints in
 // May, lets their shoots grow, and prunes them in July.
 import ./calendar
-import ./gardener { Job, Survey }
+import ./job { Job }
 import ./joint { joints_for_fruit_bud }
 import ./limbs { side_shoot }
+import ./survey { Survey }
 
 const notches_a_year = 4
 

@@ -5,7 +5,7 @@ import graphics { Frame, Texture }
 import shading { Camera2d, Vec2, black, direction, transparent }
 import ../aim { Aim }
 import ../rules/garden { Garden }
-import ../rules/gardener { Job }
+import ../rules/job { Job }
 import ./backdrop
 import ./border
 import ./cast { Cast }

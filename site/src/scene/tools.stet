@@ -1,7 +1,7 @@
 // The secateurs, the knife, and the ring that points out the next job.
 import shading { Vec2, fract, sin, smoothstep, srgb, vec2, white }
-import ../rules/gardener { Job }
 import ../rules/geometry { direction }
+import ../rules/job { Job }
 import ../rules/wire { Wire }
 import ./day { Day }
 import ./marks { Mark, spot }
