@@ -19,6 +19,7 @@ import ./scene/pose { Elapsed }
 import ./scene/scene
 import ./scene/stage { Stage }
 import ./toolbar { Toolbar }
+import ./viewport
 
 // The garden changes only by a move or a week, which keep its laws, or else is swapped for another.
 // These cover every handler and task, and plot.stet and play.stet say what each function here does.
@@ -83,7 +84,7 @@ task animate {
     seconds = F32(min(now - last_frame, 250.0) / 1000.0)
     last_frame = now
     advance(edit stage, canvas, seconds)
-    scene.draw(canvas, hand.framing.camera(), stage, plot.garden, @aim, @ringed)
+    scene.draw(canvas, viewport.framing.camera(), stage, plot.garden, @aim, @ringed)
   }
 }
 
@@ -94,8 +95,8 @@ fn advance(edit stage: Stage, canvas: HTMLCanvasElement, seconds: F32) {
   claim never uses plot.redo
 
   graphics.resize_to_display(canvas)
-  hand.fit_view(vec2(F32(canvas.client_width), F32(canvas.client_height)), seconds)
-  pixel = hand.framing.camera().size.x / F32(max(canvas.width, 1))
+  viewport.fit(vec2(F32(canvas.client_width), F32(canvas.client_height)), seconds)
+  pixel = viewport.framing.camera().size.x / F32(max(canvas.width, 1))
   weeks = if commands.is_in_dialog { 0 } else { play.pass_time(seconds * hand.pace()) }
   dusk: F32 = if play.shows_signal { 1 } else if hand.aim is not none { 0.7 } else { 0 }
   stage.pass_time(play.week(), seconds, pixel, dusk)

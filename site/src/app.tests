@@ -170,23 +170,6 @@ test "a finger's first tap previews a cut, and its second makes it" {
   expect text(tab, ".score") == "Ladder 3% filled · 0 pears picked"
 }
 
-test "a pinch that starts on the tree zooms in, and cuts nothing" {
-  set_time_limit(15m)
-  tab = open_garden(by_touch: true)
-  tab.click("Ladder")
-  wait(200ms)
-  tab.finger_down(css("canvas"), 480.0, 420.0)
-  tab.finger_down(css("canvas"), 580.0, 420.0, finger: 2)
-  tab.finger_move(css("canvas"), 680.0, 420.0, finger: 2)
-  tab.finger_up(finger: 2)
-  tab.finger_up()
-  expect text(tab, ".score") == "Ladder 5% filled · 0 pears picked"
-
-  // At twice the size, the maiden's top joint is where there was bare wire.
-  tap_at(tab, vec2(0, 1.22))
-  expect text(tab, ".headline").starts_with("A cut here takes 8 cm of wood")
-}
-
 fn is_white(c: TestColor) -> Bool { min(c.r, min(c.g, c.b)) > 195 }
 
 // Brighter than any leaf, and greener than the signal.

@@ -12,7 +12,7 @@ import ./plot
 import ./rules/limbs { find }
 import ./rules/tree { Move }
 import ./rules/wood { Id }
-import ./scene/framing { Framing }
+import ./viewport
 
 // A press on a joint, which is now `at` some pixel. It becomes a drag once it has left its `start`.
 data Grip { id: Id, start: Vec2, at: Vec2, is_drag: Bool = false }
@@ -23,7 +23,6 @@ const mouse_reach: F32 = 16
 const finger_reach: F32 = 26
 const second_tap_reach: F32 = 10
 
-pub var framing = Framing {}
 pub var tool = Tool.secateurs
 var pointer: Vec2? = none
 var fingers = gestures.Pointers.new()
@@ -55,13 +54,18 @@ task let_go_without_picture {
 }
 
 fn joint_under(pixel: Vec2?) -> Id? {
-  @tool.target(play.limbs, play.job, @framing.place_under(try pixel), @reach * @framing.scale())
+  @tool.target(
+    play.limbs,
+    play.job,
+    viewport.framing.place_under(try pixel),
+    @reach * viewport.framing.scale(),
+  )
 }
 
 // Whether no panel is over the pointer, or over the part of a joint that it's reaching for.
 fn is_in_sight(id: Id, pixel: Vec2, cover: Cover) -> Bool {
   limb = play.limbs[find(play.limbs, id) else return false]
-  reached = @framing.pixel_over(limb.nearest(@framing.place_under(pixel)))
+  reached = viewport.framing.pixel_over(limb.nearest(viewport.framing.place_under(pixel)))
   not cover.hides(pixel) and not cover.hides(reached)
 }
 
@@ -77,7 +81,13 @@ fn current_aim() -> Aim? {
 
   id = try @chosen
   if @dragged_to is some(pixel) {
-    return aiming.of_drag(plot.garden, play.limbs, id, @framing.place_under(pixel), job: play.job)
+    return aiming.of_drag(
+      plot.garden,
+      play.limbs,
+      id,
+      viewport.framing.place_under(pixel),
+      job: play.job,
+    )
   }
 
   aiming.of_move(plot.garden, play.limbs, @tool.move_at(id))
@@ -86,12 +96,6 @@ fn current_aim() -> Aim? {
 // Time stops while wood is held, and crawls while it's being looked at.
 pub fn pace() -> F32 {
   if @aim is none { 1 } else if @grip is not none or @is_touching or @is_keyed { 0 } else { 0.2 }
-}
-
-pub fn fit_view(window: Vec2, seconds: F32) {
-  margins = panels.margins(window.y)
-  fitted = Framing { ..@framing, window, margins }.making_room(play.limbs, seconds)
-  if fitted != @framing { @framing = fitted }
 }
 
 fn pixel_of(event: PointerEvent) -> Vec2 { vec2(F32(event.x), F32(event.y)) }
@@ -121,9 +125,10 @@ pub fn press(event: PointerEvent, cover: Cover) {
 // But the middle of the ring always chooses afresh.
 fn tapped_again(pixel: Vec2) -> Id? {
   id = try @tapped
-  if aiming.is_at_ring(play.job, @framing.place_under(pixel)) { return none }
+  if aiming.is_at_ring(play.job, viewport.framing.place_under(pixel)) { return none }
   limb = play.limbs[try find(play.limbs, id)]
-  if limb.distance(@framing.place_under(pixel)) < second_tap_reach * @framing.scale() {
+  if limb.distance(viewport.framing.place_under(pixel))
+      < second_tap_reach * viewport.framing.scale() {
     id
   } else {
     none
@@ -151,8 +156,7 @@ pub fn move(event: PointerEvent, cover: Cover) {
 pub fn wheel(event: PointerEvent) { pan(gestures.wheel(event, always_zooms: true)) }
 
 fn pan(motion: gestures.Motion) {
-  to = vec2(F32(motion.x), F32(motion.y))
-  @framing.follow(to - vec2(F32(motion.dx), F32(motion.dy)), to, F32(motion.scale))
+  viewport.follow(motion)
   @pointer = none
 }
 
@@ -255,9 +259,7 @@ pub fn step(way: Step) {
 
 // Zooms about the wood that's chosen, and brings it toward the middle of the window.
 pub fn zoom(factor: F32) {
-  if @aim is some(shown) { @framing.middle = play.limbs[shown.place].middle() }
-  center = @framing.center()
-  @framing.follow(center, center, factor)
+  viewport.zoom(factor, @aim.map(shown => play.limbs[shown.place].middle()))
 }
 
 pub fn confirm() {

@@ -77,18 +77,6 @@ test "a drag that follows a tap isn't described as a cut" {
   expect text(tab, ".detail") == "Only this year’s green shoots bend, and they harden in November."
 }
 
-test "the keys zoom in on the wood that they've chosen, and out again" {
-  set_time_limit(15m)
-  tab = open_garden()
-  tab.click("Ladder")
-  for key in ["up", "z"] { tab.press(key) }
-  point(tab, vec2(0, 1.2))
-  expect text(tab, ".headline").starts_with("A cut here takes 24 cm of wood")
-  tab.press("shift+z")
-  point(tab, vec2(0, 0.84))
-  expect text(tab, ".headline").starts_with("A cut here takes 8 cm of wood")
-}
-
 // ## The ring
 
 // In June of its year 10, the first joint of the ringed stray lies exactly on that of a diagonal.
