@@ -2,6 +2,14 @@ import ./rules/gardens { july_ladder, run_weeks, shoot_base, shoot_near, tended,
 import ./rules/limbs { find, lay_out }
 import ./rules/pattern { Pattern }
 
+fn offer_of(move: Move) -> Offer {
+  match move {
+    :cut(id) | :notch(id) => :tool_at(id)
+    :tie(id, wire) => :tie(id, wire)
+    :untie(id) => :untie(id)
+  }
+}
+
 test "the keys come to every move that the pointer can make, and no other" (
   pattern: Pattern,
   seed: u16,
@@ -29,9 +37,11 @@ test "the keys come to every move that the pointer can make, and no other" (
     if first_to_untie(laid, k) == limb.wood.id { by_pointer.push(:untie(limb.wood.id)) }
   }
 
-  var by_keys = List<Move>(), waiting: List<Move> = [by_pointer[Int(seed) % by_pointer.size]]
+  var by_keys = List<Move>()
+  var waiting: List<Offer> = [offer_of(by_pointer[Int(seed) % by_pointer.size])]
   loop {
-    move = waiting.pop() else break
+    offer = waiting.pop() else break
+    move = offer.move_with(tool)
     if by_keys.has(move) { continue }
     by_keys.push(move)
     place = match move {
@@ -39,7 +49,7 @@ test "the keys come to every move that the pointer can make, and no other" (
     }
 
     for way in Step.all {
-      waiting.push(step(laid, garden.wires, move, place, way, tool))
+      waiting.push(step(laid, garden.wires, offer, place, way, tool))
     }
   }
 
@@ -54,9 +64,9 @@ test "T offers untying after the last wire, and only for a shoot that's tied" {
   if is_tied { round.push(:untie(id)) }
   round.push(tool.move_at(id))
 
-  var move = tool.move_at(id)
-  for offered in round + round {
-    move = step(laid, garden.wires, move, find(laid, id) else panic("no shoot"), :next_wire, tool)
-    expect move == offered
+  var offer = Offer.tool_at(id)
+  for move in round + round {
+    offer = step(laid, garden.wires, offer, find(laid, id) else panic("no shoot"), :next_wire, tool)
+    expect offer.move_with(tool) == move
   }
 }

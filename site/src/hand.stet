@@ -4,7 +4,7 @@
 import shading { Vec2, vec2 }
 import extra/gestures
 import ./aim as aiming { Aim, Tool }
-import ./cursor { Step }
+import ./cursor { Offer, Step }
 import ./panels { Cover }
 import ./picture
 import ./play
@@ -36,8 +36,8 @@ var tapped: Id? = none
 // isn't hidden by the preview of another move, and a double click doesn't make one.
 var cut_at: Vec2? = none
 
-// The move that the keys have chosen, and not yet made. A cut or a notch follows the tool in hand.
-var keyed: Move? = none
+// What the keys have chosen, and not yet made.
+var keyed: Offer? = none
 
 live hovered = joint_under(@pointer)
 live dragged_to = if @grip?.is_drag == true { @grip?.at } else { none }
@@ -71,12 +71,7 @@ fn is_in_sight(id: Id, pixel: Vec2, cover: Cover) -> Bool {
 
 fn current_aim() -> Aim? {
   if @is_keyed {
-    offered = try @keyed
-    return aiming.of_move(
-      plot.garden,
-      play.limbs,
-      if offered is :cut(id) | :notch(id) { @tool.move_at(id) } else { offered },
-    )
+    return aiming.of_move(plot.garden, play.limbs, (try @keyed).move_with(@tool))
   }
 
   id = try @chosen
@@ -234,7 +229,7 @@ pub fn change_tool() {
   (@grip, @tapped) = (none, none)
 
   // The joint in the ground can be notched, but not cut.
-  if @keyed == some(:notch(play.limbs[0].wood.id)) { @keyed = none }
+  if @keyed == some(:tool_at(play.limbs[0].wood.id)) { @keyed = none }
   (@pointer, @cut_at) = (@pointer else @cut_at, none)
 }
 
@@ -246,11 +241,11 @@ pub fn leave() { (@pointer, @cut_at) = (none, none) }
 pub fn step(way: Step) {
   if @grip is not none { return }
   if @aim is some(shown) {
-    offered = shown.move else @tool.move_at(play.limbs[shown.place].wood.id)
+    offered = @keyed else :tool_at(play.limbs[shown.place].wood.id)
     @keyed = cursor.step(play.limbs, plot.garden.wires, offered, shown.place, way, @tool)
   } else {
     first = @tool.target(play.limbs, play.job, play.job?.at else Vec2.zero(), 1) else return
-    @keyed = @tool.move_at(first)
+    @keyed = :tool_at(first)
   }
 
   (@pointer, @tapped) = (none, none)
