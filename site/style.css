@@ -25,7 +25,7 @@ canvas.notching { cursor: crosshair; }
 .panel :is(h1, h2, p, dl, dd) { margin: 0; }
 .panel :is(h1, h2) { font: 600 13px/1.35 var(--font-heading); color: var(--faint-ink); letter-spacing: 0; }
 
-/* These and the line let a pinch or the wheel through. hand.stet chooses no wood behind them. */
+/* These and the line let a pinch or the wheel through. pointer.stet chooses no wood behind them. */
 .almanac, .sap { position: fixed; top: 12px; padding: 9px 14px; pointer-events: none; }
 .almanac { left: 12px; width: 272px; }
 .almanac .date { font: 600 21px/1.25 var(--font-heading); }

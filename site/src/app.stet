@@ -10,10 +10,12 @@ import ./commands { Help, Question }
 import ./hand
 import ./hint { Hint }
 import ./keeping
+import ./keyboard
 import ./panels { Almanac, SapLedger }
 import ./picture { Display, WebGpu }
 import ./play
 import ./plot
+import ./pointer
 import ./rules/garden { Garden }
 import ./scene/pose { Elapsed }
 import ./scene/scene
@@ -30,7 +32,7 @@ claim never uses plot.showpiece except [plot.opening_garden]
 claim never uses History.undo except [plot.undo]
 claim never uses History.redo except [plot.redo]
 claim never uses plot.make except [play.make]
-claim never uses play.make except [hand.lift, hand.confirm, commands.do_job]
+claim never uses play.make except [pointer.lift, keyboard.confirm, commands.do_job]
 claim never uses commands.do_job except [commands.obey]
 claim never uses plot.tend except [play.let_gardener_do]
 claim never uses play.let_gardener_do except [play.pass_time]
@@ -119,12 +121,12 @@ view Page() {
       class.aiming={hand.aim is not none}
       class.notching={hand.tool is :knife}
       on.mount={@screen = element}
-      on.pointerdown={hand.press(event, panels.cover())}
-      on.pointermove={hand.move(event, panels.cover())}
-      on.pointerup={hand.lift(event, panels.cover())}
-      on.pointerleave={hand.leave()}
-      on.pointercancel={hand.cancel(event)}
-      on.wheel.prevent={hand.wheel(event)}
+      on.pointerdown={pointer.press(event, panels.cover())}
+      on.pointermove={pointer.move(event, panels.cover())}
+      on.pointerup={pointer.lift(event, panels.cover())}
+      on.pointerleave={pointer.leave()}
+      on.pointercancel={pointer.cancel(event)}
+      on.wheel.prevent={pointer.wheel(event)}
     ></canvas>
     <Almanac/>
     <SapLedger/>

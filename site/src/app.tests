@@ -122,30 +122,6 @@ test "the advice leads through a first cut and a first tie, and hardened wood wo
   expect text(tab, ".score") == "Ladder 6% filled · 0 pears picked"
 }
 
-test "a drag that ends on the bare wall, or is let go of by Escape, makes no move" {
-  set_time_limit(15m)
-  tab = open_garden()
-  tab.click("Pause")
-  tab.click("Head gardener")
-  score = text(tab, ".score")
-
-  point(tab, vec2(0, 0.3))
-  tab.pointer_down()
-  point(tab, vec2(0.5, 0.3))
-  tab.pointer_up()
-  expect tab.is_disabled("Undo") and text(tab, ".score") == score
-
-  point(tab, vec2(0, 0.3))
-  tab.pointer_down()
-  expect text(tab, ".headline").starts_with("A cut here takes")
-  tab.press("escape")
-  tab.pointer_up()
-  expect tab.is_disabled("Undo") and text(tab, ".score") == score
-
-  click_at(tab, vec2(0, 0.3))
-  expect not tab.is_disabled("Undo") and text(tab, ".score") != score
-}
-
 test "the head gardener trains a new tree when asked" {
   set_time_limit(15m)
   tab = open_garden()
@@ -156,18 +132,6 @@ test "the head gardener trains a new tree when asked" {
   expect text(tab, ".date") == "October, year 1"
   expect text(tab, ".headline").starts_with("There are no pears this year.")
   expect text(tab, ".score") == "Fan 16% filled · 0 pears picked"
-}
-
-test "a finger's first tap previews a cut, and its second makes it" {
-  set_time_limit(15m)
-  tab = open_garden(by_touch: true)
-  tab.click("Ladder")
-  tap_at(tab, vec2(0, 0.68))
-  expect text(tab, ".detail") == "Tap it again to cut."
-  expect text(tab, ".score") == "Ladder 5% filled · 0 pears picked"
-
-  tap_at(tab, vec2(0.02, 0.62))
-  expect text(tab, ".score") == "Ladder 3% filled · 0 pears picked"
 }
 
 fn is_white(c: TestColor) -> Bool { min(c.r, min(c.g, c.b)) > 195 }
@@ -354,52 +318,6 @@ test "a shoot that's pulled off its wire is drawn in its free shape, until Escap
 // A tip may sway, and its bud's light pales part of it.
 fn has_lit_tip(tab: BrowserTab, at: Vec2) -> Bool {
   shows(tab, at - vec2(0.02, 0.01), at + vec2(0.02, 0.01), is_gold)
-}
-
-test "the keys alone can train a tree, and time stands still behind the help" {
-  set_time_limit(15m)
-  tab = open_garden()
-  expect text(tab, ".headline")
-    == "Train a pear tree flat against the wall, with only cuts, ties and notches."
-  tab.click("Ladder")
-  tab.press("j")
-  expect text(tab, ".score") == "Ladder 3% filled · 0 pears picked"
-
-  tab.press("?")
-  wait(6s)
-  expect tab.is_visible("How to train a pear tree") and text(tab, ".date") == "March, year 1"
-  tab.click("Back to the garden")
-  wait(6s)
-  expect text(tab, ".date") == "April, year 1"
-
-  tab.press("ctrl+z")
-  expect text(tab, ".score") == "Ladder 5% filled · 0 pears picked"
-  tab.press("ctrl+z")
-  expect text(tab, ".date") == "April, year 6"
-}
-
-test "the keys alone can preview and make a cut and a tie that the advice doesn't ask for" {
-  set_time_limit(15m)
-  tab = open_garden()
-  tab.click("Ladder")
-  tab.press("up")
-  expect text(tab, ".headline") == "A cut here takes 24 cm of wood, and wakes 4 buds."
-  tab.press("down")
-  expect text(tab, ".headline").starts_with("A cut here takes 32 cm of wood")
-  expect text(tab, ".score").starts_with("Ladder 5% filled")
-  tab.press("x")
-  expect text(tab, ".score").starts_with("Ladder 3% filled")
-
-  // The ring is on the new leader, which is tried on the trunk's wire and then on the lowest.
-  tab.press("h")
-  wait(6s)
-  for key in ["up", "t"] { tab.press(key) }
-  expect text(tab, ".detail") == "Upright wood races away, and sets no fruit."
-  tab.press("t")
-  expect text(tab, ".headline").starts_with("Press X to tie it here.")
-  expect text(tab, ".detail") == "Leaning wood grows slowly, and sets fruit."
-  tab.press("x")
-  expect text(tab, ".headline") == "Drag the ringed shoot onto the lit wire, as its new leader."
 }
 
 test "a pattern that's finished is praised" {

@@ -3,6 +3,7 @@ import widgets/dialog { AlertDialog, Dialog }
 import widgets/shortcuts { Command, Listener }
 import ./cursor { Step }
 import ./hand
+import ./keyboard
 import ./picture
 import ./play { Pace }
 import ./plot
@@ -90,11 +91,11 @@ pub fn obey(order: Order) {
   if not picture.is_shown and order is not :help { return }
   if @proposed is not none and order is not :agree | :decline { return }
   match order {
-    :step(way) => hand.step(way)
-    :confirm => hand.confirm()
+    :step(way) => keyboard.step(way)
+    :confirm => keyboard.confirm()
     :change_tool => hand.change_tool()
-    :zoom_in => hand.zoom(2)
-    :zoom_out => hand.zoom(0.5)
+    :zoom_in => keyboard.zoom(2)
+    :zoom_out => keyboard.zoom(0.5)
     :pause => set_pace(if play.pace.rate == 0 { :steady } else { :paused })
     :pace(pace) => set_pace(pace)
     :do_job => do_job()
@@ -133,18 +134,18 @@ fn redo() {
 
 // A choice by tap or key stops the calendar, so each way of asking to go on has to end it.
 fn set_pace(pace: Pace) {
-  if pace.rate > 0 { hand.forget_choice() }
+  if pace.rate > 0 { hand.choose(:unpin) }
   play.set_pace(pace)
 }
 
 fn toggle_gardener() {
-  if not play.is_tended { hand.forget_choice() }
+  if not play.is_tended { hand.choose(:unpin) }
   play.toggle_gardener()
 }
 
 fn do_job() {
   job = play.job else return
-  hand.forget_choice()
+  hand.choose(:unpin)
   play.make(job.move)
 }
 

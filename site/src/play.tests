@@ -1,6 +1,6 @@
 import shading { vec2 }
 import test_tabs { wait }
-import ./helpers { kept_garden, open_garden, point }
+import ./helpers { kept_garden, open_garden, point, tap_at, text }
 import ./rules/gardens { fifteen_years }
 import ./rules/kept
 
@@ -13,6 +13,17 @@ test "ten seconds of Play take eight weeks" {
   tab.press("p")
   wait(10s)
   expect kept_garden(tab).date.week == 26
+}
+
+test "time stops for a tap, until the visitor asks for it to go on" {
+  set_time_limit(15m)
+  tab = open_garden(by_touch: true)
+  tap_at(tab, vec2(0, 0.3))
+  wait(5s)
+  expect text(tab, ".date") == "April, year 6"
+  tab.click("Play")
+  wait(5s)
+  expect text(tab, ".date") == "May, year 6"
 }
 
 test "time crawls while wood is pointed at, stops while it's held, and P doesn't go back to Hurry" {

@@ -1,8 +1,8 @@
 import shading { vec2 }
 import test_tabs { css }
 import ./helpers {
-  clear_of_wires, cut_of_arm, kept_garden, on_arm, on_shoot, open_garden, pixel_of, point, pull,
-  pull_by_finger, text,
+  clear_of_wires, click_at, cut_of_arm, kept_garden, on_arm, on_shoot, open_garden, pixel_of, point,
+  pull, pull_by_finger, tap_at, text,
 }
 import ./rules/garden { Garden }
 import ./rules/gardens { fifteen_years, july_ladder, neglected, tied_down }
@@ -42,6 +42,78 @@ test "a click cuts even if it slips, but a right click, a drag that comes back o
   tab.point_at(css("canvas"), x, y + 5)
   tab.pointer_up()
   expect text(tab, ".score").starts_with("Ladder 94% filled")
+}
+
+test "turning the wheel during a drag doesn't make it a cut" {
+  set_time_limit(15m)
+  tab = open_garden()
+  point(tab, vec2(0, 0.3))
+  tab.pointer_down()
+  point(tab, vec2(0.8, 0.3))
+  tab.scroll_by(css("canvas"), 0.0, 10.0)
+  expect text(tab, ".headline") == "This wood has hardened. It can be cut, but never moved."
+  tab.pointer_up()
+  expect tab.is_disabled("Undo")
+}
+
+test "a double click makes one cut, even from a hand that shakes" {
+  set_time_limit(15m)
+  tab = open_garden()
+  tab.click("Ladder")
+  click_at(tab, vec2(0, 0.66))
+  tab.pointer_down()
+  tab.pointer_up()
+  click_at(tab, vec2(0.01, 0.65))
+
+  // Eight of the maiden's eleven joints are left.
+  point(tab, vec2(0, 0.12))
+  expect text(tab, ".headline").starts_with("A cut here takes 56 cm of wood")
+}
+
+test "a drag that follows a tap isn't described as a cut" {
+  set_time_limit(15m)
+  tab = open_garden(by_touch: true)
+  tap_at(tab, vec2(0, 0.3))
+  (x, y) = pixel_of(vec2(0, 0.3))
+  tab.finger_down(css("canvas"), x, y)
+  tab.finger_move(css("canvas"), x + 80, y)
+  expect text(tab, ".detail") == "Only this year’s green shoots bend, and they harden in November."
+}
+
+test "a drag that ends on the bare wall, or is let go of by Escape, makes no move" {
+  set_time_limit(15m)
+  tab = open_garden()
+  tab.click("Pause")
+  tab.click("Head gardener")
+  score = text(tab, ".score")
+
+  point(tab, vec2(0, 0.3))
+  tab.pointer_down()
+  point(tab, vec2(0.5, 0.3))
+  tab.pointer_up()
+  expect tab.is_disabled("Undo") and text(tab, ".score") == score
+
+  point(tab, vec2(0, 0.3))
+  tab.pointer_down()
+  expect text(tab, ".headline").starts_with("A cut here takes")
+  tab.press("escape")
+  tab.pointer_up()
+  expect tab.is_disabled("Undo") and text(tab, ".score") == score
+
+  click_at(tab, vec2(0, 0.3))
+  expect not tab.is_disabled("Undo") and text(tab, ".score") != score
+}
+
+test "a finger's first tap previews a cut, and its second makes it" {
+  set_time_limit(15m)
+  tab = open_garden(by_touch: true)
+  tab.click("Ladder")
+  tap_at(tab, vec2(0, 0.68))
+  expect text(tab, ".detail") == "Tap it again to cut."
+  expect text(tab, ".score") == "Ladder 5% filled · 0 pears picked"
+
+  tap_at(tab, vec2(0.02, 0.62))
+  expect text(tab, ".score") == "Ladder 3% filled · 0 pears picked"
 }
 
 test "a touch that the browser cancels unties nothing, though lifting the finger would" {
