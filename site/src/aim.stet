@@ -32,6 +32,11 @@ pub data Aim {
   reachable: List<Wire> = [],
 }
 
+// Where the free shoot that's being pulled starts, among the limbs.
+pub fn Aim.pulled_shoot(self) -> Int? {
+  if @intent is :pull { @after[@place].shoot } else { none }
+}
+
 // An aim that has a move shows just what that move's preview has. One with no move shows every bud
 // as it is.
 pub spec fn is_faithful(aim: Aim, garden: Garden, limbs: [Limb]) -> Bool {
@@ -180,12 +185,23 @@ pub fn of_drag(garden: Garden, limbs: [Limb], id: Id, at: Vec2, job: Job? = none
     return Aim { ..try of_move(garden, limbs, :untie(first)), reachable }
   }
 
-  // It's bent as if along a wire to the hand, but there's no move to make, so it will spring back.
-  to_hand = Wire { id: -1, from: shoot[0].from, to: at }
-  bent = lay_out(preview.of(garden.tree, :tie(shoot[0].wood.id, to_hand), garden.date).tree.trunk)
-  after = List.filled_by(limbs.size, k => {
-    Limb { ..limbs[k], wood: bent[k].wood, from: bent[k].from, to: bent[k].to }
-  })
-
+  after = bent_toward(garden, limbs, limbs[place].shoot, at)
   Aim { intent: :pull, place, move: none, after, reachable }
+}
+
+// The limbs as they lie while the shoot that starts at `first` is pulled toward `at`. It takes the
+// shape that one more wire would give it, but only that shape is kept, and the shoot stays free.
+fn bent_toward(garden: Garden, limbs: [Limb], first: Int, at: Vec2) -> List<Limb> {
+  to_hand = Wire { id: garden.wires.size, from: limbs[first].from, to: at }
+  tied = preview.of(garden.tree, :tie(limbs[first].wood.id, to_hand), garden.date)
+  bent = lay_out(tied.tree.trunk)
+  List.filled_by(limbs.size, k => {
+    wood = bent[k].wood
+    Limb {
+      ..limbs[k],
+      wood: if limbs[k].shoot == first { wood.untied(wood.heading) } else { wood },
+      from: bent[k].from,
+      to: bent[k].to,
+    }
+  })
 }

@@ -56,7 +56,9 @@ test "dragging any joint of a soft shoot onto a wire ties the whole shoot to it"
 test "a shoot follows the hand between wires, or to one that's out of reach, but isn't tied" {
   aim = drag(14, 0.8, each(0.8, 2.0))
   expect aim.intent is :pull and aim.move is none
-  expect aim.after[16].to.x > 0.2
+  expect aim.after[16].to.x > 0.2 and aim.pulled_shoot() == 11
+  expect aim.after.map(limb => limb.wood.tie)
+    == lay_out(garden_in_may().tree.trunk).map(limb => limb.wood.tie)
 }
 
 test "hardened wood doesn't follow the hand at all" {

@@ -104,8 +104,8 @@ fn advance(edit stage: Stage, canvas: HTMLCanvasElement, seconds: F32) {
   stage.pass_time(play.week(), seconds, pixel, dusk)
 
   // A shoot that's being dragged bends with the hand, before it has been tied or untied.
-  if hand.aim is some(held) and held.intent is :tie(_) | :untie | :pull | :strain {
-    stage.follow(held.after, Elapsed { seconds, weeks })
+  if hand.aim is some(drag) and drag.intent is :tie(_) | :untie | :pull | :strain {
+    stage.follow(drag.after, Elapsed { seconds, weeks }, held: drag.pulled_shoot())
   } else {
     stage.follow(play.limbs, Elapsed { seconds, weeks })
   }

@@ -27,7 +27,7 @@ pub data Elapsed { seconds: F32, weeks: F32 }
 
 // The pose of a tree that has been standing here all along.
 pub fn settled(limbs: [Limb], day: Day) -> List<Twig> {
-  place(limbs, day, limb => Look {
+  place(limbs, day, none, limb => Look {
     angle: F32(limb.wood.heading),
     grown: 1,
     radius: full_radius(limb),
@@ -37,10 +37,17 @@ pub fn settled(limbs: [Limb], day: Day) -> List<Twig> {
   })
 }
 
-// The pose a moment after `before`, for a tree that's now `limbs`.
-pub fn follow(before: [Twig], limbs: [Limb], day: Day, elapsed: Elapsed) -> List<Twig> {
+// The pose a moment after `before`, for a tree that's now `limbs`. `held` is where a shoot
+// starts that the visitor is holding still.
+pub fn follow(
+  before: [Twig],
+  limbs: [Limb],
+  day: Day,
+  elapsed: Elapsed,
+  held: Int? = none,
+) -> List<Twig> {
   looks = Map.of(before, twig => (twig.limb.wood.id, twig.look))
-  place(limbs, day, limb => {
+  place(limbs, day, held, limb => {
     look = looks.get(limb.wood.id) else Look { angle: F32(limb.wood.heading) }
     look.toward(limb, day, elapsed)
   })
@@ -77,7 +84,7 @@ fn full_radius(limb: Limb) -> F32 {
   }
 }
 
-fn place(limbs: [Limb], day: Day, look_of: fn(Limb) -> Look) -> List<Twig> {
+fn place(limbs: [Limb], day: Day, held: Int?, look_of: fn(Limb) -> Look) -> List<Twig> {
   var twigs = List<Twig>()
   for k, limb in limbs {
     look = look_of(limb)
@@ -90,8 +97,8 @@ fn place(limbs: [Limb], day: Day, look_of: fn(Limb) -> Look) -> List<Twig> {
       height = twigs[below].height + 1
     }
 
-    // Only soft wood that isn't tied can sway, and it does so most toward its tip.
-    is_loose = not limb.wood.is_hard and limb.wood.tie is none
+    // Only soft wood that isn't tied or held can sway, and it does so most toward its tip.
+    is_loose = not limb.wood.is_hard and limb.wood.tie is none and limb.shoot != held
     sway = if is_loose { day.breeze(from) * min(F32(k - limb.shoot), 8) * 0.45 } else { 0 }
     to = from + direction(look.angle + sway) * joint_length * look.grown
     twigs.push(Twig { limb, look, from, to, base_radius, height })

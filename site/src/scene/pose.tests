@@ -1,5 +1,6 @@
 import ../rules/garden { Garden }
 import ../rules/gardener
+import ../rules/gardens { neglected }
 import ../rules/limbs { lay_out }
 
 test "hardened wood is drawn just where the rules have it, and only loose shoots sway" {
@@ -16,4 +17,15 @@ test "hardened wood is drawn just where the rules have it, and only loose shoots
   }
 
   expect most_sway > 0.005
+}
+
+test "a free shoot doesn't sway while it's held" {
+  limbs = lay_out(neglected(:ladder, 0, 11).tree.trunk)
+  (day, leader) = (Day { week: 11, seconds: 1, pixel: 0.01 }, 11)
+  for held in [some(leader), none] {
+    twigs = follow(settled(limbs, day), limbs, day, Elapsed { seconds: 0, weeks: 0 }, held: held)
+    is_still =
+      twigs.all(twig => twig.limb.shoot != leader or (twig.to - twig.limb.to).length() < 0.0001)
+    expect is_still == (held is not none)
+  }
 }

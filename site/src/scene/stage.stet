@@ -49,7 +49,7 @@ pub fn Stage.pass_time(edit self, week: F32, seconds: F32, pixel: F32, dusk: F32
 }
 
 // Moves the twigs toward `limbs`. Those that are no longer among them have been cut off.
-pub fn Stage.follow(edit self, limbs: [Limb], elapsed: Elapsed) {
+pub fn Stage.follow(edit self, limbs: [Limb], elapsed: Elapsed, held: Int? = none) {
   awake_now = Map.of(limbs, limb => (limb.wood.id, limb.side is :tip(_)))
   for twig in @twigs {
     if awake_now.get(twig.id()) == true and twig.limb.side is not :tip(_) {
@@ -59,7 +59,7 @@ pub fn Stage.follow(edit self, limbs: [Limb], elapsed: Elapsed) {
 
   cut_off = @twigs.filter(twig => not awake_now.has(twig.id()))
   if not cut_off.is_empty() { @prunings.push(Pruning { twigs: cut_off }) }
-  @twigs = pose.follow(@twigs, limbs, @day, elapsed)
+  @twigs = pose.follow(@twigs, limbs, @day, elapsed, held: held)
 }
 
 pub fn Stage.hold_secateurs(edit self, aim: Aim?, seconds: F32) {

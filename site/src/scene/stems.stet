@@ -99,7 +99,7 @@ pub fn add_details(edit stems: List<Stem>, twig: Twig, opacity: F32) {
     stems.push(band(twig, twig.to + twig.direction() * look.radius * 0.7, 0.6, fresh_cut, opacity))
   }
 
-  if limb.wood.tie is some(wire) and wire.id >= 0 and twig.height % 4 == 3 {
+  if limb.wood.tie is not none and twig.height % 4 == 3 {
     stems.push(band(twig, twig.from.mix(twig.to, 0.5), 1.05, twine, opacity * look.grown))
   }
 }
