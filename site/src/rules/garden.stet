@@ -34,7 +34,7 @@ pub type Garden {
   }
   // All soft wood hardens as November begins, and none does at any other time.
   claim every method {
-    if old @date.month() == "October" and @date.month() == "November" {
+    if laws.begins_november(old @date, @date) {
       laws.is_all_hard(@tree.trunk)
     } else {
       laws.nothing_hardens(old @tree.trunk, @tree.trunk)
@@ -42,7 +42,7 @@ pub type Garden {
   }
   // A spur only appears as November begins, on wood that hardens then or has a fruit bud.
   claim every method {
-    if old @date.month() == "October" and @date.month() == "November" {
+    if laws.begins_november(old @date, @date) {
       laws.heals_and_makes_spurs(old @tree.trunk, @tree.trunk)
     } else {
       laws.keeps_spurs(old @tree.trunk, @tree.trunk)
@@ -50,7 +50,7 @@ pub type Garden {
   }
   // Only a move makes a notch or a fruit bud, and left alone they last until November.
   claim every method except [make] {
-    (old @date.month() == "October" and @date.month() == "November")
+    laws.begins_november(old @date, @date)
       or laws.keeps_notches_and_fruit_buds(old @tree.trunk, @tree.trunk)
   }
 

@@ -84,12 +84,9 @@ pub const joints_for_fruit_bud = 3
 
 // What's left once the joint `id` is cut off at its base, with all that it carries.
 pub fn Joint.without(self, id: Id, is_high_summer: Bool) -> Joint {
-  claim laws.wood_stays_put(self, result) and laws.buds_wake_by_signal(self, result)
-  claim laws.tips_live_on(self, result) and laws.keeps_thresholds(self, result)
-  claim laws.nothing_hardens(self, result) and laws.stays_all_hard(self, result)
-  claim laws.loses_just(self, result, id, is_high_summer) and laws.keeps_spurs(self, result)
+  claim laws.is_lawful_between_seasons(self, result) and laws.stays_all_hard(self, result)
+  claim laws.loses_just(self, result, id, is_high_summer)
   claim every other: Id { laws.numbered(result, other) <= laws.numbered(self, other) }
-  claim result.wood.is_hard == @wood.is_hard
 
   wood = if @side is :joint(first) and first.wood.id == id {
     is_pruning = is_high_summer
@@ -139,15 +136,8 @@ fn Footing.steered(self, wood: Wood, tie: Wire?) -> Wood {
 // joint behind this one was among those. Soft shoots that were tied before are steered again, since
 // what they stand on may have moved.
 pub fn Joint.tied(self, id: Id, wire: Wire, footing: Footing, is_held: Bool) -> Joint {
-  claim laws.keeps_notches_and_fruit_buds(self, result) and laws.keeps_spurs(self, result)
-  claim laws.wood_stays_put(self, result) and laws.buds_wake_by_signal(self, result)
-  claim laws.tips_live_on(self, result) and laws.keeps_thresholds(self, result)
-  claim laws.nothing_hardens(self, result) and laws.stays_all_hard(self, result)
-  claim laws.keeps_all_wood(self, result) and laws.keeps_all_wood(result, self)
-  claim every other: Id { laws.numbered(result, other) == laws.numbered(self, other) }
-  claim result.wood.is_hard == @wood.is_hard
-  claim laws.sap_in_shoots(result) == laws.sap_in_shoots(self)
-  claim laws.sap_in_fruit(result) == laws.sap_in_fruit(self)
+  claim laws.is_lawful_without_loss(self, result)
+  claim laws.keeps_notches_and_fruit_buds(self, result)
 
   is_chosen = not @wood.is_hard and (is_held or @wood.id == id)
   wood = footing.steered(@wood, if is_chosen { some(wire) } else { @wood.tie })
@@ -171,16 +161,9 @@ pub fn Joint.untied(
   free_heading: Heading,
   freed_from: Int?,
 ) -> Joint {
+  claim laws.is_lawful_without_loss(self, result)
+  claim laws.keeps_notches_and_fruit_buds(self, result)
   claim laws.unties_just(self, result, id, freed_from) and laws.keeps_fruit_and_sap(self, result)
-  claim laws.keeps_notches_and_fruit_buds(self, result) and laws.keeps_spurs(self, result)
-  claim laws.wood_stays_put(self, result) and laws.buds_wake_by_signal(self, result)
-  claim laws.tips_live_on(self, result) and laws.keeps_thresholds(self, result)
-  claim laws.nothing_hardens(self, result) and laws.stays_all_hard(self, result)
-  claim laws.keeps_all_wood(self, result) and laws.keeps_all_wood(result, self)
-  claim every other: Id { laws.numbered(result, other) == laws.numbered(self, other) }
-  claim result.wood.is_hard == @wood.is_hard
-  claim laws.sap_in_shoots(result) == laws.sap_in_shoots(self)
-  claim laws.sap_in_fruit(result) == laws.sap_in_fruit(self)
 
   is_chosen = @wood.can_untie() and (@wood.id == id or @wood.tie?.id == freed_from)
   wood = if is_chosen { @wood.untied(free_heading) } else { footing.steered(@wood, @wood.tie) }
@@ -214,19 +197,14 @@ fn Outlet.untied(
 
 // Nicks the bark just beyond the bud of the joint `id`, if that's asleep on hardened wood.
 pub fn Joint.notched(self, id: Id) -> Joint {
-  claim laws.wood_stays_put(self, result) and laws.buds_wake_by_signal(self, result)
-  claim laws.tips_live_on(self, result) and laws.keeps_thresholds(self, result)
-  claim laws.nothing_hardens(self, result) and laws.stays_all_hard(self, result)
-  claim laws.keeps_all_wood(self, result) and laws.keeps_all_wood(result, self)
-  claim laws.notches_just(self, result, id) and laws.keeps_spurs(self, result)
+  claim laws.is_lawful_without_loss(self, result)
+  claim laws.notches_just(self, result, id)
+
+  // It weakens no signal, and changes none unless its bud wakes.
   claim laws.signal_through(:joint(result), 0) >= laws.signal_through(:joint(self), 0)
   claim laws.is_roused(self, result, id)
     or (laws.keeps_signals(self, result)
       and laws.signal_through(:joint(result), 0) == laws.signal_through(:joint(self), 0))
-  claim every other: Id { laws.numbered(result, other) == laws.numbered(self, other) }
-  claim result.wood.is_hard == @wood.is_hard
-  claim laws.sap_in_shoots(result) == laws.sap_in_shoots(self)
-  claim laws.sap_in_fruit(result) == laws.sap_in_fruit(self)
 
   wood = if @wood.id == id and @side is :closed { @wood.notched() } else { @wood }
   Joint(wood, @ahead.notched(id), @side.notched(id))
@@ -256,17 +234,18 @@ fn Outlet.thirst(self, base: Vec2, if_tip: Size) -> Size {
 
 // The joint after a week of drinking from `ration`. New joints are numbered from `next_id`.
 pub fn Joint.fed(self, base: Vec2, edit ration: Ration, edit next_id: Id) -> Joint {
-  claim laws.keeps_notches_and_fruit_buds(self, result) and laws.keeps_spurs(self, result)
-  claim laws.wood_stays_put(self, result) and laws.buds_wake_by_signal(self, result)
-  claim laws.tips_live_on(self, result) and laws.keeps_thresholds(self, result)
-  claim laws.nothing_hardens(self, result)
-  claim laws.keeps_all_wood(self, result) and next_id >= old next_id
+  claim laws.is_lawful_between_seasons(self, result)
+  claim laws.keeps_all_wood(self, result) and laws.keeps_notches_and_fruit_buds(self, result)
+
+  // Each number that's used up goes to one new joint.
+  claim next_id >= old next_id
   claim every id: Id {
     laws.numbered(result, id)
       == laws.numbered(self, id) + (if old next_id <= id < next_id { 1 } else { 0 })
   }
 
-  claim result.wood.is_hard == @wood.is_hard and ration.size == old ration.size
+  // The shoots and the pears gain just what the ration gives them.
+  claim ration.size == old ration.size
   claim laws.sap_in_shoots(result) - laws.sap_in_shoots(self) == ration.shoots - old ration.shoots
   claim laws.sap_in_fruit(result) - laws.sap_in_fruit(self) == ration.fruit - old ration.fruit
 
@@ -302,14 +281,18 @@ fn extend(sap: Size, wood: Wood, edit next_id: Id) -> Outlet {
 // ## The seasons
 
 pub fn Joint.after(self, season: Season) -> Joint {
-  claim laws.wood_stays_put(self, result) and laws.buds_wake_by_signal(self, result)
-  claim laws.tips_live_on(self, result) and laws.stays_all_hard(self, result)
+  claim laws.is_lawful(self, result)
+  claim laws.has_same_wood(self, result) and laws.stays_all_hard(self, result)
+
+  // Each season makes its own change, and no other.
+  claim season is :spring(_) or laws.keeps_thresholds(self, result)
   claim if season is :fruit_set(_) {
     laws.differs_only_in_fruit(self, result)
       and laws.signal_through(:joint(result), 0) == laws.signal_through(:joint(self), 0)
   }
 
-  claim season is :spring(_) or laws.keeps_thresholds(self, result)
+  claim laws.sap_in_fruit(result) == (if season is :harvest { 0 } else { laws.sap_in_fruit(self) })
+  claim result.wood.is_hard == (@wood.is_hard or season is :autumn)
   claim if season is :autumn {
     laws.is_all_hard(result) and laws.heals_and_makes_spurs(self, result)
   } else {
@@ -317,12 +300,6 @@ pub fn Joint.after(self, season: Season) -> Joint {
       and laws.keeps_notches_and_fruit_buds(self, result)
       and laws.keeps_spurs(self, result)
   }
-
-  claim laws.keeps_all_wood(self, result) and laws.keeps_all_wood(result, self)
-  claim every id: Id { laws.numbered(result, id) == laws.numbered(self, id) }
-  claim result.wood.is_hard == (@wood.is_hard or season is :autumn)
-  claim laws.sap_in_shoots(result) == laws.sap_in_shoots(self)
-  claim laws.sap_in_fruit(result) == (if season is :harvest { 0 } else { laws.sap_in_fruit(self) })
 
   Joint(@wood.after(season), @ahead.after(season), @side.after(season))
 }

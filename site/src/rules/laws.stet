@@ -6,6 +6,41 @@ import ./joint { Joint, Outlet }
 import ./tree { Move }
 import ./wood { Id, Wood }
 
+// ## The laws that go together
+// Each of the first three takes in the one before it.
+
+// What every change keeps, whether it's a move, a week's growth or a season.
+pub spec fn is_lawful(was: Joint, now: Joint) -> Bool {
+  wood_stays_put(was, now) and buds_wake_by_signal(was, now) and tips_live_on(was, now)
+}
+
+// Only a season hardens wood, makes a spur or changes how soundly the buds sleep.
+pub spec fn is_lawful_between_seasons(was: Joint, now: Joint) -> Bool {
+  is_lawful(was, now)
+    and now.wood.is_hard == was.wood.is_hard
+    and nothing_hardens(was, now)
+    and keeps_spurs(was, now)
+    and keeps_thresholds(was, now)
+}
+
+// A move that isn't a cut adds and takes no wood, and no sap.
+pub spec fn is_lawful_without_loss(was: Joint, now: Joint) -> Bool {
+  is_lawful_between_seasons(was, now)
+    and has_same_wood(was, now)
+    and stays_all_hard(was, now)
+    and sap_in_fruit(now) == sap_in_fruit(was)
+}
+
+// The joints are the same ones, attached as they were, and the shoots hold as much sap.
+pub spec fn has_same_wood(was: Joint, now: Joint) -> Bool {
+  keeps_all_wood(was, now)
+    and keeps_all_wood(now, was)
+    and sap_in_shoots(now) == sap_in_shoots(was)
+    and every id: Id { numbered(now, id) == numbered(was, id) }
+}
+
+// ## Each law
+
 // Every joint is still there, attached as it was.
 pub spec fn keeps_all_wood(was: Joint, now: Joint) -> Bool {
   now.wood.id == was.wood.id
@@ -248,6 +283,10 @@ pub spec fn keeps_spurs(was: Joint, now: Joint) -> Bool {
   (now.wood.spur is :bare) == (was.wood.spur is :bare)
     and (if was.ahead is :joint(a) and now.ahead is :joint(b) { keeps_spurs(a, b) } else { true })
     and (if was.side is :joint(a) and now.side is :joint(b) { keeps_spurs(a, b) } else { true })
+}
+
+pub spec fn begins_november(was: Date, now: Date) -> Bool {
+  was.month() == "October" and now.month() == "November"
 }
 
 // As November begins, every notch heals and every fruit bud becomes a spur. The only other wood
