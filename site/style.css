@@ -86,84 +86,116 @@ canvas.notching { cursor: crosshair; }
 
 .no-gpu { position: fixed; inset: 32% 20% auto; padding: 24px; font-size: 16px; text-align: center; }
 
-/* The pattern is drawn within the clearing, which on a phone is what the panels leave. There the
-   line has room for the most that it says, so that the tree stays still as the words change. */
+/* The pattern is drawn within the clearing, which on a phone is what the panels leave. */
 .clearing { position: fixed; inset: 0; pointer-events: none; }
 
-@media (max-width: 640px) or (max-height: 520px) or ((max-width: 959px) and (pointer: coarse)) {
+/* ## The toolbar
+   In any layout, it squeezes its buttons as the window narrows, sooner than start another row. */
+
+@media (width <= 1000px) {
+  .modes { gap: 0; }
+  .modes button:not(.icon) svg { display: none; }
+  .tools.modes button:not(.icon) { padding-inline: 8px; }
+}
+@media (width <= 890px) {
+  .time { gap: 0; }
+  .time button { min-width: 0; width: 26px; }
+  @media (pointer: coarse) { .time button { width: 36px; } }
+}
+
+/* ## Phones
+   A phone gets the rules for every phone, then the small panels if this table says so, and then
+   just one of the four layouts. Any other window is a desktop's, and gets none of them.
+
+   Layout     Width              Height       Panels   The date and the sap
+   tall       up to 640          over 760     full     stacked
+   short      up to 640          521 to 760   small    stacked
+   sideways   any                up to 520    small    in the corners
+   unfolded   641 to 959, touch  over 520     full     in the corners
+
+   The line keeps one height, so that the tree stays still as the words change. Each layout gives it
+   enough rows, in its narrowest window, for the longest headline and the longest detail. Today both
+   are in the greeting, in hint.stet, which panels.tests tries on every phone. For a longer line,
+   try that one there, and add a row to each layout that then fails. */
+
+/* Every phone */
+@media (width <= 640px) or (height <= 520px) or ((width <= 959px) and (pointer: coarse)) {
   main {
+    --stacked: "date" "sap" "clearing" 1fr "bench" / 100%;
+    --in-corners: "date . sap" "clearing clearing clearing" 1fr "bench bench bench"
+      / minmax(0, 272px) 1fr minmax(0, 300px);
     position: fixed;
     inset: 8px 8px 10px;
     display: grid;
-    grid-template: "date" "sap" "clearing" 1fr "bench" / 100%;
     gap: 8px;
     background: none;
   }
   .almanac, .sap, .clearing, .bench { position: relative; inset: auto; }
-  .almanac { grid-area: date; width: auto; }
+  .almanac { grid-area: date; align-self: start; width: auto; }
   .sap { grid-area: sap; width: auto; }
   .clearing { grid-area: clearing; }
   .bench { grid-area: bench; }
-  .hint { display: grid; align-content: center; min-height: 108px; }
+
+  /* A row is a line of text, in whole pixels. The frame is the padding, and a little to spare. */
+  .hint {
+    --headline-row: 21px;
+    --detail-row: 17px;
+    --frame: 15px;
+    display: grid;
+    align-content: center;
+    min-height: calc(
+      var(--headline-rows) * var(--headline-row) + var(--detail-rows) * var(--detail-row) + var(--frame)
+    );
+  }
 }
 
-/* A short phone has little room, but the hint's second line has the reason for each job. */
-@media ((max-width: 640px) and (max-height: 760px)) or (max-height: 520px) {
+/* Small panels. They keep the line's detail, since that has the reason for each job. */
+@media ((width <= 640px) and (height <= 760px)) or (height <= 520px) {
   main { inset: 4px 4px 3px; gap: 3px; }
   .almanac, .sap { padding: 3px 10px; }
   .almanac .date { font-size: 15px; }
   .spurs { top: 4px; right: 10px; }
   .shares { height: 6px; margin: 3px 0; }
   .bench, .toolbar { gap: 3px; }
-  .hint { min-height: 85px; padding: 1px 12px; }
+  .hint { --headline-row: 17px; --detail-row: 16px; --frame: 3px; padding: 1px 12px; }
   .hint .headline { font-size: 13px; }
   .hint .detail { font-size: 12px; }
   .tools { padding: 0; }
   .toasts { --toasts-inset: 4px 4px auto auto; }
 }
-@media (min-width: 360px) and (max-width: 640px) and (max-height: 760px) {
-  .hint { min-height: 69px; }
-}
-@media ((max-width: 640px) and (max-height: 620px)) or (max-height: 520px) {
-  .almanac h1, .year, .sap h2 { display: none; }
+
+/* Tall */
+@media (width <= 640px) and (height > 760px) {
+  main { grid-template: var(--stacked); }
+  .hint { --headline-rows: 2; --detail-rows: 3; }
 }
 
-/* A phone that's on its side, or unfolded, has the date and the sap in its corners. */
-@media (max-height: 520px) or ((640px < width < 960px) and (pointer: coarse)) {
-  main {
-    grid-template-areas: "date . sap" "clearing clearing clearing" "bench bench bench";
-    grid-template-rows: auto 1fr auto;
-    grid-template-columns: minmax(0, 272px) 1fr minmax(0, 300px);
-  }
-  .almanac { align-self: start; }
-  .hint { min-height: 70px; }
-}
-@media (max-height: 520px) {
-  .hint { width: min(100%, 680px); min-height: 52px; }
-}
-@media (max-height: 520px) and (min-width: 700px) {
-  .hint { min-height: 36px; }
-}
-
-/* These three give up their icons, so that Notch doesn't start another row. */
-@media (max-width: 1000px) {
-  .modes { gap: 0; }
-  .modes button:not(.icon) svg { display: none; }
-  .tools.modes button:not(.icon) { padding-inline: 8px; }
-}
-
-/* Each row of buttons on a short phone is taken from the tree. */
-@media ((max-width: 640px) and (max-height: 760px)) or ((max-width: 840px) and (max-height: 520px)) {
+/* Short. Each row of buttons is taken from the tree, so they lose their sketches. */
+@media (width <= 640px) and (520px < height <= 760px) {
+  main { grid-template: var(--stacked); }
+  .hint { --headline-rows: 2; --detail-rows: 2; }
   .tools > span, .sketch { display: none; }
   .toolbar .tools button:not(.icon) { padding-inline: 5px; }
   .modes button.icon { min-width: 0; width: 36px; }
+  @media (width < 360px) { .hint { --detail-rows: 3; } }
+  @media (height <= 620px) { .almanac h1, .year, .sap h2 { display: none; } }
 }
 
-/* The five buttons for time squeeze together, so that they don't start another row. */
-@media (max-width: 890px) {
-  .time { gap: 0; }
-  .time button { min-width: 0; width: 26px; }
+/* Sideways. The buttons keep their sketches only where they still fit in one row. */
+@media (height <= 520px) {
+  main { grid-template: var(--in-corners); }
+  .hint { --headline-rows: 1; --detail-rows: 1; width: min(100%, 680px); }
+  .almanac h1, .year, .sap h2 { display: none; }
+  @media (width < 700px) { .hint { --detail-rows: 2; } }
+  @media (width <= 840px) {
+    .tools > span, .sketch { display: none; }
+    .toolbar .tools button:not(.icon) { padding-inline: 5px; }
+    .modes button.icon { min-width: 0; width: 36px; }
+  }
 }
-@media (max-width: 890px) and (pointer: coarse) {
-  .time button { width: 36px; }
+
+/* Unfolded. Only its touch screen tells it from a small window on a desktop. */
+@media (640px < width <= 959px) and (height > 520px) and (pointer: coarse) {
+  main { grid-template: var(--in-corners); }
+  .hint { --headline-rows: 1; --detail-rows: 2; }
 }

@@ -120,6 +120,19 @@ test "on any phone, the panels leave the pattern clear, and the line and every b
   }
 }
 
+test "each layout gives the line its own height" with Display = StillDisplay {} {
+  set_time_limit(5m)
+  tab = open_blank_tab()
+  tab.add_touch_screen()
+  tab.visit("/")
+  for (width, height, line) in [
+    (390, 844, 108), (359, 760, 85), (360, 521, 69), (699, 520, 52), (700, 320, 36), (641, 521, 70),
+  ] {
+    tab.resize(width, height)
+    expect tab.bounding_box(css(".hint")).height == F64(line)
+  }
+}
+
 test "the panels fit a phone, and leave the tree clear" {
   set_time_limit(15m)
   tab = open_garden()
