@@ -4,13 +4,13 @@ import ./plot
 import ./rules/gardener
 import ./rules/gardens {
   finished, july_ladder, pruned_ladder, run_until, scarred_tier, shoot_base, shoot_near, spur_count,
-  tied_down,
+  tied_down, tied_to,
 }
 import ./rules/kept
 import ./rules/limbs { lay_out }
 import ./helpers {
-  click_at, color, is_bark, is_brick, is_green, look, look_away, open_garden, point, pull, shows,
-  tap_at, text,
+  click_at, color, is_bark, is_brick, is_green, kept_garden, look, look_away, open_garden, point,
+  pull, shows, tap_at, text,
 }
 
 with test_tabs
@@ -120,6 +120,34 @@ test "the advice leads through a first cut and a first tie, and hardened wood wo
   look(tab)
   expect is_green(color(tab, vec2(0.4, 0.56))) and not is_green(color(tab, vec2(0.8, 0.56)))
   expect text(tab, ".score") == "Ladder 6% filled · 0 pears picked"
+}
+
+fn ring(tab: BrowserTab) -> Vec2 {
+  gardener.next_job(kept_garden(tab))?.at else panic("there's no job")
+}
+
+test "the example in README.md goes as it says" {
+  set_time_limit(15m)
+  tab = open_garden()
+  tab.click("Ladder")
+  point(tab, ring(tab))
+  expect text(tab, ".headline").starts_with("A cut here takes 24 cm of wood, and wakes")
+  click_at(tab, ring(tab))
+  point(tab, vec2(2.6, 1.8))
+  expect becomes_true(20s, () => text(tab, ".date") == "June, year 1")
+  tab.click("Pause")
+
+  for wire, (headline, goal) in [
+    ("Drag the ringed shoot back onto its wire.", vec2(0, 1.25)),
+    ("Drag the ringed shoot onto the bare wire beside it.", vec2(0.6, 0.56)),
+    ("Drag the ringed shoot onto the bare wire beside it.", vec2(-0.6, 0.56)),
+  ] {
+    expect text(tab, ".headline") == headline
+    was = kept_garden(tab)
+    pull(tab, ring(tab), goal)
+    tab.pointer_up()
+    expect tied_to(kept_garden(tab), was.wires[wire]).size > tied_to(was, was.wires[wire]).size
+  }
 }
 
 test "the head gardener trains a new tree when asked" {

@@ -1,9 +1,11 @@
 import ./calendar { Date, weeks_per_year }
 import ./gardens {
-  filled, trained_wood, ladder_without_an_arm, neglected, opening_tree, run_weeks, scar_buds,
-  scarred_tier, spur_count, tended, tied_to,
+  filled, ladder_without_an_arm, neglected, opening_tree, run_until, run_weeks, scar_buds,
+  scarred_tier, spur_count, tended, tied_to, trained_wood,
 }
+import ./job { Reason }
 import ./pattern { Pattern, percent_filled }
+import ./preview
 
 table years_to_fill(pattern: Pattern) -> Int {
   :ladder  => 9
@@ -30,6 +32,29 @@ test "a tree that's left alone fills only its trunk's wire, and barely fruits" {
 test "the first job on a ladder is a cut just above the lowest wire" {
   job = next_job(Garden(:ladder, 0)) else panic("there's no advice")
   expect job.move == :cut(8) and job.reason == :wake_buds
+}
+
+test "every maiden that can be planted goes as the example in README.md says" {
+  set_time_limit(10m)
+  for seed in 0..10_000 {
+    var garden = Garden(:ladder, u16(seed))
+    heading_back = next_job(garden)?.move else panic("there's no advice")
+    expect preview.of(garden.tree, heading_back, garden.date).woken.size is 3 | 4
+    garden.make(heading_back)
+    expect garden.tree.trunk.count() * 8 == 88 - 24
+
+    run_until(edit garden, 12)
+    while garden.date.month() == "June" {
+      var paused = copy garden
+      for wire, reason in [Reason.extend_wire, :start_wire, :start_wire] {
+        job = next_job(paused) else panic("there's no advice")
+        expect job.reason == reason and job.move is :tie(_, chosen) and chosen.id == wire
+        paused.make(job.move)
+      }
+
+      garden.pass_week()
+    }
+  }
 }
 
 test "a tree that has run wild for years can be brought back" {
