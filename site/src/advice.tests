@@ -10,7 +10,7 @@ import ./rules/gardens { bud_near, filled, limb_of, run_until, scar_buds, tended
 import ./rules/job { Forecast, Job }
 import ./rules/limbs { Limb, can_reach, find, lay_out, shoot_of }
 import ./rules/meddling { PlayersSlip, Slip, meddle, meddled, soft_shoots }
-import ./rules/pattern { Pattern, percent_filled }
+import ./rules/pattern { Pattern }
 import ./rules/preview
 import ./rules/wire { Wire }
 import ./words

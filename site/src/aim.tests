@@ -95,7 +95,7 @@ test "wherever a joint is dragged, it's only tied to a wire that its shoot can r
 }
 
 test "a shoot that's held over the bare wall isn't shown to wake a bud" {
-  var garden = neglected(:ladder, 0, 8)
+  garden = neglected(:ladder, 0, 8)
   aim = of_drag(garden, lay_out(garden.tree.trunk), 11, vec2(1, 0.8)) else panic("no aim")
   expect aim.move is none and aim.woken.is_empty()
 }

@@ -1,16 +1,16 @@
 import shading { Vec2 }
-import test_tabs { BrowserTab, TestColor, becomes_true, css, wait }
+import test_tabs { BrowserTab, TestColor, becomes_true, wait }
 import ./plot
 import ./rules/gardener
 import ./rules/gardens {
-  finished, july_ladder, pruned_ladder, run_until, scarred_tier, shoot_base, shoot_near, spur_count,
-  tied_down, tied_to,
+  finished, july_ladder, pruned_ladder, run_until, shoot_base, shoot_near, spur_count, tied_down,
+  tied_to,
 }
 import ./rules/kept
 import ./rules/limbs { lay_out }
 import ./helpers {
   click_at, color, is_bark, is_brick, is_green, kept_garden, look, look_away, open_garden, point,
-  pull, shows, tap_at, text,
+  pull, shows, text,
 }
 
 with test_tabs

@@ -290,7 +290,7 @@ test "the arrows, T and X untie a shoot, with either tool" {
 
 test "an older arm can't be pulled off by its hardened part, which stays when the green part goes" {
   set_time_limit(15m)
-  var garden = tended(:ladder, 0, 48 + 16)
+  garden = tended(:ladder, 0, 48 + 16)
   arm = tied_to(garden, garden.wires[1])
   tab = open_garden(kept: kept.write(garden))
   pull(tab, arm[3].middle(), clear_of_wires)

@@ -1,5 +1,5 @@
 import shading { vec2 }
-import test_tabs { BoundingBox, becomes_true, css, open_blank_tab, open_tab, wait }
+import test_tabs { open_tab, wait }
 import ./helpers { StillDisplay, click_at, figures, kept_text, open_garden, point, question, text }
 import ./picture { Display }
 import ./rules/kept

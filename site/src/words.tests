@@ -18,7 +18,7 @@ test "a cut is described by what falls, what wakes and why" {
 }
 
 test "a cut at the foot of a fruiting tree counts every pear" {
-  var garden = tended(:ladder, 0, 3 * 48 + 20)
+  garden = tended(:ladder, 0, 3 * 48 + 20)
   limbs = lay_out(garden.tree.trunk)
   pears = garden.tree.trunk.pears().size
   note = about_aim(aiming.of_move(garden, limbs, :cut(1)) else panic("no aim"), limbs, garden.date)
@@ -63,7 +63,7 @@ test "the figures for the bud below a cut say whether that cut wakes it" (
   seed: u16,
   weeks: u8,
 ) {
-  var garden = tended(pattern, seed, weeks / 2)
+  garden = tended(pattern, seed, weeks / 2)
   limbs = lay_out(garden.tree.trunk)
   for limb in limbs {
     below = limb.parent else continue

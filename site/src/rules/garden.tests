@@ -1,10 +1,10 @@
-import shading { Vec2, vec2 }
+import shading { vec2 }
 import ./gardens {
   bare_bud, bud_near, ladder_without_an_arm, limb_of, neglected, notched_ladder, old_ladder,
   run_until, run_weeks, shoot_near, spur_count,
 }
 import ./joint { Joint }
-import ./limbs { Limb, find, lay_out }
+import ./limbs { Limb, lay_out }
 
 fn height(joint: Joint) -> Int {
   if joint.ahead is :joint(next) { 1 + height(next) } else { 1 }
@@ -40,7 +40,7 @@ test "half the reserve is carried into the next year" {
 }
 
 test "a tree that's never pruned stays a size that can be drawn" {
-  var garden = neglected(:ladder, each(0, 1, 2), 40 * calendar.weeks_per_year)
+  garden = neglected(:ladder, each(0, 1, 2), 40 * calendar.weeks_per_year)
   expect 100 < garden.tree.trunk.count() < 1500
 }
 

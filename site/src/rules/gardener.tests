@@ -1,10 +1,7 @@
 import ./calendar { Date, weeks_per_year }
-import ./gardens {
-  filled, ladder_without_an_arm, neglected, opening_tree, run_until, run_weeks, scar_buds,
-  scarred_tier, spur_count, tended, tied_to, trained_wood,
-}
+import ./gardens { filled, neglected, run_until, run_weeks, spur_count, tended, trained_wood }
 import ./job { Reason }
-import ./pattern { Pattern, percent_filled }
+import ./pattern { Pattern }
 import ./preview
 
 table years_to_fill(pattern: Pattern) -> Int {
@@ -15,7 +12,7 @@ table years_to_fill(pattern: Pattern) -> Int {
 
 test "a tree that's tended from planting fills its pattern, and then bears fruit" {
   pattern = each(Pattern.ladder, Pattern.fan, Pattern.lattice)
-  var garden = tended(pattern, u16(each(0..4)), years_to_fill(pattern) * weeks_per_year)
+  garden = tended(pattern, u16(each(0..4)), years_to_fill(pattern) * weeks_per_year)
   expect filled(garden) == 100
   expect garden.last_crop.pears.size >= 25
 }
@@ -66,7 +63,7 @@ test "a tree that has run wild for years can be brought back" {
 // These once stalled, when a shoot that had been cut short was never tied, and was lost as a stray.
 test "a shoot that's cut before it's tied still carries on its branch" {
   (pattern, seed) = each((Pattern.ladder, 17), (Pattern.fan, 5), (Pattern.lattice, 1))
-  var garden = tended(pattern, u16(seed), years_to_fill(pattern) * weeks_per_year)
+  garden = tended(pattern, u16(seed), years_to_fill(pattern) * weeks_per_year)
   expect filled(garden) == 100
 }
 

@@ -1,8 +1,7 @@
 import shading { vec2 }
 import ./calendar { weeks_per_year }
 import ./gardener
-import ./gardens { bare_bud, bud_near, old_ladder, pruned_ladder, tended, untying }
-import ./limbs { can_reach, shoot_of }
+import ./gardens { bare_bud, bud_near, old_ladder, pruned_ladder, tended }
 import ./meddling { PlainSlip, meddle, move_of }
 
 type Slips = List<PlainSlip> where it.size <= 10
@@ -65,7 +64,7 @@ test "a garden can be reopened in every week of thirty years, whether it's tende
 
 // A ladder in the July of its fourth year, with pears on it and soft shoots.
 fn in_summer() -> Kept {
-  var garden = tended(:ladder, 4, 3 * weeks_per_year + 18)
+  garden = tended(:ladder, 4, 3 * weeks_per_year + 18)
   kept_of(garden)
 }
 
@@ -147,7 +146,7 @@ test "a garden that breaks a rule is refused" {
 }
 
 test "a fruit bud is refused, except from July until November" {
-  var garden = tended(:ladder, 4, 3 * weeks_per_year + each(0, 15, 16, 31, 32, 40))
+  garden = tended(:ladder, 4, 3 * weeks_per_year + each(0, 15, 16, 31, 32, 40))
   var kept = kept_of(garden)
   expect opens(kept)
   kept.joints[
@@ -179,7 +178,7 @@ type Oddity =
   | fewer_picked_than_in_the_basket
 
 test "a garden that no play could have come to is refused" {
-  var garden = tended(:ladder, 4, 4 * weeks_per_year)
+  garden = tended(:ladder, 4, 4 * weeks_per_year)
   var kept = kept_of(garden), summer = in_summer()
   expect opens(kept) and opens(summer)
   match Oddity.all[each(0..Oddity.all.size)] {

@@ -11,7 +11,7 @@ test "a preview of a cut lists the buds that would wake, from the top down" {
 }
 
 test "tying a leader level weakens its signal, and the preview shows the bud that wakes" {
-  var garden = neglected(:ladder, 0, 8)
+  garden = neglected(:ladder, 0, 8)
   preview =
     of(garden.tree, :tie(11, Wire { id: 0, from: vec2(0, 0.9), to: vec2(2, 0.9) }), garden.date)
   expect preview.woken.size == 1

@@ -6,7 +6,6 @@ import ./gardens {
   filled, trained_wood, ladder_without_an_arm, neglected, opening_tree, run_weeks, scar_buds,
   scarred_tier, tended, tied_to,
 }
-import ./limbs { Limb }
 import ./pattern { Pattern }
 import ./wire { Wire }
 
@@ -100,7 +99,7 @@ test "a fan or a lattice recovers from a first cut that's too high" (seed: u16) 
 }
 
 test "a fan recovers from a year's neglect" (seed: u16) {
-  var garden = neglected(:fan, seed, weeks_per_year)
+  garden = neglected(:fan, seed, weeks_per_year)
   expect is_filled_within(garden, 20)
 }
 

@@ -3,7 +3,7 @@ import ./garden { Garden }
 import ./gardener { advise, next_job, tend }
 import ./gardens { filled, finished, limb_of, shoot_near }
 import ./limbs { Limb, lay_out }
-import ./pattern { Pattern, percent_filled }
+import ./pattern { Pattern }
 
 table least_kilograms(pattern: Pattern) -> Int {
   :ladder  => 18

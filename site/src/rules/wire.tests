@@ -1,10 +1,7 @@
 import ./calendar
 import ./garden { Garden }
-import ./gardens {
-  bud_behind, bud_near, july_ladder, limb_of, run_until, run_weeks, shoot_base, shoot_near, tended,
-  tied_down, tied_to, untying, upright_leader,
-}
-import ./limbs { Limb, can_reach, find, first_to_untie, lay_out }
+import ./gardens { run_weeks, tied_to }
+import ./limbs { find, lay_out }
 
 const level_wire = Wire { id: 1, from: vec2(0, 0.4), to: vec2(2, 0.4) }
 const upright_wire = Wire { id: 2, from: vec2(0, 0), to: vec2(0, 2.4) }

@@ -52,7 +52,7 @@ test "the pattern keeps between any margins, and is no smaller in an upright win
   above: u8,
   below: u8,
 ) {
-  var garden = neglected(pattern, 0, Int(weeks_neglected) * 2)
+  garden = neglected(pattern, 0, Int(weeks_neglected) * 2)
   limbs = lay_out(garden.tree.trunk)
   window = vec2(F32(width), F32(height)) * 3 + vec2(300, 300)
   (top, bottom) = (F32(above) * window.y / 700, F32(below) * window.y / 700)

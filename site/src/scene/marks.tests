@@ -1,7 +1,7 @@
 import ../aim as aiming
 import ../rules/garden { Garden }
 import ../rules/gardens { bare_bud, bud_near, notched_ladder, shoot_near, tended, upright_leader }
-import ../rules/limbs { find, first_to_untie, lay_out }
+import ../rules/limbs { find, lay_out }
 import ../rules/meddling { Slip, move_of }
 import ../rules/pattern { Pattern }
 import ../rules/tree { Move }
