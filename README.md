@@ -51,11 +51,9 @@ From the harvest until the snow, the basket holds that year's pears, however the
 - **A click or a tap that slips** by over 7 pixels counts as a drag, and so can tie or untie. Escape or a second finger ends any drag with no move made.
 - **A double click** makes one move. After a cut or a notch, the mouse chooses nothing until it has moved off, even at a ring.
 - **The keys** are listed by `?`. The arrows choose wood, T tries a green shoot on each wire and then, if it's tied, off its own, and X makes the move that's shown. J does the ringed job with either tool.
-- **Time** can be paused or hurried. It crawls while the mouse rests on wood, and stops while wood is held, or chosen by a tap or a key.
-- **The view** zooms in up to four times, and draws back to show any wood that outgrows the wires.
 - **A panel** stops any click or tap that's on it, or that reaches from beside it for wood behind it. Zoom in and drag the wall to bring such wood out. A pinch, a drag of the wall and the wheel still work over the date, the sap and the line.
 
-While the GPU is missing or lost, time stands still, any preview or drag ends, and no click, tap, key or button works but Help. When the picture comes back, play goes on as it was.
+You can pause, hurry and zoom, and the view draws back to show any wood that outgrows the wires. While the GPU is missing or lost, time stands still, any preview or drag ends, and no click, tap, key or button works but Help. When the picture comes back, play goes on as it was.
 
 ### Planting, Undo and Redo
 
